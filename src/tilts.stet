@@ -40,5 +40,13 @@ pub fn Tilt.choices(self) -> List<Tilt> {
 pub fn Tilt.radians(self) -> F64 { (F64(@degrees.units) / 100.0).to_radians() }
 
 pub Tilt is Shown {
-  fn text(self) -> Text { "{@degrees.text().without_trailing_zeros()}°" }
+  fn text(self) -> Text { degrees_text(@degrees) }
 }
+
+pub Range is Shown {
+  fn text(self) -> Text {
+    "{degrees_text(@low)} to {degrees_text(@high)} in steps of {degrees_text(@step)}"
+  }
+}
+
+fn degrees_text(degrees: Degrees) -> Text { "{degrees.text().without_trailing_zeros()}°" }

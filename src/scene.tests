@@ -1,0 +1,58 @@
+import ./grid
+
+const sample = """
+  \{
+    "cell_m": 100,
+    "models": \{
+      "panel": \{
+        "horizontal_width": 65, "vertical_width": 8, "gain_dbi": 17,
+        "min_tilt": 0, "max_tilt": 10, "tilt_step": 0.5
+      }
+    },
+    "masts": [\{
+      "east_m": 100, "north_m": 150, "height_m": 30,
+      "antennas": [
+        \{"name": "A", "model": "panel", "azimuth": 90, "power_dbm": 43, "tilt": 2.5},
+        \{"name": "B", "model": "panel", "azimuth": 270, "power_dbm": 40, "tilt": 4}
+      ]
+    }],
+    "required": [\{"name": "Clinic", "east_m": 210, "north_m": 20}]
+  }
+  """
+
+fn read_sample(source: Str) -> Scene { read(source, grid.read_heights("10,20,30\n0,0,60")) }
+
+// Returns why the sample is refused once `right` has been replaced in it.
+fn refusal(right: Str, wrong: Str) -> Text {
+  _ = read_sample(sample.replace(right, wrong)) catch BadScene(e) { return e.message }
+  "accepted"
+}
+
+test "masts stand on the ground, and required places are found in the grid" {
+  scene = read_sample(sample)
+  expect scene.antennas.map(a => "{a.name} {a.altitude_m} {a.tilt}") == ["A 45 2.5°", "B 45 4°"]
+  expect scene.required == [Required { name: "Clinic", location: 5 }]
+}
+
+test "a starting tilt has to be a whole step within the range" {
+  expect refusal("2.5", each("2.25", "10.5", "-0.5"))
+    == "A: the tilt must be 0° to 10° in steps of 0.5°"
+}
+
+test "parts that don't fit together are refused" {
+  expect refusal(`"B"`, `"A"`) == "two antennas are named A"
+  expect refusal(`"panel":`, `"dish":`) == "A: there's no model named panel"
+  expect refusal("150", "201") == "A is off the map, which is 300 m by 200 m"
+  expect refusal("210", "-1") == "Clinic is off the map, which is 300 m by 200 m"
+  expect read_sample(`{"cell_m": 1, "models": {}, "masts": []}`) fails BadScene {
+    message: "there are no antennas",
+  }
+}
+
+test "a bad field is refused by its name" {
+  expect refusal("65", "0") == `"models.*.horizontal_width, line 5": must be 0.5 to 360`
+  expect refusal("0.5", "0").contains("tilt_step")
+  expect refusal(`"min_tilt": 0`, `"min_tilt": 11`).contains("min_tilt is above max_tilt")
+  expect refusal("required", "requried").contains("requried")
+  expect refusal("Clinic", each(" ", `a\nb`)).contains("can't be blank or have control characters")
+}
