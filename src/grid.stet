@@ -10,8 +10,8 @@ pub type Grid<T> {
 pub data BadGrid { message: Text }
 
 // Earth's dry land lies between these, and the marks for missing data, such as -9999, don't.
-const lowest_m = -500.0
-const highest_m = 9000.0
+pub const lowest_m = -500.0
+pub const highest_m = 9000.0
 
 pub fn read_heights(text: Str) -> Grid<F32> {
   read_grid(text, "a height from {lowest_m} to {highest_m} meters", cell => {

@@ -1,0 +1,47 @@
+import ./samples { panel, terrain_of, tilt_of }
+
+fn plain() -> Terrain { terrain_of(10, 10, 400.0, (_, _) => 0) }
+
+fn footprint_at(degrees: tilts.Angle, azimuth: F64, terrain: Terrain) -> Footprint {
+  of(panel(2000.0, 2000.0, azimuth, tilt_of(degrees)), tilt_of(degrees), terrain)
+}
+
+fn distances(footprint: Footprint) -> List<Text> {
+  [footprint.near, footprint.center, footprint.far].map(landing => {
+    landing.map(it => it.ahead_m.to_fixed(1)) else "none"
+  })
+}
+
+test "on a plain, a ray lands at the height divided by the tangent of its angle" {
+  footprint = footprint_at(6, each(0.0, 45.0, 200.0, -90.0), plain())
+  expect distances(footprint) == ["170.1", "285.4", "859.1"]
+
+  // That's twice the center's slant distance, times the tangent of half of 65°.
+  expect footprint.width_m?.to_fixed(1) == "365.7"
+}
+
+test "an azimuth is clockwise from north" {
+  some(center) = footprint_at(45, 120.0, plain()).center else panic("it lands")
+  expect (center.point.east.to_fixed(1), center.point.north.to_fixed(1)) == ("2026.0", "1985.0")
+}
+
+test "a ray that's level, rises or lands past the edge leaves the map" {
+  expect distances(footprint_at(4, 0.0, plain())) == ["213.5", "429.0", "none"]
+  expect distances(footprint_at(-90, 0.0, plain())) == ["none", "none", "none"]
+
+  // The center would land 2,010 m away, which is just past the edge.
+  high = Antenna { ..panel(2000.0, 2000.0, 0.0, tilt_of(45)), altitude_m: 2010.0 }
+  expect of(high, high.tilt, plain()).center is none
+}
+
+test "a beam that points straight down lands on both sides of the mast" {
+  footprint = footprint_at(90, 0.0, plain())
+  expect distances(footprint) == ["-2.1", "0.0", "2.1"]
+  expect footprint.width_m?.to_fixed(1) == "38.2"
+}
+
+test "a ridge stops even a rising ray, on its near slope" {
+  // The slope starts 600 m east of the mast, and climbs 1 m in 2.
+  ridge = terrain_of(10, 10, 400.0, (column, _) => if column == 7 { 200 } else { 0 })
+  expect distances(footprint_at(0, 90.0, ridge)) == ["429.0", "660.0", "767.3"]
+}
