@@ -14,6 +14,8 @@ pub fn Terrain.has(self, point: Point) -> Bool {
   0.0 <= point.east <= @width_m() and 0.0 <= point.north <= @depth_m()
 }
 
+pub fn Terrain.locations(self) -> List<Size> { List.filled_by(@heights.cells.size, i => i) }
+
 pub fn Terrain.center_of(self, location: Size) -> Point {
   (row, column) = (location / @heights.columns, location % @heights.columns)
   Point { east: (F64(column) + 0.5) * @cell_m, north: (F64(@heights.rows - row) - 0.5) * @cell_m }

@@ -1,0 +1,128 @@
+// What one antenna sends to a block of locations, one location in each lane.
+//
+// The beam has the shape of 3GPP TR 36.814, and is tilted mechanically: the whole antenna turns
+// about its level axis. The functions on rows are meant to be inlined into a `simd fn`.
+import ./lane_math { Row, angle_from_axis, angle_of_sine, greater, lanes, lesser, log2 }
+import ./scene { Antenna }
+import ./scene_file { Radio }
+import ./terrain { Terrain }
+import ./tilts { Tilt }
+
+// Side lobes keep the signal within these of the peak.
+const max_vertical_loss_db: F32 = 20.0
+pub const max_shape_loss_db: F32 = 25.0
+
+// The loss at the beam's edge, which is half of its width from the center.
+pub const edge_loss_db: F32 = 3.0
+
+pub data Block { east: Row, north: Row, height: Row }
+
+// Spare lanes repeat the last location, so that they hold nothing unusual.
+pub fn Block.of(terrain: Terrain, locations: [Size]) -> Block {
+  require 1 <= locations.size <= lanes
+
+  var block = Block { east: [0.0; lanes], north: [0.0; lanes], height: [0.0; lanes] }
+  for k in 0..lanes {
+    location = locations[min(k, locations.size - 1)]
+    center = terrain.center_of(location)
+    block.east[k] = F32(center.east)
+    block.north[k] = F32(center.north)
+    block.height[k] = terrain.heights.cells[location]
+  }
+
+  block
+}
+
+pub data Turn { sin: F32, cos: F32 }
+
+fn Turn.by(radians: F64) -> Turn { Turn { sin: F32(radians.sin()), cos: F32(radians.cos()) } }
+pub fn Turn.of(tilt: Tilt) -> Turn { Turn.by(tilt.radians()) }
+
+// An antenna, apart from its tilt, in the form that the loops need.
+pub type Beam {
+  east: F32,
+  north: F32,
+  altitude: F32,
+  azimuth: Turn,
+  horizontal_db: F32,  // The loss at one radian from the center, which grows with the square.
+  vertical_db: F32,
+  dbm_at_1m: F32,
+  db_per_octave: F32,  // The loss each time that the square of the distance doubles.
+}
+
+pub fn Beam.of(antenna: Antenna, radio: Radio) -> Beam {
+  free_space_db_at_1m = 20.0 * radio.frequency_mhz.log10() - 27.55
+  Beam {
+    east: F32(antenna.position.east),
+    north: F32(antenna.position.north),
+    altitude: F32(antenna.altitude_m),
+    azimuth: Turn.by(antenna.azimuth.to_radians()),
+    horizontal_db: loss_at_one_radian(antenna.model.horizontal_width),
+    vertical_db: loss_at_one_radian(antenna.model.vertical_width),
+    dbm_at_1m: F32(antenna.power_dbm + antenna.model.gain_dbi - free_space_db_at_1m),
+    db_per_octave: F32(5.0 * radio.loss_exponent * F64(2).log10()),
+  }
+}
+
+fn loss_at_one_radian(width_degrees: F64) -> F32 {
+  F32(F64(edge_loss_db) / (width_degrees / 2.0).to_radians().powi(2))
+}
+
+// All that doesn't depend on the tilt: the direction of each location as a unit vector, and the
+// signal that it would get at the center of the beam.
+pub data View { ahead: Row, aside: Row, up: Row, peak_dbm: Row }
+
+pub inline fn Beam.view(self, block: Block) -> View {
+  var ahead = [F32(0); lanes], aside = [F32(0); lanes], up = [F32(0); lanes]
+  var peak_dbm = [F32(0); lanes]
+  for k in 0..lanes {
+    east = block.east[k] - @east
+    north = block.north[k] - @north
+    rise = block.height[k] - @altitude
+    squared = east.mul_add(east, north.mul_add(north, rise * rise))
+    to_unit = 1.0 / greater(squared, 1e-20).sqrt()
+    ahead[k] = (east * @azimuth.sin + north * @azimuth.cos) * to_unit
+    aside[k] = (east * @azimuth.cos - north * @azimuth.sin) * to_unit
+    up[k] = rise * to_unit
+
+    // The law of distance loss starts at 1 m.
+    peak_dbm[k] = @dbm_at_1m - @db_per_octave * log2(greater(squared, 1.0))
+  }
+
+  View { ahead, aside, up, peak_dbm }
+}
+
+// Rotates each location by the tilt, and returns how far below the peak the beam's shape leaves it.
+pub inline fn Beam.shape_loss_db(self, view: View, tilt: Turn) -> Row {
+  var loss = [F32(0); lanes]
+  for k in 0..lanes {
+    along_beam = view.ahead[k].mul_add(tilt.cos, -view.up[k] * tilt.sin)
+    above_beam = view.ahead[k].mul_add(tilt.sin, view.up[k] * tilt.cos)
+    horizontal = angle_from_axis(along_beam, view.aside[k])
+    vertical = angle_of_sine(above_beam)
+    vertical_loss = lesser(@vertical_db * vertical * vertical, max_vertical_loss_db)
+    loss[k] =
+      lesser((@horizontal_db * horizontal).mul_add(horizontal, vertical_loss), max_shape_loss_db)
+  }
+
+  loss
+}
+
+// One antenna's signal at every location of the map.
+pub data Pattern { dbm: List<F32>, is_in_beam: List<Bool> }
+
+pub simd fn Beam.pattern(self, tilt: Tilt, terrain: Terrain) -> Pattern {
+  locations = terrain.locations()
+  turn = Turn.of(tilt)
+  var pattern = Pattern { dbm: [], is_in_beam: [] }
+  for chunk in locations.chunks(lanes) {
+    view = @view(Block.of(terrain, chunk))
+    loss = @shape_loss_db(view, turn)
+    for k in 0..chunk.size {
+      pattern.dbm.push(view.peak_dbm[k] - loss[k])
+      pattern.is_in_beam.push(loss[k] <= edge_loss_db)
+    }
+  }
+
+  pattern
+}
