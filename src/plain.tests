@@ -1,6 +1,7 @@
 // The slow and obvious version of the radio model, in F64 and with the library's math. It shares no
 // arithmetic with the vector code.
 import math { pi }
+import ./coverage { Service }
 import ./scene { Antenna, Scene }
 import ./tilts { Tilt }
 
@@ -29,3 +30,28 @@ pub fn signal_dbm(scene: Scene, antenna: Antenna, tilt: Tilt, location: Size) ->
 
   antenna.power_dbm + antenna.model.gain_dbi - shape_loss - distance_loss
 }
+
+// Returns none if the answer hangs on less than 0.02 dB, where rounding may go either way.
+pub fn service(scene: Scene, chosen: [Tilt], location: Size) -> Service? {
+  signals =
+    List.filled_by(chosen.size, i => signal_dbm(scene, scene.antennas[i], chosen[i], location))
+  best = signals.find_max_by(dbm => dbm) else panic("a scene has an antenna")
+
+  var others_mw = milliwatts(scene.radio.noise_dbm)
+  for i, dbm in signals {
+    if i == best { continue }
+    if 0.0 < signals[best] - dbm < 0.02 { return none }
+    others_mw += milliwatts(dbm)
+  }
+
+  over_minimum = signals[best] - scene.radio.min_signal_dbm
+  over_noise = signals[best] - scene.radio.noise_dbm - scene.radio.min_sinr_db
+  over_others = signals[best] - 10.0 * others_mw.log10() - scene.radio.min_sinr_db
+  if [over_minimum, over_noise, over_others].any(db => db.abs() < 0.02) { return none }
+
+  if over_minimum < 0.0 or over_noise < 0.0 { return :weak }
+  if over_others < 0.0 { return :drowned }
+  :served(u32(signals.find(signals[best]) else panic("it's in the list")))
+}
+
+fn milliwatts(dbm: F64) -> F64 { F64(10).pow(dbm / 10.0) }
