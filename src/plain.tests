@@ -1,8 +1,10 @@
-// The slow and obvious version of the radio model, in F64 and with the library's math. It shares no
-// arithmetic with the vector code.
+// Slow and obvious versions of the program's parts. The radio model is in F64, with the library's
+// math, and shares no arithmetic with the vector code.
 import math { pi }
 import ./coverage { Service }
+import ./samples { Town }
 import ./scene { Antenna, Scene }
+import ./tally { Score }
 import ./tilts { Tilt }
 
 pub fn signal_dbm(scene: Scene, antenna: Antenna, tilt: Tilt, location: Size) -> F64 {
@@ -55,3 +57,15 @@ pub fn service(scene: Scene, chosen: [Tilt], location: Size) -> Service? {
 }
 
 fn milliwatts(dbm: F64) -> F64 { F64(10).pow(dbm / 10.0) }
+
+// Surveys the whole map afresh, and counts.
+pub fn score(town: Town, chosen: [Tilt]) -> Score {
+  services = coverage.survey(town.scene, chosen)
+  var people_served = 0
+  for location, service in services {
+    if service is :served(_) { people_served += town.people.cells[location] }
+  }
+
+  required_missed = town.scene.required.count(place => services[place.location] is not :served(_))
+  Score { people_served, required_missed }
+}

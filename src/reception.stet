@@ -86,11 +86,12 @@ pub inline fn Heard.add(edit self, antenna: u32, signal: Row) {
   }
 }
 
-pub inline fn Network.listen(self, receivers: Receivers) -> Heard {
+pub inline fn Network.listen(self, receivers: Receivers, except: Int? = none) -> Heard {
   var heard = Heard { total: [0.0; lanes], strongest: [0.0; lanes], antenna: [0; lanes] }
   for k in 0..lanes { heard.total[k] = F64(receivers.noise[k]) }
 
   for antenna, source in @beams {
+    if except == antenna { continue }
     view = source.view(receivers.block)
     heard.add(u32(antenna), receivers.signal(source, view, @turns[antenna]))
   }
