@@ -50,17 +50,18 @@ pub data Town { scene: Scene, people: Grid<u32> }
 // twins, so that signals tie.
 pub fn random_town(seed: u32) -> Town {
   var rng = random.new(u64(seed))
-  (columns, rows) = (rng.between(1, 9), rng.between(1, 6))
-  terrain = terrain_of(columns, rows, pick(edit rng, [20.0, 150.0, 400.0]), (_, _) => rng.below(25))
+  (columns, rows) = (rng.between(1, 12), rng.between(1, 8))
+  terrain =
+    terrain_of(columns, rows, pick(edit rng, [20.0, 60.0, 150.0, 400.0]), (_, _) => rng.below(25))
   people = grid.read_people(csv_of(columns, rows, (_, _) => rng.below(3) * rng.below(50)))
 
   var antennas = List<Antenna>()
-  for i in 0..rng.between(1, 4) {
+  for i in 0..rng.between(2, 5) {
     is_twin = i > 0 and rng.chance(0.15)
     antennas.push(if is_twin { copy antennas[i - 1] } else { random_antenna(edit rng, terrain) })
   }
 
-  required = List.filled_by(rng.below(3), i => {
+  required = List.filled_by(pick(edit rng, [0, 0, 1, 2]), i => {
     Required { name: "place {i}", location: rng.below(columns * rows) }
   })
 
@@ -68,7 +69,7 @@ pub fn random_town(seed: u32) -> Town {
     frequency_mhz: pick(edit rng, [700.0, 3500.0]),
     loss_exponent: pick(edit rng, [2.0, 3.0, 3.7]),
     min_signal_dbm: pick(edit rng, [-120.0, -95.0, -75.0]),
-    min_sinr_db: pick(edit rng, [-6.0, 0.0, 3.0, 10.0]),
+    min_sinr_db: pick(edit rng, [-6.0, 0.0, 3.0, 6.0, 10.0]),
   }
 
   Town { scene: Scene { terrain, radio, antennas, required }, people }
@@ -77,6 +78,7 @@ pub fn random_town(seed: u32) -> Town {
 fn random_antenna(edit rng: random.Rng, terrain: Terrain) -> Antenna {
   range = pick(edit rng, [
     Range { low: 0, high: 12, step: 3 },
+    Range { low: 0, high: 20, step: 4 },
     Range { low: -2.5, high: 6, step: 2.5 },
     Range { low: -80, high: 90, step: 40 },
     Range { low: 4, high: 4, step: 1 },
@@ -84,11 +86,13 @@ fn random_antenna(edit rng: random.Rng, terrain: Terrain) -> Antenna {
   tilt = pick(edit rng, tilt_of(range.low, range).choices())
   (east, north) = (rng.float() * terrain.width_m(), rng.float() * terrain.depth_m())
 
-  var antenna = panel(east, north, rng.float() * 360.0, tilt)
-  antenna.model.horizontal_width = pick(edit rng, [10.0, 65.0, 120.0, 360.0])
+  // One that faced away would reach the town only by its side lobes, which no tilt changes.
+  inward = (terrain.width_m() / 2.0 - east).atan2(terrain.depth_m() / 2.0 - north).to_degrees()
+  var antenna = panel(east, north, inward + 120.0 * (rng.float() - 0.5), tilt)
+  antenna.model.horizontal_width = pick(edit rng, [10.0, 65.0, 65.0, 120.0, 360.0])
   antenna.model.vertical_width = pick(edit rng, [2.0, 8.0, 30.0])
   antenna.altitude_m = terrain.height_at(antenna.position) + 5.0 + 40.0 * rng.float()
-  antenna.power_dbm = pick(edit rng, [20.0, 43.0])
+  antenna.power_dbm = pick(edit rng, [30.0, 43.0, 43.0])
   antenna
 }
 

@@ -37,6 +37,10 @@ pub fn Tilt.choices(self) -> List<Tilt> {
   choices
 }
 
+pub fn Tilt.distance_to(self, other: Tilt) -> Degrees {
+  max(@degrees - other.degrees, other.degrees - @degrees)
+}
+
 pub fn Tilt.radians(self) -> F64 { (F64(@degrees.units) / 100.0).to_radians() }
 
 pub Tilt is Shown {

@@ -1,0 +1,113 @@
+import ./grid
+import ./plain
+import ./samples { Town, csv_of, panel, random_town, terrain_of, tilt_of }
+import ./scene { Antenna, Required }
+import ./scene_file { Radio }
+import ./tilts { Range }
+
+// Goes round the antennas until a whole round changes nothing, with a fresh survey for each trial.
+fn plain_changes(town: Town) -> List<Change> {
+  var chosen = town.scene.starting_tilts(), changes = List<Change>()
+  loop {
+    count_before = changes.size
+    for antenna in 0..chosen.size {
+      from = chosen[antenna]
+      served_now = plain.score(town, chosen).people_served
+      trials = from.choices().map(to => {
+        var trial = copy chosen
+        trial[antenna] = to
+        Change { antenna, from, to, score: plain.score(town, trial) }
+      })
+
+      allowed =
+        trials.filter(it => it.score.people_served > served_now and it.score.required_missed == 0)
+      ranked = allowed.sorted_by(it => {
+        (
+          -it.score.people_served,
+          (it.to.degrees.units - from.degrees.units).abs(),
+          it.to.degrees.units,
+        )
+      })
+
+      best = ranked.first() else continue
+      chosen[antenna] = best.to
+      changes.push(best)
+    }
+
+    if changes.size == count_before { return changes }
+  }
+}
+
+test "the search makes just the changes that a plain search makes" (seed: u32) {
+  town = random_town(seed)
+  found = plan(town.scene, town.people.cells)
+  expect found.changes == plain_changes(town)
+  expect found.first_score == plain.score(town, town.scene.starting_tilts())
+  expect found.score == plain.score(town, found.tilts)
+}
+
+// One mast at the west end of a strip of four cells, which starts level. It serves the first cell
+// from 7° on, the second up to 12°, the third up to 8° and the last up to 5°.
+fn strip(people: Str, required: [Size]) -> Town {
+  Town {
+    scene: Scene {
+      terrain: terrain_of(4, 1, 200.0, (_, _) => 0),
+      radio: Radio { min_signal_dbm: -41.8, loss_exponent: 2.2 },
+      antennas: [panel(0.0, 100.0, 90.0, tilt_of(0, Range { low: 0, high: 20, step: 1 }))],
+      required: required.map(location => Required { name: "place", location }),
+    },
+    people: grid.read_people(people),
+  }
+}
+
+fn outcome(town: Town) -> Text {
+  found = plan(town.scene, town.people.cells)
+  "{found.tilts[0]} serves {found.score.people_served}, misses {found.score.required_missed}"
+}
+
+test "the smallest turn that serves the most people is chosen" {
+  expect outcome(strip("100,10,10,10", [])) == "7° serves 120, misses 0"
+}
+
+test "a turn that serves as many people, or fewer, isn't made" {
+  expect outcome(strip("10,10,10,10", [])) == "0° serves 30, misses 0"
+  expect outcome(strip("9,10,10,10", [])) == "0° serves 30, misses 0"
+  expect outcome(strip("0,0,0,0", [])) == "0° serves 0, misses 0"
+}
+
+test "a required place isn't given up for any number of people, even if nobody lives there" {
+  expect outcome(strip("1000000,10,10,0", [3])) == "0° serves 20, misses 0"
+}
+
+test "a place that starts uncovered has to be covered by the first change" {
+  expect outcome(strip("100,10,10,10", [0, 0])) == "7° serves 120, misses 0"
+
+  // Covering it would serve nobody more, or would uncover the other one.
+  expect outcome(strip("0,10,10,10", [0, 0])) == "0° serves 30, misses 2"
+  expect outcome(strip("100,10,10,10", [0, 3])) == "0° serves 30, misses 1"
+}
+
+test "the random towns give the search something to do" {
+  towns = List.filled_by(40, seed => random_town(u32(seed)))
+  counts = towns.map(town => plan(town.scene, town.people.cells).changes.size)
+  expect counts.count(n => n >= 1) >= 10
+}
+
+// Small random towns settle in a change or two, so this one is made to need several rounds.
+test "in a crowded town, the search comes back to antennas that it has turned" {
+  level = tilt_of(0, Range { low: 0, high: 14, step: 2 })
+  var antennas = List<Antenna>()
+  for (east, north) in [(250.0, 280.0), (950.0, 330.0), (560.0, 790.0)] {
+    for azimuth in [20.0, 140.0, 260.0] { antennas.push(panel(east, north, azimuth, level)) }
+  }
+
+  terrain = terrain_of(12, 10, 100.0, (column, row) => column * row % 7)
+  town = Town {
+    scene: Scene { terrain, radio: Radio { min_sinr_db: 6.0 }, antennas, required: [] },
+    people: grid.read_people(csv_of(12, 10, (column, row) => (column * 7 + row * 13) % 40)),
+  }
+
+  changes = plan(town.scene, town.people.cells).changes
+  expect Set.of(changes.map(change => change.antenna)).size < changes.size
+  expect changes == plain_changes(town)
+}
