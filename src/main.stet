@@ -2,17 +2,26 @@
 import cli
 import io
 import system
-import ./grid
+import ./grid { Grid }
 import ./report
 import ./scene { Scene }
+import ./study { Study }
 
 // Shows where antennas' beams meet the ground, and chooses tilts that serve the most people.
 type Command =
   | beams(scene: cli.File, heights: cli.File)  // print where each beam meets the ground
+  // choose tilts, and write maps
+  | plan(scene: cli.File, heights: cli.File, people: cli.File, Plan)
+
+data Plan {
+  out: cli.File,  // the folder to write to
+}
 
 Command is cli.Cli
+Plan is cli.Cli { out as "--out FOLDER" }
 
 table Failure  | exit_code: u8 {
+  uncovered    | 1
   bad_input    | 2
   cannot_write | 3
 }
@@ -36,24 +45,89 @@ fn read_scene(scene_path: cli.File, heights_path: cli.File) -> Scene {
   scene.read(source, heights) catch e { fail bad_file(scene_path, e.message) }
 }
 
+fn read_people(path: cli.File, heights: Grid<F32>) -> Grid<u32> {
+  people = grid.read_people(read_text(path)) catch grid.BadGrid(e) {
+    fail bad_file(path, e.message)
+  }
+
+  if people.columns != heights.columns or people.rows != heights.rows {
+    fail bad_file(
+      path,
+      "it's {people.columns} by {people.rows}, but the heights are {heights.columns} by {heights.rows}",
+    )
+  }
+
+  people
+}
+
+fn cannot_write(e: io.Error) -> Stop { Stop { failure: :cannot_write, message: "{e.unquoted()}" } }
+
 fn print(text: Str) {
-  io.with_stdout(add => add(text)) catch e { fail Stop { failure: :cannot_write, message: "{e}" } }
+  io.with_stdout(add => add(text)) catch e { fail cannot_write(e) }
 }
 
-fn show_beams(site: Scene) -> u8 {
+fn refuse_to_overwrite(output: Path, inputs: [cli.File]) {
+  for input in inputs {
+    is_same = io.is_same_file(output, input.path()) catch e { fail cannot_write(e) }
+    if is_same { fail bad_file(input, "the output would overwrite it") }
+  }
+}
+
+fn show_beams(scene_path: cli.File, heights_path: cli.File) {
+  site = read_scene(scene_path, heights_path)
   print(report.beams_table(site, site.starting_tilts()))
-  0
 }
 
-fn run(command: Command) -> u8 {
+table Output  | file_name: Str {
+  before_grid | "before.csv"
+  after_grid  | "after.csv"
+  tilts       | "tilts.csv"
+}
+
+fn contents_of(output: Output, site: Scene, people: Grid<u32>, found: Study) -> List<u8> {
+  match output {
+    :before_grid => report.assignments_csv(found.before.services, people.columns).into_bytes()
+    :after_grid => report.assignments_csv(found.after.services, people.columns).into_bytes()
+    :tilts => report.tilts_csv(site, found).into_bytes()
+  }
+}
+
+fn plan(scene_path: cli.File, heights_path: cli.File, people_path: cli.File, folder: Path) {
+  site = read_scene(scene_path, heights_path)
+  people = read_people(people_path, site.terrain.heights)
+  io.make_folders(folder) catch e { fail cannot_write(e) }
+  for output in Output.all {
+    refuse_to_overwrite("{folder}/{output.file_name}", [scene_path, heights_path, people_path])
+  }
+
+  found = Study.of(site, people.cells)
+  for output in Output.all {
+    contents = contents_of(output, site, people, found)
+    io.save("{folder}/{output.file_name}", contents) catch e { fail cannot_write(e) }
+  }
+
+  print(report.study_text(site, found))
+  if not found.after.uncovered.is_empty() {
+    names = found.after.uncovered.join(", ")
+    fail Stop {
+      failure: :uncovered,
+      message: "no tilt was changed, and these aren't covered: {names}",
+    }
+  }
+}
+
+fn run(command: Command) {
   match command {
-    :beams(scene_path, heights_path) => show_beams(read_scene(scene_path, heights_path))
+    :beams(site, heights) => show_beams(site, heights)
+    :plan(site, heights, people, options) => plan(site, heights, people, options.out.path())
   }
 }
 
 fn main() -> u8 {
   command = cli.read<Command>("tilt") catch e { return cli.report(e) }
   run(command) catch stop {
-    io.report(stop.failure.exit_code, "tilt: {system.unquoted_line(stop.message)}")
+    return io.report(stop.failure.exit_code, "tilt: {system.unquoted_line(stop.message)}")
   }
+
+  0
 }

@@ -1,7 +1,10 @@
-// The text that the commands print.
+// The text that the commands print, and the CSV files that they write.
+import csv
 import unicode
+import ./coverage { Service }
 import ./footprint { Landing }
 import ./scene { Scene }
+import ./study { Study }
 import ./tilts { Tilt }
 
 // Lists where each antenna's beam lands, given a tilt for each.
@@ -31,4 +34,77 @@ pub fn meters_text(meters: F64?) -> Text {
   some(known) = meters else return "off the map"
   whole = known.round().to_int() else panic("a distance on the map is finite")
   "{whole.with_commas()} m"
+}
+
+pub fn study_text(scene: Scene, study: Study) -> Text {
+  [
+    changes_table(scene, study),
+    beams_table(scene, study.after.tilts),
+    people_table(scene, study),
+  ].join("\n")
+}
+
+fn changes_table(scene: Scene, study: Study) -> Text {
+  if study.changes.is_empty() {
+    return "No change serves more people with every required location covered.\n"
+  }
+
+  var rows: List<List<Text>> = [["Change", "From", "To", "People served"]]
+  for change in study.changes {
+    name = scene.antennas[change.antenna].name
+    rows.push([name, "{change.from}", "{change.to}", change.score.people_served.with_commas()])
+  }
+
+  unicode.format_table(rows, [:left, :right, :right, :right])
+}
+
+fn people_table(scene: Scene, study: Study) -> Text {
+  (before, after) = (study.before.census, study.after.census)
+  covered_before = scene.required.size - study.before.uncovered.size
+  covered_after = scene.required.size - study.after.uncovered.size
+  rows: List<List<Text>> = [
+    ["", "Before", "After"],
+    ["People served", before.served.with_commas(), after.served.with_commas()],
+    ["Lost to interference", before.drowned.with_commas(), after.drowned.with_commas()],
+    ["Signal too weak", before.weak.with_commas(), after.weak.with_commas()],
+    [
+      "Required locations covered",
+      "{covered_before} of {scene.required.size}",
+      "{covered_after} of {scene.required.size}",
+    ],
+  ]
+
+  unicode.format_table(rows, [:left, :right, :right])
+}
+
+pub fn tilts_csv(scene: Scene, study: Study) -> Text {
+  var out = csv.Writer.for_people(',', line_ending: :lf)
+  out.write_row(["number", "antenna", "tilt_before", "tilt_after", "served_before", "served_after"])
+  for i, antenna in scene.antennas {
+    out.write_row([
+      "{i + 1}",
+      antenna.name,
+      "{study.before.tilts[i].degrees}",
+      "{study.after.tilts[i].degrees}",
+      "{study.before.census.by_antenna[i]}",
+      "{study.after.census.by_antenna[i]}",
+    ])
+  }
+
+  out.take_text()
+}
+
+// A grid like the inputs, with the number of each location's antenna, or 0 for none.
+pub fn assignments_csv(services: [Service], columns: Size) -> Text {
+  var out = ""
+  for row in services.chunks(columns) {
+    for column, service in row {
+      if column > 0 { out.push(',') }
+      out.add_int(if service is :served(antenna) { Int(antenna) + 1 } else { 0 })
+    }
+
+    out.push('\n')
+  }
+
+  out
 }

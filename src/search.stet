@@ -27,7 +27,7 @@ pub type Plan {
   claim every i, tilt in @tilts { tilt.range == @first_tilts[i].range }
 
   // However the search goes, it never leaves the town worse off.
-  claim @score.people_served >= @first_score.people_served
+  claim @changes.is_empty() or @score.people_served > @first_score.people_served
   claim @score.required_missed == 0 or @score == @first_score
 
 spec fn score_after(first_score: Score, changes: [Change], count: Int) -> Score {

@@ -1,0 +1,50 @@
+// A search, with a fresh survey of the town before it and after it.
+import ./coverage { Census, Service }
+import ./scene { Scene }
+import ./search { Change }
+import ./tally { Score }
+import ./tilts { Tilt }
+
+pub data Study { before: Outcome, changes: List<Change>, after: Outcome }
+
+// `uncovered` names the required places that aren't served.
+pub data Outcome {
+  tilts: List<Tilt>,
+  services: List<Service>,
+  census: Census,
+  uncovered: List<Text>,
+}
+
+pub fn Study.of(scene: Scene, people: [u32]) -> Study {
+  // The tilts that are reported are whole steps within their antennas' ranges.
+  claim result.after.tilts.size == scene.antennas.size
+  claim every i, tilt in result.after.tilts { scene.antennas[i].tilt.range.allows(tilt.degrees) }
+
+  // By the surveys' own counts, any changes serve more people and cover every required place.
+  claim if result.changes.is_empty() {
+    result.after.tilts == result.before.tilts
+  } else {
+    result.after.census.served > result.before.census.served and result.after.uncovered.is_empty()
+  }
+
+  plan = search.plan(scene, people)
+  Study {
+    before: confirmed(scene, people, plan.first_tilts, plan.first_score),
+    changes: plan.changes,
+    after: confirmed(scene, people, plan.tilts, plan.score),
+  }
+}
+
+// Surveys the town, and panics unless that gives the score that the search went by.
+fn confirmed(scene: Scene, people: [u32], chosen: [Tilt], score: Score) -> Outcome {
+  services = coverage.survey(scene, chosen)
+  census = Census.of(services, people, scene.antennas.size)
+  uncovered = scene.required
+    .filter(place => services[place.location] is not :served(_))
+    .map(place => place.name)
+  if census.served != score.people_served or uncovered.size != score.required_missed {
+    panic("the search's count differs from a fresh survey's")
+  }
+
+  Outcome { tilts: copy chosen, services, census, uncovered }
+}
