@@ -1,0 +1,27 @@
+#!/bin/sh
+# Plans the example town with the built program, $PROGRAM, and checks its files against each other.
+set -eu
+
+fail() { echo "$1"; exit 1; }
+
+"$(dirname "$0")/../examples/make-town.sh" town
+"$PROGRAM" beams town/scene.json town/heights.csv > beams
+[ "$(wc -l < beams)" -eq 17 ] || fail "expected a line for each of 16 antennas"
+
+"$PROGRAM" plan town/scene.json town/heights.csv town/people.csv --out maps > report
+grep -q 'Required locations covered  *3 of 3  *3 of 3' report || fail "a required place was lost"
+
+# Adds up the people whose location has an antenna in the grid $1.
+count_served() {
+  paste -d, town/people.csv "$1" | awk -F, '
+    NF != 800 { exit 1 }
+    { for (i = 1; i <= 400; i++) if ($(i + 400) != 0) served += $i }
+    END { print served }'
+}
+
+before=$(count_served maps/before.csv)
+after=$(count_served maps/after.csv)
+[ "$after" -gt $((before * 3 / 2)) ] || fail "expected a large gain, but went from $before to $after"
+tr -d , < report | grep -q "^People served  *$before  *$after\$" || fail "the report differs from the grids"
+[ "$(awk -F, 'NR > 1 { n += $6 } END { print n }' maps/tilts.csv)" -eq "$after" ] ||
+  fail "tilts.csv differs from the grids"
