@@ -38,6 +38,19 @@ pub data Turn { sin: F32, cos: F32 }
 fn Turn.by(radians: F64) -> Turn { Turn { sin: F32(radians.sin()), cos: F32(radians.cos()) } }
 pub fn Turn.of(tilt: Tilt) -> Turn { Turn.by(tilt.radians()) }
 
+// How far from level any of several tilts goes.
+pub type Sweep { max_sin: F32, min_cos: F32 }
+
+pub fn Sweep.of(turns: [Turn]) -> Sweep {
+  var sweep = Sweep { max_sin: 0.0, min_cos: 1.0 }
+  for turn in turns {
+    sweep.max_sin = greater(sweep.max_sin, turn.sin.abs())
+    sweep.min_cos = lesser(sweep.min_cos, turn.cos)
+  }
+
+  sweep
+}
+
 // An antenna, apart from its tilt, in the form that the loops need.
 pub type Beam {
   east: F32,
@@ -103,6 +116,20 @@ pub inline fn Beam.shape_loss_db(self, view: View, tilt: Turn) -> Row {
     vertical_loss = lesser(@vertical_db * vertical * vertical, max_vertical_loss_db)
     loss[k] =
       lesser((@horizontal_db * horizontal).mul_add(horizontal, vertical_loss), max_shape_loss_db)
+  }
+
+  loss
+}
+
+// No tilt in the sweep has a loss below this, apart from rounding. It counts only the horizontal
+// loss, as if each location were as far along the beam as any of those tilts could bring it.
+pub inline fn Beam.least_shape_loss_db(self, view: View, sweep: Sweep) -> Row {
+  var loss = [F32(0); lanes]
+  for k in 0..lanes {
+    ahead = greater(view.ahead[k], view.ahead[k] * sweep.min_cos)
+    along_beam = view.up[k].abs().mul_add(sweep.max_sin, ahead) + 1e-6
+    horizontal = angle_from_axis(along_beam, view.aside[k])
+    loss[k] = lesser(@horizontal_db * horizontal * horizontal, max_shape_loss_db)
   }
 
   loss

@@ -3,7 +3,7 @@
 // Every power here is a whole number, and a location's powers add up to less than 2^53, so an F64
 // holds their sum exactly. The order of adding then makes no difference, and a signal can be taken
 // out again without a trace. The search depends on that to agree with a fresh survey.
-import ./beam { Beam, Block, Turn, View }
+import ./beam { Beam, Block, Sweep, Turn, View }
 import ./lane_math { Row, exp2, greater, lanes, lesser }
 import ./scene { Scene }
 import ./tilts { Tilt }
@@ -71,6 +71,21 @@ pub inline fn Receivers.signal(self, source: Beam, view: View, turn: Turn) -> Ro
   }
 
   signal
+}
+
+// This is several times what rounding and the polynomials can be off by.
+const slack_db: F32 = 0.01
+
+// Every tilt in the sweep gives a signal between these two.
+pub inline fn Receivers.signal_bounds(self, source: Beam, view: View, sweep: Sweep) -> (Row, Row) {
+  least_loss = source.least_shape_loss_db(view, sweep)
+  var low = [F32(0); lanes], high = [F32(0); lanes]
+  for k in 0..lanes {
+    low[k] = power_of(view.peak_dbm[k] - beam.max_shape_loss_db - slack_db, @octaves_at_0_dbm[k])
+    high[k] = power_of(view.peak_dbm[k] - least_loss[k] + slack_db, @octaves_at_0_dbm[k])
+  }
+
+  (low, high)
 }
 
 // `total` is the noise plus every signal, and `antenna` is the one that sends the strongest.

@@ -1,6 +1,7 @@
 // Counts who would be served if one antenna were turned, without working out the others again.
 import parallel
-import ./beam { Block, Turn }
+import ./beam { Block, Sweep, Turn, View }
+import ./grid { Grid }
 import ./lane_math { Row, greater, lanes }
 import ./reception { Heard, Network, Receivers }
 import ./scene { Scene }
@@ -13,8 +14,15 @@ fn Score.add(edit self, other: Score) {
   @required_missed += other.required_missed
 }
 
+fn Score.minus(self, other: Score) -> Score {
+  Score {
+    people_served: @people_served - other.people_served,
+    required_missed: @required_missed - other.required_missed,
+  }
+}
+
 // Only the locations that have people or are required can change a score, so no others are kept.
-pub type Tally { network: Network, groups: List<Group> }
+pub type Tally { network: Network, groups: List<Group>, pub readonly score: Score }
 
 // `required` counts the required places in each location. Spare lanes have none, and no people.
 data Group { receivers: Receivers, heard: Heard, people: [u32; lanes], required: [u32; lanes] }
@@ -27,7 +35,7 @@ pub fn Tally.new(scene: Scene, people: [u32]) -> Tally {
   for place in scene.required { required[place.location] += 1 }
 
   network = Network.of(scene, scene.starting_tilts())
-  counted = scene.terrain.locations().filter(at => people[at] > 0 or required[at] > 0)
+  counted = in_tiles(scene.terrain.heights).filter(at => people[at] > 0 or required[at] > 0)
   groups = parallel.filled_by(counted.size.ceil_div(lanes), index => {
     locations = counted[index * lanes..].first_items(lanes)
     new_group(
@@ -38,7 +46,24 @@ pub fn Tally.new(scene: Scene, people: [u32]) -> Tally {
     )
   })
 
-  Tally { network, groups }
+  score = score_of(network, groups)
+  Tally { network, groups, score }
+}
+
+// Lists the locations so that each group is a square and not a line. Fewer groups then lie across
+// the edge of an antenna's area, where they can't be skipped.
+fn in_tiles(heights: Grid<F32>) -> List<Size> {
+  side = lanes.isqrt()
+  var locations = List<Size>()
+  for top in 0..heights.rows by side {
+    for column in 0..heights.columns {
+      for row in top..min(top + side, heights.rows) {
+        locations.push(row * heights.columns + column)
+      }
+    }
+  }
+
+  locations
 }
 
 fn gather(counts: [u32], locations: [Size]) -> [u32; lanes] {
@@ -57,52 +82,80 @@ simd fn new_group(
   Group { receivers, heard: network.listen(receivers), people, required }
 }
 
-pub fn Tally.score(self) -> Score {
-  var score = Score {}
-  for group in @groups {
-    score.add(group.score_with(@network, group.heard, [0.0; lanes]))
-  }
-
-  score
-}
-
 // Enough parts to keep every core busy, when some parts of the map take longer than others.
 const parts = 64
+
+fn score_of(network: Network, groups: [Group]) -> Score {
+  parallel.fold(
+    groups.size,
+    parts,
+    Score {},
+    (edit score, index) => score.add(groups[index].score(network)),
+    (edit score, take part) => score.add(part),
+  )
+}
 
 // Returns the score for each of `choices`, if that antenna had it and the others stayed as they
 // are.
 pub fn Tally.scores_with(self, antenna: Size, choices: [Tilt]) -> List<Score> {
   turns = choices.map(tilt => Turn.of(tilt))
-  parallel.fold(
+  sweep = Sweep.of(turns + [@network.turns[antenna]])
+  var scores = parallel.fold(
     @groups.size,
     parts,
     List.filled(turns.size, Score {}),
-    (edit scores, index) => @groups[index].try_turns(@network, antenna, turns, edit scores),
-    (edit scores, take part) => {
-      for i, score in part { scores[i].add(score) }
+    (edit gains, index) => @groups[index].add_gains(@network, antenna, turns, sweep, edit gains),
+    (edit gains, take part) => {
+      for i, gain in part { gains[i].add(gain) }
     },
   )
+
+  for edit score in scores { score.add(@score) }
+  scores
 }
 
 pub fn Tally.turn(edit self, antenna: Size, tilt: Tilt) {
   turn = Turn.of(tilt)
   @groups.parallel_each((_, edit group) => group.turn(@network, antenna, turn))
   @network.turns[antenna] = turn
+  @score = score_of(@network, @groups)
 }
 
-simd fn Group.try_turns(
+// Adds to `gains` how each of `turns` would change the group's score.
+simd fn Group.add_gains(
   self,
   network: Network,
   antenna: Size,
   turns: [Turn],
-  edit scores: [Score],
+  sweep: Sweep,
+  edit gains: [Score],
 ) {
   source = network.beams[antenna]
   view = source.view(@receivers.block)
+  (low, high) = @receivers.signal_bounds(source, view, sweep)
+  if not @may_change(network, u32(antenna), low, high) { return }
+
+  now = @score_with(network, @heard, silence)
   others = @without(network, antenna, view)
   for i, turn in turns {
-    scores[i].add(@score_with(network, others, @receivers.signal(source, view, turn)))
+    gains[i].add(@score_with(network, others, @receivers.signal(source, view, turn)).minus(now))
   }
+}
+
+// Whether a location could gain or lose its service, as the antenna's signal moves between `low`
+// and `high`. On a large map, most are too far from the antenna or too well served by another.
+inline fn Group.may_change(self, network: Network, antenna: u32, low: Row, high: Row) -> Bool {
+  var in_doubt: u32 = 0
+  for k in 0..lanes {
+    swing = F64(high[k]) - F64(low[k])
+    least = if @heard.antenna[k] == antenna { low[k] } else { @heard.strongest[k] }
+    most = greater(high[k], @heard.strongest[k])
+    at_worst = network.serves(least, @heard.total[k] + swing, @receivers.min_signal[k])
+    at_best = network.serves(most, @heard.total[k] - swing, @receivers.min_signal[k])
+    in_doubt |= if at_worst == at_best { 0 } else { 1 }
+  }
+
+  in_doubt != 0
 }
 
 simd fn Group.turn(edit self, network: Network, antenna: Size, turn: Turn) {
@@ -114,16 +167,24 @@ simd fn Group.turn(edit self, network: Network, antenna: Size, turn: Turn) {
 
 // What the group hears from the other antennas. Where this one is the strongest, the next one isn't
 // known, so the group listens again. That's a small part of the map for each antenna.
-inline fn Group.without(self, network: Network, antenna: Size, view: beam.View) -> Heard {
-  var is_strongest = false
-  for k in 0..lanes { is_strongest |= @heard.antenna[k] == u32(antenna) }
-  if is_strongest { return network.listen(@receivers, except: antenna) }
+inline fn Group.without(self, network: Network, antenna: Size, view: View) -> Heard {
+  number = u32(antenna)
+  var strongest_at: u32 = 0
+  for k in 0..lanes {
+    strongest_at |= if @heard.antenna[k] == number { u32(1) << k } else { 0 }
+  }
+
+  if strongest_at != 0 { return network.listen(@receivers, except: antenna) }
 
   signal = @receivers.signal(network.beams[antenna], view, network.turns[antenna])
   var others = @heard
   for k in 0..lanes { others.total[k] -= F64(signal[k]) }
   others
 }
+
+const silence: Row = [0.0; lanes]
+
+simd fn Group.score(self, network: Network) -> Score { @score_with(network, @heard, silence) }
 
 // The group's score if it hears `signal` as well as `others`.
 inline fn Group.score_with(self, network: Network, others: Heard, signal: Row) -> Score {
