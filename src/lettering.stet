@@ -121,6 +121,19 @@ pub fn Pen.width_of(self, text: Str) -> F64 {
   trace_text(text, (_, _) => {}) * @size / capital_height
 }
 
+// Returns the text, or as much of it as fits in `width` with dots after it.
+pub fn Pen.shortened(self, text: Str, width: F64) -> Text {
+  if @width_of(text) <= width { return text }
+
+  var kept = ""
+  for c in text.chars {
+    if @width_of("{kept}{c}...") > width { break }
+    kept.push_char(c)
+  }
+
+  kept + "..."
+}
+
 // `corner` is the top left corner of a first capital.
 pub fn Pen.write(self, edit page: Canvas, corner: Spot, text: Str) {
   scale = @size / capital_height

@@ -21,3 +21,8 @@ test "a text's width counts the gaps between its letters" {
   pen = Pen { size: 14.0, color: canvas.black }
   expect ["", "H", "HH"].map(text => pen.width_of(text).to_fixed(1)) == ["0.0", "8.0", "19.6"]
 }
+
+test "a text that's too wide is shortened" {
+  pen = Pen { size: 7.0, color: canvas.black }
+  expect [30.0, 20.0, 0.0].map(width => pen.shortened("HHHHH", width)) == ["HHHHH", "HH...", "..."]
+}

@@ -6,6 +6,7 @@ import ./grid { Grid }
 import ./report
 import ./scene { Scene }
 import ./study { Study }
+import ./town_map
 
 // Shows where antennas' beams meet the ground, and chooses tilts that serve the most people.
 type Command =
@@ -79,6 +80,8 @@ fn show_beams(scene_path: cli.File, heights_path: cli.File) {
 }
 
 table Output  | file_name: Str {
+  before_map  | "before.png"
+  after_map   | "after.png"
   before_grid | "before.csv"
   after_grid  | "after.csv"
   tilts       | "tilts.csv"
@@ -86,6 +89,8 @@ table Output  | file_name: Str {
 
 fn contents_of(output: Output, site: Scene, people: Grid<u32>, found: Study) -> List<u8> {
   match output {
+    :before_map => town_map.draw("Before", site, people.cells, found.before).to_png()
+    :after_map => town_map.draw("After", site, people.cells, found.after).to_png()
     :before_grid => report.assignments_csv(found.before.services, people.columns).into_bytes()
     :after_grid => report.assignments_csv(found.after.services, people.columns).into_bytes()
     :tilts => report.tilts_csv(site, found).into_bytes()

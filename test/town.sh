@@ -25,3 +25,8 @@ after=$(count_served maps/after.csv)
 tr -d , < report | grep -q "^People served  *$before  *$after\$" || fail "the report differs from the grids"
 [ "$(awk -F, 'NR > 1 { n += $6 } END { print n }' maps/tilts.csv)" -eq "$after" ] ||
   fail "tilts.csv differs from the grids"
+
+for map in before after; do
+  [ "$(head -c 4 maps/$map.png | tail -c 3)" = PNG ] || fail "$map.png isn't a PNG"
+done
+if cmp -s maps/before.png maps/after.png; then fail "the two maps are the same"; fi

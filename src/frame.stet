@@ -1,0 +1,80 @@
+// The part of a picture that shows the ground from above, with north at the top.
+import vectors { vec2 }
+import ./canvas { Area, Canvas, Color, Spot, black, rgb, white }
+import ./lettering { Pen }
+import ./terrain { Point, Terrain }
+
+pub const margin = 30
+pub const content_width = 1200
+pub const page_width = content_width + 2 * margin
+
+pub const ink = rgb(0x1f2430)
+pub const heading = Pen { size: 24.0, color: ink, thickness: 3.0 }
+pub const caption = Pen { size: 13.0, color: ink }
+
+pub fn spot(x: Int, y: Int) -> Spot { vec2(F64(x), F64(y)) }
+
+pub data Frame { terrain: read Terrain, area: Area, pixels_per_m: F64 }
+
+// As large as fits the page's width and `max_height`, and centered.
+pub fn Frame.fit(terrain: Terrain, top: Int, max_height: Int) -> Frame {
+  pixels_per_m = min(F64(content_width) / terrain.width_m(), F64(max_height) / terrain.depth_m())
+  width = (terrain.width_m() * pixels_per_m).round().to_int_clamped(1, content_width)
+  height = (terrain.depth_m() * pixels_per_m).round().to_int_clamped(1, max_height)
+  Frame { terrain, area: Area { left: (page_width - width) / 2, top, width, height }, pixels_per_m }
+}
+
+pub fn Frame.bottom(self) -> Int { @area.top + @area.height }
+
+pub fn Frame.spot_of(self, point: Point) -> Spot {
+  spot(@area.left, @bottom()) + vec2(point.east, -point.north).scale(@pixels_per_m)
+}
+
+// x and y count pixels within the frame.
+pub fn Frame.point_at(self, x: Int, y: Int) -> Point {
+  Point {
+    east: (F64(x) + 0.5) / F64(@area.width) * @terrain.width_m(),
+    north: (1.0 - (F64(y) + 0.5) / F64(@area.height)) * @terrain.depth_m(),
+  }
+}
+
+// Gives each pixel its location's color, shaded as if the sun were in the north-west.
+pub fn Frame.paint(self, edit page: Canvas, color_of: fn(Size) -> Color) {
+  page.paint(@area, (x, y) => {
+    point = @point_at(x, y)
+    step = @terrain.cell_m
+    toward_sun = @terrain.height_at(Point { east: point.east - step, north: point.north + step })
+    away = @terrain.height_at(Point { east: point.east + step, north: point.north - step })
+    light = (0.6 * (away - toward_sun) / step).clamp(-0.3, 0.3)
+    color_of(@terrain.location_at(point)).mix(if light > 0.0 { white } else { black }, light.abs())
+  })
+}
+
+// Draws a bar of a round length, just below the frame.
+pub fn Frame.draw_scale(self, edit page: Canvas) {
+  meters = round_length(200.0 / @pixels_per_m)
+  left = spot(@area.left, @bottom() + 16)
+  right = left + vec2(meters * @pixels_per_m, 0.0)
+  page.line(left, right, 3.0, ink)
+  caption.write(edit page, right + vec2(10.0, -6.5), "{meters.round_to(3)} m")
+}
+
+// The largest length up to `limit` that is 1, 2 or 5 times a power of ten.
+pub fn round_length(limit: F64) -> F64 {
+  power = F64(10).pow(limit.log10().floor())
+  power * if limit >= 5.0 * power { 5.0 } else if limit >= 2.0 * power { 2.0 } else { 1.0 }
+}
+
+expect [1.0, 19.9, 200.0, 999.0].map(limit => round_length(limit)) == [1.0, 10.0, 200.0, 500.0]
+
+pub fn draw_marker(edit page: Canvas, center: Spot, diameter: F64, color: Color) {
+  page.dot(center, diameter + 4.0, white)
+  page.dot(center, diameter, color)
+}
+
+// Draws a legend's entry, and returns where the next one in its row begins.
+pub fn draw_key(edit page: Canvas, corner: Spot, color: Color, text: Str) -> Spot {
+  page.dot(corner + vec2(8.0, 6.5), 16.0, color)
+  caption.write(edit page, corner + vec2(24.0, 0.0), text)
+  corner + vec2(caption.width_of(text) + 52.0, 0.0)
+}
