@@ -14,27 +14,44 @@ pub const caption = Pen { size: 13.0, color: ink }
 
 pub fn spot(x: Int, y: Int) -> Spot { vec2(F64(x), F64(y)) }
 
-pub data Frame { terrain: read Terrain, area: Area, pixels_per_m: F64 }
+// A rectangle of the map, from its south-west corner.
+pub data Window { corner: Point, width_m: F64, depth_m: F64 }
+
+pub fn Window.whole(terrain: Terrain) -> Window {
+  Window {
+    corner: Point { east: 0.0, north: 0.0 },
+    width_m: terrain.width_m(),
+    depth_m: terrain.depth_m(),
+  }
+}
+
+pub data Frame { terrain: read Terrain, window: Window, area: Area, pixels_per_m: F64 }
 
 // As large as fits the page's width and `max_height`, and centered.
-pub fn Frame.fit(terrain: Terrain, top: Int, max_height: Int) -> Frame {
-  pixels_per_m = min(F64(content_width) / terrain.width_m(), F64(max_height) / terrain.depth_m())
-  width = (terrain.width_m() * pixels_per_m).round().to_int_clamped(1, content_width)
-  height = (terrain.depth_m() * pixels_per_m).round().to_int_clamped(1, max_height)
-  Frame { terrain, area: Area { left: (page_width - width) / 2, top, width, height }, pixels_per_m }
+pub fn Frame.fit(terrain: Terrain, window: Window, top: Int, max_height: Int) -> Frame {
+  pixels_per_m = min(F64(content_width) / window.width_m, F64(max_height) / window.depth_m)
+  width = (window.width_m * pixels_per_m).round().to_int_clamped(1, content_width)
+  height = (window.depth_m * pixels_per_m).round().to_int_clamped(1, max_height)
+  Frame {
+    terrain,
+    window,
+    area: Area { left: (page_width - width) / 2, top, width, height },
+    pixels_per_m,
+  }
 }
 
 pub fn Frame.bottom(self) -> Int { @area.top + @area.height }
 
 pub fn Frame.spot_of(self, point: Point) -> Spot {
-  spot(@area.left, @bottom()) + vec2(point.east, -point.north).scale(@pixels_per_m)
+  offset = vec2(point.east - @window.corner.east, @window.corner.north - point.north)
+  spot(@area.left, @bottom()) + offset.scale(@pixels_per_m)
 }
 
 // x and y count pixels within the frame.
-pub fn Frame.point_at(self, x: Int, y: Int) -> Point {
+fn Frame.point_at(self, x: Int, y: Int) -> Point {
   Point {
-    east: (F64(x) + 0.5) / F64(@area.width) * @terrain.width_m(),
-    north: (1.0 - (F64(y) + 0.5) / F64(@area.height)) * @terrain.depth_m(),
+    east: @window.corner.east + (F64(x) + 0.5) / F64(@area.width) * @window.width_m,
+    north: @window.corner.north + (1.0 - (F64(y) + 0.5) / F64(@area.height)) * @window.depth_m,
   }
 }
 
@@ -50,6 +67,20 @@ pub fn Frame.paint(self, edit page: Canvas, color_of: fn(Size) -> Color) {
   })
 }
 
+// Draws the border of the locations that are inside some region.
+pub fn Frame.outline(self, edit page: Canvas, is_inside: [Bool]) {
+  for y in 1..@area.height {
+    for x in 1..@area.width {
+      here = is_inside[@terrain.location_at(@point_at(x, y))]
+      to_west = is_inside[@terrain.location_at(@point_at(x - 1, y))]
+      to_north = is_inside[@terrain.location_at(@point_at(x, y - 1))]
+      if here != to_west or here != to_north {
+        page.dot(spot(@area.left + x, @area.top + y), 2.0, ink)
+      }
+    }
+  }
+}
+
 // Draws a bar of a round length, just below the frame.
 pub fn Frame.draw_scale(self, edit page: Canvas) {
   meters = round_length(200.0 / @pixels_per_m)
@@ -60,7 +91,7 @@ pub fn Frame.draw_scale(self, edit page: Canvas) {
 }
 
 // The largest length up to `limit` that is 1, 2 or 5 times a power of ten.
-pub fn round_length(limit: F64) -> F64 {
+fn round_length(limit: F64) -> F64 {
   power = F64(10).pow(limit.log10().floor())
   power * if limit >= 5.0 * power { 5.0 } else if limit >= 2.0 * power { 2.0 } else { 1.0 }
 }

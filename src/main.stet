@@ -2,23 +2,32 @@
 import cli
 import io
 import system
+import ./beam_picture
 import ./grid { Grid }
 import ./report
 import ./scene { Scene }
 import ./study { Study }
+import ./tilts
 import ./town_map
 
 // Shows where antennas' beams meet the ground, and chooses tilts that serve the most people.
 type Command =
   | beams(scene: cli.File, heights: cli.File)  // print where each beam meets the ground
+  | draw(scene: cli.File, heights: cli.File, antenna: Text, Draw)  // draw one antenna's beam
   // choose tilts, and write maps
   | plan(scene: cli.File, heights: cli.File, people: cli.File, Plan)
+
+data Draw {
+  out: cli.File,       // the PNG file to write
+  tilt: tilts.Angle?,  // the tilt to draw, in place of the scene's
+}
 
 data Plan {
   out: cli.File,  // the folder to write to
 }
 
 Command is cli.Cli
+Draw is cli.Cli { out as "--out FILE", tilt as "--tilt DEGREES" }
 Plan is cli.Cli { out as "--out FOLDER" }
 
 table Failure  | exit_code: u8 {
@@ -79,6 +88,15 @@ fn show_beams(scene_path: cli.File, heights_path: cli.File) {
   print(report.beams_table(site, site.starting_tilts()))
 }
 
+fn draw(scene_path: cli.File, heights_path: cli.File, name: Str, options: Draw) {
+  site = read_scene(scene_path, heights_path)
+  antenna = site.antenna_at(name, options.tilt) catch e { fail bad_file(scene_path, e.message) }
+  refuse_to_overwrite(options.out.path(), [scene_path, heights_path])
+  io.save(options.out.path(), beam_picture.draw(site, antenna).to_png()) catch e {
+    fail cannot_write(e)
+  }
+}
+
 table Output  | file_name: Str {
   before_map  | "before.png"
   after_map   | "after.png"
@@ -124,6 +142,7 @@ fn plan(scene_path: cli.File, heights_path: cli.File, people_path: cli.File, fol
 fn run(command: Command) {
   match command {
     :beams(site, heights) => show_beams(site, heights)
+    :draw(site, heights, antenna, options) => draw(site, heights, antenna, options)
     :plan(site, heights, people, options) => plan(site, heights, people, options.out.path())
   }
 }

@@ -1,5 +1,5 @@
 // These tests run the real main on a simulated machine.
-import server/scenarios { CommandResult, read_file, run_command, write_file }
+import server/scenarios { CommandResult, read_file, read_file_bytes, run_command, write_file }
 import ./samples { csv_of }
 
 // Two masts that face each other along a flat street, which is 1,200 m by 200 m.
@@ -104,5 +104,22 @@ test "plan refuses grids that differ, and outputs that it can't or mustn't write
     expect read_file("before.csv") is none
 
     expect run_command("plan scene heights people --out scene").exit_code == 3
+  })
+}
+
+test "draw takes an antenna's name, and any tilt that the antenna allows" with scenarios {
+  with_street(() => {
+    expect run_command("draw scene heights East --out own.png") == CommandResult {}
+    expect run_command("draw scene heights East --tilt 4 --out other.png") == CommandResult {}
+    expect read_file_bytes("own.png") is some(own)
+      and read_file_bytes("other.png") is some(other)
+      and own != other
+
+    expect run_command("draw scene heights East --tilt 5 --out x.png")
+      == refused("scene: East: the tilt must be 0° to 12° in steps of 2°")
+    expect run_command("draw scene heights North --out x.png")
+      == refused("scene: there's no antenna named North")
+    expect run_command("draw scene heights East --out heights")
+      == refused("heights: the output would overwrite it")
   })
 }

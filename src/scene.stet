@@ -65,7 +65,7 @@ fn mount(mounted: Mounted, mast: Mast, models: Map<Text, Model>, terrain: Terrai
   }
 }
 
-pub fn checked_tilt(antenna_name: Str, range: Range, degrees: tilts.Angle) -> Tilt {
+fn checked_tilt(antenna_name: Str, range: Range, degrees: tilts.Angle) -> Tilt {
   Tilt.at(range, degrees) else fail BadScene { message: "{antenna_name}: the tilt must be {range}" }
 }
 
@@ -80,3 +80,13 @@ fn on_map(name: Str, east: F64, north: F64, terrain: Terrain) -> Point {
 }
 
 pub fn Scene.starting_tilts(self) -> List<Tilt> { @antennas.map(antenna => antenna.tilt) }
+
+// Returns the antenna with this name, at another of its tilts if one is given.
+pub fn Scene.antenna_at(self, name: Str, degrees: tilts.Angle?) -> Antenna {
+  antenna = @antennas.first_where(it => it.name == name)
+    else fail BadScene { message: "there's no antenna named {name}" }
+  Antenna {
+    ..antenna,
+    tilt: checked_tilt(name, antenna.tilt.range, degrees else antenna.tilt.degrees),
+  }
+}

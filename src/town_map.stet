@@ -34,7 +34,7 @@ const explanation =
   "Deeper colors have more people. The dot at the end of a line is where a beam's center lands."
 
 pub fn draw(title: Str, scene: Scene, people: [u32], outcome: Outcome) -> Canvas {
-  view = Frame.fit(scene.terrain, map_top, max_map_height)
+  view = Frame.fit(scene.terrain, frame.Window.whole(scene.terrain), map_top, max_map_height)
   legend_top = view.bottom() + 76
   legend_lines = scene.antennas.size.ceil_div(legend_columns)
   var page = Canvas(frame.page_width, legend_top + legend_lines * line_height + margin)

@@ -8,7 +8,8 @@ test "each location is drawn in its place, in the color of its service" {
     grid.read_heights(samples.csv_of(town.people.columns, town.people.rows, (_, _) => 0))
   outcome = Study.of(town.scene, town.people.cells).after
   page = draw("After", town.scene, town.people.cells, outcome)
-  view = Frame.fit(town.scene.terrain, map_top, max_map_height)
+  view =
+    Frame.fit(town.scene.terrain, frame.Window.whole(town.scene.terrain), map_top, max_map_height)
 
   // A line or a label may hide any one pixel, so this looks near two opposite corners of each cell.
   reach = 0.4 * town.scene.terrain.cell_m * view.pixels_per_m
