@@ -5,6 +5,7 @@ import ./footprint { Footprint }
 import ./frame { Frame, Window, caption, draw_key, draw_marker, heading, ink, margin, spot }
 import ./report { landing_text, meters_text }
 import ./scene { Antenna, Scene }
+import ./side_view
 import ./terrain { Point, Terrain }
 
 const map_top = 100
@@ -15,7 +16,8 @@ pub fn draw(scene: Scene, antenna: Antenna) -> Canvas {
   pattern = Beam.of(antenna, scene.radio).pattern(antenna.tilt, scene.terrain)
   window = window_around(antenna, lands, pattern.is_in_beam, scene.terrain)
   view = Frame.fit(scene.terrain, window, map_top, max_map_height)
-  var page = Canvas(frame.page_width, view.bottom() + 66 + margin)
+  side_top = view.bottom() + 116
+  var page = Canvas(frame.page_width, side_top + side_view.height + margin)
 
   draw_heading(edit page, antenna, lands)
   view.paint(
@@ -31,6 +33,7 @@ pub fn draw(scene: Scene, antenna: Antenna) -> Canvas {
   }
 
   draw_legend(edit page, view.bottom() + 44, scene.radio.min_signal_dbm)
+  side_view.draw(edit page, side_top, antenna, lands, scene.terrain)
   page
 }
 
