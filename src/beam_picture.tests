@@ -9,10 +9,8 @@ test "the picture has the mast and all the ground in the beam, and nothing off t
   lands = footprint.of(antenna, antenna.tilt, scene.terrain)
   window = window_around(antenna, lands, is_in_beam, scene.terrain)
 
-  // The far corner is a sum, which rounding can move by a hair.
   (east, north) = (window.corner.east + window.width_m, window.corner.north + window.depth_m)
-  expect scene.terrain.has(window.corner)
-    and scene.terrain.has(Point { east: east - 1e-9, north: north - 1e-9 })
+  expect scene.terrain.has(window.corner) and scene.terrain.has(Point { east, north })
 
   inside =
     scene.terrain.locations().filter(at => is_in_beam[at]).map(at => scene.terrain.center_of(at))

@@ -45,3 +45,8 @@ test "a ridge stops even a rising ray, on its near slope" {
   ridge = terrain_of(10, 10, 400.0, (column, _) => if column == 7 { 200 } else { 0 })
   expect distances(footprint_at(0, 90.0, ridge)) == ["429.0", "660.0", "767.3"]
 }
+
+test "a beam that runs along the map's edge stays on the map" {
+  antenna = each(panel(2000.0, 0.0, 270.0, tilt_of(6)), panel(0.0, 2000.0, 360.0, tilt_of(6)))
+  expect distances(of(antenna, antenna.tilt, plain())) == ["170.1", "285.4", "859.1"]
+}

@@ -10,8 +10,12 @@ pub data Terrain { heights: Grid<F32>, cell_m: F64 }
 pub fn Terrain.width_m(self) -> F64 { F64(@heights.columns) * @cell_m }
 pub fn Terrain.depth_m(self) -> F64 { F64(@heights.rows) * @cell_m }
 
+// Rounding can put a point that's on the edge a hair outside it.
+const edge_slack_m = 1e-6
+
 pub fn Terrain.has(self, point: Point) -> Bool {
-  0.0 <= point.east <= @width_m() and 0.0 <= point.north <= @depth_m()
+  -edge_slack_m <= point.east <= @width_m() + edge_slack_m
+    and -edge_slack_m <= point.north <= @depth_m() + edge_slack_m
 }
 
 pub fn Terrain.locations(self) -> List<Size> { List.filled_by(@heights.cells.size, i => i) }
