@@ -30,3 +30,6 @@ for map in before after; do
   [ "$(head -c 4 maps/$map.png | tail -c 3)" = PNG ] || fail "$map.png isn't a PNG"
 done
 if cmp -s maps/before.png maps/after.png; then fail "the two maps are the same"; fi
+
+"$PROGRAM" draw town/scene.json town/heights.csv "Market SE" --tilt 6 --out beam.png
+[ "$(head -c 4 beam.png | tail -c 3)" = PNG ] || fail "beam.png isn't a PNG"

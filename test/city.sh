@@ -1,0 +1,40 @@
+#!/bin/sh
+# Plans a city of 96 antennas and 500,000 inhabited locations with the built program, $PROGRAM. Then
+# it starts again from the chosen tilts, which have to serve as many people and need no change.
+set -eu
+
+fail() { echo "$1"; exit 1; }
+
+awk 'BEGIN {
+  for (row = 0; row < 500; row++) for (column = 0; column < 1000; column++) {
+    end = column < 999 ? "," : "\n"
+    printf "%.1f%s", 30 + 15 * sin(column / 45) * cos(row / 35), end > "heights.csv"
+    printf "%d%s", 1 + (column * 7 + row * 13) % 5, end > "people.csv"
+  }
+}'
+
+# Prints a scene of 32 masts with three antennas each, whose tilts come from standard input.
+scene() {
+  awk '
+    BEGIN {
+      print "{\"cell_m\": 10, \"models\": {\"sector\": {\"horizontal_width\": 65,"
+      print "\"vertical_width\": 7, \"gain_dbi\": 17, \"min_tilt\": 0, \"max_tilt\": 14}}, \"masts\": ["
+    }
+    {
+      mast = int((NR - 1) / 3)
+      printf "%s{\"east_m\": %d, \"north_m\": %d, \"height_m\": 30, \"antennas\": [", (NR > 1 ? "," : ""),
+        400 + mast % 8 * 1250 + mast * 97 % 400, 400 + int(mast / 8) * 1250 + mast * 61 % 400
+      printf "{\"name\": \"A%d\", \"model\": \"sector\", \"azimuth\": %d, \"power_dbm\": 43, \"tilt\": %s}]}\n",
+        NR, NR % 3 * 120, $1
+    }
+    END { print "]}" }'
+}
+
+awk 'BEGIN { for (i = 0; i < 96; i++) print 1 }' | scene > first.json
+"$PROGRAM" plan first.json heights.csv people.csv --out first > first.txt
+grep -q '^Change ' first.txt || fail "the first run changed nothing"
+
+tail -n +2 first/tilts.csv | cut -d, -f4 | scene > second.json
+"$PROGRAM" plan second.json heights.csv people.csv --out second > second.txt
+grep -q '^No change' second.txt || fail "the first run stopped too soon"
+cmp first/after.csv second/before.csv
