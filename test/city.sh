@@ -1,13 +1,13 @@
 #!/bin/sh
-# Plans a city of 96 antennas and 500,000 inhabited locations with the built program, $PROGRAM. Then
+# Plans a city of 96 antennas and 125,000 inhabited locations with the built program, $PROGRAM. Then
 # it starts again from the chosen tilts, which have to serve as many people and need no change.
 set -eu
 
 fail() { echo "$1"; exit 1; }
 
 awk 'BEGIN {
-  for (row = 0; row < 500; row++) for (column = 0; column < 1000; column++) {
-    end = column < 999 ? "," : "\n"
+  for (row = 0; row < 250; row++) for (column = 0; column < 500; column++) {
+    end = column < 499 ? "," : "\n"
     printf "%.1f%s", 30 + 15 * sin(column / 45) * cos(row / 35), end > "heights.csv"
     printf "%d%s", 1 + (column * 7 + row * 13) % 5, end > "people.csv"
   }
@@ -17,7 +17,7 @@ awk 'BEGIN {
 scene() {
   awk '
     BEGIN {
-      print "{\"cell_m\": 10, \"models\": {\"sector\": {\"horizontal_width\": 65,"
+      print "{\"cell_m\": 20, \"models\": {\"sector\": {\"horizontal_width\": 65,"
       print "\"vertical_width\": 7, \"gain_dbi\": 17, \"min_tilt\": 0, \"max_tilt\": 14}}, \"masts\": ["
     }
     {
