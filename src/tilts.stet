@@ -25,12 +25,23 @@ pub fn Tilt.at(range: Range, degrees: Angle) -> Tilt? {
   Tilt { range, degrees }
 }
 
+spec fn is_offered(choices: [Tilt], degrees: Degrees) -> Bool {
+  any choice in choices { choice.degrees == degrees }
+}
+
 // Returns every tilt of the same range, from the lowest.
 pub fn Tilt.choices(self) -> List<Tilt> {
   claim every choice in result { choice.range == @range }
+  claim every degrees: Angle {
+    if @range.allows(degrees) { is_offered(result, degrees) }
+  }
 
   var choices = List<Tilt>()
-  for units in @range.low.units..=@range.high.units {
+  for units in @range.low.units..@range.high.units + 1 {
+    invariant every degrees: Angle {
+      if @range.allows(degrees) and degrees.units < units { is_offered(choices, degrees) }
+    }
+
     if Tilt.at(@range, Degrees.units(units)) is some(choice) { choices.push(choice) }
   }
 
