@@ -18,3 +18,26 @@
 4. Each location is assigned to exactly one antenna or to none.
 5. The number of people that's reported is the number that those tilts really serve.
 6. A beam is shown where it really meets the ground.
+
+## Other rules that a user would notice
+- Steps are counted from `min_tilt`, and have at most two decimal places. A starting tilt or a
+  `--tilt` that's between steps is refused, and not rounded.
+- Antennas take turns in the scene's order. Each goes straight to its best acceptable tilt. A tie
+  goes to the smallest turn, and then to the lower tilt.
+- If two signals are equally strong, the antenna that's listed first gets the location.
+- All antennas share one channel, so those on the same mast interfere too.
+- Signals are worked out at ground level. The earth is flat, and nothing is nearer than 1 m.
+- People are "lost to interference" if their strongest signal would serve them by itself. Otherwise
+  their signal is "too weak".
+- A required place stands for the cell that it's in. On a border, that's the one to the north or east.
+- Masts and required places have to be on the map, antennas' names have to differ, and an unknown
+  field in the scene is refused.
+- Heights outside -500 to 9,000 m are refused, since they're usually marks for missing data. The
+  scene's other numbers have wide ranges too, which a refusal states.
+- The ground slopes evenly between locations. A beam's edge lands where it first meets the ground,
+  or is "off the map". Its width is "off the map" if either side is.
+- `plan` still writes its files when it exits with 1. It replaces an earlier run's files one at a
+  time, so a run that's stopped may leave some of each. No command overwrites an input.
+- A map is at most 1,200 pixels wide, so on a larger grid it shows a sample of the locations. The
+  numbers and the CSV files count them all.
+- In pictures, accents are left off names, and letters that aren't Latin are drawn as boxes.

@@ -2,3 +2,71 @@
 
 Shows where an antenna's beam meets the ground, and chooses tilts that cover a town without spilling
 into neighboring cells.
+
+    stet build -o tmp/tilt
+    examples/make-town.sh tmp/town
+    cd tmp/town
+
+    ../tilt beams scene.json heights.csv
+    ../tilt draw scene.json heights.csv "Market SE" --tilt 6 --out beam.png
+    ../tilt plan scene.json heights.csv people.csv --out maps
+
+- **beams** prints how far from its mast each beam's near edge, center and far edge land, and how
+  wide the beam is there. The edges are where it has half of its peak power.
+- **draw** makes a picture of one beam, from above and from the side.
+- **plan** adjusts the tilts one at a time, until no antenna can serve more people by itself. That
+  may not be the best of all combinations. In the example it goes from 9,374 people to 16,276. It
+  prints each change, and writes:
+
+| File | Contents |
+|-|-|
+| before.png, after.png | Maps of who is served by which antenna, with the number of people |
+| before.csv, after.csv | Grids with the number of each location's antenna, or 0 for none |
+| tilts.csv | Each antenna's number and name, and its tilt and people before and after |
+
+The exit code is 1 if a required location isn't covered, 2 for bad input, and 3 if a file can't be
+written. On four cores the example takes 0.3 s, and 96 antennas over 2 million locations take 14 s
+and 130 MB.
+
+## Inputs
+The heights (meters above sea level) and the people (whole numbers) are CSV grids of the same size,
+with no header. The first row is the northern edge, and a location is the center of a cell.
+
+The scene is JSON, like [examples/town.json](examples/town.json). Angles are in degrees, and
+positions are in meters from the grid's south-west corner.
+
+| Field | Meaning |
+|-|-|
+| `cell_m` | The side of a grid cell |
+| `models` | Kinds of antenna, by name: `horizontal_width`, `vertical_width`, `gain_dbi`, `min_tilt`, `max_tilt` and `tilt_step` (1 if left out). A positive tilt is downward. To keep an antenna still, make its two limits equal. |
+| `masts` | Each has `east_m`, `north_m`, `height_m` above the ground, and `antennas` |
+| `antennas` | Each has a `name`, a `model`, an `azimuth` clockwise from north, `power_dbm` and a starting `tilt` |
+| `required` | Optional. Places that have to stay covered: `name`, `east_m` and `north_m` |
+| `radio` | Optional. `frequency_mhz` (1800), `loss_exponent` (3), `noise_dbm` (-104), `min_signal_dbm` (-95) and `min_sinr_db` (3) |
+
+## The radio model
+A location is rotated into the antenna's frame, by its azimuth and then its tilt. In each plane the
+beam loses 12 × (angle / width)² dB, up to 20 dB vertically and 25 dB in all. Distance costs the
+free-space loss for the first meter, and then 10 × `loss_exponent` dB for each tenfold. Hills cast no
+shadows. A location is served by its strongest antenna, if that signal reaches `min_signal_dbm` and
+is `min_sinr_db` above the noise and all the other antennas together.
+
+## How sure it is
+**Proved**
+- Every tilt that the search tries or chooses is a whole step within its antenna's range, and an
+  antenna's choices include every such step.
+- A tilt moves only by one of the listed changes. By the search's own counts, each change serves more
+  people than the one before, and leaves every required location covered. The counting is only tested.
+- The totals count each person once, and each served person for one antenna.
+
+A location can't have two antennas, since its assignment is a single value.
+
+**Checked on every run**
+- The whole map is surveyed afresh before the search and after it. If the number of people served or
+  of required locations covered differs from the search's, the program stops and writes no file.
+
+**Only tested**
+- The SIMD loops agree with plain formulas to 0.01 dB, and assign the same antennas wherever the
+  answer doesn't hang on less than 0.02 dB.
+- The search's counts and changes are exactly those of a plain search that surveys every trial afresh.
+- Where beams land, reading the inputs, and all that's printed, written and drawn.
