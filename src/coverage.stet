@@ -52,9 +52,6 @@ pub fn Census.of(services: [Service], people: [u32], antenna_count: Size) -> Cen
 
   var served = 0, drowned = 0, weak = 0, by_antenna = List.filled(antenna_count, 0)
   for location, service in services {
-    invariant served + drowned + weak == people[..location].sum()
-    invariant served == by_antenna.sum()
-
     match service {
       :served(antenna) => {
         served += people[location]

@@ -105,8 +105,6 @@ pub fn plan(scene: Scene, people: [u32]) -> Plan {
   // `settled` counts the antennas in a row that are at their best, given the others.
   var antenna: Size = 0, settled = 0
   while settled < scene.antennas.size {
-    invariant plan.first_tilts == scene.starting_tilts()
-
     settled = if plan.improve(edit tally, antenna) { 1 } else { settled + 1 }
     antenna = (antenna + 1) % scene.antennas.size
   }

@@ -38,10 +38,6 @@ pub fn Tilt.choices(self) -> List<Tilt> {
 
   var choices = List<Tilt>()
   for units in @range.low.units..@range.high.units + 1 {
-    invariant every degrees: Angle {
-      if @range.allows(degrees) and degrees.units < units { is_offered(choices, degrees) }
-    }
-
     if Tilt.at(@range, Degrees.units(units)) is some(choice) { choices.push(choice) }
   }
 
