@@ -40,4 +40,5 @@
   time, so a run that's stopped may leave some of each. No command overwrites an input.
 - A map is at most 1,200 pixels wide, so on a larger grid it shows a sample of the locations. The
   numbers and the CSV files count them all.
-- In pictures, accents are left off names, and letters that aren't Latin are drawn as boxes.
+- In pictures, accents are left off names. Only A to Z, digits and common punctuation can be drawn,
+  and any other character is a box.

@@ -53,7 +53,7 @@ is `min_sinr_db` above the noise and all the other antennas together.
 
 ## How sure it is
 **Proved**
-- Every tilt that the search tries or chooses is a whole step within its antenna's range, and an
+- Every tilt that the search chooses is a whole step within its antenna's range, and an
   antenna's choices include every such step.
 - A tilt moves only by one of the listed changes. By the search's own counts, each change serves more
   people than the one before, and leaves every required location covered. The counting is only tested.
