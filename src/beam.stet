@@ -2,6 +2,8 @@
 //
 // The beam has the shape of 3GPP TR 36.814, and is tilted mechanically: the whole antenna turns
 // about its level axis. The functions on rows are meant to be inlined into a `simd fn`.
+import masks
+import math { pi }
 import ./lane_math { Row, angle_from_axis, angle_of_sine, greater, lanes, lesser, log2 }
 import ./scene { Antenna }
 import ./scene_file { Radio }
@@ -51,29 +53,39 @@ pub fn Sweep.of(turns: [Turn]) -> Sweep {
   sweep
 }
 
-// An antenna, apart from its tilt, in the form that the loops need.
-pub type Beam {
+// Where an antenna is and how loud. The antennas of a mast usually have the same one.
+pub data Site {
   east: F32,
   north: F32,
   altitude: F32,
-  azimuth: Turn,
-  horizontal_db: F32,  // The loss at one radian from the center, which grows with the square.
-  vertical_db: F32,
   dbm_at_1m: F32,
   db_per_octave: F32,  // The loss each time that the square of the distance doubles.
 }
 
+// An antenna, apart from its tilt, in the form that the loops need.
+pub data Beam {
+  site: Site,
+  azimuth: Turn,
+  horizontal_db: F32,  // The loss at one radian from the center, which grows with the square.
+  vertical_db: F32,
+  back_edge: Turn,  // Further to the side than this, the loss is always `max_shape_loss_db`.
+}
+
 pub fn Beam.of(antenna: Antenna, radio: Radio) -> Beam {
   free_space_db_at_1m = 20.0 * radio.frequency_mhz.log10() - 27.55
+  horizontal_db = loss_at_one_radian(antenna.model.horizontal_width)
   Beam {
-    east: F32(antenna.position.east),
-    north: F32(antenna.position.north),
-    altitude: F32(antenna.altitude_m),
+    site: Site {
+      east: F32(antenna.position.east),
+      north: F32(antenna.position.north),
+      altitude: F32(antenna.altitude_m),
+      dbm_at_1m: F32(antenna.power_dbm + antenna.model.gain_dbi - free_space_db_at_1m),
+      db_per_octave: F32(5.0 * radio.loss_exponent * F64(2).log10()),
+    },
     azimuth: Turn.by(antenna.azimuth.to_radians()),
-    horizontal_db: loss_at_one_radian(antenna.model.horizontal_width),
+    horizontal_db,
     vertical_db: loss_at_one_radian(antenna.model.vertical_width),
-    dbm_at_1m: F32(antenna.power_dbm + antenna.model.gain_dbi - free_space_db_at_1m),
-    db_per_octave: F32(5.0 * radio.loss_exponent * F64(2).log10()),
+    back_edge: Turn.by(min(F64(max_shape_loss_db / horizontal_db).sqrt(), pi)),
   }
 }
 
@@ -81,28 +93,52 @@ fn loss_at_one_radian(width_degrees: F64) -> F32 {
   F32(F64(edge_loss_db) / (width_degrees / 2.0).to_radians().powi(2))
 }
 
-// All that doesn't depend on the tilt: the direction of each location as a unit vector, and the
-// signal that it would get at the center of the beam.
-pub data View { ahead: Row, aside: Row, up: Row, peak_dbm: Row }
+// All that doesn't depend on where an antenna points. `east` and `north` are in meters, and
+// `to_unit` scales them as `up` has been, to a unit vector.
+pub data Reach { east: Row, north: Row, to_unit: Row, up: Row, peak_dbm: Row }
 
-pub inline fn Beam.view(self, block: Block) -> View {
-  var ahead = [F32(0); lanes], aside = [F32(0); lanes], up = [F32(0); lanes]
-  var peak_dbm = [F32(0); lanes]
+pub inline fn Site.reach(self, block: Block) -> Reach {
+  var east = [F32(0); lanes], north = [F32(0); lanes], to_unit = [F32(0); lanes]
+  var up = [F32(0); lanes], peak_dbm = [F32(0); lanes]
   for k in 0..lanes {
-    east = block.east[k] - @east
-    north = block.north[k] - @north
+    east[k] = block.east[k] - @east
+    north[k] = block.north[k] - @north
     rise = block.height[k] - @altitude
-    squared = east.mul_add(east, north.mul_add(north, rise * rise))
-    to_unit = 1.0 / greater(squared, 1e-20).sqrt()
-    ahead[k] = (east * @azimuth.sin + north * @azimuth.cos) * to_unit
-    aside[k] = (east * @azimuth.cos - north * @azimuth.sin) * to_unit
-    up[k] = rise * to_unit
+    squared = east[k].mul_add(east[k], north[k].mul_add(north[k], rise * rise))
+    to_unit[k] = 1.0 / greater(squared, 1e-20).sqrt()
+    up[k] = rise * to_unit[k]
 
     // The law of distance loss starts at 1 m.
     peak_dbm[k] = @dbm_at_1m - @db_per_octave * log2(greater(squared, 1.0))
   }
 
-  View { ahead, aside, up, peak_dbm }
+  Reach { east, north, to_unit, up, peak_dbm }
+}
+
+// All that doesn't depend on the tilt: the direction of each location as a unit vector, and the
+// signal that it would get at the center of the beam.
+pub data View { ahead: Row, aside: Row, up: Row, peak_dbm: Row }
+
+pub inline fn Reach.facing(self, azimuth: Turn) -> View {
+  var ahead = [F32(0); lanes], aside = [F32(0); lanes]
+  for k in 0..lanes {
+    ahead[k] = (@east[k] * azimuth.sin + @north[k] * azimuth.cos) * @to_unit[k]
+    aside[k] = (@east[k] * azimuth.cos - @north[k] * azimuth.sin) * @to_unit[k]
+  }
+
+  View { ahead, aside, up: @up, peak_dbm: @peak_dbm }
+}
+
+pub inline fn Beam.view(self, block: Block) -> View { @site.reach(block).facing(@azimuth) }
+
+// Whether every location is past the back edge, by more than the polynomials can be off by.
+pub inline fn Beam.faces_away(self, view: View, tilt: Turn) -> Bool {
+  in_front = masks.bitmask_x32(k => {
+    along_beam = view.ahead[k].mul_add(tilt.cos, -view.up[k] * tilt.sin)
+    along_beam.mul_add(@back_edge.sin, 1e-4) > view.aside[k].abs() * @back_edge.cos
+  })
+
+  in_front == 0
 }
 
 // Rotates each location by the tilt, and returns how far below the peak the beam's shape leaves it.

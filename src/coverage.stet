@@ -26,8 +26,8 @@ pub fn survey(scene: Scene, chosen: [Tilt]) -> List<Service> {
 }
 
 simd fn survey_block(network: Network, block: Block, edit services: [Service]) {
-  receivers = network.receivers(block)
-  heard = network.listen(receivers)
+  receivers = network.receivers(block, network.all)
+  heard = network.listen(receivers, network.all, receivers.noise_alone())
   for k, edit service in services {
     (strongest, min_signal) = (heard.strongest[k], receivers.min_signal[k])
     service = if network.serves(strongest, heard.total[k], min_signal) {

@@ -1,5 +1,5 @@
 import ./plain
-import ./samples { panel, random_town, terrain_of, tilt_of }
+import ./samples { panel, random_city, random_town, terrain_of, tilt_of }
 import ./scene_file { Radio }
 
 // Returns how many locations were far enough from every threshold to be compared.
@@ -16,6 +16,16 @@ fn compare_with_plain(scene: Scene) -> Int {
 
 test "each location gets the service that the plain model gives it" (seed: u32) {
   _ = compare_with_plain(random_town(seed).scene)
+}
+
+fn exact_survey(scene: Scene) -> List<Service> {
+  network = Network.of(scene, scene.starting_tilts())
+  scene.terrain.locations().map(at => plain.exact_service(network, scene.terrain, at))
+}
+
+test "no shortcut changes a location's service" (seed: u32) {
+  scene = if seed % 2 == 0 { random_town(seed).scene } else { random_city(seed).scene }
+  expect survey(scene, scene.starting_tilts()) == exact_survey(scene)
 }
 
 // Two masts that face each other from the ends of a flat strip.

@@ -1,8 +1,9 @@
 // Math for one lane of a vector loop. The library's functions branch and call, which would keep a
 // loop scalar, so these are polynomials. They take finite numbers only.
 
-// How many locations are worked on side by side.
-pub const lanes = 16
+// How many locations are worked on side by side. That's two vectors with AVX-512, so one is worked
+// on while the other waits for a result. A wider row would no longer stay in registers.
+pub const lanes = 32
 
 pub type Row = [F32; lanes]
 

@@ -1,10 +1,14 @@
-// Slow and obvious versions of the program's parts. The radio model is in F64, with the library's
-// math, and shares no arithmetic with the vector code.
+// Slow and obvious versions of the program's parts. The first radio model is in F64, with the
+// library's math, and shares no arithmetic with the vector code.
 import math { pi }
+import ./beam { Beam, Turn }
 import ./coverage { Service }
+import ./lane_math { angle_from_axis, angle_of_sine, exp2, log2 }
+import ./reception { Network }
 import ./samples { Town }
 import ./scene { Antenna, Scene }
 import ./tally { Score }
+import ./terrain { Terrain }
 import ./tilts { Tilt }
 
 pub fn signal_dbm(scene: Scene, antenna: Antenna, tilt: Tilt, location: Size) -> F64 {
@@ -57,6 +61,54 @@ pub fn service(scene: Scene, chosen: [Tilt], location: Size) -> Service? {
 }
 
 fn milliwatts(dbm: F64) -> F64 { F64(10).pow(dbm / 10.0) }
+
+// The vector code's own arithmetic, a location and an antenna at a time, with nothing skipped or
+// shared. The fast code has to agree with this to the last bit.
+pub fn exact_service(network: Network, terrain: Terrain, location: Size) -> Service {
+  signals = List.filled_by(network.beams.size, i => {
+    exact_signal(network.beams[i], network.turns[i], terrain, location)
+  })
+
+  var loudest_dbm = network.noise_dbm
+  for signal in signals { loudest_dbm = max(loudest_dbm, signal.peak_dbm) }
+
+  scale = F32(52 - (signals.size + 1).bit_width()) - loudest_dbm * 0.33219281
+  (noise, min_signal) = (units(network.noise_dbm, scale), units(network.min_signal_dbm, scale))
+  var others = noise, strongest = 0.0, best = 0
+  for i, signal in signals {
+    power = units(signal.peak_dbm - signal.loss_db, scale)
+    others += min(power, strongest)
+    if power > strongest { (strongest, best) = (power, i) }
+  }
+
+  if strongest < min_signal or strongest < network.min_ratio * noise { return :weak }
+  if strongest < network.min_ratio * others { :drowned } else { :served(u32(best)) }
+}
+
+fn units(dbm: F32, scale: F32) -> F64 {
+  F64(exp2(dbm.mul_add(0.33219281, scale).clamp(-2.0, 60.0)).floor())
+}
+
+pub data Signal { peak_dbm: F32, loss_db: F32 }
+
+pub fn exact_signal(source: Beam, tilt: Turn, terrain: Terrain, location: Size) -> Signal {
+  center = terrain.center_of(location)
+  (east, north) = (F32(center.east) - source.site.east, F32(center.north) - source.site.north)
+  rise = terrain.heights.cells[location] - source.site.altitude
+  squared = east.mul_add(east, north.mul_add(north, rise * rise))
+  to_unit = 1.0 / max(squared, 1e-20).sqrt()
+  ahead = (east * source.azimuth.sin + north * source.azimuth.cos) * to_unit
+  aside = (east * source.azimuth.cos - north * source.azimuth.sin) * to_unit
+  up = rise * to_unit
+
+  horizontal = angle_from_axis(ahead.mul_add(tilt.cos, -up * tilt.sin), aside)
+  vertical = angle_of_sine(ahead.mul_add(tilt.sin, up * tilt.cos))
+  vertical_loss = min(source.vertical_db * vertical * vertical, 20.0)
+  Signal {
+    peak_dbm: source.site.dbm_at_1m - source.site.db_per_octave * log2(max(squared, 1.0)),
+    loss_db: min((source.horizontal_db * horizontal).mul_add(horizontal, vertical_loss), 25.0),
+  }
+}
 
 // Surveys the whole map afresh, and counts.
 pub fn score(town: Town, chosen: [Tilt]) -> Score {

@@ -3,7 +3,7 @@
 // Every power here is a whole number, and a location's powers add up to less than 2^53, so an F64
 // holds their sum exactly. The order of adding then makes no difference, and a signal can be taken
 // out again without a trace. The search depends on that to agree with a fresh survey.
-import ./beam { Beam, Block, Sweep, Turn, View }
+import ./beam { Beam, Block, Reach, Sweep, Turn, View }
 import ./lane_math { Row, exp2, greater, lanes, lesser }
 import ./scene { Scene }
 import ./tilts { Tilt }
@@ -11,6 +11,8 @@ import ./tilts { Tilt }
 pub data Network {
   beams: List<Beam>,
   turns: List<Turn>,
+  all: List<u32>,    // The number of every antenna.
+  sites: List<u32>,  // Antennas that follow each other and share a site have the same number here.
   noise_dbm: F32,
   min_signal_dbm: F32,
   min_ratio: F64,  // Of the strongest signal to the noise and all the others.
@@ -19,12 +21,32 @@ pub data Network {
 pub fn Network.of(scene: Scene, chosen: [Tilt]) -> Network {
   require chosen.size == scene.antennas.size
 
+  beams = scene.antennas.map(antenna => Beam.of(antenna, scene.radio))
+  var sites = List.filled(beams.size, u32(0))
+  for i in 1..beams.size {
+    sites[i] = if beams[i].site == beams[i - 1].site { sites[i - 1] } else { u32(i) }
+  }
+
   Network {
-    beams: scene.antennas.map(antenna => Beam.of(antenna, scene.radio)),
+    all: List.filled_by(beams.size, i => u32(i)),
+    beams,
     turns: chosen.map(tilt => Turn.of(tilt)),
+    sites,
     noise_dbm: F32(scene.radio.noise_dbm),
     min_signal_dbm: F32(scene.radio.min_signal_dbm),
     min_ratio: F64(10).pow(scene.radio.min_sinr_db / 10.0),
+  }
+}
+
+// Calls `visit` for each run of `antennas` that share a site.
+inline fn Network.for_each_site(self, block: Block, antennas: [u32], visit: fn(Reach, [u32])) {
+  var start: Size = 0
+  while start < antennas.size {
+    site = @sites[antennas[start]]
+    var end = start + 1
+    while end < antennas.size and @sites[antennas[end]] == site { end += 1 }
+    visit(@beams[site].site.reach(block), antennas[start..end])
+    start = end
   }
 }
 
@@ -39,12 +61,12 @@ pub data Receivers {
   min_signal: Row,
 }
 
-pub inline fn Network.receivers(self, block: Block) -> Receivers {
+// `antennas` has to include the one with the highest peak at each location.
+pub inline fn Network.receivers(self, block: Block, antennas: [u32]) -> Receivers {
   var loudest_dbm = [@noise_dbm; lanes]
-  for source in @beams {
-    view = source.view(block)
-    for k in 0..lanes { loudest_dbm[k] = greater(loudest_dbm[k], view.peak_dbm[k]) }
-  }
+  @for_each_site(block, antennas, (reach, _) => {
+    for k in 0..lanes { loudest_dbm[k] = greater(loudest_dbm[k], reach.peak_dbm[k]) }
+  })
 
   // There's room for every antenna and the noise to be that loud, with an octave to spare.
   loudest_octaves = F32(52 - (@beams.size + 1).bit_width())
@@ -64,10 +86,13 @@ inline fn power_of(dbm: F32, octaves_at_0_dbm: F32) -> F32 {
 }
 
 pub inline fn Receivers.signal(self, source: Beam, view: View, turn: Turn) -> Row {
-  loss = source.shape_loss_db(view, turn)
+  @weakened(view.peak_dbm, source.shape_loss_db(view, turn))
+}
+
+inline fn Receivers.weakened(self, peak_dbm: Row, loss_db: Row) -> Row {
   var signal = [F32(0); lanes]
   for k in 0..lanes {
-    signal[k] = power_of(view.peak_dbm[k] - loss[k], @octaves_at_0_dbm[k])
+    signal[k] = power_of(peak_dbm[k] - loss_db[k], @octaves_at_0_dbm[k])
   }
 
   signal
@@ -101,15 +126,31 @@ pub inline fn Heard.add(edit self, antenna: u32, signal: Row) {
   }
 }
 
-pub inline fn Network.listen(self, receivers: Receivers, except: Int? = none) -> Heard {
-  var heard = Heard { total: [0.0; lanes], strongest: [0.0; lanes], antenna: [0; lanes] }
-  for k in 0..lanes { heard.total[k] = F64(receivers.noise[k]) }
+pub inline fn Receivers.noise_alone(self) -> Heard {
+  var total = [0.0; lanes]
+  for k in 0..lanes { total[k] = F64(@noise[k]) }
+  Heard { total, strongest: [0.0; lanes], antenna: [0; lanes] }
+}
 
-  for antenna, source in @beams {
-    if except == antenna { continue }
-    view = source.view(receivers.block)
-    heard.add(u32(antenna), receivers.signal(source, view, @turns[antenna]))
-  }
+// Adds the signals of `antennas` to what has been heard already.
+pub inline fn Network.listen(
+  self,
+  receivers: Receivers,
+  antennas: [u32],
+  take heard: Heard,
+) -> Heard {
+  @for_each_site(receivers.block, antennas, (reach, at_site) => {
+    from_behind = receivers.weakened(reach.peak_dbm, [beam.max_shape_loss_db; lanes])
+    for antenna in at_site {
+      source = @beams[antenna]
+      view = reach.facing(source.azimuth)
+      if source.faces_away(view, @turns[antenna]) {
+        heard.add(antenna, from_behind)
+      } else {
+        heard.add(antenna, receivers.signal(source, view, @turns[antenna]))
+      }
+    }
+  })
 
   heard
 }

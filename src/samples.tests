@@ -75,6 +75,37 @@ pub fn random_town(seed: u32) -> Town {
   Town { scene: Scene { terrain, radio, antennas, required }, people }
 }
 
+// A larger and smoother town, whose masts have several antennas and face any way. Most antennas are
+// then far from most locations, which is where the fast code takes its shortcuts.
+pub fn random_city(seed: u32) -> Town {
+  var rng = random.new(u64(seed)), town = random_town(seed)
+  (columns, rows) = (rng.between(20, 60), rng.between(5, 20))
+  (bumps, density) = (pick(edit rng, [1, 3, 200]), pick(edit rng, [0.1, 0.5, 1.0]))
+  crowd = pick(edit rng, [1, 1, 50, 4_000_000_000])
+  town.scene.terrain = terrain_of(
+    columns,
+    rows,
+    pick(edit rng, [0.5, 10.0, 40.0, 150.0]),
+    (x, y) => { (x + y) / 5 + rng.below(bumps) },
+  )
+  town.people = grid.read_people(csv_of(columns, rows, (_, _) => {
+    if rng.chance(density) { 1 + rng.below(crowd) } else { 0 }
+  }))
+
+  for edit place in town.scene.required { place.location = rng.below(columns * rows) }
+
+  town.scene.antennas.clear()
+  for _ in 0..rng.between(2, 5) {
+    var antenna = random_antenna(edit rng, town.scene.terrain)
+    for _ in 0..rng.between(1, 3) {
+      antenna.azimuth = 360.0 * rng.float()
+      town.scene.antennas.push(antenna)
+    }
+  }
+
+  town
+}
+
 fn random_antenna(edit rng: random.Rng, terrain: Terrain) -> Antenna {
   range = pick(edit rng, [
     Range { low: 0, high: 12, step: 3 },

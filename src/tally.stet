@@ -78,8 +78,9 @@ simd fn new_group(
   people: [u32; lanes],
   required: [u32; lanes],
 ) -> Group {
-  receivers = network.receivers(block)
-  Group { receivers, heard: network.listen(receivers), people, required }
+  receivers = network.receivers(block, network.all)
+  heard = network.listen(receivers, network.all, receivers.noise_alone())
+  Group { receivers, heard, people, required }
 }
 
 // Enough parts to keep every core busy, when some parts of the map take longer than others.
@@ -174,7 +175,10 @@ inline fn Group.without(self, network: Network, antenna: Size, view: View) -> He
     strongest_at |= if @heard.antenna[k] == number { u32(1) << k } else { 0 }
   }
 
-  if strongest_at != 0 { return network.listen(@receivers, except: antenna) }
+  if strongest_at != 0 {
+    heard = network.listen(@receivers, network.all[..antenna], @receivers.noise_alone())
+    return network.listen(@receivers, network.all[antenna + 1..], heard)
+  }
 
   signal = @receivers.signal(network.beams[antenna], view, network.turns[antenna])
   var others = @heard
