@@ -11,7 +11,7 @@ import ./terrain { Terrain }
 import ./tilts { Tilt }
 
 // Side lobes keep the signal within these of the peak.
-const max_vertical_loss_db: F32 = 20.0
+pub const max_vertical_loss_db: F32 = 20.0
 pub const max_shape_loss_db: F32 = 25.0
 
 // The loss at the beam's edge, which is half of its width from the center.

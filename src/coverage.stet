@@ -1,9 +1,5 @@
-// Surveys the whole map at given tilts.
-import ./beam { Block }
-import ./lane_math { lanes }
-import ./reception { Network }
-import ./scene { Scene }
-import ./tilts { Tilt }
+// The service that each location gets, and the number of people who get each.
+import ./packed { Packed }
 
 // A location has one of these, so it's assigned to exactly one antenna or to none.
 pub type Service =
@@ -11,48 +7,36 @@ pub type Service =
   | drowned  // Its strongest signal would do, but for the other antennas.
   | weak
 
-// Returns each location's service.
-pub fn survey(scene: Scene, chosen: [Tilt]) -> List<Service> {
-  claim result.size == scene.terrain.heights.cells.size
+// A service as a number. The antennas' codes follow each other.
+pub const weak_code: u32 = 0
+pub const drowned_code: u32 = 1
+pub const first_antenna_code: u32 = 2
 
-  network = Network.of(scene, chosen)
-  locations = scene.terrain.locations()
-  var services = List.filled(scene.terrain.heights.cells.size, Service.weak)
-  services.parallel_chunks(lanes, (first, edit chunk) => {
-    survey_block(network, Block.of(scene.terrain, locations[first..first + chunk.size]), edit chunk)
-  })
+// Each location's service.
+pub data Coverage { codes: Packed }
 
-  services
+pub inline fn Coverage.at(self, location: Size) -> Service { service_of(@codes.at(location)) }
+
+pub inline fn service_of(code: u32) -> Service {
+  if code >= first_antenna_code { return :served(code - first_antenna_code) }
+  if code == drowned_code { :drowned } else { :weak }
 }
 
-simd fn survey_block(network: Network, block: Block, edit services: [Service]) {
-  receivers = network.receivers(block, network.all)
-  heard = network.listen(receivers, network.all, receivers.noise_alone())
-  for k, edit service in services {
-    (strongest, min_signal) = (heard.strongest[k], receivers.min_signal[k])
-    service = if network.serves(strongest, heard.total[k], min_signal) {
-      :served(heard.antenna[k])
-    } else if network.serves(strongest, F64(strongest) + F64(receivers.noise[k]), min_signal) {
-      :drowned
-    } else {
-      :weak
-    }
-  }
-}
+pub fn Coverage.list(self) -> List<Service> { @codes.list().map(code => service_of(code)) }
 
 // People, by the service that they get.
 pub data Census { served: Int, drowned: Int, weak: Int, by_antenna: List<Int> }
 
-pub fn Census.of(services: [Service], people: [u32], antenna_count: Size) -> Census {
-  require people.size == services.size
+pub fn Census.of(services: Coverage, people: [u32], antenna_count: Size) -> Census {
+  require people.size == services.codes.size
 
   // Everyone is counted once, and everyone who's served is counted for one antenna.
   claim result.served + result.drowned + result.weak == people.sum()
   claim result.served == result.by_antenna.sum()
 
   var served = 0, drowned = 0, weak = 0, by_antenna = List.filled(antenna_count, 0)
-  for location, service in services {
-    match service {
+  for location in 0..people.size {
+    match services.at(location) {
       :served(antenna) => {
         served += people[location]
         by_antenna[Int(antenna)] += people[location]

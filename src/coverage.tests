@@ -1,76 +1,6 @@
-import ./plain
-import ./samples { panel, random_city, random_town, terrain_of, tilt_of }
-import ./scene_file { Radio }
-
-// Returns how many locations were far enough from every threshold to be compared.
-fn compare_with_plain(scene: Scene) -> Int {
-  var compared = 0
-  for location, service in survey(scene, scene.starting_tilts()) {
-    expected = plain.service(scene, scene.starting_tilts(), location) else continue
-    expect service == expected
-    compared += 1
-  }
-
-  compared
-}
-
-test "each location gets the service that the plain model gives it" (seed: u32) {
-  _ = compare_with_plain(random_town(seed).scene)
-}
-
-fn exact_survey(scene: Scene) -> List<Service> {
-  network = Network.of(scene, scene.starting_tilts())
-  scene.terrain.locations().map(at => plain.exact_service(network, scene.terrain, at))
-}
-
-test "no shortcut changes a location's service" (seed: u32) {
-  scene = if seed % 2 == 0 { random_town(seed).scene } else { random_city(seed).scene }
-  expect survey(scene, scene.starting_tilts()) == exact_survey(scene)
-}
-
-// Two masts that face each other from the ends of a flat strip.
-fn facing(cell_m: F64, radio: Radio) -> Scene {
-  Scene {
-    terrain: terrain_of(5, 1, cell_m, (_, _) => 0),
-    radio,
-    antennas: [
-      panel(0.0, cell_m / 2.0, 90.0, tilt_of(2)),
-      panel(5.0 * cell_m, cell_m / 2.0, 270.0, tilt_of(2)),
-    ],
-    required: [],
-  }
-}
-
-test "the middle of a strip is drowned, or too weak if the strip is long" {
-  near = facing(1000.0, Radio {})
-  expect survey(near, near.starting_tilts())
-    == [:served(0), :served(0), :drowned, :served(1), :served(1)]
-  far = facing(8000.0, Radio {})
-  expect survey(far, far.starting_tilts()) == [:served(0), :weak, :weak, :weak, :served(1)]
-}
-
-test "a tie goes to the antenna that's listed first" {
-  var scene = facing(1000.0, Radio { min_sinr_db: -6.0 })
-  scene.antennas[0] = copy scene.antennas[1]
-  expect survey(scene, scene.starting_tilts()) == List.filled(5, Service.served(0))
-}
-
-test "the extremes of every range agree with the plain model" {
-  radio = Radio {
-    frequency_mhz: each(1.0, 1_000_000.0),
-    loss_exponent: each(1.0, 10.0),
-    noise_dbm: each(-200.0, 100.0),
-    min_signal_dbm: each(-200.0, 100.0),
-    min_sinr_db: each(-60.0, 60.0),
-  }
-
-  var scene = facing(each(0.1, 100_000.0), radio)
-  scene.antennas[0].power_dbm = each(-200.0, 100.0)
-  expect compare_with_plain(scene) == 5
-}
-
 test "a census counts each person once" {
-  services: List<Service> = [:served(1), :drowned, :weak, :served(1), :served(0)]
+  services = Coverage { codes: Packed.of([3, 1, 0, 3, 2]) }
+  expect services.list() == [:served(1), :drowned, :weak, :served(1), :served(0)]
   expect Census.of(services, [1, 20, 300, 4000, 4294967295], 3)
     == Census { served: 4294971296, drowned: 20, weak: 300, by_antenna: [4294967295, 4001, 0] }
 }

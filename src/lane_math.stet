@@ -1,5 +1,6 @@
 // Math for one lane of a vector loop. The library's functions branch and call, which would keep a
 // loop scalar, so these are polynomials. They take finite numbers only.
+import masks
 
 // How many locations are worked on side by side. That's two vectors with AVX-512, so one is worked
 // on while the other waits for a result. A wider row would no longer stay in registers.
@@ -67,4 +68,26 @@ inline fn polynomial<n>(x: F32, coefficients: [F32; n]) -> F32 {
   var sum = coefficients[n - 1]
   for i in reverse 0..n - 1 { sum = sum.mul_add(x, coefficients[i]) }
   sum
+}
+
+// A row's floats would be compared one at a time, so these compare integers in the same order.
+pub inline fn lowest(row: Row) -> F32 {
+  var least = u32.max_value()
+  for k in 0..lanes { least = min(least, row[k].ordered_bits()) }
+  F32.from_ordered_bits(least)
+}
+
+pub inline fn highest(row: Row) -> F32 {
+  var greatest = u32(0)
+  for k in 0..lanes { greatest = max(greatest, row[k].ordered_bits()) }
+  F32.from_ordered_bits(greatest)
+}
+
+// Calls `visit` with the number of each bit that's set, from the lowest.
+pub inline fn for_each_lane(mask: u32, visit: fn(masks.Lane32)) {
+  var left = mask
+  while left != 0 {
+    visit(left.trailing_zeros())
+    left &= left - 1
+  }
 }

@@ -10,6 +10,7 @@ import ./scene { Antenna, Scene }
 import ./tally { Score }
 import ./terrain { Terrain }
 import ./tilts { Tilt }
+import ./survey
 
 pub fn signal_dbm(scene: Scene, antenna: Antenna, tilt: Tilt, location: Size) -> F64 {
   point = scene.terrain.center_of(location)
@@ -112,7 +113,7 @@ pub fn exact_signal(source: Beam, tilt: Turn, terrain: Terrain, location: Size) 
 
 // Surveys the whole map afresh, and counts.
 pub fn score(town: Town, chosen: [Tilt]) -> Score {
-  services = coverage.survey(town.scene, chosen)
+  services = survey.of(town.scene, chosen).list()
   var people_served = 0
   for location, service in services {
     if service is :served(_) { people_served += town.people.cells[location] }

@@ -4,6 +4,7 @@
 // holds their sum exactly. The order of adding then makes no difference, and a signal can be taken
 // out again without a trace. The search depends on that to agree with a fresh survey.
 import ./beam { Beam, Block, Reach, Sweep, Turn, View }
+import ./bounds { Beams }
 import ./lane_math { Row, exp2, greater, lanes, lesser }
 import ./scene { Scene }
 import ./tilts { Tilt }
@@ -11,8 +12,9 @@ import ./tilts { Tilt }
 pub data Network {
   beams: List<Beam>,
   turns: List<Turn>,
-  all: List<u32>,    // The number of every antenna.
-  sites: List<u32>,  // Antennas that follow each other and share a site have the same number here.
+  rows: List<Beams>,  // The same, with an antenna in each lane. Spare lanes repeat the first.
+  all: List<u32>,     // The number of every antenna.
+  sites: List<u32>,   // Antennas that follow each other and share a site have the same number here.
   noise_dbm: F32,
   min_signal_dbm: F32,
   min_ratio: F64,  // Of the strongest signal to the noise and all the others.
@@ -27,10 +29,18 @@ pub fn Network.of(scene: Scene, chosen: [Tilt]) -> Network {
     sites[i] = if beams[i].site == beams[i - 1].site { sites[i - 1] } else { u32(i) }
   }
 
+  turns = chosen.map(tilt => Turn.of(tilt))
+  var rows =
+    List.filled(beams.size.ceil_div(lanes), Beams.filled(beams[0], bounds.Sweep.of([turns[0]])))
+  for i, source in beams {
+    rows[i / lanes].set(i % lanes, source, bounds.Sweep.of([turns[i]]))
+  }
+
   Network {
+    rows,
     all: List.filled_by(beams.size, i => u32(i)),
     beams,
-    turns: chosen.map(tilt => Turn.of(tilt)),
+    turns,
     sites,
     noise_dbm: F32(scene.radio.noise_dbm),
     min_signal_dbm: F32(scene.radio.min_signal_dbm),
@@ -50,7 +60,7 @@ inline fn Network.for_each_site(self, block: Block, antennas: [u32], visit: fn(R
   }
 }
 
-const octaves_per_db: F32 = 0.33219281
+pub const octaves_per_db: F32 = 0.33219281
 
 // Each location counts power in a unit of its own, the smallest that keeps its sum exact at any
 // tilts. That suits a spot under a mast as well as one that's 200 dB quieter.
@@ -88,6 +98,8 @@ inline fn power_of(dbm: F32, octaves_at_0_dbm: F32) -> F32 {
 pub inline fn Receivers.signal(self, source: Beam, view: View, turn: Turn) -> Row {
   @weakened(view.peak_dbm, source.shape_loss_db(view, turn))
 }
+
+pub inline fn Receivers.power_of(self, dbm: F32) -> Row { @weakened([dbm; lanes], [0.0; lanes]) }
 
 inline fn Receivers.weakened(self, peak_dbm: Row, loss_db: Row) -> Row {
   var signal = [F32(0); lanes]

@@ -1,7 +1,7 @@
 // The text that the commands print, and the CSV files that they write.
 import csv
 import unicode
-import ./coverage { Service }
+import ./coverage { Coverage }
 import ./footprint { Landing }
 import ./scene { Scene }
 import ./study { Study }
@@ -95,11 +95,12 @@ pub fn tilts_csv(scene: Scene, study: Study) -> Text {
 }
 
 // A grid like the inputs, with the number of each location's antenna, or 0 for none.
-pub fn assignments_csv(services: [Service], columns: Size) -> Text {
+pub fn assignments_csv(services: Coverage, columns: Size) -> Text {
   var out = ""
-  for row in services.chunks(columns) {
-    for column, service in row {
+  for first in 0..services.codes.size by columns {
+    for column in 0..columns {
       if column > 0 { out.push(',') }
+      service = services.at(first + column)
       out.add_int(if service is :served(antenna) { Int(antenna) + 1 } else { 0 })
     }
 

@@ -1,19 +1,15 @@
 // A search, with a fresh survey of the town before it and after it.
-import ./coverage { Census, Service }
+import ./coverage { Census, Coverage }
 import ./scene { Scene }
 import ./search { Change }
 import ./tally { Score }
 import ./tilts { Tilt }
+import ./survey
 
 pub data Study { before: Outcome, changes: List<Change>, after: Outcome }
 
 // `uncovered` names the required places that aren't served.
-pub data Outcome {
-  tilts: List<Tilt>,
-  services: List<Service>,
-  census: Census,
-  uncovered: List<Text>,
-}
+pub data Outcome { tilts: List<Tilt>, services: Coverage, census: Census, uncovered: List<Text> }
 
 pub fn Study.of(scene: Scene, people: [u32]) -> Study {
   // The tilts that are reported are whole steps within their antennas' ranges.
@@ -37,10 +33,10 @@ pub fn Study.of(scene: Scene, people: [u32]) -> Study {
 
 // Surveys the town, and panics unless that gives the score that the search went by.
 fn confirmed(scene: Scene, people: [u32], chosen: [Tilt], score: Score) -> Outcome {
-  services = coverage.survey(scene, chosen)
+  services = survey.of(scene, chosen)
   census = Census.of(services, people, scene.antennas.size)
   uncovered = scene.required
-    .filter(place => services[place.location] is not :served(_))
+    .filter(place => services.at(place.location) is not :served(_))
     .map(place => place.name)
   if census.served != score.people_served or uncovered.size != score.required_missed {
     panic("the search's count differs from a fresh survey's")

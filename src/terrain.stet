@@ -21,9 +21,14 @@ pub fn Terrain.has(self, point: Point) -> Bool {
 pub fn Terrain.locations(self) -> List<Size> { List.filled_by(@heights.cells.size, i => i) }
 
 pub fn Terrain.center_of(self, location: Size) -> Point {
-  (row, column) = (location / @heights.columns, location % @heights.columns)
-  Point { east: (F64(column) + 0.5) * @cell_m, north: (F64(@heights.rows - row) - 0.5) * @cell_m }
+  Point {
+    east: @east_of(location % @heights.columns),
+    north: @north_of(location / @heights.columns),
+  }
 }
+
+pub fn Terrain.east_of(self, column: Size) -> F64 { (F64(column) + 0.5) * @cell_m }
+pub fn Terrain.north_of(self, row: Size) -> F64 { (F64(@heights.rows - row) - 0.5) * @cell_m }
 
 // A point on a border belongs to the cell to its north or east, if there is one.
 pub fn Terrain.location_at(self, point: Point) -> Size {

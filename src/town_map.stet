@@ -41,7 +41,10 @@ pub fn draw(title: Str, scene: Scene, people: [u32], outcome: Outcome) -> Canvas
 
   draw_heading(edit page, title, outcome)
   crowd = typical_crowd(people)
-  view.paint(edit page, at => ground_color(outcome.services[at], min(F64(people[at]) / crowd, 1.0)))
+  view.paint(
+    edit page,
+    at => ground_color(outcome.services.at(at), min(F64(people[at]) / crowd, 1.0)),
+  )
   view.draw_scale(edit page)
   draw_beams(edit page, view, scene, outcome)
   draw_required(edit page, view, scene, outcome)
@@ -105,7 +108,7 @@ fn draw_beams(edit page: Canvas, view: Frame, scene: Scene, outcome: Outcome) {
 fn draw_required(edit page: Canvas, view: Frame, scene: Scene, outcome: Outcome) {
   for place in scene.required {
     center = view.spot_of(scene.terrain.center_of(place.location))
-    is_covered = outcome.services[place.location] is :served(_)
+    is_covered = outcome.services.at(place.location) is :served(_)
     draw_marker(edit page, center, 16.0, if is_covered { required_color } else { drowned_color })
     page.dot(center, 6.0, white)
 

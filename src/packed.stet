@@ -1,0 +1,54 @@
+// A list of whole numbers that takes one byte for each if they're all small, and four if not. A map
+// has one for each of its million locations, and they're nearly always small.
+pub type Packed { pub readonly size: Size, pub readonly is_wide: Bool, bytes: List<u8> }
+
+// Returns zeros, with room for numbers up to `greatest`.
+pub fn Packed.new(size: Size, greatest: u32) -> Packed {
+  claim result.size == size
+
+  is_wide = greatest > 255
+  Packed { size, is_wide, bytes: List.filled(size * width(is_wide), 0) }
+}
+
+pub fn Packed.of(numbers: [u32]) -> Packed {
+  var packed = Packed(numbers.size, numbers.max() else 0)
+  put(edit packed.bytes, packed.is_wide, 0, numbers)
+  packed
+}
+
+inline fn width(is_wide: Bool) -> Int {
+  if is_wide { 4 } else { 1 }
+}
+
+pub inline fn Packed.at(self, index: Size) -> u32 {
+  if @is_wide { @bytes.load_le32(4 * index) } else { @bytes[index] }
+}
+
+pub fn Packed.list(self) -> List<u32> { List.filled_by(@size, index => @at(index)) }
+
+// Calls `fill` for every `count` numbers, on all cores. It gets the index of the first one, and
+// their bytes to `put` them in.
+pub inline fn Packed.parallel_chunks(edit self, count: Size, fill: pure fn(Size, edit [u8])) {
+  claim @size == old @size
+
+  each_width = width(@is_wide)
+  @bytes.parallel_chunks(count * each_width, (first, edit chunk) => {
+    fill(first / each_width, edit chunk)
+  })
+}
+
+pub inline fn put(edit bytes: [u8], is_wide: Bool, index: Size, numbers: [u32]) {
+  if is_wide {
+    for i, number in numbers { bytes.store_le32(4 * (index + i), number) }
+  } else {
+    edit narrow = bytes[index..][..numbers.size]
+    for i, number in numbers { narrow[i] = u8(number) }
+  }
+}
+
+test "numbers come back as they were put" (numbers: List<u32>, small: List<u8>) {
+  expect Packed.of(numbers).list() == numbers
+  expect Packed.of(small.map(n => u32(n))).list() == small.map(n => u32(n))
+}
+
+expect Packed.of([255, 256]).list() == [255, 256]
