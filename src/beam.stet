@@ -4,7 +4,7 @@
 // about its level axis. The functions on rows are meant to be inlined into a `simd fn`.
 import masks
 import math { pi }
-import ./lane_math { Row, angle_from_axis, angle_of_sine, greater, lanes, lesser, log2 }
+import ./lane_math { Row, angle_from_axis, angle_of_sine, greater, lanes, lesser, log2, zeros }
 import ./scene { Antenna }
 import ./scene_file { Radio }
 import ./terrain { Terrain }
@@ -17,13 +17,13 @@ pub const max_shape_loss_db: F32 = 25.0
 // The loss at the beam's edge, which is half of its width from the center.
 pub const edge_loss_db: F32 = 3.0
 
-pub data Block { east: Row, north: Row, height: Row }
+pub data Block { east: Row = zeros, north: Row = zeros, height: Row = zeros }
 
 // Spare lanes repeat the last location, so that they hold nothing unusual.
 pub fn Block.of(terrain: Terrain, locations: [Size]) -> Block {
   require 1 <= locations.size <= lanes
 
-  var block = Block { east: [0.0; lanes], north: [0.0; lanes], height: [0.0; lanes] }
+  var block = Block {}
   for k in 0..lanes {
     location = locations[min(k, locations.size - 1)]
     center = terrain.center_of(location)
@@ -39,19 +39,6 @@ pub data Turn { sin: F32, cos: F32 }
 
 fn Turn.by(radians: F64) -> Turn { Turn { sin: F32(radians.sin()), cos: F32(radians.cos()) } }
 pub fn Turn.of(tilt: Tilt) -> Turn { Turn.by(tilt.radians()) }
-
-// How far from level any of several tilts goes.
-pub type Sweep { max_sin: F32, min_cos: F32 }
-
-pub fn Sweep.of(turns: [Turn]) -> Sweep {
-  var sweep = Sweep { max_sin: 0.0, min_cos: 1.0 }
-  for turn in turns {
-    sweep.max_sin = greater(sweep.max_sin, turn.sin.abs())
-    sweep.min_cos = lesser(sweep.min_cos, turn.cos)
-  }
-
-  sweep
-}
 
 // Where an antenna is and how loud. The antennas of a mast usually have the same one.
 pub data Site {
@@ -98,8 +85,8 @@ fn loss_at_one_radian(width_degrees: F64) -> F32 {
 pub data Reach { east: Row, north: Row, to_unit: Row, up: Row, peak_dbm: Row }
 
 pub inline fn Site.reach(self, block: Block) -> Reach {
-  var east = [F32(0); lanes], north = [F32(0); lanes], to_unit = [F32(0); lanes]
-  var up = [F32(0); lanes], peak_dbm = [F32(0); lanes]
+  var east = zeros, north = zeros, to_unit = zeros
+  var up = zeros, peak_dbm = zeros
   for k in 0..lanes {
     east[k] = block.east[k] - @east
     north[k] = block.north[k] - @north
@@ -120,7 +107,7 @@ pub inline fn Site.reach(self, block: Block) -> Reach {
 pub data View { ahead: Row, aside: Row, up: Row, peak_dbm: Row }
 
 pub inline fn Reach.facing(self, azimuth: Turn) -> View {
-  var ahead = [F32(0); lanes], aside = [F32(0); lanes]
+  var ahead = zeros, aside = zeros
   for k in 0..lanes {
     ahead[k] = (@east[k] * azimuth.sin + @north[k] * azimuth.cos) * @to_unit[k]
     aside[k] = (@east[k] * azimuth.cos - @north[k] * azimuth.sin) * @to_unit[k]
@@ -143,7 +130,7 @@ pub inline fn Beam.faces_away(self, view: View, tilt: Turn) -> Bool {
 
 // Rotates each location by the tilt, and returns how far below the peak the beam's shape leaves it.
 pub inline fn Beam.shape_loss_db(self, view: View, tilt: Turn) -> Row {
-  var loss = [F32(0); lanes]
+  var loss = zeros
   for k in 0..lanes {
     along_beam = view.ahead[k].mul_add(tilt.cos, -view.up[k] * tilt.sin)
     above_beam = view.ahead[k].mul_add(tilt.sin, view.up[k] * tilt.cos)
@@ -152,20 +139,6 @@ pub inline fn Beam.shape_loss_db(self, view: View, tilt: Turn) -> Row {
     vertical_loss = lesser(@vertical_db * vertical * vertical, max_vertical_loss_db)
     loss[k] =
       lesser((@horizontal_db * horizontal).mul_add(horizontal, vertical_loss), max_shape_loss_db)
-  }
-
-  loss
-}
-
-// No tilt in the sweep has a loss below this, apart from rounding. It counts only the horizontal
-// loss, as if each location were as far along the beam as any of those tilts could bring it.
-pub inline fn Beam.least_shape_loss_db(self, view: View, sweep: Sweep) -> Row {
-  var loss = [F32(0); lanes]
-  for k in 0..lanes {
-    ahead = greater(view.ahead[k], view.ahead[k] * sweep.min_cos)
-    along_beam = view.up[k].abs().mul_add(sweep.max_sin, ahead) + 1e-6
-    horizontal = angle_from_axis(along_beam, view.aside[k])
-    loss[k] = lesser(@horizontal_db * horizontal * horizontal, max_shape_loss_db)
   }
 
   loss

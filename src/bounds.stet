@@ -4,7 +4,7 @@
 // Each lane has one antenna and one patch. The survey puts many antennas beside the same patch, and
 // the search puts many patches beside the same antenna.
 import ./beam { Beam, Block, Turn, max_shape_loss_db, max_vertical_loss_db }
-import ./lane_math { Row, angle_from_axis, greater, highest, lanes, lesser, log2, lowest }
+import ./lane_math { Row, angle_from_axis, greater, highest, lanes, lesser, log2, lowest, zeros }
 
 // These are several times what rounding and the polynomials can be off by.
 const slack_db: F32 = 0.005
@@ -31,7 +31,11 @@ inline fn Span.times(self, other: Span) -> Span {
   }
 }
 
-data Spans { middle: Row = [0.0; lanes], radius: Row = [0.0; lanes] }
+data Spans { middle: Row = zeros, radius: Row = zeros }
+
+inline fn Spans.filled(span: Span) -> Spans {
+  Spans { middle: [span.middle; lanes], radius: [span.radius; lanes] }
+}
 
 inline fn Spans.at(self, k: Int) -> Span { Span { middle: @middle[k], radius: @radius[k] } }
 
@@ -92,32 +96,54 @@ pub inline fn Patches.filled(patch: Patch) -> Patches {
     east: [patch.east; lanes],
     north: [patch.north; lanes],
     radius: [patch.radius; lanes],
-    height: Spans { middle: [patch.height.middle; lanes], radius: [patch.height.radius; lanes] },
+    height: Spans.filled(patch.height),
   }
+}
+
+pub inline fn Patches.at(self, k: Int) -> Patch {
+  Patch { east: @east[k], north: @north[k], radius: @radius[k], height: @height.at(k) }
+}
+
+pub fn Patches.set(edit self, k: Int, patch: Patch) {
+  (@east[k], @north[k], @radius[k]) = (patch.east, patch.north, patch.radius)
+  @height.set(k, patch.height)
 }
 
 // Antennas at their tilts.
 pub type Beams {
-  east: Row = [0.0; lanes],
-  north: Row = [0.0; lanes],
-  altitude: Row = [0.0; lanes],
-  dbm_at_1m: Row = [0.0; lanes],
-  db_per_octave: Row = [0.0; lanes],
-  azimuth_sin: Row = [0.0; lanes],
-  azimuth_cos: Row = [0.0; lanes],
-  horizontal_db: Row = [0.0; lanes],
-  vertical_db: Row = [0.0; lanes],
+  east: Row = zeros,
+  north: Row = zeros,
+  altitude: Row = zeros,
+  dbm_at_1m: Row = zeros,
+  db_per_octave: Row = zeros,
+  azimuth_sin: Row = zeros,
+  azimuth_cos: Row = zeros,
+  horizontal_db: Row = zeros,
+  vertical_db: Row = zeros,
   tilt_sin: Spans = Spans {},
   tilt_cos: Spans = Spans {},
 }
 
+// Fills the spare lanes of a network's last row. These are far quieter than any antenna can be.
+pub fn Beams.silent() -> Beams { Beams { dbm_at_1m: [-10_000.0; lanes] } }
+
 pub inline fn Beams.filled(source: Beam, sweep: Sweep) -> Beams {
-  var beams = Beams {}
-  for k in 0..lanes { beams.set(k, source, sweep) }
-  beams
+  Beams {
+    east: [source.site.east; lanes],
+    north: [source.site.north; lanes],
+    altitude: [source.site.altitude; lanes],
+    dbm_at_1m: [source.site.dbm_at_1m; lanes],
+    db_per_octave: [source.site.db_per_octave; lanes],
+    azimuth_sin: [source.azimuth.sin; lanes],
+    azimuth_cos: [source.azimuth.cos; lanes],
+    horizontal_db: [source.horizontal_db; lanes],
+    vertical_db: [source.vertical_db; lanes],
+    tilt_sin: Spans.filled(sweep.sin),
+    tilt_cos: Spans.filled(sweep.cos),
+  }
 }
 
-pub inline fn Beams.set(edit self, k: Int, source: Beam, sweep: Sweep) {
+pub fn Beams.set(edit self, k: Int, source: Beam, sweep: Sweep) {
   @east[k] = source.site.east
   @north[k] = source.site.north
   @altitude[k] = source.site.altitude
@@ -132,14 +158,14 @@ pub inline fn Beams.set(edit self, k: Int, source: Beam, sweep: Sweep) {
 }
 
 // Bounds in dB or dBm.
-pub data Between { low: Row = [0.0; lanes], high: Row = [0.0; lanes] }
+pub data Between { low: Row = zeros, high: Row = zeros }
 
 // Bounds on each part of a `beam.View`.
 pub type Outlook { ahead: Spans, aside: Spans, up: Spans, pub readonly peak_dbm: Between }
 
 pub inline fn Beams.outlook(self, patches: Patches) -> Outlook {
   // The sine and cosine of the bearing from the azimuth, and the distance on the map.
-  var ahead = Spans {}, aside = Spans {}, distance = Spans {}, stray = [F32(0); lanes]
+  var ahead = Spans {}, aside = Spans {}, distance = Spans {}, stray = zeros
   for k in 0..lanes {
     (east, north) = (patches.east[k] - @east[k], patches.north[k] - @north[k])
     distance.middle[k] = greater(sum_of_squares(east, north).sqrt(), 1e-6)
@@ -157,7 +183,7 @@ pub inline fn Beams.outlook(self, patches: Patches) -> Outlook {
     aside.radius[k] = if stray[k] < 1.0 { stray[k] * stray[k].mul_add(sin, cos) } else { 2.0 }
   }
 
-  var rise = patches.height, least = [F32(0); lanes], greatest = [F32(0); lanes]
+  var rise = patches.height, least = zeros, greatest = zeros
   for k in 0..lanes {
     rise.middle[k] -= @altitude[k]
     least[k] = sum_of_squares(distance.at(k).least_size(), rise.at(k).least_size())
@@ -188,7 +214,7 @@ pub inline fn Beams.outlook(self, patches: Patches) -> Outlook {
 }
 
 inline fn Beams.peak_dbm(self, squared_distance: Row, extra_db: F32) -> Row {
-  var dbm = [F32(0); lanes]
+  var dbm = zeros
   for k in 0..lanes {
     dbm[k] = @dbm_at_1m[k] - @db_per_octave[k] * log2(greater(squared_distance[k], 1.0)) + extra_db
   }

@@ -8,6 +8,8 @@ pub const lanes = 32
 
 pub type Row = [F32; lanes]
 
+pub const zeros: Row = [0.0; lanes]
+
 const half_turn: F32 = 3.14159265
 const quarter_turn: F32 = 1.57079633
 
@@ -51,6 +53,9 @@ pub inline fn log2(x: F32) -> F32 {
   z = (factor - 1.0) / (factor + 1.0)
   z.mul_add(polynomial(z * z, [2.88539008, 0.96179669, 0.57707802, 0.41219858]), F32(exponent))
 }
+
+// A quick logarithm of a positive, normal x. Apart from rounding, it's up to 0.09 too low.
+pub inline fn log2_at_most(x: F32) -> F32 { F32(x.bits()).mul_add(1.0 / F32(1 << 23), -127.0) }
 
 // For x from -126 to 127.
 pub inline fn exp2(x: F32) -> F32 {

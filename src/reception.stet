@@ -3,16 +3,16 @@
 // Every power here is a whole number, and a location's powers add up to less than 2^53, so an F64
 // holds their sum exactly. The order of adding then makes no difference, and a signal can be taken
 // out again without a trace. The search depends on that to agree with a fresh survey.
-import ./beam { Beam, Block, Reach, Sweep, Turn, View }
-import ./bounds { Beams }
-import ./lane_math { Row, exp2, greater, lanes, lesser }
+import ./beam { Beam, Block, Reach, Turn, View }
+import ./bounds { Beams, Sweep }
+import ./lane_math { Row, exp2, greater, lanes, lesser, zeros }
 import ./scene { Scene }
 import ./tilts { Tilt }
 
 pub data Network {
   beams: List<Beam>,
   turns: List<Turn>,
-  rows: List<Beams>,  // The same, with an antenna in each lane. Spare lanes repeat the first.
+  rows: List<Beams>,  // The same, with an antenna in each lane.
   all: List<u32>,     // The number of every antenna.
   sites: List<u32>,   // Antennas that follow each other and share a site have the same number here.
   noise_dbm: F32,
@@ -30,11 +30,8 @@ pub fn Network.of(scene: Scene, chosen: [Tilt]) -> Network {
   }
 
   turns = chosen.map(tilt => Turn.of(tilt))
-  var rows =
-    List.filled(beams.size.ceil_div(lanes), Beams.filled(beams[0], bounds.Sweep.of([turns[0]])))
-  for i, source in beams {
-    rows[i / lanes].set(i % lanes, source, bounds.Sweep.of([turns[i]]))
-  }
+  var rows = List.filled(beams.size.ceil_div(lanes), Beams.silent())
+  for i, source in beams { rows[i / lanes].set(i % lanes, source, Sweep.of([turns[i]])) }
 
   Network {
     rows,
@@ -46,6 +43,11 @@ pub fn Network.of(scene: Scene, chosen: [Tilt]) -> Network {
     min_signal_dbm: F32(scene.radio.min_signal_dbm),
     min_ratio: F64(10).pow(scene.radio.min_sinr_db / 10.0),
   }
+}
+
+pub fn Network.turn(edit self, antenna: Size, turn: Turn) {
+  @turns[antenna] = turn
+  @rows[antenna / lanes].set(antenna % lanes, @beams[antenna], Sweep.of([turn]))
 }
 
 // Calls `visit` for each run of `antennas` that share a site.
@@ -65,10 +67,9 @@ pub const octaves_per_db: F32 = 0.33219281
 // Each location counts power in a unit of its own, the smallest that keeps its sum exact at any
 // tilts. That suits a spot under a mast as well as one that's 200 dB quieter.
 pub data Receivers {
-  block: Block,
-  octaves_at_0_dbm: Row,  // The base-2 logarithm of the number of units in a milliwatt.
-  noise: Row,
-  min_signal: Row,
+  block: Block = Block {},
+  octaves_at_0_dbm: Row = zeros,  // The base-2 logarithm of the number of units in a milliwatt.
+  min_signal: Row = zeros,
 }
 
 // `antennas` has to include the one with the highest peak at each location.
@@ -80,14 +81,13 @@ pub inline fn Network.receivers(self, block: Block, antennas: [u32]) -> Receiver
 
   // There's room for every antenna and the noise to be that loud, with an octave to spare.
   loudest_octaves = F32(52 - (@beams.size + 1).bit_width())
-  var scale = [F32(0); lanes], noise = [F32(0); lanes], min_signal = [F32(0); lanes]
+  var scale = zeros, min_signal = zeros
   for k in 0..lanes {
     scale[k] = loudest_octaves - loudest_dbm[k] * octaves_per_db
-    noise[k] = power_of(@noise_dbm, scale[k])
     min_signal[k] = power_of(@min_signal_dbm, scale[k])
   }
 
-  Receivers { block, octaves_at_0_dbm: scale, noise, min_signal }
+  Receivers { block, octaves_at_0_dbm: scale, min_signal }
 }
 
 // The limits keep exp2 in its range. The low one rounds to 0, and no signal reaches the high one.
@@ -102,7 +102,7 @@ pub inline fn Receivers.signal(self, source: Beam, view: View, turn: Turn) -> Ro
 pub inline fn Receivers.power_of(self, dbm: F32) -> Row { @weakened([dbm; lanes], [0.0; lanes]) }
 
 inline fn Receivers.weakened(self, peak_dbm: Row, loss_db: Row) -> Row {
-  var signal = [F32(0); lanes]
+  var signal = zeros
   for k in 0..lanes {
     signal[k] = power_of(peak_dbm[k] - loss_db[k], @octaves_at_0_dbm[k])
   }
@@ -110,38 +110,30 @@ inline fn Receivers.weakened(self, peak_dbm: Row, loss_db: Row) -> Row {
   signal
 }
 
-// This is several times what rounding and the polynomials can be off by.
-const slack_db: F32 = 0.01
-
-// Every tilt in the sweep gives a signal between these two.
-pub inline fn Receivers.signal_bounds(self, source: Beam, view: View, sweep: Sweep) -> (Row, Row) {
-  least_loss = source.least_shape_loss_db(view, sweep)
-  var low = [F32(0); lanes], high = [F32(0); lanes]
-  for k in 0..lanes {
-    low[k] = power_of(view.peak_dbm[k] - beam.max_shape_loss_db - slack_db, @octaves_at_0_dbm[k])
-    high[k] = power_of(view.peak_dbm[k] - least_loss[k] + slack_db, @octaves_at_0_dbm[k])
-  }
-
-  (low, high)
-}
-
 // `total` is the noise plus every signal, and `antenna` is the one that sends the strongest.
-pub data Heard { total: [F64; lanes], strongest: Row, antenna: [u32; lanes] }
+pub data Heard {
+  total: [F64; lanes] = [0.0; lanes],
+  strongest: Row = zeros,
+  runner_up: Row = zeros,
+  antenna: [u32; lanes] = [0; lanes],
+}
 
 // A tie goes to the antenna that's listed first, whichever was added first.
 pub inline fn Heard.add(edit self, antenna: u32, signal: Row) {
   for k in 0..lanes {
     wins = (signal[k] > @strongest[k]) | ((signal[k] == @strongest[k]) & (antenna < @antenna[k]))
     @antenna[k] = if wins { antenna } else { @antenna[k] }
+    @runner_up[k] = greater(lesser(signal[k], @strongest[k]), @runner_up[k])
     @strongest[k] = greater(signal[k], @strongest[k])
     @total[k] += F64(signal[k])
   }
 }
 
-pub inline fn Receivers.noise_alone(self) -> Heard {
+pub inline fn Network.noise_alone(self, receivers: Receivers) -> Heard {
+  noise = receivers.power_of(@noise_dbm)
   var total = [0.0; lanes]
-  for k in 0..lanes { total[k] = F64(@noise[k]) }
-  Heard { total, strongest: [0.0; lanes], antenna: [0; lanes] }
+  for k in 0..lanes { total[k] = F64(noise[k]) }
+  Heard { total }
 }
 
 // Adds the signals of `antennas` to what has been heard already.

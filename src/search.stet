@@ -98,7 +98,7 @@ pub fn plan(scene: Scene, people: [u32]) -> Plan {
   claim result.first_tilts == scene.starting_tilts()
 
   var tally = Tally(scene, people)
-  score = tally.score
+  score = tally.score()
   start = scene.starting_tilts()
   var plan = Plan { first_tilts: start, first_score: score, changes: [], tilts: start, score }
 

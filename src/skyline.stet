@@ -47,8 +47,20 @@ pub simd fn Skyline.look(edit self, network: Network, patch: Patch) {
   @floor_dbm = highest(floor_dbm)
 }
 
+// Every location has two signals above this, if there are two antennas.
+pub simd fn Skyline.second_floor_dbm(self) -> F32 {
+  var lows = [F32.min_value(); lanes]
+  for signals in @signals_dbm {
+    for k in 0..lanes {
+      lows[k] = if signals.low[k] < @floor_dbm { greater(lows[k], signals.low[k]) } else { lows[k] }
+    }
+  }
+
+  highest(lows)
+}
+
 // Lists the antennas that may have the highest peak at some location.
-pub simd fn Skyline.list_loudest(self, network: Network, edit antennas: List<u32>) {
+pub simd fn Skyline.list_loudest(self, edit antennas: List<u32>) {
   var lows = [F32.min_value(); lanes]
   for peaks in @peaks_dbm {
     for k in 0..lanes { lows[k] = greater(lows[k], peaks.low[k]) }
@@ -57,9 +69,8 @@ pub simd fn Skyline.list_loudest(self, network: Network, edit antennas: List<u32
   least = highest(lows)
   antennas.clear()
   for row, peaks in @peaks_dbm {
-    for_each_lane(masks.bitmask_x32(k => peaks.high[k] >= least), k => {
-      if row * lanes + k < network.beams.size { antennas.push(u32(row * lanes + k)) }
-    })
+    may_be_loudest = masks.bitmask_x32(k => peaks.high[k] >= least)
+    for_each_lane(may_be_loudest, k => antennas.push(u32(row * lanes + k)))
   }
 }
 

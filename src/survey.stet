@@ -51,10 +51,10 @@ data Listening {
   in_doubt: u32,
 }
 
-inline fn Listening.new(receivers: Receivers, on_map: u32) -> Listening {
+inline fn Listening.new(network: Network, receivers: Receivers, on_map: u32) -> Listening {
   Listening {
     receivers,
-    heard: receivers.noise_alone(),
+    heard: network.noise_alone(receivers),
     codes: [weak_code; lanes],
     on_map,
     in_doubt: on_map,
@@ -79,11 +79,15 @@ simd fn survey_band(
     for row in top..top + depth by block_depth { blocks.push(block_at(terrain, left, row)) }
 
     skyline.look(network, Patch.around(blocks))
-    skyline.list_loudest(network, edit antennas)
+    skyline.list_loudest(edit antennas)
     tile.clear()
     for i, block in blocks {
       tile.push(
-        Listening(network.receivers(block, antennas), lanes_within(width, depth - i * block_depth))
+        Listening(
+          network,
+          network.receivers(block, antennas),
+          lanes_within(width, depth - i * block_depth),
+        )
       )
     }
 
@@ -99,7 +103,7 @@ simd fn survey_band(
   }
 
   for locations in doubtful.chunks(lanes) {
-    var block = Listening(network.receivers(Block.of(terrain, locations), network.all), 0)
+    var block = Listening(network, network.receivers(Block.of(terrain, locations), network.all), 0)
     block.hear(network, network.all, Unheard { floor_dbm: 0.0, least: 0.0, most: 0.0 })
     for k, location in locations {
       packed.put(edit band, is_wide, location - first, block.codes[k..k + 1])
@@ -141,7 +145,7 @@ inline fn block_at(terrain: Terrain, left: Size, top: Size) -> Block {
     }))
   }
 
-  var block = Block { east: [0.0; lanes], north: [0.0; lanes], height: [0.0; lanes] }
+  var block = Block {}
   for down in 0..block_depth {
     lane = down * tile_width
     for k in 0..tile_width { block.east[lane + k] = F32(terrain.east_of(left + k)) }
@@ -168,7 +172,7 @@ simd fn Listening.hear(edit self, network: Network, antennas: [u32], unheard: Un
   // Powers are rounded down, so each may have lost nearly a unit.
   floor = @receivers.power_of(unheard.floor_dbm)
   rounding = F64(network.beams.size)
-  var most = [0.0; lanes], least = [0.0; lanes], alone = [0.0; lanes]
+  var most = [0.0; lanes], least = [0.0; lanes], alone = network.noise_alone(@receivers).total
   for k in 0..lanes {
     most[k] = (F64(floor[k]) + 1.0).mul_add(unheard.most, heard.total[k])
   }
@@ -177,7 +181,6 @@ simd fn Listening.hear(edit self, network: Network, antennas: [u32], unheard: Un
     least[k] = F64(floor[k]).mul_add(unheard.least, heard.total[k] - rounding)
   }
 
-  for k in 0..lanes { alone[k] = F64(@receivers.noise[k]) }
   for k in 0..lanes { alone[k] += F64(heard.strongest[k]) }
 
   at_worst = masks.bitmask_x32(k => network.serves(heard.strongest[k], most[k], min_signal[k]))

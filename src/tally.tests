@@ -1,9 +1,13 @@
 import random
 import ./plain
-import ./samples { csv_of, random_town }
+import ./samples { csv_of, panel, random_city, random_town, terrain_of, tilt_of }
+import ./scene { Required }
+import ./scene_file { Radio }
+import ./tilts { Range }
+import ./grid
 
 test "after any turns, every score is exactly a fresh survey's" (seed: u32) {
-  town = random_town(seed)
+  town = if seed % 2 == 0 { random_town(seed) } else { random_city(seed) }
   var rng = random.new(u64(seed)), chosen = town.scene.starting_tilts()
   var tally = Tally(town.scene, town.people.cells)
   for _ in 0..3 {
@@ -19,33 +23,40 @@ test "after any turns, every score is exactly a fresh survey's" (seed: u32) {
 
     chosen[antenna] = choices[rng.below(choices.size)]
     tally.turn(antenna, chosen[antenna])
-    expect tally.score == plain.score(town, chosen)
+    expect tally.score() == plain.score(town, chosen)
   }
 }
 
 test "turning an antenna and turning it back leaves no trace" (seed: u32) {
-  town = random_town(seed)
+  town = if seed % 2 == 0 { random_town(seed) } else { random_city(seed) }
   var tally = Tally(town.scene, town.people.cells)
-  before = tally.groups.map(group => group.heard)
+  before = copy tally.people
   for i, antenna in town.scene.antennas { tally.turn(i, antenna.tilt.choices()[0]) }
   for i, antenna in town.scene.antennas { tally.turn(i, antenna.tilt) }
-  expect tally.groups.map(group => group.heard) == before
+  expect tally.people == before
 }
 
-test "no tilt's signal is outside the bounds that groups are skipped by" (seed: u32) {
-  town = random_town(seed)
-  tally = Tally(town.scene, town.people.cells)
-  for i, source in tally.network.beams {
-    turns = town.scene.antennas[i].tilt.choices().map(tilt => Turn.of(tilt))
-    for group in tally.groups {
-      view = source.view(group.receivers.block)
-      (low, high) = group.receivers.signal_bounds(source, view, Sweep.of(turns))
-      for turn in turns {
-        signal = group.receivers.signal(source, view, turn)
-        for k in 0..lanes { expect low[k] <= signal[k] <= high[k] }
-      }
-    }
-  }
+// This has enough homes for several districts, and enough required places for several groups.
+test "a large city is counted right" {
+  set_time_limit(120s)
+  var town = random_city(1)
+  town.scene.terrain = terrain_of(90, 50, 30.0, (column, row) => (column + row) / 9)
+  town.people = grid.read_people(csv_of(90, 50, (column, row) => (column + row) % 20))
+  town.scene.radio = Radio {}
+  town.scene.required = List.filled_by(70, i => Required { name: "place", location: 64 * i })
+  range = Range { low: 0, high: 8, step: 4 }
+  town.scene.antennas = List.filled_by(4, i => {
+    panel(F64(i) * 800.0, F64(i % 2) * 1400.0, 45.0 + F64(i) * 80.0, tilt_of(4, range))
+  })
+
+  start = town.scene.starting_tilts()
+  choices = start[0].choices()
+  expected = choices.map(choice => plain.score(town, [choice] + start[1..]))
+  var tally = Tally(town.scene, town.people.cells)
+  expect tally.scores_with(0, choices) == expected and expected[0] != expected[2]
+
+  tally.turn(0, choices[2])
+  expect tally.score() == expected[2] and tally.scores_with(0, choices) == expected
 }
 
 // With only one person, whether a group is skipped hangs on a single location.

@@ -1,0 +1,237 @@
+// The groups that one core works on. They're in tiles of a few neighbors, and bounds on a tile say
+// which of its locations an antenna could make a difference to.
+import masks
+import ./beam { Block, Turn, max_shape_loss_db }
+import ./bounds { Beams, Between, Patch, Patches, Sweep }
+import ./group { Group, Level, Levels, Margins, level_at_least }
+import ./lane_math { Row, exp2, for_each_lane, greater, lanes, log2, zeros }
+import ./reception { Network, octaves_per_db }
+import ./skyline { Skyline }
+import ./terrain { Terrain }
+
+const groups_per_tile = 4
+pub const tile_size = groups_per_tile * lanes
+
+// A location that counts, and for how many.
+pub data Home { location: Size, people: u32 }
+
+// `floor` is a level that every location's strongest signal reaches.
+data Tile { first: Size, end: Size, floor: Level }
+
+// `margins` has an item for each group, and `patches` a lane for each tile.
+pub type District {
+  groups: List<Group> = [],
+  margins: List<Margins> = [],
+  tiles: List<Tile> = [],
+  patches: List<Patches> = [],
+  pub readonly served: Int = 0,
+}
+
+pub fn District.new(group_count: Size) -> District {
+  var district = District {}
+  district.groups.reserve_exact(group_count)
+  district.margins.reserve_exact(group_count)
+  district
+}
+
+// Homes that follow each other should be near each other.
+pub simd fn District.add(edit self, network: Network, terrain: Terrain, homes: [Home]) {
+  var skyline = Skyline(network), loudest = List<u32>(), blocks = List<Block>()
+  for in_tile in homes.chunks(tile_size) {
+    blocks.clear()
+    for in_group in in_tile.chunks(lanes) {
+      blocks.push(Block.of(terrain, in_group.map(home => home.location)))
+    }
+
+    patch = Patch.around(blocks)
+    if @tiles.size % lanes == 0 { @patches.push(Patches.filled(patch)) }
+    @patches[@tiles.size / lanes].set(@tiles.size % lanes, patch)
+    skyline.look(network, patch)
+    skyline.list_loudest(edit loudest)
+
+    first = @groups.size
+    for i, block in blocks {
+      var people = [u32(0); lanes]
+      for k, home in in_tile[i * lanes..].first_items(lanes) { people[k] = home.people }
+
+      group = Group(network, block, loudest, people)
+      margins = group.margins(network)
+      @served += group.people_in(margins.served)
+      @groups.push(group)
+      @margins.push(margins)
+    }
+
+    @tiles.push(Tile { first, end: @groups.size, floor: floor_of(@groups[first..]) })
+  }
+}
+
+inline fn floor_of(groups: [Group]) -> Level {
+  var least = i16.max_value()
+  for group in groups { least = min(least, group.floor()) }
+  least
+}
+
+// A bit for each tile in a row where some tilt is above the antenna's back lobe. In the others, its
+// signal is the same at all of them.
+inline fn District.in_front(self, row: Size, loss_db: Between) -> u32 {
+  in_row = u32.max_value() >> max((row + 1) * lanes - @tiles.size, 0)
+  masks.bitmask_x32(k => loss_db.low[k] < max_shape_loss_db) & in_row
+}
+
+// The network has the antenna's new tilt already.
+pub simd fn District.turn(edit self, network: Network, antenna: Size, from: Turn) {
+  (source, to) = (network.beams[antenna], network.turns[antenna])
+  beams = Beams.filled(source, Sweep.of([from, to]))
+  var skyline = Skyline(network), leaders = List<u32>()
+  for row in 0..@patches.size {
+    in_front = @in_front(row, beams.shape_loss_db(beams.outlook(@patches[row])))
+    for_each_lane(in_front, k => {
+      edit tile = @tiles[row * lanes + k]
+      var has_new_ranks = false, knows_leaders = false
+      for index in tile.first..tile.end {
+        if @groups.get(index + 2) is some(next) { next.prefetch() }
+        edit group = @groups[index]
+        ranking = group.turn(source, from, to)
+        has_new_ranks |= ranking != :same
+        if ranking == :unknown {
+          if not knows_leaders {
+            skyline.look(network, @patches[row].at(k))
+            skyline.call_above(skyline.second_floor_dbm(), edit leaders)
+            knows_leaders = true
+          }
+
+          group.rank(network, leaders)
+        }
+      }
+
+      for index in tile.first..tile.end {
+        group = @groups[index]
+        (was_served, margins) = (@margins[index].served, group.margins(network))
+        @margins[index] = margins
+        if margins.served != was_served {
+          @served += group.people_in(margins.served) - group.people_in(was_served)
+        }
+      }
+
+      if has_new_ranks { tile.floor = floor_of(@groups[tile.first..tile.end]) }
+    })
+  }
+}
+
+// Returns how many more people each of `turns` would serve than the antenna's own tilt does.
+pub fn District.gains(self, network: Network, antenna: Size, turns: [Turn]) -> List<Int> {
+  (source, now) = (network.beams[antenna], network.turns[antenna])
+  var gains = List.filled(turns.size, 0)
+  @for_each_in_doubt(network, antenna, turns, group => {
+    group.add_gains(network, source, now, turns, edit gains)
+  })
+
+  gains
+}
+
+// A group with this many locations in doubt isn't worth picking them out of.
+const most_of_a_group = 22
+
+// Visits every location whose service one of `turns` could change, once, along with some others.
+inline fn District.for_each_in_doubt(
+  self,
+  network: Network,
+  antenna: Size,
+  turns: [Turn],
+  visit: fn(Group),
+) {
+  var picked = Group {}, count: Size = 0
+  for doubt in @doubts(network, antenna, turns) {
+    group = @groups[doubt.group]
+    if doubt.mask.count_ones() >= most_of_a_group {
+      visit(group)
+      continue
+    }
+
+    for_each_lane(doubt.mask, k => {
+      picked.copy_lane(count, group, k)
+      count += 1
+      if count == lanes {
+        visit(picked)
+        count = 0
+      }
+    })
+  }
+
+  if count > 0 {
+    picked.people[count..].fill(0)
+    visit(picked)
+  }
+}
+
+// `mask` has a bit for each of a group's locations that's in doubt.
+data Doubt { group: u32, mask: u32 }
+
+simd fn District.doubts(self, network: Network, antenna: Size, turns: [Turn]) -> List<Doubt> {
+  (source, now) = (network.beams[antenna], network.turns[antenna])
+  as_it_is = Beams.filled(source, Sweep.of([now]))
+  turning = Beams.filled(source, Sweep.of(turns + [now]))
+  var doubts = List.filled(@groups.size, Doubt { group: 0, mask: 0 }), count: Size = 0
+  for row, patches in @patches {
+    outlook = turning.outlook(patches)
+    loss_db = turning.shape_loss_db(outlook)
+    in_front = @in_front(row, loss_db)
+    if in_front == 0 { continue }
+
+    swing = Swing.of(outlook.peak_dbm, as_it_is.shape_loss_db(outlook), loss_db)
+    for_each_lane(in_front, k => {
+      // An antenna that's never the strongest only takes service away as its signal rises, and only
+      // gives it as it falls.
+      tile = @tiles[row * lanes + k]
+      either = if swing.top[k] < tile.floor {
+        i16.min_value()
+      } else {
+        max(swing.rise[k], swing.fall[k])
+      }
+
+      (to_lose, to_gain) = (max(swing.rise[k], either), max(swing.fall[k], either))
+      for index in tile.first..tile.end {
+        margins = @margins[index]
+        may_lose = masks.bitmask_x32(lane => margins.slack[lane] <= to_lose) & margins.served
+        may_gain = masks.bitmask_x32(lane => margins.slack[lane] <= to_gain) & ~margins.served
+        doubts[count] = Doubt { group: u32(index), mask: may_lose | may_gain }
+        count += Int((may_lose | may_gain) != 0)
+      }
+    })
+  }
+
+  doubts.truncate(count)
+  doubts
+}
+
+// For each tile, the highest that a signal gets as its antenna turns, and the furthest that it
+// rises and falls.
+data Swing { top: Levels, rise: Levels, fall: Levels }
+
+inline fn Swing.of(peak_dbm: Between, loss_now_db: Between, any_loss_db: Between) -> Swing {
+  var top = [Level(0); lanes]
+  for k in 0..lanes {
+    top[k] = level_at_least((peak_dbm.high[k] - any_loss_db.low[k]) * octaves_per_db)
+  }
+
+  Swing {
+    top,
+    rise: gap_between(peak_dbm.high, any_loss_db.low, loss_now_db.high),
+    fall: gap_between(peak_dbm.high, loss_now_db.low, any_loss_db.high),
+  }
+}
+
+// The difference between the signals that two losses leave of a peak.
+inline fn gap_between(peak_dbm: Row, less_db: Row, more_db: Row) -> Levels {
+  var share = zeros, gap = [Level(0); lanes]
+  for k in 0..lanes {
+    share[k] = 1.001 - exp2((less_db[k] - more_db[k]) * octaves_per_db)
+  }
+
+  for k in 0..lanes { share[k] = log2(greater(share[k], 0.001)) }
+  for k in 0..lanes {
+    gap[k] = level_at_least((peak_dbm[k] - less_db[k]).mul_add(octaves_per_db, share[k]))
+  }
+
+  gap
+}
