@@ -58,6 +58,11 @@ pub fn Crowd.served_with(self, network: Network, antenna: Size, turns: [Turn]) -
   @plus_gains(turns.size, district => district.gains(network, antenna, turns))
 }
 
+// Returns an upper bound for each of `served_with`, in a fraction of the time.
+pub fn Crowd.most_served_with(self, network: Network, antenna: Size, turns: [Turn]) -> List<Int> {
+  @plus_gains(turns.size, district => district.gain_ceilings(network, antenna, turns))
+}
+
 fn Crowd.plus_gains(self, count: Size, gains_in: pure fn(District) -> List<Int>) -> List<Int> {
   var totals = List.filled(count, @served())
   for gains in parallel.map(@districts, district => gains_in(district)) {

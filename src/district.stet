@@ -3,6 +3,7 @@
 import masks
 import ./beam { Block, Turn, max_shape_loss_db }
 import ./bounds { Beams, Between, Patch, Patches, Sweep }
+import ./ceiling { Ceilings }
 import ./group { Group, Level, Levels, Margins, level_at_least }
 import ./lane_math { Row, exp2, for_each_lane, greater, lanes, log2, zeros }
 import ./reception { Network, octaves_per_db }
@@ -127,6 +128,19 @@ pub fn District.gains(self, network: Network, antenna: Size, turns: [Turn]) -> L
   })
 
   gains
+}
+
+// Returns an upper bound for each of `gains`.
+pub fn District.gain_ceilings(self, network: Network, antenna: Size, turns: [Turn]) -> List<Int> {
+  (source, now) = (network.beams[antenna], network.turns[antenna])
+  var ceilings = Ceilings(turns.size)
+  @for_each_in_doubt(
+    network,
+    antenna,
+    turns,
+    group => ceilings.add(group, network, source, now, turns),
+  )
+  ceilings.gains()
 }
 
 // A group with this many locations in doubt isn't worth picking them out of.

@@ -79,8 +79,10 @@ fn best_choice(now: Score, current: Tilt, choices: [Tilt], scores: [Score]) -> S
 // Turns the antenna to its best acceptable tilt, and returns whether there was one.
 fn Plan.improve(edit self, edit tally: Tally, antenna: Size) -> Bool {
   from = @tilts[antenna]
-  choices = from.choices()
-  scores = tally.scores_with(antenna, choices)
+  all_choices = from.choices()
+  trials = tally.shortlist(antenna, all_choices)
+  choices = trials.map(trial => all_choices[trial.choice])
+  scores = trials.map(trial => trial.score)
   best = best_choice(@score, from, choices, scores) else return false
 
   change = Change { antenna, from, to: choices[best], score: scores[best] }

@@ -1,6 +1,6 @@
 import ./grid
 import ./plain
-import ./samples { Town, csv_of, panel, random_town, terrain_of, tilt_of }
+import ./samples { Town, csv_of, panel, random_city, random_town, terrain_of, tilt_of }
 import ./scene { Antenna, Required }
 import ./scene_file { Radio }
 import ./tilts { Range }
@@ -39,7 +39,7 @@ fn plain_changes(town: Town) -> List<Change> {
 }
 
 test "the search makes just the changes that a plain search makes" (seed: u32) {
-  town = random_town(seed)
+  town = if seed % 4 == 1 { random_city(seed) } else { random_town(seed) }
   found = plan(town.scene, town.people.cells)
   expect found.changes == plain_changes(town)
   expect found.first_score == plain.score(town, town.scene.starting_tilts())

@@ -67,16 +67,45 @@ pub fn Tally.score(self) -> Score {
   Score { people_served: @people.served(), required_missed: @required_count - @required.served() }
 }
 
-// Returns the score for each of `choices`, if that antenna had it and the others stayed as they
-// are.
-pub fn Tally.scores_with(self, antenna: Size, choices: [Tilt]) -> List<Score> {
+// One of an antenna's choices, by its position, and the score that it would have.
+pub data Trial { choice: Size, score: Score }
+
+// Scores some of `choices`, in their order. Those that are left out miss a required place, or serve
+// no more people than now, or fewer than one that's scored and misses none.
+pub fn Tally.shortlist(self, antenna: Size, choices: [Tilt]) -> List<Trial> {
   turns = choices.map(tilt => Turn.of(tilt))
-  people = @people.served_with(@network, antenna, turns)
-  covered = @required.served_with(@network, antenna, turns)
-  List.filled_by(choices.size, i => {
-    Score { people_served: people[i], required_missed: @required_count - covered[i] }
-  })
+  ceilings = @people.most_served_with(@network, antenna, turns)
+  var to_match = @people.served() + 1, hopes = List<Size>()
+  for choice, ceiling in ceilings {
+    if ceiling >= to_match and turns[choice] != @network.turns[antenna] { hopes.push(choice) }
+  }
+
+  if hopes.is_empty() { return [] }
+
+  covered = @required.served_with(@network, antenna, hopes.map(choice => turns[choice]))
+  for i in reverse 0..hopes.size {
+    if covered[i] < @required_count { hopes.remove(i) }
+  }
+
+  // The likeliest are scored first, since their scores usually rule the others out.
+  var trials = List<Trial>()
+  while hopes.map(choice => ceilings[choice]).max() is some(highest) {
+    cutoff = if trials.is_empty() { highest - usual_excess } else { to_match }
+    tried = hopes.filter(choice => ceilings[choice] >= cutoff)
+    served = @people.served_with(@network, antenna, tried.map(choice => turns[choice]))
+    for i, choice in tried {
+      trials.push(Trial { choice, score: Score { people_served: served[i], required_missed: 0 } })
+      to_match = max(to_match, served[i])
+    }
+
+    hopes.retain(choice => to_match <= ceilings[choice] < cutoff)
+  }
+
+  trials.sorted_by(trial => trial.choice)
 }
+
+// About how far a ceiling is above its score. Only speed depends on this.
+const usual_excess = 3
 
 pub fn Tally.turn(edit self, antenna: Size, tilt: Tilt) {
   from = @network.turns[antenna]

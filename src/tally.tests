@@ -6,6 +6,16 @@ import ./scene_file { Radio }
 import ./tilts { Range }
 import ./grid
 
+// Scores every choice, with none ruled out by its ceiling.
+fn Tally.scores_with(self, antenna: Size, choices: [Tilt]) -> List<Score> {
+  turns = choices.map(tilt => Turn.of(tilt))
+  people = @people.served_with(@network, antenna, turns)
+  covered = @required.served_with(@network, antenna, turns)
+  List.filled_by(choices.size, i => {
+    Score { people_served: people[i], required_missed: @required_count - covered[i] }
+  })
+}
+
 test "after any turns, every score is exactly a fresh survey's" (seed: u32) {
   town = if seed % 2 == 0 { random_town(seed) } else { random_city(seed) }
   var rng = random.new(u64(seed)), chosen = town.scene.starting_tilts()
@@ -24,6 +34,18 @@ test "after any turns, every score is exactly a fresh survey's" (seed: u32) {
     chosen[antenna] = choices[rng.below(choices.size)]
     tally.turn(antenna, chosen[antenna])
     expect tally.score() == plain.score(town, chosen)
+  }
+}
+
+test "no ceiling is below its score" (seed: u32) {
+  town = if seed % 2 == 0 { random_town(seed) } else { random_city(seed) }
+  tally = Tally(town.scene, town.people.cells)
+  for antenna, tilt in town.scene.starting_tilts() {
+    turns = tilt.choices().map(choice => Turn.of(choice))
+    ceilings = tally.people.most_served_with(tally.network, antenna, turns)
+    for i, served in tally.people.served_with(tally.network, antenna, turns) {
+      expect served <= ceilings[i]
+    }
   }
 }
 
