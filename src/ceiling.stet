@@ -3,7 +3,8 @@
 //
 // A location is unserved while the antenna's loss there lies in a gap: too great for the antenna to
 // serve it, and too small for a rival to. Finding that gap once leaves only the loss for each tilt.
-import ./beam { Beam, Turn, View }
+import ./beam { View, max_shape_loss_db }
+import ./estimate { Estimate, Estimator }
 import ./group { Group }
 import ./lane_math { Row, greater, lanes, log2, zeros }
 import ./reception { Network, octaves_per_db }
@@ -15,23 +16,25 @@ pub fn Ceilings.new(tilt_count: Size) -> Ceilings {
   Ceilings { unserved: List.filled(tilt_count, zeros) }
 }
 
-pub simd fn Ceilings.add(
-  edit self,
-  group: Group,
-  network: Network,
-  source: Beam,
-  now: Turn,
-  turns: [Turn],
-) {
+pub simd fn Ceilings.add(edit self, group: Group, network: Network, estimator: Estimator) {
   @unserved_now += group.people_in(~group.served(network))
   @groups += 1
   var people = zeros
   for k in 0..lanes { people[k] = F32(group.people[k]) }
 
+  source = estimator.source
   view = source.view(group.receivers.block)
-  gap = Gap.of(group, network, view, group.receivers.signal(source, view, now))
-  for i, edit unserved in @unserved {
-    gap.count(source.shape_loss_db(view, turns[i]), people, edit unserved)
+  gap = Gap.of(group, network, view, group.receivers.signal(source, view, estimator.now))
+  estimate = estimator.at(view)
+  if estimate.is_close() {
+    rough_gap = gap.for_estimate(estimate)
+    for i, edit unserved in @unserved {
+      rough_gap.count(estimator.loss_db(estimate, estimator.steps[i]), people, edit unserved)
+    }
+  } else {
+    for i, edit unserved in @unserved {
+      gap.count(source.shape_loss_db(view, estimator.steps[i].turn), people, edit unserved)
+    }
   }
 }
 
@@ -103,6 +106,20 @@ inline fn loss_down_to(power: Row, group: Group, view: View) -> Row {
   }
 
   loss
+}
+
+// The gap in terms of `Estimator.loss_db`, narrowed by its error. A real loss stops at
+// `max_shape_loss_db`, and so never passes an end that's beyond that.
+inline fn Gap.for_estimate(self, estimate: Estimate) -> Gap {
+  var gap = Gap { low_db: zeros, high_db: zeros }
+  for k in 0..lanes {
+    low = if @low_db[k] < max_shape_loss_db { @low_db[k] } else { never_db }
+    high = if @high_db[k] <= max_shape_loss_db { @high_db[k] } else { never_db }
+    gap.low_db[k] = low - estimate.horizontal_db[k] + estimate.error_db[k]
+    gap.high_db[k] = high - estimate.horizontal_db[k] - estimate.error_db[k]
+  }
+
+  gap
 }
 
 inline fn Gap.count(self, loss_db: Row, people: Row, edit unserved: Row) {

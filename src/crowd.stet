@@ -2,6 +2,7 @@
 import parallel
 import ./beam { Turn }
 import ./district { District, Home, tile_size }
+import ./estimate { Estimator }
 import ./lane_math { lanes }
 import ./reception { Network }
 import ./terrain { Terrain }
@@ -60,7 +61,8 @@ pub fn Crowd.served_with(self, network: Network, antenna: Size, turns: [Turn]) -
 
 // Returns an upper bound for each of `served_with`, in a fraction of the time.
 pub fn Crowd.most_served_with(self, network: Network, antenna: Size, turns: [Turn]) -> List<Int> {
-  @plus_gains(turns.size, district => district.gain_ceilings(network, antenna, turns))
+  estimator = Estimator(network.beams[antenna], network.turns[antenna], turns)
+  @plus_gains(turns.size, district => district.gain_ceilings(network, antenna, turns, estimator))
 }
 
 fn Crowd.plus_gains(self, count: Size, gains_in: pure fn(District) -> List<Int>) -> List<Int> {

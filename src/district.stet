@@ -4,6 +4,7 @@ import masks
 import ./beam { Block, Turn, max_shape_loss_db }
 import ./bounds { Beams, Between, Patch, Patches, Sweep }
 import ./ceiling { Ceilings }
+import ./estimate { Estimator }
 import ./group { Group, Level, Levels, Margins, level_at_least }
 import ./lane_math { Row, exp2, for_each_lane, greater, lanes, log2, zeros }
 import ./reception { Network, octaves_per_db }
@@ -131,15 +132,15 @@ pub fn District.gains(self, network: Network, antenna: Size, turns: [Turn]) -> L
 }
 
 // Returns an upper bound for each of `gains`.
-pub fn District.gain_ceilings(self, network: Network, antenna: Size, turns: [Turn]) -> List<Int> {
-  (source, now) = (network.beams[antenna], network.turns[antenna])
+pub fn District.gain_ceilings(
+  self,
+  network: Network,
+  antenna: Size,
+  turns: [Turn],
+  estimator: Estimator,
+) -> List<Int> {
   var ceilings = Ceilings(turns.size)
-  @for_each_in_doubt(
-    network,
-    antenna,
-    turns,
-    group => ceilings.add(group, network, source, now, turns),
-  )
+  @for_each_in_doubt(network, antenna, turns, group => ceilings.add(group, network, estimator))
   ceilings.gains()
 }
 

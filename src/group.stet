@@ -72,7 +72,7 @@ pub inline fn Group.people_in(self, mask: u32) -> Int {
 }
 
 pub inline fn Group.served(self, network: Network) -> u32 {
-  masks.bitmask_x32(k => network.serves(@strongest[k], @total[k], @receivers.min_signal[k]))
+  network.serves(@strongest, @total, @receivers.min_signal)
 }
 
 // Adds to `gains` how many more people each of `turns` would serve than `now` does.
@@ -96,12 +96,11 @@ pub simd fn Group.add_gains(
   served_now = @people_in(@served(network))
   for i, turn in turns {
     signal = @receivers.signal(source, view, turn)
-    var total = copy others
+    var total = copy others, strongest = zeros
     for k in 0..lanes { total[k] += F64(signal[k]) }
-    served = masks.bitmask_x32(k => {
-      network.serves(greater(signal[k], rival[k]), total[k], @receivers.min_signal[k])
-    })
+    for k in 0..lanes { strongest[k] = greater(signal[k], rival[k]) }
 
+    served = network.serves(strongest, total, @receivers.min_signal)
     gains[i] += @people_in(served) - served_now
   }
 }

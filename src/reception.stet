@@ -3,6 +3,7 @@
 // Every power here is a whole number, and a location's powers add up to less than 2^53, so an F64
 // holds their sum exactly. The order of adding then makes no difference, and a signal can be taken
 // out again without a trace. The search depends on that to agree with a fresh survey.
+import masks
 import ./beam { Beam, Block, Reach, Turn, View }
 import ./bounds { Beams, Sweep }
 import ./lane_math { Row, exp2, greater, lanes, lesser, zeros }
@@ -159,7 +160,11 @@ pub inline fn Network.listen(
   heard
 }
 
-// The rule for one location. `total` includes `strongest`.
-pub inline fn Network.serves(self, strongest: F32, total: F64, min_signal: F32) -> Bool {
-  (strongest >= min_signal) & (F64(strongest) >= @min_ratio * (total - F64(strongest)))
+// The rule for a location, with a bit for each that's served. `total` includes `strongest`.
+pub inline fn Network.serves(self, strongest: Row, total: [F64; lanes], min_signal: Row) -> u32 {
+  var wide = [0.0; lanes]
+  for k in 0..lanes { wide[k] = F64(strongest[k]) }
+
+  is_loud = masks.bitmask_x32(k => strongest[k] >= min_signal[k])
+  is_loud & masks.bitmask_x32(k => wide[k] >= @min_ratio * (total[k] - wide[k]))
 }

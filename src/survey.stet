@@ -183,9 +183,9 @@ simd fn Listening.hear(edit self, network: Network, antennas: [u32], unheard: Un
 
   for k in 0..lanes { alone[k] += F64(heard.strongest[k]) }
 
-  at_worst = masks.bitmask_x32(k => network.serves(heard.strongest[k], most[k], min_signal[k]))
-  at_best = masks.bitmask_x32(k => network.serves(heard.strongest[k], least[k], min_signal[k]))
-  by_itself = masks.bitmask_x32(k => network.serves(heard.strongest[k], alone[k], min_signal[k]))
+  at_worst = network.serves(heard.strongest, most, min_signal)
+  at_best = network.serves(heard.strongest, least, min_signal)
+  by_itself = network.serves(heard.strongest, alone, min_signal)
   may_tie = masks.bitmask_x32(k => heard.strongest[k] <= floor[k])
 
   @heard = heard
