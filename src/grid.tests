@@ -1,3 +1,5 @@
+import sim
+
 test "a grid is read row by row, as a spreadsheet saves it" {
   heights = read_heights("\u{feff}1.5, -2,3\r\n4,\"5\",6\r\n\r\n")
   expect (heights.columns, heights.rows) == (3, 2)
@@ -24,4 +26,58 @@ test "a grid has to be a rectangle" {
 test "any text is refused, or read as a whole grid" (text: Text) {
   heights = read_heights(text) catch _ { return }
   expect heights.cells.size == heights.columns * heights.rows and heights.cells.size > 0
+}
+
+fn any_cell() -> Text {
+  match Sim.below(12) {
+    0 => sim.one_of([
+      "", " 7", "7 ", "\t7", "+7", "7.", ".7", "-.7", "-", ".", "7e1", "\"7\"", "7\r", "é",
+    ])
+    1 => sim.one_of([
+      "-0", "-0.0", "-500", "-500.01", "9000", "9000.01", "4294967295", "4294967296",
+    ])
+    2 => "{"0".repeat(Sim.below(20))}{Sim.below(300)}"
+    3 | 4 => "{Sim.below(900) - 400}.{Sim.below(1_000_000_000)}{"3".repeat(Sim.below(12))}"
+    else => "{Sim.below(300)}"
+  }
+}
+
+fn any_grid() -> Text {
+  columns = 1 + Sim.below(3)
+  var text: Text = sim.one_of(["", "", "", "\u{feff}", "\u{feff}\u{feff}", "\n"])
+  for _ in 0..Sim.below(4) {
+    text.add(
+      List.filled_by(if Sim.below(12) == 0 { 2 } else { columns }, _ => any_cell()).join(",")
+    )
+    text.add(sim.one_of(["\n", "\n", "\n", "\r\n", "\r\n", "\n\n", "\n \n", "\r", ",\n", ""]))
+  }
+
+  text
+}
+
+// Shows a float by its bits, so that 0 and -0 differ.
+fn outcome<T: Plain>(read: fn() -> Grid<T> fails BadGrid, bits_of: fn(T) -> u32) -> Text {
+  found = read() catch e { return e.message }
+  "{found.columns} by {found.rows}: {found.cells.map(cell => bits_of(cell))}"
+}
+
+test "the quick reader gives what the plain one does" (_round: u16) {
+  for _ in 0..20 {
+    text = any_grid()
+    trace(text)
+    expect outcome(() => read_heights(text), cell => cell.bits())
+      == outcome(() => read_any_heights(text), cell => cell.bits())
+    expect outcome(() => read_people(text), cell => cell)
+      == outcome(() => read_any_people(text), cell => cell)
+  }
+}
+
+test "only one byte-order mark is skipped" {
+  expect read_heights("\u{feff}\u{feff}0") fails BadGrid { .. }
+}
+
+test "bare numbers are read by the quick reader" {
+  text = "\u{feff}1.5,-2, 3e1\r\n\r\n4,0.1234567890123456789,6\n"
+  expect read_simple_grid(text, F32(0), (line, edit at) => next_height(line, edit at))
+    == read_any_heights(text)
 }
