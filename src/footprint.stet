@@ -14,10 +14,14 @@ pub fn of(antenna: Antenna, tilt: Tilt, terrain: Terrain) -> Footprint {
   half_height = (antenna.model.vertical_width / 2.0).to_radians()
   Footprint {
     near: landing(antenna, tilt.radians() + half_height, 0.0, terrain),
-    center: landing(antenna, tilt.radians(), 0.0, terrain),
+    center: center(antenna, tilt, terrain),
     far: landing(antenna, tilt.radians() - half_height, 0.0, terrain),
     width_m: width(antenna, tilt, terrain),
   }
+}
+
+pub fn center(antenna: Antenna, tilt: Tilt, terrain: Terrain) -> Landing? {
+  landing(antenna, tilt.radians(), 0.0, terrain)
 }
 
 // The distance between the points where the beam's left and right edges land.
@@ -56,20 +60,41 @@ fn Ray.is_underground(self, length: F64, terrain: Terrain) -> Bool {
 }
 
 // A ray can miss a crest that it cuts for less than one step.
-const steps_per_cell = 16.0
+const steps_per_cell = 16
+
+// A ray that's nearly upright crosses no cell, so it's followed as if it leaned a little.
+fn Ray.step(self, terrain: Terrain) -> F64 {
+  terrain.cell_m / F64(steps_per_cell) / max(@east.hypot(@north), 0.001)
+}
+
+fn Ray.may_land_after(self, length: F64, terrain: Terrain) -> Bool {
+  terrain.has(@point_at(length)) and (@up <= 0.0 or length * @up < highest_climb_m)
+}
 
 fn Ray.length_to_ground(self, terrain: Terrain) -> F64? {
-  // A ray that's nearly upright crosses no cell, so it's followed as if it leaned a little.
-  step = terrain.cell_m / steps_per_cell / max(@east.hypot(@north), 0.001)
-
+  step = @step(terrain)
   var above = 0.0
-  while terrain.has(@point_at(above)) and (@up <= 0.0 or above * @up < highest_climb_m) {
-    if @is_underground(above + step, terrain) {
-      length = @crossing(above, above + step, terrain)
-      return if terrain.has(@point_at(length)) { length } else { none }
+  while @may_land_after(above, terrain) {
+    // A cell's worth of steps are skipped if the ray is above all the ground nearby. They're still
+    // added one by one, so that the later ones round as they would have.
+    var further = copy above
+    for _ in 0..steps_per_cell { further += step }
+
+    lowest_m = @altitude_m + min(above * @up, further * @up)
+    if lowest_m > terrain.highest_between(@point_at(above), @point_at(further)) + 1e-6 {
+      above = further
+      continue
     }
 
-    above += step
+    for _ in 0..steps_per_cell {
+      if not @may_land_after(above, terrain) { return none }
+      if @is_underground(above + step, terrain) {
+        length = @crossing(above, above + step, terrain)
+        return if terrain.has(@point_at(length)) { length } else { none }
+      }
+
+      above += step
+    }
   }
 
   none

@@ -1,3 +1,4 @@
+import random
 import ./samples { panel, terrain_of, tilt_of }
 
 fn plain() -> Terrain { terrain_of(10, 10, 400.0, (_, _) => 0) }
@@ -49,4 +50,37 @@ test "a ridge stops even a rising ray, on its near slope" {
 test "a beam that runs along the map's edge stays on the map" {
   antenna = each(panel(2000.0, 0.0, 270.0, tilt_of(6)), panel(0.0, 2000.0, 360.0, tilt_of(6)))
   expect distances(of(antenna, antenna.tilt, plain())) == ["170.1", "285.4", "859.1"]
+}
+
+// Takes every step.
+fn Ray.plain_length_to_ground(self, terrain: Terrain) -> F64? {
+  step = @step(terrain)
+  var above = 0.0
+  while @may_land_after(above, terrain) {
+    if @is_underground(above + step, terrain) {
+      length = @crossing(above, above + step, terrain)
+      return if terrain.has(@point_at(length)) { length } else { none }
+    }
+
+    above += step
+  }
+
+  none
+}
+
+test "skipping steps above the ground doesn't move a landing" (seed: u32) {
+  scene = samples.random_city(seed).scene
+  var rng = random.new(u64(seed))
+  for antenna in scene.antennas {
+    (down, azimuth) = ((3.0 * rng.float() - 1.4).powi(3) / 2.7, antenna.azimuth.to_radians())
+    ray = Ray {
+      start: antenna.position,
+      altitude_m: antenna.altitude_m,
+      east: down.cos() * azimuth.sin(),
+      north: down.cos() * azimuth.cos(),
+      up: -down.sin(),
+    }
+
+    expect ray.length_to_ground(scene.terrain) == ray.plain_length_to_ground(scene.terrain)
+  }
 }

@@ -48,6 +48,21 @@ pub fn Terrain.height_at(self, point: Point) -> F64 {
   mix(upper, lower, down)
 }
 
+// The ground is no higher than this in the rectangle that has these corners, apart from rounding.
+pub fn Terrain.highest_between(self, a: Point, b: Point) -> F64 {
+  (left, _, _) = neighbors(min(a.east, b.east) / @cell_m, @heights.columns)
+  (_, right, _) = neighbors(max(a.east, b.east) / @cell_m, @heights.columns)
+  (top, _, _) = neighbors((@depth_m() - max(a.north, b.north)) / @cell_m, @heights.rows)
+  (_, bottom, _) = neighbors((@depth_m() - min(a.north, b.north)) / @cell_m, @heights.rows)
+
+  var highest = @heights.at(left, top)
+  for row in top..=bottom {
+    for column in left..=right { highest = max(highest, @heights.at(column, row)) }
+  }
+
+  highest
+}
+
 // Returns the two cells whose centers are on either side of `position`, which is measured in cells,
 // and how far it is from the first to the second.
 fn neighbors(position: F64, count: Size) -> (Int, Int, F64) {

@@ -87,7 +87,7 @@ fn draw_beams(edit page: Canvas, view: Frame, scene: Scene, outcome: Outcome) {
     mast = view.spot_of(antenna.position)
     facing = vec2(antenna.azimuth.to_radians().sin(), -antenna.azimuth.to_radians().cos())
     var end = mast + facing.scale(18.0)
-    if footprint.of(antenna, outcome.tilts[i], scene.terrain).center is some(center) {
+    if footprint.center(antenna, outcome.tilts[i], scene.terrain) is some(center) {
       end = view.spot_of(center.point)
       draw_marker(edit page, end, 7.0, ink)
       page.line(mast, end, 2.0, ink)
