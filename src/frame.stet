@@ -1,8 +1,8 @@
 // The part of a picture that shows the ground from above, with north at the top.
 import vectors { vec2 }
-import ./canvas { Area, Canvas, Color, Spot, black, rgb, white }
+import ./canvas { Area, Canvas, Color, Spot, rgb, white }
 import ./lettering { Pen }
-import ./terrain { Point, Terrain }
+import ./terrain { Neighbors, Point, Terrain }
 
 pub const margin = 30
 pub const content_width = 1200
@@ -56,15 +56,51 @@ fn Frame.point_at(self, x: Int, y: Int) -> Point {
 }
 
 // Gives each pixel its location's color, shaded as if the sun were in the north-west.
-pub fn Frame.paint(self, edit page: Canvas, color_of: fn(Size) -> Color) {
-  page.paint(@area, (x, y) => {
-    point = @point_at(x, y)
-    step = @terrain.cell_m
-    toward_sun = @terrain.height_at(Point { east: point.east - step, north: point.north + step })
-    away = @terrain.height_at(Point { east: point.east + step, north: point.north - step })
-    light = (0.6 * (away - toward_sun) / step).clamp(-0.3, 0.3)
-    color_of(@terrain.location_at(point)).mix(if light > 0.0 { white } else { black }, light.abs())
+pub inline fn Frame.paint(self, edit page: Canvas, color_of: pure fn(Size) -> Color) {
+  step = @terrain.cell_m
+  columns = List.filled_by(@area.width, x => {
+    east = @point_at(x, 0).east
+    PixelColumn {
+      own: @terrain.column_at(east),
+      toward_sun: @terrain.columns_around(east - step),
+      away: @terrain.columns_around(east + step),
+    }
   })
+
+  page.paint_rows(@area, (y, edit pixels) => {
+    north = @point_at(0, y).north
+    first = @terrain.row_at(north) * @terrain.heights.columns
+    for x, column in columns {
+      color = color_of(first + column.own)
+      edit pixel = pixels[3 * x..][..3]
+      (pixel[0], pixel[1], pixel[2]) = (color.red, color.green, color.blue)
+    }
+
+    shade(edit pixels, @terrain, north, columns)
+  })
+}
+
+// The columns of the grid that a column of pixels takes its colors and its shading from.
+data PixelColumn { own: Size, toward_sun: Neighbors, away: Neighbors }
+
+simd fn shade(edit pixels: [u8], terrain: Terrain, north: F64, columns: [PixelColumn]) {
+  require pixels.size == 3 * columns.size
+
+  step = terrain.cell_m
+  toward_sun = terrain.section(terrain.rows_around(north + step))
+  away = terrain.section(terrain.rows_around(north - step))
+
+  // Each pixel's light is stored for each of its bytes, so that the second loop is a simple one.
+  var lights = List.filled(pixels.size, 0.0)
+  for x, column in columns {
+    rise = away.height(column.away) - toward_sun.height(column.toward_sun)
+    lights[3 * x..][..3].fill(0.6 * rise / step)
+  }
+
+  for i, edit channel in pixels {
+    strength = if lights[i].abs() < 0.3 { lights[i].abs() } else { 0.3 }
+    channel = canvas.mix_channel(channel, if lights[i] > 0.0 { 255 } else { 0 }, strength)
+  }
 }
 
 // Draws the border of the locations that are inside some region.

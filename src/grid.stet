@@ -153,3 +153,5 @@ pub fn Grid.at<T: Plain>(self, column: Int, row: Int) -> T {
 
   @cells[row * @columns + column]
 }
+
+pub inline fn Grid.row<T: Plain>(self, row: Size) -> [T] { @cells[row * @columns..][..@columns] }

@@ -34,27 +34,53 @@ pub fn Terrain.north_of(self, row: Size) -> F64 { (F64(@heights.rows - row) - 0.
 pub fn Terrain.location_at(self, point: Point) -> Size {
   require @has(point)
 
-  column = (point.east / @cell_m).to_int_clamped(0, @heights.columns - 1)
-  rows_to_south = (point.north / @cell_m).to_int_clamped(0, @heights.rows - 1)
-  (@heights.rows - 1 - rows_to_south) * @heights.columns + column
+  @row_at(point.north) * @heights.columns + @column_at(point.east)
+}
+
+pub fn Terrain.column_at(self, east: F64) -> Size {
+  (east / @cell_m).to_int_clamped(0, @heights.columns - 1)
+}
+
+pub fn Terrain.row_at(self, north: F64) -> Size {
+  @heights.rows - 1 - (north / @cell_m).to_int_clamped(0, @heights.rows - 1)
 }
 
 // The ground slopes evenly between locations, and stays level beyond the outermost ones.
 pub fn Terrain.height_at(self, point: Point) -> F64 {
-  (left, right, across) = neighbors(point.east / @cell_m, @heights.columns)
-  (top, bottom, down) = neighbors((@depth_m() - point.north) / @cell_m, @heights.rows)
-  upper = mix(@heights.at(left, top), @heights.at(right, top), across)
-  lower = mix(@heights.at(left, bottom), @heights.at(right, bottom), across)
-  mix(upper, lower, down)
+  @section(@rows_around(point.north)).height(@columns_around(point.east))
+}
+
+// The two columns or rows whose centers are on either side of a point, and how far it is from the
+// first to the second.
+pub data Neighbors { first: Size, second: Size, share: F64 }
+
+pub fn Terrain.columns_around(self, east: F64) -> Neighbors {
+  neighbors(east / @cell_m, @heights.columns)
+}
+
+pub fn Terrain.rows_around(self, north: F64) -> Neighbors {
+  neighbors((@depth_m() - north) / @cell_m, @heights.rows)
+}
+
+// The ground along a line from west to east.
+pub type Section { upper: [F32], lower: [F32], share: F64 }
+
+pub inline fn Terrain.section(self, rows: Neighbors) -> Section {
+  Section { upper: @heights.row(rows.first), lower: @heights.row(rows.second), share: rows.share }
+}
+
+pub inline fn Section.height(self, columns: Neighbors) -> F64 {
+  upper = mix(@upper[columns.first], @upper[columns.second], columns.share)
+  lower = mix(@lower[columns.first], @lower[columns.second], columns.share)
+  mix(upper, lower, @share)
 }
 
 // The ground is no higher than this in the rectangle that has these corners, apart from rounding.
 pub fn Terrain.highest_between(self, a: Point, b: Point) -> F64 {
-  (left, _, _) = neighbors(min(a.east, b.east) / @cell_m, @heights.columns)
-  (_, right, _) = neighbors(max(a.east, b.east) / @cell_m, @heights.columns)
-  (top, _, _) = neighbors((@depth_m() - max(a.north, b.north)) / @cell_m, @heights.rows)
-  (_, bottom, _) = neighbors((@depth_m() - min(a.north, b.north)) / @cell_m, @heights.rows)
-
+  (left, right) =
+    (@columns_around(min(a.east, b.east)).first, @columns_around(max(a.east, b.east)).second)
+  (top, bottom) =
+    (@rows_around(max(a.north, b.north)).first, @rows_around(min(a.north, b.north)).second)
   var highest = @heights.at(left, top)
   for row in top..=bottom {
     for column in left..=right { highest = max(highest, @heights.at(column, row)) }
@@ -63,12 +89,11 @@ pub fn Terrain.highest_between(self, a: Point, b: Point) -> F64 {
   highest
 }
 
-// Returns the two cells whose centers are on either side of `position`, which is measured in cells,
-// and how far it is from the first to the second.
-fn neighbors(position: F64, count: Size) -> (Int, Int, F64) {
+// `position` is measured in cells.
+fn neighbors(position: F64, count: Size) -> Neighbors {
   from_first_center = (position - 0.5).clamp(0.0, F64(count - 1))
   first = from_first_center.to_int_clamped(0, count - 1)
-  (first, min(first + 1, count - 1), from_first_center - F64(first))
+  Neighbors { first, second: min(first + 1, count - 1), share: from_first_center - F64(first) }
 }
 
 fn mix(from: F64, to: F64, share: F64) -> F64 { from + (to - from) * share }

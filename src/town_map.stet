@@ -1,7 +1,7 @@
 // Draws who is served by which antenna, at one set of tilts.
 import vectors { vec2 }
 import ./canvas { Canvas, Color, rgb, white }
-import ./coverage { Service }
+import ./coverage { Service, first_antenna_code, service_of }
 import ./footprint
 import ./frame { Frame, caption, draw_key, draw_marker, heading, ink, margin, spot }
 import ./scene { Scene }
@@ -40,11 +40,8 @@ pub fn draw(title: Str, scene: Scene, people: [u32], outcome: Outcome) -> Canvas
   var page = Canvas(frame.page_width, legend_top + legend_lines * line_height + margin)
 
   draw_heading(edit page, title, outcome)
-  crowd = typical_crowd(people)
-  view.paint(
-    edit page,
-    at => ground_color(outcome.services.at(at), min(F64(people[at]) / crowd, 1.0)),
-  )
+  palette = Palette(typical_crowd(people), scene.antennas.size)
+  view.paint(edit page, at => palette.color(outcome.services.codes.at(at), people[at]))
   view.draw_scale(edit page)
   draw_beams(edit page, view, scene, outcome)
   draw_required(edit page, view, scene, outcome)
@@ -69,6 +66,29 @@ fn draw_heading(edit page: Canvas, title: Str, outcome: Outcome) {
 fn typical_crowd(people: [u32]) -> F64 {
   inhabited = people.count(count => count > 0)
   if inhabited == 0 { 1.0 } else { 2.0 * F64(people.sum(count => Int(count))) / F64(inhabited) }
+}
+
+// Has the ground's colors ready for each service's code, where there are only a few people.
+type Palette { crowd: F64, colors: List<[Color; few_people]> }
+
+const few_people = 16
+
+fn Palette.new(crowd: F64, antenna_count: Size) -> Palette {
+  colors = List.filled_by(first_antenna_code + antenna_count, code => {
+    var row = [white; few_people]
+    for people in 0..few_people { row[people] = color_for(u32(code), u32(people), crowd) }
+    row
+  })
+
+  Palette { crowd, colors }
+}
+
+inline fn Palette.color(self, code: u32, people: u32) -> Color {
+  if people < few_people { @colors[code][people] } else { color_for(code, people, @crowd) }
+}
+
+fn color_for(code: u32, people: u32, crowd: F64) -> Color {
+  ground_color(service_of(code), min(F64(people) / crowd, 1.0))
 }
 
 // `crowding` is from 0 to 1.
