@@ -1,8 +1,11 @@
 // The command line and the files. No other module reaches outside the program.
 import cli
+import cores
 import io
+import parallel
 import system
 import ./beam_picture
+import ./canvas { Canvas }
 import ./grid { Grid }
 import ./report
 import ./scene { Scene }
@@ -105,13 +108,19 @@ table Output  | file_name: Str {
   tilts       | "tilts.csv"
 }
 
-fn contents_of(output: Output, site: Scene, people: Grid<u32>, found: Study) -> List<u8> {
+// All that `plan` shows.
+data Results { site: read Scene, found: read Study, before_map: Canvas, after_map: Canvas }
+
+fn Results.save(self, output: Output, folder: Path) {
+  path: Path = "{folder}/{output.file_name}"
   match output {
-    :before_map => town_map.draw("Before", site, people.cells, found.before).to_png()
-    :after_map => town_map.draw("After", site, people.cells, found.after).to_png()
-    :before_grid => report.assignments_csv(found.before.services, people.columns).into_bytes()
-    :after_grid => report.assignments_csv(found.after.services, people.columns).into_bytes()
-    :tilts => report.tilts_csv(site, found).into_bytes()
+    :before_map => io.save(path, @before_map.to_png())
+    :after_map => io.save(path, @after_map.to_png())
+    :before_grid =>
+      io.save_with(path, add => report.write_assignments(@found.before.services, @site, add))
+    :after_grid =>
+      io.save_with(path, add => report.write_assignments(@found.after.services, @site, add))
+    :tilts => io.save(path, report.tilts_csv(@site, @found))
   }
 }
 
@@ -124,12 +133,17 @@ fn plan(scene_path: cli.File, heights_path: cli.File, people_path: cli.File, fol
   }
 
   found = Study.of(site, people.cells)
-  for output in Output.all {
-    contents = contents_of(output, site, people, found)
-    io.save("{folder}/{output.file_name}", contents) catch e { fail cannot_write(e) }
-  }
+  (text, (before_map, after_map)) = parallel.both_complete(
+    () => report.study_text(site, found),
+    () => parallel.both_complete(
+      () => town_map.draw("Before", site, people.cells, found.before),
+      () => town_map.draw("After", site, people.cells, found.after),
+    ),
+  )
 
-  print(report.study_text(site, found))
+  results = Results { site, found, before_map, after_map }
+  _ = cores.map(Output.all, output => results.save(output, folder)) catch e { fail cannot_write(e) }
+  print(text)
   if not found.after.uncovered.is_empty() {
     names = found.after.uncovered.join(", ")
     fail Stop {

@@ -1,7 +1,7 @@
 // The text that the commands print, and the CSV files that they write.
 import csv
 import unicode
-import ./coverage { Coverage }
+import ./coverage { Coverage, first_antenna_code, service_of }
 import ./footprint { Landing }
 import ./scene { Scene }
 import ./study { Study }
@@ -94,18 +94,35 @@ pub fn tilts_csv(scene: Scene, study: Study) -> Text {
   out.take_text()
 }
 
-// A grid like the inputs, with the number of each location's antenna, or 0 for none.
-pub fn assignments_csv(services: Coverage, columns: Size) -> Text {
-  var out = ""
+// Writes a grid like the inputs, with the number of each location's antenna, or 0 for none.
+pub fn write_assignments<E>(services: Coverage, scene: Scene, add: fn([u8]) fails E) {
+  cells = List.filled_by(first_antenna_code + scene.antennas.size, code => {
+    Cell.of(if service_of(u32(code)) is :served(antenna) { antenna + 1 } else { 0 })
+  })
+
+  columns = scene.terrain.heights.columns
+  var line = List.filled(columns * cell_room, u8(0))
   for first in 0..services.codes.size by columns {
-    for column in 0..columns {
-      if column > 0 { out.push(',') }
-      service = services.at(first + column)
-      out.add_int(if service is :served(antenna) { Int(antenna) + 1 } else { 0 })
+    var size: Size = 0
+    for location in first..first + columns {
+      cell = cells[services.codes.at(location)]
+      line[size..][..cell_room].copy_from(cell.bytes)
+      size += cell.size
     }
 
-    out.push('\n')
+    line[size - 1] = '\n'
+    add(line[..size])
   }
+}
 
-  out
+// A number and a comma. They're padded to one vector, which is copied in a single step.
+data Cell { bytes: [u8; cell_room], size: u8 }
+
+const cell_room = 16
+
+fn Cell.of(number: u32) -> Cell {
+  text = "{number},"
+  var bytes = [u8(0); cell_room]
+  bytes[..text.size].copy_from(text)
+  Cell { bytes, size: u8(text.size) }
 }

@@ -1,4 +1,5 @@
 // A search, with a fresh survey of the town before it and after it.
+import parallel
 import ./coverage { Census, Coverage }
 import ./scene { Scene }
 import ./search { Change }
@@ -24,11 +25,12 @@ pub fn Study.of(scene: Scene, people: [u32]) -> Study {
   }
 
   plan = search.plan(scene, people)
-  Study {
-    before: confirmed(scene, people, plan.first_tilts, plan.first_score),
-    changes: plan.changes,
-    after: confirmed(scene, people, plan.tilts, plan.score),
-  }
+  (before, after) = parallel.both_complete(
+    () => confirmed(scene, people, plan.first_tilts, plan.first_score),
+    () => confirmed(scene, people, plan.tilts, plan.score),
+  )
+
+  Study { before, changes: plan.changes, after }
 }
 
 // Surveys the town, and panics unless that gives the score that the search went by.
