@@ -16,8 +16,14 @@ pub fn Ceilings.new(tilt_count: Size) -> Ceilings {
   Ceilings { unserved: List.filled(tilt_count, zeros) }
 }
 
-pub simd fn Ceilings.add(edit self, group: Group, network: Network, estimator: Estimator) {
-  @unserved_now += group.people_in(~group.served(network))
+pub simd fn Ceilings.add(
+  edit self,
+  group: Group,
+  served: u32,
+  network: Network,
+  estimator: Estimator,
+) {
+  @unserved_now += group.people_in(~served)
   @groups += 1
   var people = zeros
   for k in 0..lanes { people[k] = F32(group.people[k]) }

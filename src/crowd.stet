@@ -8,10 +8,9 @@ import ./reception { Network }
 import ./terrain { Terrain }
 
 // An antenna makes most of its difference nearby. So that the cores share that work, the map is cut
-// into thin bands of rows, and the districts take them in turn.
+// into thin bands of rows, and the districts take them in turn. There's one for each core, so
+// that it stays in that core's cache. The counts are exact, and don't depend on how many there are.
 pub type Crowd { districts: List<District> }
-
-const max_districts = 8
 
 // A district with fewer homes isn't worth a core.
 const min_district_size = 2000
@@ -21,6 +20,7 @@ const min_district_size = 2000
 pub fn Crowd.new(
   network: Network,
   terrain: Terrain,
+  cores: Int,
   count_in: pure fn(Size, Size) -> Size,
   homes_in: pure fn(Size, Size) -> List<Home>,
 ) -> Crowd {
@@ -29,8 +29,7 @@ pub fn Crowd.new(
 
   // At the mean density, this makes a tile square.
   depth = (tile_size * terrain.heights.cells.size / max(home_count, 1)).isqrt()
-  district_count =
-    (home_count / min_district_size).clamp(1, min(max_districts, rows.ceil_div(depth)))
+  district_count = (home_count / min_district_size).clamp(1, min(cores, rows.ceil_div(depth)))
   Crowd {
     districts: parallel.filled_by(district_count, number => {
       tops = List

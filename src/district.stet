@@ -17,15 +17,19 @@ pub const tile_size = groups_per_tile * lanes
 // A location that counts, and for how many.
 pub data Home { location: Size, people: u32 }
 
-// `floor` is a level that every location's strongest signal reaches.
-data Tile { first: Size, end: Size, floor: Level }
+// The groups from `first` up to `end`.
+data Tile { first: Size, end: Size }
 
-// `margins` has an item for each group, and `patches` a lane for each tile.
+// A tile in each lane. Every location's strongest signal reaches its `floor`, and no location has
+// less slack than `least_slack`.
+data TileRow { patches: Patches, floor: Levels = [0; lanes], least_slack: Levels = [0; lanes] }
+
+// `margins` has an item for each group.
 pub type District {
   groups: List<Group> = [],
   margins: List<Margins> = [],
   tiles: List<Tile> = [],
-  patches: List<Patches> = [],
+  rows: List<TileRow> = [],
   pub readonly served: Int = 0,
 }
 
@@ -46,8 +50,6 @@ pub simd fn District.add(edit self, network: Network, terrain: Terrain, homes: [
     }
 
     patch = Patch.around(blocks)
-    if @tiles.size % lanes == 0 { @patches.push(Patches.filled(patch)) }
-    @patches[@tiles.size / lanes].set(@tiles.size % lanes, patch)
     skyline.look(network, patch)
     skyline.list_loudest(edit loudest)
 
@@ -63,13 +65,30 @@ pub simd fn District.add(edit self, network: Network, terrain: Terrain, homes: [
       @margins.push(margins)
     }
 
-    @tiles.push(Tile { first, end: @groups.size, floor: floor_of(@groups[first..]) })
+    lane = @tiles.size % lanes
+    if lane == 0 { @rows.push(TileRow { patches: Patches.filled(patch) }) }
+    edit row = @rows[@tiles.size / lanes]
+    row.patches.set(lane, patch)
+    row.floor[lane] = floor_of(@groups[first..])
+    row.least_slack[lane] = least_slack_of(@margins[first..])
+    @tiles.push(Tile { first, end: @groups.size })
   }
 }
 
 inline fn floor_of(groups: [Group]) -> Level {
   var least = i16.max_value()
   for group in groups { least = min(least, group.floor()) }
+  least
+}
+
+inline fn least_slack_of(groups: [Margins]) -> Level {
+  var lows = [i16.max_value(); lanes]
+  for margins in groups {
+    for k in 0..lanes { lows[k] = min(lows[k], margins.slack[k]) }
+  }
+
+  var least = i16.max_value()
+  for k in 0..lanes { least = min(least, lows[k]) }
   least
 }
 
@@ -85,10 +104,10 @@ pub simd fn District.turn(edit self, network: Network, antenna: Size, from: Turn
   (source, to) = (network.beams[antenna], network.turns[antenna])
   beams = Beams.filled(source, Sweep.of([from, to]))
   var skyline = Skyline(network), leaders = List<u32>()
-  for row in 0..@patches.size {
-    in_front = @in_front(row, beams.shape_loss_db(beams.outlook(@patches[row])))
+  for row in 0..@rows.size {
+    in_front = @in_front(row, beams.shape_loss_db(beams.outlook(@rows[row].patches)))
     for_each_lane(in_front, k => {
-      edit tile = @tiles[row * lanes + k]
+      tile = @tiles[row * lanes + k]
       var has_new_ranks = false, knows_leaders = false
       for index in tile.first..tile.end {
         if @groups.get(index + 2) is some(next) { next.prefetch() }
@@ -97,7 +116,7 @@ pub simd fn District.turn(edit self, network: Network, antenna: Size, from: Turn
         has_new_ranks |= ranking != :same
         if ranking == :unknown {
           if not knows_leaders {
-            skyline.look(network, @patches[row].at(k))
+            skyline.look(network, @rows[row].patches.at(k))
             skyline.call_above(skyline.second_floor_dbm(), edit leaders)
             knows_leaders = true
           }
@@ -115,7 +134,10 @@ pub simd fn District.turn(edit self, network: Network, antenna: Size, from: Turn
         }
       }
 
-      if has_new_ranks { tile.floor = floor_of(@groups[tile.first..tile.end]) }
+      @rows[row].least_slack[k] = least_slack_of(@margins[tile.first..tile.end])
+      if has_new_ranks {
+        @rows[row].floor[k] = floor_of(@groups[tile.first..tile.end])
+      }
     })
   }
 }
@@ -124,8 +146,8 @@ pub simd fn District.turn(edit self, network: Network, antenna: Size, from: Turn
 pub fn District.gains(self, network: Network, antenna: Size, turns: [Turn]) -> List<Int> {
   (source, now) = (network.beams[antenna], network.turns[antenna])
   var gains = List.filled(turns.size, 0)
-  @for_each_in_doubt(network, antenna, turns, group => {
-    group.add_gains(network, source, now, turns, edit gains)
+  @for_each_in_doubt(network, antenna, turns, (group, served) => {
+    group.add_gains(served, network, source, now, turns, edit gains)
   })
 
   gains
@@ -140,7 +162,12 @@ pub fn District.gain_ceilings(
   estimator: Estimator,
 ) -> List<Int> {
   var ceilings = Ceilings(turns.size)
-  @for_each_in_doubt(network, antenna, turns, group => ceilings.add(group, network, estimator))
+  @for_each_in_doubt(
+    network,
+    antenna,
+    turns,
+    (group, served) => ceilings.add(group, served, network, estimator),
+  )
   ceilings.gains()
 }
 
@@ -148,34 +175,36 @@ pub fn District.gain_ceilings(
 const most_of_a_group = 22
 
 // Visits every location whose service one of `turns` could change, once, along with some others.
+// `visit` also gets a bit for each location that's served now.
 inline fn District.for_each_in_doubt(
   self,
   network: Network,
   antenna: Size,
   turns: [Turn],
-  visit: fn(Group),
+  visit: fn(Group, u32),
 ) {
-  var picked = Group {}, count: Size = 0
+  var picked = Group {}, picked_served: u32 = 0, count: Size = 0
   for doubt in @doubts(network, antenna, turns) {
-    group = @groups[doubt.group]
+    (group, served) = (@groups[doubt.group], @margins[doubt.group].served)
     if doubt.mask.count_ones() >= most_of_a_group {
-      visit(group)
+      visit(group, served)
       continue
     }
 
     for_each_lane(doubt.mask, k => {
       picked.copy_lane(count, group, k)
+      picked_served |= ((served >> k) & 1) << count
       count += 1
       if count == lanes {
-        visit(picked)
-        count = 0
+        visit(picked, picked_served)
+        (picked_served, count) = (0, 0)
       }
     })
   }
 
   if count > 0 {
     picked.people[count..].fill(0)
-    visit(picked)
+    visit(picked, picked_served)
   }
 }
 
@@ -187,28 +216,28 @@ simd fn District.doubts(self, network: Network, antenna: Size, turns: [Turn]) ->
   as_it_is = Beams.filled(source, Sweep.of([now]))
   turning = Beams.filled(source, Sweep.of(turns + [now]))
   var doubts = List.filled(@groups.size, Doubt { group: 0, mask: 0 }), count: Size = 0
-  for row, patches in @patches {
-    outlook = turning.outlook(patches)
+  for row, tiles in @rows {
+    outlook = turning.outlook(tiles.patches)
     loss_db = turning.shape_loss_db(outlook)
     in_front = @in_front(row, loss_db)
     if in_front == 0 { continue }
 
+    // An antenna that's never the strongest only takes service away as its signal rises, and only
+    // gives it as it falls.
     swing = Swing.of(outlook.peak_dbm, as_it_is.shape_loss_db(outlook), loss_db)
-    for_each_lane(in_front, k => {
-      // An antenna that's never the strongest only takes service away as its signal rises, and only
-      // gives it as it falls.
-      tile = @tiles[row * lanes + k]
-      either = if swing.top[k] < tile.floor {
-        i16.min_value()
-      } else {
-        max(swing.rise[k], swing.fall[k])
-      }
+    var either = [Level(0); lanes], to_lose = [Level(0); lanes], to_gain = [Level(0); lanes]
+    for k in 0..lanes {
+      either[k] = max(swing.rise[k], swing.fall[k])
+      to_lose[k] = if swing.top[k] < tiles.floor[k] { swing.rise[k] } else { either[k] }
+      to_gain[k] = if swing.top[k] < tiles.floor[k] { swing.fall[k] } else { either[k] }
+    }
 
-      (to_lose, to_gain) = (max(swing.rise[k], either), max(swing.fall[k], either))
+    for_each_lane(in_front & masks.bitmask_x32(k => tiles.least_slack[k] <= either[k]), k => {
+      tile = @tiles[row * lanes + k]
       for index in tile.first..tile.end {
         margins = @margins[index]
-        may_lose = masks.bitmask_x32(lane => margins.slack[lane] <= to_lose) & margins.served
-        may_gain = masks.bitmask_x32(lane => margins.slack[lane] <= to_gain) & ~margins.served
+        may_lose = masks.bitmask_x32(lane => margins.slack[lane] <= to_lose[k]) & margins.served
+        may_gain = masks.bitmask_x32(lane => margins.slack[lane] <= to_gain[k]) & ~margins.served
         doubts[count] = Doubt { group: u32(index), mask: may_lose | may_gain }
         count += Int((may_lose | may_gain) != 0)
       }

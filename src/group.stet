@@ -71,13 +71,10 @@ pub inline fn Group.people_in(self, mask: u32) -> Int {
   count
 }
 
-pub inline fn Group.served(self, network: Network) -> u32 {
-  network.serves(@strongest, @total, @receivers.min_signal)
-}
-
 // Adds to `gains` how many more people each of `turns` would serve than `now` does.
 pub simd fn Group.add_gains(
   self,
+  served_now: u32,
   network: Network,
   source: Beam,
   now: Turn,
@@ -93,7 +90,7 @@ pub simd fn Group.add_gains(
 
   for k in 0..lanes { others[k] -= F64(own[k]) }
 
-  served_now = @people_in(@served(network))
+  people_now = @people_in(served_now)
   for i, turn in turns {
     signal = @receivers.signal(source, view, turn)
     var total = copy others, strongest = zeros
@@ -101,7 +98,7 @@ pub simd fn Group.add_gains(
     for k in 0..lanes { strongest[k] = greater(signal[k], rival[k]) }
 
     served = network.serves(strongest, total, @receivers.min_signal)
-    gains[i] += @people_in(served) - served_now
+    gains[i] += @people_in(served) - people_now
   }
 }
 

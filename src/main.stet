@@ -132,7 +132,7 @@ fn plan(scene_path: cli.File, heights_path: cli.File, people_path: cli.File, fol
     refuse_to_overwrite("{folder}/{output.file_name}", [scene_path, heights_path, people_path])
   }
 
-  found = Study.of(site, people.cells)
+  found = Study.of(site, people.cells, cores.count())
   (text, (before_map, after_map)) = parallel.both_complete(
     () => report.study_text(site, found),
     () => parallel.both_complete(

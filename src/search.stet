@@ -93,13 +93,13 @@ fn Plan.improve(edit self, edit tally: Tally, antenna: Size) -> Bool {
   true
 }
 
-pub fn plan(scene: Scene, people: [u32]) -> Plan {
+pub fn plan(scene: Scene, people: [u32], cores: Int = 1) -> Plan {
   // Each antenna ends at a whole step within its own range.
   claim result.tilts.size == scene.antennas.size
   claim every i, tilt in result.tilts { scene.antennas[i].tilt.range.allows(tilt.degrees) }
   claim result.first_tilts == scene.starting_tilts()
 
-  var tally = Tally(scene, people)
+  var tally = Tally(scene, people, cores)
   score = tally.score()
   start = scene.starting_tilts()
   var plan = Plan { first_tilts: start, first_score: score, changes: [], tilts: start, score }

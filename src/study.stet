@@ -12,7 +12,7 @@ pub data Study { before: Outcome, changes: List<Change>, after: Outcome }
 // `uncovered` names the required places that aren't served.
 pub data Outcome { tilts: List<Tilt>, services: Coverage, census: Census, uncovered: List<Text> }
 
-pub fn Study.of(scene: Scene, people: [u32]) -> Study {
+pub fn Study.of(scene: Scene, people: [u32], cores: Int = 1) -> Study {
   // The tilts that are reported are whole steps within their antennas' ranges.
   claim result.after.tilts.size == scene.antennas.size
   claim every i, tilt in result.after.tilts { scene.antennas[i].tilt.range.allows(tilt.degrees) }
@@ -24,7 +24,7 @@ pub fn Study.of(scene: Scene, people: [u32]) -> Study {
     result.after.census.served > result.before.census.served and result.after.uncovered.is_empty()
   }
 
-  plan = search.plan(scene, people)
+  plan = search.plan(scene, people, cores)
   (before, after) = parallel.both_complete(
     () => confirmed(scene, people, plan.first_tilts, plan.first_score),
     () => confirmed(scene, people, plan.tilts, plan.score),

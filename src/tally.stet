@@ -12,7 +12,7 @@ pub data Score { people_served: Int, required_missed: Int }
 pub type Tally { network: Network, people: Crowd, required: Crowd, required_count: Size }
 
 // Starts at the scene's own tilts.
-pub fn Tally.new(scene: Scene, people: [u32]) -> Tally {
+pub fn Tally.new(scene: Scene, people: [u32], cores: Int = 1) -> Tally {
   require people.size == scene.terrain.heights.cells.size
 
   network = Network.of(scene, scene.starting_tilts())
@@ -21,12 +21,14 @@ pub fn Tally.new(scene: Scene, people: [u32]) -> Tally {
     people: Crowd(
       network,
       scene.terrain,
+      cores,
       (top, end) => people[top * columns..end * columns].count(count => count > 0),
       (top, end) => inhabited(people, columns, top, end),
     ),
     required: Crowd(
       network,
       scene.terrain,
+      cores,
       (top, end) => required_in(scene, top, end).size,
       (top, end) => required_in(scene, top, end),
     ),

@@ -74,7 +74,7 @@ test "a large city is counted right" {
   start = town.scene.starting_tilts()
   choices = start[0].choices()
   expected = choices.map(choice => plain.score(town, [choice] + start[1..]))
-  var tally = Tally(town.scene, town.people.cells)
+  var tally = Tally(town.scene, town.people.cells, cores: each(1, 4))
   expect tally.scores_with(0, choices) == expected and expected[0] != expected[2]
 
   tally.turn(0, choices[2])

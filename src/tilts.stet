@@ -37,7 +37,7 @@ pub fn Tilt.choices(self) -> List<Tilt> {
   }
 
   var choices = List<Tilt>()
-  for units in @range.low.units..@range.high.units + 1 {
+  for units in @range.low.units..@range.high.units + 1 by @range.step.units {
     if Tilt.at(@range, Degrees.units(units)) is some(choice) { choices.push(choice) }
   }
 
