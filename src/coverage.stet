@@ -27,22 +27,22 @@ pub fn Coverage.list(self) -> List<Service> { @codes.list().map(code => service_
 // People, by the service that they get.
 pub data Census { served: Int, drowned: Int, weak: Int, by_antenna: List<Int> }
 
-pub fn Census.of(services: Coverage, people: [u32], antenna_count: Size) -> Census {
+pub fn Census.of(services: Coverage, people: Packed, antenna_count: Size) -> Census {
   require people.size == services.codes.size
 
   // Everyone is counted once, and everyone who's served is counted for one antenna.
-  claim result.served + result.drowned + result.weak == people.sum()
+  claim result.served + result.drowned + result.weak == people.list().sum()
   claim result.served == result.by_antenna.sum()
 
   var served = 0, drowned = 0, weak = 0, by_antenna = List.filled(antenna_count, 0)
   for location in 0..people.size {
     match services.at(location) {
       :served(antenna) => {
-        served += people[location]
-        by_antenna[Int(antenna)] += people[location]
+        served += people.at(location)
+        by_antenna[Int(antenna)] += people.at(location)
       }
-      :drowned => drowned += people[location]
-      :weak => weak += people[location]
+      :drowned => drowned += people.at(location)
+      :weak => weak += people.at(location)
     }
   }
 

@@ -1,6 +1,7 @@
 // Grids of heights and people, read from CSV. The first row is the northern edge.
 import csv
 import parallel
+import ./packed { Packed }
 
 pub type Grid<T> {
   pub readonly columns: Size,
@@ -19,9 +20,23 @@ pub fn read_heights(text: Str) -> Grid<F32> {
     else read_any_heights(text)
 }
 
-pub fn read_people(text: Str) -> Grid<u32> {
-  read_simple_grid(text, u32(0), (line, edit at) => next_count(line, edit at))
-    else read_any_people(text)
+// A grid of the number of people in each location.
+pub data People { columns: Size, rows: Size, cells: Packed }
+
+pub fn read_people(text: Str) -> People {
+  small = read_simple_grid(text, u8(0), (line, edit at) => u8.of(try next_count(line, edit at)))
+  if take small is some(few) {
+    return People { columns: few.columns, rows: few.rows, cells: Packed.of_bytes(few.cells) }
+  }
+
+  People.of(
+    read_simple_grid(text, u32(0), (line, edit at) => next_count(line, edit at))
+      else read_any_people(text)
+  )
+}
+
+fn People.of(counts: Grid<u32>) -> People {
+  People { columns: counts.columns, rows: counts.rows, cells: Packed.of(counts.cells) }
 }
 
 fn read_any_heights(text: Str) -> Grid<F32> {

@@ -5,7 +5,7 @@ test "a grid is read row by row, as a spreadsheet saves it" {
   expect (heights.columns, heights.rows) == (3, 2)
   expect heights.cells == [1.5, -2.0, 3.0, 4.0, 5.0, 6.0]
   expect heights.at(0, 1) == 4.0
-  expect read_people("0,4294967295").cells == [0, 4294967295]
+  expect read_people("0,4294967295").cells.list() == [0, 4294967295]
 }
 
 test "a bad cell is refused, with its place" {
@@ -55,20 +55,25 @@ fn any_grid() -> Text {
   text
 }
 
-// Shows a float by its bits, so that 0 and -0 differ.
-fn outcome<T: Plain>(read: fn() -> Grid<T> fails BadGrid, bits_of: fn(T) -> u32) -> Text {
-  found = read() catch e { return e.message }
-  "{found.columns} by {found.rows}: {found.cells.map(cell => bits_of(cell))}"
+// Shows each height by its bits, so that 0 and -0 differ.
+fn heights_text(found: Grid<F32>) -> Text {
+  "{found.columns} by {found.rows}: {found.cells.map(cell => cell.bits())}"
+}
+
+fn people_text(found: People) -> Text { "{found.columns} by {found.rows}: {found.cells.list()}" }
+
+fn outcome(read: fn() -> Text fails BadGrid) -> Text {
+  read() catch e { e.message }
 }
 
 test "the quick reader gives what the plain one does" (_round: u16) {
   for _ in 0..20 {
     text = any_grid()
     trace(text)
-    expect outcome(() => read_heights(text), cell => cell.bits())
-      == outcome(() => read_any_heights(text), cell => cell.bits())
-    expect outcome(() => read_people(text), cell => cell)
-      == outcome(() => read_any_people(text), cell => cell)
+    expect outcome(() => heights_text(read_heights(text)))
+      == outcome(() => heights_text(read_any_heights(text)))
+    expect outcome(() => people_text(read_people(text)))
+      == outcome(() => people_text(People.of(read_any_people(text))))
   }
 }
 

@@ -6,7 +6,7 @@ import parallel
 import system
 import ./beam_picture
 import ./canvas { Canvas }
-import ./grid { Grid }
+import ./grid { Grid, People }
 import ./report
 import ./scene { Scene }
 import ./study { Study }
@@ -58,7 +58,7 @@ fn read_scene(scene_path: cli.File, heights_path: cli.File) -> Scene {
   scene.read(source, heights) catch e { fail bad_file(scene_path, e.message) }
 }
 
-fn read_people(path: cli.File, heights: Grid<F32>) -> Grid<u32> {
+fn read_people(path: cli.File, heights: Grid<F32>) -> People {
   people = grid.read_people(read_text(path)) catch grid.BadGrid(e) {
     fail bad_file(path, e.message)
   }

@@ -16,6 +16,10 @@ pub fn Packed.of(numbers: [u32]) -> Packed {
   packed
 }
 
+pub fn Packed.of_bytes(take bytes: List<u8>) -> Packed {
+  Packed { size: bytes.size, is_wide: false, bytes }
+}
+
 inline fn width(is_wide: Bool) -> Int {
   if is_wide { 4 } else { 1 }
 }
@@ -24,7 +28,28 @@ pub inline fn Packed.at(self, index: Size) -> u32 {
   if @is_wide { @bytes.load_le32(4 * index) } else { @bytes[index] }
 }
 
-pub fn Packed.list(self) -> List<u32> { List.filled_by(@size, index => @at(index)) }
+pub fn Packed.list(self) -> List<u32> {
+  claim result.size == @size, every i, number in result { number == @at(i) }
+
+  List.filled_by(@size, index => @at(index))
+}
+
+pub simd fn Packed.sum(self) -> Int {
+  if not @is_wide { return @bytes.sum(byte => Int(byte)) }
+
+  var sum = 0
+  for index in 0..@size { sum += @at(index) }
+  sum
+}
+
+// How many of the numbers from `start` up to `end` aren't 0.
+pub simd fn Packed.count_nonzero(self, start: Size, end: Size) -> Size {
+  if not @is_wide { return @bytes[start..end].count(byte => byte != 0) }
+
+  var count: Size = 0
+  for index in start..end { count += Int(@at(index) != 0) }
+  count
+}
 
 // Calls `fill` for every `count` numbers, on all cores. It gets the index of the first one, and
 // their bytes to `put` them in.
@@ -46,9 +71,12 @@ pub inline fn put(edit bytes: [u8], is_wide: Bool, index: Size, numbers: [u32]) 
   }
 }
 
-test "numbers come back as they were put" (numbers: List<u32>, small: List<u8>) {
-  expect Packed.of(numbers).list() == numbers
-  expect Packed.of(small.map(n => u32(n))).list() == small.map(n => u32(n))
+test "numbers come back as they were put" (large: List<u32>, small: List<u8>) {
+  for numbers in [copy large, small.map(n => u32(n))] {
+    packed = Packed.of(numbers)
+    expect packed.list() == numbers and packed.sum() == numbers.sum(n => Int(n))
+    expect packed.count_nonzero(0, numbers.size) == numbers.count(n => n != 0)
+  }
 }
 
 expect Packed.of([255, 256]).list() == [255, 256]

@@ -116,7 +116,7 @@ pub fn score(town: Town, chosen: [Tilt]) -> Score {
   services = survey.of(town.scene, chosen).list()
   var people_served = 0
   for location, service in services {
-    if service is :served(_) { people_served += town.people.cells[location] }
+    if service is :served(_) { people_served += town.people.cells.at(location) }
   }
 
   required_missed = town.scene.required.count(place => services[place.location] is not :served(_))

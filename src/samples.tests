@@ -1,6 +1,6 @@
 // Builds scenes for the other tests.
 import random
-import ./grid { Grid }
+import ./grid { People }
 import ./scene { Antenna, Required, Scene }
 import ./scene_file { Model, Radio }
 import ./terrain { Point, Terrain }
@@ -44,7 +44,7 @@ pub fn panel(east: F64, north: F64, azimuth: F64, tilt: Tilt) -> Antenna {
   }
 }
 
-pub data Town { scene: Scene, people: Grid<u32> }
+pub data Town { scene: Scene, people: People }
 
 // A small, bumpy town. Its size is seldom a whole number of blocks, and some of its antennas are
 // twins, so that signals tie.

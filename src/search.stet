@@ -1,4 +1,5 @@
 // Adjusts tilts one at a time, until no antenna can do better by itself.
+import ./packed { Packed }
 import ./scene { Scene }
 import ./tally { Score, Tally }
 import ./tilts { Tilt }
@@ -93,7 +94,7 @@ fn Plan.improve(edit self, edit tally: Tally, antenna: Size) -> Bool {
   true
 }
 
-pub fn plan(scene: Scene, people: [u32], cores: Int = 1) -> Plan {
+pub fn plan(scene: Scene, people: Packed, cores: Int = 1) -> Plan {
   // Each antenna ends at a whole step within its own range.
   claim result.tilts.size == scene.antennas.size
   claim every i, tilt in result.tilts { scene.antennas[i].tilt.range.allows(tilt.degrees) }

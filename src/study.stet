@@ -1,6 +1,7 @@
 // A search, with a fresh survey of the town before it and after it.
 import parallel
 import ./coverage { Census, Coverage }
+import ./packed { Packed }
 import ./scene { Scene }
 import ./search { Change }
 import ./tally { Score }
@@ -12,7 +13,7 @@ pub data Study { before: Outcome, changes: List<Change>, after: Outcome }
 // `uncovered` names the required places that aren't served.
 pub data Outcome { tilts: List<Tilt>, services: Coverage, census: Census, uncovered: List<Text> }
 
-pub fn Study.of(scene: Scene, people: [u32], cores: Int = 1) -> Study {
+pub fn Study.of(scene: Scene, people: Packed, cores: Int = 1) -> Study {
   // The tilts that are reported are whole steps within their antennas' ranges.
   claim result.after.tilts.size == scene.antennas.size
   claim every i, tilt in result.after.tilts { scene.antennas[i].tilt.range.allows(tilt.degrees) }
@@ -34,7 +35,7 @@ pub fn Study.of(scene: Scene, people: [u32], cores: Int = 1) -> Study {
 }
 
 // Surveys the town, and panics unless that gives the score that the search went by.
-fn confirmed(scene: Scene, people: [u32], chosen: [Tilt], score: Score) -> Outcome {
+fn confirmed(scene: Scene, people: Packed, chosen: [Tilt], score: Score) -> Outcome {
   services = survey.of(scene, chosen)
   census = Census.of(services, people, scene.antennas.size)
   uncovered = scene.required

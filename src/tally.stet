@@ -2,6 +2,7 @@
 import ./beam { Turn }
 import ./crowd { Crowd }
 import ./district { Home }
+import ./packed { Packed }
 import ./reception { Network }
 import ./scene { Scene }
 import ./tilts { Tilt }
@@ -12,7 +13,7 @@ pub data Score { people_served: Int, required_missed: Int }
 pub type Tally { network: Network, people: Crowd, required: Crowd, required_count: Size }
 
 // Starts at the scene's own tilts.
-pub fn Tally.new(scene: Scene, people: [u32], cores: Int = 1) -> Tally {
+pub fn Tally.new(scene: Scene, people: Packed, cores: Int = 1) -> Tally {
   require people.size == scene.terrain.heights.cells.size
 
   network = Network.of(scene, scene.starting_tilts())
@@ -22,7 +23,7 @@ pub fn Tally.new(scene: Scene, people: [u32], cores: Int = 1) -> Tally {
       network,
       scene.terrain,
       cores,
-      (top, end) => people[top * columns..end * columns].count(count => count > 0),
+      (top, end) => people.count_nonzero(top * columns, end * columns),
       (top, end) => inhabited(people, columns, top, end),
     ),
     required: Crowd(
@@ -37,15 +38,15 @@ pub fn Tally.new(scene: Scene, people: [u32], cores: Int = 1) -> Tally {
   }
 }
 
-fn inhabited(people: [u32], columns: Size, top: Size, end: Size) -> List<Home> {
+fn inhabited(people: Packed, columns: Size, top: Size, end: Size) -> List<Home> {
   // Every location is stored, and overwritten if it's empty, since a branch couldn't be predicted.
   var homes = List<Home>(), count: Size = 0
   for column in 0..columns {
     homes.grow_to(count + end - top, Home { location: 0, people: 0 })
     for row in top..end {
       location = row * columns + column
-      homes[count] = Home { location, people: people[location] }
-      count += Int(people[location] > 0)
+      homes[count] = Home { location, people: people.at(location) }
+      count += Int(people.at(location) > 0)
     }
   }
 

@@ -4,6 +4,7 @@ import ./canvas { Canvas, Color, rgb, white }
 import ./coverage { Service, first_antenna_code, service_of }
 import ./footprint
 import ./frame { Frame, caption, draw_key, draw_marker, heading, ink, margin, spot }
+import ./packed { Packed }
 import ./scene { Scene }
 import ./study { Outcome }
 
@@ -33,7 +34,7 @@ const line_height = 26
 const explanation =
   "Deeper colors have more people. The dot at the end of a line is where a beam's center lands."
 
-pub fn draw(title: Str, scene: Scene, people: [u32], outcome: Outcome) -> Canvas {
+pub fn draw(title: Str, scene: Scene, people: Packed, outcome: Outcome) -> Canvas {
   view = Frame.fit(scene.terrain, frame.Window.whole(scene.terrain), map_top, max_map_height)
   legend_top = view.bottom() + 76
   legend_lines = scene.antennas.size.ceil_div(legend_columns)
@@ -41,7 +42,7 @@ pub fn draw(title: Str, scene: Scene, people: [u32], outcome: Outcome) -> Canvas
 
   draw_heading(edit page, title, outcome)
   palette = Palette(typical_crowd(people), scene.antennas.size)
-  view.paint(edit page, at => palette.color(outcome.services.codes.at(at), people[at]))
+  view.paint(edit page, at => palette.color(outcome.services.codes.at(at), people.at(at)))
   view.draw_scale(edit page)
   draw_beams(edit page, view, scene, outcome)
   draw_required(edit page, view, scene, outcome)
@@ -63,9 +64,9 @@ fn draw_heading(edit page: Canvas, title: Str, outcome: Outcome) {
 }
 
 // The number of people that gets the deepest color: twice the mean of the places that have any.
-fn typical_crowd(people: [u32]) -> F64 {
-  inhabited = people.count(count => count > 0)
-  if inhabited == 0 { 1.0 } else { 2.0 * F64(people.sum(count => Int(count))) / F64(inhabited) }
+fn typical_crowd(people: Packed) -> F64 {
+  inhabited = people.count_nonzero(0, people.size)
+  if inhabited == 0 { 1.0 } else { 2.0 * F64(people.sum()) / F64(inhabited) }
 }
 
 // Has the ground's colors ready for each service's code, where there are only a few people.

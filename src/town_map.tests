@@ -14,7 +14,7 @@ test "each location is drawn in its place, in the color of its service" {
   // A line or a label may hide any one pixel, so this looks near two opposite corners of each cell.
   reach = 0.4 * town.scene.terrain.cell_m * view.pixels_per_m
   for location, service in outcome.services.list() {
-    crowding = min(F64(town.people.cells[location]) / typical_crowd(town.people.cells), 1.0)
+    crowding = min(F64(town.people.cells.at(location)) / typical_crowd(town.people.cells), 1.0)
     center = view.spot_of(town.scene.terrain.center_of(location))
     expect [-reach, reach].any(offset => {
       page.at((center.x + offset).to_int_clamped(), (center.y + offset).to_int_clamped())
