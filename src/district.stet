@@ -110,7 +110,8 @@ pub simd fn District.turn(edit self, network: Network, antenna: Size, from: Turn
       tile = @tiles[row * lanes + k]
       var has_new_ranks = false, knows_leaders = false
       for index in tile.first..tile.end {
-        if @groups.get(index + 2) is some(next) { next.prefetch() }
+        // The processor can't look past all the work on one group to ask for the next by itself.
+        if @groups.get(index + groups_per_tile) is some(next) { next.prefetch() }
         edit group = @groups[index]
         ranking = group.turn(source, from, to)
         has_new_ranks |= ranking != :same

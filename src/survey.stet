@@ -18,14 +18,14 @@ import ./tilts { Tilt }
 // In locations. A tile is a stack of blocks, and a band is a row of tiles.
 const tile_width = 16
 const block_depth = lanes / tile_width
-const blocks_per_tile = 4
+const blocks_per_tile = 8
 const band_depth = blocks_per_tile * block_depth
 
 // Each round adds the antennas whose bounds are further apart than this part of the strongest.
-const vagueness: [F32; 3] = [0.04, 0.01, 0.0025]
+const vagueness: [F32; 4] = [0.04, 0.01, 0.0025, 0.0006]
 
 // With no more than this many in doubt, it's quicker for them to listen to every antenna.
-const few_in_doubt = 3
+const few_in_doubt = 2
 
 pub fn of(scene: Scene, chosen: [Tilt]) -> Coverage {
   claim result.codes.size == scene.terrain.heights.cells.size

@@ -86,9 +86,8 @@ pub fn Tally.shortlist(self, antenna: Size, choices: [Tilt]) -> List<Trial> {
   if hopes.is_empty() { return [] }
 
   covered = @required.served_with(@network, antenna, hopes.map(choice => turns[choice]))
-  for i in reverse 0..hopes.size {
-    if covered[i] < @required_count { hopes.remove(i) }
-  }
+  hopes =
+    List.filled_by(hopes.size, i => i).filter(i => covered[i] == @required_count).map(i => hopes[i])
 
   // The likeliest are scored first, since their scores usually rule the others out.
   var trials = List<Trial>()
