@@ -36,6 +36,8 @@ pub fn Census.of(services: Coverage, people: Packed, antenna_count: Size) -> Cen
 
   var served = 0, drowned = 0, weak = 0, by_antenna = List.filled(antenna_count, 0)
   for location in 0..people.size {
+    invariant served + drowned + weak == people.list()[..location].sum()
+
     match services.at(location) {
       :served(antenna) => {
         served += people.at(location)

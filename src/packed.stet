@@ -1,6 +1,7 @@
 // A list of whole numbers that takes one byte for each if they're all small, and four if not. A map
 // has one for each of its million locations, and they're nearly always small.
 pub type Packed { pub readonly size: Size, pub readonly is_wide: Bool, bytes: List<u8> }
+  claim @bytes.size == @size * width(@is_wide)
 
 // Returns zeros, with room for numbers up to `greatest`.
 pub fn Packed.new(size: Size, greatest: u32) -> Packed {
@@ -29,6 +30,7 @@ pub inline fn Packed.at(self, index: Size) -> u32 {
 }
 
 pub fn Packed.list(self) -> List<u32> {
+  claim never panics
   claim result.size == @size, every i, number in result { number == @at(i) }
 
   List.filled_by(@size, index => @at(index))
