@@ -42,7 +42,7 @@ pub fn District.new(group_count: Size) -> District {
 
 // Homes that follow each other should be near each other.
 pub simd fn District.add(edit self, network: Network, terrain: Terrain, homes: [Home]) {
-  var skyline = Skyline(network), loudest = List<u32>(), blocks = List<Block>()
+  var skyline = Skyline(network), loudest = List<u32>(), blocks = List<Block>(), gained = 0
   for in_tile in homes.chunks(tile_size) {
     blocks.clear()
     for in_group in in_tile.chunks(lanes) {
@@ -58,37 +58,27 @@ pub simd fn District.add(edit self, network: Network, terrain: Terrain, homes: [
       var people = [u32(0); lanes]
       for k, home in in_tile[i * lanes..].first_items(lanes) { people[k] = home.people }
 
-      group = Group(network, block, loudest, people)
-      margins = group.margins(network)
-      @served += group.people_in(margins.served)
-      @groups.push(group)
-      @margins.push(margins)
+      @groups.push(Group(network, block, loudest, people))
+      @margins.push(Margins { slack: [0; lanes], served: 0 })
     }
 
+    tile = Tile { first, end: @groups.size }
+    least_slack = @renew_margins(network, tile, edit gained)
     lane = @tiles.size % lanes
     if lane == 0 { @rows.push(TileRow { patches: Patches.filled(patch) }) }
     edit row = @rows[@tiles.size / lanes]
     row.patches.set(lane, patch)
     row.floor[lane] = floor_of(@groups[first..])
-    row.least_slack[lane] = least_slack_of(@margins[first..])
-    @tiles.push(Tile { first, end: @groups.size })
+    row.least_slack[lane] = least_slack
+    @tiles.push(tile)
   }
+
+  @served += gained
 }
 
 inline fn floor_of(groups: [Group]) -> Level {
   var least = i16.max_value()
   for group in groups { least = min(least, group.floor()) }
-  least
-}
-
-inline fn least_slack_of(groups: [Margins]) -> Level {
-  var lows = [i16.max_value(); lanes]
-  for margins in groups {
-    for k in 0..lanes { lows[k] = min(lows[k], margins.slack[k]) }
-  }
-
-  var least = i16.max_value()
-  for k in 0..lanes { least = min(least, lows[k]) }
   least
 }
 
@@ -103,7 +93,7 @@ inline fn District.in_front(self, row: Size, loss_db: Between) -> u32 {
 pub simd fn District.turn(edit self, network: Network, antenna: Size, from: Turn) {
   (source, to) = (network.beams[antenna], network.turns[antenna])
   beams = Beams.filled(source, Sweep.of([from, to]))
-  var skyline = Skyline(network), leaders = List<u32>()
+  var skyline = Skyline(network), leaders = List<u32>(), gained = 0
   for row in 0..@rows.size {
     in_front = @in_front(row, beams.shape_loss_db(beams.outlook(@rows[row].patches)))
     for_each_lane(in_front, k => {
@@ -112,35 +102,54 @@ pub simd fn District.turn(edit self, network: Network, antenna: Size, from: Turn
       for index in tile.first..tile.end {
         // The processor can't look past all the work on one group to ask for the next by itself.
         if @groups.get(index + groups_per_tile) is some(next) { next.prefetch() }
+
         edit group = @groups[index]
         ranking = group.turn(source, from, to)
         has_new_ranks |= ranking != :same
-        if ranking == :unknown {
-          if not knows_leaders {
-            skyline.look(network, @rows[row].patches.at(k))
-            skyline.call_above(skyline.second_floor_dbm(), edit leaders)
-            knows_leaders = true
-          }
+        if ranking != :unknown { continue }
 
-          group.rank(network, leaders)
+        if not knows_leaders {
+          skyline.look(network, @rows[row].patches.at(k))
+          skyline.call_above(skyline.second_floor_dbm(), edit leaders)
+          knows_leaders = true
         }
+
+        group.rank(network, leaders)
       }
 
-      for index in tile.first..tile.end {
-        group = @groups[index]
-        (was_served, margins) = (@margins[index].served, group.margins(network))
-        @margins[index] = margins
-        if margins.served != was_served {
-          @served += group.people_in(margins.served) - group.people_in(was_served)
-        }
-      }
-
-      @rows[row].least_slack[k] = least_slack_of(@margins[tile.first..tile.end])
-      if has_new_ranks {
-        @rows[row].floor[k] = floor_of(@groups[tile.first..tile.end])
-      }
+      least_slack = @renew_margins(network, tile, edit gained)
+      edit tiles = @rows[row]
+      tiles.least_slack[k] = least_slack
+      if has_new_ranks { tiles.floor[k] = floor_of(@groups[tile.first..tile.end]) }
     })
   }
+
+  // This is written only once, because it shares a cache line with another core's district.
+  @served += gained
+}
+
+// Adds the change in the people served to `gained`, and returns the tile's least slack.
+inline fn District.renew_margins(
+  edit self,
+  network: Network,
+  tile: Tile,
+  edit gained: Int,
+) -> Level {
+  var lows = [i16.max_value(); lanes]
+  for index in tile.first..tile.end {
+    group = @groups[index]
+    (was_served, margins) = (@margins[index].served, group.margins(network))
+    @margins[index] = margins
+    for k in 0..lanes { lows[k] = min(lows[k], margins.slack[k]) }
+
+    if margins.served != was_served {
+      gained += group.people_in(margins.served) - group.people_in(was_served)
+    }
+  }
+
+  var least = i16.max_value()
+  for k in 0..lanes { least = min(least, lows[k]) }
+  least
 }
 
 // Returns how many more people each of `turns` would serve than the antenna's own tilt does.
@@ -163,12 +172,10 @@ pub fn District.gain_ceilings(
   estimator: Estimator,
 ) -> List<Int> {
   var ceilings = Ceilings(turns.size)
-  @for_each_in_doubt(
-    network,
-    antenna,
-    turns,
-    (group, served) => ceilings.add(group, served, network, estimator),
-  )
+  @for_each_in_doubt(network, antenna, turns, (group, served) => {
+    ceilings.add(group, served, network, estimator)
+  })
+
   ceilings.gains()
 }
 

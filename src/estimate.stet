@@ -94,7 +94,8 @@ pub inline fn Estimator.at(self, view: View) -> Estimate {
   Estimate { ahead: view.ahead, up: view.up, slope_db, curve_db, horizontal_db, error_db }
 }
 
-// It's less so close under the mast, for a tall beam, or over a wide range of tilts.
+// An estimate is too rough to use right under the mast, for a tall beam or over a wide range of
+// tilts. Only speed depends on where that line is drawn.
 pub inline fn Estimate.is_close(self) -> Bool {
   masks.bitmask_x32(k => @error_db[k] > @horizontal_db[k].mul_add(0.002, 0.03)) == 0
 }

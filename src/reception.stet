@@ -162,6 +162,7 @@ pub inline fn Network.listen(
 
 // The rule for a location, with a bit for each that's served. `total` includes `strongest`.
 pub inline fn Network.serves(self, strongest: Row, total: [F64; lanes], min_signal: Row) -> u32 {
+  // Each conversion has a loop to itself. The compiler doesn't vectorize a difference of two.
   var wide = [0.0; lanes]
   for k in 0..lanes { wide[k] = F64(strongest[k]) }
 

@@ -7,8 +7,8 @@ import masks
 import ./beam { Block }
 import ./bounds { Patch }
 import ./coverage { Coverage, drowned_code, first_antenna_code, weak_code }
-import ./packed { Packed }
 import ./lane_math { for_each_lane, lanes }
+import ./packed { Packed }
 import ./reception { Heard, Network, Receivers }
 import ./scene { Scene }
 import ./skyline { Skyline, Unheard }
@@ -41,7 +41,7 @@ pub fn of(scene: Scene, chosen: [Tilt]) -> Coverage {
   Coverage { codes }
 }
 
-// What a block has heard so far, and the services that that points to. `in_doubt` has a bit for
+// What a block has heard so far, and the services that this points to. `in_doubt` has a bit for
 // each location whose service isn't certain.
 data Listening {
   receivers: Receivers,
@@ -82,13 +82,8 @@ simd fn survey_band(
     skyline.list_loudest(edit antennas)
     tile.clear()
     for i, block in blocks {
-      tile.push(
-        Listening(
-          network,
-          network.receivers(block, antennas),
-          lanes_within(width, depth - i * block_depth),
-        )
-      )
+      receivers = network.receivers(block, antennas)
+      tile.push(Listening(network, receivers, lanes_within(width, depth - i * block_depth)))
     }
 
     settle_tile(network, edit skyline, edit antennas, edit tile)
@@ -104,12 +99,14 @@ simd fn survey_band(
 
   for locations in doubtful.chunks(lanes) {
     var block = Listening(network, network.receivers(Block.of(terrain, locations), network.all), 0)
-    block.hear(network, network.all, Unheard { floor_dbm: 0.0, least: 0.0, most: 0.0 })
+    block.hear(network, network.all, nothing_unheard)
     for k, location in locations {
       packed.put(edit band, is_wide, location - first, block.codes[k..k + 1])
     }
   }
 }
+
+const nothing_unheard = Unheard { floor_dbm: 0.0, least: 0.0, most: 0.0 }
 
 // Hears more and more antennas, until few locations are in doubt. `antennas` is scratch space.
 fn settle_tile(
@@ -186,6 +183,8 @@ simd fn Listening.hear(edit self, network: Network, antennas: [u32], unheard: Un
   at_worst = network.serves(heard.strongest, most, min_signal)
   at_best = network.serves(heard.strongest, least, min_signal)
   by_itself = network.serves(heard.strongest, alone, min_signal)
+
+  // An antenna that hasn't been heard may be rounded to the same power, and be listed earlier.
   may_tie = masks.bitmask_x32(k => heard.strongest[k] <= floor[k])
 
   @heard = heard
