@@ -3,6 +3,7 @@ import parallel
 import ./beam { Turn }
 import ./district { District, Home, tile_size }
 import ./estimate { Estimator }
+import ./group { Group }
 import ./lane_math { lanes }
 import ./reception { Network }
 import ./terrain { Terrain }
@@ -10,7 +11,10 @@ import ./terrain { Terrain }
 // An antenna makes most of its difference nearby. So that the cores share that work, the map is cut
 // into thin bands of rows, and the districts take them in turn. There's one for each core, so
 // that it stays in that core's cache. The counts are exact, and don't depend on how many there are.
-pub type Crowd { districts: List<District> }
+//
+// Each district has `room` places in `groups`. One large list is given huge pages, and goes back to
+// the system when the search is over, which several smaller ones wouldn't.
+pub type Crowd { districts: List<District>, groups: List<Group>, room: Size }
 
 // A district with fewer homes isn't worth a core.
 const min_district_size = 2000
@@ -30,43 +34,62 @@ pub fn Crowd.new(
   // At the mean density, this makes a tile square.
   depth = (tile_size * terrain.heights.cells.size / max(home_count, 1)).isqrt()
   district_count = (home_count / min_district_size).clamp(1, min(cores, rows.ceil_div(depth)))
-  Crowd {
-    districts: parallel.filled_by(district_count, number => {
-      tops = List
-        .filled_by(rows.ceil_div(depth), band => band * depth)
-        .filter(top => top / depth % district_count == number)
-      var district =
-        District(tops.sum(top => count_in(top, min(top + depth, rows)).ceil_div(lanes)))
-      for top in tops {
-        district.add(network, terrain, homes_in(top, min(top + depth, rows)))
-      }
-
-      district
-    }),
+  var bands = List.filled(district_count, List<(Size, Size)>())
+  for top in 0..rows by depth {
+    bands[top / depth % district_count].push((top, min(top + depth, rows)))
   }
+
+  sizes = bands.map(own => own.sum(((top, end)) => count_in(top, end).ceil_div(lanes)))
+  room = sizes.max() else 0
+  var districts = List.filled(district_count, District())
+  var groups = List.filled(district_count * room, Group {})
+  parallel.each_index(district_count, number => {
+    edit own = groups.chunk(number, room)
+    for (top, end) in bands[number] {
+      districts[number].add(edit own, network, terrain, homes_in(top, end))
+    }
+  })
+
+  Crowd { districts, groups, room }
 }
 
 pub fn Crowd.served(self) -> Int { @districts.sum(district => district.served) }
 
 // The network has the antenna's new tilt already.
 pub fn Crowd.turn(edit self, network: Network, antenna: Size, from: Turn) {
-  @districts.parallel_each((_, edit district) => district.turn(network, antenna, from))
+  edit districts = @districts[..]
+  edit groups = @groups[..]
+  room = @room
+  parallel.each_index(districts.size, number => {
+    districts[number].turn(edit groups.chunk(number, room), network, antenna, from)
+  })
 }
 
 // Returns how many each of `turns` would serve, if the other antennas stayed as they are.
 pub fn Crowd.served_with(self, network: Network, antenna: Size, turns: [Turn]) -> List<Int> {
-  @plus_gains(turns.size, district => district.gains(network, antenna, turns))
+  @plus_gains(turns.size, (district, groups) => district.gains(groups, network, antenna, turns))
 }
 
 // Returns an upper bound for each of `served_with`, in a fraction of the time.
 pub fn Crowd.most_served_with(self, network: Network, antenna: Size, turns: [Turn]) -> List<Int> {
   estimator = Estimator(network.beams[antenna], network.turns[antenna], turns)
-  @plus_gains(turns.size, district => district.gain_ceilings(network, antenna, turns, estimator))
+  @plus_gains(
+    turns.size,
+    (district, groups) => district.gain_ceilings(groups, network, antenna, turns, estimator),
+  )
 }
 
-fn Crowd.plus_gains(self, count: Size, gains_in: pure fn(District) -> List<Int>) -> List<Int> {
+fn Crowd.plus_gains(
+  self,
+  count: Size,
+  gains_in: pure fn(District, [Group]) -> List<Int>,
+) -> List<Int> {
   var totals = List.filled(count, @served())
-  for gains in parallel.map(@districts, district => gains_in(district)) {
+  by_district = parallel.filled_by(@districts.size, number => {
+    gains_in(@districts[number], @groups[number * @room..][..@room])
+  })
+
+  for gains in by_district {
     for i, gain in gains { totals[i] += gain }
   }
 

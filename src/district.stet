@@ -24,24 +24,25 @@ data Tile { first: Size, end: Size }
 // less slack than `least_slack`.
 data TileRow { patches: Patches, floor: Levels = [0; lanes], least_slack: Levels = [0; lanes] }
 
-// `margins` has an item for each group.
+// Its groups are kept by the crowd, which passes them to each method. `margins` has an item for
+// each.
 pub type District {
-  groups: List<Group> = [],
   margins: List<Margins> = [],
   tiles: List<Tile> = [],
   rows: List<TileRow> = [],
   pub readonly served: Int = 0,
 }
 
-pub fn District.new(group_count: Size) -> District {
-  var district = District {}
-  district.groups.reserve_exact(group_count)
-  district.margins.reserve_exact(group_count)
-  district
-}
+pub fn District.new() -> District { District {} }
 
 // Homes that follow each other should be near each other.
-pub simd fn District.add(edit self, network: Network, terrain: Terrain, homes: [Home]) {
+pub simd fn District.add(
+  edit self,
+  edit groups: [Group],
+  network: Network,
+  terrain: Terrain,
+  homes: [Home],
+) {
   var skyline = Skyline(network), loudest = List<u32>(), blocks = List<Block>(), gained = 0
   for in_tile in homes.chunks(tile_size) {
     blocks.clear()
@@ -53,22 +54,22 @@ pub simd fn District.add(edit self, network: Network, terrain: Terrain, homes: [
     skyline.look(network, patch)
     skyline.list_loudest(edit loudest)
 
-    first = @groups.size
+    first = @margins.size
     for i, block in blocks {
       var people = [u32(0); lanes]
       for k, home in in_tile[i * lanes..].first_items(lanes) { people[k] = home.people }
 
-      @groups.push(Group(network, block, loudest, people))
+      groups[first + i] = Group(network, block, loudest, people)
       @margins.push(Margins { slack: [0; lanes], served: 0 })
     }
 
-    tile = Tile { first, end: @groups.size }
-    least_slack = @renew_margins(network, tile, edit gained)
+    tile = Tile { first, end: @margins.size }
+    least_slack = @renew_margins(groups, network, tile, edit gained)
     lane = @tiles.size % lanes
     if lane == 0 { @rows.push(TileRow { patches: Patches.filled(patch) }) }
     edit row = @rows[@tiles.size / lanes]
     row.patches.set(lane, patch)
-    row.floor[lane] = floor_of(@groups[first..])
+    row.floor[lane] = floor_of(groups[first..tile.end])
     row.least_slack[lane] = least_slack
     @tiles.push(tile)
   }
@@ -90,7 +91,13 @@ inline fn District.in_front(self, row: Size, loss_db: Between) -> u32 {
 }
 
 // The network has the antenna's new tilt already.
-pub simd fn District.turn(edit self, network: Network, antenna: Size, from: Turn) {
+pub simd fn District.turn(
+  edit self,
+  edit groups: [Group],
+  network: Network,
+  antenna: Size,
+  from: Turn,
+) {
   (source, to) = (network.beams[antenna], network.turns[antenna])
   beams = Beams.filled(source, Sweep.of([from, to]))
   var skyline = Skyline(network), leaders = List<u32>(), gained = 0
@@ -101,9 +108,9 @@ pub simd fn District.turn(edit self, network: Network, antenna: Size, from: Turn
       var has_new_ranks = false, knows_leaders = false
       for index in tile.first..tile.end {
         // The processor can't look past all the work on one group to ask for the next by itself.
-        if @groups.get(index + groups_per_tile) is some(next) { next.prefetch() }
+        if groups.get(index + groups_per_tile) is some(next) { next.prefetch() }
 
-        edit group = @groups[index]
+        edit group = groups[index]
         ranking = group.turn(source, from, to)
         has_new_ranks |= ranking != :same
         if ranking != :unknown { continue }
@@ -117,10 +124,10 @@ pub simd fn District.turn(edit self, network: Network, antenna: Size, from: Turn
         group.rank(network, leaders)
       }
 
-      least_slack = @renew_margins(network, tile, edit gained)
+      least_slack = @renew_margins(groups, network, tile, edit gained)
       edit tiles = @rows[row]
       tiles.least_slack[k] = least_slack
-      if has_new_ranks { tiles.floor[k] = floor_of(@groups[tile.first..tile.end]) }
+      if has_new_ranks { tiles.floor[k] = floor_of(groups[tile.first..tile.end]) }
     })
   }
 
@@ -131,13 +138,14 @@ pub simd fn District.turn(edit self, network: Network, antenna: Size, from: Turn
 // Adds the change in the people served to `gained`, and returns the tile's least slack.
 inline fn District.renew_margins(
   edit self,
+  groups: [Group],
   network: Network,
   tile: Tile,
   edit gained: Int,
 ) -> Level {
   var lows = [i16.max_value(); lanes]
   for index in tile.first..tile.end {
-    group = @groups[index]
+    group = groups[index]
     (was_served, margins) = (@margins[index].served, group.margins(network))
     @margins[index] = margins
     for k in 0..lanes { lows[k] = min(lows[k], margins.slack[k]) }
@@ -153,10 +161,16 @@ inline fn District.renew_margins(
 }
 
 // Returns how many more people each of `turns` would serve than the antenna's own tilt does.
-pub fn District.gains(self, network: Network, antenna: Size, turns: [Turn]) -> List<Int> {
+pub fn District.gains(
+  self,
+  groups: [Group],
+  network: Network,
+  antenna: Size,
+  turns: [Turn],
+) -> List<Int> {
   (source, now) = (network.beams[antenna], network.turns[antenna])
   var gains = List.filled(turns.size, 0)
-  @for_each_in_doubt(network, antenna, turns, (group, served) => {
+  @for_each_in_doubt(groups, network, antenna, turns, (group, served) => {
     group.add_gains(served, network, source, now, turns, edit gains)
   })
 
@@ -166,13 +180,14 @@ pub fn District.gains(self, network: Network, antenna: Size, turns: [Turn]) -> L
 // Returns an upper bound for each of `gains`.
 pub fn District.gain_ceilings(
   self,
+  groups: [Group],
   network: Network,
   antenna: Size,
   turns: [Turn],
   estimator: Estimator,
 ) -> List<Int> {
   var ceilings = Ceilings(turns.size)
-  @for_each_in_doubt(network, antenna, turns, (group, served) => {
+  @for_each_in_doubt(groups, network, antenna, turns, (group, served) => {
     ceilings.add(group, served, network, estimator)
   })
 
@@ -186,6 +201,7 @@ const most_of_a_group = 22
 // `visit` also gets a bit for each location that's served now.
 inline fn District.for_each_in_doubt(
   self,
+  groups: [Group],
   network: Network,
   antenna: Size,
   turns: [Turn],
@@ -193,7 +209,7 @@ inline fn District.for_each_in_doubt(
 ) {
   var picked = Group {}, picked_served: u32 = 0, count: Size = 0
   for doubt in @doubts(network, antenna, turns) {
-    (group, served) = (@groups[doubt.group], @margins[doubt.group].served)
+    (group, served) = (groups[doubt.group], @margins[doubt.group].served)
     if doubt.mask.count_ones() >= most_of_a_group {
       visit(group, served)
       continue
@@ -223,7 +239,7 @@ simd fn District.doubts(self, network: Network, antenna: Size, turns: [Turn]) ->
   (source, now) = (network.beams[antenna], network.turns[antenna])
   as_it_is = Beams.filled(source, Sweep.of([now]))
   turning = Beams.filled(source, Sweep.of(turns + [now]))
-  var doubts = List.filled(@groups.size, Doubt { group: 0, mask: 0 }), count: Size = 0
+  var doubts = List.filled(@margins.size, Doubt { group: 0, mask: 0 }), count: Size = 0
   for row, tiles in @rows {
     outlook = turning.outlook(tiles.patches)
     loss_db = turning.shape_loss_db(outlook)

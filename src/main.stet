@@ -109,7 +109,29 @@ table Output  | file_name: Str {
 }
 
 // All that `plan` shows.
-data Results { site: read Scene, found: read Study, before_map: Canvas, after_map: Canvas }
+data Results {
+  found: Study,
+  columns: Size,
+  before_map: Canvas,
+  after_map: Canvas,
+  tilts_csv: Text,
+  text: Text,
+}
+
+// This takes the grids, so that their memory is free by the time that the maps are compressed.
+fn Results.of(take site: Scene, take people: People) -> Results {
+  found = Study.of(site, people.cells, cores.count())
+  (text, (before_map, after_map)) = parallel.both_complete(
+    () => report.study_text(site, found),
+    () => parallel.both_complete(
+      () => town_map.draw("Before", site, people.cells, found.before),
+      () => town_map.draw("After", site, people.cells, found.after),
+    ),
+  )
+
+  tilts_csv = report.tilts_csv(site, found)
+  Results { found, columns: people.columns, before_map, after_map, tilts_csv, text }
+}
 
 fn Results.save(self, output: Output, folder: Path) {
   path: Path = "{folder}/{output.file_name}"
@@ -117,10 +139,9 @@ fn Results.save(self, output: Output, folder: Path) {
     :before_map => io.save(path, @before_map.to_png())
     :after_map => io.save(path, @after_map.to_png())
     :before_grid =>
-      io.save_with(path, add => report.write_assignments(@found.before.services, @site, add))
-    :after_grid =>
-      io.save_with(path, add => report.write_assignments(@found.after.services, @site, add))
-    :tilts => io.save(path, report.tilts_csv(@site, @found))
+      io.save_with(path, add => report.write_assignments(@found.before, @columns, add))
+    :after_grid => io.save_with(path, add => report.write_assignments(@found.after, @columns, add))
+    :tilts => io.save(path, @tilts_csv)
   }
 }
 
@@ -132,20 +153,11 @@ fn plan(scene_path: cli.File, heights_path: cli.File, people_path: cli.File, fol
     refuse_to_overwrite("{folder}/{output.file_name}", [scene_path, heights_path, people_path])
   }
 
-  found = Study.of(site, people.cells, cores.count())
-  (text, (before_map, after_map)) = parallel.both_complete(
-    () => report.study_text(site, found),
-    () => parallel.both_complete(
-      () => town_map.draw("Before", site, people.cells, found.before),
-      () => town_map.draw("After", site, people.cells, found.after),
-    ),
-  )
-
-  results = Results { site, found, before_map, after_map }
+  results = Results.of(site, people)
   _ = cores.map(Output.all, output => results.save(output, folder)) catch e { fail cannot_write(e) }
-  print(text)
-  if not found.after.uncovered.is_empty() {
-    names = found.after.uncovered.join(", ")
+  print(results.text)
+  if not results.found.after.uncovered.is_empty() {
+    names = results.found.after.uncovered.join(", ")
     fail Stop {
       failure: :uncovered,
       message: "no tilt was changed, and these aren't covered: {names}",

@@ -1,10 +1,10 @@
 // The text that the commands print, and the CSV files that they write.
 import csv
 import unicode
-import ./coverage { Coverage, first_antenna_code, service_of }
+import ./coverage { first_antenna_code, service_of }
 import ./footprint { Landing }
 import ./scene { Scene }
-import ./study { Study }
+import ./study { Outcome, Study }
 import ./tilts { Tilt }
 
 // Lists where each antenna's beam lands, given a tilt for each.
@@ -95,17 +95,17 @@ pub fn tilts_csv(scene: Scene, study: Study) -> Text {
 }
 
 // Writes a grid like the inputs, with the number of each location's antenna, or 0 for none.
-pub fn write_assignments<E>(services: Coverage, scene: Scene, add: fn([u8]) fails E) {
-  cells = List.filled_by(first_antenna_code + scene.antennas.size, code => {
+pub fn write_assignments<E>(outcome: Outcome, columns: Size, add: fn([u8]) fails E) {
+  cells = List.filled_by(first_antenna_code + outcome.tilts.size, code => {
     Cell.of(if service_of(u32(code)) is :served(antenna) { antenna + 1 } else { 0 })
   })
 
-  columns = scene.terrain.heights.columns
+  codes = outcome.services.codes
   var line = List.filled(columns * cell_room, u8(0))
-  for first in 0..services.codes.size by columns {
+  for first in 0..codes.size by columns {
     var size: Size = 0
     for location in first..first + columns {
-      cell = cells[services.codes.at(location)]
+      cell = cells[codes.at(location)]
       line[size..][..cell_room].copy_from(cell.bytes)
       size += cell.size
     }
