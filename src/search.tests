@@ -87,6 +87,14 @@ test "a place that starts uncovered has to be covered by the first change" {
   expect outcome(strip("100,10,10,10", [0, 3])) == "0° serves 30, misses 1"
 }
 
+// Ceilings are rounded up from 2^24 people on, so here the highest isn't at the best tilt.
+test "the best tilt is found even if another one's ceiling is higher" {
+  var town = strip("16777216,0,0,16777215", [])
+  town.scene.antennas[0].tilt = tilt_of(6, town.scene.antennas[0].tilt.range)
+  found = plan(town.scene, town.people.cells)
+  expect found.changes.map(change => "{change.to}") == ["7°"]
+}
+
 test "the random towns give the search something to do" {
   towns = List.filled_by(40, seed => random_town(u32(seed)))
   counts = towns.map(town => plan(town.scene, town.people.cells).changes.size)

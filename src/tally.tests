@@ -49,6 +49,17 @@ test "no ceiling is below its score" (seed: u32) {
   }
 }
 
+test "after turns, a tally is just like one that started at those tilts" (seed: u32) {
+  var town = random_city(seed)
+  var tally = Tally(town.scene, town.people.cells)
+  for i, edit antenna in town.scene.antennas {
+    antenna.tilt = antenna.tilt.choices().last() else panic("a range has a tilt")
+    tally.turn(i, antenna.tilt)
+  }
+
+  expect tally == Tally(town.scene, town.people.cells)
+}
+
 test "turning an antenna and turning it back leaves no trace" (seed: u32) {
   town = if seed % 2 == 0 { random_town(seed) } else { random_city(seed) }
   var tally = Tally(town.scene, town.people.cells)
