@@ -17,7 +17,8 @@
 3. No accepted change leaves a required location uncovered.
 4. Each location is assigned to exactly one antenna or to none.
 5. The number of people that's reported is the number that those tilts really serve.
-6. A beam is shown where it really meets the ground.
+6. No answer depends on a shortcut, on the processor or on the number of cores.
+7. A beam is shown where it really meets the ground.
 
 ## Other rules that a user would notice
 - Steps are counted from `min_tilt`, and have at most two decimal places. A starting tilt or a
@@ -36,8 +37,9 @@
   scene's other numbers have wide ranges too, which a refusal states.
 - The ground slopes evenly between locations. A beam's edge lands where it first meets the ground,
   or is "off the map". Its width is "off the map" if either side is.
-- `plan` still writes its files when it exits with 1. It replaces an earlier run's files one at a
-  time, so a run that's stopped may leave some of each. No command overwrites an input.
+- `plan` still writes its files when it exits with 1. It replaces each of an earlier run's files
+  whole, in no fixed order, so a run that's stopped or can't write one may leave some of each. No
+  command overwrites an input.
 - A map is at most 1,200 pixels wide, so on a larger grid it shows a sample of the locations. The
   numbers and the CSV files count them all.
 - In pictures, accents are left off names. Only A to Z, digits and common punctuation can be drawn,

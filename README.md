@@ -25,8 +25,10 @@ into neighboring cells.
 | tilts.csv | Each antenna's number and name, and its tilt and people before and after |
 
 The exit code is 1 if a required location isn't covered, 2 for bad input, and 3 if a file can't be
-written. On four cores the example takes 0.3 s, and 96 antennas over 2 million locations take 14 s
-and 130 MB.
+written.
+
+On four cores the example takes 0.02 s. The city that `examples/make-city.sh` writes, with 147
+antennas over 1,440,000 locations, takes about 0.18 s and 37 MB, or 0.26 s without AVX-512.
 
 ## Inputs
 The heights (meters above sea level) and the people (whole numbers) are CSV grids of the same size,
@@ -51,22 +53,37 @@ free-space loss for the first meter, and then 10 × `loss_exponent` dB for each 
 shadows. A location is served by its strongest antenna, if that signal reaches `min_signal_dbm` and
 is `min_sinr_db` above the noise and all the other antennas together.
 
+## How it's fast
+The shortcuts skip only work that can't change an answer. Powers are whole numbers that add up
+exactly, in any order, and every estimate comes with a bound.
+- **A survey** works out a tile's near antennas at each location, and only bounds the rest. It adds
+  more antennas where a service is still in doubt.
+- **The search** keeps each inhabited location's total signal, its two strongest signals and how far
+  it is from gaining or losing service. A turn updates the locations in front of the antenna.
+- **An antenna's tilts** are tried only at the locations whose service they could change. A quick
+  ceiling on each tilt's score rules most of them out, and the rest are scored exactly.
+
 ## How sure it is
 **Proved**
 - Every tilt that the search chooses is a whole step within its antenna's range, and an
   antenna's choices include every such step.
 - A tilt moves only by one of the listed changes. By the search's own counts, each change serves more
   people than the one before, and leaves every required location covered. The counting is only tested.
-- The totals count each person once, and each served person for one antenna.
+- The totals count each person in the grid once, and each served person for one antenna. Reading
+  and storing the grid are only tested.
 
 A location can't have two antennas, since its assignment is a single value.
 
 **Checked on every run**
 - The whole map is surveyed afresh before the search and after it. If the number of people served or
   of required locations covered differs from the search's, the program stops and writes no file.
+  The survey shares the radio model and its bounds with the search, and can't tell whether a better
+  tilt was passed over.
 
 **Only tested**
 - The SIMD loops agree with plain formulas to 0.01 dB, and assign the same antennas wherever the
   answer doesn't hang on less than 0.02 dB.
+- A survey's shortcuts give exactly what the same arithmetic gives for every antenna at every
+  location. The bounds and estimates hold, and no ceiling is below its score.
 - The search's counts and changes are exactly those of a plain search that surveys every trial afresh.
 - Where beams land, reading the inputs, and all that's printed, written and drawn.
