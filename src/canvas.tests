@@ -1,5 +1,3 @@
-import arrays
-
 fn sketch(canvas: Canvas) -> List<Text> {
   List.filled_by(canvas.height, y => {
     row = List.filled_by(canvas.width, x => canvas.at(x, y))
@@ -35,8 +33,8 @@ fn distance_to_line(spot: Spot, from: Spot, to: Spot) -> F64 {
 }
 
 test "a line is just what looking at every pixel would draw" (ends: [u8; 4], thickness: u8) {
-  [a, b, c, d] = arrays.map(ends, end => F64(end) / 7.0 - 8.0)
-  (from, to, width) = (vec2(a, b), vec2(c, d), F64(thickness) / 40.0)
+  at = ends.map(end => F64(end) / 7.0 - 8.0)
+  (from, to, width) = (vec2(at[0], at[1]), vec2(at[2], at[3]), F64(thickness) / 40.0)
   var canvas = Canvas(20, 20)
   canvas.line(from, to, width, black)
   for y in 0..20 {
