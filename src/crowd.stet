@@ -31,8 +31,9 @@ pub fn Crowd.new(
   rows = terrain.heights.rows
   home_count = count_in(0, rows)
 
-  // At the mean density, this makes a tile square.
-  depth = (tile_size * terrain.heights.cells.size / max(home_count, 1)).isqrt()
+  // At the mean density, this makes a tile square. Required places may share a location, so there
+  // can be more than a tile of them in each.
+  depth = max((tile_size * terrain.heights.cells.size / max(home_count, 1)).isqrt(), 1)
   district_count = (home_count / min_district_size).clamp(1, min(cores, rows.ceil_div(depth)))
   var bands = List.filled(district_count, List<(Size, Size)>())
   for top in 0..rows by depth {

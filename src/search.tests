@@ -87,6 +87,10 @@ test "a place that starts uncovered has to be covered by the first change" {
   expect outcome(strip("100,10,10,10", [0, 3])) == "0° serves 30, misses 1"
 }
 
+test "any number of required places may share a location" {
+  expect outcome(strip("100,10,10,10", List.filled(513, 0))) == "7° serves 120, misses 0"
+}
+
 // Ceilings are rounded up from 2^24 people on, so here the highest isn't at the best tilt.
 test "the best tilt is found even if another one's ceiling is higher" {
   var town = strip("16777216,0,0,16777215", [])
