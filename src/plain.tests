@@ -10,7 +10,6 @@ import ./scene { Antenna, Scene }
 import ./tally { Score }
 import ./terrain { Terrain }
 import ./tilts { Tilt }
-import ./survey
 
 pub fn signal_dbm(scene: Scene, antenna: Antenna, tilt: Tilt, location: Size) -> F64 {
   point = scene.terrain.center_of(location)
@@ -64,8 +63,10 @@ pub fn service(scene: Scene, chosen: [Tilt], location: Size) -> Service? {
 fn milliwatts(dbm: F64) -> F64 { F64(10).pow(dbm / 10.0) }
 
 // The vector code's own arithmetic, a location and an antenna at a time, with nothing skipped or
-// shared. The fast code has to agree with this to the last bit.
-pub fn exact_service(network: Network, terrain: Terrain, location: Size) -> Service {
+// shared. The fast code has to agree with this to the last bit. Powers are in the location's units.
+data Listener { location: Size, scale: F32, noise: F64, min_signal: F64, powers: List<F64> }
+
+fn Listener.new(network: Network, terrain: Terrain, location: Size) -> Listener {
   signals = List.filled_by(network.beams.size, i => {
     exact_signal(network.beams[i], network.turns[i], terrain, location)
   })
@@ -74,16 +75,49 @@ pub fn exact_service(network: Network, terrain: Terrain, location: Size) -> Serv
   for signal in signals { loudest_dbm = max(loudest_dbm, signal.peak_dbm) }
 
   scale = F32(52 - (signals.size + 1).bit_width()) - loudest_dbm * 0.33219281
-  (noise, min_signal) = (units(network.noise_dbm, scale), units(network.min_signal_dbm, scale))
-  var others = noise, strongest = 0.0, best = 0
-  for i, signal in signals {
-    power = units(signal.peak_dbm - signal.loss_db, scale)
-    others += min(power, strongest)
-    if power > strongest { (strongest, best) = (power, i) }
+  Listener {
+    location,
+    scale,
+    noise: units(network.noise_dbm, scale),
+    min_signal: units(network.min_signal_dbm, scale),
+    powers: signals.map(signal => units(signal.peak_dbm - signal.loss_db, scale)),
+  }
+}
+
+fn Listener.power_from(self, source: Beam, turn: Turn, terrain: Terrain) -> F64 {
+  signal = exact_signal(source, turn, terrain, @location)
+  units(signal.peak_dbm - signal.loss_db, @scale)
+}
+
+// The strongest power, and the noise plus all the other powers.
+data Contest { strongest: F64, others: F64 }
+
+fn Contest.plus(self, power: F64) -> Contest {
+  Contest { strongest: max(@strongest, power), others: @others + min(@strongest, power) }
+}
+
+fn Listener.contest(self, without: Size? = none) -> Contest {
+  var contest = Contest { strongest: 0.0, others: @noise }
+  for antenna, power in @powers {
+    if without != antenna { contest = contest.plus(power) }
   }
 
-  if strongest < min_signal or strongest < network.min_ratio * noise { return :weak }
-  if strongest < network.min_ratio * others { :drowned } else { :served(u32(best)) }
+  contest
+}
+
+fn Listener.is_served(self, contest: Contest, min_ratio: F64) -> Bool {
+  contest.strongest >= @min_signal and contest.strongest >= min_ratio * contest.others
+}
+
+pub fn exact_service(network: Network, terrain: Terrain, location: Size) -> Service {
+  listener = Listener(network, terrain, location)
+  contest = listener.contest()
+  if listener.is_served(contest, network.min_ratio) {
+    return :served(u32(listener.powers.find(contest.strongest) else panic("it's in the list")))
+  }
+
+  alone = Contest { ..contest, others: listener.noise }
+  if listener.is_served(alone, network.min_ratio) { :drowned } else { :weak }
 }
 
 fn units(dbm: F32, scale: F32) -> F64 {
@@ -111,14 +145,47 @@ pub fn exact_signal(source: Beam, tilt: Turn, terrain: Terrain, location: Size) 
   }
 }
 
-// Surveys the whole map afresh, and counts.
-pub fn score(town: Town, chosen: [Tilt]) -> Score {
-  services = survey.of(town.scene, chosen).list()
+// Every antenna's power at every location. It scores tilts without any bound or estimate.
+pub type Ledger { town: Town, network: Network, listeners: List<Listener> }
+
+pub fn Ledger.new(town: Town, chosen: [Tilt]) -> Ledger {
+  (network, terrain) = (Network.of(town.scene, chosen), town.scene.terrain)
+  listeners = terrain.locations().map(location => Listener(network, terrain, location))
+  Ledger { town, network, listeners }
+}
+
+pub fn Ledger.turn(edit self, antenna: Size, tilt: Tilt) {
+  (source, turn) = (@network.beams[antenna], Turn.of(tilt))
+  for edit listener in @listeners {
+    listener.powers[antenna] = listener.power_from(source, turn, @town.scene.terrain)
+  }
+}
+
+pub fn Ledger.score(self) -> Score {
+  @score_where(listener => listener.is_served(listener.contest(), @network.min_ratio))
+}
+
+// The score at each of an antenna's tilts, if the others stay as they are.
+pub fn Ledger.scores_with(self, antenna: Size, choices: [Tilt]) -> List<Score> {
+  rest = @listeners.map(listener => listener.contest(without: antenna))
+  choices.map(tilt => {
+    turn = Turn.of(tilt)
+    @score_where(listener => {
+      power = listener.power_from(@network.beams[antenna], turn, @town.scene.terrain)
+      listener.is_served(rest[listener.location].plus(power), @network.min_ratio)
+    })
+  })
+}
+
+fn Ledger.score_where(self, is_served: fn(Listener) -> Bool) -> Score {
   var people_served = 0
-  for location, service in services {
-    if service is :served(_) { people_served += town.people.cells.at(location) }
+  for location, listener in @listeners {
+    people = @town.people.cells.at(location)
+    if people > 0 and is_served(listener) { people_served += people }
   }
 
-  required_missed = town.scene.required.count(place => services[place.location] is not :served(_))
+  required_missed = @town.scene.required.count(place => not is_served(@listeners[place.location]))
   Score { people_served, required_missed }
 }
+
+pub fn score(town: Town, chosen: [Tilt]) -> Score { Ledger(town, chosen).score() }

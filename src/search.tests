@@ -5,18 +5,21 @@ import ./scene { Antenna, Required }
 import ./scene_file { Radio }
 import ./tilts { Range }
 
-// Goes round the antennas until a whole round changes nothing, with a fresh survey for each trial.
+// Goes round the antennas until a whole round changes nothing, and scores every tilt everywhere.
 fn plain_changes(town: Town) -> List<Change> {
   var chosen = town.scene.starting_tilts(), changes = List<Change>()
+  var ledger = plain.Ledger(town, chosen)
   loop {
     count_before = changes.size
     for antenna in 0..chosen.size {
       from = chosen[antenna]
-      served_now = plain.score(town, chosen).people_served
-      trials = from.choices().map(to => {
-        var trial = copy chosen
-        trial[antenna] = to
-        Change { antenna, from, to, score: plain.score(town, trial) }
+      choices = from.choices()
+      (served_now, scores) = (ledger.score().people_served, ledger.scores_with(antenna, choices))
+      trials = List.filled_by(choices.size, i => Change {
+        antenna,
+        from,
+        to: choices[i],
+        score: scores[i],
       })
 
       allowed =
@@ -31,6 +34,7 @@ fn plain_changes(town: Town) -> List<Change> {
 
       best = ranked.first() else continue
       chosen[antenna] = best.to
+      ledger.turn(antenna, best.to)
       changes.push(best)
     }
 

@@ -16,7 +16,7 @@ fn Tally.scores_with(self, antenna: Size, choices: [Tilt]) -> List<Score> {
   })
 }
 
-test "after any turns, every score is exactly a fresh survey's" (seed: u32) {
+test "after any turns, every score is exactly the plain one" (seed: u32) {
   town = if seed % 2 == 0 { random_town(seed) } else { random_city(seed) }
   var rng = random.new(u64(seed)), chosen = town.scene.starting_tilts()
   var tally = Tally(town.scene, town.people.cells)
