@@ -1,8 +1,10 @@
 // Builds scenes for the other tests.
 import random
 import ./grid { People }
+import ./plain
 import ./scene { Antenna, Required, Scene }
 import ./scene_file { Model, Radio }
+import ./survey
 import ./terrain { Point, Terrain }
 import ./tilts { Range, Tilt }
 
@@ -104,6 +106,144 @@ pub fn random_city(seed: u32) -> Town {
   }
 
   town
+}
+
+// A network as it's really built: 33 to 150 sectors with 15 to 30 tilts each, on a shaken lattice
+// of masts. It has 2,000 to 6,000 locations, on rolling ground.
+pub fn random_region(seed: u32) -> Town {
+  var rng = random.new(u64(seed))
+  (columns, mast_count) = (rng.between(40, 200), rng.between(11, 50))
+  rows = rng.between(2000, 6000).ceil_div(columns)
+  (cell_m, hills) = (pick(edit rng, [10.0, 40.0, 150.0]), pick(edit rng, [0.0, 10.0, 60.0]))
+  terrain = terrain_of(columns, rows, cell_m, (x, y) => {
+    (hills * (F64(x) / 17.0).sin() * (F64(y) / 11.0).cos()).to_int_clamped()
+  })
+
+  (density, crowd) = (pick(edit rng, [0.3, 0.9, 1.0]), pick(edit rng, [1, 5, 1000]))
+  people = grid.read_people(csv_of(columns, rows, (_, _) => {
+    if rng.chance(density) { 1 + rng.below(crowd) } else { 0 }
+  }))
+
+  across = (mast_count * columns / rows).isqrt().clamp(1, mast_count)
+  var antennas = List<Antenna>()
+  for mast in 0..mast_count {
+    east = (F64(mast % across) + rng.float()) / F64(across) * terrain.width_m()
+    north =
+      (F64(mast / across) + rng.float()) / F64(mast_count.ceil_div(across)) * terrain.depth_m()
+    altitude_m = terrain.height_at(Point { east, north }) + 15.0 + 30.0 * rng.float()
+    azimuth = 120.0 * rng.float()
+    for sector in 0..3 {
+      tilt = pick(edit rng, tilt_of(2, pick(edit rng, real_ranges)).choices())
+      antennas.push(Antenna {
+        ..panel(east, north, azimuth + 120.0 * F64(sector), tilt),
+        altitude_m,
+      })
+    }
+  }
+
+  radio = Radio {
+    loss_exponent: pick(edit rng, [2.6, 3.4, 4.0]),
+    min_sinr_db: pick(edit rng, [-3.0, 0.0, 3.0]),
+  }
+
+  scene = Scene { terrain, radio, antennas, required: [] }
+  Town { scene: requiring_served_places(scene, pick(edit rng, [0, 12, 70]), edit rng), people }
+}
+
+const real_ranges = [
+  Range { low: 0, high: 14, step: 1 },
+  Range { low: 0, high: 14, step: 0.5 },
+  Range { low: -4, high: 18, step: 0.75 },
+]
+
+// A place that started uncovered would usually stop every change.
+fn requiring_served_places(take scene: Scene, count: Size, edit rng: random.Rng) -> Scene {
+  services = survey.of(scene, scene.starting_tilts())
+  served = scene.terrain.locations().filter(location => services.at(location) is :served(_))
+  scene.required = rng.sample(served, min(count, served.size))
+    .map(location => Required { name: "place", location })
+  scene
+}
+
+// A town whose numbers come from all that a scene allows, and often from the very ends.
+pub fn random_oddity(seed: u32) -> Town {
+  var rng = random.new(u64(seed))
+  (columns, rows) = (rng.between(1, 40), rng.between(1, 20))
+  relief = pick(edit rng, [1, 20, 9501])
+  terrain = terrain_of(columns, rows, scaled(edit rng, 0.1, 100_000.0), (_, _) => {
+    rng.below(relief) - 500
+  })
+
+  crowd = pick(edit rng, [2, 300, 1 << 32])
+  people = grid.read_people(csv_of(columns, rows, (_, _) => rng.below(crowd)))
+  antennas = List.filled_by(pick(edit rng, [1, 2, 3, 6, 34]), _ => odd_antenna(edit rng, terrain))
+  var scene = Scene { terrain, radio: Radio {}, antennas, required: [] }
+  scene.radio.frequency_mhz = scaled(edit rng, 1.0, 1_000_000.0)
+  scene.radio.loss_exponent = scaled(edit rng, 1.0, 10.0)
+  scene.radio.min_sinr_db = within(edit rng, -1.0, 1.0) * pick(edit rng, [6.0, 60.0])
+
+  // The thresholds only matter if they're near some signal.
+  antenna = antennas[0]
+  typical_dbm = plain.signal_dbm(scene, antenna, antenna.tilt, rng.below(columns * rows))
+  scene.radio.noise_dbm = (typical_dbm + within(edit rng, -100.0, 10.0)).clamp(-200.0, 100.0)
+  scene.radio.min_signal_dbm = (typical_dbm + within(edit rng, -20.0, 15.0)).clamp(-200.0, 100.0)
+  Town { scene: requiring_served_places(scene, rng.below(3), edit rng), people }
+}
+
+fn odd_antenna(edit rng: random.Rng, terrain: Terrain) -> Antenna {
+  range = pick(edit rng, [
+    Range { low: -90, high: 90, step: 7.5 },
+    Range { low: 0, high: 14, step: 0.5 },
+    Range { low: 3, high: 3.2, step: 0.01 },
+    Range { low: 76, high: 90, step: 1 },
+    Range { low: -90, high: 90, step: 180 },
+  ])
+
+  position = if rng.chance(0.3) {
+    terrain.center_of(rng.below(terrain.heights.cells.size))
+  } else {
+    Point {
+      east: within(edit rng, 0.0, terrain.width_m()),
+      north: within(edit rng, 0.0, terrain.depth_m()),
+    }
+  }
+
+  tilt = pick(edit rng, tilt_of(range.low, range).choices())
+  var antenna = panel(position.east, position.north, within(edit rng, -360.0, 360.0), tilt)
+
+  // Each is ordinary half of the time, or few beams would meet the ground.
+  if rng.chance(0.5) {
+    antenna.model.horizontal_width = scaled(edit rng, 0.5, 360.0)
+  }
+
+  if rng.chance(0.5) { antenna.model.vertical_width = scaled(edit rng, 0.5, 180.0) }
+  height_m = if rng.chance(0.5) { scaled(edit rng, 1.0, 100_000.0) } else { terrain.cell_m }
+  antenna.altitude_m = terrain.height_at(position) + max(height_m, 1.0)
+  if rng.chance(0.3) {
+    antenna.model.gain_dbi = within(edit rng, -60.0, 60.0)
+    antenna.power_dbm = within(edit rng, -200.0, 100.0)
+  }
+
+  antenna
+}
+
+// One in five is an end of the range.
+fn within(edit rng: random.Rng, low: F64, high: F64) -> F64 {
+  (low + (1.25 * rng.float() - 0.125) * (high - low)).clamp(low, high)
+}
+
+// Each tenfold is as likely as the next.
+fn scaled(edit rng: random.Rng, low: F64, high: F64) -> F64 {
+  (low * (high / low).pow(1.25 * rng.float() - 0.125)).clamp(low, high)
+}
+
+// Any of the kinds that are quick to work out in full.
+pub fn any_town(seed: u32) -> Town {
+  match seed % 3 {
+    0 => random_town(seed)
+    1 => random_city(seed)
+    else => random_oddity(seed)
+  }
 }
 
 fn random_antenna(edit rng: random.Rng, terrain: Terrain) -> Antenna {

@@ -1,6 +1,8 @@
 import ./grid
 import ./plain
-import ./samples { Town, csv_of, panel, random_city, random_town, terrain_of, tilt_of }
+import ./samples {
+  Town, csv_of, panel, random_city, random_oddity, random_region, random_town, terrain_of, tilt_of,
+}
 import ./scene { Antenna, Required }
 import ./scene_file { Radio }
 import ./tilts { Range }
@@ -42,12 +44,26 @@ fn plain_changes(town: Town) -> List<Change> {
   }
 }
 
-test "the search makes just the changes that a plain search makes" (seed: u32) {
-  town = if seed % 4 == 1 { random_city(seed) } else { random_town(seed) }
+// Returns the number of changes.
+fn compare_with_plain(town: Town) -> Size {
   found = plan(town.scene, town.people.cells)
   expect found.changes == plain_changes(town)
   expect found.first_score == plain.score(town, town.scene.starting_tilts())
   expect found.score == plain.score(town, found.tilts)
+  found.changes.size
+}
+
+test "the search makes just the changes that a plain search makes" (seed: u32) {
+  _ = compare_with_plain(if seed % 4 == 1 { random_city(seed) } else { random_town(seed) })
+}
+
+test "it does so too where the numbers are extreme" (seed: u32) {
+  _ = compare_with_plain(random_oddity(seed))
+}
+
+test "it does so too in a whole region" {
+  set_time_limit(300s)
+  expect compare_with_plain(random_region(u32(each(0..4)))) >= 30
 }
 
 // One mast at the west end of a strip of four cells, which starts level. It serves the first cell
@@ -107,6 +123,9 @@ test "the random towns give the search something to do" {
   towns = List.filled_by(40, seed => random_town(u32(seed)))
   counts = towns.map(town => plan(town.scene, town.people.cells).changes.size)
   expect counts.count(n => n >= 1) >= 10
+
+  oddities = List.filled_by(40, seed => random_oddity(u32(seed)))
+  expect oddities.count(town => not plan(town.scene, town.people.cells).changes.is_empty()) >= 10
 }
 
 // Small random towns settle in a change or two, so this one is made to need several rounds.

@@ -1,6 +1,6 @@
 import ./coverage { Service }
 import ./plain
-import ./samples { panel, random_city, random_town, terrain_of, tilt_of }
+import ./samples { any_town, panel, random_city, random_region, random_town, terrain_of, tilt_of }
 import ./scene_file { Radio }
 
 fn surveyed(scene: Scene) -> List<Service> { of(scene, scene.starting_tilts()).list() }
@@ -27,8 +27,18 @@ fn exact_survey(scene: Scene) -> List<Service> {
 }
 
 test "no shortcut changes a location's service" (seed: u32) {
-  scene = if seed % 2 == 0 { random_town(seed).scene } else { random_city(seed).scene }
+  scene = any_town(seed).scene
   expect surveyed(scene) == exact_survey(scene)
+}
+
+test "no shortcut changes a location's service in a region" (seed: u32) {
+  scene = random_region(seed).scene
+  expect surveyed(scene) == exact_survey(scene)
+}
+
+test "a region gets the services that the plain model gives it" {
+  scene = random_region(u32(each(0..4))).scene
+  expect compare_with_plain(scene) > scene.terrain.heights.cells.size * 9 / 10
 }
 
 test "a city of hundreds of antennas gets the same services too" {

@@ -1,6 +1,8 @@
 import random
 import ./plain
-import ./samples { csv_of, panel, random_city, random_town, terrain_of, tilt_of }
+import ./samples {
+  Town, any_town, csv_of, panel, random_city, random_region, random_town, terrain_of, tilt_of,
+}
 import ./scene { Required }
 import ./scene_file { Radio }
 import ./tilts { Range }
@@ -16,29 +18,41 @@ fn Tally.scores_with(self, antenna: Size, choices: [Tilt]) -> List<Score> {
   })
 }
 
-test "after any turns, every score is exactly the plain one" (seed: u32) {
-  town = if seed % 2 == 0 { random_town(seed) } else { random_city(seed) }
-  var rng = random.new(u64(seed)), chosen = town.scene.starting_tilts()
-  var tally = Tally(town.scene, town.people.cells)
+// Turns a few antennas at random. Before each turn, it checks that antenna's scores and ceilings.
+fn compare_with_plain(town: Town, seed: u32) {
+  var rng = random.new(u64(seed)), ledger = plain.Ledger(town, town.scene.starting_tilts())
+  var tally = Tally(town.scene, town.people.cells, cores: 1 + rng.below(3))
   for _ in 0..3 {
-    antenna = rng.below(chosen.size)
-    choices = chosen[antenna].choices()
-    expected = choices.map(choice => {
-      var trial = copy chosen
-      trial[antenna] = choice
-      plain.score(town, trial)
-    })
-
+    antenna = rng.below(town.scene.antennas.size)
+    choices = town.scene.antennas[antenna].tilt.choices()
+    expected = ledger.scores_with(antenna, choices)
     expect tally.scores_with(antenna, choices) == expected
 
-    chosen[antenna] = choices[rng.below(choices.size)]
-    tally.turn(antenna, chosen[antenna])
-    expect tally.score() == plain.score(town, chosen)
+    // The fewer tilts are asked about, the fewer locations are in doubt.
+    one = rng.below(choices.size)
+    expect tally.scores_with(antenna, choices[one..one + 1]) == expected[one..one + 1]
+
+    turns = choices.map(choice => Turn.of(choice))
+    for i, ceiling in tally.people.most_served_with(tally.network, antenna, turns) {
+      expect expected[i].people_served <= ceiling
+    }
+
+    tally.turn(antenna, choices[one])
+    ledger.turn(antenna, choices[one])
+    expect tally.score() == ledger.score()
   }
 }
 
-test "no ceiling is below its score" (seed: u32) {
-  town = if seed % 2 == 0 { random_town(seed) } else { random_city(seed) }
+test "after any turns, every score is the plain one, and no ceiling is below it" (seed: u32) {
+  compare_with_plain(any_town(seed), seed)
+}
+
+test "in a region, every score is the plain one, and no ceiling is below it" (seed: u32) {
+  compare_with_plain(random_region(seed), seed)
+}
+
+test "no ceiling of any antenna is below its score" (seed: u32) {
+  town = any_town(seed)
   tally = Tally(town.scene, town.people.cells)
   for antenna, tilt in town.scene.starting_tilts() {
     turns = tilt.choices().map(choice => Turn.of(choice))
@@ -50,7 +64,7 @@ test "no ceiling is below its score" (seed: u32) {
 }
 
 test "after turns, a tally is just like one that started at those tilts" (seed: u32) {
-  var town = random_city(seed)
+  var town = if seed % 8 == 0 { random_region(seed) } else { any_town(seed) }
   var tally = Tally(town.scene, town.people.cells)
   for i, edit antenna in town.scene.antennas {
     antenna.tilt = antenna.tilt.choices().last() else panic("a range has a tilt")
@@ -61,7 +75,7 @@ test "after turns, a tally is just like one that started at those tilts" (seed: 
 }
 
 test "turning an antenna and turning it back leaves no trace" (seed: u32) {
-  town = if seed % 2 == 0 { random_town(seed) } else { random_city(seed) }
+  town = any_town(seed)
   var tally = Tally(town.scene, town.people.cells)
   before = copy tally.people
   for i, antenna in town.scene.antennas { tally.turn(i, antenna.tilt.choices()[0]) }
