@@ -8,6 +8,15 @@ test "a grid is read row by row, as a spreadsheet saves it" {
   expect read_people("0,4294967295").cells.list() == [0, 4294967295]
 }
 
+test "people are read as they were written" (large: List<u32>, small: List<u8>, is_quoted: Bool) {
+  for numbers in [large + [7], small.map(n => u32(n)) + [each(255, 256)]] {
+    row = numbers.map(n => if is_quoted { "\"{n}\"" } else { "{n}" }).join(",")
+    people = read_people("{row}\n{row}\n")
+    expect (people.columns, people.rows) == (numbers.size, 2)
+    expect people.cells.list() == numbers + numbers
+  }
+}
+
 test "a bad cell is refused, with its place" {
   expect read_heights("1,2\n3,{each("", "x", "-9999", "9001", "NaN", "1e999")}") fails BadGrid {
     message: "line 2, column 2: expected a height from -500 to 9000 meters",

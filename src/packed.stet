@@ -5,19 +5,23 @@ pub type Packed { pub readonly size: Size, pub readonly is_wide: Bool, bytes: Li
 
 // Returns zeros, with room for numbers up to `greatest`.
 pub fn Packed.new(size: Size, greatest: u32) -> Packed {
-  claim result.size == size
+  claim result.size == size, result.is_wide or greatest <= u8.max_value()
 
   is_wide = greatest > 255
   Packed { size, is_wide, bytes: List.filled(size * width(is_wide), 0) }
 }
 
 pub fn Packed.of(numbers: [u32]) -> Packed {
+  claim result.list() == numbers
+
   var packed = Packed(numbers.size, numbers.max() else 0)
   put(edit packed.bytes, packed.is_wide, 0, numbers)
   packed
 }
 
 pub fn Packed.of_bytes(take bytes: List<u8>) -> Packed {
+  claim result.list() == bytes.map(byte => u32(byte))
+
   Packed { size: bytes.size, is_wide: false, bytes }
 }
 
@@ -37,6 +41,8 @@ pub fn Packed.list(self) -> List<u32> {
 }
 
 pub simd fn Packed.sum(self) -> Int {
+  claim result == @list().sum()
+
   if not @is_wide { return @bytes.sum(byte => Int(byte)) }
 
   var sum = 0
@@ -46,6 +52,9 @@ pub simd fn Packed.sum(self) -> Int {
 
 // How many of the numbers from `start` up to `end` aren't 0.
 pub simd fn Packed.count_nonzero(self, start: Size, end: Size) -> Size {
+  require start <= end <= @size
+  claim result == @list()[start..end].count(number => number != 0)
+
   if not @is_wide { return @bytes[start..end].count(byte => byte != 0) }
 
   var count: Size = 0
@@ -64,7 +73,20 @@ pub inline fn Packed.parallel_chunks(edit self, count: Size, fill: pure fn(Size,
   })
 }
 
+spec fn number_at(bytes: [u8], is_wide: Bool, index: Int) -> u32 {
+  require 0 <= index, (index + 1) * width(is_wide) <= bytes.size
+
+  if is_wide { bytes.load_le32(4 * index) } else { bytes[index] }
+}
+
 pub inline fn put(edit bytes: [u8], is_wide: Bool, index: Size, numbers: [u32]) {
+  // The numbers read back as they were put, and no others change.
+  claim every i, number in numbers { number_at(bytes, is_wide, index + i) == number }
+  claim every i in 0..bytes.size / width(is_wide) {
+    index <= i < index + numbers.size
+      or number_at(bytes, is_wide, i) == number_at(old bytes, is_wide, i)
+  }
+
   if is_wide {
     for i, number in numbers { bytes.store_le32(4 * (index + i), number) }
   } else {
