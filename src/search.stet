@@ -1,6 +1,7 @@
 // Adjusts tilts one at a time, until no antenna can do better by itself.
 import ./packed { Packed }
 import ./scene { Scene }
+import ./shortlist
 import ./tally { Score, Tally }
 import ./tilts { Tilt }
 
@@ -80,8 +81,8 @@ fn best_choice(now: Score, current: Tilt, choices: [Tilt], scores: [Score]) -> S
 // Turns the antenna to its best acceptable tilt, and returns whether there was one.
 fn Plan.improve(edit self, edit tally: Tally, antenna: Size) -> Bool {
   from = @tilts[antenna]
-  all_choices = from.choices()
-  trials = tally.shortlist(antenna, all_choices)
+  all_choices = from.choices().filter(tilt => tilt != from)
+  trials = shortlist.of(tally, antenna, all_choices, @score)
   choices = trials.map(trial => all_choices[trial.choice])
   scores = trials.map(trial => trial.score)
   best = best_choice(@score, from, choices, scores) else return false

@@ -9,6 +9,11 @@ import ./tilts { Tilt }
 
 pub data Score { people_served: Int, required_missed: Int }
 
+// The rule for a change.
+pub spec fn Score.improves_on(self, before: Score) -> Bool {
+  @people_served > before.people_served and @required_missed == 0
+}
+
 // Only the locations that have people or are required can change a score, so no others are kept.
 pub type Tally { network: Network, people: Crowd, required: Crowd, required_count: Size }
 
@@ -70,44 +75,58 @@ pub fn Tally.score(self) -> Score {
   Score { people_served: @people.served(), required_missed: @required_count - @required.served() }
 }
 
-// One of an antenna's choices, by its position, and the score that it would have.
-pub data Trial { choice: Size, score: Score }
-
-// Scores some of `choices`, in their order. Those that are left out miss a required place, or serve
-// no more people than now, or fewer than one that's scored and misses none.
-pub fn Tally.shortlist(self, antenna: Size, choices: [Tilt]) -> List<Trial> {
-  turns = choices.map(tilt => Turn.of(tilt))
-  ceilings = @people.most_served_with(@network, antenna, turns)
-  var to_match = @people.served() + 1, hopes = List<Size>()
-  for choice, ceiling in ceilings {
-    if ceiling >= to_match and turns[choice] != @network.turns[antenna] { hopes.push(choice) }
-  }
-
-  if hopes.is_empty() { return [] }
-
-  covered = @required.served_with(@network, antenna, hopes.map(choice => turns[choice]))
-  hopes =
-    List.filled_by(hopes.size, i => i).filter(i => covered[i] == @required_count).map(i => hopes[i])
-
-  // The likeliest are scored first, since their scores usually rule the others out.
-  var trials = List<Trial>()
-  while hopes.map(choice => ceilings[choice]).max() is some(highest) {
-    cutoff = if trials.is_empty() { highest - usual_excess } else { to_match }
-    tried = hopes.filter(choice => ceilings[choice] >= cutoff)
-    served = @people.served_with(@network, antenna, tried.map(choice => turns[choice]))
-    for i, choice in tried {
-      trials.push(Trial { choice, score: Score { people_served: served[i], required_missed: 0 } })
-      to_match = max(to_match, served[i])
-    }
-
-    hopes.retain(choice => to_match <= ceilings[choice] < cutoff)
-  }
-
-  trials.sorted_by(trial => trial.choice)
+// For each choice, how many people would be served if the other antennas stayed as they are.
+pub fn Tally.served_with(self, antenna: Size, choices: [Tilt]) -> List<Int> {
+  @people.served_with(@network, antenna, choices.map(tilt => Turn.of(tilt)))
 }
 
-// About how far a ceiling is above its score. Only speed depends on this.
-const usual_excess = 3
+// For each choice, how many required places wouldn't be.
+pub fn Tally.missed_with(self, antenna: Size, choices: [Tilt]) -> List<Int> {
+  @required.served_with(@network, antenna, choices.map(tilt => Turn.of(tilt)))
+    .map(covered => @required_count - covered)
+}
+
+// An upper bound for each of `served_with`.
+pub fn Tally.ceilings(self, antenna: Size, choices: [Tilt]) -> List<Int> {
+  @people.most_served_with(@network, antenna, choices.map(tilt => Turn.of(tilt)))
+}
+
+// The score that the tally gives a tilt when it's asked about that one alone.
+pub spec fn Tally.score_with(self, antenna: Size, tilt: Tilt) -> Score {
+  opaque
+  @count_alone(antenna, tilt) else Score { people_served: 0, required_missed: 0 }
+}
+
+// To a proof, this is none if it panics.
+fn Tally.count_alone(self, antenna: Size, tilt: Tilt) -> Score? {
+  Score {
+    people_served: @served_with(antenna, [tilt])[0],
+    required_missed: @missed_with(antenna, [tilt])[0],
+  }
+}
+
+// What the proofs suppose of the bounds and the estimates, and only tests check: a tilt's counts
+// don't depend on which tilts are counted with it, and its ceiling isn't below its score.
+pub spec fn Tally.is_sound_for(self, antenna: Size) -> Bool {
+  every choices: List<Tilt> { @is_sound_with(antenna, choices) }
+}
+
+spec fn Tally.is_sound_with(self, antenna: Size, choices: [Tilt]) -> Bool {
+  scores = choices.map(tilt => @score_with(antenna, tilt))
+  counts_people = if @served_with(antenna, choices) returns counts {
+    counts == scores.map(score => score.people_served)
+  }
+
+  counts_places = if @missed_with(antenna, choices) returns counts {
+    counts == scores.map(score => score.required_missed)
+  }
+
+  ceilings_hold = if @ceilings(antenna, choices) returns ceilings {
+    ceilings.size == scores.size and every i, score in scores { score.people_served <= ceilings[i] }
+  }
+
+  counts_people and counts_places and ceilings_hold
+}
 
 pub fn Tally.turn(edit self, antenna: Size, tilt: Tilt) {
   from = @network.turns[antenna]

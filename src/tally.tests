@@ -10,12 +10,8 @@ import ./grid
 
 // Scores every choice, with none ruled out by its ceiling.
 fn Tally.scores_with(self, antenna: Size, choices: [Tilt]) -> List<Score> {
-  turns = choices.map(tilt => Turn.of(tilt))
-  people = @people.served_with(@network, antenna, turns)
-  covered = @required.served_with(@network, antenna, turns)
-  List.filled_by(choices.size, i => {
-    Score { people_served: people[i], required_missed: @required_count - covered[i] }
-  })
+  (served, missed) = (@served_with(antenna, choices), @missed_with(antenna, choices))
+  List.filled_by(choices.size, i => Score { people_served: served[i], required_missed: missed[i] })
 }
 
 // Turns a few antennas at random. Before each turn, it checks that antenna's scores and ceilings.
@@ -30,10 +26,9 @@ fn compare_with_plain(town: Town, seed: u32) {
 
     // The fewer tilts are asked about, the fewer locations are in doubt.
     one = rng.below(choices.size)
-    expect tally.scores_with(antenna, choices[one..one + 1]) == expected[one..one + 1]
+    expect tally.count_alone(antenna, choices[one]) == expected[one]
 
-    turns = choices.map(choice => Turn.of(choice))
-    for i, ceiling in tally.people.most_served_with(tally.network, antenna, turns) {
+    for i, ceiling in tally.ceilings(antenna, choices) {
       expect expected[i].people_served <= ceiling
     }
 
@@ -55,11 +50,8 @@ test "no ceiling of any antenna is below its score" (seed: u32) {
   town = any_town(seed)
   tally = Tally(town.scene, town.people.cells)
   for antenna, tilt in town.scene.starting_tilts() {
-    turns = tilt.choices().map(choice => Turn.of(choice))
-    ceilings = tally.people.most_served_with(tally.network, antenna, turns)
-    for i, served in tally.people.served_with(tally.network, antenna, turns) {
-      expect served <= ceilings[i]
-    }
+    ceilings = tally.ceilings(antenna, tilt.choices())
+    for i, served in tally.served_with(antenna, tilt.choices()) { expect served <= ceilings[i] }
   }
 }
 

@@ -1,0 +1,128 @@
+// Scores only those of an antenna's tilts that their ceilings don't rule out.
+import ./tally { Score, Tally }
+import ./tilts { Tilt }
+
+// One of an antenna's choices, by its position, and the score that it would have.
+pub data Trial { choice: Size, score: Score }
+
+// A choice that hasn't been scored yet.
+data Hope { choice: Size, ceiling: Int, required_missed: Int }
+
+// About how far a ceiling is above its score. Only speed depends on this.
+const usual_excess = 3
+
+// Scores some of `choices`, in their order.
+pub fn of(tally: Tally, antenna: Size, choices: [Tilt], now: Score) -> List<Trial> {
+  claim every trial in result { is_true_trial(tally, antenna, choices, trial) }
+
+  // A choice that improves on `now` is left out only if a listed one improves on it in turn.
+  claim if tally.is_sound_for(antenna) {
+    every i, tilt in choices {
+      if tally.score_with(antenna, tilt).improves_on(now) {
+        any trial in result {
+          trial.choice == i or trial.score.improves_on(tally.score_with(antenna, tilt))
+        }
+      }
+    }
+  }
+
+  // The likeliest are scored first, since their scores usually rule the others out.
+  var hopes = hopes_among(tally, antenna, choices, now), trials = List<Trial>()
+  var to_match = now.people_served + 1
+  while hopes.map(hope => hope.ceiling).max() is some(highest) {
+    invariant every hope in hopes { is_true_hope(tally, antenna, choices, hope) }
+    invariant every trial in trials { is_true_trial(tally, antenna, choices, trial) }
+    invariant to_match == now.people_served + 1
+      or any trial in trials { trial.score.people_served == to_match }
+    invariant if tally.is_sound_for(antenna) {
+      every i, tilt in choices {
+        if tally.score_with(antenna, tilt).improves_on(now)
+            and tally.score_with(antenna, tilt).people_served >= to_match {
+          (any hope in hopes { hope.choice == i }) or any trial in trials { trial.choice == i }
+        }
+      }
+    }
+
+    cutoff = if trials.is_empty() { highest - usual_excess } else { to_match }
+    scored = try_out(tally, antenna, choices, hopes.filter(hope => hope.ceiling >= cutoff))
+    to_match = max(to_match, scored.map(trial => trial.score.people_served).max() else to_match)
+    trials += scored
+    hopes.retain(hope => to_match <= hope.ceiling < cutoff)
+  }
+
+  trials.sorted_by(trial => trial.choice)
+}
+
+// A choice that misses a required place is never listed, since its score would rule others out.
+pub spec fn is_true_trial(tally: Tally, antenna: Size, choices: [Tilt], trial: Trial) -> Bool {
+  trial.choice < choices.size
+    and trial.score.required_missed == 0
+    and if tally.is_sound_for(antenna) {
+      trial.score == tally.score_with(antenna, choices[trial.choice])
+    }
+}
+
+spec fn is_true_hope(tally: Tally, antenna: Size, choices: [Tilt], hope: Hope) -> Bool {
+  hope.choice < choices.size
+    and hope.required_missed == 0
+    and if tally.is_sound_for(antenna) {
+      score = tally.score_with(antenna, choices[hope.choice])
+      score.people_served <= hope.ceiling and score.required_missed == 0
+    }
+}
+
+// The choices that may serve more people than now, and that miss no required place.
+fn hopes_among(tally: Tally, antenna: Size, choices: [Tilt], now: Score) -> List<Hope> {
+  claim every hope in result { is_true_hope(tally, antenna, choices, hope) }
+  claim if tally.is_sound_for(antenna) {
+    every i, tilt in choices {
+      if tally.score_with(antenna, tilt).improves_on(now) {
+        any hope in result { hope.choice == i }
+      }
+    }
+  }
+
+  ceilings = tally.ceilings(antenna, choices)
+  var promising = List<Size>()
+  for choice, ceiling in ceilings {
+    invariant if tally.is_sound_for(antenna) {
+      every i in 0..choice {
+        if tally.score_with(antenna, choices[i]).improves_on(now) { promising.has(i) }
+      }
+    }
+
+    if ceiling > now.people_served { promising.push(choice) }
+  }
+
+  if promising.is_empty() { return [] }
+
+  missed = tally.missed_with(antenna, promising.map(choice => choices[choice]))
+  var hopes = List<Hope>()
+  for i, choice in promising {
+    invariant every k in 0..i {
+      if missed[k] == 0 {
+        any hope in hopes { hope.choice == promising[k] }
+      }
+    }
+
+    if missed[i] == 0 {
+      hopes.push(Hope { choice, ceiling: ceilings[choice], required_missed: missed[i] })
+    }
+  }
+
+  hopes
+}
+
+fn try_out(tally: Tally, antenna: Size, choices: [Tilt], hopes: [Hope]) -> List<Trial> {
+  proved require every hope in hopes { is_true_hope(tally, antenna, choices, hope) }
+  claim result.size == hopes.size
+  claim every i, trial in result {
+    trial.choice == hopes[i].choice and is_true_trial(tally, antenna, choices, trial)
+  }
+
+  served = tally.served_with(antenna, hopes.map(hope => choices[hope.choice]))
+  List.filled_by(hopes.size, i => Trial {
+    choice: hopes[i].choice,
+    score: Score { people_served: served[i], required_missed: hopes[i].required_missed },
+  })
+}
