@@ -27,6 +27,11 @@ pub type Plan {
   claim @tilts.size == @first_tilts.size
   claim every i, tilt in @tilts { replayed(@first_tilts, @changes, i) == tilt }
   claim every i, tilt in @tilts { tilt.range == @first_tilts[i].range }
+  claim every i, change in @changes {
+    replayed(@first_tilts, @changes[..i], change.antenna) == change.from
+      and change.antenna < @first_tilts.size
+      and change.to.range == @first_tilts[change.antenna].range
+  }
 
   // However the search goes, it never leaves the town worse off.
   claim @changes.is_empty() or @score.people_served > @first_score.people_served
@@ -37,7 +42,7 @@ spec fn score_after(first_score: Score, changes: [Change], count: Int) -> Score 
 }
 
 // The tilt that `changes` leave an antenna with.
-spec fn replayed(start: [Tilt], changes: [Change], antenna: Int) -> Tilt? {
+pub spec fn replayed(start: [Tilt], changes: [Change], antenna: Int) -> Tilt? {
   last = changes.last() else return start.get(antenna)
   if last.antenna == antenna {
     last.to
@@ -47,6 +52,8 @@ spec fn replayed(start: [Tilt], changes: [Change], antenna: Int) -> Tilt? {
 }
 
 fn is_acceptable(now: Score, proposed: Score) -> Bool {
+  claim result == proposed.improves_on(now)
+
   proposed.people_served > now.people_served and proposed.required_missed == 0
 }
 
@@ -78,21 +85,64 @@ fn best_choice(now: Score, current: Tilt, choices: [Tilt], scores: [Score]) -> S
   best
 }
 
-// Turns the antenna to its best acceptable tilt, and returns whether there was one.
-fn Plan.improve(edit self, edit tally: Tally, antenna: Size) -> Bool {
-  from = @tilts[antenna]
-  all_choices = from.choices().filter(tilt => tilt != from)
-  trials = shortlist.of(tally, antenna, all_choices, @score)
-  choices = trials.map(trial => all_choices[trial.choice])
-  scores = trials.map(trial => trial.score)
-  best = best_choice(@score, from, choices, scores) else return false
+// None of the antenna's other tilts improves on `score`.
+spec fn has_none_better(tally: Tally, antenna: Size, now: Tilt, score: Score) -> Bool {
+  if tally.is_sound_for(antenna) {
+    every tilt: Tilt {
+      if tilt.range == now.range and tilt != now {
+        not tally.score_with(antenna, tilt).improves_on(score)
+      }
+    }
+  }
+}
 
-  change = Change { antenna, from, to: choices[best], score: scores[best] }
-  tally.turn(antenna, change.to)
-  @tilts[antenna] = change.to
+fn best_change(tally: Tally, antenna: Size, from: Tilt, now: Score) -> Change? {
+  claim if result is some(change) {
+    change.antenna == antenna
+      and change.from == from
+      and change.to.range == from.range
+      and change.score.improves_on(now)
+  }
+
+  claim if result is some(change) and tally.is_sound_for(antenna) {
+    change.score == tally.score_with(antenna, change.to)
+  }
+
+  claim has_none_better(tally, antenna, from, result?.score else now)
+
+  others = from.choices().filter(tilt => tilt != from)
+  prove every tilt: Tilt {
+    if tilt.range == from.range and tilt != from { others.has(tilt) }
+  }
+
+  trials = shortlist.of(tally, antenna, others, now)
+  choices = trials.map(trial => others[trial.choice])
+  scores = trials.map(trial => trial.score)
+  best = try best_choice(now, from, choices, scores)
+  prove every trial in trials { trial.score.people_served <= scores[best].people_served }
+  prove if tally.is_sound_for(antenna) {
+    every tilt in others {
+      not tally.score_with(antenna, tilt).improves_on(scores[best])
+    }
+  }
+
+  Change { antenna, from, to: choices[best], score: scores[best] }
+}
+
+fn Plan.make(edit self, edit tally: Tally, change: Change) {
+  proved require change.antenna < @tilts.size, change.from == @tilts[change.antenna]
+  proved require change.to.range == change.from.range, change.score.improves_on(@score)
+  claim @first_tilts == old @first_tilts
+  claim @score == tally.score()
+  claim if old tally.tilts == old @tilts { tally.tilts == @tilts }
+
+  // A turn updates every location in front of the antenna, where a score looked at only a few.
+  tally.turn(change.antenna, change.to)
+  if tally.score() != change.score { panic("a change's score differs from the count after it") }
+
+  @tilts[change.antenna] = change.to
   @score = change.score
   @changes.push(change)
-  true
 }
 
 pub fn plan(scene: Scene, people: Packed, cores: Int = 1) -> Plan {
@@ -102,15 +152,38 @@ pub fn plan(scene: Scene, people: Packed, cores: Int = 1) -> Plan {
   claim result.first_tilts == scene.starting_tilts()
 
   var tally = Tally(scene, people, cores)
-  score = tally.score()
-  start = scene.starting_tilts()
+  settle(edit tally)
+}
+
+fn settle(edit tally: Tally) -> Plan {
+  claim result.first_tilts == old tally.tilts
+
+  // It stops only when no antenna can do better by itself.
+  claim result.tilts == tally.tilts and result.score == tally.score()
+  claim every i, tilt in result.tilts { has_none_better(tally, i, tilt, result.score) }
+
+  (start, score) = (copy tally.tilts, tally.score())
   var plan = Plan { first_tilts: start, first_score: score, changes: [], tilts: start, score }
 
-  // `settled` counts the antennas in a row that are at their best, given the others.
+  // `settled` counts the antennas in a row that had no better tilt.
   var antenna: Size = 0, settled = 0
-  while settled < scene.antennas.size {
-    settled = if plan.improve(edit tally, antenna) { 1 } else { settled + 1 }
-    antenna = (antenna + 1) % scene.antennas.size
+  while settled < start.size {
+    invariant plan.tilts == tally.tilts and plan.score == tally.score()
+    invariant plan.first_tilts == start
+    invariant every i, tilt in plan.tilts {
+      if antenna - settled <= i < antenna or antenna - settled + start.size <= i {
+        has_none_better(tally, i, tilt, plan.score)
+      }
+    }
+
+    if best_change(tally, antenna, plan.tilts[antenna], plan.score) is some(change) {
+      plan.make(edit tally, change)
+      settled = 0
+    } else {
+      settled += 1
+    }
+
+    antenna = (antenna + 1) % start.size
   }
 
   plan

@@ -15,15 +15,24 @@ pub spec fn Score.improves_on(self, before: Score) -> Bool {
 }
 
 // Only the locations that have people or are required can change a score, so no others are kept.
-pub type Tally { network: Network, people: Crowd, required: Crowd, required_count: Size }
+pub type Tally {
+  pub readonly tilts: List<Tilt>,
+  network: Network,
+  people: Crowd,
+  required: Crowd,
+  required_count: Size,
+}
+  claim identical(@network.turns, @tilts.map(tilt => Turn.of(tilt)))
 
 // Starts at the scene's own tilts.
 pub fn Tally.new(scene: Scene, people: Packed, cores: Int = 1) -> Tally {
   require people.size == scene.terrain.heights.cells.size
+  claim result.tilts == scene.starting_tilts()
 
   network = Network.of(scene, scene.starting_tilts())
   columns = scene.terrain.heights.columns
   Tally {
+    tilts: scene.starting_tilts(),
     people: Crowd(
       network,
       scene.terrain,
@@ -130,6 +139,7 @@ spec fn Tally.is_sound_with(self, antenna: Size, choices: [Tilt]) -> Bool {
 
 pub fn Tally.turn(edit self, antenna: Size, tilt: Tilt) {
   from = @network.turns[antenna]
+  @tilts[antenna] = tilt
   @network.turn(antenna, Turn.of(tilt))
   @people.turn(@network, antenna, from)
   @required.turn(@network, antenna, from)
