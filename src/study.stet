@@ -1,9 +1,10 @@
 // A search, with a fresh survey of the town before it and after it.
 import parallel
+import ./audit
 import ./coverage { Census, Coverage }
 import ./packed { Packed }
 import ./scene { Scene }
-import ./search { Change }
+import ./search { Change, replayed }
 import ./tally { Score }
 import ./tilts { Tilt }
 import ./survey
@@ -18,6 +19,39 @@ pub fn Study.of(scene: Scene, people: Packed, cores: Int = 1) -> Study {
   claim result.after.tilts.size == scene.antennas.size
   claim every i, tilt in result.after.tilts { scene.antennas[i].tilt.range.allows(tilt.degrees) }
 
+  // They're the scene's own, moved by the listed changes, each of which is within range too.
+  claim result.before.tilts == scene.starting_tilts()
+  claim every i, tilt in result.after.tilts {
+    replayed(result.before.tilts, result.changes, i) == tilt
+  }
+
+  claim every change in result.changes {
+    change.antenna < scene.antennas.size
+      and scene.antennas[change.antenna].tilt.range.allows(change.to.degrees)
+  }
+
+  // The maps and the numbers are those of the tilts that they're reported with.
+  claim result.before.services == survey.of(scene, result.before.tilts)
+  claim result.after.services == survey.of(scene, result.after.tilts)
+  claim result.before.census == Census.of(result.before.services, people, scene.antennas.size)
+  claim result.after.census == Census.of(result.after.services, people, scene.antennas.size)
+
+  // The exit code goes by this.
+  claim result.after.uncovered.is_empty()
+    == every place in scene.required { result.after.services.at(place.location) is :served(_) }
+
+  // Each change is listed with more people than the one before it, and the last with the survey's.
+  claim every i, change in result.changes {
+    change.score.people_served
+      > if i == 0 { result.before.census.served } else { result.changes[i - 1].score.people_served }
+  }
+
+  claim if result.changes.last() is some(last) {
+    last.score.people_served == result.after.census.served
+  }
+
+  claim audit.keeps_places_covered(scene, result.changes)
+
   // By the surveys' own counts, any changes serve more people and cover every required place.
   claim if result.changes.is_empty() {
     result.after.tilts == result.before.tilts
@@ -26,6 +60,10 @@ pub fn Study.of(scene: Scene, people: Packed, cores: Int = 1) -> Study {
   }
 
   plan = search.plan(scene, people, cores)
+  if not audit.keeps_places_covered(scene, plan.changes) {
+    panic("a change leaves a required place uncovered")
+  }
+
   (before, after) = parallel.both_complete(
     () => confirmed(scene, people, plan.first_tilts, plan.first_score),
     () => confirmed(scene, people, plan.tilts, plan.score),
