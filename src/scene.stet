@@ -22,7 +22,17 @@ pub data Required { name: Text, location: Size }
 
 pub data BadScene { message: Text }
 
+spec fn has_own_range(antenna: Antenna) -> Bool {
+  (range, model) = (antenna.tilt.range, antenna.model)
+  range.low == model.min_tilt and range.high == model.max_tilt and range.step == model.tilt_step
+}
+
 pub fn read(source: [u8], take heights: Grid<F32>) -> Scene {
+  // An antenna's range is its model's.
+  claim if succeeds {
+    every antenna in result.antennas { has_own_range(antenna) }
+  }
+
   file = json.decode_strict<SceneFile>(source) catch e { fail BadScene { message: "{e}" } }
   terrain = Terrain { heights, cell_m: file.cell_m }
 
@@ -49,6 +59,11 @@ pub fn read(source: [u8], take heights: Grid<F32>) -> Scene {
 }
 
 fn mount(mounted: Mounted, mast: Mast, models: Map<Text, Model>, terrain: Terrain) -> Antenna {
+  // It starts at just the tilt that was written, which is never rounded to a step.
+  claim if succeeds {
+    has_own_range(result) and result.tilt.degrees == mounted.tilt
+  }
+
   model = models.get(mounted.model)
     else fail BadScene { message: "{mounted.name}: there's no model named {mounted.model}" }
   position = on_map(mounted.name, mast.east_m, mast.north_m, terrain)
@@ -83,6 +98,14 @@ pub fn Scene.starting_tilts(self) -> List<Tilt> { @antennas.map(antenna => anten
 
 // Returns the antenna with this name, at another of its tilts if one is given.
 pub fn Scene.antenna_at(self, name: Str, degrees: tilts.Angle?) -> Antenna {
+  claim if succeeds {
+    any antenna in @antennas {
+      antenna.name == name
+        and result.tilt.range == antenna.tilt.range
+        and result.tilt.degrees == (degrees else antenna.tilt.degrees)
+    }
+  }
+
   antenna = @antennas.first_where(it => it.name == name)
     else fail BadScene { message: "there's no antenna named {name}" }
   Antenna {
