@@ -35,11 +35,7 @@ pub fn Crowd.new(
   // can be more than a tile of them in each.
   depth = max((tile_size * terrain.heights.cells.size / max(home_count, 1)).isqrt(), 1)
   district_count = (home_count / min_district_size).clamp(1, min(cores, rows.ceil_div(depth)))
-  var bands = List.filled(district_count, List<(Size, Size)>())
-  for top in 0..rows by depth {
-    bands[top / depth % district_count].push((top, min(top + depth, rows)))
-  }
-
+  bands = deal_bands(rows, depth, district_count)
   sizes = bands.map(own => own.sum(((top, end)) => count_in(top, end).ceil_div(lanes)))
   room = sizes.max() else 0
   var districts = List.filled(district_count, District())
@@ -52,6 +48,28 @@ pub fn Crowd.new(
   })
 
   Crowd { districts, groups, room }
+}
+
+// Lists each district's bands, as the rows from `top` up to `end`.
+fn deal_bands(rows: Size, depth: Size, district_count: Size) -> List<List<(Size, Size)>> {
+  require depth > 0, district_count > 0
+
+  // However many cores there are, each row is counted once.
+  claim result.size == district_count
+  claim every row in 0..rows { times_dealt(result, row) == 1 }
+
+  var bands = List.filled(district_count, List<(Size, Size)>())
+  for top in 0..rows by depth {
+    invariant every row in 0..rows { times_dealt(bands, row) == Int(row < top) }
+
+    bands[top / depth % district_count].push((top, min(top + depth, rows)))
+  }
+
+  bands
+}
+
+spec fn times_dealt(bands: [List<(Size, Size)>], row: Int) -> Int {
+  bands.sum(own => own.count(((top, end)) => top <= row < end))
 }
 
 pub fn Crowd.served(self) -> Int { @districts.sum(district => district.served) }

@@ -66,6 +66,20 @@ test "it does so too in a whole region" {
   expect compare_with_plain(random_region(u32(each(0..4)))) >= 30
 }
 
+// A core needs 2,000 homes to get a district, so this has enough for seven.
+test "the whole plan is the same on any number of cores" {
+  set_time_limit(120s)
+  var town = random_region(1)
+  (columns, rows) = (2 * town.people.columns, 14_000.ceil_div(2 * town.people.columns) + 1)
+  town.scene.terrain = terrain_of(columns, rows, town.scene.terrain.cell_m / 2.0, (_, _) => 0)
+  town.people = grid.read_people(csv_of(columns, rows, (column, row) => 1 + column * row % 9))
+  town.scene.required = []
+
+  alone = plan(town.scene, town.people.cells, cores: 1)
+  expect alone.changes.size >= 30
+  for cores in [2, 3, 7, 1000] { expect plan(town.scene, town.people.cells, cores) == alone }
+}
+
 // One mast at the west end of a strip of four cells, which starts level. It serves the first cell
 // from 7° on, the second up to 12°, the third up to 8° and the last up to 5°.
 fn strip(people: Str, required: [Size]) -> Town {

@@ -1,0 +1,37 @@
+#!/bin/sh
+# Everything that the program prints and writes has to be the same, byte for byte, on any number of
+# cores and with any kind of vector instructions. This compares the built program, $PROGRAM, with
+# itself, with a build that stops at AVX2, and with a development build, which has no vector code.
+set -eu
+
+project=$(cd "$(dirname "$0")/.." && pwd)
+here=$(pwd)
+(cd "$project" && stet build --no-avx512 -o "$here/narrow" && stet build --dev -o "$here/scalar")
+
+"$project/examples/make-town.sh" town
+"$project/examples/make-city.sh" city 250 7
+
+# run NAME CORES PROGRAM puts all that a program makes of both places in the folder NAME.
+run() {
+  for place in town city; do
+    mkdir -p "$1/$place"
+    STET_CORES=$2 "$3" plan $place/scene.json $place/heights.csv $place/people.csv \
+      --out "$1/$place" > "$1/$place/report"
+  done
+  STET_CORES=$2 "$3" draw town/scene.json town/heights.csv "Market SE" --tilt 6 --out "$1/beam.png"
+}
+
+run expected 1 "$PROGRAM"
+for place in town city; do
+  grep -q '^Change ' expected/$place/report || { echo "nothing changed in the $place"; exit 1; }
+done
+
+for cores in 2 3 4 7 64; do
+  run cores-$cores $cores "$PROGRAM"
+  diff -r expected cores-$cores
+done
+
+for build in narrow scalar; do
+  run by-$build 3 ./$build
+  diff -r expected by-$build
+done
