@@ -55,17 +55,14 @@ fn Ray.point_at(self, length: F64) -> Point {
   Point { east: @start.east + length * @east, north: @start.north + length * @north }
 }
 
-fn Ray.is_underground(self, length: F64, terrain: Terrain) -> Bool {
-  @altitude_m + length * @up <= terrain.height_at(@point_at(length))
+// How far the ray is above the ground.
+fn Ray.clearance(self, length: F64, terrain: Terrain) -> F64 {
+  @altitude_m + length * @up - terrain.height_at(@point_at(length))
 }
 
-// A ray can miss a crest that it cuts for less than one step.
-const steps_per_cell = 16
-
-// A ray that's nearly upright crosses no cell, so it's followed as if it leaned a little.
-fn Ray.step(self, terrain: Terrain) -> F64 {
-  terrain.cell_m / F64(steps_per_cell) / max(@east.hypot(@north), 0.001)
-}
+// A step crosses a cell's width of the map. A ray that's nearly upright crosses none, so it's
+// followed as if it leaned a little.
+fn Ray.step(self, terrain: Terrain) -> F64 { terrain.cell_m / max(@east.hypot(@north), 0.001) }
 
 fn Ray.may_land_after(self, length: F64, terrain: Terrain) -> Bool {
   terrain.has(@point_at(length)) and (@up <= 0.0 or length * @up < highest_climb_m)
@@ -73,31 +70,51 @@ fn Ray.may_land_after(self, length: F64, terrain: Terrain) -> Bool {
 
 fn Ray.length_to_ground(self, terrain: Terrain) -> F64? {
   step = @step(terrain)
-  var above = 0.0
-  while @may_land_after(above, terrain) {
-    // A cell's worth of steps are skipped if the ray is above all the ground nearby. They're still
-    // added one by one, so that the later ones round as they would have.
-    var further = copy above
-    for _ in 0..steps_per_cell { further += step }
-
-    lowest_m = @altitude_m + min(above * @up, further * @up)
-    if lowest_m > terrain.highest_between(@point_at(above), @point_at(further)) + 1e-6 {
-      above = further
-      continue
+  var from = 0.0
+  while @may_land_after(from, terrain) {
+    to = from + step
+    lowest_m = @altitude_m + min(from * @up, to * @up)
+    is_clear = lowest_m > terrain.highest_between(@point_at(from), @point_at(to)) + 1e-6
+    if not is_clear and @contact_in_step(from, to, terrain) is some(length) {
+      return if terrain.has(@point_at(length)) { length } else { none }
     }
 
-    for _ in 0..steps_per_cell {
-      if not @may_land_after(above, terrain) { return none }
-      if @is_underground(above + step, terrain) {
-        length = @crossing(above, above + step, terrain)
-        return if terrain.has(@point_at(length)) { length } else { none }
-      }
-
-      above += step
-    }
+    from = to
   }
 
   none
+}
+
+// The ground only has creases along a column or a row of locations, and a step passes at most one
+// of each. Cutting it there finds a crest however thinly the ray cuts it.
+fn Ray.contact_in_step(self, from: F64, to: F64, terrain: Terrain) -> F64? {
+  column = crease_between(from, to, @start.east, @east, terrain.cell_m)
+  row = crease_between(from, to, @start.north, @north, terrain.cell_m)
+  cuts = [from, min(column, row), max(column, row), to]
+  for i in 1..cuts.size {
+    lowest = @lowest_between(cuts[i - 1], cuts[i], terrain)
+    if @clearance(lowest, terrain) <= 0.0 { return @crossing(cuts[i - 1], lowest, terrain) }
+  }
+
+  none
+}
+
+// The length at which `start + length * rate` is in the middle of a cell, or else `to`.
+fn crease_between(from: F64, to: F64, start: F64, rate: F64, cell_m: F64) -> F64 {
+  first = ((start + from * rate) / cell_m - 0.5).floor()
+  last = ((start + to * rate) / cell_m - 0.5).floor()
+  if first == last { return to }
+  (((max(first, last) + 0.5) * cell_m - start) / rate).clamp(from, to)
+}
+
+// Between creases the clearance is a parabola. If it doesn't dip, and is above 0 at `from`, only
+// `to` can be underground.
+fn Ray.lowest_between(self, from: F64, to: F64, terrain: Terrain) -> F64 {
+  middle = (from + to) / 2.0
+  (first, last) = (@clearance(from, terrain), @clearance(to, terrain))
+  dip = first + last - 2.0 * @clearance(middle, terrain)
+  if dip <= 0.0 { return to }
+  (middle + (to - from) * (first - last) / (4.0 * dip)).clamp(from, to)
 }
 
 // No ground is this far above any antenna.
@@ -106,9 +123,9 @@ const highest_climb_m = grid.highest_m - grid.lowest_m
 // Narrows down where the ray enters the ground, between a length above it and one below.
 fn Ray.crossing(self, above: F64, below: F64, terrain: Terrain) -> F64 {
   var low = above, high = below
-  for _ in 0..50 {
+  for _ in 0..54 {
     middle = (low + high) / 2.0
-    if @is_underground(middle, terrain) { high = middle } else { low = middle }
+    if @clearance(middle, terrain) <= 0.0 { high = middle } else { low = middle }
   }
 
   high

@@ -1,5 +1,6 @@
 import random
-import ./samples { panel, terrain_of, tilt_of }
+import ./plain_ray
+import ./samples { any_town, panel, random_region, terrain_of, tilt_of }
 
 fn plain() -> Terrain { terrain_of(10, 10, 400.0, (_, _) => 0) }
 
@@ -47,9 +48,71 @@ test "a ridge stops even a rising ray, on its near slope" {
   expect distances(footprint_at(0, 90.0, ridge)) == ["429.0", "660.0", "767.3"]
 }
 
+test "a ray that only just cuts a crest lands there, and one that only just clears it doesn't" {
+  // The crest is 1,000 m east of the first mast and 30 m high, and the ground is level behind it.
+  ridge = terrain_of(10, 10, 400.0, (column, _) => if column == 7 { 30 } else { 0 })
+  var antenna = panel(2000.0 + F64(each(0..25)), 2000.0, 90.0, tilt_of(0))
+  antenna.altitude_m = 29.97
+  expect center(antenna, antenna.tilt, ridge)?.point.east.to_fixed(1) == "2999.6"
+
+  antenna.altitude_m = 30.03
+  expect center(antenna, antenna.tilt, ridge) is none
+}
+
+test "a ray lands on the hump that it crosses between two hilltops" {
+  // From the south-west center to the north-east one, the ground is 120 × s × (1 - s) high.
+  saddle = terrain_of(2, 2, 1000.0, (column, row) => if column == row { 60 } else { 0 })
+  antenna = Antenna { ..panel(510.0, 510.0, 45.0, tilt_of(0)), altitude_m: 29.997 }
+  expect center(antenna, antenna.tilt, saddle)?.point.east.to_fixed(1) == "995.0"
+}
+
 test "a beam that runs along the map's edge stays on the map" {
   antenna = each(panel(2000.0, 0.0, 270.0, tilt_of(6)), panel(0.0, 2000.0, 360.0, tilt_of(6)))
   expect distances(of(antenna, antenna.tilt, plain())) == ["170.1", "285.4", "859.1"]
+}
+
+// `up` degrees above the beam's center and `right` degrees to its right, the landing has to be
+// where solving for it says. A ray that passes within a hair of the ground may land there or not.
+fn check_landing(found: Landing?, antenna: Antenna, up: F64, right: F64, terrain: Terrain) {
+  direction = plain_ray.direction(antenna, up, right)
+  soonest = plain_ray.length_to_ground(antenna, direction, terrain, 1e-5)
+  latest = plain_ray.length_to_ground(antenna, direction, terrain, -1e-5)
+  some(landed) = found else {
+    expect latest is none
+    return
+  }
+
+  (east, north) =
+    (landed.point.east - antenna.position.east, landed.point.north - antenna.position.north)
+  rise = terrain.height_at(landed.point) - antenna.altitude_m
+  length = east.hypot(north).hypot(rise)
+  expect soonest is some(least) and least - 1e-3 <= length <= (latest else F64.infinity()) + 1e-3
+  expect (east - length * direction.east).hypot(north - length * direction.north) < 1e-3
+  expect (rise - length * direction.up).abs() < 1e-3
+
+  azimuth = antenna.azimuth.to_radians()
+  expect (landed.ahead_m - east * azimuth.sin() - north * azimuth.cos()).abs() < 1e-3
+}
+
+test "on any ground, each edge and the center land where they first meet it" (seed: u32) {
+  scene = if seed % 8 == 0 { random_region(seed).scene } else { any_town(seed).scene }
+  for antenna in scene.antennas.first_items(6) {
+    lands = of(antenna, antenna.tilt, scene.terrain)
+    (half_height, half_width) =
+      (antenna.model.vertical_width / 2.0, antenna.model.horizontal_width / 2.0)
+    check_landing(lands.near, antenna, -half_height, 0.0, scene.terrain)
+    check_landing(lands.center, antenna, 0.0, 0.0, scene.terrain)
+    check_landing(lands.far, antenna, half_height, 0.0, scene.terrain)
+
+    sides = [-half_width, half_width].filter_map(right => {
+      side = landing(antenna, antenna.tilt.radians(), right.to_radians(), scene.terrain)
+      check_landing(side, antenna, 0.0, right, scene.terrain)
+      side?.point
+    })
+
+    expect lands.width_m
+      == if sides is [a, b] { (b.east - a.east).hypot(b.north - a.north) } else { none }
+  }
 }
 
 // Takes every step.
@@ -57,8 +120,7 @@ fn Ray.plain_length_to_ground(self, terrain: Terrain) -> F64? {
   step = @step(terrain)
   var above = 0.0
   while @may_land_after(above, terrain) {
-    if @is_underground(above + step, terrain) {
-      length = @crossing(above, above + step, terrain)
+    if @contact_in_step(above, above + step, terrain) is some(length) {
       return if terrain.has(@point_at(length)) { length } else { none }
     }
 
