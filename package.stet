@@ -5,3 +5,9 @@ limits src/main.stet
   may read args
   may edit $--out
   only src/main may use files
+
+// A script, which runs the built program in an empty folder.
+limits test/pictures.stet
+  may edit .
+  may run $PROGRAM *
+  only test/pictures may use files

@@ -26,3 +26,32 @@ test "a text that's too wide is shortened" {
   pen = Pen { size: 7.0, color: canvas.black }
   expect [30.0, 20.0, 0.0].map(width => pen.shortened("HHHHH", width)) == ["HHHHH", "HH...", "..."]
 }
+
+// Tests read a picture's numbers by drawing them again, so this is what says that a 3 looks like
+// one.
+test "each digit looks like itself" {
+  var page = Canvas(90, 12)
+  pen = Pen { size: 10.5, color: canvas.black, thickness: 1.4 }
+  for digit in 0..10 {
+    pen.write(edit page, vec2(0.5 + 9.0 * F64(digit), 0.5), "{digit}")
+  }
+
+  lines = List.filled_by(12, y => {
+    List.filled_by(88, x => if page.at(x, y).red < 128 { "#" } else { "." }).join("")
+  })
+
+  expect lines.join("\n") == """
+    .#####.....##......#####....#####.......##...#######...#####...#######...#####....#####.
+    ##...##....##.....##...##..##...##......##...#........##............##..##...##..##...##
+    #.....#...###.....#.....#..#.....#.....###...#........#.............#...#.....#..#.....#
+    #.....#..#..#..........##.......##....####...#........#............##...##...##..#.....#
+    #.....#.....#..........##.....####....#.##...######...######.......##...#######..#.....#
+    #.....#.....#.........##......####...##.##...#######..#######......#....#######..##....#
+    #.....#.....#........##.........##...#..##........##..#....##.....##....##...##...######
+    #.....#.....#.......##...........#..#######........#..#.....#.....#.....#.....#........#
+    #.....#.....#.......#............#..#######........#..#.....#....##.....#.....#........#
+    ##...##.....#......##......#....##......##...#....##..##...##....#......##...##.......##
+    #######.....#.....#######...######......##....######..#######...##......#######....#####
+    .#####......#.....#######...#####.............#####....#####.............#####.....####.
+    """
+}

@@ -1,6 +1,9 @@
 import ./grid
-import ./samples { random_town }
+import ./samples { panel, random_town, terrain_of, tilt_of }
+import ./scene { Required }
+import ./scene_file { Radio }
 import ./study { Study }
+import ./tilts { Range }
 
 test "each location is drawn in its place, in the color of its service" {
   var town = random_town(each(0, 5, 7))
@@ -21,6 +24,23 @@ test "each location is drawn in its place, in the color of its service" {
         == ground_color(service, crowding)
     })
   }
+}
+
+test "a required place has a green ring if it's covered, and a red one if it isn't" {
+  site = Scene {
+    terrain: terrain_of(2, 1, 8000.0, (_, _) => 0),
+    radio: Radio {},
+    antennas: [panel(0.0, 4000.0, 90.0, tilt_of(2, Range { low: 2, high: 2, step: 1 }))],
+    required: [Required { name: "near", location: 0 }, Required { name: "far", location: 1 }],
+  }
+
+  people = Packed.of([1, 1])
+  outcome = Study.of(site, people).after
+  expect outcome.uncovered == ["far"]
+
+  // The places are at x = 330 and 930, and y = 400.
+  page = draw("After", site, people, outcome)
+  expect (page.at(335, 400), page.at(935, 400)) == (required_color, drowned_color)
 }
 
 test "people who aren't served don't look like empty land, or like any antenna's people" {
