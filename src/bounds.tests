@@ -1,6 +1,6 @@
 import random
 import ./plain
-import ./samples { any_town, panel, random_region, terrain_of, tilt_of }
+import ./samples { any_scene, panel, terrain_of, tilt_of }
 import ./scene_file { Radio }
 import ./terrain { Terrain }
 
@@ -18,7 +18,7 @@ fn check_bounds(source: Beam, turns: [Turn], terrain: Terrain, locations: [Size]
 }
 
 test "no signal in a patch is outside its bounds, at one tilt or at several" (seed: u32) {
-  scene = if seed % 8 == 0 { random_region(seed).scene } else { any_town(seed).scene }
+  scene = any_scene(seed)
   var rng = random.new(u64(seed))
   (columns, count) = (scene.terrain.heights.columns, scene.terrain.heights.cells.size)
   for antenna in scene.antennas {

@@ -1,6 +1,6 @@
 import random
 import ./beam { Block, max_shape_loss_db }
-import ./samples { any_town, panel, random_region, terrain_of, tilt_of }
+import ./samples { any_scene, panel, terrain_of, tilt_of }
 import ./scene_file { Radio }
 import ./tilts { Range, Tilt }
 
@@ -21,7 +21,7 @@ fn check_estimate(source: Beam, tilt: Tilt, block: Block) -> Bool {
 }
 
 test "an estimate is never off by more than it says" (seed: u32) {
-  scene = if seed % 8 == 0 { random_region(seed).scene } else { any_town(seed).scene }
+  scene = any_scene(seed)
   var rng = random.new(u64(seed))
   for antenna in scene.antennas {
     var other = copy antenna

@@ -1,6 +1,6 @@
 import random
 import ./plain_ray
-import ./samples { any_town, panel, random_region, terrain_of, tilt_of }
+import ./samples { any_scene, panel, terrain_of, tilt_of }
 
 fn plain() -> Terrain { terrain_of(10, 10, 400.0, (_, _) => 0) }
 
@@ -95,7 +95,7 @@ fn check_landing(found: Landing?, antenna: Antenna, up: F64, right: F64, terrain
 }
 
 test "on any ground, each edge and the center land where they first meet it" (seed: u32) {
-  scene = if seed % 8 == 0 { random_region(seed).scene } else { any_town(seed).scene }
+  scene = any_scene(seed)
   for antenna in scene.antennas.first_items(6) {
     lands = of(antenna, antenna.tilt, scene.terrain)
     (half_height, half_width) =

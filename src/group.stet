@@ -140,10 +140,14 @@ pub type Levels = [Level; lanes]
 
 // No power in any scene is 1,000 octaves from a milliwatt.
 pub inline fn level_at_most(octaves: F32) -> Level {
+  claim if -1000.0 <= octaves <= 1000.0 { F64(result) <= 16.0 * F64(octaves) }
+
   i16((16.0 * octaves - 1.01).to_int_clamped(-16_000, 16_000))
 }
 
 pub inline fn level_at_least(octaves: F32) -> Level {
+  claim if -1000.0 <= octaves <= 1000.0 { F64(result) >= 16.0 * F64(octaves) }
+
   i16((16.0 * octaves + 1.01).to_int_clamped(-16_000, 16_000))
 }
 

@@ -120,6 +120,19 @@ pub fn exact_service(network: Network, terrain: Terrain, location: Size) -> Serv
   if listener.is_served(alone, network.min_ratio) { :drowned } else { :weak }
 }
 
+// The highest thresholds that a location's strongest signal meets.
+pub data Reading { sinr_db: F64, signal_dbm: F64 }
+
+pub fn reading(network: Network, terrain: Terrain, location: Size) -> Reading {
+  listener = Listener(network, terrain, location)
+  contest = listener.contest()
+  strongest = max(contest.strongest, 1.0)
+  Reading {
+    sinr_db: 10.0 * (strongest / max(contest.others, 1.0)).log10(),
+    signal_dbm: (strongest.log2() - listener.scale) / F64(F32(0.33219281)),
+  }
+}
+
 fn units(dbm: F32, scale: F32) -> F64 {
   F64(exp2(dbm.mul_add(0.33219281, scale).clamp(-2.0, 60.0)).floor())
 }

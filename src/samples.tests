@@ -2,6 +2,7 @@
 import random
 import ./grid { People }
 import ./plain
+import ./reception { Network }
 import ./scene { Antenna, Required, Scene }
 import ./scene_file { Model, Radio }
 import ./survey
@@ -244,6 +245,26 @@ pub fn any_town(seed: u32) -> Town {
     1 => random_city(seed)
     else => random_oddity(seed)
   }
+}
+
+// The same, or now and then a region.
+pub fn any_scene(seed: u32) -> Scene {
+  if seed % 8 == 0 { random_region(seed).scene } else { any_town(seed).scene }
+}
+
+// Moves a threshold to within a hair of what a location gets at these tilts. A bound that's only a
+// little wrong changes no answer unless some location is that close.
+pub fn on_the_brink(scene: Scene, chosen: [Tilt], location: Size, edit rng: random.Rng) -> Radio {
+  reading = plain.reading(Network.of(scene, chosen), scene.terrain, location)
+  hair_db = pick(edit rng, [-1.0, 1.0]) * scaled(edit rng, 1e-6, 0.3)
+  var radio = Radio { ..scene.radio, min_sinr_db: -60.0, min_signal_dbm: -200.0 }
+  if rng.chance(0.7) {
+    radio.min_sinr_db = (reading.sinr_db + hair_db).clamp(-60.0, 60.0)
+  } else {
+    radio.min_signal_dbm = (reading.signal_dbm + hair_db).clamp(-200.0, 100.0)
+  }
+
+  radio
 }
 
 fn random_antenna(edit rng: random.Rng, terrain: Terrain) -> Antenna {

@@ -1,6 +1,10 @@
-import ./coverage { Service }
+import random
+import ./coverage { Service, service_of }
 import ./plain
-import ./samples { any_town, panel, random_city, random_region, random_town, terrain_of, tilt_of }
+import ./samples {
+  any_scene, any_town, on_the_brink, panel, random_city, random_region, random_town, terrain_of,
+  tilt_of,
+}
 import ./scene_file { Radio }
 
 fn surveyed(scene: Scene) -> List<Service> { of(scene, scene.starting_tilts()).list() }
@@ -34,6 +38,26 @@ test "no shortcut changes a location's service" (seed: u32) {
 test "no shortcut changes a location's service in a region" (seed: u32) {
   scene = random_region(seed).scene
   expect surveyed(scene) == exact_survey(scene)
+}
+
+// A tile of one location has the tightest bounds, so it's settled with the least to spare.
+test "a location on the brink of service is settled rightly, or left in doubt" (seed: u32) {
+  var rng = random.new(u64(seed)), scene = any_scene(seed)
+  for _ in 0..30 {
+    location = rng.below(scene.terrain.heights.cells.size)
+    scene.radio = on_the_brink(scene, scene.starting_tilts(), location, edit rng)
+    network = Network.of(scene, scene.starting_tilts())
+    block = Block.of(scene.terrain, [location])
+
+    var skyline = Skyline(network), antennas = List<u32>()
+    skyline.look(network, Patch.around([block]))
+    skyline.list_loudest(edit antennas)
+    var tile = [Listening(network, network.receivers(block, antennas), u32.max_value())]
+    settle_tile(network, edit skyline, edit antennas, edit tile)
+    if tile[0].in_doubt == 0 {
+      expect service_of(tile[0].codes[0]) == plain.exact_service(network, scene.terrain, location)
+    }
+  }
 }
 
 test "a region gets the services that the plain model gives it" {

@@ -1,7 +1,8 @@
 import random
 import ./plain
 import ./samples {
-  Town, any_town, csv_of, panel, random_city, random_region, random_town, terrain_of, tilt_of,
+  Town, any_scene, any_town, on_the_brink, csv_of, panel, random_city, random_region, random_town,
+  terrain_of, tilt_of,
 }
 import ./scene { Required }
 import ./scene_file { Radio }
@@ -111,4 +112,35 @@ test "a lone person is counted right at every tilt" (seed: u32, home: u8) {
   choices = start[0].choices()
   expect Tally(town.scene, town.people.cells).scores_with(0, choices)
     == choices.map(choice => plain.score(town, [choice] + start[1..]))
+}
+
+// A tile of one location has the tightest bounds, and no other person hides a low ceiling.
+test "a lone person on the brink of service is counted right, and is under the ceiling" (
+  seed: u32,
+) {
+  var rng = random.new(u64(seed)), scene = any_scene(seed)
+  scene.required = []
+  for _ in 0..30 {
+    (home, antenna) = (rng.below(scene.terrain.heights.cells.size), rng.below(scene.antennas.size))
+    var chosen = scene.starting_tilts()
+    var people = List.filled(scene.terrain.heights.cells.size, u32(0))
+    people[home] = 1
+    choices = chosen[antenna].choices()
+    tried = choices[rng.below(choices.size)]
+    chosen[antenna] = tried
+    scene.radio = on_the_brink(scene, chosen, home, edit rng)
+    expected =
+      Int(plain.exact_service(Network.of(scene, chosen), scene.terrain, home) is :served(_))
+
+    var tally = Tally(scene, Packed.of(people))
+    for others in [0, choices.size] {
+      asked = [tried] + choices[..others]
+      expect tally.served_with(antenna, asked)[0] == expected
+      expect tally.ceilings(antenna, asked)[0] >= expected
+    }
+
+    tally.turn(antenna, tried)
+    scene.antennas[antenna].tilt = tried
+    expect tally.score().people_served == expected and tally == Tally(scene, Packed.of(people))
+  }
 }
