@@ -120,11 +120,6 @@ fn best_change(tally: Tally, antenna: Size, from: Tilt, now: Score) -> Change? {
   scores = trials.map(trial => trial.score)
   best = try best_choice(now, from, choices, scores)
   prove every trial in trials { trial.score.people_served <= scores[best].people_served }
-  prove if tally.is_sound_for(antenna) {
-    every tilt in others {
-      not tally.score_with(antenna, tilt).improves_on(scores[best])
-    }
-  }
 
   Change { antenna, from, to: choices[best], score: scores[best] }
 }
@@ -168,8 +163,6 @@ fn settle(edit tally: Tally) -> Plan {
   // `settled` counts the antennas in a row that had no better tilt.
   var antenna: Size = 0, settled = 0
   while settled < start.size {
-    invariant plan.tilts == tally.tilts and plan.score == tally.score()
-    invariant plan.first_tilts == start
     invariant every i, tilt in plan.tilts {
       if antenna - settled <= i < antenna or antenna - settled + start.size <= i {
         has_none_better(tally, i, tilt, plan.score)

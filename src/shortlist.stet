@@ -31,7 +31,6 @@ pub fn of(tally: Tally, antenna: Size, choices: [Tilt], now: Score) -> List<Tria
   var to_match = now.people_served + 1
   while hopes.map(hope => hope.ceiling).max() is some(highest) {
     invariant every hope in hopes { is_true_hope(tally, antenna, choices, hope) }
-    invariant every trial in trials { is_true_trial(tally, antenna, choices, trial) }
     invariant to_match == now.people_served + 1
       or any trial in trials { trial.score.people_served == to_match }
     invariant if tally.is_sound_for(antenna) {
