@@ -67,6 +67,20 @@ test "after turns, a tally is just like one that started at those tilts" (seed: 
   expect tally == Tally(town.scene, town.people.cells)
 }
 
+// The beam fades into its back lobe at about 94° to the side.
+test "a turn reaches a person who's only just in front of the back lobe" {
+  (terrain, people) = (terrain_of(1, 1, 600.0, (_, _) => 0), Packed.of([1]))
+  for hundredths in 9000..9800 {
+    antenna = panel(0.0, 300.0, 90.0 + F64(hundredths) / 100.0, tilt_of(0))
+    var scene = Scene { terrain, radio: Radio {}, antennas: [antenna], required: [] }
+    scene.antennas[0].model.vertical_width = 60.0
+    var tally = Tally(scene, people)
+    scene.antennas[0].tilt = tilt_of(1)
+    tally.turn(0, tilt_of(1))
+    expect tally == Tally(scene, people)
+  }
+}
+
 test "turning an antenna and turning it back leaves no trace" (seed: u32) {
   town = any_town(seed)
   var tally = Tally(town.scene, town.people.cells)
