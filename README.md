@@ -64,26 +64,46 @@ exactly, in any order, and every estimate comes with a bound.
   ceiling on each tilt's score rules most of them out, and the rest are scored exactly.
 
 ## How sure it is
+The proofs cover the decisions and the adding up. They stop at the radio arithmetic: whether a
+location is served, and so every count that the search goes by, is only tested or checked.
+
 **Proved**
-- Every tilt that the search chooses is a whole step within its antenna's range, and an
-  antenna's choices include every such step.
+- Every tilt that's read, drawn, chosen or listed in a change is a whole step within its model's
+  range, and an antenna's choices include every such step.
 - A tilt moves only by one of the listed changes. By the search's own counts, each change serves more
-  people than the one before, and leaves every required location covered. The counting is only tested.
-- The totals count each person in the grid once, and each served person for one antenna. Reading
-  and storing the grid are only tested.
+  people than the one before, and leaves every required location covered.
+- By those counts too, each change is its antenna's best, and the search stops only when no antenna
+  has a tilt that would be accepted. This supposes two things that are only tested: that no ceiling
+  is below its score, and that a tilt's counts don't depend on which tilts are counted with it.
+- The before and after totals are those of a survey at the starting and the final tilts. Each is the
+  number of people whose location has that service, so everyone is counted once, and everyone who's
+  served is counted for their antenna. Printing and drawing the totals are only tested.
+- Packing the people's grid keeps its numbers. Reading them from the file is only tested.
+- However many cores share the search, each row of the map is dealt to exactly one.
 
 A location can't have two antennas, since its assignment is a single value.
 
-**Checked on every run**
-- The whole map is surveyed afresh before the search and after it. If the number of people served or
-  of required locations covered differs from the search's, the program stops and writes no file.
-  The survey shares the radio model and its bounds with the search, and can't tell whether a better
-  tilt was passed over.
+**Checked on every run.** If one of these fails, the program stops and writes no file.
+- After each change, the required locations are worked out again from every antenna, and all have to
+  be covered. This shares the radio model with the search, but none of its shortcuts.
+- Each change's score has to equal the search's count after it has made the turn. The two are worked
+  out in different ways, but from the same running totals.
+- The whole map is surveyed afresh before the search and after it, and has to give the search's
+  numbers of people served and of required locations covered. A survey shares the radio model and
+  its bounds with the search, and can't tell whether a better tilt was passed over.
 
 **Only tested**
 - The SIMD loops agree with plain formulas to 0.01 dB, and assign the same antennas wherever the
   answer doesn't hang on less than 0.02 dB.
-- A survey's shortcuts give exactly what the same arithmetic gives for every antenna at every
-  location. The bounds and estimates hold, and no ceiling is below its score.
-- The search's counts and changes are exactly those of a plain search that surveys every trial afresh.
-- Where beams land, reading the inputs, and all that's printed, written and drawn.
+- Surveys, counts and whole plans are exactly what the same arithmetic gives with no shortcut, for
+  every antenna at every location. The bounds and estimates hold, and no ceiling is below its score.
+  The tests draw small towns, towns with extreme numbers, regions of up to 150 antennas with 15 to
+  30 tilts each, and locations that are within a hair of gaining or losing service. Those have up to
+  about 6,000 locations. The whole city is compared with what the program wrote before it was tuned.
+- A plan's report and files are the same, byte for byte, on 1 to 64 cores, and with AVX-512, with
+  AVX2 and with no vector code. That's as far as the test's machine has them, and arm64 isn't tried.
+- Beams land within a millimeter of where solving for each cell's ground says, on any terrain.
+- The built program's pictures of a flat town are read back: each cell's color, the numbers of
+  people, the tilts and the beams' dots agree with the report and the CSV files.
+- That the search ends, how it breaks ties, reading the inputs, and all else that's printed, written
+  and drawn.
