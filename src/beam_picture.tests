@@ -1,25 +1,53 @@
 import ./canvas { Spot }
-import ./samples { panel, random_town, terrain_of, tilt_of }
+import ./plain
+import ./plain_ray
+import ./samples { any_town, panel, random_city, random_town, terrain_of, tilt_of }
 import ./scene_file { Radio }
 
-// The picture of a scene's first antenna, and where its map is.
-data Picture { page: Canvas, view: Frame }
+fn window_of(scene: Scene, antenna: Antenna) -> Window {
+  is_in_beam = Beam.of(antenna, scene.radio).pattern(antenna.tilt, scene.terrain).is_in_beam
+  lands = footprint.of(antenna, antenna.tilt, scene.terrain)
+  window_around(antenna, lands, is_in_beam, scene.terrain)
+}
+
+// The picture of a scene's first antenna, and where its map is. `pointer` is the line from the mast
+// to where the beam's center lands.
+data Picture { page: Canvas, view: Frame, pointer: (Spot, Spot) }
 
 fn Picture.of(scene: Scene) -> Picture {
   antenna = scene.antennas[0]
-  is_in_beam = Beam.of(antenna, scene.radio).pattern(antenna.tilt, scene.terrain).is_in_beam
-  lands = footprint.of(antenna, antenna.tilt, scene.terrain)
-  window = window_around(antenna, lands, is_in_beam, scene.terrain)
-  Picture {
-    page: draw(scene, antenna),
-    view: Frame.fit(scene.terrain, window, map_top, max_map_height),
-  }
+  view = Frame.fit(scene.terrain, window_of(scene, antenna), map_top, max_map_height)
+  center = footprint.center(antenna, antenna.tilt, scene.terrain)?.point else antenna.position
+  pointer = (view.spot_of(antenna.position), view.spot_of(center))
+  Picture { page: draw(scene, antenna), view, pointer }
 }
 
 // No ground is this dark, however it's shaded.
+fn Picture.has_ink(self, x: Int, y: Int) -> Bool { @page.at(x, y).red < 100 }
+
 fn Picture.has_ink_near(self, center: Spot) -> Bool {
   (x, y) = (center.x.to_int_clamped(), center.y.to_int_clamped())
-  [-1, 0, 1].any(right => [-1, 0, 1].any(down => @page.at(x + right, y + down).red < 100))
+  [-1, 0, 1].any(right => [-1, 0, 1].any(down => @has_ink(x + right, y + down)))
+}
+
+// Whether the pointer, or a marker at its end, may cover this pixel.
+fn Picture.may_hide(self, x: Int, y: Int) -> Bool {
+  (along, offset) = (@pointer.1 - @pointer.0, spot(x, y) - @pointer.0)
+  share = (offset.dot(along) / max(along.length_squared(), 1e-9)).clamp(0.0, 1.0)
+  (offset - along.scale(share)).length() < 10.0
+}
+
+// Whether the ground at a pixel's center is in the beam, or none if that hangs on 0.02 dB.
+fn Picture.is_in_beam(self, antenna: Antenna, x: Int, y: Int) -> Bool? {
+  (window, area) = (@view.window, @view.area)
+  point = Point {
+    east: window.corner.east + (F64(x - area.left) + 0.5) / F64(area.width) * window.width_m,
+    north: window.corner.north
+      + (F64(@view.bottom() - y) - 0.5) / F64(area.height) * window.depth_m,
+  }
+
+  loss_db = plain.shape_loss_db(antenna, antenna.tilt, point, @view.terrain.height_at(point))
+  if (loss_db - 3.0).abs() < 0.02 { none } else { loss_db < 3.0 }
 }
 
 test "on a coarse grid, the outline goes through the far edge and the two sides" {
@@ -34,22 +62,51 @@ test "on a coarse grid, the outline goes through the far edge and the two sides"
   }
 }
 
-test "the picture has the mast and all the ground in the beam, and nothing off the map" (
+test "the outline is wherever the ground enters the beam, and nowhere else" (seed: u32) {
+  scene = if seed % 2 == 0 { random_town(seed).scene } else { random_city(seed).scene }
+  (picture, antenna) = (Picture.of(scene), scene.antennas[0])
+  area = picture.view.area
+  for y in area.top + 1..area.top + area.height - 1 by 20 {
+    var last: Bool? = none, is_marked = false
+    for x in area.left..area.left + area.width {
+      is_marked |= picture.has_ink(x, y) or picture.may_hide(x, y)
+      some(is_inside) = picture.is_in_beam(antenna, x, y) else continue
+      expect is_marked or last != (not is_inside)
+      (last, is_marked) = (is_inside, false)
+
+      if picture.has_ink(x, y) and not picture.may_hide(x, y) {
+        around = List.filled_by(25, i => picture.is_in_beam(antenna, x + i % 5 - 2, y + i / 5 - 2))
+        expect around.any(other => other != is_inside)
+      }
+    }
+  }
+}
+
+test "the picture has the mast, the beam's edges and the locations in it, and nothing off the map" (
   seed: u32,
 ) {
-  scene = random_town(seed).scene
-  antenna = scene.antennas[0]
-  is_in_beam = Beam.of(antenna, scene.radio).pattern(antenna.tilt, scene.terrain).is_in_beam
-  lands = footprint.of(antenna, antenna.tilt, scene.terrain)
-  window = window_around(antenna, lands, is_in_beam, scene.terrain)
-
+  scene = any_town(seed).scene
+  (antenna, terrain) = (scene.antennas[0], scene.terrain)
+  window = window_of(scene, antenna)
   (east, north) = (window.corner.east + window.width_m, window.corner.north + window.depth_m)
-  expect scene.terrain.has(window.corner) and scene.terrain.has(Point { east, north })
+  expect terrain.has(window.corner) and terrain.has(Point { east, north })
 
-  inside =
-    scene.terrain.locations().filter(at => is_in_beam[at]).map(at => scene.terrain.center_of(at))
-  for point in inside + [antenna.position] {
-    expect window.corner.east <= point.east <= east and window.corner.north <= point.north <= north
+  is_in_beam = Beam.of(antenna, scene.radio).pattern(antenna.tilt, terrain).is_in_beam
+  inside = terrain.locations().filter(at => is_in_beam[at]).map(at => terrain.center_of(at))
+  (up, right) = (antenna.model.vertical_width / 2.0, antenna.model.horizontal_width / 2.0)
+  edges = [(-up, 0.0), (up, 0.0), (0.0, -right), (0.0, right)].filter_map(((above, aside)) => {
+    direction = plain_ray.direction(antenna, above, aside)
+    length = try plain_ray.length_to_ground(antenna, direction, terrain, -1e-5)
+    Point {
+      east: antenna.position.east + length * direction.east,
+      north: antenna.position.north + length * direction.north,
+    }
+  })
+
+  // A mast may be right on the map's edge, where the sums above can round either way.
+  for point in inside + edges + [antenna.position] {
+    expect window.corner.east <= point.east <= east + 1e-6
+    expect window.corner.north <= point.north <= north + 1e-6
   }
 }
 

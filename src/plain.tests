@@ -8,17 +8,16 @@ import ./reception { Network }
 import ./samples { Town }
 import ./scene { Antenna, Scene }
 import ./tally { Score }
-import ./terrain { Terrain }
+import ./terrain { Point, Terrain }
 import ./tilts { Tilt }
 
-pub fn signal_dbm(scene: Scene, antenna: Antenna, tilt: Tilt, location: Size) -> F64 {
-  point = scene.terrain.center_of(location)
+// How far below its peak the beam's shape leaves a spot at this height.
+pub fn shape_loss_db(antenna: Antenna, tilt: Tilt, point: Point, height_m: F64) -> F64 {
   (east, north) = (point.east - antenna.position.east, point.north - antenna.position.north)
-  rise = F64(scene.terrain.heights.cells[location]) - antenna.altitude_m
 
   // These are formulas 7.1-18 and 7.1-19 of 3GPP TR 38.901, which work on angles and not vectors.
   bearing = east.atan2(north) - antenna.azimuth.to_radians()
-  zenith = east.hypot(north).atan2(rise)
+  zenith = east.hypot(north).atan2(height_m - antenna.altitude_m)
   down = tilt.radians()
   own_zenith = (bearing.cos() * zenith.sin() * down.sin() + zenith.cos() * down.cos()).acos()
   own_bearing = (bearing.sin() * zenith.sin()).atan2(
@@ -27,10 +26,16 @@ pub fn signal_dbm(scene: Scene, antenna: Antenna, tilt: Tilt, location: Size) ->
 
   horizontal = 12.0 * (own_bearing.to_degrees() / antenna.model.horizontal_width).powi(2)
   vertical = 12.0 * ((own_zenith.to_degrees() - 90.0) / antenna.model.vertical_width).powi(2)
-  shape_loss = min(horizontal + min(vertical, 20.0), 25.0)
+  min(horizontal + min(vertical, 20.0), 25.0)
+}
+
+pub fn signal_dbm(scene: Scene, antenna: Antenna, tilt: Tilt, location: Size) -> F64 {
+  (point, height_m) = (scene.terrain.center_of(location), scene.terrain.heights.cells[location])
+  (east, north) = (point.east - antenna.position.east, point.north - antenna.position.north)
+  shape_loss = shape_loss_db(antenna, tilt, point, height_m)
 
   wavelength = 299.792458 / scene.radio.frequency_mhz
-  distance = max(east.hypot(north).hypot(rise), 1.0)
+  distance = max(east.hypot(north).hypot(F64(height_m) - antenna.altitude_m), 1.0)
   distance_loss =
     20.0 * (4.0 * pi / wavelength).log10() + 10.0 * scene.radio.loss_exponent * distance.log10()
 
