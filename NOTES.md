@@ -40,6 +40,8 @@
   scene's other numbers have wide ranges too, which a refusal states.
 - The ground slopes evenly between locations. A beam's edge lands where it first meets the ground,
   however thin the crest, or is "off the map". Its width is "off the map" if either side is.
+- In `draw`'s picture each cell has its location's color, but the outline follows the beam between
+  locations too, however coarse the grid.
 - `plan` still writes its files when it exits with 1. It replaces each of an earlier run's files
   whole, in no fixed order, so a run that's stopped or can't write one may leave some of each. No
   command overwrites an input.

@@ -7,7 +7,7 @@ import math { pi }
 import ./lane_math { Row, angle_from_axis, angle_of_sine, greater, lanes, lesser, log2, zeros }
 import ./scene { Antenna }
 import ./scene_file { Radio }
-import ./terrain { Terrain }
+import ./terrain { Point, Terrain }
 import ./tilts { Tilt }
 
 // Side lobes keep the signal within these of the peak.
@@ -30,6 +30,21 @@ pub fn Block.of(terrain: Terrain, locations: [Size]) -> Block {
     block.east[k] = F32(center.east)
     block.north[k] = F32(center.north)
     block.height[k] = terrain.heights.cells[location]
+  }
+
+  block
+}
+
+// The same for any points of the ground, which may lie between locations.
+fn Block.at(terrain: Terrain, points: [Point]) -> Block {
+  require 1 <= points.size <= lanes
+
+  var block = Block {}
+  for k in 0..lanes {
+    point = points[min(k, points.size - 1)]
+    block.east[k] = F32(point.east)
+    block.north[k] = F32(point.north)
+    block.height[k] = F32(terrain.height_at(point))
   }
 
   block
@@ -161,4 +176,16 @@ pub simd fn Beam.pattern(self, tilt: Tilt, terrain: Terrain) -> Pattern {
   }
 
   pattern
+}
+
+// Whether the ground at each point is inside the half-power beam.
+pub simd fn Beam.holds(self, tilt: Tilt, terrain: Terrain, points: [Point]) -> List<Bool> {
+  turn = Turn.of(tilt)
+  var is_in_beam = List<Bool>()
+  for chunk in points.chunks(lanes) {
+    loss = @shape_loss_db(@view(Block.at(terrain, chunk)), turn)
+    for k in 0..chunk.size { is_in_beam.push(loss[k] <= edge_loss_db) }
+  }
+
+  is_in_beam
 }

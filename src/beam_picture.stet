@@ -13,7 +13,8 @@ const max_map_height = 600
 
 pub fn draw(scene: Scene, antenna: Antenna) -> Canvas {
   lands = footprint.of(antenna, antenna.tilt, scene.terrain)
-  pattern = Beam.of(antenna, scene.radio).pattern(antenna.tilt, scene.terrain)
+  source = Beam.of(antenna, scene.radio)
+  pattern = source.pattern(antenna.tilt, scene.terrain)
   window = window_around(antenna, lands, pattern.is_in_beam, scene.terrain)
   view = Frame.fit(scene.terrain, window, map_top, max_map_height)
   side_top = view.bottom() + 116
@@ -24,7 +25,7 @@ pub fn draw(scene: Scene, antenna: Antenna) -> Canvas {
     edit page,
     at => band_color(band_of(F64(pattern.dbm[at]) - scene.radio.min_signal_dbm)),
   )
-  view.outline(edit page, pattern.is_in_beam)
+  view.outline(edit page, points => source.holds(antenna.tilt, scene.terrain, points))
   view.draw_scale(edit page)
   draw_marker(edit page, view.spot_of(antenna.position), 12.0, ink)
   if lands.center is some(center) {
@@ -45,11 +46,12 @@ fn draw_heading(edit page: Canvas, antenna: Antenna, lands: Footprint) {
     edit page,
     spot(margin, 70),
     "Near edge: {landing_text(lands.near)}.   Center: {landing_text(lands.center)}.   "
-      + "Far edge: {landing_text(lands.far)}.   Width: {meters_text(lands.width_m)}.",
+      + "Far edge: {landing_text(lands.far)}.   Width: {meters_text(lands.width_m())}.",
   )
 }
 
-// The part of the map that has the mast and all the ground in its beam, with some room around.
+// The part of the map that has the mast and its beam, with some room around. A small beam may fall
+// between locations, so this goes by its landings too.
 fn window_around(
   antenna: Antenna,
   lands: Footprint,
@@ -57,7 +59,10 @@ fn window_around(
   terrain: Terrain,
 ) -> Window {
   var points: List<Point> = [antenna.position]
-  if lands.center is some(center) { points.push(center.point) }
+  for landing in [lands.near, lands.center, lands.far, lands.left, lands.right] {
+    if landing is some(landed) { points.push(landed.point) }
+  }
+
   for location, is_inside in is_in_beam {
     if is_inside { points.push(terrain.center_of(location)) }
   }

@@ -8,15 +8,23 @@ import ./tilts { Tilt }
 pub data Landing { point: Point, ahead_m: F64 }
 
 // Each is none if its ray leaves the map before it meets the ground.
-pub data Footprint { near: Landing?, center: Landing?, far: Landing?, width_m: F64? }
+pub data Footprint {
+  near: Landing?,
+  center: Landing?,
+  far: Landing?,
+  left: Landing?,
+  right: Landing?,
+}
 
 pub fn of(antenna: Antenna, tilt: Tilt, terrain: Terrain) -> Footprint {
   half_height = (antenna.model.vertical_width / 2.0).to_radians()
+  half_width = (antenna.model.horizontal_width / 2.0).to_radians()
   Footprint {
     near: landing(antenna, tilt.radians() + half_height, 0.0, terrain),
     center: center(antenna, tilt, terrain),
     far: landing(antenna, tilt.radians() - half_height, 0.0, terrain),
-    width_m: width(antenna, tilt, terrain),
+    left: landing(antenna, tilt.radians(), -half_width, terrain),
+    right: landing(antenna, tilt.radians(), half_width, terrain),
   }
 }
 
@@ -24,11 +32,8 @@ pub fn center(antenna: Antenna, tilt: Tilt, terrain: Terrain) -> Landing? {
   landing(antenna, tilt.radians(), 0.0, terrain)
 }
 
-// The distance between the points where the beam's left and right edges land.
-fn width(antenna: Antenna, tilt: Tilt, terrain: Terrain) -> F64? {
-  half_width = (antenna.model.horizontal_width / 2.0).to_radians()
-  left = try landing(antenna, tilt.radians(), -half_width, terrain)
-  right = try landing(antenna, tilt.radians(), half_width, terrain)
+pub fn Footprint.width_m(self) -> F64? {
+  (left, right) = (try @left, try @right)
   (right.point.east - left.point.east).hypot(right.point.north - left.point.north)
 }
 

@@ -19,7 +19,7 @@ test "on a plain, a ray lands at the height divided by the tangent of its angle"
   expect distances(footprint) == ["170.1", "285.4", "859.1"]
 
   // That's twice the center's slant distance, times the tangent of half of 65°.
-  expect footprint.width_m?.to_fixed(1) == "365.7"
+  expect footprint.width_m()?.to_fixed(1) == "365.7"
 }
 
 test "an azimuth is clockwise from north" {
@@ -39,7 +39,7 @@ test "a ray that's level, rises or lands past the edge leaves the map" {
 test "a beam that points straight down lands on both sides of the mast" {
   footprint = footprint_at(90, 0.0, plain())
   expect distances(footprint) == ["-2.1", "0.0", "2.1"]
-  expect footprint.width_m?.to_fixed(1) == "38.2"
+  expect footprint.width_m()?.to_fixed(1) == "38.2"
 }
 
 test "a ridge stops even a rising ray, on its near slope" {
@@ -103,14 +103,11 @@ test "on any ground, each edge and the center land where they first meet it" (se
     check_landing(lands.near, antenna, -half_height, 0.0, scene.terrain)
     check_landing(lands.center, antenna, 0.0, 0.0, scene.terrain)
     check_landing(lands.far, antenna, half_height, 0.0, scene.terrain)
+    check_landing(lands.left, antenna, 0.0, -half_width, scene.terrain)
+    check_landing(lands.right, antenna, 0.0, half_width, scene.terrain)
 
-    sides = [-half_width, half_width].filter_map(right => {
-      side = landing(antenna, antenna.tilt.radians(), right.to_radians(), scene.terrain)
-      check_landing(side, antenna, 0.0, right, scene.terrain)
-      side?.point
-    })
-
-    expect lands.width_m
+    sides = [lands.left, lands.right].filter_map(side => side?.point)
+    expect lands.width_m()
       == if sides is [a, b] { (b.east - a.east).hypot(b.north - a.north) } else { none }
   }
 }

@@ -103,18 +103,23 @@ simd fn shade(edit pixels: [u8], terrain: Terrain, north: F64, columns: [PixelCo
   }
 }
 
-// Draws the border of the locations that are inside some region.
-pub fn Frame.outline(self, edit page: Canvas, is_inside: [Bool]) {
+// Draws the border of a region, to the pixel. `holds` says which of some points are inside it.
+pub fn Frame.outline(self, edit page: Canvas, holds: fn([Point]) -> List<Bool>) {
+  var to_north = holds(@points_in_row(0))
   for y in 1..@area.height {
+    here = holds(@points_in_row(y))
     for x in 1..@area.width {
-      here = is_inside[@terrain.location_at(@point_at(x, y))]
-      to_west = is_inside[@terrain.location_at(@point_at(x - 1, y))]
-      to_north = is_inside[@terrain.location_at(@point_at(x, y - 1))]
-      if here != to_west or here != to_north {
+      if here[x] != here[x - 1] or here[x] != to_north[x] {
         page.dot(spot(@area.left + x, @area.top + y), 2.0, ink)
       }
     }
+
+    to_north = here
   }
+}
+
+fn Frame.points_in_row(self, y: Int) -> List<Point> {
+  List.filled_by(@area.width, x => @point_at(x, y))
 }
 
 // Draws a bar of a round length, just below the frame.

@@ -21,7 +21,7 @@ pub fn beams_table(scene: Scene, chosen: [Tilt]) -> Text {
       landing_text(lands.near),
       landing_text(lands.center),
       landing_text(lands.far),
-      meters_text(lands.width_m),
+      meters_text(lands.width_m()),
     ])
   }
 
