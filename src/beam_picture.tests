@@ -22,6 +22,11 @@ fn Picture.of(scene: Scene) -> Picture {
   Picture { page: draw(scene, antenna), view, pointer }
 }
 
+fn Picture.color_of(self, location: Size) -> Color {
+  center = @view.spot_of(@view.terrain.center_of(location))
+  @page.at(center.x.to_int_clamped(), center.y.to_int_clamped())
+}
+
 // No ground is this dark, however it's shaded.
 fn Picture.has_ink(self, x: Int, y: Int) -> Bool { @page.at(x, y).red < 100 }
 
@@ -108,6 +113,17 @@ test "the picture has the mast, the beam's edges and the locations in it, and no
     expect window.corner.east <= point.east <= east + 1e-6
     expect window.corner.north <= point.north <= north + 1e-6
   }
+}
+
+// The signal is -86 dBm at 4 km, and -81 dBm at 2.8 km. It needs -84 dBm to be 20 dB over the
+// noise.
+test "ground whose signal is too close to the noise is too weak" {
+  terrain = terrain_of(15, 3, 400.0, (_, _) => 0)
+  antennas: List<Antenna> = [panel(200.0, 600.0, 90.0, tilt_of(2))]
+  scene = Scene { terrain, radio: Radio { min_sinr_db: 20.0 }, antennas, required: [] }
+  picture = Picture.of(scene)
+  expect picture.color_of(25) == band_color(0)
+  expect picture.color_of(22) == band_color(1)
 }
 
 test "the first color that isn't gray starts at the minimum signal" {
