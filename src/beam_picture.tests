@@ -1,3 +1,4 @@
+import random
 import ./canvas { Spot }
 import ./plain
 import ./plain_ray
@@ -22,11 +23,6 @@ fn Picture.of(scene: Scene) -> Picture {
   Picture { page: draw(scene, antenna), view, pointer }
 }
 
-fn Picture.color_of(self, location: Size) -> Color {
-  center = @view.spot_of(@view.terrain.center_of(location))
-  @page.at(center.x.to_int_clamped(), center.y.to_int_clamped())
-}
-
 // No ground is this dark, however it's shaded.
 fn Picture.has_ink(self, x: Int, y: Int) -> Bool { @page.at(x, y).red < 100 }
 
@@ -40,6 +36,14 @@ fn Picture.may_hide(self, x: Int, y: Int) -> Bool {
   (along, offset) = (@pointer.1 - @pointer.0, spot(x, y) - @pointer.0)
   share = (offset.dot(along) / max(along.length_squared(), 1e-9)).clamp(0.0, 1.0)
   (offset - along.scale(share)).length() < 10.0
+}
+
+// Returns none if the location is out of view, or a line may cover it.
+fn Picture.color_of(self, location: Size) -> Color? {
+  (center, area) = (@view.spot_of(@view.terrain.center_of(location)), @view.area)
+  (x, y) = (center.x.to_int_clamped(), center.y.to_int_clamped())
+  is_in_view = area.left <= x < area.left + area.width and area.top <= y < @view.bottom()
+  if not is_in_view or @may_hide(x, y) or @has_ink_near(center) { none } else { @page.at(x, y) }
 }
 
 // Whether the ground at a pixel's center is in the beam, or none if that hangs on 0.02 dB.
@@ -124,6 +128,27 @@ test "ground whose signal is too close to the noise is too weak" {
   picture = Picture.of(scene)
   expect picture.color_of(25) == band_color(0)
   expect picture.color_of(22) == band_color(1)
+}
+
+// The ground is flat, since shading would change the colors.
+test "ground is gray just where the antenna couldn't serve it by itself" (seed: u32) {
+  var rng = random.new(u64(seed)), scene = random_town(seed).scene
+  (columns, rows) = (scene.terrain.heights.columns, scene.terrain.heights.rows)
+  scene.terrain = terrain_of(columns, rows, scene.terrain.cell_m, (_, _) => 0)
+  scene.antennas.truncate(1)
+
+  // Either limit may be the higher, and both are near the town's signals.
+  antenna = scene.antennas[0]
+  typical_dbm = plain.signal_dbm(scene, antenna, antenna.tilt, rng.below(columns * rows))
+  scene.radio.min_signal_dbm = typical_dbm + 20.0 * rng.float() - 15.0
+  scene.radio.noise_dbm = typical_dbm + 20.0 * rng.float() - 15.0 - scene.radio.min_sinr_db
+
+  picture = Picture.of(scene)
+  for location in scene.terrain.locations() {
+    service = plain.service(scene, [antenna.tilt], location) else continue
+    color = picture.color_of(location) else continue
+    expect (color == band_color(0)) == (service is :weak)
+  }
 }
 
 test "the first color that isn't gray starts at the minimum signal" {
