@@ -32,7 +32,7 @@
 - All antennas share one channel, so those on the same mast interfere too.
 - Signals are worked out at ground level. The earth is flat, and nothing is nearer than 1 m.
 - People are "lost to interference" if their strongest signal would serve them by itself. Otherwise
-  their signal is "too weak".
+  their signal is "too weak". `draw` shows ground as "too weak" by the same rule, for its one antenna.
 - A required place stands for the cell that it's in. On a border, that's the one to the north or east.
 - Masts and required places have to be on the map, antennas' names have to differ, and an unknown
   field in the scene is refused.

@@ -21,10 +21,8 @@ pub fn draw(scene: Scene, antenna: Antenna) -> Canvas {
   var page = Canvas(frame.page_width, side_top + side_view.height + margin)
 
   draw_heading(edit page, antenna, lands)
-  view.paint(
-    edit page,
-    at => band_color(band_of(F64(pattern.dbm[at]) - scene.radio.min_signal_dbm)),
-  )
+  least_dbm = scene.radio.least_usable_dbm()
+  view.paint(edit page, at => band_color(band_of(F64(pattern.dbm[at]) - least_dbm)))
   view.outline(edit page, points => source.holds(antenna.tilt, scene.terrain, points))
   view.draw_scale(edit page)
   draw_marker(edit page, view.spot_of(antenna.position), 12.0, ink)
@@ -33,7 +31,7 @@ pub fn draw(scene: Scene, antenna: Antenna) -> Canvas {
     page.line(view.spot_of(antenna.position), view.spot_of(center.point), 2.0, ink)
   }
 
-  draw_legend(edit page, view.bottom() + 44, scene.radio.min_signal_dbm)
+  draw_legend(edit page, view.bottom() + 44, least_dbm)
   side_view.draw(edit page, side_top, antenna, lands, scene.terrain)
   page
 }
@@ -98,10 +96,10 @@ fn band_of(db_over_minimum: F64) -> Int {
 
 fn band_color(band: Int) -> Color { rgb(u32(band_colors[band])) }
 
-fn draw_legend(edit page: Canvas, top: Int, min_signal_dbm: F64) {
+fn draw_legend(edit page: Canvas, top: Int, least_dbm: F64) {
   var next = draw_key(edit page, spot(margin, top), band_color(0), "Too weak")
   for band in 1..band_colors.size {
-    from_dbm = min_signal_dbm + band_db * F64(band - 1)
+    from_dbm = least_dbm + band_db * F64(band - 1)
     next = draw_key(edit page, next, band_color(band), "{from_dbm.round_to(1)} dBm")
   }
 

@@ -18,6 +18,9 @@ pub data Radio {
   min_sinr_db: Db = 3.0,
 }
 
+// The weakest signal that serves a location where no other antenna interferes.
+pub fn Radio.least_usable_dbm(self) -> F64 { max(@min_signal_dbm, @noise_dbm + @min_sinr_db) }
+
 // A kind of antenna. Its widths are the angles within which it sends at least half of its peak.
 pub data Model {
   horizontal_width: HorizontalWidth,
