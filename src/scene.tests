@@ -56,3 +56,11 @@ test "a bad field is refused by its name" {
   expect refusal("required", "requried").contains("requried")
   expect refusal("Clinic", each(" ", `a\nb`)).contains("can't be blank or have control characters")
 }
+
+test "a required place on a border is in the cell to its north-east, if cells aren't whole meters" {
+  source = sample
+    .replace(`"cell_m": 100`, `"cell_m": 3.2`)
+    .replace(`"east_m": 100, "north_m": 150`, `"east_m": 1, "north_m": 1`)
+    .replace(`"east_m": 210, "north_m": 20`, `"east_m": 9.6, "north_m": 9.6`)
+  expect read(source, grid.read_heights("0,0,0,0\n".repeat(4))).required[0].location == 3
+}
