@@ -28,3 +28,19 @@ test "the ground slopes between locations, and is level beyond them" {
   expect hill().height_at(Point { east: 200.0, north: 100.0 }) == 27.5
   expect hill().height_at(Point { east: 300.0, north: 0.0 }) == 60.0
 }
+
+type Millimeters = Int where 100 <= it <= 100_000_000
+type Border = Int where 1 <= it < 3000
+
+// Rounds as reading the decimal number from a scene does.
+fn meters(millimeters: Int) -> F64 { F64(millimeters) / 1000.0 }
+
+test "at any size of cell, a cell starts right on its border" (cell: Millimeters, border: Border) {
+  row = Terrain { heights: grid.read_heights("0,".repeat(2999) + "0"), cell_m: meters(cell) }
+  column = Terrain { heights: grid.read_heights("0\n".repeat(3000)), cell_m: meters(cell) }
+  for (millimeters, cells_before) in [(border * cell, border), (border * cell - 1, border - 1)] {
+    expect row.location_at(Point { east: meters(millimeters), north: 0.0 }) == cells_before
+    expect column.location_at(Point { east: 0.0, north: meters(millimeters) })
+      == 2999 - cells_before
+  }
+}
