@@ -10,7 +10,7 @@ pub data Terrain { heights: Grid<F32>, cell_m: F64 }
 pub fn Terrain.width_m(self) -> F64 { F64(@heights.columns) * @cell_m }
 pub fn Terrain.depth_m(self) -> F64 { F64(@heights.rows) * @cell_m }
 
-// Rounding can put a point that's on the edge a hair outside it.
+// Rounding can put a point that's on the edge of the map, or of a cell, a hair outside it.
 const edge_slack_m = 1e-6
 
 pub fn Terrain.has(self, point: Point) -> Bool {
@@ -37,12 +37,14 @@ pub fn Terrain.location_at(self, point: Point) -> Size {
   @row_at(point.north) * @heights.columns + @column_at(point.east)
 }
 
-pub fn Terrain.column_at(self, east: F64) -> Size {
-  (east / @cell_m).to_int_clamped(0, @heights.columns - 1)
-}
+pub fn Terrain.column_at(self, east: F64) -> Size { @cells_before(east, @heights.columns) }
 
 pub fn Terrain.row_at(self, north: F64) -> Size {
-  @heights.rows - 1 - (north / @cell_m).to_int_clamped(0, @heights.rows - 1)
+  @heights.rows - 1 - @cells_before(north, @heights.rows)
+}
+
+fn Terrain.cells_before(self, meters: F64, count: Size) -> Size {
+  ((meters + edge_slack_m) / @cell_m).to_int_clamped(0, count - 1)
 }
 
 // The ground slopes evenly between locations, and stays level beyond the outermost ones.
