@@ -42,6 +42,12 @@ test "a beam that points straight down lands on both sides of the mast" {
   expect footprint.width_m()?.to_fixed(1) == "38.2"
 }
 
+test "a beam that goes all the way round reaches off both sides of a plain" {
+  var antenna = panel(2000.0, 2000.0, 0.0, tilt_of(each(-6, 0, 6)))
+  antenna.model.horizontal_width = 360.0
+  expect of(antenna, antenna.tilt, plain()).width_m() is none
+}
+
 test "a ridge stops even a rising ray, on its near slope" {
   // The slope starts 600 m east of the mast, and climbs 1 m in 2.
   ridge = terrain_of(10, 10, 400.0, (column, _) => if column == 7 { 200 } else { 0 })
