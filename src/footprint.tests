@@ -48,6 +48,17 @@ test "a beam that goes all the way round reaches off both sides of a plain" {
   expect of(antenna, antenna.tilt, plain()).width_m() is none
 }
 
+test "on a plain, a wider beam is never shown as narrower" (degrees: tilts.Angle, azimuth: u8) {
+  tilt = tilt_of(degrees, tilts.Range { low: -90, high: 90, step: 0.01 })
+  var antenna = panel(1500.0, 2200.0, F64(azimuth), tilt)
+  widths = List.filled_by(72, i => {
+    antenna.model.horizontal_width = 5.0 * F64(i + 1)
+    of(antenna, tilt, plain()).width_m() else F64.infinity()
+  })
+
+  expect widths.is_sorted()
+}
+
 test "a ridge stops even a rising ray, on its near slope" {
   // The slope starts 600 m east of the mast, and climbs 1 m in 2.
   ridge = terrain_of(10, 10, 400.0, (column, _) => if column == 7 { 200 } else { 0 })
