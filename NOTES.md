@@ -10,9 +10,6 @@
   weaken a signal. Heights set the angle and the distance to each location.
 - **What is spilling into a neighboring cell?** We count it as interference: a person whom it cuts
   off isn't served, whichever mast is theirs. There are no cell borders apart from that.
-- **What is the width of a beam that's wider than 180°?** We show the distance between the points
-  where its two edges land, as for any other. Those edges point behind the mast, so that's usually
-  "off the map", and it can be 0 m for a 360° antenna that's tilted up.
 
 ## Rules that must always hold
 1. Every tilt is a whole step within its antenna's range.
@@ -39,7 +36,9 @@
 - Heights outside -500 to 9,000 m are refused, since they're usually marks for missing data. The
   scene's other numbers have wide ranges too, which a refusal states.
 - The ground slopes evenly between locations. A beam's edge lands where it first meets the ground,
-  however thin the crest, or is "off the map". Its width is "off the map" if either side is.
+  however thin the crest, or is "off the map".
+- A beam's width is the distance between the points where its left and right edges land, and is
+  "off the map" if either is. A beam that's wider than 180° is measured straight to each side.
 - In `draw`'s picture each cell has its location's color, but the outline follows the beam between
   locations too, however coarse the grid.
 - `plan` still writes its files when it exits with 1. It replaces each of an earlier run's files

@@ -102,7 +102,8 @@ test "the picture has the mast, the beam's edges and the locations in it, and no
 
   is_in_beam = Beam.of(antenna, scene.radio).pattern(antenna.tilt, terrain).is_in_beam
   inside = terrain.locations().filter(at => is_in_beam[at]).map(at => terrain.center_of(at))
-  (up, right) = (antenna.model.vertical_width / 2.0, antenna.model.horizontal_width / 2.0)
+  (up, right) =
+    (antenna.model.vertical_width / 2.0, min(antenna.model.horizontal_width, 180.0) / 2.0)
   edges = [(-up, 0.0), (up, 0.0), (0.0, -right), (0.0, right)].filter_map(((above, aside)) => {
     direction = plain_ray.direction(antenna, above, aside)
     length = try plain_ray.length_to_ground(antenna, direction, terrain, -1e-5)

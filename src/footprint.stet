@@ -18,7 +18,9 @@ pub data Footprint {
 
 pub fn of(antenna: Antenna, tilt: Tilt, terrain: Terrain) -> Footprint {
   half_height = (antenna.model.vertical_width / 2.0).to_radians()
-  half_width = (antenna.model.horizontal_width / 2.0).to_radians()
+
+  // A beam reaches furthest to the side at a right angle. Past that, its edges close in again.
+  half_width = min(antenna.model.horizontal_width / 2.0, 90.0).to_radians()
   Footprint {
     near: landing(antenna, tilt.radians() + half_height, 0.0, terrain),
     center: center(antenna, tilt, terrain),

@@ -116,7 +116,7 @@ test "on any ground, each edge and the center land where they first meet it" (se
   for antenna in scene.antennas.first_items(6) {
     lands = of(antenna, antenna.tilt, scene.terrain)
     (half_height, half_width) =
-      (antenna.model.vertical_width / 2.0, antenna.model.horizontal_width / 2.0)
+      (antenna.model.vertical_width / 2.0, min(antenna.model.horizontal_width, 180.0) / 2.0)
     check_landing(lands.near, antenna, -half_height, 0.0, scene.terrain)
     check_landing(lands.center, antenna, 0.0, 0.0, scene.terrain)
     check_landing(lands.far, antenna, half_height, 0.0, scene.terrain)
