@@ -59,6 +59,9 @@ pub fn read(source: [u8], take heights: Grid<F32>) -> Scene {
 }
 
 fn mount(mounted: Mounted, mast: Mast, models: Map<Text, Model>, terrain: Terrain) -> Antenna {
+  // Its model is the one that it names.
+  claim if succeeds { identical(models.get(mounted.model), some(result.model)) }
+
   // It starts at just the tilt that was written, which is never rounded to a step.
   claim if succeeds {
     has_own_range(result) and result.tilt.degrees == mounted.tilt

@@ -34,6 +34,15 @@ test "masts stand on the ground, and required places are found in the grid" {
   expect scene.required == [Required { name: "Clinic", location: 5 }]
 }
 
+test "each antenna has the beam and the range of the model that it names" {
+  dish = `"dish": {"horizontal_width": 5, "vertical_width": 4, "gain_dbi": 30, "min_tilt": 1, "max_tilt": 7}`
+  source = sample
+    .replace(`"panel": {`, dish + `, "panel": {`)
+    .replace(`"B", "model": "panel"`, `"B", "model": "dish"`)
+  expect read_sample(source).antennas.map(a => "{a.model.horizontal_width}°, {a.tilt.range}")
+    == ["65°, 0° to 10° in steps of 0.5°", "5°, 1° to 7° in steps of 1°"]
+}
+
 test "a starting tilt has to be a whole step within the range" {
   expect refusal("2.5", each("2.25", "10.5", "-0.5"))
     == "A: the tilt must be 0° to 10° in steps of 0.5°"
