@@ -56,6 +56,20 @@ test "no ceiling of any antenna is below its score" (seed: u32) {
   }
 }
 
+// The search's proofs suppose this of every list of tilts, and not only of an antenna's own.
+test "what the proofs suppose holds for any tilts, in any order" (seed: u32) {
+  town = any_town(seed)
+  var rng = random.new(u64(seed))
+  tally = Tally(town.scene, town.people.cells)
+  antenna = rng.below(town.scene.antennas.size)
+  tilts = tilt_of(0, Range { low: -90, high: 90, step: 0.25 }).choices()
+  choices = List.filled_by(rng.below(6), _ => tilts[rng.below(tilts.size)])
+  ceilings = tally.ceilings(antenna, choices)
+  for i, score in tally.scores_with(antenna, choices) {
+    expect tally.count_alone(antenna, choices[i]) == score and score.people_served <= ceilings[i]
+  }
+}
+
 test "after turns, a tally is just like one that started at those tilts" (seed: u32) {
   var town = if seed % 8 == 0 { random_region(seed) } else { any_town(seed) }
   var tally = Tally(town.scene, town.people.cells)
