@@ -69,12 +69,13 @@ location is served, and so every count that the search goes by, is only tested o
 
 **Proved**
 - Every tilt that's read, drawn, chosen or listed in a change is a whole step within its model's
-  range, and an antenna's choices include every such step.
+  range, and an antenna's choices include every such step. An antenna gets the model that it names.
 - A tilt moves only by one of the listed changes. By the search's own counts, each change serves more
   people than the one before, and leaves every required location covered.
-- By those counts too, each change is its antenna's best, and the search stops only when no antenna
-  has a tilt that would be accepted. This supposes two things that are only tested: that no ceiling
-  is below its score, and that a tilt's counts don't depend on which tilts are counted with it.
+- By those counts too, the tilt that's picked for an antenna is its best, and the search stops only
+  when no antenna has a tilt that would be accepted. This supposes two things that are only tested:
+  that no ceiling is below its score, and that a tilt's counts don't depend on which tilts are
+  counted with it.
 - The before and after totals are those of a survey at the starting and the final tilts. Each is the
   number of people whose location has that service, so everyone is counted once, and everyone who's
   served is counted for their antenna. Printing and drawing the totals are only tested.
@@ -93,8 +94,9 @@ A location can't have two antennas, since its assignment is a single value.
   its bounds with the search, and can't tell whether a better tilt was passed over.
 
 **Only tested**
-- The SIMD loops agree with plain formulas to 0.01 dB, and assign the same antennas wherever the
-  answer doesn't hang on less than 0.02 dB.
+- In ordinary towns the SIMD loops agree with plain formulas to 0.01 dB, and assign the same antennas
+  wherever the answer doesn't hang on less than 0.02 dB. A location that's exactly on an antenna's
+  upright axis, as under a level one, has no bearing, so rounding can move its signal by several dB.
 - Surveys, counts and whole plans are exactly what the same arithmetic gives with no shortcut, for
   every antenna at every location. The bounds and estimates hold, and no ceiling is below its score.
   The tests draw small towns, towns with extreme numbers, regions of up to 150 antennas with 15 to
@@ -103,6 +105,8 @@ A location can't have two antennas, since its assignment is a single value.
 - A plan's report and files are the same, byte for byte, on 1 to 64 cores, and with AVX-512, with
   AVX2 and with no vector code. That's as far as the test's machine has them, and arm64 isn't tried.
 - Beams land within a millimeter of where solving for each cell's ground says, on any terrain.
+- `draw`'s outline is within two pixels of where the plain formulas put the beam's edge, and its gray
+  ground is what the antenna couldn't serve by itself.
 - The built program's pictures of a flat town are read back: each cell's color, the numbers of
   people, the tilts and the beams' dots agree with the report and the CSV files.
 - That the search ends, how it breaks ties, reading the inputs, and all else that's printed, written
