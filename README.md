@@ -49,9 +49,16 @@ positions are in meters from the grid's south-west corner.
 ## The radio model
 A location is rotated into the antenna's frame, by its azimuth and then its tilt. In each plane the
 beam loses 12 × (angle / width)² dB, up to 20 dB vertically and 25 dB in all. Distance costs the
-free-space loss for the first meter, and then 10 × `loss_exponent` dB for each tenfold. Hills cast no
-shadows. A location is served by its strongest antenna, if that signal reaches `min_signal_dbm` and
-is `min_sinr_db` above the noise and all the other antennas together.
+free-space loss for the first meter, and then 10 × `loss_exponent` dB for each tenfold. A location is
+served by its strongest antenna, if that signal reaches `min_signal_dbm` and is `min_sinr_db` above
+the noise and all the other antennas together.
+
+## Limits
+- Hills cast no shadows, even where `draw` shows a hill stopping the beam. The ground behind it is
+  still outlined and colored, and `plan` serves it.
+- Spill is counted only as interference. There are no cell borders apart from that.
+- `plan` replaces its files one by one, so after exit code 3 or an interruption the folder may mix
+  two runs.
 
 ## How it's fast
 The shortcuts skip only work that can't change an answer. Powers are whole numbers that add up
