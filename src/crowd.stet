@@ -3,7 +3,7 @@ import parallel
 import ./beam { Turn }
 import ./district { District, Home, tile_size }
 import ./estimate { Estimator }
-import ./group { Group }
+import ./group { Group, Shift }
 import ./lane_math { lanes }
 import ./reception { Network }
 import ./terrain { Terrain }
@@ -84,33 +84,38 @@ pub fn Crowd.turn(edit self, network: Network, antenna: Size, from: Turn) {
   })
 }
 
-// Returns how many each of `turns` would serve, if the other antennas stayed as they are.
-pub fn Crowd.served_with(self, network: Network, antenna: Size, turns: [Turn]) -> List<Int> {
-  @plus_gains(turns.size, (district, groups) => district.gains(groups, network, antenna, turns))
+// Returns what each of `turns` would do, if the other antennas stayed as they are.
+pub fn Crowd.shifts(self, network: Network, antenna: Size, turns: [Turn]) -> List<Shift> {
+  var totals = List.filled(turns.size, Shift {})
+  for shifts in @by_district(
+    (district, groups) => district.shifts(groups, network, antenna, turns)
+  ) {
+    for i, shift in shifts {
+      totals[i].gained += shift.gained
+      totals[i].lost += shift.lost
+    }
+  }
+
+  totals
 }
 
-// Returns an upper bound for each of `served_with`, in a fraction of the time.
+// Returns an upper bound on how many each of `turns` would serve, in a fraction of the time.
 pub fn Crowd.most_served_with(self, network: Network, antenna: Size, turns: [Turn]) -> List<Int> {
   estimator = Estimator(network.beams[antenna], network.turns[antenna], turns)
-  @plus_gains(
-    turns.size,
-    (district, groups) => district.gain_ceilings(groups, network, antenna, turns, estimator),
-  )
-}
-
-fn Crowd.plus_gains(
-  self,
-  count: Size,
-  gains_in: pure fn(District, [Group]) -> List<Int>,
-) -> List<Int> {
-  var totals = List.filled(count, @served())
-  by_district = parallel.filled_by(@districts.size, number => {
-    gains_in(@districts[number], @groups[number * @room..][..@room])
+  ceilings = @by_district((district, groups) => {
+    district.gain_ceilings(groups, network, antenna, turns, estimator)
   })
 
-  for gains in by_district {
+  var totals = List.filled(turns.size, @served())
+  for gains in ceilings {
     for i, gain in gains { totals[i] += gain }
   }
 
   totals
+}
+
+fn Crowd.by_district<T>(self, count: pure fn(District, [Group]) -> List<T>) -> List<List<T>> {
+  parallel.filled_by(@districts.size, number => {
+    count(@districts[number], @groups[number * @room..][..@room])
+  })
 }

@@ -5,7 +5,7 @@ import ./beam { Block, Turn, max_shape_loss_db }
 import ./bounds { Beams, Between, Patch, Patches, Sweep }
 import ./ceiling { Ceilings }
 import ./estimate { Estimator }
-import ./group { Group, Level, Levels, Margins, level_at_least }
+import ./group { Group, Level, Levels, Margins, Shift, level_at_least }
 import ./lane_math { Row, exp2, for_each_lane, greater, lanes, log2, zeros }
 import ./reception { Network, octaves_per_db }
 import ./skyline { Skyline }
@@ -160,24 +160,24 @@ inline fn District.renew_margins(
   least
 }
 
-// Returns how many more people each of `turns` would serve than the antenna's own tilt does.
-pub fn District.gains(
+// Returns what it would do to go from the antenna's own tilt to each of `turns`.
+pub fn District.shifts(
   self,
   groups: [Group],
   network: Network,
   antenna: Size,
   turns: [Turn],
-) -> List<Int> {
+) -> List<Shift> {
   (source, now) = (network.beams[antenna], network.turns[antenna])
-  var gains = List.filled(turns.size, 0)
+  var shifts = List.filled(turns.size, Shift {})
   @for_each_in_doubt(groups, network, antenna, turns, (group, served) => {
-    group.add_gains(served, network, source, now, turns, edit gains)
+    group.add_shifts(served, network, source, now, turns, edit shifts)
   })
 
-  gains
+  shifts
 }
 
-// Returns an upper bound for each of `gains`.
+// Returns an upper bound on how many more people each of `turns` would serve.
 pub fn District.gain_ceilings(
   self,
   groups: [Group],

@@ -71,15 +71,18 @@ pub inline fn Group.people_in(self, mask: u32) -> Int {
   count
 }
 
-// Adds to `gains` how many more people each of `turns` would serve than `now` does.
-pub simd fn Group.add_gains(
+// The people who would gain service by a turn, and those who would lose it.
+pub data Shift { gained: Int = 0, lost: Int = 0 }
+
+// Adds to `shifts` what it would do to go from `now` to each of `turns`.
+pub simd fn Group.add_shifts(
   self,
   served_now: u32,
   network: Network,
   source: Beam,
   now: Turn,
   turns: [Turn],
-  edit gains: [Int],
+  edit shifts: [Shift],
 ) {
   view = source.view(@receivers.block)
   own = @receivers.signal(source, view, now)
@@ -90,7 +93,6 @@ pub simd fn Group.add_gains(
 
   for k in 0..lanes { others[k] -= F64(own[k]) }
 
-  people_now = @people_in(served_now)
   for i, turn in turns {
     signal = @receivers.signal(source, view, turn)
     var total = copy others, strongest = zeros
@@ -98,7 +100,8 @@ pub simd fn Group.add_gains(
     for k in 0..lanes { strongest[k] = greater(signal[k], rival[k]) }
 
     served = network.serves(strongest, total, @receivers.min_signal)
-    gains[i] += @people_in(served) - people_now
+    shifts[i].gained += @people_in(served & ~served_now)
+    shifts[i].lost += @people_in(served_now & ~served)
   }
 }
 

@@ -202,8 +202,13 @@ fn Ledger.score_where(self, is_served: fn(Listener) -> Bool) -> Score {
     if people > 0 and is_served(listener) { people_served += people }
   }
 
-  required_missed = @town.scene.required.count(place => not is_served(@listeners[place.location]))
-  Score { people_served, required_missed }
+  missed = @town.scene.required.filter(place => not is_served(@listeners[place.location]))
+  required_lost = missed.count(place => @serves(place.location))
+  Score { people_served, required_missed: missed.size, required_lost }
+}
+
+pub fn Ledger.serves(self, location: Size) -> Bool {
+  @listeners[location].is_served(@listeners[location].contest(), @network.min_ratio)
 }
 
 pub fn score(town: Town, chosen: [Tilt]) -> Score { Ledger(town, chosen).score() }

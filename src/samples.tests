@@ -166,6 +166,16 @@ fn requiring_served_places(take scene: Scene, count: Size, edit rng: random.Rng)
   scene
 }
 
+// Puts required places anywhere, so that some start uncovered and some share a location.
+pub fn requiring_any_places(take town: Town, seed: u32) -> Town {
+  var rng = random.new(u64(seed))
+  town.scene.required = List.filled_by(pick(edit rng, [1, 2, 3, 5, 12, 70]), i => {
+    Required { name: "place {i}", location: rng.below(town.people.cells.size) }
+  })
+
+  town
+}
+
 // A town whose numbers come from all that a scene allows, and often from the very ends.
 pub fn random_oddity(seed: u32) -> Town {
   var rng = random.new(u64(seed))

@@ -95,17 +95,17 @@ fn hopes_among(tally: Tally, antenna: Size, choices: [Tilt], now: Score) -> List
 
   if promising.is_empty() { return [] }
 
-  missed = tally.missed_with(antenna, promising.map(choice => choices[choice]))
+  misses = tally.misses_with(antenna, promising.map(choice => choices[choice]))
   var hopes = List<Hope>()
   for i, choice in promising {
     invariant every k in 0..i {
-      if missed[k] == 0 {
+      if misses[k].missed == 0 {
         any hope in hopes { hope.choice == promising[k] }
       }
     }
 
-    if missed[i] == 0 {
-      hopes.push(Hope { choice, ceiling: ceilings[choice], required_missed: missed[i] })
+    if misses[i].missed == 0 {
+      hopes.push(Hope { choice, ceiling: ceilings[choice], required_missed: misses[i].missed })
     }
   }
 

@@ -7,7 +7,15 @@ import ./reception { Network }
 import ./scene { Scene }
 import ./tilts { Tilt }
 
-pub data Score { people_served: Int, required_missed: Int }
+// A tilt that's being tried may miss required places that are covered now. Those are lost too.
+pub data Score { people_served: Int, required_missed: Int, required_lost: Int = 0 }
+
+// The part of a score that's about the required places.
+pub data Misses { missed: Int, lost: Int }
+
+pub fn Score.of(people_served: Int, misses: Misses) -> Score {
+  Score { people_served, required_missed: misses.missed, required_lost: misses.lost }
+}
 
 // The rule for a change.
 pub spec fn Score.improves_on(self, before: Score) -> Bool {
@@ -86,13 +94,16 @@ pub fn Tally.score(self) -> Score {
 
 // For each choice, how many people would be served if the other antennas stayed as they are.
 pub fn Tally.served_with(self, antenna: Size, choices: [Tilt]) -> List<Int> {
-  @people.served_with(@network, antenna, choices.map(tilt => Turn.of(tilt)))
+  served = @people.served()
+  @people.shifts(@network, antenna, choices.map(tilt => Turn.of(tilt)))
+    .map(shift => served + shift.gained - shift.lost)
 }
 
-// For each choice, how many required places wouldn't be.
-pub fn Tally.missed_with(self, antenna: Size, choices: [Tilt]) -> List<Int> {
-  @required.served_with(@network, antenna, choices.map(tilt => Turn.of(tilt)))
-    .map(covered => @required_count - covered)
+// For each choice, how many required places wouldn't be, and how many of those are now.
+pub fn Tally.misses_with(self, antenna: Size, choices: [Tilt]) -> List<Misses> {
+  missed = @required_count - @required.served()
+  @required.shifts(@network, antenna, choices.map(tilt => Turn.of(tilt)))
+    .map(shift => Misses { missed: missed - shift.gained + shift.lost, lost: shift.lost })
 }
 
 // An upper bound for each of `served_with`.
@@ -108,10 +119,7 @@ pub spec fn Tally.score_with(self, antenna: Size, tilt: Tilt) -> Score {
 
 // To a proof, this is none if it panics.
 fn Tally.count_alone(self, antenna: Size, tilt: Tilt) -> Score? {
-  Score {
-    people_served: @served_with(antenna, [tilt])[0],
-    required_missed: @missed_with(antenna, [tilt])[0],
-  }
+  Score.of(@served_with(antenna, [tilt])[0], @misses_with(antenna, [tilt])[0])
 }
 
 // What the proofs suppose of the bounds and the estimates, and only tests check: a tilt's counts
@@ -126,8 +134,9 @@ spec fn Tally.is_sound_with(self, antenna: Size, choices: [Tilt]) -> Bool {
     counts == scores.map(score => score.people_served)
   }
 
-  counts_places = if @missed_with(antenna, choices) returns counts {
-    counts == scores.map(score => score.required_missed)
+  counts_places = if @misses_with(antenna, choices) returns counts {
+    counts
+      == scores.map(score => Misses { missed: score.required_missed, lost: score.required_lost })
   }
 
   ceilings_hold = if @ceilings(antenna, choices) returns ceilings {

@@ -2,7 +2,7 @@ import random
 import ./plain
 import ./samples {
   Town, any_scene, any_town, on_the_brink, csv_of, panel, random_city, random_region, random_town,
-  terrain_of, tilt_of,
+  requiring_any_places, terrain_of, tilt_of,
 }
 import ./scene { Required }
 import ./scene_file { Radio }
@@ -11,8 +11,8 @@ import ./grid
 
 // Scores every choice, with none ruled out by its ceiling.
 fn Tally.scores_with(self, antenna: Size, choices: [Tilt]) -> List<Score> {
-  (served, missed) = (@served_with(antenna, choices), @missed_with(antenna, choices))
-  List.filled_by(choices.size, i => Score { people_served: served[i], required_missed: missed[i] })
+  (served, misses) = (@served_with(antenna, choices), @misses_with(antenna, choices))
+  List.filled_by(choices.size, i => Score.of(served[i], misses[i]))
 }
 
 // Turns a few antennas at random. Before each turn, it checks that antenna's scores and ceilings.
@@ -47,6 +47,10 @@ test "in a region, every score is the plain one, and no ceiling is below it" (se
   compare_with_plain(random_region(seed), seed)
 }
 
+test "with places all over the map, those that a tilt would lose are counted right" (seed: u32) {
+  compare_with_plain(requiring_any_places(any_town(seed), seed), seed)
+}
+
 test "no ceiling of any antenna is below its score" (seed: u32) {
   town = any_town(seed)
   tally = Tally(town.scene, town.people.cells)
@@ -58,7 +62,7 @@ test "no ceiling of any antenna is below its score" (seed: u32) {
 
 // The search's proofs suppose this of every list of tilts, and not only of an antenna's own.
 test "what the proofs suppose holds for any tilts, in any order" (seed: u32) {
-  town = any_town(seed)
+  town = if seed % 2 == 0 { any_town(seed) } else { requiring_any_places(any_town(seed), seed) }
   var rng = random.new(u64(seed))
   tally = Tally(town.scene, town.people.cells)
   antenna = rng.below(town.scene.antennas.size)
@@ -119,12 +123,15 @@ test "a large city is counted right" {
 
   start = town.scene.starting_tilts()
   choices = start[0].choices()
-  expected = choices.map(choice => plain.score(town, [choice] + start[1..]))
+  var ledger = plain.Ledger(town, start)
+  expected = ledger.scores_with(0, choices)
   var tally = Tally(town.scene, town.people.cells, cores: each(1, 4))
   expect tally.scores_with(0, choices) == expected and expected[0] != expected[2]
 
   tally.turn(0, choices[2])
-  expect tally.score() == expected[2] and tally.scores_with(0, choices) == expected
+  ledger.turn(0, choices[2])
+  expect tally.score() == plain.score(town, [choices[2]] + start[1..])
+  expect tally.scores_with(0, choices) == ledger.scores_with(0, choices)
 }
 
 // With only one person, whether a group is skipped hangs on a single location.
