@@ -158,10 +158,7 @@ fn plan(scene_path: cli.File, heights_path: cli.File, people_path: cli.File, fol
   print(results.text)
   if not results.found.after.uncovered.is_empty() {
     names = results.found.after.uncovered.join(", ")
-    fail Stop {
-      failure: :uncovered,
-      message: "no tilt was changed, and these aren't covered: {names}",
-    }
+    fail Stop { failure: :uncovered, message: "these required places aren't covered: {names}" }
   }
 }
 

@@ -77,7 +77,7 @@ test "plan prints its changes, and writes the tilts and each location's antenna"
   })
 }
 
-test "a required place that can't be covered stops every change, and exits with 1" with scenarios {
+test "a required place that can't be covered stops no change, but exits with 1" with scenarios {
   with_street(() => {
     place = `"required": [{"name": "Clinic", "east_m": 650, "north_m": 50}]`
     write_file(
@@ -86,9 +86,11 @@ test "a required place that can't be covered stops every change, and exits with 
     )
     result = run_command("plan scene heights people --out maps")
     expect result.exit_code == 1
-    expect result.stderr == "tilt: no tilt was changed, and these aren't covered: Clinic\n"
-    expect result.stdout.starts_with("No change serves more people")
-    expect read_file("maps/before.csv") is some(before) and read_file("maps/after.csv") == before
+    expect result.stderr == "tilt: these required places aren't covered: Clinic\n"
+    expect result.stdout.lines()[1] == "West      0°  6°            220"
+    expect read_file("maps/before.csv") is some(before)
+      and read_file("maps/after.csv") is some(after)
+      and after != before
   })
 }
 

@@ -157,7 +157,6 @@ const real_ranges = [
   Range { low: -4, high: 18, step: 0.75 },
 ]
 
-// A place that started uncovered would usually stop every change.
 fn requiring_served_places(take scene: Scene, count: Size, edit rng: random.Rng) -> Scene {
   services = survey.of(scene, scene.starting_tilts())
   served = scene.terrain.locations().filter(location => services.at(location) is :served(_))

@@ -15,10 +15,10 @@ pub type Plan {
   pub readonly tilts: List<Tilt>,
   pub readonly score: Score,
 }
-  // Each change serves more people than were served just before it, and covers every required
-  // place.
+  // Each change serves more people than were served just before it, and loses no required place.
   claim every i, change in @changes {
-    change.score.required_missed == 0
+    change.score.required_lost == 0
+      and change.score.required_missed <= score_after(@first_score, @changes, i).required_missed
       and change.score.people_served > score_after(@first_score, @changes, i).people_served
   }
   claim @score == score_after(@first_score, @changes, @changes.size)
@@ -35,7 +35,7 @@ pub type Plan {
 
   // However the search goes, it never leaves the town worse off.
   claim @changes.is_empty() or @score.people_served > @first_score.people_served
-  claim @score.required_missed == 0 or @score == @first_score
+  claim @score.required_missed <= @first_score.required_missed
 
 spec fn score_after(first_score: Score, changes: [Change], count: Int) -> Score {
   if 1 <= count <= changes.size { changes[count - 1].score } else { first_score }
@@ -54,17 +54,20 @@ pub spec fn replayed(start: [Tilt], changes: [Change], antenna: Int) -> Tilt? {
 fn is_acceptable(now: Score, proposed: Score) -> Bool {
   claim result == proposed.improves_on(now)
 
-  proposed.people_served > now.people_served and proposed.required_missed == 0
+  proposed.people_served > now.people_served
+    and proposed.required_lost == 0
+    and proposed.required_missed <= now.required_missed
 }
 
-// Returns the position of the acceptable choice that serves the most people. A tie goes to the
-// smallest turn from `current`, and then to the choice that comes first.
+// Returns the position of the acceptable choice that covers the most required places, and then
+// serves the most people. A tie goes to the smallest turn from `current`, and then to the choice
+// that comes first.
 fn best_choice(now: Score, current: Tilt, choices: [Tilt], scores: [Score]) -> Size? {
   require scores.size == choices.size
   claim (result is none) == every score in scores { not is_acceptable(now, score) }
   claim if result is some(best) {
     best < scores.size and is_acceptable(now, scores[best]) and every score in scores {
-      if is_acceptable(now, score) { score.people_served <= scores[best].people_served }
+      if is_acceptable(now, score) { not score.outranks(scores[best]) }
     }
   }
 
@@ -72,8 +75,10 @@ fn best_choice(now: Score, current: Tilt, choices: [Tilt], scores: [Score]) -> S
   for i, score in scores {
     if not is_acceptable(now, score) { continue }
     if best is some(held) {
-      if score.people_served < scores[held].people_served { continue }
-      is_tie = score.people_served == scores[held].people_served
+      if score.required_missed > scores[held].required_missed { continue }
+      covers_as_many = score.required_missed == scores[held].required_missed
+      if covers_as_many and score.people_served < scores[held].people_served { continue }
+      is_tie = covers_as_many and score.people_served == scores[held].people_served
       if is_tie and current.distance_to(choices[i]) >= current.distance_to(choices[held]) {
         continue
       }
@@ -108,7 +113,15 @@ fn best_change(tally: Tally, antenna: Size, from: Tilt, now: Score) -> Change? {
     change.score == tally.score_with(antenna, change.to)
   }
 
-  claim has_none_better(tally, antenna, from, result?.score else now)
+  claim if result is none { has_none_better(tally, antenna, from, now) }
+  claim if result is some(change) and tally.is_sound_for(antenna) {
+    every tilt: Tilt {
+      score = tally.score_with(antenna, tilt)
+      if tilt.range == from.range and tilt != from and score.improves_on(now) {
+        not score.outranks(change.score)
+      }
+    }
+  }
 
   others = from.choices().filter(tilt => tilt != from)
   prove every tilt: Tilt {
@@ -119,7 +132,9 @@ fn best_change(tally: Tally, antenna: Size, from: Tilt, now: Score) -> Change? {
   choices = trials.map(trial => others[trial.choice])
   scores = trials.map(trial => trial.score)
   best = try best_choice(now, from, choices, scores)
-  prove every trial in trials { trial.score.people_served <= scores[best].people_served }
+  prove every trial in trials {
+    if trial.score.improves_on(now) { not trial.score.outranks(scores[best]) }
+  }
 
   Change { antenna, from, to: choices[best], score: scores[best] }
 }
@@ -150,6 +165,20 @@ pub fn plan(scene: Scene, people: Packed, cores: Int = 1) -> Plan {
   settle(edit tally)
 }
 
+// The first antenna that can cover all the missing places at once, or else the first of all. An
+// earlier one's turn might take that chance away.
+fn first_to_turn(tally: Tally) -> Size {
+  now = tally.score()
+  if now.required_missed == 0 { return 0 }
+
+  all_covered = Score { ..now, required_missed: 0 }
+  for antenna, tilt in tally.tilts {
+    if best_change(tally, antenna, tilt, all_covered) is not none { return antenna }
+  }
+
+  0
+}
+
 fn settle(edit tally: Tally) -> Plan {
   claim result.first_tilts == old tally.tilts
 
@@ -161,7 +190,7 @@ fn settle(edit tally: Tally) -> Plan {
   var plan = Plan { first_tilts: start, first_score: score, changes: [], tilts: start, score }
 
   // `settled` counts the antennas in a row that had no better tilt.
-  var antenna: Size = 0, settled = 0
+  var antenna = first_to_turn(tally), settled = 0
   while settled < start.size {
     invariant every i, tilt in plan.tilts {
       if antenna - settled <= i < antenna or antenna - settled + start.size <= i {

@@ -1,14 +1,15 @@
 import ./grid
 import ./plain
 import ./samples {
-  Town, csv_of, panel, random_city, random_oddity, random_region, random_town, terrain_of, tilt_of,
+  Town, any_town, csv_of, panel, random_city, random_oddity, random_region, random_town,
+  requiring_any_places, terrain_of, tilt_of,
 }
 import ./scene { Antenna, Required }
 import ./scene_file { Radio }
 import ./tilts { Range }
 
 // Goes round the antennas until a whole round changes nothing, and scores every tilt everywhere.
-fn plain_changes(town: Town) -> List<Change> {
+fn plain_search(town: Town, needs_every_place: Bool) -> List<Change> {
   var chosen = town.scene.starting_tilts(), changes = List<Change>()
   var ledger = plain.Ledger(town, chosen)
   loop {
@@ -24,10 +25,14 @@ fn plain_changes(town: Town) -> List<Change> {
         score: scores[i],
       })
 
-      allowed =
-        trials.filter(it => it.score.people_served > served_now and it.score.required_missed == 0)
+      allowed = trials.filter(it => {
+        places = if needs_every_place { it.score.required_missed } else { it.score.required_lost }
+        it.score.people_served > served_now and places == 0
+      })
+
       ranked = allowed.sorted_by(it => {
         (
+          it.score.required_missed,
           -it.score.people_served,
           (it.to.degrees.units - from.degrees.units).abs(),
           it.to.degrees.units,
@@ -42,6 +47,12 @@ fn plain_changes(town: Town) -> List<Change> {
 
     if changes.size == count_before { return changes }
   }
+}
+
+// If there's a plan that has every place covered after each change, that's the one.
+fn plain_changes(town: Town) -> List<Change> {
+  strict = plain_search(town, needs_every_place: true)
+  if strict.is_empty() { plain_search(town, needs_every_place: false) } else { strict }
 }
 
 // Returns the number of changes.
@@ -61,9 +72,25 @@ test "it does so too where the numbers are extreme" (seed: u32) {
   _ = compare_with_plain(random_oddity(seed))
 }
 
+test "it does so too where places start uncovered" (seed: u32) {
+  _ = compare_with_plain(requiring_any_places(any_town(seed), seed))
+}
+
 test "it does so too in a whole region" {
   set_time_limit(300s)
   expect compare_with_plain(random_region(u32(each(0..4)))) >= 30
+}
+
+test "no change loses a covered place, and each serves more people" (seed: u32) {
+  town = requiring_any_places(any_town(seed), seed)
+  var ledger = plain.Ledger(town, town.scene.starting_tilts())
+  for change in plan(town.scene, town.people.cells).changes {
+    covered = town.scene.required.filter(place => ledger.serves(place.location))
+    served = ledger.score().people_served
+    ledger.turn(change.antenna, change.to)
+    expect covered.all(place => ledger.serves(place.location))
+    expect ledger.score().people_served > served
+  }
 }
 
 // A core needs 2,000 homes to get a district, so this has enough for seven.
@@ -113,7 +140,7 @@ test "a required place isn't given up for any number of people, even if nobody l
   expect outcome(strip("1000000,10,10,0", [3])) == "0° serves 20, misses 0"
 }
 
-test "a place that starts uncovered has to be covered by the first change" {
+test "a place that starts uncovered is gained only with more people, and never by a trade" {
   expect outcome(strip("100,10,10,10", [0, 0])) == "7° serves 120, misses 0"
 
   // Covering it would serve nobody more, or would uncover the other one.
@@ -140,6 +167,14 @@ test "the random towns give the search something to do" {
 
   oddities = List.filled_by(40, seed => random_oddity(u32(seed)))
   expect oddities.count(town => not plan(town.scene, town.people.cells).changes.is_empty()) >= 10
+}
+
+test "the random places are often missed to the end, and often gained" {
+  set_time_limit(120s)
+  towns = List.filled_by(100, seed => requiring_any_places(any_town(u32(seed)), u32(seed)))
+  plans = towns.map(town => plan(town.scene, town.people.cells))
+  expect plans.count(it => not it.changes.is_empty() and it.score.required_missed > 0) >= 10
+  expect plans.count(it => it.score.required_missed < it.first_score.required_missed) >= 10
 }
 
 // Small random towns settle in a change or two, so this one is made to need several rounds.

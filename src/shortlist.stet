@@ -15,32 +15,61 @@ const usual_excess = 3
 pub fn of(tally: Tally, antenna: Size, choices: [Tilt], now: Score) -> List<Trial> {
   claim every trial in result { is_true_trial(tally, antenna, choices, trial) }
 
-  // A choice that improves on `now` is left out only if a listed one improves on it in turn.
+  // A choice that improves on `now` is left out only if a listed one does too, and outranks it.
   claim if tally.is_sound_for(antenna) {
     every i, tilt in choices {
       if tally.score_with(antenna, tilt).improves_on(now) {
         any trial in result {
-          trial.choice == i or trial.score.improves_on(tally.score_with(antenna, tilt))
+          trial.choice == i
+            or (trial.score.improves_on(now)
+              and trial.score.outranks(tally.score_with(antenna, tilt)))
         }
       }
     }
   }
 
+  // Those that miss more places count only if none that misses fewer serves more people than now.
+  var hopes = hopes_among(tally, antenna, choices, now)
+  while hopes.map(hope => hope.required_missed).min() is some(fewest) {
+    invariant every hope in hopes {
+      is_true_hope(tally, antenna, choices, hope) and hope.required_missed <= now.required_missed
+    }
+
+    invariant if tally.is_sound_for(antenna) {
+      every i, tilt in choices {
+        if tally.score_with(antenna, tilt).improves_on(now) {
+          any hope in hopes { hope.choice == i }
+        }
+      }
+    }
+
+    rivals = hopes.filter(hope => hope.required_missed == fewest)
+    trials = most_serving(tally, antenna, choices, rivals, now)
+    if trials.any(trial => trial.score.people_served > now.people_served) {
+      return trials.sorted_by(trial => trial.choice)
+    }
+
+    hopes.retain(hope => hope.required_missed > fewest)
+  }
+
+  []
+}
+
+// Scores at least those of `rivals` that serve the most people, if that's more than now.
+fn most_serving(
+  tally: Tally,
+  antenna: Size,
+  choices: [Tilt],
+  rivals: [Hope],
+  now: Score,
+) -> List<Trial> {
   // The likeliest are scored first, since their scores usually rule the others out.
-  var hopes = hopes_among(tally, antenna, choices, now), trials = List<Trial>()
+  var hopes = copy rivals, trials = List<Trial>()
   var to_match = now.people_served + 1
   while hopes.map(hope => hope.ceiling).max() is some(highest) {
     invariant every hope in hopes { is_true_hope(tally, antenna, choices, hope) }
     invariant to_match == now.people_served + 1
       or any trial in trials { trial.score.people_served == to_match }
-    invariant if tally.is_sound_for(antenna) {
-      every i, tilt in choices {
-        if tally.score_with(antenna, tilt).improves_on(now)
-            and tally.score_with(antenna, tilt).people_served >= to_match {
-          (any hope in hopes { hope.choice == i }) or any trial in trials { trial.choice == i }
-        }
-      }
-    }
 
     cutoff = if trials.is_empty() { highest - usual_excess } else { to_match }
     scored = try_out(tally, antenna, choices, hopes.filter(hope => hope.ceiling >= cutoff))
@@ -49,13 +78,13 @@ pub fn of(tally: Tally, antenna: Size, choices: [Tilt], now: Score) -> List<Tria
     hopes.retain(hope => to_match <= hope.ceiling < cutoff)
   }
 
-  trials.sorted_by(trial => trial.choice)
+  trials
 }
 
-// A choice that misses a required place is never listed, since its score would rule others out.
+// A choice that loses a required place is never listed, since its score would rule others out.
 pub spec fn is_true_trial(tally: Tally, antenna: Size, choices: [Tilt], trial: Trial) -> Bool {
   trial.choice < choices.size
-    and trial.score.required_missed == 0
+    and trial.score.required_lost == 0
     and if tally.is_sound_for(antenna) {
       trial.score == tally.score_with(antenna, choices[trial.choice])
     }
@@ -63,16 +92,20 @@ pub spec fn is_true_trial(tally: Tally, antenna: Size, choices: [Tilt], trial: T
 
 spec fn is_true_hope(tally: Tally, antenna: Size, choices: [Tilt], hope: Hope) -> Bool {
   hope.choice < choices.size
-    and hope.required_missed == 0
     and if tally.is_sound_for(antenna) {
       score = tally.score_with(antenna, choices[hope.choice])
-      score.people_served <= hope.ceiling and score.required_missed == 0
+      score.people_served <= hope.ceiling
+        and score.required_missed == hope.required_missed
+        and score.required_lost == 0
     }
 }
 
-// The choices that may serve more people than now, and that miss no required place.
+// The choices that may serve more people than now, and that do as well by the required places.
 fn hopes_among(tally: Tally, antenna: Size, choices: [Tilt], now: Score) -> List<Hope> {
-  claim every hope in result { is_true_hope(tally, antenna, choices, hope) }
+  claim every hope in result {
+    is_true_hope(tally, antenna, choices, hope) and hope.required_missed <= now.required_missed
+  }
+
   claim if tally.is_sound_for(antenna) {
     every i, tilt in choices {
       if tally.score_with(antenna, tilt).improves_on(now) {
@@ -99,12 +132,12 @@ fn hopes_among(tally: Tally, antenna: Size, choices: [Tilt], now: Score) -> List
   var hopes = List<Hope>()
   for i, choice in promising {
     invariant every k in 0..i {
-      if misses[k].missed == 0 {
+      if misses[k].lost == 0 and misses[k].missed <= now.required_missed {
         any hope in hopes { hope.choice == promising[k] }
       }
     }
 
-    if misses[i].missed == 0 {
+    if misses[i].lost == 0 and misses[i].missed <= now.required_missed {
       hopes.push(Hope { choice, ceiling: ceilings[choice], required_missed: misses[i].missed })
     }
   }

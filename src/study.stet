@@ -3,7 +3,7 @@ import parallel
 import ./audit
 import ./coverage { Census, Coverage }
 import ./packed { Packed }
-import ./scene { Scene }
+import ./scene { Required, Scene }
 import ./search { Change, replayed }
 import ./tally { Score }
 import ./tilts { Tilt }
@@ -13,6 +13,8 @@ pub data Study { before: Outcome, changes: List<Change>, after: Outcome }
 
 // `uncovered` names the required places that aren't served.
 pub data Outcome { tilts: List<Tilt>, services: Coverage, census: Census, uncovered: List<Text> }
+
+fn Outcome.covers(self, place: Required) -> Bool { @services.at(place.location) is :served(_) }
 
 pub fn Study.of(scene: Scene, people: Packed, cores: Int = 1) -> Study {
   // The tilts that are reported are whole steps within their antennas' ranges.
@@ -52,22 +54,30 @@ pub fn Study.of(scene: Scene, people: Packed, cores: Int = 1) -> Study {
 
   claim audit.keeps_places_covered(scene, result.changes)
 
-  // By the surveys' own counts, any changes serve more people and cover every required place.
+  // By the surveys' own counts, any changes serve more people, and no required place is lost.
   claim if result.changes.is_empty() {
     result.after.tilts == result.before.tilts
   } else {
-    result.after.census.served > result.before.census.served and result.after.uncovered.is_empty()
+    result.after.census.served > result.before.census.served
+  }
+
+  claim every place in scene.required {
+    if result.before.covers(place) { result.after.covers(place) }
   }
 
   plan = search.plan(scene, people, cores)
   if not audit.keeps_places_covered(scene, plan.changes) {
-    panic("a change leaves a required place uncovered")
+    panic("a change loses a required place")
   }
 
   (before, after) = parallel.both_complete(
     () => confirmed(scene, people, plan.first_tilts, plan.first_score),
     () => confirmed(scene, people, plan.tilts, plan.score),
   )
+
+  if scene.required.any(place => before.covers(place) and not after.covers(place)) {
+    panic("a fresh survey shows that a required place was lost")
+  }
 
   Study { before, changes: plan.changes, after }
 }

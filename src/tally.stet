@@ -19,7 +19,15 @@ pub fn Score.of(people_served: Int, misses: Misses) -> Score {
 
 // The rule for a change.
 pub spec fn Score.improves_on(self, before: Score) -> Bool {
-  @people_served > before.people_served and @required_missed == 0
+  @people_served > before.people_served
+    and @required_lost == 0
+    and @required_missed <= before.required_missed
+}
+
+// The rule for choosing between changes: the required places come first, and then the people.
+pub spec fn Score.outranks(self, other: Score) -> Bool {
+  @required_missed < other.required_missed
+    or (@required_missed == other.required_missed and @people_served > other.people_served)
 }
 
 // Only the locations that have people or are required can change a score, so no others are kept.

@@ -31,5 +31,15 @@ for map in before after; do
 done
 if cmp -s maps/before.png maps/after.png; then fail "the two maps are the same"; fi
 
+# No tilts cover the foot of the Market mast, and the plan has to be just as it was without it.
+sed 's/"required": \[/&{"name": "Kiosk", "east_m": 1950, "north_m": 1500},/' town/scene.json > kiosk.json
+code=0
+"$PROGRAM" plan kiosk.json town/heights.csv town/people.csv --out kiosk > kiosk.txt 2> message || code=$?
+[ $code -eq 1 ] || fail "expected the exit code 1, but got $code"
+echo "tilt: these required places aren't covered: Kiosk" | diff - message
+sed 's/3 of 3/3 of 4/g' report | diff - kiosk.txt
+grep -q '^People served  *9,374  *16,276$' kiosk.txt || fail "expected 16,276 people"
+[ "$(sed '/^$/,$d' kiosk.txt | grep -c °)" -eq 32 ] || fail "expected 32 changes"
+
 "$PROGRAM" draw town/scene.json town/heights.csv "Market SE" --tilt 6 --out beam.png
 [ "$(head -c 4 beam.png | tail -c 3)" = PNG ] || fail "beam.png isn't a PNG"
