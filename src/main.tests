@@ -125,3 +125,270 @@ test "draw takes an antenna's name, and any tilt that the antenna allows" with s
       == refused("heights: the output would overwrite it")
   })
 }
+
+// A flat lane of 1,200 m by 300 m, with people along its middle. The first antenna is at its west
+// end, and any second one at its east end. Each has a name, a power and a starting tilt, and each
+// place has a name and a distance from the west end.
+fn plan_lane(antennas: [(Str, Int, Int)], places: [(Str, Int)], people: Str) -> CommandResult {
+  masts = List.filled_by(antennas.size, i => {
+    (name, power, tilt) = antennas[i]
+    """
+      \{"east_m": {1200 * i}, "north_m": 150, "height_m": 30, "antennas": [\{"name": "{name}",
+      "model": "sector", "azimuth": {90 + 180 * i}, "power_dbm": {power}, "tilt": {tilt}}]}
+      """
+  })
+
+  required = places.map(((name, east)) => """
+    \{"name": "{name}", "east_m": {east}, "north_m": 150}
+    """)
+  write_file(
+    "scene",
+    """
+      \{"cell_m": 100, "radio": \{"loss_exponent": 3.5}, "models": \{"sector": \{"horizontal_width": 65,
+      "vertical_width": 6, "gain_dbi": 17, "min_tilt": 2, "max_tilt": 14, "tilt_step": 3}},
+      "masts": [{masts.join(",")}], "required": [{required.join(",")}]}
+      """,
+  )
+
+  empty_row = csv_of(12, 1, (_, _) => 0)
+  write_file("heights", empty_row.repeat(3))
+  write_file("people", "{empty_row}{people}\n{empty_row}")
+  run_command("plan scene heights people --out maps")
+}
+
+test "the antennas go on taking turns past a place that stays uncovered" with scenarios {
+  scenarios.run(main, autostart: false, () => {
+    result = plan_lane(
+      [("West", 15, 14), ("East", 20, 2)],
+      [("Clinic", 450)],
+      "100,0,300,50,0,50,0,20,10,50,10,50",
+    )
+    expect result == CommandResult {
+      exit_code: 1,
+      stderr: "tilt: these required places aren't covered: Clinic\n",
+      stdout: """
+        Change  From  To  People served
+        West     14°  5°            580
+        East      2°  5°            590
+
+        Antenna      Beam  Tilt  Near edge  Center  Far edge        Width
+        West     65° x 6°    5°      213 m   343 m     859 m  off the map
+        East     65° x 6°    5°      213 m   343 m     859 m  off the map
+
+                                    Before   After
+        People served                  230     590
+        Lost to interference             0       0
+        Signal too weak                410      50
+        Required locations covered  0 of 1  0 of 1
+
+        """,
+    }
+  })
+}
+
+test "a covered place isn't traded for another, even for many more people" with scenarios {
+  scenarios.run(main, autostart: false, () => {
+    result = plan_lane(
+      [("West", 15, 11)],
+      [("Clinic", 150), ("School", 350)],
+      "20,10,10,300,50,0,20,50,300,10,20,20",
+    )
+    expect result == CommandResult {
+      exit_code: 1,
+      stderr: "tilt: these required places aren't covered: School\n",
+      stdout: """
+        Change  From  To  People served
+        West     11°  8°             40
+
+        Antenna      Beam  Tilt  Near edge  Center  Far edge  Width
+        West     65° x 6°    8°      154 m   213 m     343 m  275 m
+
+                                    Before   After
+        People served                   30      40
+        Lost to interference             0       0
+        Signal too weak                780     770
+        Required locations covered  1 of 2  1 of 2
+
+        """,
+    }
+  })
+}
+
+test "a tilt that covers more places is taken before one that serves more people" with scenarios {
+  scenarios.run(main, autostart: false, () => {
+    result = plan_lane(
+      [("West", 15, 2)],
+      [("Clinic", 150), ("School", 650)],
+      "10,0,20,100,0,0,300,50,0,10,50,0",
+    )
+    expect result == CommandResult {
+      exit_code: 1,
+      stderr: "tilt: these required places aren't covered: School\n",
+      stdout: """
+        Change  From  To  People served
+        West      2°  8°             30
+
+        Antenna      Beam  Tilt  Near edge  Center  Far edge  Width
+        West     65° x 6°    8°      154 m   213 m     343 m  275 m
+
+                                    Before   After
+        People served                   10      30
+        Lost to interference             0       0
+        Signal too weak                530     510
+        Required locations covered  0 of 2  1 of 2
+
+        """,
+    }
+  })
+}
+
+test "a place that an earlier change gained is kept" with scenarios {
+  scenarios.run(main, autostart: false, () => {
+    result = plan_lane(
+      [("West", 15, 2), ("East", 30, 8)],
+      [("Clinic", 150), ("School", 350)],
+      "50,0,20,20,50,0,0,20,300,20,300,10",
+    )
+    expect result == CommandResult {
+      exit_code: 1,
+      stderr: "tilt: these required places aren't covered: Clinic\n",
+      stdout: """
+        Change  From  To  People served
+        West      2°  5°            740
+
+        Antenna      Beam  Tilt  Near edge  Center  Far edge        Width
+        West     65° x 6°    5°      213 m   343 m     859 m  off the map
+        East     65° x 6°    8°      154 m   213 m     343 m        275 m
+
+                                    Before   After
+        People served                  700     740
+        Lost to interference             0       0
+        Signal too weak                 90      50
+        Required locations covered  0 of 2  1 of 2
+
+        """,
+    }
+  })
+}
+
+test "two changes may cover the places between them" with scenarios {
+  scenarios.run(main, autostart: false, () => {
+    result = plan_lane(
+      [("West", 20, 11), ("East", 20, 14)],
+      [("Clinic", 450), ("School", 850)],
+      "10,0,0,300,300,10,0,0,50,100,0,0",
+    )
+    expect result == CommandResult {
+      stdout: """
+        Change  From  To  People served
+        West     11°  5°            610
+        East     14°  8°            760
+
+        Antenna      Beam  Tilt  Near edge  Center  Far edge        Width
+        West     65° x 6°    5°      213 m   343 m     859 m  off the map
+        East     65° x 6°    8°      154 m   213 m     343 m        275 m
+
+                                    Before   After
+        People served                   10     760
+        Lost to interference             0       0
+        Signal too weak                760      10
+        Required locations covered  0 of 2  2 of 2
+
+        """,
+    }
+  })
+}
+
+test "an antenna that can cover every place at once goes first" with scenarios {
+  scenarios.run(main, autostart: false, () => {
+    result = plan_lane(
+      [("West", 15, 2), ("East", 30, 14)],
+      [("Clinic", 450)],
+      "300,10,300,50,10,10,0,0,10,10,50,0",
+    )
+    expect result == CommandResult {
+      stdout: """
+        Change  From  To  People served
+        East     14°  2°            440
+        West      2°  8°            750
+
+        Antenna      Beam  Tilt  Near edge  Center     Far edge        Width
+        West     65° x 6°    8°      154 m   213 m        343 m        275 m
+        East     65° x 6°    2°      343 m   859 m  off the map  off the map
+
+                                    Before   After
+        People served                  360     750
+        Lost to interference             0       0
+        Signal too weak                390       0
+        Required locations covered  0 of 1  1 of 1
+
+        """,
+    }
+  })
+}
+
+test "a tilt that gains a place but no people isn't taken" with scenarios {
+  scenarios.run(main, autostart: false, () => {
+    result = plan_lane([("West", 20, 8)], [("Clinic", 450)], "300,10,20,0,0,10,300,20,0,0,20,0")
+    expect result == CommandResult {
+      exit_code: 1,
+      stderr: "tilt: these required places aren't covered: Clinic\n",
+      stdout: """
+        No change serves more people with every required location covered.
+
+        Antenna      Beam  Tilt  Near edge  Center  Far edge  Width
+        West     65° x 6°    8°      154 m   213 m     343 m  275 m
+
+                                    Before   After
+        People served                  330     330
+        Lost to interference             0       0
+        Signal too weak                350     350
+        Required locations covered  0 of 1  0 of 1
+
+        """,
+    }
+  })
+}
+
+test "the report and tilts.csv keep names as they were given" with scenarios {
+  scenarios.run(main, autostart: false, () => {
+    result = plan_lane(
+      [("Bjørnstraße", 30, 5), ("Łódź – Œuvre", 10, 5)],
+      [("St Mary’s", 150)],
+      "50,10,100,10,300,100,300,100,100,50,0,300",
+    )
+    expect result == CommandResult {
+      stdout: """
+        Change        From  To  People served
+        Bjørnstraße     5°  2°          1,370
+        Łódź – Œuvre    5°  2°          1,420
+
+        Antenna           Beam  Tilt  Near edge  Center     Far edge        Width
+        Bjørnstraße   65° x 6°    2°      343 m   859 m  off the map  off the map
+        Łódź – Œuvre  65° x 6°    2°      343 m   859 m  off the map  off the map
+
+                                    Before   After
+        People served                1,270   1,420
+        Lost to interference             0       0
+        Signal too weak                150       0
+        Required locations covered  1 of 1  1 of 1
+
+        """,
+    }
+
+    expect read_file("maps/tilts.csv") is some(csv)
+      and csv.contains("\n1,Bjørnstraße,")
+      and csv.contains("\n2,Łódź – Œuvre,")
+  })
+}
+
+test "places in one cell are each counted, and are named as given, in the scene's order"
+    with scenarios {
+  scenarios.run(main, autostart: false, () => {
+    // At 5° the antenna covers 100 people at 350 m, and at 8° only 10 at 150 m.
+    places = [("Zoo", 1150), ("St Mary’s", 350), ("School", 150), ("Łódź", 1150), ("Gym", 160)]
+    result = plan_lane([("West", 15, 2)], places, "0,10,0,100,0,0,0,0,0,0,0,0")
+    expect result.stderr == "tilt: these required places aren't covered: Zoo, St Mary’s, Łódź\n"
+    expect result.stdout.ends_with("0 of 5  2 of 5\n")
+  })
+}
