@@ -1,5 +1,5 @@
 fn drawn(text: Str) -> List<u8> {
-  var page = Canvas(60, 20)
+  var page = Canvas(300, 20)
   Pen { size: 10.0, color: canvas.black }.write(edit page, vec2(2.0, 2.0), text)
   page.to_png()
 }
@@ -15,6 +15,10 @@ test "every glyph is made of whole strokes" {
 test "accents are left off, and other scripts become boxes" {
   expect drawn("Zürich") == drawn("Zurich") and drawn("Zurich") != drawn("Zarich")
   expect drawn("東") == drawn("京") and drawn("東") != drawn("")
+}
+
+test "an ordinary name is drawn with no boxes" {
+  expect drawn("St Mary’s – Bjørnstraße, Łódź") == drawn("St Mary's - Bjornstrasse, Lodz")
 }
 
 test "a text's width counts the gaps between its letters" {
