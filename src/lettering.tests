@@ -21,6 +21,30 @@ test "an ordinary name is drawn with no boxes" {
   expect drawn("St Mary’s – Bjørnstraße, Łódź") == drawn("St Mary's - Bjornstrasse, Lodz")
 }
 
+// A zero and a capital O are the same.
+test "every printable ASCII character has a shape of its own, which isn't the box" {
+  var owners = Map.of_pairs([(drawn("東"), '東')])
+  for code in 32..127 {
+    c = Char(u8(code))
+    if c != '0' { expect owners.get_or_insert(drawn("{c}"), c) == c }
+  }
+}
+
+test "curly quotes and dashes are drawn as plain ones" {
+  expect drawn("‘a’ “b” c–d—e") == drawn(`'a' "b" c-d-e`)
+}
+
+test "a letter with no accent to leave off is spelled out, in either case and with any accent" {
+  i = each(0..9)
+  letter = ["ø", "æ", "œ", "ß", "ł", "đ", "ð", "þ", "ı"][i]
+  spelling = ["o", "ae", "oe", "ss", "l", "d", "d", "th", "i"][i]
+  capital = if letter == "ß" { "ẞ" } else { unicode.upper(letter) }
+  for accent in ["", "\u{301}", "\u{304}"] {
+    expect drawn(unicode.nfc("a{letter}{accent}z")) == drawn("a{spelling}z")
+    expect drawn(unicode.nfc("a{capital}{accent}z")) == drawn("a{spelling.upper_ascii()}z")
+  }
+}
+
 test "a text's width counts the gaps between its letters" {
   pen = Pen { size: 14.0, color: canvas.black }
   expect ["", "H", "HH"].map(text => pen.width_of(text).to_fixed(1)) == ["0.0", "8.0", "19.6"]
