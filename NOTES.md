@@ -3,8 +3,6 @@
 ## Open questions about the spec
 - **Do neighbors need different colors?** The maps use seven in turn, so two antennas that meet can
   have the same one, as 9 and 16 do in the example. The numbers and the CSV files tell them apart.
-- **Do pictures need names in other letters?** Accents are left off. Only A to Z, digits and common
-  ASCII punctuation can be drawn, and any other character is a box, even ø, ß, ł, – and ’.
 
 ## Rules that must always hold
 1. Every tilt is a whole step within its antenna's range.

@@ -59,6 +59,10 @@ the noise and all the other antennas together.
 - Spill is counted only as interference. There are no cell borders apart from that.
 - `plan` replaces its files one by one, so after exit code 3 or an interruption the folder may mix
   two runs.
+- Pictures are lettered in ASCII. Accents are left off, ‘ ’ “ ” – — become plain quotes and hyphens,
+  and ø æ œ ß ł đ ð þ ı become o ae oe ss l d d th i, as their capitals do in capitals. Other
+  scripts are drawn as boxes, and so are other letters, such as ħ and ŋ. The report, the messages and
+  tilts.csv keep names as given.
 
 ## How it's fast
 The shortcuts skip only work that can't change an answer. Powers are whole numbers that add up

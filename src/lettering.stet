@@ -87,17 +87,62 @@ table strokes(c: Char) -> Str {
   '&'  => "47121120313205061727 2744"
   '#'  => "1017 3037 0242 0545"
   '%'  => "0750 0010110100 4656574746"
+  '$'  => "423111020314344546371706 2028"
+  '*'  => "2125 0244 0442"
+  '<'  => "420446"
+  '>'  => "024406"
+  '@'  => "5818070211516265564543 433324253645"
+  '['  => "20000828"
+  ']'  => "00202808"
+  '{'  => "302011130415172838"
+  '}'  => "001021233425271808"
+  '\\' => "0038"
+  '|'  => "0009"
+  '^'  => "032043"
+  '`'  => "0011"
+  '~'  => "041323354554"
   '°'  => "102031322313020110"
   else => "0040470700"
 }
 
+// What's drawn in place of a character that has no glyph, if there's anything like it.
+table stand_in(c: Char) -> Str? {
+  '\u{300}'..='\u{36f}' => ""  // An accent is left off, so that "Zürich" is still legible.
+  '‘' or '’'            => "'"
+  '“' or '”'            => "\""
+  '–' or '—'            => "-"
+  'ø'                   => "o"
+  'Ø'                   => "O"
+  'æ'                   => "ae"
+  'Æ'                   => "AE"
+  'œ'                   => "oe"
+  'Œ'                   => "OE"
+  'ß'                   => "ss"
+  'ẞ'                   => "SS"
+  'ł'                   => "l"
+  'Ł'                   => "L"
+  'đ' or 'ð'            => "d"
+  'Đ' or 'Ð'            => "D"
+  'þ'                   => "th"
+  'Þ'                   => "TH"
+  'ı'                   => "i"
+  else                  => none
+}
+
+// Accents are taken apart from their letters first, since ǿ is an ø with one.
+fn spelled_plainly(text: Str) -> Text {
+  var plain = ""
+  for c in unicode.nfkd(text).chars {
+    if stand_in(c) is some(spelling) { plain.add(spelling) } else { plain.push_char(c) }
+  }
+
+  plain
+}
+
 // Calls `stroke` for each straight piece of the text, in the font's units, and returns its width.
-// Accents are left off, so that "Zürich" is still legible.
 fn trace_text(text: Str, stroke: fn(Spot, Spot)) -> F64 {
   var left = 0.0
-  for c in unicode.nfkd(text).chars {
-    if c is '\u{300}'..='\u{36f}' { continue }
-
+  for c in spelled_plainly(text).chars {
     var width = if c == ' ' { 1.5 } else { 0.0 }
     for word in strokes(c).words() {
       points = word.bytes.chunks(2).map(xy => vec2(left + F64(xy[0] - '0'), F64(xy[1] - '0')))
