@@ -31,6 +31,19 @@ for map in before after; do
 done
 if cmp -s maps/before.png maps/after.png; then fail "the two maps are the same"; fi
 
+# color_at MAP X Y prints a pixel. gzip unpacks a PNG's rows, and then objects to their checksum.
+color_at() {
+  { printf '\037\213\010\0\0\0\0\0'; tail -c +42 "$1"; } | gzip -dc > rows 2> /dev/null || true
+  od -An -tx1 -j $(($3 * (1 + 3 * 1260) + 1 + 3 * $2)) -N 3 rows
+}
+
+# These are the legend's dots for Station W and Beacon, whose ground meets.
+for map in maps/before.png maps/after.png; do
+  station=$(color_at $map 38 1134)
+  beacon=$(color_at $map 938 1160)
+  [ "$station" != "$beacon" ] || fail "Station W and Beacon are both$beacon in $map"
+done
+
 # No tilts cover the foot of the Market mast, and the plan has to be just as it was without it.
 sed 's/"required": \[/&{"name": "Kiosk", "east_m": 1950, "north_m": 1500},/' town/scene.json > kiosk.json
 code=0
