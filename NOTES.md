@@ -1,8 +1,7 @@
 # Notes
 
 ## Open questions about the spec
-- **Do neighbors need different colors?** The maps use seven in turn, so two antennas that meet can
-  have the same one, as 9 and 16 do in the example. The numbers and the CSV files tell them apart.
+None.
 
 ## Rules that must always hold
 1. Every tilt is a whole step within its antenna's range.
@@ -45,5 +44,10 @@
 - `plan` still writes its files when it exits with 1. No command overwrites an input.
 - Empty lines in a grid are skipped.
 - In tilts.csv, a name that a spreadsheet would take for a formula, such as `=A`, gets a `'` in front.
+- Two antennas are neighbors if, on either map, a pixel of one's ground is at most 10 pixels from one
+  of the other's, both across and down. Ground under a label counts, and a location that a map
+  doesn't sample doesn't.
+- An antenna's own color goes by its number, round the seven. In the scene's order, each takes the
+  first from its own on that no earlier neighbor has, and has it on both maps and in both legends.
 - A map is at most 1,200 by 900 pixels, so on a larger grid it shows a sample of the locations. The
   numbers and the CSV files count them all.

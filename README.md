@@ -59,6 +59,9 @@ the noise and all the other antennas together.
 - Spill is counted only as interference. There are no cell borders apart from that.
 - `plan` replaces its files one by one, so after exit code 3 or an interruption the folder may mix
   two runs.
+- The maps have seven colors, and antennas whose ground comes within 10 pixels get different ones. But
+  if an antenna's neighbors that come before it in the scene have all seven, it shares a color with
+  one of them. The numbers and the CSV files tell them apart.
 - Pictures are lettered in ASCII. Accents are left off, ‘ ’ “ ” – — become plain quotes and hyphens,
   and ø æ œ ß ł đ ð þ ı become o ae oe ss l d d th i, as their capitals do in capitals. Other
   scripts are drawn as boxes, and so are other letters, such as ħ and ŋ. The report, the messages and

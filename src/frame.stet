@@ -55,13 +55,24 @@ fn Frame.point_at(self, x: Int, y: Int) -> Point {
   }
 }
 
+// The column of the grid that each column of pixels shows.
+pub fn Frame.grid_columns(self) -> List<Size> {
+  List.filled_by(@area.width, x => @terrain.column_at(@point_at(x, 0).east))
+}
+
+// The row of the grid that each row of pixels shows.
+pub fn Frame.grid_rows(self) -> List<Size> {
+  List.filled_by(@area.height, y => @terrain.row_at(@point_at(0, y).north))
+}
+
 // Gives each pixel its location's color, shaded as if the sun were in the north-west.
 pub inline fn Frame.paint(self, edit page: Canvas, color_of: pure fn(Size) -> Color) {
   step = @terrain.cell_m
+  (own_columns, own_rows) = (@grid_columns(), @grid_rows())
   columns = List.filled_by(@area.width, x => {
     east = @point_at(x, 0).east
     PixelColumn {
-      own: @terrain.column_at(east),
+      own: own_columns[x],
       toward_sun: @terrain.columns_around(east - step),
       away: @terrain.columns_around(east + step),
     }
@@ -69,7 +80,7 @@ pub inline fn Frame.paint(self, edit page: Canvas, color_of: pure fn(Size) -> Co
 
   page.paint_rows(@area, (y, edit pixels) => {
     north = @point_at(0, y).north
-    first = @terrain.row_at(north) * @terrain.heights.columns
+    first = own_rows[y] * @terrain.heights.columns
     for x, column in columns {
       color = color_of(first + column.own)
       edit pixel = pixels[3 * x..][..3]

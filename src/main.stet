@@ -121,11 +121,12 @@ data Results {
 // This takes the grids, so that their memory is free by the time that the maps are compressed.
 fn Results.of(take site: Scene, take people: People) -> Results {
   found = Study.of(site, people.cells, cores.count())
+  colors = town_map.choose_colors(site, found.before, found.after)
   (text, (before_map, after_map)) = parallel.both_complete(
     () => report.study_text(site, found),
     () => parallel.both_complete(
-      () => town_map.draw("Before", site, people.cells, found.before),
-      () => town_map.draw("After", site, people.cells, found.after),
+      () => town_map.draw("Before", site, people.cells, found.before, colors),
+      () => town_map.draw("After", site, people.cells, found.after, colors),
     ),
   )
 

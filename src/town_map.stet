@@ -1,6 +1,7 @@
 // Draws who is served by which antenna, at one set of tilts.
 import vectors { vec2 }
 import ./canvas { Canvas, Color, rgb, white }
+import ./coloring
 import ./coverage { Service, first_antenna_code, service_of }
 import ./footprint
 import ./frame { Frame, caption, draw_key, draw_marker, heading, ink, margin, spot }
@@ -9,7 +10,7 @@ import ./scene { Scene }
 import ./study { Outcome }
 
 // None is red or gray, which are kept for people who aren't served.
-const antenna_colors = [
+const antenna_colors: [Color; coloring.color_count] = [
   rgb(0x2f7ed8),
   rgb(0x3aa655),
   rgb(0xd9b310),
@@ -24,8 +25,6 @@ const weak_color = rgb(0x3a3a3a)
 const unserved_land = rgb(0xdedcd8)
 const required_color = rgb(0x0b6b2d)
 
-fn antenna_color(antenna: Int) -> Color { antenna_colors[antenna % antenna_colors.size] }
-
 const map_top = 100
 const max_map_height = 900
 const legend_columns = 4
@@ -34,20 +33,32 @@ const line_height = 26
 const explanation =
   "Deeper colors have more people. The dot at the end of a line is where a beam's center lands."
 
-pub fn draw(title: Str, scene: Scene, people: Packed, outcome: Outcome) -> Canvas {
-  view = Frame.fit(scene.terrain, frame.Window.whole(scene.terrain), map_top, max_map_height)
+fn whole_view(scene: Scene) -> Frame {
+  Frame.fit(scene.terrain, frame.Window.whole(scene.terrain), map_top, max_map_height)
+}
+
+// Each antenna's color, for both maps.
+pub fn choose_colors(scene: Scene, before: Outcome, after: Outcome) -> List<Color> {
+  coloring.choose(whole_view(scene), [before.services, after.services], scene.antennas.size)
+    .map(number => antenna_colors[number])
+}
+
+pub fn draw(title: Str, scene: Scene, people: Packed, outcome: Outcome, colors: [Color]) -> Canvas {
+  require colors.size == scene.antennas.size
+
+  view = whole_view(scene)
   legend_top = view.bottom() + 76
   legend_lines = scene.antennas.size.ceil_div(legend_columns)
   var page = Canvas(frame.page_width, legend_top + legend_lines * line_height + margin)
 
   draw_heading(edit page, title, outcome)
-  palette = Palette(typical_crowd(people), scene.antennas.size)
+  palette = Palette(typical_crowd(people), colors)
   view.paint(edit page, at => palette.color(outcome.services.codes.at(at), people.at(at)))
   view.draw_scale(edit page)
   draw_beams(edit page, view, scene, outcome)
   draw_required(edit page, view, scene, outcome)
   caption.write(edit page, spot(margin, view.bottom() + 40), explanation)
-  draw_legend(edit page, legend_top, scene, outcome)
+  draw_legend(edit page, legend_top, scene, outcome, colors)
   page
 }
 
@@ -70,33 +81,40 @@ fn typical_crowd(people: Packed) -> F64 {
 }
 
 // Has the ground's colors ready for each service's code, where there are only a few people.
-type Palette { crowd: F64, colors: List<[Color; few_people]> }
+type Palette { crowd: F64, by_antenna: [Color], colors: List<[Color; few_people]> }
 
 const few_people = 16
 
-fn Palette.new(crowd: F64, antenna_count: Size) -> Palette {
-  colors = List.filled_by(first_antenna_code + antenna_count, code => {
+fn Palette.new(crowd: F64, by_antenna: [Color]) -> Palette {
+  colors = List.filled_by(first_antenna_code + by_antenna.size, code => {
     var row = [white; few_people]
-    for people in 0..few_people { row[people] = color_for(u32(code), u32(people), crowd) }
+    for people in 0..few_people {
+      row[people] = color_for(u32(code), u32(people), crowd, by_antenna)
+    }
+
     row
   })
 
-  Palette { crowd, colors }
+  Palette { crowd, by_antenna, colors }
 }
 
 inline fn Palette.color(self, code: u32, people: u32) -> Color {
-  if people < few_people { @colors[code][people] } else { color_for(code, people, @crowd) }
+  if people < few_people {
+    @colors[code][people]
+  } else {
+    color_for(code, people, @crowd, @by_antenna)
+  }
 }
 
-fn color_for(code: u32, people: u32, crowd: F64) -> Color {
-  ground_color(service_of(code), min(F64(people) / crowd, 1.0))
+fn color_for(code: u32, people: u32, crowd: F64, by_antenna: [Color]) -> Color {
+  ground_color(service_of(code), min(F64(people) / crowd, 1.0), by_antenna)
 }
 
 // `crowding` is from 0 to 1.
-fn ground_color(service: Service, crowding: F64) -> Color {
+fn ground_color(service: Service, crowding: F64, by_antenna: [Color]) -> Color {
   depth = if crowding > 0.0 { 0.35 + 0.65 * crowding } else { 0.0 }
   match service {
-    :served(antenna) => white.mix(antenna_color(Int(antenna)), 0.25 + 0.75 * depth)
+    :served(antenna) => white.mix(by_antenna[antenna], 0.25 + 0.75 * depth)
     :drowned => unserved_land.mix(drowned_color, depth)
     :weak => unserved_land.mix(weak_color, depth)
   }
@@ -144,7 +162,7 @@ fn draw_required(edit page: Canvas, view: Frame, scene: Scene, outcome: Outcome)
   }
 }
 
-fn draw_legend(edit page: Canvas, top: Int, scene: Scene, outcome: Outcome) {
+fn draw_legend(edit page: Canvas, top: Int, scene: Scene, outcome: Outcome, colors: [Color]) {
   column_width = frame.content_width / legend_columns
   for i, antenna in scene.antennas {
     corner =
@@ -154,6 +172,6 @@ fn draw_legend(edit page: Canvas, top: Int, scene: Scene, outcome: Outcome) {
       "{i + 1}. {antenna.name}",
       F64(column_width - 40) - caption.width_of(figures),
     )
-    _ = draw_key(edit page, corner, antenna_color(i), name + figures)
+    _ = draw_key(edit page, corner, colors[i], name + figures)
   }
 }

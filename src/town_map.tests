@@ -13,9 +13,9 @@ test "each location is drawn in its place, in the color of its service" {
   town.scene.terrain.heights =
     grid.read_heights(samples.csv_of(town.people.columns, town.people.rows, (_, _) => 0))
   outcome = Study.of(town.scene, town.people.cells).after
-  page = draw("After", town.scene, town.people.cells, outcome)
-  view =
-    Frame.fit(town.scene.terrain, frame.Window.whole(town.scene.terrain), map_top, max_map_height)
+  colors = choose_colors(town.scene, outcome, outcome)
+  page = draw("After", town.scene, town.people.cells, outcome, colors)
+  view = whole_view(town.scene)
 
   // A line or a label may hide any one pixel, so this looks near two opposite corners of each cell.
   reach = 0.4 * town.scene.terrain.cell_m * view.pixels_per_m
@@ -24,7 +24,7 @@ test "each location is drawn in its place, in the color of its service" {
     center = view.spot_of(town.scene.terrain.center_of(location))
     expect [-reach, reach].any(offset => {
       page.at((center.x + offset).to_int_clamped(), (center.y + offset).to_int_clamped())
-        == ground_color(service, crowding)
+        == ground_color(service, crowding, antenna_colors)
     })
   }
 }
@@ -42,16 +42,16 @@ test "a required place has a green ring if it's covered, and a red one if it isn
   expect outcome.uncovered == ["far"]
 
   // The places are at x = 330 and 930, and y = 400.
-  page = draw("After", site, people, outcome)
+  page = draw("After", site, people, outcome, antenna_colors[..1])
   expect (page.at(335, 400), page.at(935, 400)) == (required_color, drowned_color)
 }
 
 test "people who aren't served don't look like empty land, or like any antenna's people" {
   crowding = each(0.001, 1.0)
-  var colors =
-    [ground_color(:drowned, crowding), ground_color(:weak, crowding), unserved_land].map(c => c)
+  var colors = [Service.drowned, :weak].map(service => ground_color(service, crowding, []))
+  colors.push(unserved_land)
   for antenna in 0..antenna_colors.size {
-    colors.push(ground_color(:served(u32(antenna)), crowding))
+    colors.push(ground_color(:served(u32(antenna)), crowding, antenna_colors))
   }
 
   expect Set.of(colors).size == colors.size
@@ -82,10 +82,6 @@ fn outcome_of(site: Scene, served: [(Int, Int, Int)]) -> Outcome {
   Outcome { tilts: site.starting_tilts(), services, census, uncovered: [] }
 }
 
-fn whole_view(site: Scene) -> Frame {
-  Frame.fit(site.terrain, frame.Window.whole(site.terrain), map_top, max_map_height)
-}
-
 data ServedPixel { x: Int, y: Int, antenna: Int }
 
 fn served_pixels(site: Scene, outcome: Outcome) -> List<ServedPixel> {
@@ -107,9 +103,10 @@ fn served_pixels(site: Scene, outcome: Outcome) -> List<ServedPixel> {
 // Reads each antenna's color from the legends, as a position in `antenna_colors`. It has to be the
 // same in both, and on all of the antenna's ground.
 fn colors_shown(site: Scene, before: Outcome, after: Outcome) -> List<Int> {
+  colors = choose_colors(site, before, after)
   var legends = List<List<Int>>()
   for outcome in [before, after] {
-    page = draw("Map", site, nobody(site), outcome)
+    page = draw("Map", site, nobody(site), outcome, colors)
     legend = List.filled_by(site.antennas.size, i => {
       dot = page.at(38 + i % 4 * 300, whole_view(site).bottom() + 82 + i / 4 * 26)
       Int(antenna_colors.find(dot) else panic("a legend's dot has one of the colors"))
