@@ -168,6 +168,8 @@ pub fn plan(scene: Scene, people: Packed, cores: Int = 1) -> Plan {
 // The first antenna that can cover all the missing places at once, or else the first of all. An
 // earlier one's turn might take that chance away.
 fn first_to_turn(tally: Tally) -> Size {
+  claim result == 0 or result < tally.tilts.size
+
   now = tally.score()
   if now.required_missed == 0 { return 0 }
 

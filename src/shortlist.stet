@@ -63,13 +63,37 @@ fn most_serving(
   rivals: [Hope],
   now: Score,
 ) -> List<Trial> {
+  proved require every hope in rivals { is_true_hope(tally, antenna, choices, hope) }
+  claim every trial in result {
+    is_true_trial(tally, antenna, choices, trial)
+      and any hope in rivals { hope.required_missed == trial.score.required_missed }
+  }
+
+  claim if tally.is_sound_for(antenna) {
+    every hope in rivals {
+      served = tally.score_with(antenna, choices[hope.choice]).people_served
+      if served > now.people_served {
+        any trial in result {
+          trial.choice == hope.choice or trial.score.people_served > served
+        }
+      }
+    }
+  }
+
   // The likeliest are scored first, since their scores usually rule the others out.
   var hopes = copy rivals, trials = List<Trial>()
   var to_match = now.people_served + 1
   while hopes.map(hope => hope.ceiling).max() is some(highest) {
-    invariant every hope in hopes { is_true_hope(tally, antenna, choices, hope) }
+    invariant every hope in hopes { rivals.has(hope) }
     invariant to_match == now.people_served + 1
       or any trial in trials { trial.score.people_served == to_match }
+    invariant if tally.is_sound_for(antenna) {
+      every rival in rivals {
+        if tally.score_with(antenna, choices[rival.choice]).people_served >= to_match {
+          hopes.has(rival) or any trial in trials { trial.choice == rival.choice }
+        }
+      }
+    }
 
     cutoff = if trials.is_empty() { highest - usual_excess } else { to_match }
     scored = try_out(tally, antenna, choices, hopes.filter(hope => hope.ceiling >= cutoff))
@@ -149,7 +173,9 @@ fn try_out(tally: Tally, antenna: Size, choices: [Tilt], hopes: [Hope]) -> List<
   proved require every hope in hopes { is_true_hope(tally, antenna, choices, hope) }
   claim result.size == hopes.size
   claim every i, trial in result {
-    trial.choice == hopes[i].choice and is_true_trial(tally, antenna, choices, trial)
+    trial.choice == hopes[i].choice
+      and trial.score.required_missed == hopes[i].required_missed
+      and is_true_trial(tally, antenna, choices, trial)
   }
 
   served = tally.served_with(antenna, hopes.map(hope => choices[hope.choice]))
