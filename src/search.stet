@@ -123,6 +123,10 @@ fn best_change(tally: Tally, antenna: Size, from: Tilt, now: Score) -> Change? {
     }
   }
 
+  claim if now.required_missed > 0 and can_cover_all(tally, antenna, from, now) {
+    result is some(change) and change.score.required_missed <= 0
+  }
+
   others = from.choices().filter(tilt => tilt != from)
   prove every tilt: Tilt {
     if tilt.range == from.range and tilt != from { others.has(tilt) }
@@ -165,10 +169,26 @@ pub fn plan(scene: Scene, people: Packed, cores: Int = 1) -> Plan {
   settle(edit tally)
 }
 
+// One of the antenna's other tilts serves more people, with every required place covered.
+spec fn can_cover_all(tally: Tally, antenna: Size, now: Tilt, score: Score) -> Bool {
+  not has_none_better(tally, antenna, now, Score { ..score, required_missed: 0 })
+}
+
+spec fn is_sound(tally: Tally) -> Bool {
+  every i in 0..tally.tilts.size { tally.is_sound_for(i) }
+}
+
 // The first antenna that can cover all the missing places at once, or else the first of all. An
 // earlier one's turn might take that chance away.
 fn first_to_turn(tally: Tally) -> Size {
   claim result == 0 or result < tally.tilts.size
+  claim if is_sound(tally) and tally.score().required_missed != 0 {
+    every i, tilt in tally.tilts {
+      if can_cover_all(tally, i, tilt, tally.score()) {
+        result <= i and can_cover_all(tally, result, tally.tilts[result], tally.score())
+      }
+    }
+  }
 
   now = tally.score()
   if now.required_missed == 0 { return 0 }
@@ -188,8 +208,18 @@ fn settle(edit tally: Tally) -> Plan {
   claim result.tilts == tally.tilts and result.score == tally.score()
   claim every i, tilt in result.tilts { has_none_better(tally, i, tilt, result.score) }
 
+  // If one change could have covered every required place, none is missed at the end.
+  claim every i, tilt in result.first_tilts {
+    if is_sound(old tally) and can_cover_all(old tally, i, tilt, result.first_score) {
+      result.score.required_missed <= 0
+    }
+  }
+
   (start, score) = (copy tally.tilts, tally.score())
   var plan = Plan { first_tilts: start, first_score: score, changes: [], tilts: start, score }
+
+  spec has_chance = is_sound(tally)
+    and any i, tilt in start { can_cover_all(tally, i, tilt, score) }
 
   // `settled` counts the antennas in a row that had no better tilt.
   var antenna = first_to_turn(tally), settled = 0
@@ -198,6 +228,10 @@ fn settle(edit tally: Tally) -> Plan {
       if antenna - settled <= i < antenna or antenna - settled + start.size <= i {
         has_none_better(tally, i, tilt, plan.score)
       }
+    }
+
+    invariant if has_chance and plan.score.required_missed > 0 {
+      settled == 0 and can_cover_all(tally, antenna, plan.tilts[antenna], plan.score)
     }
 
     if best_change(tally, antenna, plan.tilts[antenna], plan.score) is some(change) {
