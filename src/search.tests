@@ -81,6 +81,15 @@ test "it does so too in a whole region" {
   expect compare_with_plain(random_region(u32(each(0..4)))) >= 30
 }
 
+test "it does so too in a region where places start uncovered" {
+  set_time_limit(120s)
+  var town = random_region(2)
+  town.scene.required =
+    List.filled_by(40, i => Required { name: "place", location: i * town.people.cells.size / 40 })
+  expect plain.score(town, town.scene.starting_tilts()).required_missed >= 10
+  expect compare_with_plain(town) >= 30
+}
+
 test "no change loses a covered place, and each serves more people" (seed: u32) {
   town = requiring_any_places(any_town(seed), seed)
   var ledger = plain.Ledger(town, town.scene.starting_tilts())

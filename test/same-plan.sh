@@ -17,3 +17,11 @@ diff - sums <<END
 24648893 3991838 after.csv
 3738425664 4711 tilts.csv
 END
+
+# The foot of the middle mast stays uncovered, which mustn't alter the plan.
+sed 's/"required": \[/&{"name": "Kiosk", "east_m": 5923, "north_m": 6033},/' scene.json > kiosk.json
+code=0
+"$PROGRAM" plan kiosk.json heights.csv people.csv --out kiosk > kiosk.txt || code=$?
+[ $code -eq 1 ] || { echo "expected the exit code 1, but got $code"; exit 1; }
+sed 's/12 of 12/12 of 13/g' report | diff - kiosk.txt
+cmp after.csv kiosk/after.csv
