@@ -24,11 +24,13 @@ into neighboring cells.
 | before.csv, after.csv | Grids with the number of each location's antenna, or 0 for none |
 | tilts.csv | Each antenna's number and name, and its tilt and people before and after |
 
-The exit code is 1 if a required location isn't covered, 2 for bad input, and 3 if a file can't be
-written.
+No change loses a required place that's covered. Places that start uncovered don't stop the plan: of
+the tilts that serve more people and lose none, an antenna takes the one that covers the most places.
+The exit code is 1 if any is still uncovered at the end, and the message names them. It's 2 for bad
+input, and 3 if a file can't be written.
 
 On four cores the example takes 0.02 s. The city that `examples/make-city.sh` writes, with 147
-antennas over 1,440,000 locations, takes about 0.18 s and 37 MB, or 0.26 s without AVX-512.
+antennas over 1,440,000 locations, takes about 0.18 s and 38 MB, or 0.26 s without AVX-512.
 
 ## Inputs
 The heights (meters above sea level) and the people (whole numbers) are CSV grids of the same size,
@@ -43,7 +45,7 @@ positions are in meters from the grid's south-west corner.
 | `models` | Kinds of antenna, by name: `horizontal_width`, `vertical_width`, `gain_dbi`, `min_tilt`, `max_tilt` and `tilt_step` (1 if left out). A positive tilt is downward. To keep an antenna still, make its two limits equal. |
 | `masts` | Each has `east_m`, `north_m`, `height_m` above the ground, and `antennas` |
 | `antennas` | Each has a `name`, a `model`, an `azimuth` clockwise from north, `power_dbm` and a starting `tilt` |
-| `required` | Optional. Places that have to stay covered: `name`, `east_m` and `north_m` |
+| `required` | Optional. Places to cover, and to keep covered: `name`, `east_m` and `north_m` |
 | `radio` | Optional. `frequency_mhz` (1800), `loss_exponent` (3), `noise_dbm` (-104), `min_signal_dbm` (-95) and `min_sinr_db` (3) |
 
 ## The radio model
@@ -85,11 +87,12 @@ location is served, and so every count that the search goes by, is only tested o
 - Every tilt that's read, drawn, chosen or listed in a change is a whole step within its model's
   range, and an antenna's choices include every such step. An antenna gets the model that it names.
 - A tilt moves only by one of the listed changes. By the search's own counts, each change serves more
-  people than the one before, and leaves every required location covered.
-- By those counts too, the tilt that's picked for an antenna is its best, and the search stops only
-  when no antenna has a tilt that would be accepted. This supposes two things that are only tested:
-  that no ceiling is below its score, and that a tilt's counts don't depend on which tilts are
-  counted with it.
+  people than the one before, loses no required place, and leaves no more of them uncovered.
+- By those counts too, the tilt that's picked for an antenna is its best, by places and then by
+  people, and the search stops only when no antenna has a tilt that would be accepted. If at the
+  start one change could serve more people with every place covered, all are covered at the end.
+  This supposes two things that are only tested: that no ceiling is below its score, and that a
+  tilt's counts don't depend on which tilts are counted with it.
 - The before and after totals are those of a survey at the starting and the final tilts. Each is the
   number of people whose location has that service, so everyone is counted once, and everyone who's
   served is counted for their antenna. Printing and drawing the totals are only tested.
@@ -99,13 +102,15 @@ location is served, and so every count that the search goes by, is only tested o
 A location can't have two antennas, since its assignment is a single value.
 
 **Checked on every run.** If one of these fails, the program stops and writes no file.
-- After each change, the required locations are worked out again from every antenna, and all have to
-  be covered. This shares the radio model with the search, but none of its shortcuts.
+- After each change, the required locations are worked out again from every antenna, and each that
+  was covered just before it has to be covered still. This shares the radio model with the search,
+  but none of its shortcuts.
 - Each change's score has to equal the search's count after it has made the turn. The two are worked
   out in different ways, but from the same running totals.
 - The whole map is surveyed afresh before the search and after it, and has to give the search's
-  numbers of people served and of required locations covered. A survey shares the radio model and
-  its bounds with the search, and can't tell whether a better tilt was passed over.
+  numbers of people served and of required locations covered. A place that's covered in the first
+  survey has to be in the second. A survey shares the radio model and its bounds with the search, and
+  can't tell whether a better tilt was passed over.
 
 **Only tested**
 - In ordinary towns the SIMD loops agree with plain formulas to 0.01 dB, and assign the same antennas
@@ -116,6 +121,8 @@ A location can't have two antennas, since its assignment is a single value.
   The tests draw small towns, towns with extreme numbers, regions of up to 150 antennas with 15 to
   30 tilts each, and locations that are within a hair of gaining or losing service. Those have up to
   about 6,000 locations. The whole city is compared with what the program wrote before it was tuned.
+- Where one change can cover every place, the plan is that of a plain search that needs them all
+  covered after each change.
 - A plan's report and files are the same, byte for byte, on 1 to 64 cores, and with AVX-512, with
   AVX2 and with no vector code. That's as far as the test's machine has them, and arm64 isn't tried.
 - Beams land within a millimeter of where solving for each cell's ground says, on any terrain.
@@ -123,5 +130,8 @@ A location can't have two antennas, since its assignment is a single value.
   ground is what the antenna couldn't serve by itself.
 - The built program's pictures of a flat town are read back: each cell's color, the numbers of
   people, the tilts and the beams' dots agree with the report and the CSV files.
+- The antennas' colors, read back from drawn maps and their legends, are those that comparing every
+  two pixels gives. Every printable ASCII character has a shape, and the letters under Limits are
+  drawn as it says.
 - That the search ends, how it breaks ties, reading the inputs, and all else that's printed, written
   and drawn.
