@@ -11,19 +11,33 @@ None.
 5. The number of people that's reported is the number that those tilts really serve.
 6. No answer depends on a shortcut, on the processor or on the number of cores.
 7. A beam is shown where it really meets the ground.
+8. No change takes any antenna's spill over its limit, or raises one that's over already.
+9. The spill that's reported and drawn is what those tilts really give.
+10. A scene without `spill` gets a report and files with no trace of spill, and pays no time for it.
 
 ## Other rules that a user would notice
 - Steps are counted from `min_tilt`, and have at most two decimal places. A starting tilt or a
   `--tilt` that's between steps is refused, and not rounded.
-- A tilt is acceptable if it keeps rules 2 and 3. So one place isn't traded for another, a place that
-  an earlier change gained is kept, and a tilt that gains a place but no people is passed over.
+- A tilt is acceptable if it keeps rules 2, 3 and 8. So one place isn't traded for another, nor one
+  antenna's excess for another's, and a place that an earlier change gained is kept. A tilt that
+  gains a place or cuts the excess, but gains no people, is passed over.
 - Antennas take turns in the scene's order, until none has an acceptable tilt. If at the starting
-  tilts some can serve more people with every required place covered, the first of those begins.
+  tilts some have one that leaves every required place covered, the first of those begins.
   Otherwise the scene's first antenna does.
-- Each goes straight to the acceptable tilt that covers the most required places, and then serves the
-  most people. A tie goes to the smallest turn, and then to the lower tilt.
-- `plan` exits with 1 just when a required place is uncovered at the end, and names those places in
-  the scene's order.
+- Each goes straight to the acceptable tilt that covers the most required places, then leaves the
+  least excess in all, and then serves the most people. A tie goes to the smallest turn, and then to
+  the lower tilt.
+- `plan` exits with 1 just when a required place is uncovered or some excess is left at the end. It
+  names those places on one line and then those antennas on another, each in the scene's order.
+- A location is in a mast's cell if that mast is at most `overlap_m` farther from it than the nearest
+  mast that has antennas. Distances are level, and a tie counts, even if rounding would hide it.
+- An antenna's spill is the people it serves outside its mast's cell, who still count as served. Its
+  excess is how far that's over its limit, or else 0.
+- `spill` and its fields may be left out, but can't be null. An antenna's `max_spill` is refused in a
+  scene without `spill`. `beams` and `draw` check these fields and otherwise ignore them.
+- The borders on the maps run where the nearest mast changes, between locations too, whatever
+  `overlap_m` is. Hatching goes by a cell's location, whether or not anyone lives there. Each map's
+  legend marks the antennas that are over their limits at that map's tilts.
 - If two signals are equally strong, the antenna that's listed first gets the location.
 - All antennas share one channel, so those on the same mast interfere too.
 - Signals are worked out at ground level. The earth is flat, and nothing is nearer than 1 m.
