@@ -1,11 +1,17 @@
 // A scene whose parts have been checked against each other and placed on the terrain.
 import json
 import ./grid { Grid }
-import ./scene_file { Mast, Model, Mounted, Radio, SceneFile }
+import ./scene_file { Limit, Mast, Model, Mounted, Radio, SceneFile, SpillRules }
 import ./terrain { Point, Terrain }
 import ./tilts { Range, Tilt }
 
-pub data Scene { terrain: Terrain, radio: Radio, antennas: List<Antenna>, required: List<Required> }
+pub data Scene {
+  terrain: Terrain,
+  radio: Radio,
+  antennas: List<Antenna>,
+  required: List<Required>,
+  spill: SpillRules? = none,
+}
 
 pub data Antenna {
   name: Text,
@@ -15,6 +21,7 @@ pub data Antenna {
   azimuth: F64,     // Degrees clockwise from north.
   power_dbm: F64,
   tilt: Tilt,  // The tilt that it starts with.
+  own_max_spill: Limit? = none,
 }
 
 // A location that has to stay covered, whether or not anyone lives there.
@@ -43,6 +50,10 @@ pub fn read(source: [u8], take heights: Grid<F32>) -> Scene {
         fail BadScene { message: "two antennas are named {mounted.name}" }
       }
 
+      if mounted.max_spill is not none and file.spill is none {
+        fail BadScene { message: "{mounted.name} has a max_spill, but the scene has no spill" }
+      }
+
       names.add(mounted.name)
       antennas.push(mount(mounted, mast, file.models, terrain))
     }
@@ -55,7 +66,7 @@ pub fn read(source: [u8], take heights: Grid<F32>) -> Scene {
     Required { name: place.name, location: terrain.location_at(point) }
   })
 
-  Scene { terrain, radio: file.radio, antennas, required }
+  Scene { terrain, radio: file.radio, antennas, required, spill: file.spill }
 }
 
 fn mount(mounted: Mounted, mast: Mast, models: Map<Text, Model>, terrain: Terrain) -> Antenna {
@@ -80,6 +91,7 @@ fn mount(mounted: Mounted, mast: Mast, models: Map<Text, Model>, terrain: Terrai
     azimuth: mounted.azimuth,
     power_dbm: mounted.power_dbm,
     tilt: checked_tilt(mounted.name, range, mounted.tilt),
+    own_max_spill: mounted.max_spill,
   }
 }
 
@@ -98,6 +110,11 @@ fn on_map(name: Str, east: F64, north: F64, terrain: Terrain) -> Point {
 }
 
 pub fn Scene.starting_tilts(self) -> List<Tilt> { @antennas.map(antenna => antenna.tilt) }
+
+// Each antenna's limit on its spill, if it has one.
+pub fn Scene.spill_limits(self) -> List<Limit?> {
+  @antennas.map(antenna => antenna.own_max_spill else @spill?.max_spill)
+}
 
 // Returns the antenna with this name, at another of its tilts if one is given.
 pub fn Scene.antenna_at(self, name: Str, degrees: tilts.Angle?) -> Antenna {

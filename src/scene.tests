@@ -73,3 +73,39 @@ test "a required place on a border is in the cell to its north-east, if cells ar
     .replace(`"east_m": 210, "north_m": 20`, `"east_m": 9.6, "north_m": 9.6`)
   expect read(source, grid.read_heights("0,0,0,0\n".repeat(4))).required[0].location == 3
 }
+
+// The sample with this `spill`, and these fields added to antenna B.
+fn with_spill(spill: Str, fields: Str = "") -> Text {
+  sample.replace(`"cell_m"`, `"spill": ` + spill + `, "cell_m"`).replace(`"B"`, `"B"` + fields)
+}
+
+test "an antenna's own limit on spill takes the place of the scene's" {
+  own = `, "max_spill": 7`
+  expect read_sample(with_spill(`{"max_spill": 0}`, own)).spill_limits() == [0, 7]
+  expect read_sample(with_spill(`{"max_spill": 200}`, own)).spill_limits() == [200, 7]
+  expect read_sample(with_spill(`{}`, own)).spill_limits() == [none, 7]
+  expect read_sample(sample).spill_limits() == [none, none]
+}
+
+test "the overlap is 0 to 100,000, and 0 if it's left out" {
+  expect read_sample(sample).spill is none
+  expect read_sample(with_spill(`{}`)).spill?.overlap_m == 0.0
+  meters = each(0.0, 12.5, 100_000.0)
+  expect read_sample(with_spill("\{\"overlap_m\": {meters}}")).spill?.overlap_m == meters
+}
+
+test "any other value for spill is refused by its field's name" {
+  expect refusal(sample, with_spill(each("null", "200", "[]", "true"))).contains("spill")
+  expect refusal(sample, with_spill(`{"overlap": 1}`)).contains("overlap")
+
+  overlap = each("-0.1", "100000.1", "null", `"5"`)
+  expect refusal(sample, with_spill(`{"overlap_m": ` + overlap + "}")).contains("overlap_m")
+
+  limit = `"max_spill": ` + each("-1", "1.5", "null", `"5"`)
+  expect refusal(sample, with_spill("\{{limit}}")).contains("max_spill")
+  expect refusal(sample, with_spill(`{}`, ", {limit}")).contains("max_spill")
+}
+
+test "an antenna's limit is refused in a scene without spill" {
+  expect refusal(`"B"`, `"B", "max_spill": 0`) == "B has a max_spill, but the scene has no spill"
+}

@@ -8,7 +8,11 @@ pub data SceneFile {
   models: Map<Text, Model>,
   masts: List<Mast>,
   required: List<Place> = [],
+  spill: SpillRules? = none,
 }
+
+// `max_spill` is the limit of each antenna that has none of its own.
+pub data SpillRules { overlap_m: Overlap = 0.0, max_spill: Limit? = none }
 
 pub data Radio {
   frequency_mhz: Frequency = 1800.0,
@@ -32,10 +36,24 @@ pub data Model {
 } where min_tilt <= max_tilt, "min_tilt is above max_tilt"
 
 pub data Mast { east_m: F64, north_m: F64, height_m: MastHeight, antennas: List<Mounted> }
-pub data Mounted { name: Name, model: Text, azimuth: Azimuth, power_dbm: Dbm, tilt: tilts.Angle }
+
+pub data Mounted {
+  name: Name,
+  model: Text,
+  azimuth: Azimuth,
+  power_dbm: Dbm,
+  tilt: tilts.Angle,
+  max_spill: Limit? = none,
+}
+
 pub data Place { name: Name, east_m: F64, north_m: F64 }
 
-pub SceneFile is Json
+pub SceneFile is Json { null_is_none = false }
+pub SpillRules is Json { null_is_none = false }
+pub Mounted is Json { null_is_none = false }
+
+pub type Overlap = F64 where 0.0 <= it <= 100_000.0, "must be 0 to 100000"
+pub type Limit = Int where it >= 0, "must be 0 or more"
 
 // These ranges are wider than any real equipment's, and keep the arithmetic within an F32's.
 pub type CellSize = F64 where 0.1 <= it <= 100_000.0, "must be 0.1 to 100000"
