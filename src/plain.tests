@@ -67,6 +67,19 @@ pub fn service(scene: Scene, chosen: [Tilt], location: Size) -> Service? {
 
 fn milliwatts(dbm: F64) -> F64 { F64(10).pow(dbm / 10.0) }
 
+// For each antenna, whether a location is outside its mast's cell. Equal distances may be rounded a
+// little apart.
+pub fn outside_cells(scene: Scene, location: Size) -> List<Bool> {
+  some(rules) = scene.spill else return scene.antennas.map(_ => false)
+  center = scene.terrain.center_of(location)
+  distances = scene.antennas.map(antenna => {
+    (antenna.position.east - center.east).hypot(antenna.position.north - center.north)
+  })
+
+  nearest = distances.min() else panic("a scene has an antenna")
+  distances.map(distance => distance > nearest + rules.overlap_m + 1e-12 * scene.terrain.cell_m)
+}
+
 // The vector code's own arithmetic, a location and an antenna at a time, with nothing skipped or
 // shared. The fast code has to agree with this to the last bit. Powers are in the location's units.
 data Listener { location: Size, scale: F32, noise: F64, min_signal: F64, powers: List<F64> }
@@ -164,12 +177,18 @@ pub fn exact_signal(source: Beam, tilt: Turn, terrain: Terrain, location: Size) 
 }
 
 // Every antenna's power at every location. It scores tilts without any bound or estimate.
-pub type Ledger { town: Town, network: Network, listeners: List<Listener> }
+pub type Ledger {
+  town: Town,
+  network: Network,
+  listeners: List<Listener>,
+  is_outside: List<List<Bool>>,
+}
 
 pub fn Ledger.new(town: Town, chosen: [Tilt]) -> Ledger {
   (network, terrain) = (Network.of(town.scene, chosen), town.scene.terrain)
   listeners = terrain.locations().map(location => Listener(network, terrain, location))
-  Ledger { town, network, listeners }
+  is_outside = terrain.locations().map(location => outside_cells(town.scene, location))
+  Ledger { town, network, listeners, is_outside }
 }
 
 pub fn Ledger.turn(edit self, antenna: Size, tilt: Tilt) {
@@ -205,6 +224,25 @@ fn Ledger.score_where(self, is_served: fn(Listener) -> Bool) -> Score {
   missed = @town.scene.required.filter(place => not is_served(@listeners[place.location]))
   required_lost = missed.count(place => @serves(place.location))
   Score { people_served, required_missed: missed.size, required_lost }
+}
+
+// The antenna that serves a location from outside its mast's cell, if one does.
+pub fn Ledger.spiller(self, location: Size) -> Size? {
+  listener = @listeners[location]
+  contest = listener.contest()
+  if not listener.is_served(contest, @network.min_ratio) { return none }
+  server = listener.powers.find(contest.strongest) else panic("it's in the list")
+  if @is_outside[location][server] { server } else { none }
+}
+
+// Each antenna's spill.
+pub fn Ledger.spills(self) -> List<Int> {
+  var spills = List.filled(@network.beams.size, 0)
+  for location in 0..@listeners.size {
+    if @spiller(location) is some(antenna) { spills[antenna] += @town.people.cells.at(location) }
+  }
+
+  spills
 }
 
 pub fn Ledger.serves(self, location: Size) -> Bool {

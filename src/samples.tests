@@ -4,7 +4,7 @@ import ./grid { People }
 import ./plain
 import ./reception { Network }
 import ./scene { Antenna, Required, Scene }
-import ./scene_file { Model, Radio }
+import ./scene_file { Model, Radio, SpillRules }
 import ./survey
 import ./terrain { Point, Terrain }
 import ./tilts { Range, Tilt }
@@ -172,6 +172,14 @@ pub fn requiring_any_places(take town: Town, seed: u32) -> Town {
     Required { name: "place {i}", location: rng.below(town.people.cells.size) }
   })
 
+  town
+}
+
+// Gives a town an overlap of up to a few locations, and no limits.
+pub fn with_spill(take town: Town, seed: u32) -> Town {
+  var rng = random.new(u64(seed))
+  overlap_m = town.scene.terrain.cell_m * pick(edit rng, [0.0, 0.0, 0.5, 1.0, 3.0])
+  town.scene.spill = SpillRules { overlap_m: min(overlap_m, 100_000.0) }
   town
 }
 

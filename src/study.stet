@@ -1,10 +1,12 @@
 // A search, with a fresh survey of the town before it and after it.
 import parallel
 import ./audit
+import ./cells { Cells }
 import ./coverage { Census, Coverage }
 import ./packed { Packed }
 import ./scene { Required, Scene }
 import ./search { Change, replayed }
+import ./spill { Spill }
 import ./tally { Score }
 import ./tilts { Tilt }
 import ./survey
@@ -12,7 +14,13 @@ import ./survey
 pub data Study { before: Outcome, changes: List<Change>, after: Outcome }
 
 // `uncovered` names the required places that aren't served.
-pub data Outcome { tilts: List<Tilt>, services: Coverage, census: Census, uncovered: List<Text> }
+pub data Outcome {
+  tilts: List<Tilt>,
+  services: Coverage,
+  census: Census,
+  uncovered: List<Text>,
+  spill: Spill? = none,  // It's counted only if the scene asks for it.
+}
 
 fn Outcome.covers(self, place: Required) -> Bool { @services.at(place.location) is :served(_) }
 
@@ -70,9 +78,10 @@ pub fn Study.of(scene: Scene, people: Packed, cores: Int = 1) -> Study {
     panic("a change loses a required place")
   }
 
+  cells = scene.spill.map(rules => Cells.of(scene, rules.overlap_m))
   (before, after) = parallel.both_complete(
-    () => confirmed(scene, people, plan.first_tilts, plan.first_score),
-    () => confirmed(scene, people, plan.tilts, plan.score),
+    () => confirmed(scene, people, cells, plan.first_tilts, plan.first_score),
+    () => confirmed(scene, people, cells, plan.tilts, plan.score),
   )
 
   if scene.required.any(place => before.covers(place) and not after.covers(place)) {
@@ -83,7 +92,7 @@ pub fn Study.of(scene: Scene, people: Packed, cores: Int = 1) -> Study {
 }
 
 // Surveys the town, and panics unless that gives the score that the search went by.
-fn confirmed(scene: Scene, people: Packed, chosen: [Tilt], score: Score) -> Outcome {
+fn confirmed(scene: Scene, people: Packed, cells: Cells?, chosen: [Tilt], score: Score) -> Outcome {
   services = survey.of(scene, chosen)
   census = Census.of(services, people, scene.antennas.size)
   uncovered = scene.required
@@ -93,5 +102,6 @@ fn confirmed(scene: Scene, people: Packed, chosen: [Tilt], score: Score) -> Outc
     panic("the search's count differs from a fresh survey's")
   }
 
-  Outcome { tilts: copy chosen, services, census, uncovered }
+  spill = cells.map(known => Spill.of(known, services, people, scene.antennas.size))
+  Outcome { tilts: copy chosen, services, census, uncovered, spill }
 }
