@@ -34,12 +34,13 @@ Draw is cli.Cli { out as "--out FILE", tilt as "--tilt DEGREES" }
 Plan is cli.Cli { out as "--out FOLDER" }
 
 table Failure  | exit_code: u8 {
-  uncovered    | 1
+  falls_short  | 1
   bad_input    | 2
   cannot_write | 3
 }
 
-data Stop { failure: Failure, message: Text }
+// `more` has any messages that follow the first, each on a line of its own.
+data Stop { failure: Failure, message: Text, more: List<Text> = [] }
 
 fn bad_file(file: cli.File, problem: Str) -> Stop {
   Stop { failure: :bad_input, message: "{file.text()}: {problem}" }
@@ -116,6 +117,7 @@ data Results {
   after_map: Canvas,
   tilts_csv: Text,
   text: Text,
+  shortfalls: List<Text>,
 }
 
 // This takes the grids, so that their memory is free by the time that the maps are compressed.
@@ -131,7 +133,8 @@ fn Results.of(take site: Scene, take people: People) -> Results {
   )
 
   tilts_csv = report.tilts_csv(site, found)
-  Results { found, columns: people.columns, before_map, after_map, tilts_csv, text }
+  shortfalls = report.shortfalls(site, found.after)
+  Results { found, columns: people.columns, before_map, after_map, tilts_csv, text, shortfalls }
 }
 
 fn Results.save(self, output: Output, folder: Path) {
@@ -157,9 +160,8 @@ fn plan(scene_path: cli.File, heights_path: cli.File, people_path: cli.File, fol
   results = Results.of(site, people)
   _ = cores.map(Output.all, output => results.save(output, folder)) catch e { fail cannot_write(e) }
   print(results.text)
-  if not results.found.after.uncovered.is_empty() {
-    names = results.found.after.uncovered.join(", ")
-    fail Stop { failure: :uncovered, message: "these required places aren't covered: {names}" }
+  if results.shortfalls.first() is some(message) {
+    fail Stop { failure: :falls_short, message, more: copy results.shortfalls[1..] }
   }
 }
 
@@ -174,7 +176,8 @@ fn run(command: Command) {
 fn main() -> u8 {
   command = cli.read<Command>("tilt") catch e { return cli.report(e) }
   run(command) catch stop {
-    return io.report(stop.failure.exit_code, "tilt: {system.unquoted_line(stop.message)}")
+    for message in [stop.message] + stop.more { Log.line("tilt: {system.unquoted_line(message)}") }
+    return stop.failure.exit_code
   }
 
   0

@@ -138,6 +138,11 @@ fn plan_lane(antennas: [(Str, Int, Int)], places: [(Str, Int)], people: Str) -> 
       """
   })
 
+  plan_masts(masts, places, people)
+}
+
+// `fields` are any more that the scene has, each followed by a comma.
+fn plan_masts(masts: [Text], places: [(Str, Int)], people: Str, fields: Str = "") -> CommandResult {
   required = places.map(((name, east)) => """
     \{"name": "{name}", "east_m": {east}, "north_m": 150}
     """)
@@ -146,7 +151,7 @@ fn plan_lane(antennas: [(Str, Int, Int)], places: [(Str, Int)], people: Str) -> 
     """
       \{"cell_m": 100, "radio": \{"loss_exponent": 3.5}, "models": \{"sector": \{"horizontal_width": 65,
       "vertical_width": 6, "gain_dbi": 17, "min_tilt": 2, "max_tilt": 14, "tilt_step": 3}},
-      "masts": [{masts.join(",")}], "required": [{required.join(",")}]}
+      {fields} "masts": [{masts.join(",")}], "required": [{required.join(",")}]}
       """,
   )
 
@@ -390,5 +395,110 @@ test "places in one cell are each counted, and are named as given, in the scene'
     result = plan_lane([("West", 15, 2)], places, "0,10,0,100,0,0,0,0,0,0,0,0")
     expect result.stderr == "tilt: these required places aren't covered: Zoo, St Mary’s, Łódź\n"
     expect result.stdout.ends_with("0 of 5  2 of 5\n")
+  })
+}
+
+// A mast in the lane with one antenna, which faces east if it's at the west end, and otherwise
+// west. `fields` are any more that the antenna has, each after a comma.
+fn mast(name: Str, east: Int, power: Int, tilt: Int, fields: Str = "", height: Int = 30) -> Text {
+  """
+    \{"east_m": {east}, "north_m": 150, "height_m": {height}, "antennas": [\{"name": "{name}",
+    "model": "sector", "azimuth": {if east == 0 { 90 } else { 270 }}, "power_dbm": {power},
+    "tilt": {tilt} {fields}}]}
+    """
+}
+
+test "with no limit, spill is shown and stops no change" with scenarios {
+  scenarios.run(main, autostart: false, () => {
+    result = plan_masts(
+      [mast("West", 0, 40, 8), mast("East", 1200, 20, 5)],
+      [],
+      "100,300,50,100,50,100,300,100,0,10,300,0",
+      `"spill": {},`,
+    )
+    expect result == CommandResult {
+      stdout: """
+        Change  From  To  People served
+        West      8°  2°          1,400
+        East      5°  2°          1,410
+
+        Antenna      Beam  Tilt  Near edge  Center     Far edge        Width
+        West     65° x 6°    2°      343 m   859 m  off the map  off the map
+        East     65° x 6°    2°      343 m   859 m  off the map  off the map
+
+                                    Before   After
+        People served                1,310   1,410
+        Lost to interference           100       0
+        Signal too weak                  0       0
+        Required locations covered  0 of 0  0 of 0
+        Served by spill                300     710
+
+        Spill  Limit  Before  After
+        West    none     300    710
+        East    none       0      0
+
+        """,
+    }
+
+    expect read_file("maps/tilts.csv") == """
+      number,antenna,tilt_before,tilt_after,served_before,served_after,max_spill,spill_before,spill_after
+      1,West,8.00,2.00,1000,1410,,300,710
+      2,East,5.00,2.00,310,0,,0,0
+
+      """
+  })
+}
+
+test "an antenna's limit is refused in a scene without spill" with scenarios {
+  scenarios.run(main, autostart: false, () => {
+    result = plan_masts(
+      [mast("West", 0, 40, 5, `, "max_spill": 0`), mast("East", 1200, 30, 5)],
+      [],
+      "100,300,0,50,300,100,10,10,0,300,10,100",
+    )
+    expect result == refused("scene: West has a max_spill, but the scene has no spill")
+    expect run_command("beams scene heights") == result
+    expect run_command("draw scene heights West --out beam.png") == result
+  })
+}
+
+test "beams and draw show the same with spill as without" with scenarios {
+  with_street(() => {
+    write_file("limited", street.replace(`"required": []`, `"spill": {"max_spill": 0}`))
+    expect run_command("beams limited heights") == run_command("beams scene heights")
+    expect run_command("draw limited heights East --out limited.png") == CommandResult {}
+    expect run_command("draw scene heights East --out plain.png") == CommandResult {}
+    expect read_file_bytes("limited.png") == read_file_bytes("plain.png")
+  })
+}
+
+// Each antenna's beam passes over its own cell and lands in the other's. Nothing reaches the
+// clinic.
+test "uncovered places get a line, and then the antennas that are over their limits"
+    with scenarios {
+  scenarios.run(main, autostart: false, () => {
+    result = plan_masts(
+      [mast("Zoo", 0, 20, 11), mast("Ark", 200, 20, 11)],
+      [("Clinic", 1150)],
+      "1234,2,0,0,0,0,0,0,0,0,0,0",
+      `"spill": {"max_spill": 1},`,
+    )
+    expect result.exit_code == 1
+    expect result.stderr == """
+      tilt: these required places aren't covered: Clinic
+      tilt: these antennas spill over their limits: Zoo, Ark
+
+      """
+    expect result.stdout.starts_with(
+      "No change serves more people without losing a required location or spilling too much.\n"
+    )
+    expect result.stdout.ends_with("""
+      Served by spill              1,236   1,236
+
+      Spill  Limit  Before  After
+      Zoo        1       2      2
+      Ark        1   1,234  1,234
+
+      """)
   })
 }

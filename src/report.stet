@@ -4,6 +4,7 @@ import unicode
 import ./coverage { first_antenna_code, service_of }
 import ./footprint { Landing }
 import ./scene { Scene }
+import ./spill { Spill }
 import ./study { Outcome, Study }
 import ./tilts { Tilt }
 
@@ -37,16 +38,26 @@ pub fn meters_text(meters: F64?) -> Text {
 }
 
 pub fn study_text(scene: Scene, study: Study) -> Text {
-  [
+  var tables: List<Text> = [
     changes_table(scene, study),
     beams_table(scene, study.after.tilts),
     people_table(scene, study),
-  ].join("\n")
+  ]
+
+  if study.before.spill is some(before) and study.after.spill is some(after) {
+    tables.push(spill_table(scene, before, after))
+  }
+
+  tables.join("\n")
 }
 
 fn changes_table(scene: Scene, study: Study) -> Text {
   if study.changes.is_empty() {
-    return "No change serves more people with every required location covered.\n"
+    return if scene.spill is none {
+      "No change serves more people with every required location covered.\n"
+    } else {
+      "No change serves more people without losing a required location or spilling too much.\n"
+    }
   }
 
   var rows: List<List<Text>> = [["Change", "From", "To", "People served"]]
@@ -62,7 +73,7 @@ fn people_table(scene: Scene, study: Study) -> Text {
   (before, after) = (study.before.census, study.after.census)
   covered_before = scene.required.size - study.before.uncovered.size
   covered_after = scene.required.size - study.after.uncovered.size
-  rows: List<List<Text>> = [
+  var rows: List<List<Text>> = [
     ["", "Before", "After"],
     ["People served", before.served.with_commas(), after.served.with_commas()],
     ["Lost to interference", before.drowned.with_commas(), after.drowned.with_commas()],
@@ -74,21 +85,67 @@ fn people_table(scene: Scene, study: Study) -> Text {
     ],
   ]
 
+  if study.before.spill is some(first) and study.after.spill is some(last) {
+    rows.push(["Served by spill", first.total().with_commas(), last.total().with_commas()])
+  }
+
   unicode.format_table(rows, [:left, :right, :right])
+}
+
+fn spill_table(scene: Scene, before: Spill, after: Spill) -> Text {
+  var rows: List<List<Text>> = [["Spill", "Limit", "Before", "After"]]
+  for i, limit in scene.spill_limits() {
+    rows.push([
+      scene.antennas[i].name,
+      limit?.with_commas() else "none",
+      before.by_antenna[i].with_commas(),
+      after.by_antenna[i].with_commas(),
+    ])
+  }
+
+  unicode.format_table(rows, [:left, :right, :right, :right])
+}
+
+// A message for each way that the final tilts fall short of what the scene asks.
+pub fn shortfalls(scene: Scene, after: Outcome) -> List<Text> {
+  var messages = List<Text>()
+  if not after.uncovered.is_empty() {
+    messages.push("these required places aren't covered: {after.uncovered.join(", ")}")
+  }
+
+  names = after.over_limit(scene).map(antenna => scene.antennas[antenna].name)
+  if not names.is_empty() {
+    messages.push("these antennas spill over their limits: {names.join(", ")}")
+  }
+
+  messages
 }
 
 pub fn tilts_csv(scene: Scene, study: Study) -> Text {
   var out = csv.Writer.for_people(',', line_ending: :lf)
-  out.write_row(["number", "antenna", "tilt_before", "tilt_after", "served_before", "served_after"])
+  var header: List<Text> = [
+    "number", "antenna", "tilt_before", "tilt_after", "served_before", "served_after",
+  ]
+  if scene.spill is not none { header.append(["max_spill", "spill_before", "spill_after"]) }
+  out.write_row(header)
+
+  limits = scene.spill_limits()
   for i, antenna in scene.antennas {
-    out.write_row([
+    var row: List<Text> = [
       "{i + 1}",
       antenna.name,
       "{study.before.tilts[i].degrees}",
       "{study.after.tilts[i].degrees}",
       "{study.before.census.by_antenna[i]}",
       "{study.after.census.by_antenna[i]}",
-    ])
+    ]
+
+    if study.before.spill is some(before) and study.after.spill is some(after) {
+      limit = limits[i].map(most => "{most}") else ""
+      row.append([limit, "{before.by_antenna[i]}", "{after.by_antenna[i]}"])
+    }
+
+    out.write_row(row)
   }
 
   out.take_text()

@@ -2,6 +2,7 @@
 import ./cells { Cells }
 import ./coverage { Coverage }
 import ./packed { Packed }
+import ./scene_file { Limit }
 
 // `is_spilled` has an item for each location, whether or not anyone lives there.
 pub data Spill { is_spilled: List<Bool>, by_antenna: List<Int> }
@@ -21,3 +22,10 @@ pub fn Spill.of(cells: Cells, services: Coverage, people: Packed, antenna_count:
 }
 
 pub fn Spill.total(self) -> Int { @by_antenna.sum() }
+
+// How far a spill is over its limit.
+pub fn excess_of(spill: Int, limit: Limit?) -> Int {
+  if limit is some(most) and spill > most { spill - most } else { 0 }
+}
+
+expect [4, 5, 6].map(spill => excess_of(spill, 5)) == [0, 0, 1] and excess_of(6, none) == 0

@@ -6,7 +6,7 @@ import ./coverage { Census, Coverage }
 import ./packed { Packed }
 import ./scene { Required, Scene }
 import ./search { Change, replayed }
-import ./spill { Spill }
+import ./spill { Spill, excess_of }
 import ./tally { Score }
 import ./tilts { Tilt }
 import ./survey
@@ -23,6 +23,17 @@ pub data Outcome {
 }
 
 fn Outcome.covers(self, place: Required) -> Bool { @services.at(place.location) is :served(_) }
+
+// The numbers of the antennas that spill over their limits.
+pub fn Outcome.over_limit(self, scene: Scene) -> List<Size> {
+  some(spill) = @spill else return []
+  var antennas = List<Size>()
+  for antenna, limit in scene.spill_limits() {
+    if excess_of(spill.by_antenna[antenna], limit) > 0 { antennas.push(antenna) }
+  }
+
+  antennas
+}
 
 pub fn Study.of(scene: Scene, people: Packed, cores: Int = 1) -> Study {
   // The tilts that are reported are whole steps within their antennas' ranges.
