@@ -1,6 +1,7 @@
 // People, or required places, shared out among districts so that all cores can count them.
 import parallel
 import ./beam { Turn }
+import ./cells { Cells }
 import ./district { District, Home, tile_size }
 import ./estimate { Estimator }
 import ./group { Group, Shift }
@@ -25,6 +26,7 @@ pub fn Crowd.new(
   network: Network,
   terrain: Terrain,
   cores: Int,
+  counts_spill: Bool,
   count_in: pure fn(Size, Size) -> Size,
   homes_in: pure fn(Size, Size) -> List<Home>,
 ) -> Crowd {
@@ -38,7 +40,7 @@ pub fn Crowd.new(
   bands = deal_bands(rows, depth, district_count)
   sizes = bands.map(own => own.sum(((top, end)) => count_in(top, end).ceil_div(lanes)))
   room = sizes.max() else 0
-  var districts = List.filled(district_count, District())
+  var districts = List.filled(district_count, District(counts_spill))
   var groups = List.filled(district_count * room, Group {})
   parallel.each_index(district_count, number => {
     edit own = groups.chunk(number, room)
@@ -97,6 +99,24 @@ pub fn Crowd.shifts(self, network: Network, antenna: Size, turns: [Turn]) -> Lis
   }
 
   totals
+}
+
+// Returns each antenna's spill after each of `turns`, given its spill now.
+pub fn Crowd.spills_with(
+  self,
+  network: Network,
+  cells: Cells,
+  antenna: Size,
+  turns: [Turn],
+  now: [Int],
+) -> List<List<Int>> {
+  by_district = @by_district((district, groups) => {
+    district.spill_shifts(groups, network, cells, antenna, turns)
+  })
+
+  List.filled_by(turns.size, turn => {
+    List.filled_by(now.size, i => now[i] + by_district.sum(shifts => shifts[turn][i]))
+  })
 }
 
 // Returns an upper bound on how many each of `turns` would serve, in a fraction of the time.

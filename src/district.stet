@@ -4,8 +4,10 @@ import masks
 import ./beam { Block, Turn, max_shape_loss_db }
 import ./bounds { Beams, Between, Patch, Patches, Sweep }
 import ./ceiling { Ceilings }
+import ./cells { Cells }
 import ./estimate { Estimator }
 import ./group { Group, Level, Levels, Margins, Shift, level_at_least }
+import ./handover { Handovers }
 import ./lane_math { Row, exp2, for_each_lane, greater, lanes, log2, zeros }
 import ./reception { Network, octaves_per_db }
 import ./skyline { Skyline }
@@ -25,15 +27,17 @@ data Tile { first: Size, end: Size }
 data TileRow { patches: Patches, floor: Levels = [0; lanes], least_slack: Levels = [0; lanes] }
 
 // Its groups are kept by the crowd, which passes them to each method. `margins` has an item for
-// each.
+// each, and so has `locations` if the district counts spill.
 pub type District {
+  counts_spill: Bool,
+  locations: List<[Size; lanes]> = [],
   margins: List<Margins> = [],
   tiles: List<Tile> = [],
   rows: List<TileRow> = [],
   pub readonly served: Int = 0,
 }
 
-pub fn District.new() -> District { District {} }
+pub fn District.new(counts_spill: Bool) -> District { District { counts_spill } }
 
 // Homes that follow each other should be near each other.
 pub simd fn District.add(
@@ -56,8 +60,15 @@ pub simd fn District.add(
 
     first = @margins.size
     for i, block in blocks {
+      in_group = in_tile[i * lanes..].first_items(lanes)
       var people = [u32(0); lanes]
-      for k, home in in_tile[i * lanes..].first_items(lanes) { people[k] = home.people }
+      for k, home in in_group { people[k] = home.people }
+
+      if @counts_spill {
+        var locations = [Size(0); lanes]
+        for k, home in in_group { locations[k] = home.location }
+        @locations.push(locations)
+      }
 
       groups[first + i] = Group(network, block, loudest, people)
       @margins.push(Margins { slack: [0; lanes], served: 0 })
@@ -146,7 +157,7 @@ inline fn District.renew_margins(
   var lows = [i16.max_value(); lanes]
   for index in tile.first..tile.end {
     group = groups[index]
-    (was_served, margins) = (@margins[index].served, group.margins(network))
+    (was_served, margins) = (@margins[index].served, group.margins(network, @counts_spill))
     @margins[index] = margins
     for k in 0..lanes { lows[k] = min(lows[k], margins.slack[k]) }
 
@@ -175,6 +186,35 @@ pub fn District.shifts(
   })
 
   shifts
+}
+
+// Returns what each of `turns` would add to each antenna's spill.
+pub simd fn District.spill_shifts(
+  self,
+  groups: [Group],
+  network: Network,
+  cells: Cells,
+  antenna: Size,
+  turns: [Turn],
+) -> List<List<Int>> {
+  require @counts_spill
+
+  var handovers = Handovers(network, cells, antenna, turns)
+  var skyline = Skyline(network), rivals = List<u32>(), tile_end: Size = 0
+  for doubt in @doubts(network, antenna, turns) {
+    // The doubts come in the groups' order, so each tile's rivals are listed once.
+    if doubt.group >= tile_end {
+      tile = @tiles.partition_point(it => it.end <= doubt.group)
+      skyline.look(network, @rows[tile / lanes].patches.at(tile % lanes))
+      skyline.call_above(skyline.second_floor_dbm(), edit rivals)
+      rivals.retain(rival => rival != antenna)
+      tile_end = @tiles[tile].end
+    }
+
+    handovers.add(groups[doubt.group], @locations[doubt.group], doubt.mask, rivals)
+  }
+
+  handovers.shifts
 }
 
 // Returns an upper bound on how many more people each of `turns` would serve.

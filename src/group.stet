@@ -1,6 +1,6 @@
 // A block of locations that count toward a score, and what they hear at the present tilts.
 //
-// A score doesn't depend on which antenna serves a location, so a group doesn't know. An antenna's
+// Only spill depends on which antenna serves a location, so a group doesn't know. An antenna's
 // signal is recognized by its value, which comes out the same each time that it's worked out.
 import masks
 import ./beam { Beam, Block, Turn }
@@ -155,10 +155,11 @@ pub inline fn level_at_least(octaves: F32) -> Level {
 }
 
 // `served` has a bit for each location. None gains or loses its service until one antenna's signal
-// has moved by its `slack`.
+// has moved by its `slack`. With `minds_handovers`, none passes to another antenna until then
+// either.
 pub data Margins { slack: Levels, served: u32 }
 
-pub inline fn Group.margins(self, network: Network) -> Margins {
+pub inline fn Group.margins(self, network: Network, minds_handovers: Bool) -> Margins {
   // An interfering signal counts `min_ratio` times.
   per_signal = 1.0 / max(network.min_ratio, 1.0)
   var strongest = [0.0; lanes], margin = zeros
@@ -169,6 +170,11 @@ pub inline fn Group.margins(self, network: Network) -> Margins {
 
   for k in 0..lanes {
     margin[k] = lesser(margin[k], @strongest[k] - @receivers.min_signal[k])
+  }
+
+  // Where the strongest signal needn't stand out, another can take over with no break in service.
+  if minds_handovers {
+    for k in 0..lanes { margin[k] = lesser(margin[k], @strongest[k] - @runner_up[k]) }
   }
 
   // Rounding can be worth a few units.

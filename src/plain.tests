@@ -226,6 +226,15 @@ fn Ledger.score_where(self, is_served: fn(Listener) -> Bool) -> Score {
   Score { people_served, required_missed: missed.size, required_lost }
 }
 
+// Each antenna's spill at each of one antenna's tilts, if the others stay as they are.
+pub fn Ledger.spills_with(self, antenna: Size, choices: [Tilt]) -> List<List<Int>> {
+  var ledger = copy self
+  choices.map(tilt => {
+    ledger.turn(antenna, tilt)
+    ledger.spills()
+  })
+}
+
 // The antenna that serves a location from outside its mast's cell, if one does.
 pub fn Ledger.spiller(self, location: Size) -> Size? {
   listener = @listeners[location]

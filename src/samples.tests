@@ -183,6 +183,24 @@ pub fn with_spill(take town: Town, seed: u32) -> Town {
   town
 }
 
+// Gives a town limits too. They're near the spill that it starts with, so some antennas start over
+// theirs, some at them and some under. A low threshold lets two antennas hand people over directly.
+pub fn with_limits(take town: Town, seed: u32) -> Town {
+  var rng = random.new(u64(seed) + 1), limited = with_spill(town, seed)
+  if rng.chance(0.3) {
+    limited.scene.radio.min_sinr_db = pick(edit rng, [-10.0, -3.0, 0.0])
+  }
+
+  spills = plain.Ledger(limited, limited.scene.starting_tilts()).spills()
+  typical = limited.people.cells.sum() / (10 * spills.size)
+  for i, edit antenna in limited.scene.antennas {
+    choices = [0, spills[i] / 2, spills[i], spills[i] + typical, spills[i] + 4 * typical]
+    if i == 0 or rng.chance(0.8) { antenna.own_max_spill = pick(edit rng, choices) }
+  }
+
+  limited
+}
+
 // A town whose numbers come from all that a scene allows, and often from the very ends.
 pub fn random_oddity(seed: u32) -> Town {
   var rng = random.new(u64(seed))
@@ -282,6 +300,26 @@ pub fn on_the_brink(scene: Scene, chosen: [Tilt], location: Size, edit rng: rand
   }
 
   radio
+}
+
+// A power that brings an antenna's signal at a location to within a hair of the strongest other.
+pub fn rivaling_dbm(
+  scene: Scene,
+  chosen: [Tilt],
+  antenna: Size,
+  location: Size,
+  edit rng: random.Rng,
+) -> F64 {
+  var signals = List.filled_by(chosen.size, i => {
+    plain.signal_dbm(scene, scene.antennas[i], chosen[i], location)
+  })
+
+  own = signals.remove(antenna)
+  hair_db = pick(edit rng, [-1.0, 1.0]) * scaled(edit rng, 1e-6, 0.3)
+  (scene.antennas[antenna].power_dbm + (signals.max() else own) - own + hair_db).clamp(
+    -200.0,
+    100.0,
+  )
 }
 
 fn random_antenna(edit rng: random.Rng, terrain: Terrain) -> Antenna {

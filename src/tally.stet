@@ -1,10 +1,14 @@
 // Counts who would be served if one antenna were turned, without working out the others again.
 import ./beam { Turn }
+import ./cells { Cells }
 import ./crowd { Crowd }
 import ./district { Home }
 import ./packed { Packed }
 import ./reception { Network }
 import ./scene { Scene }
+import ./scene_file { Limit }
+import ./spill { Spill }
+import ./survey
 import ./tilts { Tilt }
 
 // A tilt that's being tried may miss required places that are covered now. Those are lost too.
@@ -37,6 +41,11 @@ pub type Tally {
   people: Crowd,
   required: Crowd,
   required_count: Size,
+
+  // Spill can change a score only if some antenna has a limit. Otherwise these are left empty.
+  cells: Cells?,
+  pub readonly limits: List<Limit?>,
+  pub readonly spills: List<Int>,
 }
   claim identical(@network.turns, @tilts.map(tilt => Turn.of(tilt)))
 
@@ -47,12 +56,21 @@ pub fn Tally.new(scene: Scene, people: Packed, cores: Int = 1) -> Tally {
 
   network = Network.of(scene, scene.starting_tilts())
   columns = scene.terrain.heights.columns
+  var cells: Cells? = none, limits = List<Limit?>(), spills = List<Int>()
+  if scene.spill is some(rules) and scene.spill_limits().any(limit => limit is not none) {
+    known = Cells.of(scene, rules.overlap_m)
+    services = survey.of(scene, scene.starting_tilts())
+    spills = Spill.of(known, services, people, scene.antennas.size).by_antenna
+    (cells, limits) = (known, scene.spill_limits())
+  }
+
   Tally {
     tilts: scene.starting_tilts(),
     people: Crowd(
       network,
       scene.terrain,
       cores,
+      counts_spill: cells is not none,
       (top, end) => people.count_nonzero(top * columns, end * columns),
       (top, end) => inhabited(people, columns, top, end),
     ),
@@ -60,11 +78,15 @@ pub fn Tally.new(scene: Scene, people: Packed, cores: Int = 1) -> Tally {
       network,
       scene.terrain,
       cores,
+      counts_spill: false,
       (top, end) => required_in(scene, top, end).size,
       (top, end) => required_in(scene, top, end),
     ),
     required_count: scene.required.size,
     network,
+    cells,
+    limits,
+    spills,
   }
 }
 
@@ -114,6 +136,12 @@ pub fn Tally.misses_with(self, antenna: Size, choices: [Tilt]) -> List<Misses> {
     .map(shift => Misses { missed: missed - shift.gained + shift.lost, lost: shift.lost })
 }
 
+// For each choice, what `spills` would be.
+pub fn Tally.spills_with(self, antenna: Size, choices: [Tilt]) -> List<List<Int>> {
+  some(cells) = @cells else return choices.map(_ => copy @spills)
+  @people.spills_with(@network, cells, antenna, choices.map(tilt => Turn.of(tilt)), @spills)
+}
+
 // An upper bound for each of `served_with`.
 pub fn Tally.ceilings(self, antenna: Size, choices: [Tilt]) -> List<Int> {
   @people.most_served_with(@network, antenna, choices.map(tilt => Turn.of(tilt)))
@@ -155,6 +183,7 @@ spec fn Tally.is_sound_with(self, antenna: Size, choices: [Tilt]) -> Bool {
 }
 
 pub fn Tally.turn(edit self, antenna: Size, tilt: Tilt) {
+  @spills = @spills_with(antenna, [tilt])[0]
   from = @network.turns[antenna]
   @tilts[antenna] = tilt
   @network.turn(antenna, Turn.of(tilt))

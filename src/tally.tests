@@ -2,10 +2,10 @@ import random
 import ./plain
 import ./samples {
   Town, any_scene, any_town, on_the_brink, csv_of, panel, random_city, random_region, random_town,
-  requiring_any_places, terrain_of, tilt_of,
+  requiring_any_places, rivaling_dbm, terrain_of, tilt_of, with_limits,
 }
-import ./scene { Required }
-import ./scene_file { Radio }
+import ./scene { Antenna, Required }
+import ./scene_file { Radio, SpillRules }
 import ./tilts { Range }
 import ./grid
 
@@ -177,5 +177,77 @@ test "a lone person on the brink of service is counted right, and is under the c
     tally.turn(antenna, tried)
     scene.antennas[antenna].tilt = tried
     expect tally.score().people_served == expected and tally == Tally(scene, Packed.of(people))
+  }
+}
+
+// Turns a few antennas at random. Before each turn, it checks the spills at that antenna's tilts.
+fn compare_spills_with_plain(town: Town, seed: u32) {
+  var rng = random.new(u64(seed)), ledger = plain.Ledger(town, town.scene.starting_tilts())
+  var tally = Tally(town.scene, town.people.cells, cores: 1 + rng.below(3))
+  for _ in 0..3 {
+    antenna = rng.below(town.scene.antennas.size)
+    choices =
+      rng.sample(tally.tilts[antenna].choices(), min(4, tally.tilts[antenna].choices().size))
+    expect tally.spills_with(antenna, choices) == ledger.spills_with(antenna, choices)
+
+    tally.turn(antenna, choices[0])
+    ledger.turn(antenna, choices[0])
+    expect tally.spills == ledger.spills()
+  }
+}
+
+test "after any turns, every antenna's spill at any tilt is the plain one" (seed: u32) {
+  compare_spills_with_plain(with_limits(any_town(seed), seed), seed)
+}
+
+test "in a region, every antenna's spill at any tilt is the plain one" {
+  set_time_limit(120s)
+  seed = u32(each(0..8))
+  compare_spills_with_plain(with_limits(random_region(seed), seed), seed)
+}
+
+// The first and the last are twins in the west, so their signals tie whenever their tilts do.
+test "when signals tie, the spill is that of the antenna that's listed first" {
+  twin = panel(0.0, 50.0, 90.0, tilt_of(4))
+  scene = Scene {
+    terrain: terrain_of(4, 1, 100.0, (_, _) => 0),
+    radio: Radio { min_sinr_db: -10.0 },
+    antennas: [twin, Antenna { ..panel(400.0, 50.0, 90.0, tilt_of(0)), power_dbm: -50.0 }, twin],
+    required: [],
+    spill: SpillRules { max_spill: 0 },
+  }
+
+  var tally = Tally(scene, Packed.of([0, 0, 0, 7]))
+  expect tally.spills_with(0, [tilt_of(3), tilt_of(4)]) == [[0, 0, 7], [7, 0, 0]]
+  expect tally.spills_with(2, [tilt_of(4), tilt_of(5)]) == [[7, 0, 0], [0, 0, 7]]
+
+  // Here the two that tie are both rivals of the one that turns.
+  var louder = copy scene
+  louder.antennas[1] = Antenna { ..panel(400.0, 50.0, 270.0, tilt_of(30)), power_dbm: 30.0 }
+  tally = Tally(louder, Packed.of([0, 0, 0, 7]))
+  expect tally.spills == [0, 0, 0] and tally.spills_with(1, [tilt_of(0)]) == [[7, 0, 0]]
+}
+
+// With the threshold far below, the person is served throughout, and only the antenna changes.
+test "a lone person on the brink of a handover is counted for the right antenna" (seed: u32) {
+  var rng = random.new(u64(seed)), scene = any_scene(seed)
+  scene.required = []
+  scene.spill = SpillRules { max_spill: 0 }
+  scene.radio = Radio { ..scene.radio, min_sinr_db: -60.0, min_signal_dbm: -200.0 }
+  for _ in 0..10 {
+    (home, antenna) = (rng.below(scene.terrain.heights.cells.size), rng.below(scene.antennas.size))
+    var chosen = scene.starting_tilts()
+    tried = rng.choice(chosen[antenna].choices()) else panic("a range has a tilt")
+    chosen[antenna] = tried
+    var near = copy scene
+    near.antennas[antenna].power_dbm = rivaling_dbm(scene, chosen, antenna, home, edit rng)
+
+    var expected = List.filled(chosen.size, 0)
+    if plain.exact_service(Network.of(near, chosen), near.terrain, home) is :served(server) {
+      expected[server] = Int(plain.outside_cells(near, home)[server])
+    }
+
+    people = Packed.of(near.terrain.locations().map(location => u32(location == home)))
+    expect Tally(near, people).spills_with(antenna, [tried]) == [expected]
   }
 }
