@@ -138,14 +138,15 @@ fn plan_lane(antennas: [(Str, Int, Int)], places: [(Str, Int)], people: Str) -> 
       """
   })
 
-  plan_masts(masts, places, people)
+  plan_masts(masts, places.map(((name, east)) => required_at(name, east)), people)
+}
+
+fn required_at(name: Str, east: Int, north: Int = 150) -> Text {
+  "\{\"name\": \"{name}\", \"east_m\": {east}, \"north_m\": {north}}"
 }
 
 // `fields` are any more that the scene has, each followed by a comma.
-fn plan_masts(masts: [Text], places: [(Str, Int)], people: Str, fields: Str = "") -> CommandResult {
-  required = places.map(((name, east)) => """
-    \{"name": "{name}", "east_m": {east}, "north_m": 150}
-    """)
+fn plan_masts(masts: [Text], required: [Text], people: Str, fields: Str = "") -> CommandResult {
   write_file(
     "scene",
     """
@@ -479,7 +480,7 @@ test "uncovered places get a line, and then the antennas that are over their lim
   scenarios.run(main, autostart: false, () => {
     result = plan_masts(
       [mast("Zoo", 0, 20, 11), mast("Ark", 200, 20, 11)],
-      [("Clinic", 1150)],
+      [required_at("Clinic", 1150)],
       "1234,2,0,0,0,0,0,0,0,0,0,0",
       `"spill": {"max_spill": 1},`,
     )
@@ -500,5 +501,224 @@ test "uncovered places get a line, and then the antennas that are over their lim
       Ark        1   1,234  1,234
 
       """)
+  })
+}
+
+test "an antenna may spill right up to its limit" with scenarios {
+  scenarios.run(main, autostart: false, () => {
+    result = plan_masts(
+      [mast("West", 0, 40, 8), mast("East", 1200, 30, 5)],
+      [],
+      "0,50,100,50,300,100,300,100,10,100,0,300",
+      `"spill": {"max_spill": 300},`,
+    )
+    expect result == CommandResult {
+      stdout: """
+        Change  From  To  People served
+        West      8°  5°          1,310
+
+        Antenna      Beam  Tilt  Near edge  Center  Far edge        Width
+        West     65° x 6°    5°      213 m   343 m     859 m  off the map
+        East     65° x 6°    5°      213 m   343 m     859 m  off the map
+
+                                    Before   After
+        People served                1,110   1,310
+        Lost to interference           300     100
+        Signal too weak                  0       0
+        Required locations covered  0 of 0  0 of 0
+        Served by spill                  0     300
+
+        Spill  Limit  Before  After
+        West     300       0    300
+        East     300       0      0
+
+        """,
+    }
+  })
+}
+
+test "a turn that would spill too much may be made after another antenna's" with scenarios {
+  scenarios.run(main, autostart: false, () => {
+    result = plan_masts(
+      [mast("West", 0, 40, 11), mast("East", 1200, 30, 11)],
+      [],
+      "10,300,10,10,50,300,10,100,0,50,10,100",
+      `"spill": {"max_spill": 100},`,
+    )
+    expect result == CommandResult {
+      stdout: """
+        Change  From  To  People served
+        East     11°  8°            650
+        West     11°  8°            850
+        East      8°  5°            940
+
+        Antenna      Beam  Tilt  Near edge  Center  Far edge        Width
+        West     65° x 6°    8°      154 m   213 m     343 m        275 m
+        East     65° x 6°    5°      213 m   343 m     859 m  off the map
+
+                                    Before   After
+        People served                  540     940
+        Lost to interference             0      10
+        Signal too weak                410       0
+        Required locations covered  0 of 0  0 of 0
+        Served by spill                  0       0
+
+        Spill  Limit  Before  After
+        West     100       0      0
+        East     100       0      0
+
+        """,
+    }
+  })
+}
+
+test "cells overlap, and a mast without antennas has none" with scenarios {
+  scenarios.run(main, autostart: false, () => {
+    result = plan_masts(
+      [
+        mast("West", 0, 40, 8),
+        mast("East", 1200, 30, 5),
+        `{"east_m": 500, "north_m": 150, "height_m": 30, "antennas": []}`,
+      ],
+      [],
+      "0,50,100,50,50,50,100,10,10,10,100,0",
+      `"spill": {"overlap_m": 100, "max_spill": 0},`,
+    )
+    expect result == CommandResult {
+      stdout: """
+        Change  From  To  People served
+        West      8°  5°            520
+
+        Antenna      Beam  Tilt  Near edge  Center  Far edge        Width
+        West     65° x 6°    5°      213 m   343 m     859 m  off the map
+        East     65° x 6°    5°      213 m   343 m     859 m  off the map
+
+                                    Before   After
+        People served                  430     520
+        Lost to interference           100      10
+        Signal too weak                  0       0
+        Required locations covered  0 of 0  0 of 0
+        Served by spill                  0       0
+
+        Spill  Limit  Before  After
+        West       0       0      0
+        East       0       0      0
+
+        """,
+    }
+  })
+}
+
+test "an antenna may start over its limit, and another's turn may cut its excess" with scenarios {
+  scenarios.run(main, autostart: false, () => {
+    result = plan_masts(
+      [mast("West", 0, 40, 8), mast("East", 1200, 20, 14)],
+      [],
+      "100,0,100,10,50,0,300,50,0,100,100,300",
+      `"spill": {"max_spill": 0},`,
+    )
+    expect result == CommandResult {
+      exit_code: 1,
+      stderr: "tilt: these antennas spill over their limits: West\n",
+      stdout: """
+        Change  From  To  People served
+        East     14°  5°          1,060
+
+        Antenna      Beam  Tilt  Near edge  Center  Far edge        Width
+        West     65° x 6°    8°      154 m   213 m     343 m        275 m
+        East     65° x 6°    5°      213 m   343 m     859 m  off the map
+
+                                    Before   After
+        People served                1,010   1,060
+        Lost to interference             0      50
+        Signal too weak                100       0
+        Required locations covered  0 of 0  0 of 0
+        Served by spill                350     300
+
+        Spill  Limit  Before  After
+        West       0     350    300
+        East       0       0      0
+
+        """,
+    }
+  })
+}
+
+test "an antenna's own limit counts, and any excess that's left exits with 1" with scenarios {
+  scenarios.run(main, autostart: false, () => {
+    result = plan_masts(
+      [mast("West", 0, 40, 5, `, "max_spill": 0`), mast("East", 1200, 30, 5)],
+      [],
+      "100,300,0,50,300,100,10,10,0,300,10,100",
+      `"spill": {"max_spill": 1000},`,
+    )
+    expect result == CommandResult {
+      exit_code: 1,
+      stderr: "tilt: these antennas spill over their limits: West\n",
+      stdout: """
+        No change serves more people without losing a required location or spilling too much.
+
+        Antenna      Beam  Tilt  Near edge  Center  Far edge        Width
+        West     65° x 6°    5°      213 m   343 m     859 m  off the map
+        East     65° x 6°    5°      213 m   343 m     859 m  off the map
+
+                                    Before   After
+        People served                1,270   1,270
+        Lost to interference            10      10
+        Signal too weak                  0       0
+        Required locations covered  0 of 0  0 of 0
+        Served by spill                 10      10
+
+        Spill  Limit  Before  After
+        West       0      10     10
+        East   1,000       0      0
+
+        """,
+    }
+
+    expect read_file("maps/tilts.csv") is some(csv)
+      and csv.contains(",0,10,10\n")
+      and csv.ends_with(",1000,0,0\n")
+    expect Output.all.all(output => read_file_bytes("maps/{output.file_name}") is not none)
+  })
+}
+
+test "a required place is gained while an antenna stays over its limit" with scenarios {
+  scenarios.run(main, autostart: false, () => {
+    result = plan_masts(
+      [mast("West", 0, 30, 2, height: 20), mast("East", 600, 40, 8)],
+      [required_at("Clinic", 1050), required_at("School", 50, north: 50)],
+      "0,100,10,100,10,50,50,0,50,10,100,0",
+      `"spill": {"max_spill": 0},`,
+    )
+    expect result == CommandResult {
+      exit_code: 1,
+      stderr: """
+        tilt: these required places aren't covered: Clinic
+        tilt: these antennas spill over their limits: East
+
+        """,
+      stdout: """
+        Change  From   To  People served
+        West      2°  14°            280
+        East      8°  11°            380
+
+        Antenna      Beam  Tilt  Near edge  Center  Far edge  Width
+        West     65° x 6°   14°       65 m    80 m     103 m  105 m
+        East     65° x 6°   11°      120 m   154 m     213 m  200 m
+
+                                    Before   After
+        People served                  270     380
+        Lost to interference           110       0
+        Signal too weak                100     100
+        Required locations covered  0 of 2  1 of 2
+        Served by spill                 10      10
+
+        Spill  Limit  Before  After
+        West       0       0      0
+        East       0      10     10
+
+        """,
+    }
   })
 }

@@ -199,18 +199,39 @@ pub fn Ledger.turn(edit self, antenna: Size, tilt: Tilt) {
 }
 
 pub fn Ledger.score(self) -> Score {
-  @score_where(listener => listener.is_served(listener.contest(), @network.min_ratio))
+  score = @score_where(listener => listener.is_served(listener.contest(), @network.min_ratio))
+  Score { ..score, excess: @excesses(@spills()).sum() }
 }
 
 // The score at each of an antenna's tilts, if the others stay as they are.
 pub fn Ledger.scores_with(self, antenna: Size, choices: [Tilt]) -> List<Score> {
   rest = @listeners.map(listener => listener.contest(without: antenna))
-  choices.map(tilt => {
+  var scores = choices.map(tilt => {
     turn = Turn.of(tilt)
     @score_where(listener => {
       power = listener.power_from(@network.beams[antenna], turn, @town.scene.terrain)
       listener.is_served(rest[listener.location].plus(power), @network.min_ratio)
     })
+  })
+
+  if @town.scene.spill is none { return scores }
+
+  before = @excesses(@spills())
+  for i, spills in @spills_with(antenna, choices) {
+    for other, excess in @excesses(spills) {
+      scores[i].excess += excess
+      scores[i].excess_raised += Int(excess > before[other])
+    }
+  }
+
+  scores
+}
+
+fn Ledger.excesses(self, spills: [Int]) -> List<Int> {
+  List.filled_by(spills.size, i => {
+    some(rules) = @town.scene.spill else return 0
+    limit = @town.scene.antennas[i].own_max_spill else rules.max_spill else return 0
+    max(spills[i] - limit, 0)
   })
 }
 
@@ -228,11 +249,30 @@ fn Ledger.score_where(self, is_served: fn(Listener) -> Bool) -> Score {
 
 // Each antenna's spill at each of one antenna's tilts, if the others stay as they are.
 pub fn Ledger.spills_with(self, antenna: Size, choices: [Tilt]) -> List<List<Int>> {
-  var ledger = copy self
-  choices.map(tilt => {
-    ledger.turn(antenna, tilt)
-    ledger.spills()
-  })
+  var spills = List.filled(choices.size, List.filled(@network.beams.size, 0))
+  turns = choices.map(tilt => Turn.of(tilt))
+  for location, listener in @listeners {
+    people = @town.people.cells.at(location)
+    if people == 0 { continue }
+
+    // Only the turning antenna and the first of the strongest others can be the strongest of all.
+    rest = listener.contest(without: antenna)
+    rival = @network.all.first_where(it => it != antenna and listener.powers[it] == rest.strongest)
+    for i, turn in turns {
+      power = listener.power_from(@network.beams[antenna], turn, @town.scene.terrain)
+      if not listener.is_served(rest.plus(power), @network.min_ratio) { continue }
+
+      var server = antenna
+      if rival is some(other)
+          and (power < rest.strongest or (power == rest.strongest and other < antenna)) {
+        server = other
+      }
+
+      if @is_outside[location][server] { spills[i][server] += people }
+    }
+  }
+
+  spills
 }
 
 // The antenna that serves a location from outside its mast's cell, if one does.

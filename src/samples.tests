@@ -110,11 +110,12 @@ pub fn random_city(seed: u32) -> Town {
 }
 
 // A network as it's really built: 33 to 150 sectors with 15 to 30 tilts each, on a shaken lattice
-// of masts. It has 2,000 to 6,000 locations, on rolling ground.
-pub fn random_region(seed: u32) -> Town {
+// of masts. It has 2,000 to 6,000 locations, on rolling ground. `shrink` divides both numbers.
+pub fn random_region(seed: u32, shrink: Int = 1) -> Town {
   var rng = random.new(u64(seed))
-  (columns, mast_count) = (rng.between(40, 200), rng.between(11, 50))
-  rows = rng.between(2000, 6000).ceil_div(columns)
+  (columns, mast_count) =
+    (rng.between(40, 200) / shrink.isqrt(), max(rng.between(11, 50) / shrink, 2))
+  rows = rng.between(2000, 6000).ceil_div(columns * shrink)
   (cell_m, hills) = (pick(edit rng, [10.0, 40.0, 150.0]), pick(edit rng, [0.0, 10.0, 60.0]))
   terrain = terrain_of(columns, rows, cell_m, (x, y) => {
     (hills * (F64(x) / 17.0).sin() * (F64(y) / 11.0).cos()).to_int_clamped()
@@ -183,12 +184,18 @@ pub fn with_spill(take town: Town, seed: u32) -> Town {
   town
 }
 
-// Gives a town limits too. They're near the spill that it starts with, so some antennas start over
-// theirs, some at them and some under. A low threshold lets two antennas hand people over directly.
+// Gives a town limits too. They're all 0, or near the spill that it starts with, so some antennas
+// start over theirs, some at them and some under. A low threshold lets two antennas hand people
+// over directly.
 pub fn with_limits(take town: Town, seed: u32) -> Town {
   var rng = random.new(u64(seed) + 1), limited = with_spill(town, seed)
   if rng.chance(0.3) {
     limited.scene.radio.min_sinr_db = pick(edit rng, [-10.0, -3.0, 0.0])
+  }
+
+  if rng.chance(0.4) {
+    limited.scene.spill = SpillRules { max_spill: 0 }
+    return limited
   }
 
   spills = plain.Ledger(limited, limited.scene.starting_tilts()).spills()

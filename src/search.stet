@@ -14,10 +14,13 @@ pub type Plan {
   pub readonly changes: List<Change>,
   pub readonly tilts: List<Tilt>,
   pub readonly score: Score,
+  pub readonly spills: List<Int>,  // Each antenna's at the end. It's empty if none has a limit.
 }
-  // Each change serves more people than were served just before it, and loses no required place.
+  // Each change serves more people than were served just before it, loses no required place and
+  // raises no antenna's excess.
   claim every i, change in @changes {
     change.score.required_lost == 0
+      and change.score.excess_raised == 0
       and change.score.required_missed <= score_after(@first_score, @changes, i).required_missed
       and change.score.people_served > score_after(@first_score, @changes, i).people_served
   }
@@ -56,12 +59,13 @@ fn is_acceptable(now: Score, proposed: Score) -> Bool {
 
   proposed.people_served > now.people_served
     and proposed.required_lost == 0
+    and proposed.excess_raised == 0
     and proposed.required_missed <= now.required_missed
 }
 
-// Returns the position of the acceptable choice that covers the most required places, and then
-// serves the most people. A tie goes to the smallest turn from `current`, and then to the choice
-// that comes first.
+// Returns the position of the acceptable choice that covers the most required places, then leaves
+// the least excess, and then serves the most people. A tie goes to the smallest turn from
+// `current`, and then to the choice that comes first.
 fn best_choice(now: Score, current: Tilt, choices: [Tilt], scores: [Score]) -> Size? {
   require scores.size == choices.size
   claim (result is none) == every score in scores { not is_acceptable(now, score) }
@@ -77,8 +81,10 @@ fn best_choice(now: Score, current: Tilt, choices: [Tilt], scores: [Score]) -> S
     if best is some(held) {
       if score.required_missed > scores[held].required_missed { continue }
       covers_as_many = score.required_missed == scores[held].required_missed
-      if covers_as_many and score.people_served < scores[held].people_served { continue }
-      is_tie = covers_as_many and score.people_served == scores[held].people_served
+      if covers_as_many and score.excess > scores[held].excess { continue }
+      is_as_clean = covers_as_many and score.excess == scores[held].excess
+      if is_as_clean and score.people_served < scores[held].people_served { continue }
+      is_tie = is_as_clean and score.people_served == scores[held].people_served
       if is_tie and current.distance_to(choices[i]) >= current.distance_to(choices[held]) {
         continue
       }
@@ -156,6 +162,7 @@ fn Plan.make(edit self, edit tally: Tally, change: Change) {
 
   @tilts[change.antenna] = change.to
   @score = change.score
+  @spills = tally.spills
   @changes.push(change)
 }
 
@@ -216,7 +223,14 @@ fn settle(edit tally: Tally) -> Plan {
   }
 
   (start, score) = (copy tally.tilts, tally.score())
-  var plan = Plan { first_tilts: start, first_score: score, changes: [], tilts: start, score }
+  var plan = Plan {
+    first_tilts: start,
+    first_score: score,
+    changes: [],
+    tilts: start,
+    score,
+    spills: tally.spills,
+  }
 
   spec has_chance = is_sound(tally)
     and any i, tilt in start { can_cover_all(tally, i, tilt, score) }

@@ -2,10 +2,10 @@ import ./grid
 import ./plain
 import ./samples {
   Town, any_town, csv_of, panel, random_city, random_oddity, random_region, random_town,
-  requiring_any_places, terrain_of, tilt_of,
+  requiring_any_places, terrain_of, tilt_of, with_limits,
 }
 import ./scene { Antenna, Required }
-import ./scene_file { Radio }
+import ./scene_file { Radio, SpillRules }
 import ./tilts { Range }
 
 // Goes round the antennas until a whole round changes nothing, and scores every tilt everywhere.
@@ -27,12 +27,13 @@ fn plain_search(town: Town, needs_every_place: Bool) -> List<Change> {
 
       allowed = trials.filter(it => {
         places = if needs_every_place { it.score.required_missed } else { it.score.required_lost }
-        it.score.people_served > served_now and places == 0
+        it.score.people_served > served_now and places == 0 and it.score.excess_raised == 0
       })
 
       ranked = allowed.sorted_by(it => {
         (
           it.score.required_missed,
+          it.score.excess,
           -it.score.people_served,
           (it.to.degrees.units - from.degrees.units).abs(),
           it.to.degrees.units,
@@ -90,6 +91,52 @@ test "it does so too in a region where places start uncovered" {
   expect compare_with_plain(town) >= 30
 }
 
+// Half of these have places that start uncovered too. A small town seldom has an excess to
+// cut, so some are small regions.
+fn limited_town(seed: u32) -> Town {
+  town = if seed % 5 < 2 { random_region(seed, shrink: 12) } else { any_town(seed) }
+  with_limits(if seed % 2 == 0 { town } else { requiring_any_places(town, seed) }, seed)
+}
+
+test "it does so too where spill is limited" (seed: u32) {
+  set_time_limit(120s)
+  _ = compare_with_plain(limited_town(seed))
+}
+
+test "it does so too in a region where spill is limited" {
+  set_time_limit(300s)
+  seed = u32(each(1, 2))
+  expect compare_with_plain(with_limits(random_region(seed), seed)) >= 10
+}
+
+test "no change takes a spill over its limit, or raises one that's over already" (seed: u32) {
+  town = limited_town(seed)
+  var ledger = plain.Ledger(town, town.scene.starting_tilts())
+  for change in plan(town.scene, town.people.cells).changes {
+    before = ledger.spills()
+    ledger.turn(change.antenna, change.to)
+    for i, spill in ledger.spills() {
+      limit = town.scene.spill_limits()[i] else continue
+      expect spill <= limit or spill <= before[i]
+    }
+  }
+}
+
+test "the random limits often alter the plan, and their excess is often cut" {
+  set_time_limit(120s)
+  var altered = 0, cut = 0
+  for seed in 0..100 {
+    town = limited_town(u32(seed))
+    found = plan(town.scene, town.people.cells)
+    altered += Int(
+      found.tilts != plan(Scene { ..town.scene, spill: none }, town.people.cells).tilts
+    )
+    cut += Int(found.score.excess < found.first_score.excess)
+  }
+
+  expect altered >= 10 and cut >= 10
+}
+
 test "no change loses a covered place, and each serves more people" (seed: u32) {
   town = requiring_any_places(any_town(seed), seed)
   var ledger = plain.Ledger(town, town.scene.starting_tilts())
@@ -110,6 +157,7 @@ test "the whole plan is the same on any number of cores" {
   town.scene.terrain = terrain_of(columns, rows, town.scene.terrain.cell_m / 2.0, (_, _) => 0)
   town.people = grid.read_people(csv_of(columns, rows, (column, row) => 1 + column * row % 9))
   town.scene.required = []
+  if each(false, true) { town = with_limits(town, 1) }
 
   alone = plan(town.scene, town.people.cells, cores: 1)
   expect alone.changes.size >= 30
@@ -169,6 +217,28 @@ test "the best tilt is found even if another one's ceiling is higher" {
   expect found.changes.map(change => "{change.to}") == ["7°"]
 }
 
+// A silent mast's cell has the last two locations, so the strip's own antenna spills there. From 6°
+// it gives up the last, from 7° it gains the first, and from 9° it gives up the third.
+fn limited_strip(people: Str, required: [Size], limit: Size) -> Town {
+  var town = strip(people, required)
+  still = tilt_of(0, Range { low: 0, high: 0, step: 1 })
+  town.scene.antennas.push(Antenna { ..panel(800.0, 100.0, 90.0, still), power_dbm: -200.0 })
+  town.scene.spill = SpillRules { max_spill: limit }
+  town
+}
+
+test "the least excess is chosen before the most people, but no place is lost for it" {
+  expect outcome(limited_strip("100,10,10,10", [], 10)) == "7° serves 120, misses 0"
+  expect outcome(limited_strip("100,10,10,10", [], 9)) == "9° serves 110, misses 0"
+
+  expect outcome(limited_strip("100,10,10,10", [2], 9)) == "7° serves 120, misses 0"
+}
+
+test "a tilt that cuts the excess but gains no people isn't taken" {
+  expect outcome(limited_strip("20,10,10,10", [], 0)) == "7° serves 40, misses 0"
+  expect outcome(limited_strip("10,10,10,10", [], 0)) == "0° serves 30, misses 0"
+}
+
 test "the random towns give the search something to do" {
   towns = List.filled_by(40, seed => random_town(u32(seed)))
   counts = towns.map(town => plan(town.scene, town.people.cells).changes.size)
@@ -203,4 +273,16 @@ test "in a crowded town, the search comes back to antennas that it has turned" {
   changes = plan(town.scene, town.people.cells).changes
   expect Set.of(changes.map(change => change.antenna)).size < changes.size
   expect changes == plain_changes(town)
+}
+
+test "the most places are chosen before the least excess" {
+  now = Score { people_served: 0, required_missed: 2, excess: 9 }
+  scores = [
+    Score { people_served: 9, required_missed: 2, excess: 0 },
+    Score { people_served: 1, required_missed: 1, excess: 8 },
+    Score { people_served: 5, required_missed: 1, excess: 9 },
+    Score { people_served: 9, required_missed: 0, excess: 1, excess_raised: 1 },
+  ]
+
+  expect best_choice(now, tilt_of(0), [tilt_of(1), tilt_of(2), tilt_of(3), tilt_of(4)], scores) == 1
 }

@@ -1,12 +1,12 @@
 // Scores only those of an antenna's tilts that their ceilings don't rule out.
-import ./tally { Score, Tally }
+import ./tally { Faults, Score, Tally }
 import ./tilts { Tilt }
 
 // One of an antenna's choices, by its position, and the score that it would have.
 pub data Trial { choice: Size, score: Score }
 
 // A choice that hasn't been scored yet.
-data Hope { choice: Size, ceiling: Int, required_missed: Int }
+data Hope { choice: Size, ceiling: Int, required_missed: Int, excess: Int }
 
 // About how far a ceiling is above its score. Only speed depends on this.
 const usual_excess = 3
@@ -28,7 +28,8 @@ pub fn of(tally: Tally, antenna: Size, choices: [Tilt], now: Score) -> List<Tria
     }
   }
 
-  // Those that miss more places count only if none that misses fewer serves more people than now.
+  // Those that miss more places, or as many with more excess, count only if none of the better ones
+  // serves more people than now.
   var hopes = hopes_among(tally, antenna, choices, now)
   while hopes.map(hope => hope.required_missed).min() is some(fewest) {
     invariant every hope in hopes {
@@ -43,13 +44,15 @@ pub fn of(tally: Tally, antenna: Size, choices: [Tilt], now: Score) -> List<Tria
       }
     }
 
-    rivals = hopes.filter(hope => hope.required_missed == fewest)
+    covering = hopes.filter(hope => hope.required_missed == fewest)
+    least = covering.map(hope => hope.excess).min() else panic("one misses the fewest")
+    rivals = covering.filter(hope => hope.excess == least)
     trials = most_serving(tally, antenna, choices, rivals, now)
     if trials.any(trial => trial.score.people_served > now.people_served) {
       return trials.sorted_by(trial => trial.choice)
     }
 
-    hopes.retain(hope => hope.required_missed > fewest)
+    hopes.retain(hope => hope.required_missed > fewest or hope.excess > least)
   }
 
   []
@@ -65,8 +68,9 @@ fn most_serving(
 ) -> List<Trial> {
   proved require every hope in rivals { is_true_hope(tally, antenna, choices, hope) }
   claim every trial in result {
-    is_true_trial(tally, antenna, choices, trial)
-      and any hope in rivals { hope.required_missed == trial.score.required_missed }
+    is_true_trial(tally, antenna, choices, trial) and any hope in rivals {
+      hope.required_missed == trial.score.required_missed and hope.excess == trial.score.excess
+    }
   }
 
   claim if tally.is_sound_for(antenna) {
@@ -105,10 +109,12 @@ fn most_serving(
   trials
 }
 
-// A choice that loses a required place is never listed, since its score would rule others out.
+// A choice that loses a required place or raises an excess is never listed, since its score would
+// rule others out.
 pub spec fn is_true_trial(tally: Tally, antenna: Size, choices: [Tilt], trial: Trial) -> Bool {
   trial.choice < choices.size
     and trial.score.required_lost == 0
+    and trial.score.excess_raised == 0
     and if tally.is_sound_for(antenna) {
       trial.score == tally.score_with(antenna, choices[trial.choice])
     }
@@ -120,11 +126,14 @@ spec fn is_true_hope(tally: Tally, antenna: Size, choices: [Tilt], hope: Hope) -
       score = tally.score_with(antenna, choices[hope.choice])
       score.people_served <= hope.ceiling
         and score.required_missed == hope.required_missed
+        and score.excess == hope.excess
         and score.required_lost == 0
+        and score.excess_raised == 0
     }
 }
 
-// The choices that may serve more people than now, and that do as well by the required places.
+// The choices that may serve more people than now, and that do as well by the required places and
+// the limits.
 fn hopes_among(tally: Tally, antenna: Size, choices: [Tilt], now: Score) -> List<Hope> {
   claim every hope in result {
     is_true_hope(tally, antenna, choices, hope) and hope.required_missed <= now.required_missed
@@ -152,17 +161,18 @@ fn hopes_among(tally: Tally, antenna: Size, choices: [Tilt], now: Score) -> List
 
   if promising.is_empty() { return [] }
 
-  misses = tally.misses_with(antenna, promising.map(choice => choices[choice]))
+  faults = tally.faults_with(antenna, promising.map(choice => choices[choice]))
   var hopes = List<Hope>()
   for i, choice in promising {
     invariant every k in 0..i {
-      if misses[k].lost == 0 and misses[k].missed <= now.required_missed {
+      if faults[k].lost == 0 and faults[k].raised == 0 and faults[k].missed <= now.required_missed {
         any hope in hopes { hope.choice == promising[k] }
       }
     }
 
-    if misses[i].lost == 0 and misses[i].missed <= now.required_missed {
-      hopes.push(Hope { choice, ceiling: ceilings[choice], required_missed: misses[i].missed })
+    Faults { missed, lost, excess, raised } = faults[i]
+    if lost == 0 and raised == 0 and missed <= now.required_missed {
+      hopes.push(Hope { choice, ceiling: ceilings[choice], required_missed: missed, excess })
     }
   }
 
@@ -175,12 +185,17 @@ fn try_out(tally: Tally, antenna: Size, choices: [Tilt], hopes: [Hope]) -> List<
   claim every i, trial in result {
     trial.choice == hopes[i].choice
       and trial.score.required_missed == hopes[i].required_missed
+      and trial.score.excess == hopes[i].excess
       and is_true_trial(tally, antenna, choices, trial)
   }
 
   served = tally.served_with(antenna, hopes.map(hope => choices[hope.choice]))
   List.filled_by(hopes.size, i => Trial {
     choice: hopes[i].choice,
-    score: Score { people_served: served[i], required_missed: hopes[i].required_missed },
+    score: Score {
+      people_served: served[i],
+      required_missed: hopes[i].required_missed,
+      excess: hopes[i].excess,
+    },
   })
 }

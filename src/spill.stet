@@ -24,8 +24,41 @@ pub fn Spill.of(cells: Cells, services: Coverage, people: Packed, antenna_count:
 pub fn Spill.total(self) -> Int { @by_antenna.sum() }
 
 // How far a spill is over its limit.
+pub spec fn excess(spill: Int, limit: Limit?) -> Int {
+  if limit is some(most) { max(spill - most, 0) } else { 0 }
+}
+
 pub fn excess_of(spill: Int, limit: Limit?) -> Int {
+  claim result == excess(spill, limit)
+
   if limit is some(most) and spill > most { spill - most } else { 0 }
 }
 
 expect [4, 5, 6].map(spill => excess_of(spill, 5)) == [0, 0, 1] and excess_of(6, none) == 0
+
+// No antenna's spill ends over its limit, unless it was over already and hasn't risen.
+pub spec fn keeps_limits(limits: [Limit?], before: [Int], after: [Int]) -> Bool {
+  before.size == limits.size and after.size == limits.size and every i, limit in limits {
+    if limit is some(most) { after[i] <= most or after[i] <= before[i] }
+  }
+}
+
+// All the antennas' excess after a change, and how many of them have more than before it.
+pub data Excess { total: Int, raised: Int }
+
+pub fn Excess.of(limits: [Limit?], before: [Int], after: [Int]) -> Excess {
+  require before.size == limits.size, after.size == limits.size
+  claim result.total == range_list(0, limits.size).sum(i => excess(after[i], limits[i]))
+  claim (result.raised == 0) == keeps_limits(limits, before, after)
+
+  var total = 0, raised = 0
+  for i, limit in limits {
+    total += excess_of(after[i], limit)
+    raised += Int(excess_of(after[i], limit) > excess_of(before[i], limit))
+  }
+
+  Excess { total, raised }
+}
+
+// One antenna's excess can't be traded for another's, however much less there'd be in all.
+expect Excess.of([0, 5, none], [100, 5, 0], [0, 6, 900]) == Excess { total: 1, raised: 1 }

@@ -6,7 +6,7 @@ import ./coverage { Census, Coverage }
 import ./packed { Packed }
 import ./scene { Required, Scene }
 import ./search { Change, replayed }
-import ./spill { Spill, excess_of }
+import ./spill { Excess, Spill, excess_of, keeps_limits }
 import ./tally { Score }
 import ./tilts { Tilt }
 import ./survey
@@ -84,6 +84,11 @@ pub fn Study.of(scene: Scene, people: Packed, cores: Int = 1) -> Study {
     if result.before.covers(place) { result.after.covers(place) }
   }
 
+  // Nor does any antenna's spill go over its limit, or rise if it was over already.
+  claim if result.before.spill is some(first) and result.after.spill is some(last) {
+    keeps_limits(scene.spill_limits(), first.by_antenna, last.by_antenna)
+  }
+
   plan = search.plan(scene, people, cores)
   if not audit.keeps_places_covered(scene, plan.changes) {
     panic("a change loses a required place")
@@ -97,6 +102,17 @@ pub fn Study.of(scene: Scene, people: Packed, cores: Int = 1) -> Study {
 
   if scene.required.any(place => before.covers(place) and not after.covers(place)) {
     panic("a fresh survey shows that a required place was lost")
+  }
+
+  if before.spill is some(first) and after.spill is some(last) {
+    // The search adds up each change's difference, so a wrong one would still show here.
+    if not plan.spills.is_empty() and plan.spills != last.by_antenna {
+      panic("the search's spill differs from a fresh survey's")
+    }
+
+    if Excess.of(scene.spill_limits(), first.by_antenna, last.by_antenna).raised != 0 {
+      panic("a fresh survey shows that an antenna's excess was raised")
+    }
   }
 
   Study { before, changes: plan.changes, after }

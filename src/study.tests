@@ -1,8 +1,13 @@
 import ./plain
-import ./samples { any_town, with_spill }
+import ./samples { any_town, with_limits, with_spill }
 
 test "the spill before and after is what those tilts give, at every location" (seed: u32) {
-  town = with_spill(any_town(seed), seed)
+  town = if seed % 2 == 0 {
+    with_spill(any_town(seed), seed)
+  } else {
+    with_limits(any_town(seed), seed)
+  }
+
   found = Study.of(town.scene, town.people.cells)
   for outcome in [found.before, found.after] {
     ledger = plain.Ledger(town, outcome.tilts)

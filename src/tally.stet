@@ -7,31 +7,47 @@ import ./packed { Packed }
 import ./reception { Network }
 import ./scene { Scene }
 import ./scene_file { Limit }
-import ./spill { Spill }
+import ./spill { Excess, Spill }
 import ./survey
 import ./tilts { Tilt }
 
 // A tilt that's being tried may miss required places that are covered now. Those are lost too.
-pub data Score { people_served: Int, required_missed: Int, required_lost: Int = 0 }
+// `excess` is all the antennas', and `excess_raised` counts those that have more of it than now.
+pub data Score {
+  people_served: Int,
+  required_missed: Int,
+  required_lost: Int = 0,
+  excess: Int = 0,
+  excess_raised: Int = 0,
+}
 
-// The part of a score that's about the required places.
-pub data Misses { missed: Int, lost: Int }
+// The part of a score that's about the required places and the limits on spill.
+pub data Faults { missed: Int, lost: Int, excess: Int, raised: Int }
 
-pub fn Score.of(people_served: Int, misses: Misses) -> Score {
-  Score { people_served, required_missed: misses.missed, required_lost: misses.lost }
+pub fn Score.of(people_served: Int, faults: Faults) -> Score {
+  Score {
+    people_served,
+    required_missed: faults.missed,
+    required_lost: faults.lost,
+    excess: faults.excess,
+    excess_raised: faults.raised,
+  }
 }
 
 // The rule for a change.
 pub spec fn Score.improves_on(self, before: Score) -> Bool {
   @people_served > before.people_served
     and @required_lost == 0
+    and @excess_raised == 0
     and @required_missed <= before.required_missed
 }
 
-// The rule for choosing between changes: the required places come first, and then the people.
+// The rule for choosing between changes: the required places come first, then the excess, and then
+// the people.
 pub spec fn Score.outranks(self, other: Score) -> Bool {
-  @required_missed < other.required_missed
-    or (@required_missed == other.required_missed and @people_served > other.people_served)
+  if @required_missed != other.required_missed { return @required_missed < other.required_missed }
+  if @excess != other.excess { return @excess < other.excess }
+  @people_served > other.people_served
 }
 
 // Only the locations that have people or are required can change a score, so no others are kept.
@@ -119,7 +135,11 @@ fn required_in(scene: Scene, top: Size, end: Size) -> List<Home> {
 }
 
 pub fn Tally.score(self) -> Score {
-  Score { people_served: @people.served(), required_missed: @required_count - @required.served() }
+  Score {
+    people_served: @people.served(),
+    required_missed: @required_count - @required.served(),
+    excess: Excess.of(@limits, @spills, @spills).total,
+  }
 }
 
 // For each choice, how many people would be served if the other antennas stayed as they are.
@@ -129,11 +149,20 @@ pub fn Tally.served_with(self, antenna: Size, choices: [Tilt]) -> List<Int> {
     .map(shift => served + shift.gained - shift.lost)
 }
 
-// For each choice, how many required places wouldn't be, and how many of those are now.
-pub fn Tally.misses_with(self, antenna: Size, choices: [Tilt]) -> List<Misses> {
+// For each choice, the rest of its score.
+pub fn Tally.faults_with(self, antenna: Size, choices: [Tilt]) -> List<Faults> {
   missed = @required_count - @required.served()
-  @required.shifts(@network, antenna, choices.map(tilt => Turn.of(tilt)))
-    .map(shift => Misses { missed: missed - shift.gained + shift.lost, lost: shift.lost })
+  shifts = @required.shifts(@network, antenna, choices.map(tilt => Turn.of(tilt)))
+  spills = @spills_with(antenna, choices)
+  List.filled_by(choices.size, i => {
+    (shift, excess) = (shifts[i], Excess.of(@limits, @spills, spills[i]))
+    Faults {
+      missed: missed - shift.gained + shift.lost,
+      lost: shift.lost,
+      excess: excess.total,
+      raised: excess.raised,
+    }
+  })
 }
 
 // For each choice, what `spills` would be.
@@ -155,7 +184,7 @@ pub spec fn Tally.score_with(self, antenna: Size, tilt: Tilt) -> Score {
 
 // To a proof, this is none if it panics.
 fn Tally.count_alone(self, antenna: Size, tilt: Tilt) -> Score? {
-  Score.of(@served_with(antenna, [tilt])[0], @misses_with(antenna, [tilt])[0])
+  Score.of(@served_with(antenna, [tilt])[0], @faults_with(antenna, [tilt])[0])
 }
 
 // What the proofs suppose of the bounds and the estimates, and only tests check: a tilt's counts
@@ -170,16 +199,20 @@ spec fn Tally.is_sound_with(self, antenna: Size, choices: [Tilt]) -> Bool {
     counts == scores.map(score => score.people_served)
   }
 
-  counts_places = if @misses_with(antenna, choices) returns counts {
-    counts
-      == scores.map(score => Misses { missed: score.required_missed, lost: score.required_lost })
+  counts_faults = if @faults_with(antenna, choices) returns counts {
+    counts == scores.map(score => Faults {
+      missed: score.required_missed,
+      lost: score.required_lost,
+      excess: score.excess,
+      raised: score.excess_raised,
+    })
   }
 
   ceilings_hold = if @ceilings(antenna, choices) returns ceilings {
     ceilings.size == scores.size and every i, score in scores { score.people_served <= ceilings[i] }
   }
 
-  counts_people and counts_places and ceilings_hold
+  counts_people and counts_faults and ceilings_hold
 }
 
 pub fn Tally.turn(edit self, antenna: Size, tilt: Tilt) {

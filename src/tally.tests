@@ -11,8 +11,8 @@ import ./grid
 
 // Scores every choice, with none ruled out by its ceiling.
 fn Tally.scores_with(self, antenna: Size, choices: [Tilt]) -> List<Score> {
-  (served, misses) = (@served_with(antenna, choices), @misses_with(antenna, choices))
-  List.filled_by(choices.size, i => Score.of(served[i], misses[i]))
+  (served, faults) = (@served_with(antenna, choices), @faults_with(antenna, choices))
+  List.filled_by(choices.size, i => Score.of(served[i], faults[i]))
 }
 
 // Turns a few antennas at random. Before each turn, it checks that antenna's scores and ceilings.
