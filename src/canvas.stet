@@ -61,6 +61,16 @@ pub fn Canvas.paint(edit self, area: Area, color: fn(Int, Int) -> Color) {
   }
 }
 
+// Mixes a color into each pixel of the area, by the share that its position within the area gets.
+pub fn Canvas.tint(edit self, area: Area, color: Color, share_at: fn(Int, Int) -> F64) {
+  for y in max(area.top, 0)..min(area.top + area.height, @height) {
+    for x in max(area.left, 0)..min(area.left + area.width, @width) {
+      share = share_at(x - area.left, y - area.top)
+      if share > 0.0 { @set(x, y, @at(x, y).mix(color, share)) }
+    }
+  }
+}
+
 // Colors the area's rows on all cores. `color_row` gets a row's position within the area, and the
 // red, green and blue bytes of its pixels.
 pub inline fn Canvas.paint_rows(edit self, area: Area, color_row: pure fn(Int, edit [u8])) {

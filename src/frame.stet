@@ -129,6 +129,26 @@ pub fn Frame.outline(self, edit page: Canvas, holds: fn([Point]) -> List<Bool>) 
   }
 }
 
+// Draws the borders between regions, one pixel wide. `regions_along(easts, north)` numbers the
+// region of each point of a line from west to east.
+pub fn Frame.draw_borders(
+  self,
+  edit page: Canvas,
+  color: Color,
+  regions_along: fn([F64], F64) -> List<u32>,
+) {
+  easts = @points_in_row(0).map(point => point.east)
+  var to_north = regions_along(easts, @point_at(0, 0).north)
+  for y in 0..@area.height {
+    here = regions_along(easts, @point_at(0, y).north)
+    page.tint(Area { ..@area, top: @area.top + y, height: 1 }, color, (x, _) => {
+      if here[x] != to_north[x] or (x > 0 and here[x] != here[x - 1]) { 1.0 } else { 0.0 }
+    })
+
+    to_north = here
+  }
+}
+
 fn Frame.points_in_row(self, y: Int) -> List<Point> {
   List.filled_by(@area.width, x => @point_at(x, y))
 }
@@ -158,6 +178,11 @@ pub fn draw_marker(edit page: Canvas, center: Spot, diameter: F64, color: Color)
 // Draws a legend's entry, and returns where the next one in its row begins.
 pub fn draw_key(edit page: Canvas, corner: Spot, color: Color, text: Str) -> Spot {
   page.dot(corner + vec2(8.0, 6.5), 16.0, color)
+  label_key(edit page, corner, text)
+}
+
+// The same, for an entry whose symbol has been drawn already.
+pub fn label_key(edit page: Canvas, corner: Spot, text: Str) -> Spot {
   caption.write(edit page, corner + vec2(24.0, 0.0), text)
   corner + vec2(caption.width_of(text) + 52.0, 0.0)
 }

@@ -1,12 +1,14 @@
 // Draws who is served by which antenna, at one set of tilts.
 import vectors { vec2 }
-import ./canvas { Canvas, Color, rgb, white }
+import ./canvas { Area, Canvas, Color, Spot, black, rgb, white }
+import ./cells
 import ./coloring
 import ./coverage { Service, first_antenna_code, service_of }
 import ./footprint
-import ./frame { Frame, caption, draw_key, draw_marker, heading, ink, margin, spot }
+import ./frame { Frame, caption, draw_key, draw_marker, heading, ink, label_key, margin, spot }
 import ./packed { Packed }
 import ./scene { Scene }
+import ./spill { Spill }
 import ./study { Outcome }
 
 // None is red or gray, which are kept for people who aren't served.
@@ -24,6 +26,8 @@ const drowned_color = rgb(0xe0201b)
 const weak_color = rgb(0x3a3a3a)
 const unserved_land = rgb(0xdedcd8)
 const required_color = rgb(0x0b6b2d)
+const border_color = black
+const hatched_key_color = rgb(0xb8c4d6)
 
 const map_top = 100
 const max_map_height = 900
@@ -47,13 +51,19 @@ pub fn draw(title: Str, scene: Scene, people: Packed, outcome: Outcome, colors: 
   require colors.size == scene.antennas.size
 
   view = whole_view(scene)
-  legend_top = view.bottom() + 76
+  key_top = view.bottom() + 76
+  legend_top = if outcome.spill is none { key_top } else { key_top + line_height + 10 }
   legend_lines = scene.antennas.size.ceil_div(legend_columns)
   var page = Canvas(frame.page_width, legend_top + legend_lines * line_height + margin)
 
   draw_heading(edit page, title, outcome)
   palette = Palette(typical_crowd(people), colors)
   view.paint(edit page, at => palette.color(outcome.services.codes.at(at), people.at(at)))
+  if outcome.spill is some(spill) {
+    draw_spill(edit page, view, scene, spill)
+    explain_spill(edit page, key_top)
+  }
+
   view.draw_scale(edit page)
   draw_beams(edit page, view, scene, outcome)
   draw_required(edit page, view, scene, outcome)
@@ -71,7 +81,10 @@ fn draw_heading(edit page: Canvas, title: Str, outcome: Outcome) {
   var next = spot(margin, 70)
   next =
     draw_key(edit page, next, drowned_color, "{census.drowned.with_commas()} lost to interference")
-  _ = draw_key(edit page, next, weak_color, "{census.weak.with_commas()} with too weak a signal")
+  next = draw_key(edit page, next, weak_color, "{census.weak.with_commas()} with too weak a signal")
+  if outcome.spill is some(spill) {
+    _ = draw_hatched_key(edit page, next, "{spill.total().with_commas()} served by spill")
+  }
 }
 
 // The number of people that gets the deepest color: twice the mean of the places that have any.
@@ -120,6 +133,48 @@ fn ground_color(service: Service, crowding: F64, by_antenna: [Color]) -> Color {
   }
 }
 
+fn draw_spill(edit page: Canvas, view: Frame, scene: Scene, spill: Spill) {
+  (columns, rows) = (view.grid_columns(), view.grid_rows())
+  page.tint(view.area, ink, (x, y) => {
+    is_spilled = spill.is_spilled[rows[y] * scene.terrain.heights.columns + columns[x]]
+    if is_spilled { hatching(x, y) } else { 0.0 }
+  })
+
+  masts = scene.antennas.map(antenna => antenna.position)
+  view.draw_borders(edit page, border_color, (easts, north) => {
+    cells.nearest_along(masts, easts, north)
+  })
+}
+
+// How much ink a hatched pixel gets. Most get none, so that the antenna's color shows.
+fn hatching(x: Int, y: Int) -> F64 {
+  if (x + y) % 6 < 2 { 0.6 } else { 0.0 }
+}
+
+fn explain_spill(edit page: Canvas, top: Int) {
+  var next = spot(margin, top)
+  page.line(next + vec2(0.0, 6.5), next + vec2(16.0, 6.5), 1.0, border_color)
+  next = label_key(edit page, next, "Thin line: the nearest mast changes")
+  next = draw_hatched_key(edit page, next, "Hatched: served from outside its mast's cell")
+  draw_warning(edit page, next)
+  _ = label_key(edit page, next, "Spills over its limit")
+}
+
+fn draw_hatched_key(edit page: Canvas, corner: Spot, text: Str) -> Spot {
+  (left, top) = (corner.x.to_int_clamped(), corner.y.to_int_clamped() - 1)
+  swatch = Area { left, top, width: 16, height: 16 }
+  page.paint(swatch, (x, y) => hatched_key_color.mix(ink, hatching(x, y)))
+  label_key(edit page, corner, text)
+}
+
+// The mark of an antenna that's over its limit. It's the size of a key's dot.
+fn draw_warning(edit page: Canvas, corner: Spot) {
+  center = corner + vec2(8.0, 6.5)
+  page.dot(center, 16.0, drowned_color)
+  page.line(center - vec2(0.0, 4.0), center + vec2(0.0, 0.5), 2.0, white)
+  page.dot(center + vec2(0.0, 4.0), 2.4, white)
+}
+
 // A beam whose center leaves the map gets a thin stub, to show which way it faces.
 fn draw_beams(edit page: Canvas, view: Frame, scene: Scene, outcome: Outcome) {
   for i, antenna in scene.antennas {
@@ -164,14 +219,14 @@ fn draw_required(edit page: Canvas, view: Frame, scene: Scene, outcome: Outcome)
 
 fn draw_legend(edit page: Canvas, top: Int, scene: Scene, outcome: Outcome, colors: [Color]) {
   column_width = frame.content_width / legend_columns
+  over_limit = Set.of(outcome.over_limit(scene))
   for i, antenna in scene.antennas {
     corner =
       spot(margin + i % legend_columns * column_width, top + i / legend_columns * line_height)
     figures = " at {outcome.tilts[i]}: {outcome.census.by_antenna[i].with_commas()}"
-    name = caption.shortened(
-      "{i + 1}. {antenna.name}",
-      F64(column_width - 40) - caption.width_of(figures),
-    )
-    _ = draw_key(edit page, corner, colors[i], name + figures)
+    room = column_width - if over_limit.has(i) { 60 } else { 40 }
+    name = caption.shortened("{i + 1}. {antenna.name}", F64(room) - caption.width_of(figures))
+    next = draw_key(edit page, corner, colors[i], name + figures)
+    if over_limit.has(i) { draw_warning(edit page, next - vec2(23.0, 0.0)) }
   }
 }

@@ -1,9 +1,10 @@
 import random
 import ./coverage { Census, Coverage }
 import ./grid
-import ./samples { panel, random_town, terrain_of, tilt_of }
+import ./plain
+import ./samples { panel, random_region, random_town, terrain_of, tilt_of }
 import ./scene { Required }
-import ./scene_file { Radio }
+import ./scene_file { Radio, SpillRules }
 import ./study { Study }
 import ./terrain { Point }
 import ./tilts { Range }
@@ -196,4 +197,91 @@ test "the colors go round, and an antenna keeps its own if its neighbors have al
   site = empty_strip(1200, 24, 14)
   crowded = outcome_of(site, List.filled_by(9, i => (i, 0, i)) + [(50, 0, 6), (51, 0, 13)])
   expect colors_shown(site, crowded, crowded) == [0, 1, 2, 3, 4, 5, 6, 0, 1, 2, 3, 4, 5, 0]
+}
+
+// The first antenna on the mast that's nearest to a pixel of the map.
+fn nearest_to_pixel(site: Scene, area: Area, x: Int, y: Int) -> Size? {
+  east = (F64(x) + 0.5) / F64(area.width) * site.terrain.width_m()
+  north = (F64(area.height - y) - 0.5) / F64(area.height) * site.terrain.depth_m()
+  site.antennas.find_min_by(it => (it.position.east - east).hypot(it.position.north - north))
+}
+
+// The map is compared with the same one without spill, wherever that has nothing over the ground.
+test "borders are where the nearest mast changes, and just the ground served by spill is hatched" {
+  set_time_limit(120s)
+  var town = random_region(u32(each(1, 2)), shrink: 8)
+  (columns, rows) = (town.people.columns, town.people.rows)
+  town.scene.terrain.heights = grid.read_heights(samples.csv_of(columns, rows, (_, _) => 0))
+  town.scene.spill = SpillRules { overlap_m: each(0.0, town.scene.terrain.cell_m / 2.0) }
+  (site, outcome) = (town.scene, Study.of(town.scene, town.people.cells).after)
+  colors = choose_colors(site, outcome, outcome)
+  page = draw("After", site, nobody(site), outcome, colors)
+  without = draw("After", site, nobody(site), Outcome { ..outcome, spill: none }, colors)
+
+  (area, ledger) = (whole_view(site).area, plain.Ledger(town, outcome.tilts))
+  spillers = site.terrain.locations().map(location => ledger.spiller(location))
+  var borders = 0, hatched = 0, bare = 0
+  (grid_columns, grid_rows) = (whole_view(site).grid_columns(), whole_view(site).grid_rows())
+  grounds = outcome.services.list().map(service => ground_color(service, 0.0, colors))
+  for y in 1..area.height - 1 {
+    for x in 1..area.width - 1 {
+      // The very edge of a label is too faint to show on light ground, but its next pixel does.
+      is_clear = [(x, y), (x - 1, y), (x + 1, y), (x, y - 1), (x, y + 1)].all(((a, b)) => {
+        without.at(area.left + a, area.top + b) == grounds[grid_rows[b] * columns + grid_columns[a]]
+      })
+
+      if not is_clear { continue }
+
+      location = grid_rows[y] * columns + grid_columns[x]
+      ground = grounds[location]
+      shown = page.at(area.left + x, area.top + y)
+      nearest = nearest_to_pixel(site, area, x, y)
+      if [(x - 1, y), (x, y - 1)].any(((a, b)) => nearest_to_pixel(site, area, a, b) != nearest) {
+        expect shown == border_color
+        borders += 1
+      } else if spillers[location] is not none and (x + y) % 6 < 2 {
+        expect shown == ground.mix(ink, 0.6)
+        hatched += 1
+      } else {
+        expect shown == ground
+        bare += 1
+      }
+    }
+  }
+
+  expect borders > 50 and hatched > 50 and bare > 50
+}
+
+// A map of three antennas whose spills are 1,200, 34 and 0.
+fn map_with_limit(limit: Size?) -> Canvas {
+  var site = empty_strip(1200, 100, 3)
+  site.spill = SpillRules { max_spill: limit }
+  site.antennas[1].name = "A name that is much too long for its place in the legend"
+  spill = Spill { is_spilled: List.filled(1200 * 100, false), by_antenna: [1200, 34, 0] }
+  draw("Map", site, nobody(site), Outcome { ..outcome_of(site, []), spill }, antenna_colors[..3])
+}
+
+test "the heading gives the people served by spill" {
+  page = map_with_limit(none)
+  var expected = Canvas(frame.page_width, 90)
+  var next = draw_key(edit expected, spot(30, 70), drowned_color, "0 lost to interference")
+  next = draw_key(edit expected, next, weak_color, "0 with too weak a signal")
+  _ = draw_hatched_key(edit expected, next, "1,234 served by spill")
+  for y in 60..90 {
+    for x in 0..frame.page_width { expect page.at(x, y) == expected.at(x, y) }
+  }
+}
+
+// The map ends at y = 200. The line below the key has a column of 300 pixels for each antenna.
+test "the legend has the key's mark beside each antenna that's over its limit, and no other" {
+  marks = [none, some(1200), some(34), some(33), some(0)].map(limit => {
+    page = map_with_limit(limit.map(most => Size(most)))
+    expect any x in 0..frame.page_width { page.at(x, 282) == drowned_color }
+    List
+      .filled_by(4, i => any x in 30..315 { page.at(x + 300 * i, 318) == drowned_color })
+      .map(is_marked => if is_marked { "!" } else { "." })
+      .join("")
+  })
+
+  expect marks == ["....", "....", "!...", "!!..", "!!.."]
 }
