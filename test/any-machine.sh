@@ -11,9 +11,14 @@ here=$(pwd)
 "$project/examples/make-town.sh" town
 "$project/examples/make-city.sh" city 250 7
 
-# run NAME CORES PROGRAM puts all that a program makes of both places in the folder NAME.
+# The same city with limits on spill, where antennas can hand people straight to each other.
+cp -R city limited
+sed 's/"radio": {/"spill": {"overlap_m": 200, "max_spill": 500}, &"min_sinr_db": -1, /' \
+  city/scene.json > limited/scene.json
+
+# run NAME CORES PROGRAM puts all that a program makes of each place in the folder NAME.
 run() {
-  for place in town city; do
+  for place in town city limited; do
     mkdir -p "$1/$place"
     STET_CORES=$2 "$3" plan $place/scene.json $place/heights.csv $place/people.csv \
       --out "$1/$place" > "$1/$place/report"
@@ -22,7 +27,7 @@ run() {
 }
 
 run expected 1 "$PROGRAM"
-for place in town city; do
+for place in town city limited; do
   grep -q '^Change ' expected/$place/report || { echo "nothing changed in the $place"; exit 1; }
 done
 
