@@ -2,6 +2,7 @@
 import ./packed { Packed }
 import ./scene { Scene }
 import ./shortlist
+import ./spill { Excess, keeps_limits }
 import ./tally { Score, Tally }
 import ./tilts { Tilt }
 
@@ -155,10 +156,15 @@ fn Plan.make(edit self, edit tally: Tally, change: Change) {
   claim @first_tilts == old @first_tilts
   claim @score == tally.score()
   claim if old tally.tilts == old @tilts { tally.tilts == @tilts }
+  claim tally.limits == old tally.limits, keeps_limits(tally.limits, old tally.spills, tally.spills)
 
   // A turn updates every location in front of the antenna, where a score looked at only a few.
+  spills = copy tally.spills
   tally.turn(change.antenna, change.to)
   if tally.score() != change.score { panic("a change's score differs from the count after it") }
+  if Excess.of(tally.limits, spills, tally.spills).raised != 0 {
+    panic("a change raises an excess")
+  }
 
   @tilts[change.antenna] = change.to
   @score = change.score

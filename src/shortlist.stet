@@ -48,7 +48,23 @@ pub fn of(tally: Tally, antenna: Size, choices: [Tilt], now: Score) -> List<Tria
     least = covering.map(hope => hope.excess).min() else panic("one misses the fewest")
     rivals = covering.filter(hope => hope.excess == least)
     trials = most_serving(tally, antenna, choices, rivals, now)
+    prove every trial in trials {
+      trial.score.required_missed == fewest and trial.score.excess == least
+    }
+
     if trials.any(trial => trial.score.people_served > now.people_served) {
+      prove if tally.is_sound_for(antenna) {
+        every hope in hopes {
+          score = tally.score_with(antenna, choices[hope.choice])
+          if score.improves_on(now) {
+            any trial in trials {
+              trial.choice == hope.choice
+                or (trial.score.improves_on(now) and trial.score.outranks(score))
+            }
+          }
+        }
+      }
+
       return trials.sorted_by(trial => trial.choice)
     }
 

@@ -7,11 +7,47 @@ import ./scene_file { Limit }
 // `is_spilled` has an item for each location, whether or not anyone lives there.
 pub data Spill { is_spilled: List<Bool>, by_antenna: List<Int> }
 
+// The people at the first `count` locations whom an antenna serves outside its cell.
+spec fn spilled_by(
+  antenna: Int,
+  cells: Cells,
+  services: Coverage,
+  people: Packed,
+  count: Int,
+) -> Int {
+  require count <= people.size, people.size == services.codes.size
+
+  range_list(0, count).sum(at => {
+    is_own = services.at(at) is :served(own) and own == antenna and not cells.has(own, at)
+    if is_own { people.at(at) } else { 0 }
+  })
+}
+
 pub fn Spill.of(cells: Cells, services: Coverage, people: Packed, antenna_count: Size) -> Spill {
   require people.size == services.codes.size
 
+  // The ground that's marked, and the people who are counted, are those served from outside a cell.
+  claim result.is_spilled.size == people.size,
+    every at, is_marked in result.is_spilled {
+      is_marked == (services.at(at) is :served(antenna) and not cells.has(antenna, at))
+    }
+
+  claim result.by_antenna.size == antenna_count,
+    every antenna, count in result.by_antenna {
+      count == spilled_by(antenna, cells, services, people, people.size)
+    }
+
   var is_spilled = List.filled(people.size, false), by_antenna = List.filled(antenna_count, 0)
   for location in 0..people.size {
+    invariant every at, is_marked in is_spilled {
+      is_marked
+        == (at < location and services.at(at) is :served(antenna) and not cells.has(antenna, at))
+    }
+
+    invariant every antenna, count in by_antenna {
+      count == spilled_by(antenna, cells, services, people, location)
+    }
+
     if services.at(location) is :served(antenna) and not cells.has(antenna, location) {
       is_spilled[location] = true
       by_antenna[Int(antenna)] += people.at(location)

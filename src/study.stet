@@ -26,6 +26,12 @@ fn Outcome.covers(self, place: Required) -> Bool { @services.at(place.location) 
 
 // The numbers of the antennas that spill over their limits.
 pub fn Outcome.over_limit(self, scene: Scene) -> List<Size> {
+  // The exit code, its message and the legends' marks go by this.
+  claim every antenna, limit in scene.spill_limits() {
+    result.has(antenna)
+      == (@spill is some(spill) and limit is some(most) and spill.by_antenna[antenna] > most)
+  }
+
   some(spill) = @spill else return []
   var antennas = List<Size>()
   for antenna, limit in scene.spill_limits() {
@@ -33,6 +39,12 @@ pub fn Outcome.over_limit(self, scene: Scene) -> List<Size> {
   }
 
   antennas
+}
+
+// Only claims use this. A study works out the cells once, for both of its surveys.
+fn spill_of(scene: Scene, people: Packed, services: Coverage) -> Spill? {
+  rules = try scene.spill
+  Spill.of(Cells.of(scene, rules.overlap_m), services, people, scene.antennas.size)
 }
 
 pub fn Study.of(scene: Scene, people: Packed, cores: Int = 1) -> Study {
@@ -56,6 +68,8 @@ pub fn Study.of(scene: Scene, people: Packed, cores: Int = 1) -> Study {
   claim result.after.services == survey.of(scene, result.after.tilts)
   claim result.before.census == Census.of(result.before.services, people, scene.antennas.size)
   claim result.after.census == Census.of(result.after.services, people, scene.antennas.size)
+  claim result.before.spill == spill_of(scene, people, result.before.services)
+  claim result.after.spill == spill_of(scene, people, result.after.services)
 
   // The exit code goes by this.
   claim result.after.uncovered.is_empty()

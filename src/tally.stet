@@ -7,7 +7,7 @@ import ./packed { Packed }
 import ./reception { Network }
 import ./scene { Scene }
 import ./scene_file { Limit }
-import ./spill { Excess, Spill }
+import ./spill { Excess, Spill, keeps_limits }
 import ./survey
 import ./tilts { Tilt }
 
@@ -151,6 +151,12 @@ pub fn Tally.served_with(self, antenna: Size, choices: [Tilt]) -> List<Int> {
 
 // For each choice, the rest of its score.
 pub fn Tally.faults_with(self, antenna: Size, choices: [Tilt]) -> List<Faults> {
+  claim every i, spills in @spills_with(antenna, choices) {
+    if i < choices.size {
+      (result[i].raised == 0) == keeps_limits(@limits, @spills, spills)
+    }
+  }
+
   missed = @required_count - @required.served()
   shifts = @required.shifts(@network, antenna, choices.map(tilt => Turn.of(tilt)))
   spills = @spills_with(antenna, choices)

@@ -51,6 +51,12 @@ test "with places all over the map, those that a tilt would lose are counted rig
   compare_with_plain(requiring_any_places(any_town(seed), seed), seed)
 }
 
+test "with limits on spill, the excess that a tilt would leave and raise is counted right" (
+  seed: u32,
+) {
+  compare_with_plain(with_limits(any_town(seed), seed), seed)
+}
+
 test "no ceiling of any antenna is below its score" (seed: u32) {
   town = any_town(seed)
   tally = Tally(town.scene, town.people.cells)
@@ -62,7 +68,8 @@ test "no ceiling of any antenna is below its score" (seed: u32) {
 
 // The search's proofs suppose this of every list of tilts, and not only of an antenna's own.
 test "what the proofs suppose holds for any tilts, in any order" (seed: u32) {
-  town = if seed % 2 == 0 { any_town(seed) } else { requiring_any_places(any_town(seed), seed) }
+  var town = if seed % 2 == 0 { any_town(seed) } else { requiring_any_places(any_town(seed), seed) }
+  if each(false, true) { town = with_limits(town, seed) }
   var rng = random.new(u64(seed))
   tally = Tally(town.scene, town.people.cells)
   antenna = rng.below(town.scene.antennas.size)
