@@ -33,10 +33,11 @@ None.
   mast that has antennas. Distances are level, and a tie counts, even if rounding would hide it.
 - An antenna's spill is the people it serves outside its mast's cell, who still count as served. Its
   excess is how far that's over its limit, or else 0.
-- `spill` and its fields may be left out, but can't be null. An antenna's `max_spill` is refused in a
-  scene without `spill`. `beams` and `draw` check these fields and otherwise ignore them.
+- `spill` and its fields may be left out, but can't be null. A `max_spill` is written with no point or
+  exponent, and is below 2^63. An antenna's is refused in a scene without `spill`. `beams` and `draw`
+  check these fields and otherwise ignore them.
 - The borders on the maps run where the nearest mast changes, between locations too, whatever
-  `overlap_m` is. Hatching goes by a cell's location, whether or not anyone lives there. Each map's
+  `overlap_m` is. Hatching covers a location's whole square, whether or not anyone lives there. Each map's
   legend marks the antennas that are over their limits at that map's tilts.
 - If two signals are equally strong, the antenna that's listed first gets the location.
 - All antennas share one channel, so those on the same mast interfere too.

@@ -22,15 +22,48 @@ into neighboring cells.
 |-|-|
 | before.png, after.png | Maps of who is served by which antenna, with the number of people |
 | before.csv, after.csv | Grids with the number of each location's antenna, or 0 for none |
-| tilts.csv | Each antenna's number and name, and its tilt and people before and after |
+| tilts.csv | Each antenna's number and name, and its tilt and people before and after. With `spill`, also its limit and its spill before and after |
 
 No change loses a required place that's covered. Places that start uncovered don't stop the plan: of
 the tilts that serve more people and lose none, an antenna takes the one that covers the most places.
-The exit code is 1 if any is still uncovered at the end, and the message names them. It's 2 for bad
-input, and 3 if a file can't be written.
+The exit code is 1 if any is still uncovered at the end, or if an antenna is left over its limit on
+spill, and the messages name them. It's 2 for bad input, and 3 if a file can't be written.
 
 On four cores the example takes 0.02 s. The city that `examples/make-city.sh` writes, with 147
-antennas over 1,440,000 locations, takes about 0.18 s and 38 MB, or 0.26 s without AVX-512.
+antennas over 1,440,000 locations, takes about 0.18 s and 38 MB, or 0.26 s without AVX-512. With
+the `spill` below it takes about twice as long.
+
+## Spill
+A location is in a mast's cell if that mast is at most `overlap_m` farther from it than the nearest
+mast is, so it can be in several. An antenna's *spill* is the people it serves outside its mast's
+cell. They still count as served. Its *excess* is how far that's over its limit.
+
+`plan` shows spill only if the scene has `spill`, and holds it back only if there's a limit. Here is
+the example town without a limit and with one:
+
+    sed 's/"cell_m"/"spill": {"overlap_m": 200}, &/' scene.json > free.json
+    sed 's/"cell_m"/"spill": {"overlap_m": 200, "max_spill": 200}, &/' scene.json > limited.json
+    ../tilt plan free.json heights.csv people.csv --out free
+    ../tilt plan limited.json heights.csv people.csv --out limited
+
+| | Before | After, with no limit | After, with a limit of 200 |
+|-|-:|-:|-:|
+| People served | 9,374 | 16,276 | 16,683 |
+| Served by spill | 0 | 1,802 | 274 |
+| Station W's spill | 0 | 1,631 | 0 |
+| Station W's tilt | 1° | 2° | 11° |
+
+Here the limit happens to lead to more people. It can also cost many: in the city, the same limit
+ends at 248,358 people in place of 297,695.
+
+No change raises any antenna's excess, whichever antenna it turns. Of the tilts that are left, an
+antenna takes the one that covers the most required places, then leaves the least excess in all, and
+then serves the most people. An antenna may start over its limit, and may end there too, since every
+change still has to serve more people.
+
+The report lists each antenna's limit and its spill before and after. The maps have thin borders
+where the nearest mast changes, and hatching on ground that's served from outside its cell. Their
+headings give the people served by spill, and their legends mark each antenna that's over its limit.
 
 ## Inputs
 The heights (meters above sea level) and the people (whole numbers) are CSV grids of the same size,
@@ -44,8 +77,9 @@ positions are in meters from the grid's south-west corner.
 | `cell_m` | The side of a grid cell |
 | `models` | Kinds of antenna, by name: `horizontal_width`, `vertical_width`, `gain_dbi`, `min_tilt`, `max_tilt` and `tilt_step` (1 if left out). A positive tilt is downward. To keep an antenna still, make its two limits equal. |
 | `masts` | Each has `east_m`, `north_m`, `height_m` above the ground, and `antennas` |
-| `antennas` | Each has a `name`, a `model`, an `azimuth` clockwise from north, `power_dbm` and a starting `tilt` |
+| `antennas` | Each has a `name`, a `model`, an `azimuth` clockwise from north, `power_dbm` and a starting `tilt`. If the scene has `spill`, an antenna may have a `max_spill` of its own, in place of the scene's |
 | `required` | Optional. Places to cover, and to keep covered: `name`, `east_m` and `north_m` |
+| `spill` | Optional. `overlap_m`, from 0 to 100,000 (0), and `max_spill`, each antenna's limit as a whole number of people (no limit) |
 | `radio` | Optional. `frequency_mhz` (1800), `loss_exponent` (3), `noise_dbm` (-104), `min_signal_dbm` (-95) and `min_sinr_db` (3) |
 
 ## The radio model
@@ -58,7 +92,9 @@ the noise and all the other antennas together.
 ## Limits
 - Hills cast no shadows, even where `draw` shows a hill stopping the beam. The ground behind it is
   still outlined and colored, and `plan` serves it.
-- Spill is counted only as interference. There are no cell borders apart from that.
+- Limits on spill slow the search most where there are very many tilts or antennas. With steps of
+  0.01° the city takes about 18 s, against 2 s without a limit, and with 3,000 antennas about 35 s,
+  against 4 s.
 - `plan` replaces its files one by one, so after exit code 3 or an interruption the folder may mix
   two runs.
 - The maps have seven colors, and antennas whose ground comes within 10 pixels get different ones. But
@@ -78,24 +114,32 @@ exactly, in any order, and every estimate comes with a bound.
   it is from gaining or losing service. A turn updates the locations in front of the antenna.
 - **An antenna's tilts** are tried only at the locations whose service they could change. A quick
   ceiling on each tilt's score rules most of them out, and the rest are scored exactly.
+- **Spill** is counted once, and then only where a tilt could hand a location over. The search leaves
+  it out altogether if no antenna has a limit.
 
 ## How sure it is
 The proofs cover the decisions and the adding up. They stop at the radio arithmetic: whether a
-location is served, and so every count that the search goes by, is only tested or checked.
+location is served, and so every count that the search goes by, is only tested or checked. So is
+whether a location is in a mast's cell.
 
 **Proved**
 - Every tilt that's read, drawn, chosen or listed in a change is a whole step within its model's
   range, and an antenna's choices include every such step. An antenna gets the model that it names.
 - A tilt moves only by one of the listed changes. By the search's own counts, each change serves more
-  people than the one before, loses no required place, and leaves no more of them uncovered.
-- By those counts too, the tilt that's picked for an antenna is its best, by places and then by
-  people, and the search stops only when no antenna has a tilt that would be accepted. If at the
-  start one change could serve more people with every place covered, all are covered at the end.
+  people than the one before, loses no required place, and leaves no more of them uncovered. It takes
+  no antenna's spill over its limit, and raises none that's over already.
+- By those counts too, the tilt that's picked for an antenna is its best, by places, then by excess
+  and then by people, and the search stops only when no antenna has a tilt that would be accepted. If
+  at the start one acceptable change could leave every place covered, all are covered at the end.
   This supposes two things that are only tested: that no ceiling is below its score, and that a
   tilt's counts don't depend on which tilts are counted with it.
 - The before and after totals are those of a survey at the starting and the final tilts. Each is the
   number of people whose location has that service, so everyone is counted once, and everyone who's
   served is counted for their antenna. Printing and drawing the totals are only tested.
+- The spill before and after comes from the same two surveys. An antenna's is the number of people
+  whom it serves outside its cell, and just the locations that are served so are marked for hatching.
+  An antenna is listed as over its limit just when that number is. Which limit an antenna gets, and
+  printing and drawing all this, are only tested.
 - Packing the people's grid keeps its numbers. Reading them from the file is only tested.
 - However many cores share the search, each row of the map is dealt to exactly one.
 
@@ -106,11 +150,14 @@ A location can't have two antennas, since its assignment is a single value.
   was covered just before it has to be covered still. This shares the radio model with the search,
   but none of its shortcuts.
 - Each change's score has to equal the search's count after it has made the turn. The two are worked
-  out in different ways, but from the same running totals.
+  out in different ways, but from the same running totals. Spill is only counted again in the same
+  way, for that tilt alone, and no antenna's excess may have risen.
 - The whole map is surveyed afresh before the search and after it, and has to give the search's
   numbers of people served and of required locations covered. A place that's covered in the first
-  survey has to be in the second. A survey shares the radio model and its bounds with the search, and
-  can't tell whether a better tilt was passed over.
+  survey has to be in the second, and no antenna's excess may be higher there. If there are limits,
+  each antenna's spill in the second has to be what the search's changes added up to. A survey shares
+  the radio model, its bounds and the cells with the search, and can't tell whether a better tilt was
+  passed over.
 
 **Only tested**
 - In ordinary towns the SIMD loops agree with plain formulas to 0.01 dB, and assign the same antennas
@@ -121,6 +168,9 @@ A location can't have two antennas, since its assignment is a single value.
   The tests draw small towns, towns with extreme numbers, regions of up to 150 antennas with 15 to
   30 tilts each, and locations that are within a hair of gaining or losing service. Those have up to
   about 6,000 locations. The whole city is compared with what the program wrote before it was tuned.
+- The same goes for cells, for every antenna's spill at each tilt, and for plans under limits, with
+  signals that tie or nearly do. The example town's and the whole city's spill is worked out again by
+  a script, from the grids that were written. With no limit, the changes are those without `spill`.
 - Where one change can cover every place, the plan is that of a plain search that needs them all
   covered after each change.
 - A plan's report and files are the same, byte for byte, on 1 to 64 cores, and with AVX-512, with
@@ -130,6 +180,8 @@ A location can't have two antennas, since its assignment is a single value.
   ground is what the antenna couldn't serve by itself.
 - The built program's pictures of a flat town are read back: each cell's color, the numbers of
   people, the tilts and the beams' dots agree with the report and the CSV files.
+- Borders and hatching are read back from drawn maps, pixel by pixel, and so are the heading's spill
+  and the legend's marks.
 - The antennas' colors, read back from drawn maps and their legends, are those that comparing every
   two pixels gives. Every printable ASCII character has a shape, and the letters under Limits are
   drawn as it says.
