@@ -126,8 +126,9 @@ whether a location is in a mast's cell.
 - Every tilt that's read, drawn, chosen or listed in a change is a whole step within its model's
   range, and an antenna's choices include every such step. An antenna gets the model that it names.
 - A tilt moves only by one of the listed changes. By the search's own counts, each change serves more
-  people than the one before, loses no required place, and leaves no more of them uncovered. It takes
-  no antenna's spill over its limit, and raises none that's over already.
+  people than the one before, loses no required place, and leaves no more of them uncovered.
+  It takes no antenna's spill over its limit, and raises none that's over already, though the proof of
+  that rests on a check after each change.
 - By those counts too, the tilt that's picked for an antenna is its best, by places, then by excess
   and then by people, and the search stops only when no antenna has a tilt that would be accepted. If
   at the start one acceptable change could leave every place covered, all are covered at the end.
