@@ -1,7 +1,9 @@
 # Notes
 
 ## Open questions about the spec
-None.
+- Do rules 2, 3 and 8 bind the rows of `--fold`? They're taken to, since crews carry those rows out.
+  So a fold that would break one isn't made. With one row for each antenna, the example town would
+  lose a required place on the way, and some of the city's rows would serve fewer people.
 
 ## Rules that must always hold
 1. Every tilt is a whole step within its antenna's range.
@@ -14,6 +16,9 @@ None.
 8. No change takes any antenna's spill over its limit, or raises one that's over already.
 9. The spill that's reported and drawn is what those tilts really give.
 10. A scene without `spill` gets a report and files with no trace of spill, and pays no time for it.
+11. With `--fold`, the rows lead from the starting tilts to the same final ones, and there are never
+    more of them. Each is a change, so all the rules above hold for it.
+12. `--fold` alters nothing but the table of changes, and a plan without it pays no time for it.
 
 ## Other rules that a user would notice
 - Steps are counted from `min_tilt`, and have at most two decimal places. A starting tilt or a
@@ -27,6 +32,10 @@ None.
 - Each goes straight to the acceptable tilt that covers the most required places, then leaves the
   least excess in all, and then serves the most people. A tie goes to the smallest turn, and then to
   the lower tilt.
+- `--fold` folds every antenna's later changes into its first, if each row then keeps rules 2, 3 and
+  8. Otherwise some later changes keep a row, in their own place, and those after them are folded
+  into that. No antenna is left with rows that could be folded together while the others' stay as
+  they are, but a shorter table may exist. A row that would end at the tilt it began with is left out.
 - `plan` exits with 1 just when a required place is uncovered or some excess is left at the end. It
   names those places on one line and then those antennas on another, each in the scene's order.
 - A location is in a mast's cell if that mast is at most `overlap_m` farther from it than the nearest
