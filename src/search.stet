@@ -150,6 +150,33 @@ fn best_change(tally: Tally, antenna: Size, from: Tilt, now: Score) -> Change? {
   Change { antenna, from, to: choices[best], score: scores[best] }
 }
 
+// Starts at the tally's tilts, with no changes.
+pub fn Plan.new(tally: Tally) -> Plan {
+  score = tally.score()
+  Plan {
+    first_tilts: tally.tilts,
+    first_score: score,
+    changes: [],
+    tilts: tally.tilts,
+    score,
+    spills: tally.spills,
+  }
+}
+
+// The score after turning one antenna, or none if that change isn't acceptable.
+pub fn acceptable_score(tally: Tally, antenna: Size, to: Tilt) -> Score? {
+  score = Score.of(tally.served_with(antenna, [to])[0], tally.faults_with(antenna, [to])[0])
+  if is_acceptable(tally.score(), score) { score } else { none }
+}
+
+// Makes a change that was chosen elsewhere, and panics unless it's acceptable.
+pub fn Plan.turn(edit self, edit tally: Tally, antenna: Size, to: Tilt) {
+  proved require antenna < @tilts.size, to.range == @tilts[antenna].range, @score == tally.score()
+
+  score = acceptable_score(tally, antenna, to) else panic("a change isn't acceptable")
+  @make(edit tally, Change { antenna, from: @tilts[antenna], to, score })
+}
+
 fn Plan.make(edit self, edit tally: Tally, change: Change) {
   proved require change.antenna < @tilts.size, change.from == @tilts[change.antenna]
   proved require change.to.range == change.from.range, change.score.improves_on(@score)
@@ -229,15 +256,7 @@ fn settle(edit tally: Tally) -> Plan {
   }
 
   (start, score) = (copy tally.tilts, tally.score())
-  var plan = Plan {
-    first_tilts: start,
-    first_score: score,
-    changes: [],
-    tilts: start,
-    score,
-    spills: tally.spills,
-  }
-
+  var plan = Plan(tally)
   spec has_chance = is_sound(tally)
     and any i, tilt in start { can_cover_all(tally, i, tilt, score) }
 

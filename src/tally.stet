@@ -229,3 +229,10 @@ pub fn Tally.turn(edit self, antenna: Size, tilt: Tilt) {
   @people.turn(@network, antenna, from)
   @required.turn(@network, antenna, from)
 }
+
+// Turns each antenna that isn't at its tilt in `chosen`.
+pub fn Tally.turn_all(edit self, chosen: [Tilt]) {
+  for antenna, tilt in chosen {
+    if @tilts[antenna] != tilt { @turn(antenna, tilt) }
+  }
+}

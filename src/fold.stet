@@ -1,0 +1,107 @@
+// Finds a way to a plan's final tilts that takes fewer changes.
+//
+// Crews carry out every change, so each has to be one that the search could have accepted. A fold
+// turns an antenna earlier than the search did, which can spoil any change in between, whichever
+// antenna's it is. So everything is folded at first, and changes get their rows back as needed.
+import ./packed { Packed }
+import ./scene { Scene }
+import ./search { Change, Plan }
+import ./tally { Tally }
+import ./tilts { Tilt }
+
+// The plan's changes, each of which either keeps its row or is folded into its antenna's row above.
+// An antenna's first change is always kept.
+data Folding { changes: [Change], final_tilts: [Tilt], is_kept: List<Bool> }
+
+pub fn of(scene: Scene, people: Packed, plan: Plan, cores: Int = 1) -> Plan {
+  var tally = Tally(scene, people, cores), folding = Folding.complete(plan)
+  folding.keep_as_needed(edit tally, scene)
+
+  tally.turn_all(plan.first_tilts)
+  var folded = Plan(tally)
+  for at, change in plan.changes {
+    to = folding.tilts_before(at + 1)[change.antenna]
+    if to != folded.tilts[change.antenna] { folded.turn(edit tally, change.antenna, to) }
+  }
+
+  folded
+}
+
+fn Folding.complete(plan: Plan) -> Folding {
+  var turned = Set<Size>()
+  is_kept = plan.changes.map(change => turned.add(change.antenna))
+  Folding { changes: plan.changes, final_tilts: plan.tilts, is_kept }
+}
+
+// The tilts once the rows above `at` have been carried out. Each row takes its antenna to where the
+// antenna's next row starts, or else to its final tilt.
+fn Folding.tilts_before(self, at: Size) -> List<Tilt> {
+  var tilts = copy @final_tilts
+  for later in reverse at..@changes.size {
+    if @is_kept[later] { tilts[@changes[later].antenna] = @changes[later].from }
+  }
+
+  tilts
+}
+
+// Whether the row at `at`, if there is one, is an acceptable change. The tally may be at any tilts.
+fn Folding.is_acceptable_at(self, edit tally: Tally, at: Size) -> Bool {
+  if not @is_kept[at] { return true }
+
+  change = @changes[at]
+  var tilts = @tilts_before(at + 1)
+  to = replace(edit tilts[change.antenna], change.from)
+  if to == change.from { return true }
+
+  tally.turn_all(tilts)
+  search.acceptable_score(tally, change.antenna, to) is not none
+}
+
+// Keeps more changes until every row is acceptable, as each is if all are kept. Keeping one alters
+// the rows above it too, so they're gone through again.
+fn Folding.keep_as_needed(edit self, edit tally: Tally, scene: Scene) {
+  var is_settled = false
+  while not is_settled {
+    is_settled = true
+    for at in 0..@changes.size {
+      while not @is_acceptable_at(edit tally, at) {
+        @keep_one_for(edit tally, scene, at)
+        is_settled = false
+      }
+    }
+  }
+}
+
+// With fewer, the one that's to blame is often missed, and many more rows are kept for want of it.
+const most_suspects = 32
+
+// Keeps the nearest change that makes the row at `at` acceptable, or else the nearest of all.
+fn Folding.keep_one_for(edit self, edit tally: Tally, scene: Scene, at: Size) {
+  suspects = @suspects(scene, at)
+  for suspect in suspects.first_items(most_suspects) {
+    @is_kept[suspect] = true
+    if @is_acceptable_at(edit tally, at) { return }
+    @is_kept[suspect] = false
+  }
+
+  nearest = suspects.first() else panic("with no suspect, the row is one that the search accepted")
+  @is_kept[nearest] = true
+}
+
+// The next change of each antenna that the row at `at` leaves at another tilt than the plan did.
+// The row's own antenna comes first, and then the others by their distance from it.
+fn Folding.suspects(self, scene: Scene, at: Size) -> List<Size> {
+  tilts = @tilts_before(at + 1)
+  var seen = Set<Size>(), suspects = List<Size>()
+  for later in at + 1..@changes.size {
+    change = @changes[later]
+    if seen.add(change.antenna) and tilts[change.antenna] != change.from { suspects.push(later) }
+  }
+
+  own = @changes[at].antenna
+  suspects.sorted_by(later => {
+    other = @changes[later].antenna
+    (here, there) = (scene.antennas[own].position, scene.antennas[other].position)
+    (other != own, (there.east - here.east).hypot(there.north - here.north))
+  })
+}
