@@ -27,11 +27,12 @@ data Draw {
 
 data Plan {
   out: cli.File,  // the folder to write to
+  fold: Bool,  // list fewer changes to the same tilts, one for each antenna where that does no harm
 }
 
 Command is cli.Cli
 Draw is cli.Cli { out as "--out FILE", tilt as "--tilt DEGREES" }
-Plan is cli.Cli { out as "--out FOLDER" }
+Plan is cli.Cli { out as "--out FOLDER", fold as "--fold" }
 
 table Failure  | exit_code: u8 {
   falls_short  | 1
@@ -121,8 +122,8 @@ data Results {
 }
 
 // This takes the grids, so that their memory is free by the time that the maps are compressed.
-fn Results.of(take site: Scene, take people: People) -> Results {
-  found = Study.of(site, people.cells, cores.count())
+fn Results.of(take site: Scene, take people: People, folds: Bool) -> Results {
+  found = Study.of(site, people.cells, cores.count(), folds)
   colors = town_map.choose_colors(site, found.before, found.after)
   (text, (before_map, after_map)) = parallel.both_complete(
     () => report.study_text(site, found),
@@ -149,7 +150,8 @@ fn Results.save(self, output: Output, folder: Path) {
   }
 }
 
-fn plan(scene_path: cli.File, heights_path: cli.File, people_path: cli.File, folder: Path) {
+fn plan(scene_path: cli.File, heights_path: cli.File, people_path: cli.File, options: Plan) {
+  folder = options.out.path()
   site = read_scene(scene_path, heights_path)
   people = read_people(people_path, site.terrain.heights)
   io.make_folders(folder) catch e { fail cannot_write(e) }
@@ -157,7 +159,7 @@ fn plan(scene_path: cli.File, heights_path: cli.File, people_path: cli.File, fol
     refuse_to_overwrite("{folder}/{output.file_name}", [scene_path, heights_path, people_path])
   }
 
-  results = Results.of(site, people)
+  results = Results.of(site, people, options.fold)
   _ = cores.map(Output.all, output => results.save(output, folder)) catch e { fail cannot_write(e) }
   print(results.text)
   if results.shortfalls.first() is some(message) {
@@ -169,7 +171,7 @@ fn run(command: Command) {
   match command {
     :beams(site, heights) => show_beams(site, heights)
     :draw(site, heights, antenna, options) => draw(site, heights, antenna, options)
-    :plan(site, heights, people, options) => plan(site, heights, people, options.out.path())
+    :plan(site, heights, people, options) => plan(site, heights, people, options)
   }
 }
 

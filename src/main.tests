@@ -145,8 +145,14 @@ fn required_at(name: Str, east: Int, north: Int = 150) -> Text {
   "\{\"name\": \"{name}\", \"east_m\": {east}, \"north_m\": {north}}"
 }
 
-// `fields` are any more that the scene has, each followed by a comma.
 fn plan_masts(masts: [Text], required: [Text], people: Str, fields: Str = "") -> CommandResult {
+  empty_row = csv_of(12, 1, (_, _) => 0)
+  write_lane(masts, required, "{empty_row}{people}\n{empty_row}", fields)
+  run_command("plan scene heights people --out maps")
+}
+
+// `fields` are any more that the scene has, each followed by a comma.
+fn write_lane(masts: [Text], required: [Text], people: Str, fields: Str = "") {
   write_file(
     "scene",
     """
@@ -156,10 +162,8 @@ fn plan_masts(masts: [Text], required: [Text], people: Str, fields: Str = "") ->
       """,
   )
 
-  empty_row = csv_of(12, 1, (_, _) => 0)
-  write_file("heights", empty_row.repeat(3))
-  write_file("people", "{empty_row}{people}\n{empty_row}")
-  run_command("plan scene heights people --out maps")
+  write_file("heights", csv_of(12, 3, (_, _) => 0))
+  write_file("people", people)
 }
 
 test "the antennas go on taking turns past a place that stays uncovered" with scenarios {
@@ -720,5 +724,273 @@ test "a required place is gained while an antenna stays over its limit" with sce
 
         """,
     }
+  })
+}
+
+// A mast on the lane's north side, or at one of its ends, with one antenna that faces along or
+// across.
+fn facing(azimuth: Int, name: Str, east: Int, height: Int, power: Int, tilt: Int) -> Text {
+  north = if azimuth == 90 or azimuth == 270 { 150 } else { 290 }
+  """
+    \{"east_m": {east}, "north_m": {north}, "height_m": {height}, "antennas": [\{"name": "{name}",
+    "model": "sector", "azimuth": {azimuth}, "power_dbm": {power}, "tilt": {tilt}}]}
+    """
+}
+
+fn west_end(height: Int, power: Int, tilt: Int) -> Text {
+  facing(90, "West", 20, height, power, tilt)
+}
+
+fn east_end(height: Int, power: Int, tilt: Int) -> Text {
+  facing(270, "East", 1180, height, power, tilt)
+}
+
+// Plans the lane with `--fold`, which has to alter nothing but the table of changes.
+fn plan_folded() -> CommandResult {
+  unfolded = run_command("plan scene heights people --out maps")
+  folded = run_command("plan scene heights people --out folded --fold")
+  expect folded.exit_code == unfolded.exit_code and folded.stderr == unfolded.stderr
+  expect folded.stdout.cut_text("\n\n").1 == unfolded.stdout.cut_text("\n\n").1
+  for output in Output.all {
+    expect read_file_bytes("folded/{output.file_name}") is some(bytes)
+      and read_file_bytes("maps/{output.file_name}") == bytes
+  }
+
+  folded
+}
+
+test "--fold takes an antenna straight to its final tilt, and counts the people again"
+    with scenarios {
+  scenarios.run(main, autostart: false, () => {
+    write_lane([west_end(20, 40, 2), east_end(20, 43, 14)], [], """
+      100,50,0,10,20,0,50,10,50,100,0,0
+      0,10,0,0,100,0,10,0,0,20,10,100
+      100,0,0,50,10,50,50,100,0,100,50,0
+      """)
+
+    expect run_command("plan scene heights people --out maps") == CommandResult {
+      stdout: """
+        Change  From  To  People served
+        West      2°  5°          1,100
+        East     14°  2°          1,120
+        West      5°  8°          1,150
+
+        Antenna      Beam  Tilt  Near edge  Center     Far edge        Width
+        West     65° x 6°    8°      103 m   142 m        229 m        183 m
+        East     65° x 6°    2°      229 m   573 m  off the map  off the map
+
+                                    Before   After
+        People served                  950   1,150
+        Lost to interference           200       0
+        Signal too weak                  0       0
+        Required locations covered  0 of 0  0 of 0
+
+        """,
+    }
+
+    expect plan_folded() == CommandResult {
+      stdout: """
+        Change  From  To  People served
+        West      2°  8°          1,040
+        East     14°  2°          1,150
+
+        Antenna      Beam  Tilt  Near edge  Center     Far edge        Width
+        West     65° x 6°    8°      103 m   142 m        229 m        183 m
+        East     65° x 6°    2°      229 m   573 m  off the map  off the map
+
+                                    Before   After
+        People served                  950   1,150
+        Lost to interference           200       0
+        Signal too weak                  0       0
+        Required locations covered  0 of 0  0 of 0
+
+        """,
+    }
+  })
+}
+
+test "--fold gives three antennas a row each" with scenarios {
+  scenarios.run(main, autostart: false, () => {
+    write_lane(
+      [west_end(30, 37, 2), east_end(30, 43, 2), facing(180, "North", 620, 30, 37, 2)],
+      [],
+      """
+        100,50,20,0,0,0,0,10,10,0,100,0
+        20,0,0,50,100,10,50,10,20,100,10,100
+        0,10,0,0,0,50,20,50,0,20,20,0
+        """,
+    )
+
+    expect plan_folded() == CommandResult {
+      stdout: """
+        Change  From   To  People served
+        West      2°   8°            760
+        East      2°  14°            900
+        North     2°  14°            930
+
+        Antenna      Beam  Tilt  Near edge  Center  Far edge  Width
+        West     65° x 6°    8°      154 m   213 m     343 m  275 m
+        East     65° x 6°   14°       98 m   120 m     154 m  158 m
+        North    65° x 6°   14°       98 m   120 m     154 m  158 m
+
+                                    Before   After
+        People served                  690     930
+        Lost to interference           240       0
+        Signal too weak                  0       0
+        Required locations covered  0 of 0  0 of 0
+
+        """,
+    }
+  })
+}
+
+test "folded rows are in the order of the antennas' first changes" with scenarios {
+  scenarios.run(main, autostart: false, () => {
+    write_lane(
+      [west_end(20, 37, 2), east_end(30, 43, 14), facing(180, "North", 420, 30, 43, 8)],
+      [],
+      """
+        0,0,10,0,0,0,20,0,100,10,0,0
+        0,0,50,0,20,50,10,0,0,50,100,0
+        50,10,0,0,0,0,100,0,10,50,10,20
+        """,
+    )
+
+    expect plan_folded() == CommandResult {
+      stdout: """
+        Change  From   To  People served
+        West      2°  14°            610
+        North     8°  14°            660
+        East     14°  11°            670
+
+        Antenna      Beam  Tilt  Near edge  Center  Far edge  Width
+        West     65° x 6°   14°       65 m    80 m     103 m  105 m
+        East     65° x 6°   11°      120 m   154 m     213 m  200 m
+        North    65° x 6°   14°       98 m   120 m     154 m  158 m
+
+                                    Before   After
+        People served                  430     670
+        Lost to interference           240       0
+        Signal too weak                  0       0
+        Required locations covered  0 of 0  0 of 0
+
+        """,
+    }
+  })
+}
+
+test "an antenna that ends where it began has no folded row" with scenarios {
+  scenarios.run(main, autostart: false, () => {
+    write_lane(
+      [west_end(30, 43, 5), east_end(20, 43, 2), facing(120, "North", 620, 30, 43, 5)],
+      [],
+      """
+        20,0,100,0,50,0,20,20,0,100,0,0
+        0,0,20,10,0,100,20,50,0,0,20,0
+        100,0,20,0,100,20,50,0,10,0,0,100
+        """,
+    )
+
+    expect plan_folded() == CommandResult {
+      stdout: """
+        Change  From   To  People served
+        East      2°  11°            810
+        North     5°   8°            930
+
+        Antenna      Beam  Tilt  Near edge  Center  Far edge        Width
+        West     65° x 6°    5°      213 m   343 m     859 m  off the map
+        East     65° x 6°   11°       80 m   103 m     142 m        134 m
+        North    65° x 6°    8°      154 m   213 m     343 m  off the map
+
+                                    Before   After
+        People served                  510     930
+        Lost to interference           420       0
+        Signal too weak                  0       0
+        Required locations covered  0 of 0  0 of 0
+
+        """,
+    }
+  })
+}
+
+test "with no change, --fold prints the usual line" with scenarios {
+  scenarios.run(main, autostart: false, () => {
+    write_lane([west_end(40, 40, 14), east_end(20, 40, 5)], [], """
+      0,0,10,100,0,10,20,0,20,0,0,50
+      0,10,0,0,100,100,10,0,100,100,0,0
+      20,20,10,0,0,0,100,0,0,100,0,0
+      """)
+
+    expect plan_folded() == CommandResult {
+      stdout: """
+        No change serves more people with every required location covered.
+
+        Antenna      Beam  Tilt  Near edge  Center  Far edge  Width
+        West     65° x 6°   14°      131 m   160 m     206 m  211 m
+        East     65° x 6°    5°      142 m   229 m     573 m  292 m
+
+                                    Before   After
+        People served                  780     780
+        Lost to interference           100     100
+        Signal too weak                  0       0
+        Required locations covered  0 of 0  0 of 0
+
+        """,
+    }
+  })
+}
+
+test "--fold leaves the spill, the messages and the exit code as they are" with scenarios {
+  scenarios.run(main, autostart: false, () => {
+    write_lane(
+      [west_end(30, 37, 5), east_end(20, 37, 8), facing(180, "North", 780, 30, 43, 2)],
+      [required_at("School", 1150, north: 50)],
+      """
+        50,0,50,10,20,0,100,0,20,50,20,50
+        50,0,0,0,100,50,10,10,10,0,0,0
+        50,0,100,20,20,100,0,0,0,10,0,0
+        """,
+      `"spill": {},`,
+    )
+
+    expect plan_folded() == CommandResult {
+      exit_code: 1,
+      stderr: "tilt: these required places aren't covered: School\n",
+      stdout: """
+        Change  From   To  People served
+        West      5°  14°            850
+        East      8°  14°            890
+
+        Antenna      Beam  Tilt    Near edge       Center     Far edge        Width
+        West     65° x 6°   14°         98 m        120 m        154 m        158 m
+        East     65° x 6°   14°         65 m         80 m        103 m        105 m
+        North    65° x 6°    2°  off the map  off the map  off the map  off the map
+
+                                    Before   After
+        People served                  820     890
+        Lost to interference            80      10
+        Signal too weak                  0       0
+        Required locations covered  0 of 1  0 of 1
+        Served by spill                190      30
+
+        Spill  Limit  Before  After
+        West    none     140      0
+        East    none      50      0
+        North   none       0     30
+
+        """,
+    }
+  })
+}
+
+test "only plan has --fold, and its help describes it" with scenarios {
+  with_street(() => {
+    expect run_command("plan --help").stdout.contains("--fold        list fewer changes")
+
+    command = each("beams scene heights", "draw scene heights East --out beam.png")
+    unknown = run_command("{command} --other")
+    expect unknown.exit_code == 2 and unknown.stderr.contains("--other")
+    expect run_command("{command} --fold")
+      == CommandResult { exit_code: 2, stderr: unknown.stderr.replace("--other", "--fold") }
   })
 }

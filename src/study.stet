@@ -3,6 +3,7 @@ import parallel
 import ./audit
 import ./cells { Cells }
 import ./coverage { Census, Coverage }
+import ./fold
 import ./packed { Packed }
 import ./scene { Required, Scene }
 import ./search { Change, replayed }
@@ -47,7 +48,8 @@ fn spill_of(scene: Scene, people: Packed, services: Coverage) -> Spill? {
   Spill.of(Cells.of(scene, rules.overlap_m), services, people, scene.antennas.size)
 }
 
-pub fn Study.of(scene: Scene, people: Packed, cores: Int = 1) -> Study {
+// With `folds`, the changes are a shorter way to the same tilts, and all the same checks apply.
+pub fn Study.of(scene: Scene, people: Packed, cores: Int = 1, folds: Bool = false) -> Study {
   // The tilts that are reported are whole steps within their antennas' ranges.
   claim result.after.tilts.size == scene.antennas.size
   claim every i, tilt in result.after.tilts { scene.antennas[i].tilt.range.allows(tilt.degrees) }
@@ -103,7 +105,8 @@ pub fn Study.of(scene: Scene, people: Packed, cores: Int = 1) -> Study {
     keeps_limits(scene.spill_limits(), first.by_antenna, last.by_antenna)
   }
 
-  plan = search.plan(scene, people, cores)
+  var plan = search.plan(scene, people, cores)
+  if folds { plan = fold.of(scene, people, plan, cores) }
   if not audit.keeps_places_covered(scene, plan.changes) {
     panic("a change loses a required place")
   }
