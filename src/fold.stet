@@ -16,6 +16,7 @@ data Folding { changes: [Change], final_tilts: [Tilt], is_kept: List<Bool> }
 pub fn of(scene: Scene, people: Packed, plan: Plan, cores: Int = 1) -> Plan {
   var tally = Tally(scene, people, cores), folding = Folding.complete(plan)
   folding.keep_as_needed(edit tally, scene)
+  folding.fold_again(edit tally)
 
   tally.turn_all(plan.first_tilts)
   var folded = Plan(tally)
@@ -104,4 +105,41 @@ fn Folding.suspects(self, scene: Scene, at: Size) -> List<Size> {
     (here, there) = (scene.antennas[own].position, scene.antennas[other].position)
     (other != own, (there.east - here.east).hypot(there.north - here.north))
   })
+}
+
+// A change that was kept may not be needed once others have been, so this goes on until no
+// antenna's rows can be folded together.
+fn Folding.fold_again(edit self, edit tally: Tally) {
+  var is_settled = false
+  while not is_settled {
+    is_settled = true
+    for at in 0..@changes.size {
+      if @is_kept[at] and @fold_into(edit tally, at) { is_settled = false }
+    }
+  }
+}
+
+// Folds as many of its antenna's later rows as it can into the one at `at`, and returns whether
+// that was any. No row below the last of them is affected.
+fn Folding.fold_into(edit self, edit tally: Tally, at: Size) -> Bool {
+  var rows = List<Size>()
+  for later in at + 1..@changes.size {
+    if @is_kept[later] and @changes[later].antenna == @changes[at].antenna { rows.push(later) }
+  }
+
+  for row in rows { @is_kept[row] = false }
+  for last in reverse rows {
+    if @are_acceptable(edit tally, at, last) { return true }
+    @is_kept[last] = true
+  }
+
+  false
+}
+
+fn Folding.are_acceptable(self, edit tally: Tally, first: Size, end: Size) -> Bool {
+  for at in first..end {
+    if not @is_acceptable_at(edit tally, at) { return false }
+  }
+
+  true
 }

@@ -105,6 +105,25 @@ test "so it is in a whole region, where only some folds can be made" {
   expect one_climb_each(plan).size < folded.changes.size < plan.changes.size
 }
 
+// In the first four, a change that had to be kept at first can be folded in the end.
+test "an antenna has several rows only if folding any of them together would do harm" {
+  set_time_limit(120s)
+  var tried = 0
+  for seed in [42, 83, 111, 147] + List.filled_by(40, i => i) {
+    town = town_to_fold(u32(seed))
+    climbs = climbs_of(check_fold(town).1)
+    for last, climb in climbs {
+      for first in 0..last {
+        if climbs[first].antenna != climb.antenna { continue }
+        expect harm_of(town, joined(climbs, first, last)) is not none
+        tried += 1
+      }
+    }
+  }
+
+  expect tried >= 20
+}
+
 test "in the random towns, one row for each antenna is often shorter, and often does harm" {
   set_time_limit(120s)
   var shorter = 0, harms = List<Harm>()
