@@ -65,28 +65,31 @@ fn Folding.keep_as_needed(edit self, edit tally: Tally, scene: Scene) {
   while not is_settled {
     is_settled = true
     for at in 0..@changes.size {
-      while not @is_acceptable_at(edit tally, at) {
-        @keep_one_for(edit tally, scene, at)
+      if not @is_acceptable_at(edit tally, at) {
+        @keep_for(edit tally, scene, at)
         is_settled = false
       }
     }
   }
 }
 
-// With fewer, the one that's to blame is often missed, and many more rows are kept for want of it.
-const most_suspects = 32
-
-// Keeps the nearest change that makes the row at `at` acceptable, or else the nearest of all.
-fn Folding.keep_one_for(edit self, edit tally: Tally, scene: Scene, at: Size) {
+// Keeps the nearest suspects until the row at `at` is acceptable, and then folds again those that
+// it can do without. Each row that's kept for nothing may spoil others.
+fn Folding.keep_for(edit self, edit tally: Tally, scene: Scene, at: Size) {
   suspects = @suspects(scene, at)
-  for suspect in suspects.first_items(most_suspects) {
+  for count, suspect in suspects {
     @is_kept[suspect] = true
-    if @is_acceptable_at(edit tally, at) { return }
-    @is_kept[suspect] = false
+    if not @is_acceptable_at(edit tally, at) { continue }
+
+    for nearer in reverse suspects[..count] {
+      @is_kept[nearer] = false
+      if not @is_acceptable_at(edit tally, at) { @is_kept[nearer] = true }
+    }
+
+    return
   }
 
-  nearest = suspects.first() else panic("with no suspect, the row is one that the search accepted")
-  @is_kept[nearest] = true
+  panic("with every suspect kept, the row is one that the search accepted")
 }
 
 // The next change of each antenna that the row at `at` leaves at another tilt than the plan did.

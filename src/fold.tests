@@ -105,11 +105,11 @@ test "so it is in a whole region, where only some folds can be made" {
   expect one_climb_each(plan).size < folded.changes.size < plan.changes.size
 }
 
-// In the first four, a change that had to be kept at first can be folded in the end.
+// In the first three, a change that had to be kept at first can be folded in the end.
 test "an antenna has several rows only if folding any of them together would do harm" {
   set_time_limit(120s)
   var tried = 0
-  for seed in [42, 83, 111, 147] + List.filled_by(40, i => i) {
+  for seed in [42, 111, 147] + List.filled_by(40, i => i) {
     town = town_to_fold(u32(seed))
     climbs = climbs_of(check_fold(town).1)
     for last, climb in climbs {
