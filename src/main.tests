@@ -994,3 +994,60 @@ test "only plan has --fold, and its help describes it" with scenarios {
       == CommandResult { exit_code: 2, stderr: unknown.stderr.replace("--other", "--fold") }
   })
 }
+
+// The rows of the folded table, each with single spaces.
+fn folded_rows() -> List<Text> {
+  plan_folded().stdout.cut_text("\n\n").0.lines()[1..].map(line => line.words().list().join(" "))
+}
+
+test "an antenna keeps two rows if its one would serve no more people" with scenarios {
+  scenarios.run(main, autostart: false, () => {
+    write_lane(
+      [west_end(20, 37, 5), east_end(30, 40, 5), facing(180, "North", 620, 30, 43, 11)],
+      [],
+      """
+        0,10,50,100,50,50,0,10,10,10,20,0
+        20,10,0,100,0,0,0,10,10,0,100,0
+        50,0,0,10,100,10,50,20,100,100,0,0
+        """,
+    )
+
+    expect folded_rows() == ["West 5° 11° 850", "East 5° 11° 900", "West 11° 2° 980"]
+  })
+}
+
+test "an antenna keeps two rows if its one would lose a required place" with scenarios {
+  scenarios.run(main, autostart: false, () => {
+    masts = [west_end(20, 37, 14), east_end(30, 37, 2), facing(180, "North", 780, 30, 37, 2)]
+    people = """
+      20,20,10,10,100,100,10,0,20,50,0,0
+      0,50,50,20,50,0,0,10,50,100,50,0
+      50,0,10,100,0,50,0,20,50,0,50,50
+      """
+
+    write_lane(masts, [], people)
+    expect folded_rows() == ["West 14° 5° 790", "East 2° 14° 1,040", "North 2° 8° 1,090"]
+
+    write_lane(masts, [required_at("School", 550, north: 250)], people)
+    expect folded_rows()
+      == ["West 14° 11° 800", "East 2° 14° 900", "West 11° 5° 1,040", "North 2° 8° 1,090"]
+  })
+}
+
+test "an antenna keeps two rows if its one would raise an excess" with scenarios {
+  scenarios.run(main, autostart: false, () => {
+    masts = [west_end(20, 40, 5), east_end(20, 43, 14), facing(180, "North", 420, 20, 43, 14)]
+    people = """
+      100,20,50,100,100,50,0,50,100,0,0,100
+      0,100,0,0,20,20,10,0,0,0,0,100
+      0,0,20,50,50,100,10,50,50,10,0,50
+      """
+
+    write_lane(masts, [], people, `"spill": {},`)
+    expect folded_rows() == ["West 5° 14° 1,090", "East 14° 5° 1,180", "North 14° 11° 1,290"]
+
+    write_lane(masts, [], people, `"spill": {"max_spill": 100},`)
+    expect folded_rows()
+      == ["West 5° 14° 1,090", "East 14° 11° 1,240", "North 14° 11° 1,260", "East 11° 5° 1,290"]
+  })
+}
