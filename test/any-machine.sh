@@ -23,6 +23,8 @@ run() {
     STET_CORES=$2 "$3" plan $place/scene.json $place/heights.csv $place/people.csv \
       --out "$1/$place" > "$1/$place/report"
   done
+  STET_CORES=$2 "$3" plan city/scene.json city/heights.csv city/people.csv \
+    --out "$1/folded" --fold > "$1/folded.txt"
   STET_CORES=$2 "$3" draw town/scene.json town/heights.csv "Market SE" --tilt 6 --out "$1/beam.png"
 }
 
