@@ -14,18 +14,41 @@ import ./tilts { Tilt }
 data Folding { changes: [Change], final_tilts: [Tilt], is_kept: List<Bool> }
 
 pub fn of(scene: Scene, people: Packed, plan: Plan, cores: Int = 1) -> Plan {
+  // Whichever changes are kept, it goes between the same tilts, and never takes more of them.
+  claim result.first_tilts == plan.first_tilts and result.tilts == plan.tilts
+  claim result.changes.size <= plan.changes.size
+
   var tally = Tally(scene, people, cores), folding = Folding.complete(plan)
   folding.keep_as_needed(edit tally, scene)
   folding.fold_again(edit tally)
 
   tally.turn_all(plan.first_tilts)
   var folded = Plan(tally)
+  prove every antenna, tilt in plan.first_tilts {
+    if is_done(plan.changes, 0, antenna) { tilt == plan.tilts[antenna] }
+  } by {
+    if is_done(plan.changes, 0, antenna) {
+      search.stays_unturned(plan.first_tilts, plan.changes, antenna)
+    }
+  }
+
   for at, change in plan.changes {
+    invariant folded.first_tilts == plan.first_tilts and folded.score == tally.score()
+    invariant folded.changes.size <= at
+    invariant every antenna, tilt in folded.tilts {
+      if is_done(plan.changes, at, antenna) { tilt == plan.tilts[antenna] }
+    }
+
     to = folding.tilts_before(at + 1)[change.antenna]
     if to != folded.tilts[change.antenna] { folded.turn(edit tally, change.antenna, to) }
   }
 
   folded
+}
+
+// None of the changes from `at` on is the antenna's.
+spec fn is_done(changes: [Change], at: Int, antenna: Int) -> Bool {
+  every i, change in changes { i < at or change.antenna != antenna }
 }
 
 fn Folding.complete(plan: Plan) -> Folding {
@@ -37,6 +60,13 @@ fn Folding.complete(plan: Plan) -> Folding {
 // The tilts once the rows above `at` have been carried out. Each row takes its antenna to where the
 // antenna's next row starts, or else to its final tilt.
 fn Folding.tilts_before(self, at: Size) -> List<Tilt> {
+  claim result.size == @final_tilts.size
+  claim every antenna, tilt in result {
+    tilt == @final_tilts[antenna] or any i, change in @changes {
+      i >= at and change.antenna == antenna and change.from == tilt
+    }
+  }
+
   var tilts = copy @final_tilts
   for later in reverse at..@changes.size {
     if @is_kept[later] { tilts[@changes[later].antenna] = @changes[later].from }

@@ -34,6 +34,7 @@ pub type Plan {
   claim every i, change in @changes {
     replayed(@first_tilts, @changes[..i], change.antenna) == change.from
       and change.antenna < @first_tilts.size
+      and change.from.range == @first_tilts[change.antenna].range
       and change.to.range == @first_tilts[change.antenna].range
   }
 
@@ -53,6 +54,14 @@ pub spec fn replayed(start: [Tilt], changes: [Change], antenna: Int) -> Tilt? {
   } else {
     replayed(start, changes[..changes.size - 1], antenna)
   }
+}
+
+// An antenna with no change stays at the tilt that it started with.
+pub proof fn stays_unturned(start: [Tilt], changes: [Change], antenna: Int) {
+  require every change in changes { change.antenna != antenna }
+  claim replayed(start, changes, antenna) == start.get(antenna)
+
+  if changes.size > 0 { stays_unturned(start, changes[..changes.size - 1], antenna) }
 }
 
 fn is_acceptable(now: Score, proposed: Score) -> Bool {
@@ -172,6 +181,11 @@ pub fn acceptable_score(tally: Tally, antenna: Size, to: Tilt) -> Score? {
 // Makes a change that was chosen elsewhere, and panics unless it's acceptable.
 pub fn Plan.turn(edit self, edit tally: Tally, antenna: Size, to: Tilt) {
   proved require antenna < @tilts.size, to.range == @tilts[antenna].range, @score == tally.score()
+  claim @first_tilts == old @first_tilts, @score == tally.score()
+  claim @changes.size == old @changes.size + 1
+  claim every i, tilt in @tilts {
+    tilt == if i == antenna { to } else { (old @tilts)[i] }
+  }
 
   score = acceptable_score(tally, antenna, to) else panic("a change isn't acceptable")
   @make(edit tally, Change { antenna, from: @tilts[antenna], to, score })

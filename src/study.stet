@@ -65,6 +65,11 @@ pub fn Study.of(scene: Scene, people: Packed, cores: Int = 1, folds: Bool = fals
       and scene.antennas[change.antenna].tilt.range.allows(change.to.degrees)
   }
 
+  // Folding doesn't alter which tilts are chosen, and adds no change.
+  claim result.after.tilts == search.plan(scene, people, cores).tilts
+  claim result.changes.size <= search.plan(scene, people, cores).changes.size
+  claim if not folds { result.changes == search.plan(scene, people, cores).changes }
+
   // The maps and the numbers are those of the tilts that they're reported with.
   claim result.before.services == survey.of(scene, result.before.tilts)
   claim result.after.services == survey.of(scene, result.after.tilts)

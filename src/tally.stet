@@ -232,6 +232,9 @@ pub fn Tally.turn(edit self, antenna: Size, tilt: Tilt) {
 
 // Turns each antenna that isn't at its tilt in `chosen`.
 pub fn Tally.turn_all(edit self, chosen: [Tilt]) {
+  require chosen.size == @tilts.size
+  claim @tilts == chosen
+
   for antenna, tilt in chosen {
     if @tilts[antenna] != tilt { @turn(antenna, tilt) }
   }
