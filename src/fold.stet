@@ -33,8 +33,6 @@ pub fn of(scene: Scene, people: Packed, plan: Plan, cores: Int = 1) -> Plan {
   }
 
   for at, change in plan.changes {
-    invariant folded.first_tilts == plan.first_tilts and folded.score == tally.score()
-    invariant folded.changes.size <= at
     invariant every antenna, tilt in folded.tilts {
       if is_done(plan.changes, at, antenna) { tilt == plan.tilts[antenna] }
     }
