@@ -16,7 +16,7 @@ into neighboring cells.
 - **draw** makes a picture of one beam, from above and from the side.
 - **plan** adjusts the tilts one at a time, until no antenna can serve more people by itself. That
   may not be the best of all combinations. In the example it goes from 9,374 people to 16,276. It
-  prints each change, and writes:
+  prints each change, or fewer with [`--fold`](#fewer-climbs), and writes:
 
 | File | Contents |
 |-|-|
@@ -32,6 +32,31 @@ spill, and the messages name them. It's 2 for bad input, and 3 if a file can't b
 On four cores the example takes 0.02 s. The city that `examples/make-city.sh` writes, with 147
 antennas over 1,440,000 locations, takes about 0.18 s and 38 MB, or 0.26 s without AVX-512. With
 the `spill` below it takes about twice as long.
+
+## Fewer climbs
+The search often comes back to an antenna, and each row of its table is a climb for a crew. With
+`--fold`, `plan` lists a shorter way to the same tilts:
+
+    ../tilt plan scene.json heights.csv people.csv --out maps --fold
+
+An antenna's later changes are folded into its first, which keeps its place and goes straight to the
+final tilt. An antenna that ends where it began then has no row. `People served` is the town's number
+once that row and those above it have been carried out. The rest of the report, the files, the
+messages and the exit code are the same as without `--fold`.
+
+Every row still serves more people than the one above it, loses no required place and raises no
+excess, so crews can stop after any of them. Where a fold would break that, a later change keeps its
+row. In the example, Station NE is turned twice, since going straight to 7° would lose a required
+place. No fold is left out that could be made by itself, but the table may not be the shortest of all.
+
+| | Rows | With `--fold` | Antennas that end at a new tilt |
+|-|-:|-:|-:|
+| The town | 32 | 17 | 16 |
+| The town, with the limit below | 36 | 19 | 16 |
+| The city | 384 | 158 | 140 |
+| The city, with that limit | 213 | 116 | 112 |
+
+With `--fold` the city takes about twice as long.
 
 ## Spill
 A location is in a mast's cell if that mast is at most `overlap_m` farther from it than the nearest
@@ -95,6 +120,9 @@ the noise and all the other antennas together.
 - Limits on spill slow the search most where there are very many tilts or antennas. With steps of
   0.01° the city takes about 18 s, against 2 s without a limit, and with 3,000 antennas about 35 s,
   against 4 s.
+- `--fold` saves less and takes longer where changes depend closely on each other, as with limits on
+  spill, many required places or very fine steps. Other cities and limits took up to 8 s. With steps
+  of 0.01° the city takes about 100 s, and with 3,000 antennas about 8 s, or 50 s with a limit.
 - `plan` replaces its files one by one, so after exit code 3 or an interruption the folder may mix
   two runs.
 - The maps have seven colors, and antennas whose ground comes within 10 pixels get different ones. But
@@ -129,6 +157,9 @@ whether a location is in a mast's cell.
   people than the one before, loses no required place, and leaves no more of them uncovered.
   It takes no antenna's spill over its limit, and raises none that's over already, though the proof of
   that rests on a check after each change.
+- With `--fold`, all that holds for the folded rows too, though it rests on a check of each row. They
+  lead from the starting tilts to the final tilts of the plan without `--fold`, and there are never
+  more of them. That a fold is made wherever it can be, and the rows' order, are only tested.
 - By those counts too, the tilt that's picked for an antenna is its best, by places, then by excess
   and then by people, and the search stops only when no antenna has a tilt that would be accepted. If
   at the start one acceptable change could leave every place covered, all are covered at the end.
@@ -153,6 +184,8 @@ A location can't have two antennas, since its assignment is a single value.
 - Each change's score has to equal the search's count after it has made the turn. The two are worked
   out in different ways, but from the same running totals. Spill is only counted again in the same
   way, for that tilt alone, and no antenna's excess may have risen.
+- With `--fold`, those checks are made of the folded rows, and each row has to be an acceptable change
+  by the search's counts. Only the last row's number of people is compared with a survey.
 - The whole map is surveyed afresh before the search and after it, and has to give the search's
   numbers of people served and of required locations covered. A place that's covered in the first
   survey has to be in the second, and no antenna's excess may be higher there. If there are limits,
@@ -172,6 +205,10 @@ A location can't have two antennas, since its assignment is a single value.
 - The same goes for cells, for every antenna's spill at each tilt, and for plans under limits, with
   signals that tie or nearly do. The example town's and the whole city's spill is worked out again by
   a script, from the grids that were written. With no limit, the changes are those without `spill`.
+- Folded rows are carried out by the arithmetic with no shortcut. Each serves the people that it says,
+  and does no harm. There's one for each antenna if that does none, and otherwise folding any more of
+  an antenna's rows together would. The example town is surveyed after each of its folded rows, and
+  its and the city's other output is compared with that without `--fold`.
 - Where one change can cover every place, the plan is that of a plain search that needs them all
   covered after each change.
 - A plan's report and files are the same, byte for byte, on 1 to 64 cores, and with AVX-512, with
