@@ -146,52 +146,51 @@ exactly, in any order, and every estimate comes with a bound.
   it out altogether if no antenna has a limit.
 
 ## How sure it is
-The proofs cover the decisions and the adding up. They stop at the radio arithmetic: whether a
-location is served, and so every count that the search goes by, is only tested or checked. So is
-whether a location is in a mast's cell.
+The proofs cover the decisions and the adding up. They leave out three things:
+- **The radio arithmetic.** Whether a location is served, and whether it's in a mast's cell, is only
+  tested or checked. So are the search's *counts*, of the people, required places and spill that a
+  tilt would give. A *survey* doesn't use those counts, but works out the whole map afresh.
+- **Input and output.** Reading the files, which limit an antenna gets, the exit code, and all that's
+  printed, written and drawn are only tested.
+- **Finishing.** Nothing proves that the search or `--fold` ends, or that the checks below pass.
 
 **Proved**
-- Every tilt that's read, drawn, chosen or listed in a change is a whole step within its model's
-  range, and an antenna's choices include every such step. An antenna gets the model that it names.
-- A tilt moves only by one of the listed changes. By the search's own counts, each change serves more
-  people than the one before, loses no required place, and leaves no more of them uncovered.
-  It takes no antenna's spill over its limit, and raises none that's over already, though the proof of
-  that rests on a check after each change.
-- With `--fold`, all that holds for the folded rows too, though it rests on a check of each row. They
-  lead from the starting tilts to the final tilts of the plan without `--fold`, and there are never
-  more of them. That a fold is made wherever it can be, and the rows' order, are only tested.
-- By those counts too, the tilt that's picked for an antenna is its best, by places, then by excess
-  and then by people, and the search stops only when no antenna has a tilt that would be accepted. If
-  at the start one acceptable change could leave every place covered, all are covered at the end.
-  This supposes two things that are only tested: that no ceiling is below its score, and that a
-  tilt's counts don't depend on which tilts are counted with it.
-- The before and after totals are those of a survey at the starting and the final tilts. Each is the
-  number of people whose location has that service, so everyone is counted once, and everyone who's
-  served is counted for their antenna. Printing and drawing the totals are only tested.
-- The spill before and after comes from the same two surveys. An antenna's is the number of people
-  whom it serves outside its cell, and just the locations that are served so are marked for hatching.
-  An antenna is listed as over its limit just when that number is. Which limit an antenna gets, and
-  printing and drawing all this, are only tested.
-- Packing the people's grid keeps its numbers. Reading them from the file is only tested.
-- However many cores share the search, each row of the map is dealt to exactly one.
+- Every tilt is a whole step within the range of the model that its antenna names, and the search can
+  choose any such step.
+- The listed changes lead from the starting tilts to the final ones. With `--fold` the final tilts are
+  the same, and there are never more rows.
+- By the search's counts, each change that it makes serves more people and loses no required place.
+- The totals before and after come from surveys at the starting and the final tilts. Everyone is
+  counted once, under the service that their location gets, and for its antenna if it has one.
+- In those surveys, an antenna's spill is the people it serves outside its cell, and just that ground
+  is marked for hatching. An antenna is listed as over its limit just when its spill is.
+- Storing the people's grid alters no number, and however many cores share the search, each part of
+  the map goes to exactly one.
 
 A location can't have two antennas, since its assignment is a single value.
 
+**Proved if the search's shortcuts are right.** It's only tested that a tilt's quick ceiling is never
+below its count of people, and that tilts get the same counts together as alone. A tilt is
+*acceptable* if, by the counts, it serves more people, loses no required place and raises no excess.
+- The tilt that's picked for an antenna is its best acceptable one: by required places, then by excess
+  and then by people.
+- The search stops only when no antenna has an acceptable tilt.
+- If at the start one acceptable change could cover every required place, all are covered at the end.
+
 **Checked on every run.** If one of these fails, the program stops and writes no file.
-- After each change, the required locations are worked out again from every antenna, and each that
-  was covered just before it has to be covered still. This shares the radio model with the search,
-  but none of its shortcuts.
-- Each change's score has to equal the search's count after it has made the turn. The two are worked
-  out in different ways, but from the same running totals. Spill is only counted again in the same
-  way, for that tilt alone, and no antenna's excess may have risen.
-- With `--fold`, those checks are made of the folded rows, and each row has to be an acceptable change
-  by the search's counts. Only the last row's number of people is compared with a survey.
-- The whole map is surveyed afresh before the search and after it, and has to give the search's
-  numbers of people served and of required locations covered. A place that's covered in the first
-  survey has to be in the second, and no antenna's excess may be higher there. If there are limits,
-  each antenna's spill in the second has to be what the search's changes added up to. A survey shares
-  the radio model, its bounds and the cells with the search, and can't tell whether a better tilt was
-  passed over.
+- No change takes an antenna's spill over its limit, or raises one that's over already. This goes by
+  the search's counts, and so can't catch a mistake in them.
+- With `--fold`, each row is an acceptable change. That a fold is made wherever it can be, and the
+  rows' order, are only tested.
+- No row of the table loses a required place. The places are worked out again after each row, with
+  the search's radio model but none of its shortcuts.
+- Each row's numbers of people and of required places come out the same when they're counted in a
+  second way, though from the same running totals.
+- The surveys before and after agree with the search on the people served and the required places
+  covered, and if there are limits, on each antenna's final spill. Between the two, no place is lost
+  and no excess rises. So the table's last row is compared with a survey, with or without `--fold`,
+  and the rows above it aren't. A survey shares the radio model, its bounds and the cells with the
+  search, and can't tell whether a better tilt was passed over.
 
 **Only tested**
 - In ordinary towns the SIMD loops agree with plain formulas to 0.01 dB, and assign the same antennas
@@ -223,5 +222,4 @@ A location can't have two antennas, since its assignment is a single value.
 - The antennas' colors, read back from drawn maps and their legends, are those that comparing every
   two pixels gives. Every printable ASCII character has a shape, and the letters under Limits are
   drawn as it says.
-- That the search ends, how it breaks ties, reading the inputs, and all else that's printed, written
-  and drawn.
+- How the search breaks ties.
