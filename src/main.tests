@@ -33,6 +33,86 @@ test "beams prints where each beam lands" with scenarios {
   })
 }
 
+// Runs `beams` on one mast, in cells of 100 m. `models` and `mast` are the insides of JSON objects.
+fn beams_of(models: Str, mast: Str, heights: Str) -> CommandResult {
+  write_file("scene", "\{\"cell_m\": 100, \"models\": \{{models}}, \"masts\": [\{{mast}}]}")
+  write_file("heights", heights)
+  run_command("beams scene heights")
+}
+
+fn model(name: Str, horizontal: Int, vertical: Int) -> Text {
+  """
+    "{name}": \{"horizontal_width": {horizontal}, "vertical_width": {vertical}, "gain_dbi": 17,
+    "min_tilt": 0, "max_tilt": 14, "tilt_step": 0.25}
+    """
+}
+
+test "a hill that stops one edge early doesn't add the beam's length to its width" with scenarios {
+  scenarios.run(main, autostart: false, () => {
+    spot = """
+      "east_m": 50, "north_m": 250, "height_m": 30, "antennas": [
+      \{"name": "Spot", "model": "spot", "azimuth": 90, "power_dbm": 43, "tilt": 1.25}]
+      """
+
+    hill = csv_of(16, 5, (column, row) => if column == 5 and row < 2 { 60 } else { 0 })
+    expect beams_of(model("spot", 10, 2), spot, hill) == CommandResult {
+      stdout: """
+        Antenna      Beam   Tilt  Near edge   Center     Far edge  Width
+        Spot     10° x 2°  1.25°      764 m  1,375 m  off the map  162 m
+
+        """,
+    }
+
+    expect beams_of(model("spot", 10, 2), spot, csv_of(16, 5, (_, _) => 0)).stdout
+      .ends_with(" 241 m\n")
+  })
+}
+
+test "on a slope, a width is measured at right angles to the azimuth" with scenarios {
+  scenarios.run(main, autostart: false, () => {
+    sectors = """
+      "east_m": 600, "north_m": 600, "height_m": 30, "antennas": [
+      \{"name": "Along", "model": "sector", "azimuth": 0, "power_dbm": 43, "tilt": 8},
+      \{"name": "Uphill", "model": "sector", "azimuth": 90, "power_dbm": 43, "tilt": 8},
+      \{"name": "Slant", "model": "sector", "azimuth": 215, "power_dbm": 43, "tilt": 9},
+      \{"name": "Away", "model": "sector", "azimuth": 180, "power_dbm": 43, "tilt": 3}]
+      """
+
+    slope = csv_of(12, 12, (column, _) => 5 * column)
+    expect beams_of(model("sector", 65, 7), sectors, slope) == CommandResult {
+      stdout: """
+        Antenna      Beam  Tilt  Near edge  Center     Far edge        Width
+        Along    65° x 7°    8°      147 m   213 m        381 m        290 m
+        Uphill   65° x 7°    8°      118 m   157 m        233 m        203 m
+        Slant    65° x 7°    9°      155 m   231 m        444 m        311 m
+        Away     65° x 7°    3°      263 m   572 m  off the map  off the map
+
+        """,
+    }
+  })
+}
+
+test "a beam that's wider than 180° is measured from one side of a valley to the other"
+    with scenarios {
+  scenarios.run(main, autostart: false, () => {
+    pair = """
+      "east_m": 430, "north_m": 450, "height_m": 20, "antennas": [
+      \{"name": "Wide", "model": "wide", "azimuth": 0, "power_dbm": 43, "tilt": 10},
+      \{"name": "Sector", "model": "sector", "azimuth": 20, "power_dbm": 43, "tilt": 10}]
+      """
+
+    models = "{model("sector", 65, 7)}, {model("wide", 240, 10)}"
+    expect beams_of(models, pair, "80,40,10,0,0,0,0,30,90\n".repeat(9)) == CommandResult {
+      stdout: """
+        Antenna        Beam  Tilt  Near edge  Center  Far edge  Width
+        Wide     240° x 10°   10°       75 m   113 m     229 m  500 m
+        Sector     65° x 7°   10°       83 m   113 m     176 m  147 m
+
+        """,
+    }
+  })
+}
+
 test "a bad input is reported with its file's name" with scenarios {
   with_street(() => {
     write_file("holes", "1,-9999")

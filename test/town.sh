@@ -7,6 +7,7 @@ fail() { echo "$1"; exit 1; }
 "$(dirname "$0")/../examples/make-town.sh" town
 "$PROGRAM" beams town/scene.json town/heights.csv > beams
 [ "$(wc -l < beams)" -eq 17 ] || fail "expected a line for each of 16 antennas"
+grep -q '^Quarry E .* 934 m$' beams || fail "expected Quarry E to be 934 m wide"
 
 "$PROGRAM" plan town/scene.json town/heights.csv town/people.csv --out maps > report
 grep -q 'Required locations covered  *3 of 3  *3 of 3' report || fail "a required place was lost"
