@@ -122,11 +122,42 @@ test "on any ground, each edge and the center land where they first meet it" (se
     check_landing(lands.far, antenna, half_height, 0.0, scene.terrain)
     check_landing(lands.left, antenna, 0.0, -half_width, scene.terrain)
     check_landing(lands.right, antenna, 0.0, half_width, scene.terrain)
-
-    sides = [lands.left, lands.right].filter_map(side => side?.point)
-    expect lands.width_m()
-      == if sides is [a, b] { (b.east - a.east).hypot(b.north - a.north) } else { none }
   }
+}
+
+test "on any ground, the width is how far the right edge lands to the right of the left one" (
+  seed: u32,
+) {
+  scene = any_scene(seed)
+  for antenna in scene.antennas {
+    lands = of(antenna, antenna.tilt, scene.terrain)
+    (some(left), some(right)) = (lands.left?.point, lands.right?.point) else {
+      expect lands.width_m() is none
+      continue
+    }
+
+    rightward = plain_ray.direction(antenna, 0.0, 90.0)
+    across =
+      (right.east - left.east) * rightward.east + (right.north - left.north) * rightward.north
+    expect lands.width_m() is some(width) and (width - across).abs() < 1e-3
+  }
+}
+
+// A hill can only stop an edge sooner, when it has spread less.
+test "hills never make a beam wider than it is on the plain below them" (seed: u32) {
+  var rng = random.new(u64(seed))
+  tilt = tilt_of(tilts.Degrees.units(rng.between(200, 1500)), tilts.Range {
+    low: 0,
+    high: 15,
+    step: 0.01,
+  })
+
+  var antenna = panel(2000.0, 2000.0, 360.0 * rng.float(), tilt)
+  antenna.model.horizontal_width = 1.0 + 100.0 * rng.float()
+  hills = terrain_of(40, 40, 100.0, (_, _) => if rng.chance(0.2) { rng.below(30) } else { 0 })
+
+  some(on_plain) = of(antenna, tilt, plain()).width_m() else panic("both edges land")
+  expect of(antenna, tilt, hills).width_m() is some(width) and 0.0 < width <= on_plain + 1e-6
 }
 
 // Takes every step.
