@@ -61,8 +61,9 @@
   scene's other numbers have wide ranges too, which a refusal states.
 - The ground slopes evenly between locations. A beam's edge lands where it first meets the ground,
   however thin the crest, or is "off the map".
-- A beam's width is the distance between the points where its left and right edges land, and is
-  "off the map" if either is. A beam that's wider than 180° is measured straight to each side.
+- A beam's width is how far apart its left and right edges land, measured on the map at right angles
+  to the azimuth. It's "off the map" if either is. A beam that's wider than 180° is measured straight
+  to each side.
 - In `draw`'s picture each cell has its location's color, but the outline follows the beam between
   locations too, however coarse the grid.
 - `plan` still writes its files when it exits with 1. No command overwrites an input.

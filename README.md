@@ -12,7 +12,8 @@ into neighboring cells.
     ../tilt plan scene.json heights.csv people.csv --out maps
 
 - **beams** prints how far from its mast each beam's near edge, center and far edge land, and how
-  wide the beam is there. The edges are where it has half of its peak power.
+  wide the beam is there, at right angles to its azimuth. The edges are where it has half of its peak
+  power.
 - **draw** makes a picture of one beam, from above and from the side.
 - **plan** adjusts the tilts one at a time, until no antenna can serve more people by itself. That
   may not be the best of all combinations. In the example it goes from 9,374 people to 16,276. It
@@ -213,6 +214,7 @@ below its count of people, and that tilts get the same counts together as alone.
 - A plan's report and files are the same, byte for byte, on 1 to 64 cores, and with AVX-512, with
   AVX2 and with no vector code. That's as far as the test's machine has them, and arm64 isn't tried.
 - Beams land within a millimeter of where solving for each cell's ground says, on any terrain.
+  A width is measured straight across between those landings, and hills never add to it.
 - `draw`'s outline is within two pixels of where the plain formulas put the beam's edge, and its gray
   ground is what the antenna couldn't serve by itself.
 - The built program's pictures of a flat town are read back: each cell's color, the numbers of

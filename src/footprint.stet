@@ -4,8 +4,9 @@ import ./scene { Antenna }
 import ./terrain { Point, Terrain }
 import ./tilts { Tilt }
 
-// `ahead_m` is measured on the map along the azimuth, and is negative behind the mast.
-pub data Landing { point: Point, ahead_m: F64 }
+// `ahead_m` is measured on the map along the azimuth, and is negative behind the mast. `aside_m` is
+// at right angles to that, and is negative to the left.
+pub data Landing { point: Point, ahead_m: F64, aside_m: F64 }
 
 // Each is none if its ray leaves the map before it meets the ground.
 pub data Footprint {
@@ -36,7 +37,7 @@ pub fn center(antenna: Antenna, tilt: Tilt, terrain: Terrain) -> Landing? {
 
 pub fn Footprint.width_m(self) -> F64? {
   (left, right) = (try @left, try @right)
-  (right.point.east - left.point.east).hypot(right.point.north - left.point.north)
+  right.aside_m - left.aside_m
 }
 
 // Follows the ray that's tilted `down` and then turned `right`, both in radians.
@@ -52,7 +53,7 @@ fn landing(antenna: Antenna, down: F64, right: F64, terrain: Terrain) -> Landing
   }
 
   length = try ray.length_to_ground(terrain)
-  Landing { point: ray.point_at(length), ahead_m: length * ahead }
+  Landing { point: ray.point_at(length), ahead_m: length * ahead, aside_m: length * aside }
 }
 
 // `east`, `north` and `up` make a unit vector.
