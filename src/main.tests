@@ -472,6 +472,43 @@ test "the report and tilts.csv keep names as they were given" with scenarios {
   })
 }
 
+const byte_order_mark = "\u{feff}"
+
+test "tilts.csv is marked as UTF-8, so that Excel reads Zürich properly" with scenarios {
+  scenarios.run(main, autostart: false, () => {
+    write_lane([facing(90, "Zürich", 20, 20, 40, 2), east_end(20, 43, 14)], [], """
+      100,50,0,10,20,0,50,10,50,100,0,0
+      0,10,0,0,100,0,10,0,0,20,10,100
+      100,0,0,50,10,50,50,100,0,100,50,0
+      """)
+
+    write_file("heights", csv_of(12, 3, (_, row) => if row == 0 { 6 } else { 0 }))
+    expect run_command("plan scene heights people --out maps") == CommandResult {
+      stdout: """
+        Change  From   To  People served
+        Zürich    2°   5°          1,100
+        East     14°   2°          1,120
+        Zürich    5°  11°          1,150
+
+        Antenna      Beam  Tilt  Near edge  Center     Far edge        Width
+        Zürich   65° x 6°   11°       80 m   103 m        142 m        122 m
+        East     65° x 6°    2°      229 m   573 m  off the map  off the map
+
+                                    Before   After
+        People served                  950   1,150
+        Lost to interference           200       0
+        Signal too weak                  0       0
+        Required locations covered  0 of 0  0 of 0
+
+        """,
+    }
+
+    expect read_file_bytes("maps/tilts.csv") is some(csv)
+      and csv.starts_with("{byte_order_mark}number,antenna,")
+      and csv.contains("\n1,Zürich,2.00,11.00,")
+  })
+}
+
 test "places in one cell are each counted, and are named as given, in the scene's order"
     with scenarios {
   scenarios.run(main, autostart: false, () => {
