@@ -509,6 +509,28 @@ test "tilts.csv is marked as UTF-8, so that Excel reads Zürich properly" with s
   })
 }
 
+test "just a file with a character outside ASCII begins with a byte order mark" with scenarios {
+  scenarios.run(main, autostart: false, () => {
+    // One name ends in the character: either antenna's, or the place's, which is in no file.
+    (owner, last) = (each(0..3), each("~", "¡", "ü", "u\u{308}", "’", "東", "📡"))
+    names = List.filled_by(3, i => if i == owner { "N{i}{last}" } else { "N{i}" })
+    result = plan_lane(
+      [(names[0], 30, 5), (names[1], 10, 5)],
+      [(names[2], 150)],
+      "50,10,100,10,300,100,300,100,100,50,0,300",
+    )
+    expect result.exit_code == 0 and not result.stdout.contains(byte_order_mark)
+
+    for output in Output.all {
+      file = read_file_bytes("maps/{output.file_name}") else panic("every file is written")
+      rest = file.strip_prefix(byte_order_mark) else file[..]
+      needs_mark = output.file_name.ends_with(".csv") and not rest.is_ascii()
+      expect file.starts_with(byte_order_mark) == needs_mark
+      expect needs_mark == (output == :tilts and owner < 2 and last != "~")
+    }
+  })
+}
+
 test "places in one cell are each counted, and are named as given, in the scene's order"
     with scenarios {
   scenarios.run(main, autostart: false, () => {
