@@ -25,6 +25,9 @@ into neighboring cells.
 | before.csv, after.csv | Grids with the number of each location's antenna, or 0 for none |
 | tilts.csv | Each antenna's number and name, and its tilt and people before and after. With `spill`, also its limit and its spill before and after |
 
+tilts.csv is UTF-8. If a name has a character outside ASCII, the file begins with a byte order mark,
+which Excel needs to read it.
+
 No change loses a required place that's covered. Places that start uncovered don't stop the plan: of
 the tilts that serve more people and lose none, an antenna takes the one that covers the most places.
 The exit code is 1 if any is still uncovered at the end, or if an antenna is left over its limit on

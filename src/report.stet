@@ -148,7 +148,9 @@ pub fn tilts_csv(scene: Scene, study: Study) -> Text {
     out.write_row(row)
   }
 
-  out.take_text()
+  // Excel takes a file for UTF-8 only if it begins with a byte order mark.
+  text = out.take_text()
+  if text.bytes.is_ascii() { text } else { "\u{feff}{text}" }
 }
 
 // Writes a grid like the inputs, with the number of each location's antenna, or 0 for none.
