@@ -1,9 +1,7 @@
 # Notes
 
 ## Open questions about the spec
-- Do rules 2, 3 and 8 bind the rows of `--fold`? They're taken to, since crews carry those rows out.
-  So a fold that would break one isn't made. With one row for each antenna, the example town would
-  lose a required place on the way, and some of the city's rows would serve fewer people.
+None.
 
 ## Rules that must always hold
 1. Every tilt is a whole step within its antenna's range.
@@ -17,7 +15,8 @@
 9. The spill that's reported and drawn is what those tilts really give.
 10. A scene without `spill` gets a report and files with no trace of spill, and pays no time for it.
 11. With `--fold`, the rows lead from the starting tilts to the same final ones, and there are never
-    more of them. Each is a change, so all the rules above hold for it.
+    more of them. Each is a change, so all the rules above hold for it, and 2, 3 and 8 outrank a
+    shorter table. No table depends on the clock.
 12. `--fold` alters nothing but the table of changes, and a plan without it pays no time for it.
 
 ## Other rules that a user would notice
@@ -34,8 +33,9 @@
   the lower tilt.
 - `--fold` folds every antenna's later changes into its first, if each row then keeps rules 2, 3 and
   8. Otherwise some later changes keep a row, in their own place, and those after them are folded
-  into that. No antenna is left with rows that could be folded together while the others' stay as
-  they are, but a shorter table may exist. A row that would end at the tilt it began with is left out.
+  into that. Unless the limit on work in README.md is reached, no antenna is left with rows that could
+  be folded together while the others' stay as they are, but a shorter table may exist. A row that
+  would end at the tilt it began with is left out.
 - `plan` exits with 1 just when a required place is uncovered or some excess is left at the end. It
   names those places on one line and then those antennas on another, each in the scene's order.
 - A location is in a mast's cell if that mast is at most `overlap_m` farther from it than the nearest

@@ -51,7 +51,8 @@ messages and the exit code are the same as without `--fold`.
 Every row still serves more people than the one above it, loses no required place and raises no
 excess, so crews can stop after any of them. Where a fold would break that, a later change keeps its
 row. In the example, Station NE is turned twice, since going straight to 7° would lose a required
-place. No fold is left out that could be made by itself, but the table may not be the shortest of all.
+place. No fold is left out that could be made by itself, unless a large scene reaches the
+[limit on work](#limits), but the table may not be the shortest of all.
 
 | | Rows | With `--fold` | Antennas that end at a new tilt |
 |-|-:|-:|-:|
@@ -125,8 +126,13 @@ the noise and all the other antennas together.
   0.01° the city takes about 18 s, against 2 s without a limit, and with 3,000 antennas about 35 s,
   against 4 s.
 - `--fold` saves less and takes longer where changes depend closely on each other, as with limits on
-  spill, many required places or very fine steps. Other cities and limits took up to 8 s. With steps
-  of 0.01° the city takes about 100 s, and with 3,000 antennas about 8 s, or 50 s with a limit.
+  spill, many required places or very fine steps. So its work is limited, and its table may then be
+  up to a quarter longer than with every possible fold. That quarter is measured and not proved.
+  - It stops looking for more folds once it has tried turning antennas 5,000,000,000 ÷ *n* times, or
+    half as many with limits on spill. *n* is the inhabited locations, plus the required places, plus
+    20,000. That's about 10,000 times in the city and 120,000 in the town, on any machine.
+  - Making every row harmless isn't limited. 65 variants of the city took at most 7 s in all, but
+    with 3,000 antennas it can take 40 s, or 2 minutes with a limit on spill.
 - `plan` replaces its files one by one, so after exit code 3 or an interruption the folder may mix
   two runs.
 - The maps have seven colors, and antennas whose ground comes within 10 pixels get different ones. But
@@ -211,7 +217,9 @@ below its count of people, and that tilts get the same counts together as alone.
 - Folded rows are carried out by the arithmetic with no shortcut. Each serves the people that it says,
   and does no harm. There's one for each antenna if that does none, and otherwise folding any more of
   an antenna's rows together would. The example town is surveyed after each of its folded rows, and
-  its and the city's other output is compared with that without `--fold`.
+  its and the city's other output is compared with that without `--fold`. The rows are just as
+  harmless however soon the limit on work is reached, and hard variants of the city are timed and have
+  their rows counted.
 - Where one change can cover every place, the plan is that of a plain search that needs them all
   covered after each change.
 - A plan's report and files are the same, byte for byte, on 1 to 64 cores, and with AVX-512, with

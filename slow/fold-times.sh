@@ -21,7 +21,9 @@ done <<END
 0.5  200 700  0    145
 0.5  200 800  0    170
 0.5  100 1000 0    171
+0.5  100 1200 0    168
 0.5  -   -    1000 260
+0.2  0   1200 0    169
 0.2  400 800  0    179
 0.2  400 1200 0    220
 0.1  -   -    0    169
@@ -30,5 +32,6 @@ done <<END
 0.1  200 1000 200  198
 0.1  -   -    200  220
 0.1  -   -    1000 426
+0.01 -   -    0    224
 END
 exit $failed

@@ -65,9 +65,9 @@ fn harm_of(town: Town, climbs: [Climb]) -> Harm? {
 }
 
 // Returns the plan, and the same plan folded.
-fn check_fold(town: Town) -> (Plan, Plan) {
+fn check_fold(town: Town, limit: Int? = none) -> (Plan, Plan) {
   plan = search.plan(town.scene, town.people.cells)
-  folded = of(town.scene, town.people.cells, plan)
+  folded = of(town.scene, town.people.cells, plan, limit: limit)
   expect folded.changes.size <= plan.changes.size
   expect carry_out(town, climbs_of(folded)) == folded.changes.map(it => it.score.people_served)
 
@@ -103,6 +103,20 @@ test "so it is in a whole region, where only some folds can be made" {
   town = if has_limits { with_limits(random_region(seed), seed) } else { random_region(seed) }
   (plan, folded) = check_fold(town)
   expect one_climb_each(plan).size < folded.changes.size < plan.changes.size
+}
+
+// The limits run out before any work, or in any part of it.
+test "so it is however soon the turns run out" (seed: u32, limit: u8) {
+  set_time_limit(120s)
+  _ = check_fold(town_to_fold(seed), Int(limit))
+}
+
+test "with no turns to spare, a region's table is at most a quarter longer" {
+  set_time_limit(300s)
+  seed = u32(each(1, 2))
+  town = with_limits(requiring_any_places(random_region(seed, shrink: 2), seed), seed)
+  (plan, hurried) = check_fold(town, 0)
+  expect 4 * hurried.changes.size <= 5 * of(town.scene, town.people.cells, plan).changes.size
 }
 
 // In the first three, a change that had to be kept at first can be folded in the end.

@@ -22,4 +22,10 @@ done
 
 failed=0
 for job in $jobs; do wait $job || failed=1; done
-exit $failed
+[ $failed -eq 0 ]
+
+# This one reaches the limit on work, which mustn't depend on the cores.
+cp spill-1000.json again.json
+STET_CORES=3
+fold_variant again 171
+cmp spill-1000.txt again.txt
