@@ -11,3 +11,9 @@ limits test/pictures.stet
   may edit .
   may run $PROGRAM *
   only test/pictures may use files
+
+// Another, which also has sh write the example town and city there.
+limits test/labels.stet
+  may edit .
+  may run $PROGRAM *, sh make-town.sh ., sh make-city.sh .
+  only test/labels may use files

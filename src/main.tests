@@ -1,5 +1,7 @@
 // These tests run the real main on a simulated machine.
+import vectors { vec2 }
 import server/scenarios { CommandResult, read_file, read_file_bytes, run_command, write_file }
+import /test/map_reader { Reader }
 import ./samples { csv_of }
 
 // Two masts that face each other along a flat street, which is 1,200 m by 200 m.
@@ -1188,5 +1190,114 @@ test "an antenna keeps two rows if its one would raise an excess" with scenarios
     write_lane(masts, [], people, `"spill": {"max_spill": 100},`)
     expect folded_rows()
       == ["West 5° 14° 1,090", "East 14° 11° 1,240", "North 14° 11° 1,260", "East 11° 5° 1,290"]
+  })
+}
+
+// Plans flat ground with antennas that can't be turned.
+fn plan_fixed(
+  cell_m: Int,
+  radio: Str,
+  tilt: Int,
+  masts: [Text],
+  places: [Text],
+  people: Str,
+) -> CommandResult {
+  write_file(
+    "scene",
+    """
+      \{"cell_m": {cell_m}, "radio": \{{radio}}, "models": \{"sector": \{"horizontal_width": 65,
+      "vertical_width": 7, "gain_dbi": 17, "min_tilt": {tilt}, "max_tilt": {tilt}}},
+      "masts": [{masts.join(",")}], "required": [{places.join(",")}]}
+      """,
+  )
+
+  lines = people.lines()
+  write_file("heights", csv_of(lines[0].count(",") + 1, lines.size, (_, _) => 0))
+  write_file("people", people)
+  run_command("plan scene heights people --out maps")
+}
+
+fn mast_at(name: Str, east: Int, north: Int, height: Int, azimuth: Int, tilt: Int) -> Text {
+  """
+    \{"east_m": {east}, "north_m": {north}, "height_m": {height}, "antennas": [\{"name": "{name}",
+    "model": "sector", "azimuth": {azimuth}, "power_dbm": 43, "tilt": {tilt}}]}
+    """
+}
+
+fn read_map(name: Str) -> Canvas {
+  map_reader.decode(read_file_bytes("maps/{name}.png") else panic("the map was written"))
+}
+
+test "an uncovered place isn't hidden by its covered neighbor, and each name has its own state"
+    with scenarios {
+  scenarios.run(main, autostart: false, () => {
+    people = csv_of(120, 40, (column, row) => match (column, row) {
+      (20, 19) => 70
+      (59, 19) => 30
+      (100, 19) => 50
+      else => 0
+    })
+
+    masts = [mast_at("West", 25, 205, 22, 90, 6), mast_at("East", 1185, 205, 22, 270, 6)]
+    places = [required_at("Bank", 565, north: 205), required_at("Depot", 555, north: 205)]
+    expect plan_fixed(10, `"loss_exponent": 3.5`, 6, masts, places, people) == CommandResult {
+      exit_code: 1,
+      stderr: "tilt: these required places aren't covered: Bank\n",
+      stdout: """
+        No change serves more people with every required location covered.
+
+        Antenna      Beam  Tilt  Near edge  Center  Far edge  Width
+        West     65° x 7°    6°      131 m   209 m     504 m  268 m
+        East     65° x 7°    6°      131 m   209 m     504 m  268 m
+
+                                    Before   After
+        People served                  120     120
+        Lost to interference            30      30
+        Signal too weak                  0       0
+        Required locations covered  1 of 2  1 of 2
+
+        """,
+    }
+
+    // Bank is at (595, 295), and Depot is 10 pixels to its left.
+    for page in ["before", "after"].map(name => read_map(name)) {
+      expect page.at(589, 295) == canvas.rgb(0xe0201b) and page.at(600, 295) == page.at(589, 295)
+      var reader = Reader(page, 500)
+      expect reader.find("Bank (not covered)") is some(bank) and bank.corner.x > 595.0
+      expect reader.find("Depot (covered)") is some(depot) and depot.end.x < 585.0
+      expect reader.find("1") is not none and reader.find("2") is not none
+    }
+  })
+}
+
+test "two places in one cell can both be read" with scenarios {
+  scenarios.run(main, autostart: false, () => {
+    masts = [mast_at("Ridge", 100, 1500, 40, 90, 2)]
+    places = [required_at("Hospital", 1050, north: 1500), required_at("School", 1950, north: 1500)]
+    people = "0,10,20,0\n5,200,40,10\n0,10,0,0\n"
+    expect plan_fixed(1000, "", 2, masts, places, people) == CommandResult {
+      stdout: """
+        No change serves more people with every required location covered.
+
+        Antenna      Beam  Tilt  Near edge   Center     Far edge    Width
+        Ridge    65° x 7°    2°      415 m  1,145 m  off the map  1,460 m
+
+                                    Before   After
+        People served                  295     295
+        Lost to interference             0       0
+        Signal too weak                  0       0
+        Required locations covered  2 of 2  2 of 2
+
+        """,
+    }
+
+    for page in ["before", "after"].map(name => read_map(name)) {
+      var reader = Reader(page, 1000)
+      for name in ["Hospital", "School"] {
+        expect reader.find(name) is some(found) and found.distance_to(vec2(480.0, 550.0)) < 20.0
+      }
+
+      expect reader.find("1") is not none
+    }
   })
 }
