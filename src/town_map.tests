@@ -1,4 +1,5 @@
 import random
+import /test/map_reader { Reader }
 import ./coverage { Census, Coverage }
 import ./grid
 import ./plain
@@ -284,4 +285,118 @@ test "the legend has the key's mark beside each antenna that's over its limit, a
   })
 
   expect marks == ["....", "....", "!...", "!!..", "!!.."]
+}
+
+// A flat map of 600 by 50 cells, each two pixels wide. Its masts and places are bunched around one
+// point, which is often on an edge. About half of the places are covered.
+fn bunched_scene(seed: u32) -> (Scene, Outcome) {
+  var rng = random.new(u64(seed)), site = empty_strip(600, 50, 0)
+  (column, row) = (rng.between(-60, 660), rng.between(-10, 60))
+  spread = [0, 5, 20, 80][rng.below(4)]
+  locations = List.filled_by(3 + [1, 2, 4, 12, 26][rng.below(5)], _ => {
+    (row + rng.between(-spread, spread)).clamp(0, 49) * 600
+      + (column + 2 * rng.between(-spread, spread)).clamp(0, 599)
+  })
+
+  site.antennas = List.filled_by(rng.between(1, 9), _ => {
+    mast = site.terrain.center_of(locations[rng.below(3)])
+    panel(
+      mast.east,
+      mast.north,
+      360.0 * rng.float(),
+      tilt_of(tilts.Degrees.units([0, 500, 1200, 4000][rng.below(4)])),
+    )
+  })
+
+  site.required = List.filled_by(locations.size - 3, i => Required {
+    name: "{Char(u8(65 + i))}py" + "ton".repeat(rng.below(4)),
+    location: locations[3 + i],
+  })
+
+  served = site.required.filter(_ => rng.chance(0.5))
+  (site, outcome_of(site, served.map(it => (it.location % 600, it.location / 600, 0))))
+}
+
+fn spot_of(site: Scene, place: Required) -> Spot {
+  whole_view(site).spot_of(site.terrain.center_of(place.location))
+}
+
+fn red_markers(site: Scene, outcome: Outcome) -> List<Spot> {
+  site.required
+    .filter(place => outcome.services.at(place.location) is not :served(_))
+    .map(place => spot_of(site, place))
+}
+
+fn map_of(site: Scene, outcome: Outcome) -> Canvas {
+  draw("Map", site, nobody(site), outcome, choose_colors(site, outcome, outcome))
+}
+
+test "nothing but red and white is ever drawn on a red marker" (seed: u32) {
+  set_time_limit(120s)
+  (site, outcome) = bunched_scene(seed)
+  page = map_of(site, outcome)
+  reds = red_markers(site, outcome)
+  for center in reds {
+    is_alone = reds.all(other => other == center or (other - center).length() > 20.0)
+    for x in center.x.to_int_clamped() - 8..center.x.to_int_clamped() + 8 {
+      for y in center.y.to_int_clamped() - 8..center.y.to_int_clamped() + 8 {
+        from_center = (spot(x, y) + vec2(0.5, 0.5) - center).length()
+        if from_center < 9.0 { expect page.at(x, y).red >= drowned_color.red }
+        if is_alone and 4.0 < from_center < 7.0 { expect page.at(x, y) == drowned_color }
+      }
+    }
+  }
+}
+
+test "each name is whole, in the clear and beside its place, or else is counted as left out" (
+  seed: u32,
+) {
+  set_time_limit(120s)
+  (site, outcome) = bunched_scene(seed)
+  (view, reds) = (whole_view(site), red_markers(site, outcome))
+  var reader = Reader(map_of(site, outcome), view.bottom() + 90), left_out = 0
+  for place in site.required {
+    center = spot_of(site, place)
+    state = if outcome.services.at(place.location) is not :served(_) {
+      " (not covered)"
+    } else if reds.any(red => (red - center).length() < 20.0) {
+      " (covered)"
+    } else {
+      ""
+    }
+
+    for wrong in [" (not covered)", " (covered)"].filter(it => it != state) {
+      expect reader.find(place.name + wrong) is none
+    }
+
+    some(name) = reader.find(place.name + state, beside: center) else {
+      expect reader.find(place.name) is none
+      left_out += 1
+      continue
+    }
+
+    expect name.corner.y > 88.0
+    expect site.required.all(other => name.distance_to(spot_of(site, other)) > 10.0)
+    expect site.antennas.all(it => name.distance_to(view.spot_of(it.position)) > 8.0)
+
+    // A name that has no state after it would be taken for the nearest marker's.
+    if state == "" {
+      expect reds.all(red => name.distance_to(red) > name.distance_to(center) - 1.0)
+    }
+  }
+
+  if left_out == 0 {
+    expect reader.find("Left out") is none
+  } else {
+    count = left_out.with_noun("place's name", "places' names")
+    expect reader.find("Left out for lack of room: {count}.") is not none
+  }
+
+  // With so little on the map, there's room for everything.
+  if site.required.size <= 2 and site.antennas.size <= 3 {
+    expect left_out == 0
+    for i in 0..site.antennas.size {
+      expect reader.find("{i + 1}") is some(number) and number.corner.y > 88.0
+    }
+  }
 }

@@ -23,6 +23,9 @@ fn lightness(color: Color) -> Int { max(color.red, max(color.green, color.blue))
 // much.
 const tolerance = 100
 
+// Any further from a point than this isn't beside it.
+const max_distance = 40.0
+
 // The box of a label's capitals.
 pub data Found { corner: Spot, end: Spot }
 
@@ -53,7 +56,7 @@ pub fn Reader.new(take page: Canvas, bottom: Int) -> Reader {
 
 // Finds the text with all of its strokes and its white rim showing, and clear of all that have been
 // found before. So a text has to be looked for before any that's a part of it.
-pub fn Reader.find(edit self, text: Str) -> Found? {
+pub fn Reader.find(edit self, text: Str, beside: Spot? = none) -> Found? {
   for corner in [vec2(4.0, 4.0), vec2(4.5, 4.0), vec2(4.0, 4.5), vec2(4.5, 4.5)] {
     pixels = pixels_of(text, corner)
     for (x, y) in @dark {
@@ -65,6 +68,7 @@ pub fn Reader.find(edit self, text: Str) -> Found? {
       start = spot(left, top) + corner
       found = Found { corner: start, end: start + vec2(caption.width_of(text), caption.size) }
       if @found.any(other => other.overlaps(found)) { continue }
+      if beside is some(point) and found.distance_to(point) > max_distance { continue }
 
       @found.push(found)
       return found
