@@ -18,6 +18,8 @@ None.
     more of them. Each is a change, so all the rules above hold for it, and 2, 3 and 8 outrank a
     shorter table. No table depends on the clock.
 12. `--fold` alters nothing but the table of changes, and a plan without it pays no time for it.
+13. No map hides an uncovered place's marker under a covered one's, or labels a place with another's
+    state.
 
 ## Other rules that a user would notice
 - Steps are counted from `min_tilt`, and have at most two decimal places. A starting tilt or a
@@ -74,5 +76,11 @@ None.
   doesn't sample doesn't.
 - An antenna's own color goes by its number, round the seven. In the scene's order, each takes the
   first from its own on that no earlier neighbor has, and has it on both maps and in both legends.
+- Two places' markers overlap if their white rims do, which is within 20 pixels.
+- Names get room in the scene's order, the uncovered ones first, and then numbers do. A name goes to the
+  right of its marker if it can, and is at most 40 pixels from it. It avoids beams' dots and being
+  nearer to another marker, and one with no state after it is never nearer to a red one.
+- No number is left out. If names leave one no room at all, those in its way move or are left out,
+  covered ones first.
 - A map is at most 1,200 by 900 pixels, so on a larger grid it shows a sample of the locations. The
   numbers and the CSV files count them all.

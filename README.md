@@ -25,6 +25,12 @@ into neighboring cells.
 | before.csv, after.csv | Grids with the number of each location's antenna, or 0 for none |
 | tilts.csv | Each antenna's number and name, and its tilt and people before and after. With `spill`, also its limit and its spill before and after |
 
+On the maps, a required place has a green marker if it's covered. Otherwise it has a red one, which
+nothing green and no text can hide, and `(not covered)` after its name. A covered place whose marker
+overlaps a red one gets `(covered)`. Names and numbers move aside to be read, but stay beside what they
+label. No name overlaps another, a number, a mast or a marker. Uncovered places' names get room first,
+and a name with no room is left out. A line under the map then says how many were.
+
 tilts.csv is UTF-8. If a name has a character outside ASCII, the file begins with a byte order mark,
 which Excel needs to read it.
 
@@ -34,7 +40,7 @@ The exit code is 1 if any is still uncovered at the end, or if an antenna is lef
 spill, and the messages name them. It's 2 for bad input, and 3 if a file can't be written.
 
 On four cores the example takes 0.02 s. The city that `examples/make-city.sh` writes, with 147
-antennas over 1,440,000 locations, takes about 0.18 s and 38 MB, or 0.26 s without AVX-512. With
+antennas over 1,440,000 locations, takes about 0.18 s and 40 MB, or 0.26 s without AVX-512. With
 the `spill` below it takes about twice as long.
 
 ## Fewer climbs
@@ -138,6 +144,8 @@ the noise and all the other antennas together.
 - The maps have seven colors, and antennas whose ground comes within 10 pixels get different ones. But
   if an antenna's neighbors that come before it in the scene have all seven, it shares a color with
   one of them. The numbers and the CSV files tell them apart.
+- Every name and number can be read on the example town's and city's maps. On more crowded ones, numbers
+  may be overlapped by each other, by masts and by markers. Red markers may overlap each other too.
 - Pictures are lettered in ASCII. Accents are left off, ‘ ’ “ ” – — become plain quotes and hyphens,
   and ø æ œ ß ł đ ð þ ı become o ae oe ss l d d th i, as their capitals do in capitals. Other
   scripts are drawn as boxes, and so are other letters, such as ħ and ŋ. The report, the messages and
@@ -232,6 +240,9 @@ below its count of people, and that tilts get the same counts together as alone.
   people, the tilts and the beams' dots agree with the report and the CSV files.
 - Borders and hatching are read back from drawn maps, pixel by pixel, and so are the heading's spill
   and the legend's marks.
+- Markers and labels are read back from maps with bunches of places. Nothing hides a red marker, and
+  each name is whole, clear and has its own state, or is counted as left out. Every name and number is
+  read back from the town's and the city's maps.
 - The antennas' colors, read back from drawn maps and their legends, are those that comparing every
   two pixels gives. Every printable ASCII character has a shape, and the letters under Limits are
   drawn as it says.

@@ -29,6 +29,18 @@ pub type Spot = Vec2<F64>
 
 pub data Area { left: Int, top: Int, width: Int, height: Int }
 
+// The pixels whose centers are between two corners.
+pub fn Area.between(corner: Spot, end: Spot) -> Area {
+  (left, top) = (corner.x.round().to_int_clamped(), corner.y.round().to_int_clamped())
+  (right, bottom) = (end.x.round().to_int_clamped(), end.y.round().to_int_clamped())
+  Area { left, top, width: right - left, height: bottom - top }
+}
+
+pub fn Area.overlaps(self, other: Area) -> Bool {
+  max(@left, other.left) < min(@left + @width, other.left + other.width)
+    and max(@top, other.top) < min(@top + @height, other.top + other.height)
+}
+
 // `rows` are laid out as a PNG file has them, so that they can be saved with no copy.
 pub type Canvas { width: Size, height: Size, rows: List<u8> }
 

@@ -153,13 +153,26 @@ fn Frame.points_in_row(self, y: Int) -> List<Point> {
   List.filled_by(@area.width, x => @point_at(x, y))
 }
 
-// Draws a bar of a round length, just below the frame.
-pub fn Frame.draw_scale(self, edit page: Canvas) {
+// A bar of a round length, just below the frame, and the text beside it.
+data Scale { left: Spot, right: Spot, text_corner: Spot, text: Text }
+
+fn Frame.scale(self) -> Scale {
   meters = round_length(200.0 / @pixels_per_m)
   left = spot(@area.left, @bottom() + 16)
   right = left + vec2(meters * @pixels_per_m, 0.0)
-  page.line(left, right, 3.0, ink)
-  caption.write(edit page, right + vec2(10.0, -6.5), "{meters.round_to(3)} m")
+  Scale { left, right, text_corner: right + vec2(10.0, -6.5), text: "{meters.round_to(3)} m" }
+}
+
+pub fn Frame.draw_scale(self, edit page: Canvas) {
+  scale = @scale()
+  page.line(scale.left, scale.right, 3.0, ink)
+  caption.write(edit page, scale.text_corner, scale.text)
+}
+
+pub fn Frame.scale_area(self) -> Area {
+  scale = @scale()
+  end = scale.text_corner + caption.size_of(scale.text)
+  Area.between(vec2(scale.left.x, scale.text_corner.y) - caption.reach(), end + caption.reach())
 }
 
 // The largest length up to `limit` that is 1, 2 or 5 times a power of ten.
@@ -170,8 +183,11 @@ fn round_length(limit: F64) -> F64 {
 
 expect [1.0, 19.9, 200.0, 999.0].map(limit => round_length(limit)) == [1.0, 10.0, 200.0, 500.0]
 
+// The white around a marker is this wide.
+pub const marker_rim = 2.0
+
 pub fn draw_marker(edit page: Canvas, center: Spot, diameter: F64, color: Color) {
-  page.dot(center, diameter + 4.0, white)
+  page.dot(center, diameter + 2.0 * marker_rim, white)
   page.dot(center, diameter, color)
 }
 

@@ -166,6 +166,13 @@ pub fn Pen.width_of(self, text: Str) -> F64 {
   trace_text(text, (_, _) => {}) * @size / capital_height
 }
 
+// The text's width and height. It's as high as a capital, or more if some letter hangs below.
+pub fn Pen.size_of(self, text: Str) -> Spot {
+  var height = capital_height
+  width = trace_text(text, (from, to) => { height = max(height, max(from.y, to.y)) })
+  vec2(width * @size / capital_height, height * @size / capital_height)
+}
+
 // Returns the text, or as much of it as fits in `width` with dots after it.
 pub fn Pen.shortened(self, text: Str, width: F64) -> Text {
   if @width_of(text) <= width { return text }
@@ -187,8 +194,20 @@ pub fn Pen.write(self, edit page: Canvas, corner: Spot, text: Str) {
   })
 }
 
+const rim_thickness = 3.5
+
+// How far `write_over` reaches beyond a text's size, on every side.
+pub fn Pen.reach(self) -> Spot {
+  reach = (@thickness + rim_thickness) / 2.0 + 0.5
+  vec2(reach, reach)
+}
+
 // Writes with a white rim, which keeps text legible on a map.
 pub fn Pen.write_over(self, edit page: Canvas, corner: Spot, text: Str) {
-  Pen { ..self, color: canvas.white, thickness: @thickness + 3.5 }.write(edit page, corner, text)
+  Pen { ..self, color: canvas.white, thickness: @thickness + rim_thickness }.write(
+    edit page,
+    corner,
+    text,
+  )
   @write(edit page, corner, text)
 }

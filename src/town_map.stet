@@ -6,6 +6,7 @@ import ./coloring
 import ./coverage { Service, first_antenna_code, service_of }
 import ./footprint
 import ./frame { Frame, caption, draw_key, draw_marker, heading, ink, label_key, margin, spot }
+import ./labels { Labels, Marker, Pointer }
 import ./packed { Packed }
 import ./scene { Scene }
 import ./spill { Spill }
@@ -51,7 +52,10 @@ pub fn draw(title: Str, scene: Scene, people: Packed, outcome: Outcome, colors: 
   require colors.size == scene.antennas.size
 
   view = whole_view(scene)
-  key_top = view.bottom() + 76
+  (pointers, markers) = (pointers_of(view, scene, outcome), markers_of(view, scene, outcome))
+  texts = labels.arrange(view, pointers, markers)
+  notes = notes_of(markers.size - texts.names.size)
+  key_top = view.bottom() + 50 + notes.size * line_height
   legend_top = if outcome.spill is none { key_top } else { key_top + line_height + 10 }
   legend_lines = scene.antennas.size.ceil_div(legend_columns)
   var page = Canvas(frame.page_width, legend_top + legend_lines * line_height + margin)
@@ -65,11 +69,20 @@ pub fn draw(title: Str, scene: Scene, people: Packed, outcome: Outcome, colors: 
   }
 
   view.draw_scale(edit page)
-  draw_beams(edit page, view, scene, outcome)
-  draw_required(edit page, view, scene, outcome)
-  caption.write(edit page, spot(margin, view.bottom() + 40), explanation)
+  draw_overlay(edit page, pointers, markers, texts)
+  for i, note in notes {
+    caption.write(edit page, spot(margin, view.bottom() + 40 + i * line_height), note)
+  }
+
   draw_legend(edit page, legend_top, scene, outcome, colors)
   page
+}
+
+// The lines of text under the map.
+fn notes_of(names_left_out: Int) -> List<Text> {
+  if names_left_out == 0 { return [explanation] }
+  count = names_left_out.with_noun("place's name", "places' names")
+  [explanation, "Left out for lack of room: {count}."]
 }
 
 fn draw_heading(edit page: Canvas, title: Str, outcome: Outcome) {
@@ -176,44 +189,47 @@ fn draw_warning(edit page: Canvas, corner: Spot) {
 }
 
 // A beam whose center leaves the map gets a thin stub, to show which way it faces.
-fn draw_beams(edit page: Canvas, view: Frame, scene: Scene, outcome: Outcome) {
-  for i, antenna in scene.antennas {
+fn pointers_of(view: Frame, scene: Scene, outcome: Outcome) -> List<Pointer> {
+  List.filled_by(scene.antennas.size, i => {
+    antenna = scene.antennas[i]
     mast = view.spot_of(antenna.position)
     facing = vec2(antenna.azimuth.to_radians().sin(), -antenna.azimuth.to_radians().cos())
-    var end = mast + facing.scale(18.0)
-    if footprint.center(antenna, outcome.tilts[i], scene.terrain) is some(center) {
-      end = view.spot_of(center.point)
-      draw_marker(edit page, end, 7.0, ink)
-      page.line(mast, end, 2.0, ink)
-    } else {
-      page.line(mast, end, 1.0, ink)
-    }
-
-    number = "{i + 1}"
-    half_size = vec2(caption.width_of(number), caption.size).scale(0.5)
-    caption.write_over(edit page, end + facing.scale(19.0) - half_size, number)
-  }
-
-  for antenna in scene.antennas {
-    draw_marker(edit page, view.spot_of(antenna.position), 12.0, ink)
-  }
+    center = footprint.center(antenna, outcome.tilts[i], scene.terrain)
+    end = center.map(it => view.spot_of(it.point)) else (mast + facing.scale(18.0))
+    Pointer { mast, end, facing, has_dot: center is not none }
+  })
 }
 
-fn draw_required(edit page: Canvas, view: Frame, scene: Scene, outcome: Outcome) {
-  for place in scene.required {
-    center = view.spot_of(scene.terrain.center_of(place.location))
-    is_covered = outcome.services.at(place.location) is :served(_)
-    draw_marker(edit page, center, 16.0, if is_covered { required_color } else { drowned_color })
-    page.dot(center, 6.0, white)
+fn markers_of(view: Frame, scene: Scene, outcome: Outcome) -> List<Marker> {
+  scene.required.map(place => Marker {
+    center: view.spot_of(scene.terrain.center_of(place.location)),
+    name: place.name,
+    is_covered: outcome.services.at(place.location) is :served(_),
+  })
+}
 
-    label = caption.shortened(place.name, 300.0) + if is_covered { "" } else { " (not covered)" }
-    width = caption.width_of(label)
-    fits_on_right = center.x + 16.0 + width < F64(frame.page_width)
-    caption.write_over(
-      edit page,
-      center + vec2(if fits_on_right { 16.0 } else { -16.0 - width }, -6.5),
-      label,
-    )
+// What matters more is drawn later, so nothing can hide a red marker.
+fn draw_overlay(edit page: Canvas, pointers: [Pointer], markers: [Marker], texts: Labels) {
+  for pointer in pointers {
+    if pointer.has_dot {
+      draw_marker(edit page, pointer.end, labels.dot_diameter, ink)
+    }
+
+    page.line(pointer.mast, pointer.end, if pointer.has_dot { 2.0 } else { 1.0 }, ink)
+  }
+
+  for label in texts.names + texts.numbers {
+    caption.write_over(edit page, label.corner, label.text)
+  }
+
+  for pointer in pointers {
+    draw_marker(edit page, pointer.mast, labels.mast_diameter, ink)
+  }
+
+  for marker in markers.sorted_by(it => not it.is_covered) {
+    color = if marker.is_covered { required_color } else { drowned_color }
+    draw_marker(edit page, marker.center, labels.place_diameter, color)
+    page.dot(marker.center, 6.0, white)
   }
 }
 

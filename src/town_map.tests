@@ -287,6 +287,23 @@ test "the legend has the key's mark beside each antenna that's over its limit, a
   expect marks == ["....", "....", "!...", "!!..", "!!.."]
 }
 
+test "the tests' reader finds a label at any fraction of a pixel, unless a part is hidden" (
+  right: u8,
+  down: u8,
+) {
+  text = each("98", "Apyton (covered)")
+  corner = vec2(10.0 + F64(right) / 256.0, 10.0 + F64(down) / 256.0)
+  var page = Canvas(frame.page_width, 70)
+  page.paint(Area { left: 0, top: 0, width: 200, height: 40 }, (_, _) => weak_color)
+  caption.write_over(edit page, corner, text)
+  var reader = Reader(page, 40)
+  expect reader.find(text) is some(found) and (found.corner - corner).length() < 1.0
+
+  page.dot(corner + vec2(3.0, 0.0), 3.0, white)
+  reader = Reader(page, 40)
+  expect reader.find(text) is none
+}
+
 // A flat map of 600 by 50 cells, each two pixels wide. Its masts and places are bunched around one
 // point, which is often on an edge. About half of the places are covered.
 fn bunched_scene(seed: u32) -> (Scene, Outcome) {
@@ -399,4 +416,35 @@ test "each name is whole, in the clear and beside its place, or else is counted 
       expect reader.find("{i + 1}") is some(number) and number.corner.y > 88.0
     }
   }
+}
+
+// Twelve covered places are listed first, and every marker overlaps every other.
+test "uncovered places' names get room first" {
+  var site = empty_strip(600, 50, 1)
+  site.required = List.filled_by(14, i => {
+    Required { name: "{Char(u8(65 + i))}pyton", location: 25 * 600 + 100 + i / 12 }
+  })
+
+  var reader = Reader(map_of(site, outcome_of(site, [(100, 25, 0)])), 290)
+  expect reader.find("Mpyton (not covered)") is not none
+  expect reader.find("Npyton (not covered)") is not none
+  expect reader.find("Apyton (covered)") is not none
+  expect reader.find("Lpyton") is none
+}
+
+// The beam's center lands at (180, 200), and five names in a column fill all the room around it.
+test "a name makes way for a number that has nowhere else to go" {
+  var site = empty_strip(600, 100, 1)
+  site.antennas[0] = panel(2469.0, 500.0, 270.0, tilt_of(1))
+  site.required = [26, 38, 62, 74, 50].map(row => Required {
+    name: "{Char(u8(63 + row / 12))}pytontontontonton",
+    location: row * 600 + 5,
+  })
+
+  var reader = Reader(map_of(site, outcome_of(site, [])), 390)
+  expect site.required.map(place => reader.find("{place.name} (not covered)") is not none)
+    == [true, true, true, true, false]
+  expect reader.find("Cpyton") is none
+  expect reader.find("Left out for lack of room: 1 place's name.") is not none
+  expect reader.find("1", beside: spot(180, 200)) is not none
 }

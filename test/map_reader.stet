@@ -19,7 +19,7 @@ pub fn decode(png: [u8]) -> Canvas {
 
 fn lightness(color: Color) -> Int { max(color.red, max(color.green, color.blue)) }
 
-// A label may be a quarter of a pixel from where it's looked for, which alters a pixel by this
+// A label may be an eighth of a pixel from where it's looked for, which alters a pixel by this
 // much.
 const tolerance = 100
 
@@ -57,7 +57,13 @@ pub fn Reader.new(take page: Canvas, bottom: Int) -> Reader {
 // Finds the text with all of its strokes and its white rim showing, and clear of all that have been
 // found before. So a text has to be looked for before any that's a part of it.
 pub fn Reader.find(edit self, text: Str, beside: Spot? = none) -> Found? {
-  for corner in [vec2(4.0, 4.0), vec2(4.5, 4.0), vec2(4.0, 4.5), vec2(4.5, 4.5)] {
+  // It tries each quarter of a pixel, across and down. Most labels are found at one of the halves.
+  steps = List.filled_by(4, i => spot(i % 2, i / 2))
+  corners = steps.flat_map(quarter => {
+    steps.map(half => spot(4, 4) + half.scale(0.5) + quarter.scale(0.25))
+  })
+
+  for corner in corners {
     pixels = pixels_of(text, corner)
     for (x, y) in @dark {
       (left, top) = (x - pixels[0].x, y - pixels[0].y)

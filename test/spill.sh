@@ -64,9 +64,10 @@ grep -q '^Served by spill  *0  *274$' town/limited.txt || fail "expected a spill
 plan town exact '"spill": {},'
 grep -q '^Served by spill  *43  *3,192$' town/exact.txt || fail "expected a spill of 3,192"
 
-# These maps are from the program as it was before it knew of spill.
+# These maps are from the program as it was before it knew of spill, except that before.png's
+# number 12 is moved off a mast.
 cksum town/plain/before.png town/plain/after.png > sums
 diff - sums <<END
-3524386539 380734 town/plain/before.png
+2761190916 380692 town/plain/before.png
 2927074195 350510 town/plain/after.png
 END
