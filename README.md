@@ -128,6 +128,9 @@ the noise and all the other antennas together.
 ## Limits
 - Hills cast no shadows, even where `draw` shows a hill stopping the beam. The ground behind it is
   still outlined and colored, and `plan` serves it.
+- The scene doesn't give the grid's size, and the heights' last row is taken as the southern edge. So a
+  file that has lost rows at its end moves the ground south, with no warning if the masts and places
+  are still on the map. Only `plan` compares its size with the people's grid.
 - Limits on spill slow the search most where there are very many tilts or antennas. With steps of
   0.01° the city takes about 18 s, against 2 s without a limit, and with 3,000 antennas about 35 s,
   against 4 s.

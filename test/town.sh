@@ -55,5 +55,13 @@ sed 's/3 of 3/3 of 4/g' report | diff - kiosk.txt
 grep -q '^People served  *9,374  *16,276$' kiosk.txt || fail "expected 16,276 people"
 [ "$(sed '/^$/,$d' kiosk.txt | grep -c °)" -eq 32 ] || fail "expected 32 changes"
 
+# README.md gives this limit: only plan can tell that the heights are cut short.
+head -n 280 town/heights.csv > short.csv
+"$PROGRAM" beams town/scene.json short.csv | grep -q '^Beacon .* 2,043 m ' ||
+  fail "expected the last row to be the southern edge"
+code=0
+"$PROGRAM" plan town/scene.json short.csv town/people.csv --out short 2> message || code=$?
+[ $code -eq 2 ] && grep -q 'the heights are 400 by 280' message || fail "plan took the short heights"
+
 "$PROGRAM" draw town/scene.json town/heights.csv "Market SE" --tilt 6 --out beam.png
 [ "$(head -c 4 beam.png | tail -c 3)" = PNG ] || fail "beam.png isn't a PNG"
