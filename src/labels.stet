@@ -100,18 +100,10 @@ fn Sheet.add_name(edit self, marker: Marker) -> Label? {
 
   // A name is taken for that of the nearest marker, so that should be its own. If the name has no
   // state after it, that mustn't be a red one.
-  corner = try (@clearest(
-    corners,
-    size,
-    :dot,
-    it => is_nearest(marker.center, @places, it, it + size),
-  )
-    else @clearest(
-      corners,
-      size,
-      :dot,
-      it => state != "" or is_nearest(marker.center, @reds, it, it + size),
-    ))
+  (own, width) = (marker.center, size.x)
+  best = @clearest(corners, size, :dot, it => is_nearest(own, @places, it, width))
+    else @clearest(corners, size, :dot, it => state != "" or is_nearest(own, @reds, it, width))
+  corner = try best
 
   @mark_label(corner, size, if marker.is_covered { :covered_name } else { :uncovered_name })
   Label { corner, text }
@@ -237,12 +229,13 @@ fn Sheet.mark_label(edit self, corner: Spot, size: Spot, clutter: Clutter) {
   @mark(area, clutter, (_, _) => true)
 }
 
-// Whether `own` is as near as any of `centers` to the box between two corners, to within a pixel.
-fn is_nearest(own: Spot, centers: [Spot], corner: Spot, end: Spot) -> Bool {
-  not any_within(centers, distance(own, corner, end) - 1.0, corner, end)
+// Whether `own` is as near as any of `centers` to a line of text, leaving out what hangs below it.
+fn is_nearest(own: Spot, centers: [Spot], corner: Spot, width: F64) -> Bool {
+  end = corner + vec2(width, caption.size)
+  not any_within(centers, distance(own, corner, end), corner, end)
 }
 
-// Whether any of `centers`, which go from the top down, is nearer than `reach` to such a box.
+// Whether any of `centers`, which go from the top down, is nearer than `reach` to a box.
 fn any_within(centers: [Spot], reach: F64, corner: Spot, end: Spot) -> Bool {
   below = centers[centers.partition_point(it => it.y <= corner.y - reach)..]
   level = below[..below.partition_point(it => it.y < end.y + reach)]

@@ -365,10 +365,7 @@ test "nothing but red and white is ever drawn on a red marker" (seed: u32) {
   }
 }
 
-test "each name is whole, in the clear and beside its place, or else is counted as left out" (
-  seed: u32,
-) {
-  set_time_limit(120s)
+fn check_names(seed: u32) {
   (site, outcome) = bunched_scene(seed)
   (view, reds) = (whole_view(site), red_markers(site, outcome))
   var reader = Reader(map_of(site, outcome), view.bottom() + 90), left_out = 0
@@ -416,6 +413,17 @@ test "each name is whole, in the clear and beside its place, or else is counted 
       expect reader.find("{i + 1}") is some(number) and number.corner.y > 88.0
     }
   }
+}
+
+test "each name is whole, in the clear and beside its place, or else is counted as left out" (
+  seed: u32,
+) {
+  set_time_limit(120s)
+  check_names(seed)
+}
+
+test "a letter that hangs down doesn't let a name with no state stand nearer to a red marker" {
+  check_names(255)
 }
 
 // Twelve covered places are listed first, and every marker overlaps every other.
