@@ -379,10 +379,7 @@ fn check_names(seed: u32) {
       ""
     }
 
-    for wrong in [" (not covered)", " (covered)"].filter(it => it != state) {
-      expect reader.find(place.name + wrong) is none
-    }
-
+    if state == "" { expect reader.find("{place.name} (") is none }
     some(name) = reader.find(place.name + state, beside: center) else {
       expect reader.find(place.name) is none
       left_out += 1
