@@ -31,7 +31,7 @@ overlaps a red one gets `(covered)`. Names and numbers move aside to be read, bu
 label. No name overlaps another, a number, a mast or a marker. Uncovered places' names get room first,
 and a name with no room is left out. A line under the map then says how many were.
 
-tilts.csv is UTF-8. If a name has a character outside ASCII, the file begins with a byte order mark,
+tilts.csv is UTF-8. If it holds a character outside ASCII, it begins with a byte order mark,
 which Excel needs to read it.
 
 No change loses a required place that's covered. Places that start uncovered don't stop the plan: of
@@ -243,7 +243,7 @@ below its count of people, and that tilts get the same counts together as alone.
   people, the tilts and the beams' dots agree with the report and the CSV files.
 - Borders and hatching are read back from drawn maps, pixel by pixel, and so are the heading's spill
   and the legend's marks.
-- Markers and labels are read back from maps with bunches of places. Nothing hides a red marker, and
+- Markers and labels are read back from maps with bunches of places. Only red hides a red marker, and
   each name is whole, clear and has its own state, or is counted as left out. Every name and number is
   read back from the town's and the city's maps.
 - The antennas' colors, read back from drawn maps and their legends, are those that comparing every
