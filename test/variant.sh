@@ -2,7 +2,7 @@
 # $project is the project's top.
 
 # write_variant NAME STEP OVERLAP MAX_SPILL PLACES writes NAME.json, with a - for no spill. The places
-# are those of REVIEWS.md, and are listed after the city's own.
+# are the first of test/data/places.csv, which are scattered at random, and follow the city's own.
 write_variant() {
   spill=
   [ $3 = - ] || spill="\"spill\": {\"overlap_m\": $3, \"max_spill\": $4}, "
