@@ -3,12 +3,12 @@ import ./plain
 import ./samples { any_town, panel, requiring_any_places, terrain_of, tilt_of }
 import ./scene { Required }
 import ./scene_file { Radio }
-import ./tally { Score }
+import ./tally { Faults, Score }
 import ./tilts { Tilt }
 
 // The audit goes by nothing but the antenna and its new tilt.
 fn turn_to(antenna: Size, to: Tilt) -> Change {
-  Change { antenna, from: to, to, score: Score { people_served: 0, required_missed: 0 } }
+  Change { antenna, from: to, to, score: Score { people_served: 0, faults: Faults { missed: 0 } } }
 }
 
 fn strip(required: [Required]) -> Scene {

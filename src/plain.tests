@@ -7,7 +7,7 @@ import ./lane_math { angle_from_axis, angle_of_sine, exp2, log2 }
 import ./reception { Network }
 import ./samples { Town }
 import ./scene { Antenna, Scene }
-import ./tally { Score }
+import ./tally { Faults, Score }
 import ./terrain { Point, Terrain }
 import ./tilts { Tilt }
 
@@ -199,8 +199,9 @@ pub fn Ledger.turn(edit self, antenna: Size, tilt: Tilt) {
 }
 
 pub fn Ledger.score(self) -> Score {
-  score = @score_where(listener => listener.is_served(listener.contest(), @network.min_ratio))
-  Score { ..score, excess: @excesses(@spills()).sum() }
+  var score = @score_where(listener => listener.is_served(listener.contest(), @network.min_ratio))
+  score.faults.excess = @excesses(@spills()).sum()
+  score
 }
 
 // The score at each of an antenna's tilts, if the others stay as they are.
@@ -219,8 +220,8 @@ pub fn Ledger.scores_with(self, antenna: Size, choices: [Tilt]) -> List<Score> {
   before = @excesses(@spills())
   for i, spills in @spills_with(antenna, choices) {
     for other, excess in @excesses(spills) {
-      scores[i].excess += excess
-      scores[i].excess_raised += Int(excess > before[other])
+      scores[i].faults.excess += excess
+      scores[i].faults.raised += Int(excess > before[other])
     }
   }
 
@@ -243,8 +244,8 @@ fn Ledger.score_where(self, is_served: fn(Listener) -> Bool) -> Score {
   }
 
   missed = @town.scene.required.filter(place => not is_served(@listeners[place.location]))
-  required_lost = missed.count(place => @serves(place.location))
-  Score { people_served, required_missed: missed.size, required_lost }
+  lost = missed.count(place => @serves(place.location))
+  Score { people_served, faults: Faults { missed: missed.size, lost } }
 }
 
 // Each antenna's spill at each of one antenna's tilts, if the others stay as they are.

@@ -3,7 +3,7 @@ import ./packed { Packed }
 import ./scene { Scene }
 import ./shortlist
 import ./spill { Excess, keeps_limits }
-import ./tally { Score, Tally }
+import ./tally { Faults, Score, Tally }
 import ./tilts { Tilt }
 
 // `score` is the whole town's, after the change.
@@ -20,9 +20,9 @@ pub type Plan {
   // Each change serves more people than were served just before it, loses no required place and
   // raises no antenna's excess.
   claim every i, change in @changes {
-    change.score.required_lost == 0
-      and change.score.excess_raised == 0
-      and change.score.required_missed <= score_after(@first_score, @changes, i).required_missed
+    change.score.faults.lost == 0
+      and change.score.faults.raised == 0
+      and change.score.faults.missed <= score_after(@first_score, @changes, i).faults.missed
       and change.score.people_served > score_after(@first_score, @changes, i).people_served
   }
   claim @score == score_after(@first_score, @changes, @changes.size)
@@ -40,7 +40,7 @@ pub type Plan {
 
   // However the search goes, it never leaves the town worse off.
   claim @changes.is_empty() or @score.people_served > @first_score.people_served
-  claim @score.required_missed <= @first_score.required_missed
+  claim @score.faults.missed <= @first_score.faults.missed
 
 spec fn score_after(first_score: Score, changes: [Change], count: Int) -> Score {
   if 1 <= count <= changes.size { changes[count - 1].score } else { first_score }
@@ -68,9 +68,9 @@ fn is_acceptable(now: Score, proposed: Score) -> Bool {
   claim result == proposed.improves_on(now)
 
   proposed.people_served > now.people_served
-    and proposed.required_lost == 0
-    and proposed.excess_raised == 0
-    and proposed.required_missed <= now.required_missed
+    and proposed.faults.lost == 0
+    and proposed.faults.raised == 0
+    and proposed.faults.missed <= now.faults.missed
 }
 
 // Returns the position of the acceptable choice that covers the most required places, then leaves
@@ -89,10 +89,10 @@ fn best_choice(now: Score, current: Tilt, choices: [Tilt], scores: [Score]) -> S
   for i, score in scores {
     if not is_acceptable(now, score) { continue }
     if best is some(held) {
-      if score.required_missed > scores[held].required_missed { continue }
-      covers_as_many = score.required_missed == scores[held].required_missed
-      if covers_as_many and score.excess > scores[held].excess { continue }
-      is_as_clean = covers_as_many and score.excess == scores[held].excess
+      if score.faults.missed > scores[held].faults.missed { continue }
+      covers_as_many = score.faults.missed == scores[held].faults.missed
+      if covers_as_many and score.faults.excess > scores[held].faults.excess { continue }
+      is_as_clean = covers_as_many and score.faults.excess == scores[held].faults.excess
       if is_as_clean and score.people_served < scores[held].people_served { continue }
       is_tie = is_as_clean and score.people_served == scores[held].people_served
       if is_tie and current.distance_to(choices[i]) >= current.distance_to(choices[held]) {
@@ -139,8 +139,8 @@ fn best_change(tally: Tally, antenna: Size, from: Tilt, now: Score) -> Change? {
     }
   }
 
-  claim if now.required_missed > 0 and can_cover_all(tally, antenna, from, now) {
-    result is some(change) and change.score.required_missed <= 0
+  claim if now.faults.missed > 0 and can_cover_all(tally, antenna, from, now) {
+    result is some(change) and change.score.faults.missed <= 0
   }
 
   others = from.choices().filter(tilt => tilt != from)
@@ -174,7 +174,11 @@ pub fn Plan.new(tally: Tally) -> Plan {
 
 // The score after turning one antenna, or none if that change isn't acceptable.
 pub fn acceptable_score(tally: Tally, antenna: Size, to: Tilt) -> Score? {
-  score = Score.of(tally.served_with(antenna, [to])[0], tally.faults_with(antenna, [to])[0])
+  score = Score {
+    people_served: tally.served_with(antenna, [to])[0],
+    faults: tally.faults_with(antenna, [to])[0],
+  }
+
   if is_acceptable(tally.score(), score) { score } else { none }
 }
 
@@ -225,7 +229,7 @@ pub fn plan(scene: Scene, people: Packed, cores: Int = 1) -> Plan {
 
 // One of the antenna's other tilts serves more people, with every required place covered.
 spec fn can_cover_all(tally: Tally, antenna: Size, now: Tilt, score: Score) -> Bool {
-  not has_none_better(tally, antenna, now, Score { ..score, required_missed: 0 })
+  not has_none_better(tally, antenna, now, Score { ..score, faults: Faults { missed: 0 } })
 }
 
 spec fn is_sound(tally: Tally) -> Bool {
@@ -236,7 +240,7 @@ spec fn is_sound(tally: Tally) -> Bool {
 // earlier one's turn might take that chance away.
 fn first_to_turn(tally: Tally) -> Size {
   claim result == 0 or result < tally.tilts.size
-  claim if is_sound(tally) and tally.score().required_missed != 0 {
+  claim if is_sound(tally) and tally.score().faults.missed != 0 {
     every i, tilt in tally.tilts {
       if can_cover_all(tally, i, tilt, tally.score()) {
         result <= i and can_cover_all(tally, result, tally.tilts[result], tally.score())
@@ -245,9 +249,9 @@ fn first_to_turn(tally: Tally) -> Size {
   }
 
   now = tally.score()
-  if now.required_missed == 0 { return 0 }
+  if now.faults.missed == 0 { return 0 }
 
-  all_covered = Score { ..now, required_missed: 0 }
+  all_covered = Score { ..now, faults: Faults { missed: 0 } }
   for antenna, tilt in tally.tilts {
     if best_change(tally, antenna, tilt, all_covered) is not none { return antenna }
   }
@@ -265,7 +269,7 @@ fn settle(edit tally: Tally) -> Plan {
   // If one change could have covered every required place, none is missed at the end.
   claim every i, tilt in result.first_tilts {
     if is_sound(old tally) and can_cover_all(old tally, i, tilt, result.first_score) {
-      result.score.required_missed <= 0
+      result.score.faults.missed <= 0
     }
   }
 
@@ -283,7 +287,7 @@ fn settle(edit tally: Tally) -> Plan {
       }
     }
 
-    invariant if has_chance and plan.score.required_missed > 0 {
+    invariant if has_chance and plan.score.faults.missed > 0 {
       settled == 0 and can_cover_all(tally, antenna, plan.tilts[antenna], plan.score)
     }
 

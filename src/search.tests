@@ -26,14 +26,14 @@ fn plain_search(town: Town, needs_every_place: Bool) -> List<Change> {
       })
 
       allowed = trials.filter(it => {
-        places = if needs_every_place { it.score.required_missed } else { it.score.required_lost }
-        it.score.people_served > served_now and places == 0 and it.score.excess_raised == 0
+        places = if needs_every_place { it.score.faults.missed } else { it.score.faults.lost }
+        it.score.people_served > served_now and places == 0 and it.score.faults.raised == 0
       })
 
       ranked = allowed.sorted_by(it => {
         (
-          it.score.required_missed,
-          it.score.excess,
+          it.score.faults.missed,
+          it.score.faults.excess,
           -it.score.people_served,
           (it.to.degrees.units - from.degrees.units).abs(),
           it.to.degrees.units,
@@ -87,7 +87,7 @@ test "it does so too in a region where places start uncovered" {
   var town = random_region(2)
   town.scene.required =
     List.filled_by(40, i => Required { name: "place", location: i * town.people.cells.size / 40 })
-  expect plain.score(town, town.scene.starting_tilts()).required_missed >= 10
+  expect plain.score(town, town.scene.starting_tilts()).faults.missed >= 10
   expect compare_with_plain(town) >= 30
 }
 
@@ -131,7 +131,7 @@ test "the random limits often alter the plan, and their excess is often cut" {
     altered += Int(
       found.tilts != plan(Scene { ..town.scene, spill: none }, town.people.cells).tilts
     )
-    cut += Int(found.score.excess < found.first_score.excess)
+    cut += Int(found.score.faults.excess < found.first_score.faults.excess)
   }
 
   expect altered >= 10 and cut >= 10
@@ -180,7 +180,7 @@ fn strip(people: Str, required: [Size]) -> Town {
 
 fn outcome(town: Town) -> Text {
   found = plan(town.scene, town.people.cells)
-  "{found.tilts[0]} serves {found.score.people_served}, misses {found.score.required_missed}"
+  "{found.tilts[0]} serves {found.score.people_served}, misses {found.score.faults.missed}"
 }
 
 test "the smallest turn that serves the most people is chosen" {
@@ -252,8 +252,8 @@ test "the random places are often missed to the end, and often gained" {
   set_time_limit(120s)
   towns = List.filled_by(100, seed => requiring_any_places(any_town(u32(seed)), u32(seed)))
   plans = towns.map(town => plan(town.scene, town.people.cells))
-  expect plans.count(it => not it.changes.is_empty() and it.score.required_missed > 0) >= 10
-  expect plans.count(it => it.score.required_missed < it.first_score.required_missed) >= 10
+  expect plans.count(it => not it.changes.is_empty() and it.score.faults.missed > 0) >= 10
+  expect plans.count(it => it.score.faults.missed < it.first_score.faults.missed) >= 10
 }
 
 // Small random towns settle in a change or two, so this one is made to need several rounds.
@@ -276,12 +276,12 @@ test "in a crowded town, the search comes back to antennas that it has turned" {
 }
 
 test "the most places are chosen before the least excess" {
-  now = Score { people_served: 0, required_missed: 2, excess: 9 }
+  now = Score { people_served: 0, faults: Faults { missed: 2, excess: 9 } }
   scores = [
-    Score { people_served: 9, required_missed: 2, excess: 0 },
-    Score { people_served: 1, required_missed: 1, excess: 8 },
-    Score { people_served: 5, required_missed: 1, excess: 9 },
-    Score { people_served: 9, required_missed: 0, excess: 1, excess_raised: 1 },
+    Score { people_served: 9, faults: Faults { missed: 2, excess: 0 } },
+    Score { people_served: 1, faults: Faults { missed: 1, excess: 8 } },
+    Score { people_served: 5, faults: Faults { missed: 1, excess: 9 } },
+    Score { people_served: 9, faults: Faults { missed: 0, excess: 1, raised: 1 } },
   ]
 
   expect best_choice(now, tilt_of(0), [tilt_of(1), tilt_of(2), tilt_of(3), tilt_of(4)], scores) == 1

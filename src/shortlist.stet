@@ -6,10 +6,10 @@ import ./tilts { Tilt }
 pub data Trial { choice: Size, score: Score }
 
 // A choice that hasn't been scored yet.
-data Hope { choice: Size, ceiling: Int, required_missed: Int, excess: Int }
+data Hope { choice: Size, ceiling: Int, faults: Faults }
 
 // About how far a ceiling is above its score. Only speed depends on this.
-const usual_excess = 3
+const usual_overshoot = 3
 
 // Scores some of `choices`, in their order.
 pub fn of(tally: Tally, antenna: Size, choices: [Tilt], now: Score) -> List<Trial> {
@@ -31,9 +31,9 @@ pub fn of(tally: Tally, antenna: Size, choices: [Tilt], now: Score) -> List<Tria
   // Those that miss more places, or as many with more excess, count only if none of the better ones
   // serves more people than now.
   var hopes = hopes_among(tally, antenna, choices, now)
-  while hopes.map(hope => hope.required_missed).min() is some(fewest) {
+  while hopes.map(hope => hope.faults.missed).min() is some(fewest) {
     invariant every hope in hopes {
-      is_true_hope(tally, antenna, choices, hope) and hope.required_missed <= now.required_missed
+      is_true_hope(tally, antenna, choices, hope) and hope.faults.missed <= now.faults.missed
     }
 
     invariant if tally.is_sound_for(antenna) {
@@ -44,12 +44,12 @@ pub fn of(tally: Tally, antenna: Size, choices: [Tilt], now: Score) -> List<Tria
       }
     }
 
-    covering = hopes.filter(hope => hope.required_missed == fewest)
-    least = covering.map(hope => hope.excess).min() else panic("one misses the fewest")
-    rivals = covering.filter(hope => hope.excess == least)
+    covering = hopes.filter(hope => hope.faults.missed == fewest)
+    least = covering.map(hope => hope.faults.excess).min() else panic("one misses the fewest")
+    rivals = covering.filter(hope => hope.faults.excess == least)
     trials = most_serving(tally, antenna, choices, rivals, now)
     prove every trial in trials {
-      trial.score.required_missed == fewest and trial.score.excess == least
+      trial.score.faults.missed == fewest and trial.score.faults.excess == least
     }
 
     if trials.any(trial => trial.score.people_served > now.people_served) {
@@ -68,7 +68,7 @@ pub fn of(tally: Tally, antenna: Size, choices: [Tilt], now: Score) -> List<Tria
       return trials.sorted_by(trial => trial.choice)
     }
 
-    hopes.retain(hope => hope.required_missed > fewest or hope.excess > least)
+    hopes.retain(hope => hope.faults.missed > fewest or hope.faults.excess > least)
   }
 
   []
@@ -84,9 +84,8 @@ fn most_serving(
 ) -> List<Trial> {
   proved require every hope in rivals { is_true_hope(tally, antenna, choices, hope) }
   claim every trial in result {
-    is_true_trial(tally, antenna, choices, trial) and any hope in rivals {
-      hope.required_missed == trial.score.required_missed and hope.excess == trial.score.excess
-    }
+    is_true_trial(tally, antenna, choices, trial)
+      and any hope in rivals { hope.faults == trial.score.faults }
   }
 
   claim if tally.is_sound_for(antenna) {
@@ -115,7 +114,7 @@ fn most_serving(
       }
     }
 
-    cutoff = if trials.is_empty() { highest - usual_excess } else { to_match }
+    cutoff = if trials.is_empty() { highest - usual_overshoot } else { to_match }
     scored = try_out(tally, antenna, choices, hopes.filter(hope => hope.ceiling >= cutoff))
     to_match = max(to_match, scored.map(trial => trial.score.people_served).max() else to_match)
     trials += scored
@@ -129,8 +128,8 @@ fn most_serving(
 // rule others out.
 pub spec fn is_true_trial(tally: Tally, antenna: Size, choices: [Tilt], trial: Trial) -> Bool {
   trial.choice < choices.size
-    and trial.score.required_lost == 0
-    and trial.score.excess_raised == 0
+    and trial.score.faults.lost == 0
+    and trial.score.faults.raised == 0
     and if tally.is_sound_for(antenna) {
       trial.score == tally.score_with(antenna, choices[trial.choice])
     }
@@ -138,13 +137,11 @@ pub spec fn is_true_trial(tally: Tally, antenna: Size, choices: [Tilt], trial: T
 
 spec fn is_true_hope(tally: Tally, antenna: Size, choices: [Tilt], hope: Hope) -> Bool {
   hope.choice < choices.size
+    and hope.faults.lost == 0
+    and hope.faults.raised == 0
     and if tally.is_sound_for(antenna) {
       score = tally.score_with(antenna, choices[hope.choice])
-      score.people_served <= hope.ceiling
-        and score.required_missed == hope.required_missed
-        and score.excess == hope.excess
-        and score.required_lost == 0
-        and score.excess_raised == 0
+      score.people_served <= hope.ceiling and score.faults == hope.faults
     }
 }
 
@@ -152,7 +149,7 @@ spec fn is_true_hope(tally: Tally, antenna: Size, choices: [Tilt], hope: Hope) -
 // the limits.
 fn hopes_among(tally: Tally, antenna: Size, choices: [Tilt], now: Score) -> List<Hope> {
   claim every hope in result {
-    is_true_hope(tally, antenna, choices, hope) and hope.required_missed <= now.required_missed
+    is_true_hope(tally, antenna, choices, hope) and hope.faults.missed <= now.faults.missed
   }
 
   claim if tally.is_sound_for(antenna) {
@@ -181,14 +178,14 @@ fn hopes_among(tally: Tally, antenna: Size, choices: [Tilt], now: Score) -> List
   var hopes = List<Hope>()
   for i, choice in promising {
     invariant every k in 0..i {
-      if faults[k].lost == 0 and faults[k].raised == 0 and faults[k].missed <= now.required_missed {
+      if faults[k].lost == 0 and faults[k].raised == 0 and faults[k].missed <= now.faults.missed {
         any hope in hopes { hope.choice == promising[k] }
       }
     }
 
-    Faults { missed, lost, excess, raised } = faults[i]
-    if lost == 0 and raised == 0 and missed <= now.required_missed {
-      hopes.push(Hope { choice, ceiling: ceilings[choice], required_missed: missed, excess })
+    Faults { missed, lost, raised, .. } = faults[i]
+    if lost == 0 and raised == 0 and missed <= now.faults.missed {
+      hopes.push(Hope { choice, ceiling: ceilings[choice], faults: faults[i] })
     }
   }
 
@@ -200,18 +197,13 @@ fn try_out(tally: Tally, antenna: Size, choices: [Tilt], hopes: [Hope]) -> List<
   claim result.size == hopes.size
   claim every i, trial in result {
     trial.choice == hopes[i].choice
-      and trial.score.required_missed == hopes[i].required_missed
-      and trial.score.excess == hopes[i].excess
+      and trial.score.faults == hopes[i].faults
       and is_true_trial(tally, antenna, choices, trial)
   }
 
   served = tally.served_with(antenna, hopes.map(hope => choices[hope.choice]))
   List.filled_by(hopes.size, i => Trial {
     choice: hopes[i].choice,
-    score: Score {
-      people_served: served[i],
-      required_missed: hopes[i].required_missed,
-      excess: hopes[i].excess,
-    },
+    score: Score { people_served: served[i], faults: hopes[i].faults },
   })
 }

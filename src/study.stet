@@ -147,7 +147,7 @@ fn confirmed(scene: Scene, people: Packed, cells: Cells?, chosen: [Tilt], score:
   uncovered = scene.required
     .filter(place => services.at(place.location) is not :served(_))
     .map(place => place.name)
-  if census.served != score.people_served or uncovered.size != score.required_missed {
+  if census.served != score.people_served or uncovered.size != score.faults.missed {
     panic("the search's count differs from a fresh survey's")
   }
 

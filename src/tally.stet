@@ -11,42 +11,28 @@ import ./spill { Excess, Spill, keeps_limits }
 import ./survey
 import ./tilts { Tilt }
 
+pub data Score { people_served: Int, faults: Faults }
+
+// How tilts fall short of the required places and the limits on spill. It's quicker to count than
+// the people, so the search often knows this part of a score alone.
+//
 // A tilt that's being tried may miss required places that are covered now. Those are lost too.
-// `excess` is all the antennas', and `excess_raised` counts those that have more of it than now.
-pub data Score {
-  people_served: Int,
-  required_missed: Int,
-  required_lost: Int = 0,
-  excess: Int = 0,
-  excess_raised: Int = 0,
-}
-
-// The part of a score that's about the required places and the limits on spill.
-pub data Faults { missed: Int, lost: Int, excess: Int, raised: Int }
-
-pub fn Score.of(people_served: Int, faults: Faults) -> Score {
-  Score {
-    people_served,
-    required_missed: faults.missed,
-    required_lost: faults.lost,
-    excess: faults.excess,
-    excess_raised: faults.raised,
-  }
-}
+// `excess` is all the antennas', and `raised` counts those that have more of it than now.
+pub data Faults { missed: Int, lost: Int = 0, excess: Int = 0, raised: Int = 0 }
 
 // The rule for a change.
 pub spec fn Score.improves_on(self, before: Score) -> Bool {
   @people_served > before.people_served
-    and @required_lost == 0
-    and @excess_raised == 0
-    and @required_missed <= before.required_missed
+    and @faults.lost == 0
+    and @faults.raised == 0
+    and @faults.missed <= before.faults.missed
 }
 
 // The rule for choosing between changes: the required places come first, then the excess, and then
 // the people.
 pub spec fn Score.outranks(self, other: Score) -> Bool {
-  if @required_missed != other.required_missed { return @required_missed < other.required_missed }
-  if @excess != other.excess { return @excess < other.excess }
+  if @faults.missed != other.faults.missed { return @faults.missed < other.faults.missed }
+  if @faults.excess != other.faults.excess { return @faults.excess < other.faults.excess }
   @people_served > other.people_served
 }
 
@@ -137,8 +123,10 @@ fn required_in(scene: Scene, top: Size, end: Size) -> List<Home> {
 pub fn Tally.score(self) -> Score {
   Score {
     people_served: @people.served(),
-    required_missed: @required_count - @required.served(),
-    excess: Excess.of(@limits, @spills, @spills).total,
+    faults: Faults {
+      missed: @required_count - @required.served(),
+      excess: Excess.of(@limits, @spills, @spills).total,
+    },
   }
 }
 
@@ -185,12 +173,15 @@ pub fn Tally.ceilings(self, antenna: Size, choices: [Tilt]) -> List<Int> {
 // The score that the tally gives a tilt when it's asked about that one alone.
 pub spec fn Tally.score_with(self, antenna: Size, tilt: Tilt) -> Score {
   opaque
-  @count_alone(antenna, tilt) else Score { people_served: 0, required_missed: 0 }
+  @count_alone(antenna, tilt) else Score { people_served: 0, faults: Faults { missed: 0 } }
 }
 
 // To a proof, this is none if it panics.
 fn Tally.count_alone(self, antenna: Size, tilt: Tilt) -> Score? {
-  Score.of(@served_with(antenna, [tilt])[0], @faults_with(antenna, [tilt])[0])
+  Score {
+    people_served: @served_with(antenna, [tilt])[0],
+    faults: @faults_with(antenna, [tilt])[0],
+  }
 }
 
 // What the proofs suppose of the bounds and the estimates, and only tests check: a tilt's counts
@@ -206,12 +197,7 @@ spec fn Tally.is_sound_with(self, antenna: Size, choices: [Tilt]) -> Bool {
   }
 
   counts_faults = if @faults_with(antenna, choices) returns counts {
-    counts == scores.map(score => Faults {
-      missed: score.required_missed,
-      lost: score.required_lost,
-      excess: score.excess,
-      raised: score.excess_raised,
-    })
+    counts == scores.map(score => score.faults)
   }
 
   ceilings_hold = if @ceilings(antenna, choices) returns ceilings {

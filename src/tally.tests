@@ -12,7 +12,7 @@ import ./grid
 // Scores every choice, with none ruled out by its ceiling.
 fn Tally.scores_with(self, antenna: Size, choices: [Tilt]) -> List<Score> {
   (served, faults) = (@served_with(antenna, choices), @faults_with(antenna, choices))
-  List.filled_by(choices.size, i => Score.of(served[i], faults[i]))
+  List.filled_by(choices.size, i => Score { people_served: served[i], faults: faults[i] })
 }
 
 // Turns a few antennas at random. Before each turn, it checks that antenna's scores and ceilings.
