@@ -64,46 +64,40 @@ pub proof fn stays_unturned(start: [Tilt], changes: [Change], antenna: Int) {
   if changes.size > 0 { stays_unturned(start, changes[..changes.size - 1], antenna) }
 }
 
-fn is_acceptable(now: Score, proposed: Score) -> Bool {
-  claim result == proposed.improves_on(now)
+// `to_beat` is usually the town's score now, and then a change that loses no place can't miss more.
+// So the last condition matters only when `first_to_turn` asks for more than that.
+fn is_acceptable(to_beat: Score, proposed: Score) -> Bool {
+  claim result == proposed.improves_on(to_beat)
 
-  proposed.people_served > now.people_served
+  proposed.people_served > to_beat.people_served
     and proposed.faults.lost == 0
     and proposed.faults.raised == 0
-    and proposed.faults.missed <= now.faults.missed
+    and proposed.faults.missed <= to_beat.faults.missed
 }
 
 // Returns the position of the acceptable choice that covers the most required places, then leaves
 // the least excess, and then serves the most people. A tie goes to the smallest turn from
 // `current`, and then to the choice that comes first.
-fn best_choice(now: Score, current: Tilt, choices: [Tilt], scores: [Score]) -> Size? {
+fn best_choice(to_beat: Score, current: Tilt, choices: [Tilt], scores: [Score]) -> Size? {
   require scores.size == choices.size
-  claim (result is none) == every score in scores { not is_acceptable(now, score) }
+  claim (result is none) == every score in scores { not is_acceptable(to_beat, score) }
   claim if result is some(best) {
-    best < scores.size and is_acceptable(now, scores[best]) and every score in scores {
-      if is_acceptable(now, score) { not score.outranks(scores[best]) }
+    best < scores.size and is_acceptable(to_beat, scores[best]) and every score in scores {
+      if is_acceptable(to_beat, score) { not score.outranks(scores[best]) }
     }
   }
 
-  var best: Size? = none
+  var acceptable = List<Size>()
   for i, score in scores {
-    if not is_acceptable(now, score) { continue }
-    if best is some(held) {
-      if score.faults.missed > scores[held].faults.missed { continue }
-      covers_as_many = score.faults.missed == scores[held].faults.missed
-      if covers_as_many and score.faults.excess > scores[held].faults.excess { continue }
-      is_as_clean = covers_as_many and score.faults.excess == scores[held].faults.excess
-      if is_as_clean and score.people_served < scores[held].people_served { continue }
-      is_tie = is_as_clean and score.people_served == scores[held].people_served
-      if is_tie and current.distance_to(choices[i]) >= current.distance_to(choices[held]) {
-        continue
-      }
-    }
+    invariant every k in 0..i { not is_acceptable(to_beat, scores[k]) or acceptable.has(k) }
 
-    best = i
+    if is_acceptable(to_beat, score) { acceptable.push(i) }
   }
 
-  best
+  acceptable.min_by(i => {
+    Score { people_served, faults } = scores[i]
+    (faults.missed, faults.excess, -people_served, current.distance_to(choices[i]))
+  })
 }
 
 // None of the antenna's other tilts improves on `score`.
@@ -117,29 +111,30 @@ spec fn has_none_better(tally: Tally, antenna: Size, now: Tilt, score: Score) ->
   }
 }
 
-fn best_change(tally: Tally, antenna: Size, from: Tilt, now: Score) -> Change? {
+// The antenna's best change, of those that improve on `to_beat`.
+fn best_change(tally: Tally, antenna: Size, from: Tilt, to_beat: Score) -> Change? {
   claim if result is some(change) {
     change.antenna == antenna
       and change.from == from
       and change.to.range == from.range
-      and change.score.improves_on(now)
+      and change.score.improves_on(to_beat)
   }
 
   claim if result is some(change) and tally.is_sound_for(antenna) {
     change.score == tally.score_with(antenna, change.to)
   }
 
-  claim if result is none { has_none_better(tally, antenna, from, now) }
+  claim if result is none { has_none_better(tally, antenna, from, to_beat) }
   claim if result is some(change) and tally.is_sound_for(antenna) {
     every tilt: Tilt {
       score = tally.score_with(antenna, tilt)
-      if tilt.range == from.range and tilt != from and score.improves_on(now) {
+      if tilt.range == from.range and tilt != from and score.improves_on(to_beat) {
         not score.outranks(change.score)
       }
     }
   }
 
-  claim if now.faults.missed > 0 and can_cover_all(tally, antenna, from, now) {
+  claim if to_beat.faults.missed > 0 and can_cover_all(tally, antenna, from, to_beat) {
     result is some(change) and change.score.faults.missed <= 0
   }
 
@@ -148,12 +143,12 @@ fn best_change(tally: Tally, antenna: Size, from: Tilt, now: Score) -> Change? {
     if tilt.range == from.range and tilt != from { others.has(tilt) }
   }
 
-  trials = shortlist.of(tally, antenna, others, now)
+  trials = shortlist.of(tally, antenna, others, to_beat)
   choices = trials.map(trial => others[trial.choice])
   scores = trials.map(trial => trial.score)
-  best = try best_choice(now, from, choices, scores)
+  best = try best_choice(to_beat, from, choices, scores)
   prove every trial in trials {
-    if trial.score.improves_on(now) { not trial.score.outranks(scores[best]) }
+    if trial.score.improves_on(to_beat) { not trial.score.outranks(scores[best]) }
   }
 
   Change { antenna, from, to: choices[best], score: scores[best] }
@@ -251,7 +246,9 @@ fn first_to_turn(tally: Tally) -> Size {
   now = tally.score()
   if now.faults.missed == 0 { return 0 }
 
-  all_covered = Score { ..now, faults: Faults { missed: 0 } }
+  // No tilts have this score. To beat it, a change has to serve more people than now and miss no
+  // place, so the shortlist drops every other tilt before counting its people.
+  all_covered = Score { people_served: now.people_served, faults: Faults { missed: 0 } }
   for antenna, tilt in tally.tilts {
     if best_change(tally, antenna, tilt, all_covered) is not none { return antenna }
   }

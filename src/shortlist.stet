@@ -5,23 +5,24 @@ import ./tilts { Tilt }
 // One of an antenna's choices, by its position, and the score that it would have.
 pub data Trial { choice: Size, score: Score }
 
-// A choice that hasn't been scored yet.
+// A choice whose people haven't been counted yet. There are at most `ceiling` of them.
 data Hope { choice: Size, ceiling: Int, faults: Faults }
 
 // About how far a ceiling is above its score. Only speed depends on this.
 const usual_overshoot = 3
 
 // Scores some of `choices`, in their order.
-pub fn of(tally: Tally, antenna: Size, choices: [Tilt], now: Score) -> List<Trial> {
+pub fn of(tally: Tally, antenna: Size, choices: [Tilt], to_beat: Score) -> List<Trial> {
   claim every trial in result { is_true_trial(tally, antenna, choices, trial) }
 
-  // A choice that improves on `now` is left out only if a listed one does too, and outranks it.
+  // A choice that improves on `to_beat` is left out only if a listed one does too, and outranks
+  // it.
   claim if tally.is_sound_for(antenna) {
     every i, tilt in choices {
-      if tally.score_with(antenna, tilt).improves_on(now) {
+      if tally.score_with(antenna, tilt).improves_on(to_beat) {
         any trial in result {
           trial.choice == i
-            or (trial.score.improves_on(now)
+            or (trial.score.improves_on(to_beat)
               and trial.score.outranks(tally.score_with(antenna, tilt)))
         }
       }
@@ -29,16 +30,16 @@ pub fn of(tally: Tally, antenna: Size, choices: [Tilt], now: Score) -> List<Tria
   }
 
   // Those that miss more places, or as many with more excess, count only if none of the better ones
-  // serves more people than now.
-  var hopes = hopes_among(tally, antenna, choices, now)
+  // serves more people than `to_beat`.
+  var hopes = hopes_among(tally, antenna, choices, to_beat)
   while hopes.map(hope => hope.faults.missed).min() is some(fewest) {
     invariant every hope in hopes {
-      is_true_hope(tally, antenna, choices, hope) and hope.faults.missed <= now.faults.missed
+      is_true_hope(tally, antenna, choices, hope) and hope.faults.missed <= to_beat.faults.missed
     }
 
     invariant if tally.is_sound_for(antenna) {
       every i, tilt in choices {
-        if tally.score_with(antenna, tilt).improves_on(now) {
+        if tally.score_with(antenna, tilt).improves_on(to_beat) {
           any hope in hopes { hope.choice == i }
         }
       }
@@ -47,19 +48,19 @@ pub fn of(tally: Tally, antenna: Size, choices: [Tilt], now: Score) -> List<Tria
     covering = hopes.filter(hope => hope.faults.missed == fewest)
     least = covering.map(hope => hope.faults.excess).min() else panic("one misses the fewest")
     rivals = covering.filter(hope => hope.faults.excess == least)
-    trials = most_serving(tally, antenna, choices, rivals, now)
+    trials = most_serving(tally, antenna, choices, rivals, to_beat)
     prove every trial in trials {
       trial.score.faults.missed == fewest and trial.score.faults.excess == least
     }
 
-    if trials.any(trial => trial.score.people_served > now.people_served) {
+    if trials.any(trial => trial.score.people_served > to_beat.people_served) {
       prove if tally.is_sound_for(antenna) {
         every hope in hopes {
           score = tally.score_with(antenna, choices[hope.choice])
-          if score.improves_on(now) {
+          if score.improves_on(to_beat) {
             any trial in trials {
               trial.choice == hope.choice
-                or (trial.score.improves_on(now) and trial.score.outranks(score))
+                or (trial.score.improves_on(to_beat) and trial.score.outranks(score))
             }
           }
         }
@@ -74,13 +75,13 @@ pub fn of(tally: Tally, antenna: Size, choices: [Tilt], now: Score) -> List<Tria
   []
 }
 
-// Scores at least those of `rivals` that serve the most people, if that's more than now.
+// Scores at least those of `rivals` that serve the most people, if that's more than `to_beat`.
 fn most_serving(
   tally: Tally,
   antenna: Size,
   choices: [Tilt],
   rivals: [Hope],
-  now: Score,
+  to_beat: Score,
 ) -> List<Trial> {
   proved require every hope in rivals { is_true_hope(tally, antenna, choices, hope) }
   claim every trial in result {
@@ -91,7 +92,7 @@ fn most_serving(
   claim if tally.is_sound_for(antenna) {
     every hope in rivals {
       served = tally.score_with(antenna, choices[hope.choice]).people_served
-      if served > now.people_served {
+      if served > to_beat.people_served {
         any trial in result {
           trial.choice == hope.choice or trial.score.people_served > served
         }
@@ -101,10 +102,10 @@ fn most_serving(
 
   // The likeliest are scored first, since their scores usually rule the others out.
   var hopes = copy rivals, trials = List<Trial>()
-  var to_match = now.people_served + 1
+  var to_match = to_beat.people_served + 1
   while hopes.map(hope => hope.ceiling).max() is some(highest) {
     invariant every hope in hopes { rivals.has(hope) }
-    invariant to_match == now.people_served + 1
+    invariant to_match == to_beat.people_served + 1
       or any trial in trials { trial.score.people_served == to_match }
     invariant if tally.is_sound_for(antenna) {
       every rival in rivals {
@@ -145,16 +146,16 @@ spec fn is_true_hope(tally: Tally, antenna: Size, choices: [Tilt], hope: Hope) -
     }
 }
 
-// The choices that may serve more people than now, and that do as well by the required places and
-// the limits.
-fn hopes_among(tally: Tally, antenna: Size, choices: [Tilt], now: Score) -> List<Hope> {
+// The choices that may serve more people than `to_beat`, and that do as well by the required places
+// and the limits.
+fn hopes_among(tally: Tally, antenna: Size, choices: [Tilt], to_beat: Score) -> List<Hope> {
   claim every hope in result {
-    is_true_hope(tally, antenna, choices, hope) and hope.faults.missed <= now.faults.missed
+    is_true_hope(tally, antenna, choices, hope) and hope.faults.missed <= to_beat.faults.missed
   }
 
   claim if tally.is_sound_for(antenna) {
     every i, tilt in choices {
-      if tally.score_with(antenna, tilt).improves_on(now) {
+      if tally.score_with(antenna, tilt).improves_on(to_beat) {
         any hope in result { hope.choice == i }
       }
     }
@@ -165,11 +166,11 @@ fn hopes_among(tally: Tally, antenna: Size, choices: [Tilt], now: Score) -> List
   for choice, ceiling in ceilings {
     invariant if tally.is_sound_for(antenna) {
       every i in 0..choice {
-        if tally.score_with(antenna, choices[i]).improves_on(now) { promising.has(i) }
+        if tally.score_with(antenna, choices[i]).improves_on(to_beat) { promising.has(i) }
       }
     }
 
-    if ceiling > now.people_served { promising.push(choice) }
+    if ceiling > to_beat.people_served { promising.push(choice) }
   }
 
   if promising.is_empty() { return [] }
@@ -178,13 +179,15 @@ fn hopes_among(tally: Tally, antenna: Size, choices: [Tilt], now: Score) -> List
   var hopes = List<Hope>()
   for i, choice in promising {
     invariant every k in 0..i {
-      if faults[k].lost == 0 and faults[k].raised == 0 and faults[k].missed <= now.faults.missed {
+      if faults[k].lost == 0
+          and faults[k].raised == 0
+          and faults[k].missed <= to_beat.faults.missed {
         any hope in hopes { hope.choice == promising[k] }
       }
     }
 
     Faults { missed, lost, raised, .. } = faults[i]
-    if lost == 0 and raised == 0 and missed <= now.faults.missed {
+    if lost == 0 and raised == 0 and missed <= to_beat.faults.missed {
       hopes.push(Hope { choice, ceiling: ceilings[choice], faults: faults[i] })
     }
   }
