@@ -2,7 +2,15 @@
 //
 // Crews carry out every change, so each has to be one that the search could have accepted. A fold
 // turns an antenna earlier than the search did, which can spoil any change in between, whichever
-// antenna's it is. So everything is folded at first, and changes get their rows back as needed.
+// antenna's it is. So everything is folded to begin with, and then there are two stages.
+//
+// First, changes get their rows back until every row is acceptable. There are two methods for that.
+// `keep_as_needed` is tried first, and soon settles most scenes. But where late changes gain only a
+// person or two, the rows that it keeps spoil more than they mend, until nearly all are kept. So if
+// it uses up its share of the work, its rows are thrown away and `keep_sparingly` starts afresh.
+// That one can also mend the table by giving up a row, and always runs to its end.
+//
+// Then `fold_again` spends any work that's left on folding the rows that aren't needed after all.
 import ./packed { Packed }
 import ./scene { Scene }
 import ./search { Change, Plan }
@@ -18,8 +26,22 @@ data Folding { changes: [Change], final_tilts: [Tilt], is_kept: List<Bool>, turn
 const max_work = 5_000_000_000
 const overhead_per_turn = 20_000
 
+// The number of turns, since the very start, at which each kind of work stops.
+data Budget { keep_as_needed: Int, give_up: Int, fold_again: Int }
+
+// The first method's work may be thrown away, so it gets only one part in this many.
+const first_method_parts = 8
+
 // However large the map is, it can take this many turns to get a table that's short enough.
 const min_turns_per_change = 8
+
+fn Budget.of(max_turns: Int, change_count: Size) -> Budget {
+  Budget {
+    keep_as_needed: max_turns / first_method_parts,
+    give_up: max(max_turns, min_turns_per_change * change_count),
+    fold_again: max_turns,
+  }
+}
 
 // The limit goes by the scene alone, so that the table is the same on every machine.
 fn turn_limit(scene: Scene, people: Packed, plan: Plan) -> Int {
@@ -36,7 +58,7 @@ pub fn of(scene: Scene, people: Packed, plan: Plan, cores: Int = 1, limit: Int? 
   claim result.first_tilts == plan.first_tilts and result.tilts == plan.tilts
   claim result.changes.size <= plan.changes.size
 
-  max_turns = limit else turn_limit(scene, people, plan)
+  budget = Budget.of(limit else turn_limit(scene, people, plan), plan.changes.size)
   var tally = Tally(scene, people, cores)
   var folding = Folding {
     changes: plan.changes,
@@ -44,15 +66,9 @@ pub fn of(scene: Scene, people: Packed, plan: Plan, cores: Int = 1, limit: Int? 
     is_kept: first_changes(plan.changes),
   }
 
-  if not folding.keep_as_needed(edit tally, scene, max_turns / 8) {
-    folding.keep_sparingly(
-      edit tally,
-      scene,
-      max(max_turns, min_turns_per_change * plan.changes.size),
-    )
-  }
-
-  folding.fold_again(edit tally, max_turns)
+  is_settled = folding.keep_as_needed(edit tally, scene, budget.keep_as_needed)
+  if not is_settled { folding.keep_sparingly(edit tally, scene, budget.give_up) }
+  folding.fold_again(edit tally, budget.fold_again)
 
   tally.turn_all(plan.first_tilts)
   var folded = Plan(tally)
@@ -168,16 +184,27 @@ fn Folding.keep_for(edit self, edit tally: Tally, scene: Scene, at: Size) -> Lis
   panic("with every suspect kept, the row is one that the search accepted")
 }
 
-// The next change of each antenna that the row at `at` leaves at another tilt than the plan did.
-fn Folding.suspects(self, scene: Scene, at: Size) -> List<Size> {
+// The later changes that are folded into the row at `at` or one above it, and whose own rows would
+// alter the tilts that it ends at. Only keeping some of these can mend it.
+fn Folding.folded_above(self, at: Size) -> List<Size> {
   tilts = @tilts_before(at + 1)
-  var seen = Set<Size>(), suspects = List<Size>()
+  var has_row = Set<Size>(), folded = List<Size>()
   for later in at + 1..@changes.size {
     change = @changes[later]
-    if seen.add(change.antenna) and tilts[change.antenna] != change.from { suspects.push(later) }
+    if @is_kept[later] { _ = has_row.add(change.antenna) }
+    if not has_row.has(change.antenna) and tilts[change.antenna] != change.from {
+      folded.push(later)
+    }
   }
 
-  @nearest_first(scene, at, suspects)
+  folded
+}
+
+// Those that are their antenna's next change. With all of them kept, the row at `at` ends at the
+// same tilts as the plan's change did.
+fn Folding.suspects(self, scene: Scene, at: Size) -> List<Size> {
+  is_next = first_changes(@changes[at + 1..])
+  @nearest_first(scene, at, @folded_above(at).filter(later => is_next[later - (at + 1)]))
 }
 
 // Sorts changes by their antennas: that of the row at `at`, and then the others by their distance.
@@ -193,14 +220,8 @@ fn Folding.nearest_first(self, scene: Scene, at: Size, changes: [Size]) -> List<
 // What has become of a change's row: how often it was spoiled, and which were kept to mend it.
 data History { times_spoiled: Int = 0, kept_for_it: List<Size> = [] }
 
-// A row that has been spoiled this often and is still wanted is no longer given up.
-const max_give_ups = 3
-
-// Starts afresh, and does the job of `keep_as_needed` where that would take too long. A late change
-// may gain only a person or two, so keeping the next ones can spoil more rows than it mends, until
-// nearly all are kept. So a row that gains nobody is given up, or mended by a single change, if it
-// can be. Every row has to be acceptable in the end, so when the turns run out this goes on, but
-// gives up no more.
+// Starts afresh, and goes down and up the table until every row is acceptable. That has to be so in
+// the end, so after `max_turns` this goes on, but gives up no more rows.
 fn Folding.keep_sparingly(edit self, edit tally: Tally, scene: Scene, max_turns: Int) {
   is_first = first_changes(@changes)
   @is_kept = is_first
@@ -213,14 +234,16 @@ fn Folding.keep_sparingly(edit self, edit tally: Tally, scene: Scene, max_turns:
 
       is_settled = false
       histories[at].times_spoiled += 1
-      times = histories[at].times_spoiled
-      is_futile = not @serves_more_at(edit tally, at)
-      may_give_up = is_futile and not is_first[at] and times <= max_give_ups and @turns < max_turns
-      if may_give_up and times == 1 {
-        @give_up(edit histories, at)
-      } else if is_futile and @keep_one_for(edit tally, scene, histories, at) is some(kept) {
+      remedies = Remedies.of(
+        serves_more: @serves_more_at(edit tally, at),
+        is_first: is_first[at],
+        times_spoiled: histories[at].times_spoiled,
+        has_turns_left: @turns < max_turns,
+      )
+
+      if remedies.keep_one and @keep_one_for(edit tally, scene, histories, at) is some(kept) {
         histories[at].kept_for_it.push(kept)
-      } else if may_give_up {
+      } else if remedies.give_up {
         @give_up(edit histories, at)
       } else {
         histories[at].kept_for_it.append(@keep_for(edit tally, scene, at))
@@ -230,6 +253,25 @@ fn Folding.keep_sparingly(edit self, edit tally: Tally, scene: Scene, max_turns:
     // The next pass starts from where the tally is now.
     goes_down = not goes_down
   }
+}
+
+// What may be tried on a spoiled row, in this order, before falling back on `keep_for`.
+data Remedies { keep_one: Bool, give_up: Bool }
+
+// A row that has been spoiled this often and is still wanted is no longer given up.
+const max_give_ups = 3
+
+// Both are only for a row that gains nobody. The first time, it's simply given up if it may be.
+fn Remedies.of(
+  serves_more: Bool,
+  is_first: Bool,
+  times_spoiled: Int,
+  has_turns_left: Bool,
+) -> Remedies {
+  if serves_more { return Remedies { keep_one: false, give_up: false } }
+
+  give_up = not is_first and times_spoiled <= max_give_ups and has_turns_left
+  Remedies { keep_one: times_spoiled > 1 or not give_up, give_up }
 }
 
 // Folds the row at `at` again, and all that were kept for its sake.
@@ -242,6 +284,8 @@ fn Folding.give_up(edit self, edit histories: [History], at: Size) {
   }
 }
 
+// Each try turns antennas, and a far one seldom mends a row. On five hard variants of the city, 20
+// tries left one table a tenth longer, and trying every change made none shorter.
 const max_tries = 40
 
 // Looks nearby for a single change that mends the row at `at`, and keeps it. Those that were seldom
@@ -253,17 +297,7 @@ fn Folding.keep_one_for(
   histories: [History],
   at: Size,
 ) -> Size? {
-  tilts = @tilts_before(at + 1)
-  var has_row = Set<Size>(), options = List<Size>()
-  for later in at + 1..@changes.size {
-    change = @changes[later]
-    if @is_kept[later] { _ = has_row.add(change.antenna) }
-    if not has_row.has(change.antenna) and tilts[change.antenna] != change.from {
-      options.push(later)
-    }
-  }
-
-  nearby = @nearest_first(scene, at, options.reversed())
+  nearby = @nearest_first(scene, at, @folded_above(at).reversed())
   for option in nearby.first_items(max_tries).sorted_by(later => histories[later].times_spoiled) {
     @is_kept[option] = true
     if @is_acceptable_at(edit tally, at) { return option }
