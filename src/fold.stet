@@ -44,11 +44,11 @@ fn Budget.of(max_turns: Int, change_count: Size) -> Budget {
 }
 
 // The limit goes by the scene alone, so that the table is the same on every machine.
-fn turn_limit(scene: Scene, people: Packed, plan: Plan) -> Int {
+fn turn_limit(scene: Scene, people: Packed) -> Int {
   locations = people.count_nonzero(0, people.size) + scene.required.size + overhead_per_turn
 
   // Counting spill takes as long again.
-  work_per_turn = if plan.spills.is_empty() { locations } else { 2 * locations }
+  work_per_turn = if scene.has_spill_limit() { 2 * locations } else { locations }
   max_work / work_per_turn
 }
 
@@ -58,7 +58,7 @@ pub fn of(scene: Scene, people: Packed, plan: Plan, cores: Int = 1, limit: Int? 
   claim result.first_tilts == plan.first_tilts and result.tilts == plan.tilts
   claim result.changes.size <= plan.changes.size
 
-  budget = Budget.of(limit else turn_limit(scene, people, plan), plan.changes.size)
+  budget = Budget.of(limit else turn_limit(scene, people), plan.changes.size)
   var tally = Tally(scene, people, cores)
   var folding = Folding {
     changes: plan.changes,

@@ -116,6 +116,9 @@ pub fn Scene.spill_limits(self) -> List<Limit?> {
   @antennas.map(antenna => antenna.own_max_spill else @spill?.max_spill)
 }
 
+// Only then can spill alter a plan, so otherwise the search doesn't count it.
+pub fn Scene.has_spill_limit(self) -> Bool { @spill_limits().any(limit => limit is not none) }
+
 // Returns the antenna with this name, at another of its tilts if one is given.
 pub fn Scene.antenna_at(self, name: Str, degrees: tilts.Angle?) -> Antenna {
   claim if succeeds {

@@ -15,7 +15,7 @@ pub type Plan {
   pub readonly changes: List<Change>,
   pub readonly tilts: List<Tilt>,
   pub readonly score: Score,
-  pub readonly spills: List<Int>,  // Each antenna's at the end. It's empty if none has a limit.
+  pub readonly spills: List<Int>?,  // Each antenna's at the end, if any has a limit.
 }
   // Each change serves more people than were served just before it, loses no required place and
   // raises no antenna's excess.
@@ -163,7 +163,7 @@ pub fn Plan.new(tally: Tally) -> Plan {
     changes: [],
     tilts: tally.tilts,
     score,
-    spills: tally.spills,
+    spills: tally.spills(),
   }
 }
 
@@ -196,19 +196,24 @@ fn Plan.make(edit self, edit tally: Tally, change: Change) {
   claim @first_tilts == old @first_tilts
   claim @score == tally.score()
   claim if old tally.tilts == old @tilts { tally.tilts == @tilts }
-  claim tally.limits == old tally.limits, keeps_limits(tally.limits, old tally.spills, tally.spills)
+  claim tally.account?.limits == old tally.account?.limits
+  claim if tally.account is some(account) {
+    old tally.spills() is some(before) and keeps_limits(account.limits, before, account.spills)
+  }
 
   // A turn updates every location in front of the antenna, where a score looked at only a few.
-  spills = copy tally.spills
+  spills = tally.spills()
   tally.turn(change.antenna, change.to)
   if tally.score() != change.score { panic("a change's score differs from the count after it") }
-  if Excess.of(tally.limits, spills, tally.spills).raised != 0 {
-    panic("a change raises an excess")
+  if spills is some(before) and tally.account is some(account) {
+    if Excess.of(account.limits, before, account.spills).raised != 0 {
+      panic("a change raises an excess")
+    }
   }
 
   @tilts[change.antenna] = change.to
   @score = change.score
-  @spills = tally.spills
+  @spills = tally.spills()
   @changes.push(change)
 }
 

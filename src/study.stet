@@ -128,7 +128,7 @@ pub fn Study.of(scene: Scene, people: Packed, cores: Int = 1, folds: Bool = fals
 
   if before.spill is some(first) and after.spill is some(last) {
     // The search adds up each change's difference, so a wrong one would still show here.
-    if not plan.spills.is_empty() and plan.spills != last.by_antenna {
+    if plan.spills is some(counted) and counted != last.by_antenna {
       panic("the search's spill differs from a fresh survey's")
     }
 

@@ -36,6 +36,30 @@ pub spec fn Score.outranks(self, other: Score) -> Bool {
   @people_served > other.people_served
 }
 
+// Each antenna's limit, and its spill at the tally's tilts.
+pub data SpillAccount { cells: Cells, limits: List<Limit?>, spills: List<Int> }
+
+fn SpillAccount.open(scene: Scene, people: Packed) -> SpillAccount? {
+  rules = try scene.spill
+  if not scene.has_spill_limit() { return none }
+
+  cells = Cells.of(scene, rules.overlap_m)
+  services = survey.of(scene, scene.starting_tilts())
+  spills = Spill.of(cells, services, people, scene.antennas.size).by_antenna
+  SpillAccount { cells, limits: scene.spill_limits(), spills }
+}
+
+// For each choice, what `spills` would be.
+fn SpillAccount.spills_with(
+  self,
+  people: Crowd,
+  network: Network,
+  antenna: Size,
+  choices: [Tilt],
+) -> List<List<Int>> {
+  people.spills_with(network, @cells, antenna, choices.map(tilt => Turn.of(tilt)), @spills)
+}
+
 // Only the locations that have people or are required can change a score, so no others are kept.
 pub type Tally {
   pub readonly tilts: List<Tilt>,
@@ -43,11 +67,7 @@ pub type Tally {
   people: Crowd,
   required: Crowd,
   required_count: Size,
-
-  // Spill can change a score only if some antenna has a limit. Otherwise these are left empty.
-  cells: Cells?,
-  pub readonly limits: List<Limit?>,
-  pub readonly spills: List<Int>,
+  pub readonly account: SpillAccount?,  // There's none unless some antenna has a limit on spill.
 }
   claim identical(@network.turns, @tilts.map(tilt => Turn.of(tilt)))
 
@@ -58,21 +78,14 @@ pub fn Tally.new(scene: Scene, people: Packed, cores: Int = 1) -> Tally {
 
   network = Network.of(scene, scene.starting_tilts())
   columns = scene.terrain.heights.columns
-  var cells: Cells? = none, limits = List<Limit?>(), spills = List<Int>()
-  if scene.spill is some(rules) and scene.spill_limits().any(limit => limit is not none) {
-    known = Cells.of(scene, rules.overlap_m)
-    services = survey.of(scene, scene.starting_tilts())
-    spills = Spill.of(known, services, people, scene.antennas.size).by_antenna
-    (cells, limits) = (known, scene.spill_limits())
-  }
-
+  account = SpillAccount.open(scene, people)
   Tally {
     tilts: scene.starting_tilts(),
     people: Crowd(
       network,
       scene.terrain,
       cores,
-      counts_spill: cells is not none,
+      counts_spill: account is not none,
       (top, end) => people.count_nonzero(top * columns, end * columns),
       (top, end) => inhabited(people, columns, top, end),
     ),
@@ -86,9 +99,7 @@ pub fn Tally.new(scene: Scene, people: Packed, cores: Int = 1) -> Tally {
     ),
     required_count: scene.required.size,
     network,
-    cells,
-    limits,
-    spills,
+    account,
   }
 }
 
@@ -125,10 +136,13 @@ pub fn Tally.score(self) -> Score {
     people_served: @people.served(),
     faults: Faults {
       missed: @required_count - @required.served(),
-      excess: Excess.of(@limits, @spills, @spills).total,
+      excess: @account.map(it => Excess.of(it.limits, it.spills, it.spills).total) else 0,
     },
   }
 }
+
+// Each antenna's spill, if it's being counted.
+pub fn Tally.spills(self) -> List<Int>? { @account?.spills }
 
 // For each choice, how many people would be served if the other antennas stayed as they are.
 pub fn Tally.served_with(self, antenna: Size, choices: [Tilt]) -> List<Int> {
@@ -139,30 +153,29 @@ pub fn Tally.served_with(self, antenna: Size, choices: [Tilt]) -> List<Int> {
 
 // For each choice, the rest of its score.
 pub fn Tally.faults_with(self, antenna: Size, choices: [Tilt]) -> List<Faults> {
-  claim every i, spills in @spills_with(antenna, choices) {
-    if i < choices.size {
-      (result[i].raised == 0) == keeps_limits(@limits, @spills, spills)
+  claim match @account {
+    some(account) => every i, spills in account.spills_with(@people, @network, antenna, choices) {
+      if i < choices.size {
+        (result[i].raised == 0) == keeps_limits(account.limits, account.spills, spills)
+      }
     }
+    none => every faults in result { faults.raised == 0 }
   }
 
   missed = @required_count - @required.served()
   shifts = @required.shifts(@network, antenna, choices.map(tilt => Turn.of(tilt)))
-  spills = @spills_with(antenna, choices)
-  List.filled_by(choices.size, i => {
-    (shift, excess) = (shifts[i], Excess.of(@limits, @spills, spills[i]))
-    Faults {
-      missed: missed - shift.gained + shift.lost,
-      lost: shift.lost,
-      excess: excess.total,
-      raised: excess.raised,
-    }
-  })
-}
+  excesses = match @account {
+    some(account) => account.spills_with(@people, @network, antenna, choices)
+      .map(spills => Excess.of(account.limits, account.spills, spills))
+    none => List.filled(choices.size, Excess { total: 0, raised: 0 })
+  }
 
-// For each choice, what `spills` would be.
-pub fn Tally.spills_with(self, antenna: Size, choices: [Tilt]) -> List<List<Int>> {
-  some(cells) = @cells else return choices.map(_ => copy @spills)
-  @people.spills_with(@network, cells, antenna, choices.map(tilt => Turn.of(tilt)), @spills)
+  List.filled_by(choices.size, i => Faults {
+    missed: missed - shifts[i].gained + shifts[i].lost,
+    lost: shifts[i].lost,
+    excess: excesses[i].total,
+    raised: excesses[i].raised,
+  })
 }
 
 // An upper bound for each of `served_with`.
@@ -208,7 +221,10 @@ spec fn Tally.is_sound_with(self, antenna: Size, choices: [Tilt]) -> Bool {
 }
 
 pub fn Tally.turn(edit self, antenna: Size, tilt: Tilt) {
-  @spills = @spills_with(antenna, [tilt])[0]
+  if edit @account is some(account) {
+    account.spills = account.spills_with(@people, @network, antenna, [tilt])[0]
+  }
+
   from = @network.turns[antenna]
   @tilts[antenna] = tilt
   @network.turn(antenna, Turn.of(tilt))

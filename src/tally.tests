@@ -187,6 +187,12 @@ test "a lone person on the brink of service is counted right, and is under the c
   }
 }
 
+// For each choice, what each antenna's spill would be.
+fn Tally.spills_with(self, antenna: Size, choices: [Tilt]) -> List<List<Int>> {
+  account = @account else panic("some antenna has a limit")
+  account.spills_with(@people, @network, antenna, choices)
+}
+
 // Turns a few antennas at random. Before each turn, it checks the spills at that antenna's tilts.
 fn compare_spills_with_plain(town: Town, seed: u32) {
   var rng = random.new(u64(seed)), ledger = plain.Ledger(town, town.scene.starting_tilts())
@@ -199,7 +205,7 @@ fn compare_spills_with_plain(town: Town, seed: u32) {
 
     tally.turn(antenna, choices[0])
     ledger.turn(antenna, choices[0])
-    expect tally.spills == ledger.spills()
+    expect tally.spills() == ledger.spills()
   }
 }
 
@@ -232,7 +238,7 @@ test "when signals tie, the spill is that of the antenna that's listed first" {
   var louder = copy scene
   louder.antennas[1] = Antenna { ..panel(400.0, 50.0, 270.0, tilt_of(30)), power_dbm: 30.0 }
   tally = Tally(louder, Packed.of([0, 0, 0, 7]))
-  expect tally.spills == [0, 0, 0] and tally.spills_with(1, [tilt_of(0)]) == [[7, 0, 0]]
+  expect tally.spills() == [0, 0, 0] and tally.spills_with(1, [tilt_of(0)]) == [[7, 0, 0]]
 }
 
 // With the threshold far below, the person is served throughout, and only the antenna changes.
