@@ -128,13 +128,13 @@ fn Results.of(take site: Scene, take people: People, folds: Bool) -> Results {
   (text, (before_map, after_map)) = parallel.both_complete(
     () => report.study_text(site, found),
     () => parallel.both_complete(
-      () => town_map.draw("Before", site, people.cells, found.before, colors),
-      () => town_map.draw("After", site, people.cells, found.after, colors),
+      () => town_map.draw("Before", site, people.cells, found.before, found.spill?.before, colors),
+      () => town_map.draw("After", site, people.cells, found.after, found.spill?.after, colors),
     ),
   )
 
   tilts_csv = report.tilts_csv(site, found)
-  shortfalls = report.shortfalls(site, found.after)
+  shortfalls = report.shortfalls(site, found)
   Results { found, columns: people.columns, before_map, after_map, tilts_csv, text, shortfalls }
 }
 

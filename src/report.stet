@@ -4,8 +4,7 @@ import unicode
 import ./coverage { first_antenna_code, service_of }
 import ./footprint { Landing }
 import ./scene { Scene }
-import ./spill { Spill }
-import ./study { Outcome, Study }
+import ./study { Outcome, Spills, Study }
 import ./tilts { Tilt }
 
 // Lists where each antenna's beam lands, given a tilt for each.
@@ -38,22 +37,25 @@ pub fn meters_text(meters: F64?) -> Text {
 }
 
 pub fn study_text(scene: Scene, study: Study) -> Text {
-  var tables: List<Text> = [
-    changes_table(scene, study),
-    beams_table(scene, study.after.tilts),
-    people_table(scene, study),
-  ]
-
-  if study.before.spill is some(before) and study.after.spill is some(after) {
-    tables.push(spill_table(scene, before, after))
+  var totals = totals_rows(scene, study), more_tables = List<Text>()
+  if study.spill is some(spill) {
+    (before, after) = (spill.before.total(), spill.after.total())
+    totals.push(["Served by spill", before.with_commas(), after.with_commas()])
+    more_tables.push(spill_table(scene, spill))
   }
 
-  tables.join("\n")
+  tables: List<Text> = [
+    changes_table(scene, study),
+    beams_table(scene, study.after.tilts),
+    unicode.format_table(totals, [:left, :right, :right]),
+  ]
+
+  (tables + more_tables).join("\n")
 }
 
 fn changes_table(scene: Scene, study: Study) -> Text {
   if study.changes.is_empty() {
-    return if scene.spill is none {
+    return if study.spill is none {
       "No change serves more people with every required location covered.\n"
     } else {
       "No change serves more people without losing a required location or spilling too much.\n"
@@ -69,11 +71,11 @@ fn changes_table(scene: Scene, study: Study) -> Text {
   unicode.format_table(rows, [:left, :right, :right, :right])
 }
 
-fn people_table(scene: Scene, study: Study) -> Text {
+fn totals_rows(scene: Scene, study: Study) -> List<List<Text>> {
   (before, after) = (study.before.census, study.after.census)
   covered_before = scene.required.size - study.before.uncovered.size
   covered_after = scene.required.size - study.after.uncovered.size
-  var rows: List<List<Text>> = [
+  [
     ["", "Before", "After"],
     ["People served", before.served.with_commas(), after.served.with_commas()],
     ["Lost to interference", before.drowned.with_commas(), after.drowned.with_commas()],
@@ -84,22 +86,16 @@ fn people_table(scene: Scene, study: Study) -> Text {
       "{covered_after} of {scene.required.size}",
     ],
   ]
-
-  if study.before.spill is some(first) and study.after.spill is some(last) {
-    rows.push(["Served by spill", first.total().with_commas(), last.total().with_commas()])
-  }
-
-  unicode.format_table(rows, [:left, :right, :right])
 }
 
-fn spill_table(scene: Scene, before: Spill, after: Spill) -> Text {
+fn spill_table(scene: Scene, spill: Spills) -> Text {
   var rows: List<List<Text>> = [["Spill", "Limit", "Before", "After"]]
   for i, limit in scene.spill_limits() {
     rows.push([
       scene.antennas[i].name,
       limit?.with_commas() else "none",
-      before.by_antenna[i].with_commas(),
-      after.by_antenna[i].with_commas(),
+      spill.before.by_antenna[i].with_commas(),
+      spill.after.by_antenna[i].with_commas(),
     ])
   }
 
@@ -107,13 +103,14 @@ fn spill_table(scene: Scene, before: Spill, after: Spill) -> Text {
 }
 
 // A message for each way that the final tilts fall short of what the scene asks.
-pub fn shortfalls(scene: Scene, after: Outcome) -> List<Text> {
+pub fn shortfalls(scene: Scene, study: Study) -> List<Text> {
   var messages = List<Text>()
-  if not after.uncovered.is_empty() {
-    messages.push("these required places aren't covered: {after.uncovered.join(", ")}")
+  if not study.after.uncovered.is_empty() {
+    messages.push("these required places aren't covered: {study.after.uncovered.join(", ")}")
   }
 
-  names = after.over_limit(scene).map(antenna => scene.antennas[antenna].name)
+  some(spill) = study.spill else return messages
+  names = spill.after.over_limit(scene).map(antenna => scene.antennas[antenna].name)
   if not names.is_empty() {
     messages.push("these antennas spill over their limits: {names.join(", ")}")
   }
@@ -121,32 +118,34 @@ pub fn shortfalls(scene: Scene, after: Outcome) -> List<Text> {
   messages
 }
 
+// One of tilts.csv's, with a value for each antenna.
+data Column { title: Text, values: List<Text> }
+
+fn column<T: Shown>(title: Str, values: [T]) -> Column {
+  Column { title, values: values.map(value => "{value}") }
+}
+
 pub fn tilts_csv(scene: Scene, study: Study) -> Text {
-  var out = csv.Writer.for_people(',', line_ending: :lf)
-  var header: List<Text> = [
-    "number", "antenna", "tilt_before", "tilt_after", "served_before", "served_after",
+  var columns: List<Column> = [
+    column("number", List.filled_by(scene.antennas.size, i => i + 1)),
+    column("antenna", scene.antennas.map(antenna => antenna.name)),
+    column("tilt_before", study.before.tilts.map(tilt => tilt.degrees)),
+    column("tilt_after", study.after.tilts.map(tilt => tilt.degrees)),
+    column("served_before", study.before.census.by_antenna),
+    column("served_after", study.after.census.by_antenna),
   ]
-  if scene.spill is not none { header.append(["max_spill", "spill_before", "spill_after"]) }
-  out.write_row(header)
 
-  limits = scene.spill_limits()
-  for i, antenna in scene.antennas {
-    var row: List<Text> = [
-      "{i + 1}",
-      antenna.name,
-      "{study.before.tilts[i].degrees}",
-      "{study.after.tilts[i].degrees}",
-      "{study.before.census.by_antenna[i]}",
-      "{study.after.census.by_antenna[i]}",
-    ]
-
-    if study.before.spill is some(before) and study.after.spill is some(after) {
-      limit = limits[i].map(most => "{most}") else ""
-      row.append([limit, "{before.by_antenna[i]}", "{after.by_antenna[i]}"])
-    }
-
-    out.write_row(row)
+  if study.spill is some(spill) {
+    columns.append([
+      column("max_spill", scene.spill_limits().map(limit => limit.map(most => "{most}") else "")),
+      column("spill_before", spill.before.by_antenna),
+      column("spill_after", spill.after.by_antenna),
+    ])
   }
+
+  var out = csv.Writer.for_people(',', line_ending: :lf)
+  out.write_row(columns.map(it => it.title))
+  for i in 0..scene.antennas.size { out.write_row(columns.map(it => it.values[i])) }
 
   // Excel takes a file for UTF-8 only if it begins with a byte order mark.
   text = out.take_text()

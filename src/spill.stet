@@ -2,6 +2,7 @@
 import ./cells { Cells }
 import ./coverage { Coverage }
 import ./packed { Packed }
+import ./scene { Scene }
 import ./scene_file { Limit }
 
 // `is_spilled` has an item for each location, whether or not anyone lives there.
@@ -58,6 +59,21 @@ pub fn Spill.of(cells: Cells, services: Coverage, people: Packed, antenna_count:
 }
 
 pub fn Spill.total(self) -> Int { @by_antenna.sum() }
+
+// The numbers of the antennas that spill over their limits.
+pub fn Spill.over_limit(self, scene: Scene) -> List<Size> {
+  // The exit code, its message and the legends' marks go by this.
+  claim every antenna, limit in scene.spill_limits() {
+    result.has(antenna) == (limit is some(most) and @by_antenna[antenna] > most)
+  }
+
+  var antennas = List<Size>()
+  for antenna, limit in scene.spill_limits() {
+    if excess_of(@by_antenna[antenna], limit) > 0 { antennas.push(antenna) }
+  }
+
+  antennas
+}
 
 // How far a spill is over its limit.
 pub spec fn excess(spill: Int, limit: Limit?) -> Int {

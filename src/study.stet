@@ -7,40 +7,20 @@ import ./fold
 import ./packed { Packed }
 import ./scene { Required, Scene }
 import ./search { Change, replayed }
-import ./spill { Excess, Spill, excess_of, keeps_limits }
+import ./spill { Excess, Spill, keeps_limits }
 import ./tally { Score }
 import ./tilts { Tilt }
 import ./survey
 
-pub data Study { before: Outcome, changes: List<Change>, after: Outcome }
+// It has `spill` just when the scene asks for that.
+pub data Study { before: Outcome, changes: List<Change>, after: Outcome, spill: Spills? }
+
+pub data Spills { before: Spill, after: Spill }
 
 // `uncovered` names the required places that aren't served.
-pub data Outcome {
-  tilts: List<Tilt>,
-  services: Coverage,
-  census: Census,
-  uncovered: List<Text>,
-  spill: Spill? = none,  // It's counted only if the scene asks for it.
-}
+pub data Outcome { tilts: List<Tilt>, services: Coverage, census: Census, uncovered: List<Text> }
 
 fn Outcome.covers(self, place: Required) -> Bool { @services.at(place.location) is :served(_) }
-
-// The numbers of the antennas that spill over their limits.
-pub fn Outcome.over_limit(self, scene: Scene) -> List<Size> {
-  // The exit code, its message and the legends' marks go by this.
-  claim every antenna, limit in scene.spill_limits() {
-    result.has(antenna)
-      == (@spill is some(spill) and limit is some(most) and spill.by_antenna[antenna] > most)
-  }
-
-  some(spill) = @spill else return []
-  var antennas = List<Size>()
-  for antenna, limit in scene.spill_limits() {
-    if excess_of(spill.by_antenna[antenna], limit) > 0 { antennas.push(antenna) }
-  }
-
-  antennas
-}
 
 // Only claims use this. A study works out the cells once, for both of its surveys.
 fn spill_of(scene: Scene, people: Packed, services: Coverage) -> Spill? {
@@ -75,8 +55,8 @@ pub fn Study.of(scene: Scene, people: Packed, cores: Int = 1, folds: Bool = fals
   claim result.after.services == survey.of(scene, result.after.tilts)
   claim result.before.census == Census.of(result.before.services, people, scene.antennas.size)
   claim result.after.census == Census.of(result.after.services, people, scene.antennas.size)
-  claim result.before.spill == spill_of(scene, people, result.before.services)
-  claim result.after.spill == spill_of(scene, people, result.after.services)
+  claim result.spill?.before == spill_of(scene, people, result.before.services)
+  claim result.spill?.after == spill_of(scene, people, result.after.services)
 
   // The exit code goes by this.
   claim result.after.uncovered.is_empty()
@@ -106,8 +86,8 @@ pub fn Study.of(scene: Scene, people: Packed, cores: Int = 1, folds: Bool = fals
   }
 
   // Nor does any antenna's spill go over its limit, or rise if it was over already.
-  claim if result.before.spill is some(first) and result.after.spill is some(last) {
-    keeps_limits(scene.spill_limits(), first.by_antenna, last.by_antenna)
+  claim if result.spill is some(spill) {
+    keeps_limits(scene.spill_limits(), spill.before.by_antenna, spill.after.by_antenna)
   }
 
   var plan = search.plan(scene, people, cores)
@@ -116,17 +96,17 @@ pub fn Study.of(scene: Scene, people: Packed, cores: Int = 1, folds: Bool = fals
     panic("a change loses a required place")
   }
 
-  cells = scene.spill.map(rules => Cells.of(scene, rules.overlap_m))
   (before, after) = parallel.both_complete(
-    () => confirmed(scene, people, cells, plan.first_tilts, plan.first_score),
-    () => confirmed(scene, people, cells, plan.tilts, plan.score),
+    () => confirmed(scene, people, plan.first_tilts, plan.first_score),
+    () => confirmed(scene, people, plan.tilts, plan.score),
   )
 
   if scene.required.any(place => before.covers(place) and not after.covers(place)) {
     panic("a fresh survey shows that a required place was lost")
   }
 
-  if before.spill is some(first) and after.spill is some(last) {
+  spill = Spills.of(scene, people, before.services, after.services)
+  if spill is some(Spills { before: first, after: last }) {
     // The search adds up each change's difference, so a wrong one would still show here.
     if plan.spills is some(counted) and counted != last.by_antenna {
       panic("the search's spill differs from a fresh survey's")
@@ -137,11 +117,11 @@ pub fn Study.of(scene: Scene, people: Packed, cores: Int = 1, folds: Bool = fals
     }
   }
 
-  Study { before, changes: plan.changes, after }
+  Study { before, changes: plan.changes, after, spill }
 }
 
 // Surveys the town, and panics unless that gives the score that the search went by.
-fn confirmed(scene: Scene, people: Packed, cells: Cells?, chosen: [Tilt], score: Score) -> Outcome {
+fn confirmed(scene: Scene, people: Packed, chosen: [Tilt], score: Score) -> Outcome {
   services = survey.of(scene, chosen)
   census = Census.of(services, people, scene.antennas.size)
   uncovered = scene.required
@@ -151,6 +131,16 @@ fn confirmed(scene: Scene, people: Packed, cells: Cells?, chosen: [Tilt], score:
     panic("the search's count differs from a fresh survey's")
   }
 
-  spill = cells.map(known => Spill.of(known, services, people, scene.antennas.size))
-  Outcome { tilts: copy chosen, services, census, uncovered, spill }
+  Outcome { tilts: copy chosen, services, census, uncovered }
+}
+
+fn Spills.of(scene: Scene, people: Packed, first: Coverage, last: Coverage) -> Spills? {
+  rules = try scene.spill
+  cells = Cells.of(scene, rules.overlap_m)
+  (before, after) = parallel.both_complete(
+    () => Spill.of(cells, first, people, scene.antennas.size),
+    () => Spill.of(cells, last, people, scene.antennas.size),
+  )
+
+  Spills { before, after }
 }

@@ -9,16 +9,17 @@ test "the spill before and after is what those tilts give, at every location" (s
   }
 
   found = Study.of(town.scene, town.people.cells)
-  for outcome in [found.before, found.after] {
+  spills = found.spill else panic("the scene asks for spill")
+  for (outcome, spill) in [(found.before, spills.before), (found.after, spills.after)] {
     ledger = plain.Ledger(town, outcome.tilts)
     is_spilled = town.scene.terrain.locations().map(at => ledger.spiller(at) is not none)
-    expect outcome.spill == Spill { is_spilled, by_antenna: ledger.spills() }
+    expect spill == Spill { is_spilled, by_antenna: ledger.spills() }
   }
 }
 
 test "with no limits, the changes are those of a scene without spill" (seed: u32) {
   town = any_town(seed)
   without = Study.of(town.scene, town.people.cells)
-  expect without.after.spill is none
+  expect without.spill is none
   expect Study.of(with_spill(town, seed).scene, town.people.cells).changes == without.changes
 }

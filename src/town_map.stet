@@ -3,7 +3,7 @@ import vectors { vec2 }
 import ./canvas { Area, Canvas, Color, Spot, black, rgb, white }
 import ./cells
 import ./coloring
-import ./coverage { Service, first_antenna_code, service_of }
+import ./coverage { Census, Service, first_antenna_code, service_of }
 import ./footprint
 import ./frame { Frame, caption, draw_key, draw_marker, heading, ink, label_key, margin, spot }
 import ./labels { Labels, Marker, Pointer }
@@ -48,7 +48,15 @@ pub fn choose_colors(scene: Scene, before: Outcome, after: Outcome) -> List<Colo
     .map(number => antenna_colors[number])
 }
 
-pub fn draw(title: Str, scene: Scene, people: Packed, outcome: Outcome, colors: [Color]) -> Canvas {
+// `spill` is that of the outcome's tilts, if the scene asks for it.
+pub fn draw(
+  title: Str,
+  scene: Scene,
+  people: Packed,
+  outcome: Outcome,
+  spill: read Spill?,
+  colors: [Color],
+) -> Canvas {
   require colors.size == scene.antennas.size
 
   view = whole_view(scene)
@@ -56,15 +64,15 @@ pub fn draw(title: Str, scene: Scene, people: Packed, outcome: Outcome, colors: 
   texts = labels.arrange(view, pointers, markers)
   notes = notes_of(markers.size - texts.names.size)
   key_top = view.bottom() + 50 + notes.size * line_height
-  legend_top = if outcome.spill is none { key_top } else { key_top + line_height + 10 }
+  legend_top = if spill is none { key_top } else { key_top + line_height + 10 }
   legend_lines = scene.antennas.size.ceil_div(legend_columns)
   var page = Canvas(frame.page_width, legend_top + legend_lines * line_height + margin)
 
-  draw_heading(edit page, title, outcome)
+  draw_heading(edit page, title, outcome.census, spill)
   palette = Palette(typical_crowd(people), colors)
   view.paint(edit page, at => palette.color(outcome.services.codes.at(at), people.at(at)))
-  if outcome.spill is some(spill) {
-    draw_spill(edit page, view, scene, spill)
+  if spill is some(shown) {
+    draw_spill(edit page, view, scene, shown)
     explain_spill(edit page, key_top)
   }
 
@@ -74,7 +82,8 @@ pub fn draw(title: Str, scene: Scene, people: Packed, outcome: Outcome, colors: 
     caption.write(edit page, spot(margin, view.bottom() + 40 + i * line_height), note)
   }
 
-  draw_legend(edit page, legend_top, scene, outcome, colors)
+  over_limit = Set.of(spill?.over_limit(scene) else [])
+  draw_legend(edit page, legend_top, scene, outcome, over_limit, colors)
   page
 }
 
@@ -85,8 +94,7 @@ fn notes_of(names_left_out: Int) -> List<Text> {
   [explanation, "Left out for lack of room: {count}."]
 }
 
-fn draw_heading(edit page: Canvas, title: Str, outcome: Outcome) {
-  census = outcome.census
+fn draw_heading(edit page: Canvas, title: Str, census: Census, spill: read Spill?) {
   everyone = census.served + census.drowned + census.weak
   summary = "{title}: {census.served.with_commas()} of {everyone.with_commas()} people served"
   heading.write(edit page, spot(margin, 24), summary)
@@ -95,8 +103,8 @@ fn draw_heading(edit page: Canvas, title: Str, outcome: Outcome) {
   next =
     draw_key(edit page, next, drowned_color, "{census.drowned.with_commas()} lost to interference")
   next = draw_key(edit page, next, weak_color, "{census.weak.with_commas()} with too weak a signal")
-  if outcome.spill is some(spill) {
-    _ = draw_hatched_key(edit page, next, "{spill.total().with_commas()} served by spill")
+  if spill is some(shown) {
+    _ = draw_hatched_key(edit page, next, "{shown.total().with_commas()} served by spill")
   }
 }
 
@@ -233,9 +241,15 @@ fn draw_overlay(edit page: Canvas, pointers: [Pointer], markers: [Marker], texts
   }
 }
 
-fn draw_legend(edit page: Canvas, top: Int, scene: Scene, outcome: Outcome, colors: [Color]) {
+fn draw_legend(
+  edit page: Canvas,
+  top: Int,
+  scene: Scene,
+  outcome: Outcome,
+  over_limit: Set<Size>,
+  colors: [Color],
+) {
   column_width = frame.content_width / legend_columns
-  over_limit = Set.of(outcome.over_limit(scene))
   for i, antenna in scene.antennas {
     corner =
       spot(margin + i % legend_columns * column_width, top + i / legend_columns * line_height)

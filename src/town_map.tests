@@ -1,6 +1,6 @@
 import random
 import /test/map_reader { Reader }
-import ./coverage { Census, Coverage }
+import ./coverage { Coverage }
 import ./grid
 import ./plain
 import ./samples { panel, random_region, random_town, terrain_of, tilt_of }
@@ -16,7 +16,7 @@ test "each location is drawn in its place, in the color of its service" {
     grid.read_heights(samples.csv_of(town.people.columns, town.people.rows, (_, _) => 0))
   outcome = Study.of(town.scene, town.people.cells).after
   colors = choose_colors(town.scene, outcome, outcome)
-  page = draw("After", town.scene, town.people.cells, outcome, colors)
+  page = draw("After", town.scene, town.people.cells, outcome, none, colors)
   view = whole_view(town.scene)
 
   // A line or a label may hide any one pixel, so this looks near two opposite corners of each cell.
@@ -44,7 +44,7 @@ test "a required place has a green ring if it's covered, and a red one if it isn
   expect outcome.uncovered == ["far"]
 
   // The places are at x = 330 and 930, and y = 400.
-  page = draw("After", site, people, outcome, antenna_colors[..1])
+  page = draw("After", site, people, outcome, none, antenna_colors[..1])
   expect (page.at(335, 400), page.at(935, 400)) == (required_color, drowned_color)
 }
 
@@ -108,7 +108,7 @@ fn colors_shown(site: Scene, before: Outcome, after: Outcome) -> List<Int> {
   colors = choose_colors(site, before, after)
   var legends = List<List<Int>>()
   for outcome in [before, after] {
-    page = draw("Map", site, nobody(site), outcome, colors)
+    page = draw("Map", site, nobody(site), outcome, none, colors)
     legend = List.filled_by(site.antennas.size, i => {
       dot = page.at(38 + i % 4 * 300, whole_view(site).bottom() + 82 + i / 4 * 26)
       Int(antenna_colors.find(dot) else panic("a legend's dot has one of the colors"))
@@ -214,10 +214,11 @@ test "borders are where the nearest mast changes, and just the ground served by 
   (columns, rows) = (town.people.columns, town.people.rows)
   town.scene.terrain.heights = grid.read_heights(samples.csv_of(columns, rows, (_, _) => 0))
   town.scene.spill = SpillRules { overlap_m: each(0.0, town.scene.terrain.cell_m / 2.0) }
-  (site, outcome) = (town.scene, Study.of(town.scene, town.people.cells).after)
+  (site, found) = (town.scene, Study.of(town.scene, town.people.cells))
+  outcome = found.after
   colors = choose_colors(site, outcome, outcome)
-  page = draw("After", site, nobody(site), outcome, colors)
-  without = draw("After", site, nobody(site), Outcome { ..outcome, spill: none }, colors)
+  page = draw("After", site, nobody(site), outcome, found.spill?.after, colors)
+  without = draw("After", site, nobody(site), outcome, none, colors)
 
   (area, ledger) = (whole_view(site).area, plain.Ledger(town, outcome.tilts))
   spillers = site.terrain.locations().map(location => ledger.spiller(location))
@@ -259,7 +260,7 @@ fn map_with_limit(limit: Size?) -> Canvas {
   site.spill = SpillRules { max_spill: limit }
   site.antennas[1].name = "A name that is much too long for its place in the legend"
   spill = Spill { is_spilled: List.filled(1200 * 100, false), by_antenna: [1200, 34, 0] }
-  draw("Map", site, nobody(site), Outcome { ..outcome_of(site, []), spill }, antenna_colors[..3])
+  draw("Map", site, nobody(site), outcome_of(site, []), spill, antenna_colors[..3])
 }
 
 test "the heading gives the people served by spill" {
@@ -345,7 +346,7 @@ fn red_markers(site: Scene, outcome: Outcome) -> List<Spot> {
 }
 
 fn map_of(site: Scene, outcome: Outcome) -> Canvas {
-  draw("Map", site, nobody(site), outcome, choose_colors(site, outcome, outcome))
+  draw("Map", site, nobody(site), outcome, none, choose_colors(site, outcome, outcome))
 }
 
 test "nothing but red and white is ever drawn on a red marker" (seed: u32) {
