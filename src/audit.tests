@@ -3,7 +3,7 @@ import ./plain
 import ./samples { any_town, panel, requiring_any_places, terrain_of, tilt_of }
 import ./scene { Required }
 import ./scene_file { Radio }
-import ./tally { Faults, Score }
+import ./tally { Faults }
 import ./tilts { Tilt }
 
 // The audit goes by nothing but the antenna and its new tilt.

@@ -7,8 +7,7 @@ import ./fold
 import ./packed { Packed }
 import ./scene { Required, Scene }
 import ./search { Change, replayed }
-import ./spill { Excess, Spill, keeps_limits }
-import ./tally { Score }
+import ./spill { Spill, keeps_limits }
 import ./tilts { Tilt }
 import ./survey
 
@@ -20,7 +19,7 @@ pub data Spills { before: Spill, after: Spill }
 // `uncovered` names the required places that aren't served.
 pub data Outcome { tilts: List<Tilt>, services: Coverage, census: Census, uncovered: List<Text> }
 
-fn Outcome.covers(self, place: Required) -> Bool { @services.at(place.location) is :served(_) }
+pub fn Outcome.covers(self, place: Required) -> Bool { @services.at(place.location) is :served(_) }
 
 // Only claims use this. A study works out the cells once, for both of its surveys.
 fn spill_of(scene: Scene, people: Packed, services: Coverage) -> Spill? {
@@ -92,45 +91,23 @@ pub fn Study.of(scene: Scene, people: Packed, cores: Int = 1, folds: Bool = fals
 
   var plan = search.plan(scene, people, cores)
   if folds { plan = fold.of(scene, people, plan, cores) }
-  if not audit.keeps_places_covered(scene, plan.changes) {
-    panic("a change loses a required place")
-  }
-
   (before, after) = parallel.both_complete(
-    () => confirmed(scene, people, plan.first_tilts, plan.first_score),
-    () => confirmed(scene, people, plan.tilts, plan.score),
+    () => Outcome.of(scene, people, plan.first_tilts),
+    () => Outcome.of(scene, people, plan.tilts),
   )
 
-  if scene.required.any(place => before.covers(place) and not after.covers(place)) {
-    panic("a fresh survey shows that a required place was lost")
-  }
-
   spill = Spills.of(scene, people, before.services, after.services)
-  if spill is some(Spills { before: first, after: last }) {
-    // The search adds up each change's difference, so a wrong one would still show here.
-    if plan.spills is some(counted) and counted != last.by_antenna {
-      panic("the search's spill differs from a fresh survey's")
-    }
-
-    if Excess.of(scene.spill_limits(), first.by_antenna, last.by_antenna).raised != 0 {
-      panic("a fresh survey shows that an antenna's excess was raised")
-    }
-  }
-
-  Study { before, changes: plan.changes, after, spill }
+  found = Study { before, changes: plan.changes, after, spill }
+  audit.confirm(scene, plan, found)
+  found
 }
 
-// Surveys the town, and panics unless that gives the score that the search went by.
-fn confirmed(scene: Scene, people: Packed, chosen: [Tilt], score: Score) -> Outcome {
+fn Outcome.of(scene: Scene, people: Packed, chosen: [Tilt]) -> Outcome {
   services = survey.of(scene, chosen)
   census = Census.of(services, people, scene.antennas.size)
   uncovered = scene.required
     .filter(place => services.at(place.location) is not :served(_))
     .map(place => place.name)
-  if census.served != score.people_served or uncovered.size != score.faults.missed {
-    panic("the search's count differs from a fresh survey's")
-  }
-
   Outcome { tilts: copy chosen, services, census, uncovered }
 }
 
