@@ -25,9 +25,9 @@ pub fn draw(scene: Scene, antenna: Antenna) -> Canvas {
   view.paint(edit page, at => band_color(band_of(F64(pattern.dbm[at]) - least_dbm)))
   view.outline(edit page, points => source.holds(antenna.tilt, scene.terrain, points))
   view.draw_scale(edit page)
-  draw_marker(edit page, view.spot_of(antenna.position), 12.0, ink)
+  draw_marker(edit page, view.spot_of(antenna.position), frame.mast_diameter, ink)
   if lands.center is some(center) {
-    draw_marker(edit page, view.spot_of(center.point), 7.0, ink)
+    draw_marker(edit page, view.spot_of(center.point), frame.dot_diameter, ink)
     page.line(view.spot_of(antenna.position), view.spot_of(center.point), 2.0, ink)
   }
 

@@ -183,6 +183,11 @@ fn round_length(limit: F64) -> F64 {
 
 expect [1.0, 19.9, 200.0, 999.0].map(limit => round_length(limit)) == [1.0, 10.0, 200.0, 500.0]
 
+// Every picture marks a mast, the spot where a beam lands and a required place at these sizes.
+pub const mast_diameter = 12.0
+pub const dot_diameter = 7.0
+pub const place_diameter = 16.0
+
 // The white around a marker is this wide.
 pub const marker_rim = 2.0
 

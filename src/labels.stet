@@ -1,11 +1,7 @@
 // Finds room on a map for the places' names and the antennas' numbers.
 import vectors { vec2 }
 import ./canvas { Area, Spot }
-import ./frame { Frame, caption, marker_rim, spot }
-
-pub const dot_diameter = 7.0
-pub const mast_diameter = 12.0
-pub const place_diameter = 16.0
+import ./frame { Frame, caption, dot_diameter, marker_rim, mast_diameter, place_diameter, spot }
 
 // An antenna's line. If its beam's center lands on the map, `end` has a dot.
 pub data Pointer { mast: Spot, end: Spot, facing: Spot, has_dot: Bool }
@@ -17,8 +13,9 @@ pub data Label { corner: Spot, text: Text }
 // Every antenna has its number, but a name that has no room is left out.
 pub data Labels { names: List<Label>, numbers: List<Label> }
 
-pub fn arrange(view: Frame, pointers: [Pointer], markers: [Marker]) -> Labels {
-  var sheet = Sheet(view, pointers, markers), names = List<Label?>()
+// The labels go in the rows of pixels from `top` up to `end`.
+pub fn arrange(view: Frame, top: Int, end: Int, pointers: [Pointer], markers: [Marker]) -> Labels {
+  var sheet = Sheet(view, top, end, pointers, markers), names = List<Label?>()
   names.grow_to(markers.size, none)
   sheet.add_names(edit names, markers)
   numbers = List.filled_by(pointers.size, i => sheet.add_number("{i + 1}", pointers[i]))
@@ -39,8 +36,8 @@ type Clutter = nothing | dot | margin | number | marker | covered_name | uncover
 
 const margin_width = 8
 
-// Labels go in the rows of pixels from `top` up to `end`, and `pixels` has those. `places` has the
-// centers of the places' markers from the top down, and `reds` has just the uncovered ones'.
+// `pixels` has the rows from `top` up to `end`. `places` has the centers of the places' markers
+// from the top down, and `reds` has just the uncovered ones'.
 type Sheet {
   top: Int,
   end: Int,
@@ -50,9 +47,7 @@ type Sheet {
   numbers_on_names: List<Area> = [],
 }
 
-// It takes in the blank strips between the map and the lines of text above and below it.
-fn Sheet.new(view: Frame, pointers: [Pointer], markers: [Marker]) -> Sheet {
-  (top, end) = (view.area.top - 11, view.bottom() + 37)
+fn Sheet.new(view: Frame, top: Int, end: Int, pointers: [Pointer], markers: [Marker]) -> Sheet {
   downward = markers.sorted_by(it => it.center.y)
   var sheet = Sheet {
     top,
@@ -74,6 +69,19 @@ fn Sheet.new(view: Frame, pointers: [Pointer], markers: [Marker]) -> Sheet {
 
 const place_radius = place_diameter / 2.0 + marker_rim
 
+// A label is tried at each of these gaps from the center of what it labels, the nearest first. The
+// nearest keeps its white rim off the marker or the dot, and each next one is a few pixels on, to
+// get past a neighbor. Even at a corner, the last is within the 40 pixels that NOTES.md allows.
+const max_gap = 26.0
+const name_gaps = [place_radius + 6.0, 21.0, max_gap]
+const number_gaps = [dot_diameter / 2.0 + 3.5, 10.0, 14.0, 18.0, 22.0, max_gap]
+
+// Before any of those, a number is tried with its middle this far beyond the end of its line.
+const number_lead = 19.0
+
+// A longer name is cut short, to a quarter of the widest map.
+const max_name_width = F64(frame.content_width) / 4.0
+
 // Gives a name to each place that lacks one and has room, beginning with the uncovered.
 fn Sheet.add_names(edit self, edit names: [Label?], markers: [Marker]) {
   for is_covered in [false, true] {
@@ -92,9 +100,9 @@ fn Sheet.add_name(edit self, marker: Marker) -> Label? {
     ""
   }
 
-  text = caption.shortened(marker.name, 300.0) + state
+  text = caption.shortened(marker.name, max_name_width) + state
   size = caption.size_of(text)
-  corners = [16.0, 21.0, 26.0].flat_map(gap => {
+  corners = name_gaps.flat_map(gap => {
     sides.map(side => @within(beside(marker.center, side, gap, size), size))
   })
 
@@ -112,9 +120,9 @@ fn Sheet.add_name(edit self, marker: Marker) -> Label? {
 // A number is just beyond the end of its line if it can be, and otherwise as near to there.
 fn Sheet.add_number(edit self, text: Str, pointer: Pointer) -> Label {
   size = caption.size_of(text)
-  usual = @within(pointer.end + pointer.facing.scale(19.0) - size.scale(0.5), size)
+  usual = @within(pointer.end + pointer.facing.scale(number_lead) - size.scale(0.5), size)
   forward = sides.sorted_by(side => -side.normalize_or_zero().dot(pointer.facing))
-  corners = [usual] + [7.0, 10.0, 14.0, 18.0, 22.0, 26.0].flat_map(gap => {
+  corners = [usual] + number_gaps.flat_map(gap => {
     forward.map(side => @within(beside(pointer.end, side, gap, size), size))
   })
 

@@ -103,12 +103,12 @@ pub fn draw(edit page: Canvas, top: Int, antenna: Antenna, lands: Footprint, ter
     label_top = F64(top + height - 66 + 21 * row)
     page.line(head, end, 1.2, ink)
     page.line(end, vec2(end.x, label_top + caption.size), 1.0, ink)
-    draw_marker(edit page, end, 7.0, ink)
+    draw_marker(edit page, end, frame.dot_diameter, ink)
 
     label = "{name}, {meters_text(landed.ahead_m)}"
     left = max(end.x - 8.0 - caption.width_of(label), F64(margin) + 4.0)
     caption.write(edit page, vec2(left, label_top), label)
   }
 
-  draw_marker(edit page, head, 12.0, ink)
+  draw_marker(edit page, head, frame.mast_diameter, ink)
 }

@@ -30,10 +30,17 @@ const required_color = rgb(0x0b6b2d)
 const border_color = black
 const hatched_key_color = rgb(0xb8c4d6)
 
+const heading_keys_top = 70
 const map_top = 100
 const max_map_height = 900
+const notes_gap = 40
 const legend_columns = 4
 const line_height = 26
+
+// Labels may use the blank strips between the map and the lines of text above and below it. A line
+// inks the rows from 2 above its top to 18 below, and labels leave one more row blank on each side.
+const clear_above_line = 3
+const clear_below_line = 19
 
 const explanation =
   "Deeper colors have more people. The dot at the end of a line is where a beam's center lands."
@@ -61,9 +68,11 @@ pub fn draw(
 
   view = whole_view(scene)
   (pointers, markers) = (pointers_of(view, scene, outcome), markers_of(view, scene, outcome))
-  texts = labels.arrange(view, pointers, markers)
+  notes_top = view.bottom() + notes_gap
+  (top, end) = (heading_keys_top + clear_below_line, notes_top - clear_above_line)
+  texts = labels.arrange(view, top, end, pointers, markers)
   notes = notes_of(markers.size - texts.names.size)
-  key_top = view.bottom() + 50 + notes.size * line_height
+  key_top = notes_top + notes.size * line_height + 10
   legend_top = if spill is none { key_top } else { key_top + line_height + 10 }
   legend_lines = scene.antennas.size.ceil_div(legend_columns)
   var page = Canvas(frame.page_width, legend_top + legend_lines * line_height + margin)
@@ -79,7 +88,7 @@ pub fn draw(
   view.draw_scale(edit page)
   draw_overlay(edit page, pointers, markers, texts)
   for i, note in notes {
-    caption.write(edit page, spot(margin, view.bottom() + 40 + i * line_height), note)
+    caption.write(edit page, spot(margin, notes_top + i * line_height), note)
   }
 
   over_limit = Set.of(spill?.over_limit(scene) else [])
@@ -99,7 +108,7 @@ fn draw_heading(edit page: Canvas, title: Str, census: Census, spill: read Spill
   summary = "{title}: {census.served.with_commas()} of {everyone.with_commas()} people served"
   heading.write(edit page, spot(margin, 24), summary)
 
-  var next = spot(margin, 70)
+  var next = spot(margin, heading_keys_top)
   next =
     draw_key(edit page, next, drowned_color, "{census.drowned.with_commas()} lost to interference")
   next = draw_key(edit page, next, weak_color, "{census.weak.with_commas()} with too weak a signal")
@@ -219,9 +228,7 @@ fn markers_of(view: Frame, scene: Scene, outcome: Outcome) -> List<Marker> {
 // What matters more is drawn later, so nothing can hide a red marker.
 fn draw_overlay(edit page: Canvas, pointers: [Pointer], markers: [Marker], texts: Labels) {
   for pointer in pointers {
-    if pointer.has_dot {
-      draw_marker(edit page, pointer.end, labels.dot_diameter, ink)
-    }
+    if pointer.has_dot { draw_marker(edit page, pointer.end, frame.dot_diameter, ink) }
 
     page.line(pointer.mast, pointer.end, if pointer.has_dot { 2.0 } else { 1.0 }, ink)
   }
@@ -231,12 +238,12 @@ fn draw_overlay(edit page: Canvas, pointers: [Pointer], markers: [Marker], texts
   }
 
   for pointer in pointers {
-    draw_marker(edit page, pointer.mast, labels.mast_diameter, ink)
+    draw_marker(edit page, pointer.mast, frame.mast_diameter, ink)
   }
 
   for marker in markers.sorted_by(it => not it.is_covered) {
     color = if marker.is_covered { required_color } else { drowned_color }
-    draw_marker(edit page, marker.center, labels.place_diameter, color)
+    draw_marker(edit page, marker.center, frame.place_diameter, color)
     page.dot(marker.center, 6.0, white)
   }
 }
