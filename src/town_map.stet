@@ -13,7 +13,7 @@ import ./spill { Spill }
 import ./study { Outcome }
 
 // None is red or gray, which are kept for people who aren't served.
-const antenna_colors: [Color; coloring.color_count] = [
+pub const antenna_colors: [Color; coloring.color_count] = [
   rgb(0x2f7ed8),
   rgb(0x3aa655),
   rgb(0xd9b310),
@@ -45,7 +45,8 @@ const clear_below_line = 19
 const explanation =
   "Deeper colors have more people. The dot at the end of a line is where a beam's center lands."
 
-fn whole_view(scene: Scene) -> Frame {
+// Where the map is on its page.
+pub fn whole_view(scene: Scene) -> Frame {
   Frame.fit(scene.terrain, frame.Window.whole(scene.terrain), map_top, max_map_height)
 }
 
