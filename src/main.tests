@@ -2,6 +2,10 @@
 import vectors { vec2 }
 import server/scenarios { CommandResult, read_file, read_file_bytes, run_command, write_file }
 import /test/map_reader { Reader }
+import ./inputs {
+  Antenna, Mast, Model, Place, Radio, Site, SpillRules, along_middle, lane, mast, only_sector,
+  write_site, write_town,
+}
 import ./samples { csv_of }
 
 // Two masts that face each other along a flat street, which is 1,200 m by 200 m.
@@ -18,13 +22,19 @@ fn with_street(scene: fn()) {
   )
 }
 
+fn with_empty_disk(scene: fn()) { scenarios.run(main, autostart: false, scene) }
+
+fn run_beams() -> CommandResult { run_command("beams scene heights") }
+
+fn run_plan() -> CommandResult { run_command("plan scene heights people --out maps") }
+
 fn refused(message: Str) -> CommandResult {
   CommandResult { exit_code: 2, stderr: "tilt: {message}\n" }
 }
 
 test "beams prints where each beam lands" with scenarios {
   with_street(() => {
-    expect run_command("beams scene heights") == CommandResult {
+    expect run_beams() == CommandResult {
       stdout: """
         Antenna      Beam  Tilt  Near edge       Center     Far edge        Width
         West     65° x 8°    0°      429 m  off the map  off the map  off the map
@@ -35,29 +45,17 @@ test "beams prints where each beam lands" with scenarios {
   })
 }
 
-// Runs `beams` on one mast, in cells of 100 m. `models` and `mast` are the insides of JSON objects.
-fn beams_of(models: Str, mast: Str, heights: Str) -> CommandResult {
-  write_file("scene", "\{\"cell_m\": 100, \"models\": \{{models}}, \"masts\": [\{{mast}}]}")
-  write_file("heights", heights)
-  run_command("beams scene heights")
-}
-
-fn model(name: Str, horizontal: Int, vertical: Int) -> Text {
-  """
-    "{name}": \{"horizontal_width": {horizontal}, "vertical_width": {vertical}, "gain_dbi": 17,
-    "min_tilt": 0, "max_tilt": 14, "tilt_step": 0.25}
-    """
+// A model that can be tilted by quarters of a degree.
+fn model(horizontal_width: Int, vertical_width: Int) -> Model {
+  Model { horizontal_width, vertical_width, min_tilt: 0, max_tilt: 14, tilt_step: 0.25 }
 }
 
 test "a hill that stops one edge early doesn't add the beam's length to its width" with scenarios {
-  scenarios.run(main, autostart: false, () => {
-    spot = """
-      "east_m": 50, "north_m": 250, "height_m": 30, "antennas": [
-      \{"name": "Spot", "model": "spot", "azimuth": 90, "power_dbm": 43, "tilt": 1.25}]
-      """
-
-    hill = csv_of(16, 5, (column, row) => if column == 5 and row < 2 { 60 } else { 0 })
-    expect beams_of(model("spot", 10, 2), spot, hill) == CommandResult {
+  with_empty_disk(() => {
+    spot = mast("Spot", east_m: 50, north_m: 250, azimuth: 90, tilt: 1.25)
+    site = Site { models: only_sector(model(10, 2)), masts: [spot] }
+    write_site(site, csv_of(16, 5, (column, row) => if column == 5 and row < 2 { 60 } else { 0 }))
+    expect run_beams() == CommandResult {
       stdout: """
         Antenna      Beam   Tilt  Near edge   Center     Far edge  Width
         Spot     10° x 2°  1.25°      764 m  1,375 m  off the map  162 m
@@ -65,23 +63,24 @@ test "a hill that stops one edge early doesn't add the beam's length to its widt
         """,
     }
 
-    expect beams_of(model("spot", 10, 2), spot, csv_of(16, 5, (_, _) => 0)).stdout
-      .ends_with(" 241 m\n")
+    write_site(site, csv_of(16, 5, (_, _) => 0))
+    expect run_beams().stdout.ends_with(" 241 m\n")
   })
 }
 
 test "on a slope, a width is measured at right angles to the azimuth" with scenarios {
-  scenarios.run(main, autostart: false, () => {
-    sectors = """
-      "east_m": 600, "north_m": 600, "height_m": 30, "antennas": [
-      \{"name": "Along", "model": "sector", "azimuth": 0, "power_dbm": 43, "tilt": 8},
-      \{"name": "Uphill", "model": "sector", "azimuth": 90, "power_dbm": 43, "tilt": 8},
-      \{"name": "Slant", "model": "sector", "azimuth": 215, "power_dbm": 43, "tilt": 9},
-      \{"name": "Away", "model": "sector", "azimuth": 180, "power_dbm": 43, "tilt": 3}]
-      """
+  with_empty_disk(() => {
+    antennas: List<Antenna> = [
+      Antenna { name: "Along", azimuth: 0, tilt: 8 },
+      Antenna { name: "Uphill", azimuth: 90, tilt: 8 },
+      Antenna { name: "Slant", azimuth: 215, tilt: 9 },
+      Antenna { name: "Away", azimuth: 180, tilt: 3 },
+    ]
 
+    sectors = Mast { east_m: 600, north_m: 600, height_m: 30, antennas }
     slope = csv_of(12, 12, (column, _) => 5 * column)
-    expect beams_of(model("sector", 65, 7), sectors, slope) == CommandResult {
+    write_site(Site { models: only_sector(model(65, 7)), masts: [sectors] }, slope)
+    expect run_beams() == CommandResult {
       stdout: """
         Antenna      Beam  Tilt  Near edge  Center     Far edge        Width
         Along    65° x 7°    8°      147 m   213 m        381 m        290 m
@@ -96,15 +95,19 @@ test "on a slope, a width is measured at right angles to the azimuth" with scena
 
 test "a beam that's wider than 180° is measured from one side of a valley to the other"
     with scenarios {
-  scenarios.run(main, autostart: false, () => {
-    pair = """
-      "east_m": 430, "north_m": 450, "height_m": 20, "antennas": [
-      \{"name": "Wide", "model": "wide", "azimuth": 0, "power_dbm": 43, "tilt": 10},
-      \{"name": "Sector", "model": "sector", "azimuth": 20, "power_dbm": 43, "tilt": 10}]
-      """
+  with_empty_disk(() => {
+    antennas: List<Antenna> = [
+      Antenna { name: "Wide", model: "wide", azimuth: 0, tilt: 10 },
+      Antenna { name: "Sector", azimuth: 20, tilt: 10 },
+    ]
 
-    models = "{model("sector", 65, 7)}, {model("wide", 240, 10)}"
-    expect beams_of(models, pair, "80,40,10,0,0,0,0,30,90\n".repeat(9)) == CommandResult {
+    site = Site {
+      models: Map.of_pairs([("sector", model(65, 7)), ("wide", model(240, 10))]),
+      masts: [Mast { east_m: 430, north_m: 450, height_m: 20, antennas }],
+    }
+
+    write_site(site, "80,40,10,0,0,0,0,30,90\n".repeat(9))
+    expect run_beams() == CommandResult {
       stdout: """
         Antenna        Beam  Tilt  Near edge  Center  Far edge  Width
         Wide     240° x 10°   10°       75 m   113 m     229 m  500 m
@@ -130,7 +133,7 @@ test "a bad input is reported with its file's name" with scenarios {
 
 test "plan prints its changes, and writes the tilts and each location's antenna" with scenarios {
   with_street(() => {
-    expect run_command("plan scene heights people --out maps") == CommandResult {
+    expect run_plan() == CommandResult {
       stdout: """
         Change  From  To  People served
         West      0°  6°          1,320
@@ -166,7 +169,7 @@ test "a required place that can't be covered stops no change, but exits with 1" 
       "scene",
       street.replace(`"required": []`, `"radio": {"min_signal_dbm": -50}, ` + place),
     )
-    result = run_command("plan scene heights people --out maps")
+    result = run_plan()
     expect result.exit_code == 1
     expect result.stderr == "tilt: these required places aren't covered: Clinic\n"
     expect result.stdout.lines()[1] == "West      0°  6°            220"
@@ -208,54 +211,17 @@ test "draw takes an antenna's name, and any tilt that the antenna allows" with s
   })
 }
 
-// A flat lane of 1,200 m by 300 m, with people along its middle. The first antenna is at its west
-// end, and any second one at its east end. Each has a name, a power and a starting tilt, and each
-// place has a name and a distance from the west end.
-fn plan_lane(antennas: [(Str, Int, Int)], places: [(Str, Int)], people: Str) -> CommandResult {
-  masts = List.filled_by(antennas.size, i => {
-    (name, power, tilt) = antennas[i]
-    """
-      \{"east_m": {1200 * i}, "north_m": 150, "height_m": 30, "antennas": [\{"name": "{name}",
-      "model": "sector", "azimuth": {90 + 180 * i}, "power_dbm": {power}, "tilt": {tilt}}]}
-      """
-  })
-
-  plan_masts(masts, places.map(((name, east)) => required_at(name, east)), people)
-}
-
-fn required_at(name: Str, east: Int, north: Int = 150) -> Text {
-  "\{\"name\": \"{name}\", \"east_m\": {east}, \"north_m\": {north}}"
-}
-
-fn plan_masts(masts: [Text], required: [Text], people: Str, fields: Str = "") -> CommandResult {
-  empty_row = csv_of(12, 1, (_, _) => 0)
-  write_lane(masts, required, "{empty_row}{people}\n{empty_row}", fields)
-  run_command("plan scene heights people --out maps")
-}
-
-// `fields` are any more that the scene has, each followed by a comma.
-fn write_lane(masts: [Text], required: [Text], people: Str, fields: Str = "") {
-  write_file(
-    "scene",
-    """
-      \{"cell_m": 100, "radio": \{"loss_exponent": 3.5}, "models": \{"sector": \{"horizontal_width": 65,
-      "vertical_width": 6, "gain_dbi": 17, "min_tilt": 2, "max_tilt": 14, "tilt_step": 3}},
-      {fields} "masts": [{masts.join(",")}], "required": [{required.join(",")}]}
-      """,
-  )
-
-  write_file("heights", csv_of(12, 3, (_, _) => 0))
-  write_file("people", people)
-}
-
 test "the antennas go on taking turns past a place that stays uncovered" with scenarios {
-  scenarios.run(main, autostart: false, () => {
-    result = plan_lane(
-      [("West", 15, 14), ("East", 20, 2)],
-      [("Clinic", 450)],
-      "100,0,300,50,0,50,0,20,10,50,10,50",
-    )
-    expect result == CommandResult {
+  with_empty_disk(() => {
+    masts = [
+      mast("West", east_m: 0, azimuth: 90, power_dbm: 15, tilt: 14),
+      mast("East", east_m: 1200, azimuth: 270, power_dbm: 20, tilt: 2),
+    ]
+
+    places = [Place { name: "Clinic", east_m: 450 }]
+    people = along_middle("100,0,300,50,0,50,0,20,10,50,10,50")
+    write_town(lane(masts, places), people)
+    expect run_plan() == CommandResult {
       exit_code: 1,
       stderr: "tilt: these required places aren't covered: Clinic\n",
       stdout: """
@@ -279,13 +245,12 @@ test "the antennas go on taking turns past a place that stays uncovered" with sc
 }
 
 test "a covered place isn't traded for another, even for many more people" with scenarios {
-  scenarios.run(main, autostart: false, () => {
-    result = plan_lane(
-      [("West", 15, 11)],
-      [("Clinic", 150), ("School", 350)],
-      "20,10,10,300,50,0,20,50,300,10,20,20",
-    )
-    expect result == CommandResult {
+  with_empty_disk(() => {
+    masts = [mast("West", east_m: 0, azimuth: 90, power_dbm: 15, tilt: 11)]
+    places = [Place { name: "Clinic", east_m: 150 }, Place { name: "School", east_m: 350 }]
+    people = along_middle("20,10,10,300,50,0,20,50,300,10,20,20")
+    write_town(lane(masts, places), people)
+    expect run_plan() == CommandResult {
       exit_code: 1,
       stderr: "tilt: these required places aren't covered: School\n",
       stdout: """
@@ -307,13 +272,12 @@ test "a covered place isn't traded for another, even for many more people" with 
 }
 
 test "a tilt that covers more places is taken before one that serves more people" with scenarios {
-  scenarios.run(main, autostart: false, () => {
-    result = plan_lane(
-      [("West", 15, 2)],
-      [("Clinic", 150), ("School", 650)],
-      "10,0,20,100,0,0,300,50,0,10,50,0",
-    )
-    expect result == CommandResult {
+  with_empty_disk(() => {
+    masts = [mast("West", east_m: 0, azimuth: 90, power_dbm: 15, tilt: 2)]
+    places = [Place { name: "Clinic", east_m: 150 }, Place { name: "School", east_m: 650 }]
+    people = along_middle("10,0,20,100,0,0,300,50,0,10,50,0")
+    write_town(lane(masts, places), people)
+    expect run_plan() == CommandResult {
       exit_code: 1,
       stderr: "tilt: these required places aren't covered: School\n",
       stdout: """
@@ -335,13 +299,16 @@ test "a tilt that covers more places is taken before one that serves more people
 }
 
 test "a place that an earlier change gained is kept" with scenarios {
-  scenarios.run(main, autostart: false, () => {
-    result = plan_lane(
-      [("West", 15, 2), ("East", 30, 8)],
-      [("Clinic", 150), ("School", 350)],
-      "50,0,20,20,50,0,0,20,300,20,300,10",
-    )
-    expect result == CommandResult {
+  with_empty_disk(() => {
+    masts = [
+      mast("West", east_m: 0, azimuth: 90, power_dbm: 15, tilt: 2),
+      mast("East", east_m: 1200, azimuth: 270, power_dbm: 30, tilt: 8),
+    ]
+
+    places = [Place { name: "Clinic", east_m: 150 }, Place { name: "School", east_m: 350 }]
+    people = along_middle("50,0,20,20,50,0,0,20,300,20,300,10")
+    write_town(lane(masts, places), people)
+    expect run_plan() == CommandResult {
       exit_code: 1,
       stderr: "tilt: these required places aren't covered: Clinic\n",
       stdout: """
@@ -364,13 +331,16 @@ test "a place that an earlier change gained is kept" with scenarios {
 }
 
 test "two changes may cover the places between them" with scenarios {
-  scenarios.run(main, autostart: false, () => {
-    result = plan_lane(
-      [("West", 20, 11), ("East", 20, 14)],
-      [("Clinic", 450), ("School", 850)],
-      "10,0,0,300,300,10,0,0,50,100,0,0",
-    )
-    expect result == CommandResult {
+  with_empty_disk(() => {
+    masts = [
+      mast("West", east_m: 0, azimuth: 90, power_dbm: 20, tilt: 11),
+      mast("East", east_m: 1200, azimuth: 270, power_dbm: 20, tilt: 14),
+    ]
+
+    places = [Place { name: "Clinic", east_m: 450 }, Place { name: "School", east_m: 850 }]
+    people = along_middle("10,0,0,300,300,10,0,0,50,100,0,0")
+    write_town(lane(masts, places), people)
+    expect run_plan() == CommandResult {
       stdout: """
         Change  From  To  People served
         West     11°  5°            610
@@ -392,13 +362,16 @@ test "two changes may cover the places between them" with scenarios {
 }
 
 test "an antenna that can cover every place at once goes first" with scenarios {
-  scenarios.run(main, autostart: false, () => {
-    result = plan_lane(
-      [("West", 15, 2), ("East", 30, 14)],
-      [("Clinic", 450)],
-      "300,10,300,50,10,10,0,0,10,10,50,0",
-    )
-    expect result == CommandResult {
+  with_empty_disk(() => {
+    masts = [
+      mast("West", east_m: 0, azimuth: 90, power_dbm: 15, tilt: 2),
+      mast("East", east_m: 1200, azimuth: 270, power_dbm: 30, tilt: 14),
+    ]
+
+    places = [Place { name: "Clinic", east_m: 450 }]
+    people = along_middle("300,10,300,50,10,10,0,0,10,10,50,0")
+    write_town(lane(masts, places), people)
+    expect run_plan() == CommandResult {
       stdout: """
         Change  From  To  People served
         East     14°  2°            440
@@ -420,9 +393,12 @@ test "an antenna that can cover every place at once goes first" with scenarios {
 }
 
 test "a tilt that gains a place but no people isn't taken" with scenarios {
-  scenarios.run(main, autostart: false, () => {
-    result = plan_lane([("West", 20, 8)], [("Clinic", 450)], "300,10,20,0,0,10,300,20,0,0,20,0")
-    expect result == CommandResult {
+  with_empty_disk(() => {
+    masts = [mast("West", east_m: 0, azimuth: 90, power_dbm: 20, tilt: 8)]
+    places = [Place { name: "Clinic", east_m: 450 }]
+    people = along_middle("300,10,20,0,0,10,300,20,0,0,20,0")
+    write_town(lane(masts, places), people)
+    expect run_plan() == CommandResult {
       exit_code: 1,
       stderr: "tilt: these required places aren't covered: Clinic\n",
       stdout: """
@@ -443,13 +419,16 @@ test "a tilt that gains a place but no people isn't taken" with scenarios {
 }
 
 test "the report and tilts.csv keep names as they were given" with scenarios {
-  scenarios.run(main, autostart: false, () => {
-    result = plan_lane(
-      [("Bjørnstraße", 30, 5), ("Łódź – Œuvre", 10, 5)],
-      [("St Mary’s", 150)],
-      "50,10,100,10,300,100,300,100,100,50,0,300",
-    )
-    expect result == CommandResult {
+  with_empty_disk(() => {
+    masts = [
+      mast("Bjørnstraße", east_m: 0, azimuth: 90, power_dbm: 30, tilt: 5),
+      mast("Łódź – Œuvre", east_m: 1200, azimuth: 270, power_dbm: 10, tilt: 5),
+    ]
+
+    places = [Place { name: "St Mary’s", east_m: 150 }]
+    people = along_middle("50,10,100,10,300,100,300,100,100,50,0,300")
+    write_town(lane(masts, places), people)
+    expect run_plan() == CommandResult {
       stdout: """
         Change        From  To  People served
         Bjørnstraße     5°  2°          1,370
@@ -477,15 +456,20 @@ test "the report and tilts.csv keep names as they were given" with scenarios {
 const byte_order_mark = "\u{feff}"
 
 test "tilts.csv is marked as UTF-8, so that Excel reads Zürich properly" with scenarios {
-  scenarios.run(main, autostart: false, () => {
-    write_lane([facing(90, "Zürich", 20, 20, 40, 2), east_end(20, 43, 14)], [], """
+  with_empty_disk(() => {
+    masts = [
+      mast("Zürich", east_m: 20, height_m: 20, azimuth: 90, power_dbm: 40, tilt: 2),
+      mast("East", east_m: 1180, height_m: 20, azimuth: 270, power_dbm: 43, tilt: 14),
+    ]
+
+    write_town(lane(masts), """
       100,50,0,10,20,0,50,10,50,100,0,0
       0,10,0,0,100,0,10,0,0,20,10,100
       100,0,0,50,10,50,50,100,0,100,50,0
       """)
 
     write_file("heights", csv_of(12, 3, (_, row) => if row == 0 { 6 } else { 0 }))
-    expect run_command("plan scene heights people --out maps") == CommandResult {
+    expect run_plan() == CommandResult {
       stdout: """
         Change  From   To  People served
         Zürich    2°   5°          1,100
@@ -512,15 +496,19 @@ test "tilts.csv is marked as UTF-8, so that Excel reads Zürich properly" with s
 }
 
 test "just a file with a character outside ASCII begins with a byte order mark" with scenarios {
-  scenarios.run(main, autostart: false, () => {
+  with_empty_disk(() => {
     // One name ends in the character: either antenna's, or the place's, which is in no file.
     (owner, last) = (each(0..3), each("~", "¡", "ü", "u\u{308}", "’", "東", "📡"))
     names = List.filled_by(3, i => if i == owner { "N{i}{last}" } else { "N{i}" })
-    result = plan_lane(
-      [(names[0], 30, 5), (names[1], 10, 5)],
-      [(names[2], 150)],
-      "50,10,100,10,300,100,300,100,100,50,0,300",
-    )
+    masts = [
+      mast(names[0], east_m: 0, azimuth: 90, power_dbm: 30, tilt: 5),
+      mast(names[1], east_m: 1200, azimuth: 270, power_dbm: 10, tilt: 5),
+    ]
+
+    places = [Place { name: names[2], east_m: 150 }]
+    people = along_middle("50,10,100,10,300,100,300,100,100,50,0,300")
+    write_town(lane(masts, places), people)
+    result = run_plan()
     expect result.exit_code == 0 and not result.stdout.contains(byte_order_mark)
 
     for output in Output.all {
@@ -535,34 +523,35 @@ test "just a file with a character outside ASCII begins with a byte order mark" 
 
 test "places in one cell are each counted, and are named as given, in the scene's order"
     with scenarios {
-  scenarios.run(main, autostart: false, () => {
+  with_empty_disk(() => {
     // At 5° the antenna covers 100 people at 350 m, and at 8° only 10 at 150 m.
-    places = [("Zoo", 1150), ("St Mary’s", 350), ("School", 150), ("Łódź", 1150), ("Gym", 160)]
-    result = plan_lane([("West", 15, 2)], places, "0,10,0,100,0,0,0,0,0,0,0,0")
+    masts = [mast("West", east_m: 0, azimuth: 90, power_dbm: 15, tilt: 2)]
+    places = [
+      Place { name: "Zoo", east_m: 1150 },
+      Place { name: "St Mary’s", east_m: 350 },
+      Place { name: "School", east_m: 150 },
+      Place { name: "Łódź", east_m: 1150 },
+      Place { name: "Gym", east_m: 160 },
+    ]
+
+    people = along_middle("0,10,0,100,0,0,0,0,0,0,0,0")
+    write_town(lane(masts, places), people)
+    result = run_plan()
     expect result.stderr == "tilt: these required places aren't covered: Zoo, St Mary’s, Łódź\n"
     expect result.stdout.ends_with("0 of 5  2 of 5\n")
   })
 }
 
-// A mast in the lane with one antenna, which faces east if it's at the west end, and otherwise
-// west. `fields` are any more that the antenna has, each after a comma.
-fn mast(name: Str, east: Int, power: Int, tilt: Int, fields: Str = "", height: Int = 30) -> Text {
-  """
-    \{"east_m": {east}, "north_m": 150, "height_m": {height}, "antennas": [\{"name": "{name}",
-    "model": "sector", "azimuth": {if east == 0 { 90 } else { 270 }}, "power_dbm": {power},
-    "tilt": {tilt} {fields}}]}
-    """
-}
-
 test "with no limit, spill is shown and stops no change" with scenarios {
-  scenarios.run(main, autostart: false, () => {
-    result = plan_masts(
-      [mast("West", 0, 40, 8), mast("East", 1200, 20, 5)],
-      [],
-      "100,300,50,100,50,100,300,100,0,10,300,0",
-      `"spill": {},`,
-    )
-    expect result == CommandResult {
+  with_empty_disk(() => {
+    masts = [
+      mast("West", east_m: 0, azimuth: 90, power_dbm: 40, tilt: 8),
+      mast("East", east_m: 1200, azimuth: 270, power_dbm: 20, tilt: 5),
+    ]
+
+    people = along_middle("100,300,50,100,50,100,300,100,0,10,300,0")
+    write_town(lane(masts, spill: SpillRules {}), people)
+    expect run_plan() == CommandResult {
       stdout: """
         Change  From  To  People served
         West      8°  2°          1,400
@@ -596,14 +585,17 @@ test "with no limit, spill is shown and stops no change" with scenarios {
 }
 
 test "an antenna's limit is refused in a scene without spill" with scenarios {
-  scenarios.run(main, autostart: false, () => {
-    result = plan_masts(
-      [mast("West", 0, 40, 5, `, "max_spill": 0`), mast("East", 1200, 30, 5)],
-      [],
-      "100,300,0,50,300,100,10,10,0,300,10,100",
-    )
+  with_empty_disk(() => {
+    masts = [
+      mast("West", east_m: 0, azimuth: 90, power_dbm: 40, tilt: 5, max_spill: 0),
+      mast("East", east_m: 1200, azimuth: 270, power_dbm: 30, tilt: 5),
+    ]
+
+    people = along_middle("100,300,0,50,300,100,10,10,0,300,10,100")
+    write_town(lane(masts), people)
+    result = run_plan()
     expect result == refused("scene: West has a max_spill, but the scene has no spill")
-    expect run_command("beams scene heights") == result
+    expect run_beams() == result
     expect run_command("draw scene heights West --out beam.png") == result
   })
 }
@@ -611,7 +603,7 @@ test "an antenna's limit is refused in a scene without spill" with scenarios {
 test "beams and draw show the same with spill as without" with scenarios {
   with_street(() => {
     write_file("limited", street.replace(`"required": []`, `"spill": {"max_spill": 0}`))
-    expect run_command("beams limited heights") == run_command("beams scene heights")
+    expect run_command("beams limited heights") == run_beams()
     expect run_command("draw limited heights East --out limited.png") == CommandResult {}
     expect run_command("draw scene heights East --out plain.png") == CommandResult {}
     expect read_file_bytes("limited.png") == read_file_bytes("plain.png")
@@ -622,13 +614,16 @@ test "beams and draw show the same with spill as without" with scenarios {
 // clinic.
 test "uncovered places get a line, and then the antennas that are over their limits"
     with scenarios {
-  scenarios.run(main, autostart: false, () => {
-    result = plan_masts(
-      [mast("Zoo", 0, 20, 11), mast("Ark", 200, 20, 11)],
-      [required_at("Clinic", 1150)],
-      "1234,2,0,0,0,0,0,0,0,0,0,0",
-      `"spill": {"max_spill": 1},`,
-    )
+  with_empty_disk(() => {
+    masts = [
+      mast("Zoo", east_m: 0, azimuth: 90, power_dbm: 20, tilt: 11),
+      mast("Ark", east_m: 200, azimuth: 270, power_dbm: 20, tilt: 11),
+    ]
+
+    places = [Place { name: "Clinic", east_m: 1150 }]
+    people = along_middle("1234,2,0,0,0,0,0,0,0,0,0,0")
+    write_town(lane(masts, places, spill: SpillRules { max_spill: 1 }), people)
+    result = run_plan()
     expect result.exit_code == 1
     expect result.stderr == """
       tilt: these required places aren't covered: Clinic
@@ -650,14 +645,15 @@ test "uncovered places get a line, and then the antennas that are over their lim
 }
 
 test "an antenna may spill right up to its limit" with scenarios {
-  scenarios.run(main, autostart: false, () => {
-    result = plan_masts(
-      [mast("West", 0, 40, 8), mast("East", 1200, 30, 5)],
-      [],
-      "0,50,100,50,300,100,300,100,10,100,0,300",
-      `"spill": {"max_spill": 300},`,
-    )
-    expect result == CommandResult {
+  with_empty_disk(() => {
+    masts = [
+      mast("West", east_m: 0, azimuth: 90, power_dbm: 40, tilt: 8),
+      mast("East", east_m: 1200, azimuth: 270, power_dbm: 30, tilt: 5),
+    ]
+
+    people = along_middle("0,50,100,50,300,100,300,100,10,100,0,300")
+    write_town(lane(masts, spill: SpillRules { max_spill: 300 }), people)
+    expect run_plan() == CommandResult {
       stdout: """
         Change  From  To  People served
         West      8°  5°          1,310
@@ -683,14 +679,15 @@ test "an antenna may spill right up to its limit" with scenarios {
 }
 
 test "a turn that would spill too much may be made after another antenna's" with scenarios {
-  scenarios.run(main, autostart: false, () => {
-    result = plan_masts(
-      [mast("West", 0, 40, 11), mast("East", 1200, 30, 11)],
-      [],
-      "10,300,10,10,50,300,10,100,0,50,10,100",
-      `"spill": {"max_spill": 100},`,
-    )
-    expect result == CommandResult {
+  with_empty_disk(() => {
+    masts = [
+      mast("West", east_m: 0, azimuth: 90, power_dbm: 40, tilt: 11),
+      mast("East", east_m: 1200, azimuth: 270, power_dbm: 30, tilt: 11),
+    ]
+
+    people = along_middle("10,300,10,10,50,300,10,100,0,50,10,100")
+    write_town(lane(masts, spill: SpillRules { max_spill: 100 }), people)
+    expect run_plan() == CommandResult {
       stdout: """
         Change  From  To  People served
         East     11°  8°            650
@@ -718,18 +715,16 @@ test "a turn that would spill too much may be made after another antenna's" with
 }
 
 test "cells overlap, and a mast without antennas has none" with scenarios {
-  scenarios.run(main, autostart: false, () => {
-    result = plan_masts(
-      [
-        mast("West", 0, 40, 8),
-        mast("East", 1200, 30, 5),
-        `{"east_m": 500, "north_m": 150, "height_m": 30, "antennas": []}`,
-      ],
-      [],
-      "0,50,100,50,50,50,100,10,10,10,100,0",
-      `"spill": {"overlap_m": 100, "max_spill": 0},`,
-    )
-    expect result == CommandResult {
+  with_empty_disk(() => {
+    masts = [
+      mast("West", east_m: 0, azimuth: 90, power_dbm: 40, tilt: 8),
+      mast("East", east_m: 1200, azimuth: 270, power_dbm: 30, tilt: 5),
+      Mast { east_m: 500, north_m: 150, height_m: 30, antennas: [] },
+    ]
+
+    people = along_middle("0,50,100,50,50,50,100,10,10,10,100,0")
+    write_town(lane(masts, spill: SpillRules { overlap_m: 100, max_spill: 0 }), people)
+    expect run_plan() == CommandResult {
       stdout: """
         Change  From  To  People served
         West      8°  5°            520
@@ -755,14 +750,15 @@ test "cells overlap, and a mast without antennas has none" with scenarios {
 }
 
 test "an antenna may start over its limit, and another's turn may cut its excess" with scenarios {
-  scenarios.run(main, autostart: false, () => {
-    result = plan_masts(
-      [mast("West", 0, 40, 8), mast("East", 1200, 20, 14)],
-      [],
-      "100,0,100,10,50,0,300,50,0,100,100,300",
-      `"spill": {"max_spill": 0},`,
-    )
-    expect result == CommandResult {
+  with_empty_disk(() => {
+    masts = [
+      mast("West", east_m: 0, azimuth: 90, power_dbm: 40, tilt: 8),
+      mast("East", east_m: 1200, azimuth: 270, power_dbm: 20, tilt: 14),
+    ]
+
+    people = along_middle("100,0,100,10,50,0,300,50,0,100,100,300")
+    write_town(lane(masts, spill: SpillRules { max_spill: 0 }), people)
+    expect run_plan() == CommandResult {
       exit_code: 1,
       stderr: "tilt: these antennas spill over their limits: West\n",
       stdout: """
@@ -790,14 +786,15 @@ test "an antenna may start over its limit, and another's turn may cut its excess
 }
 
 test "an antenna's own limit counts, and any excess that's left exits with 1" with scenarios {
-  scenarios.run(main, autostart: false, () => {
-    result = plan_masts(
-      [mast("West", 0, 40, 5, `, "max_spill": 0`), mast("East", 1200, 30, 5)],
-      [],
-      "100,300,0,50,300,100,10,10,0,300,10,100",
-      `"spill": {"max_spill": 1000},`,
-    )
-    expect result == CommandResult {
+  with_empty_disk(() => {
+    masts = [
+      mast("West", east_m: 0, azimuth: 90, power_dbm: 40, tilt: 5, max_spill: 0),
+      mast("East", east_m: 1200, azimuth: 270, power_dbm: 30, tilt: 5),
+    ]
+
+    people = along_middle("100,300,0,50,300,100,10,10,0,300,10,100")
+    write_town(lane(masts, spill: SpillRules { max_spill: 1000 }), people)
+    expect run_plan() == CommandResult {
       exit_code: 1,
       stderr: "tilt: these antennas spill over their limits: West\n",
       stdout: """
@@ -829,14 +826,20 @@ test "an antenna's own limit counts, and any excess that's left exits with 1" wi
 }
 
 test "a required place is gained while an antenna stays over its limit" with scenarios {
-  scenarios.run(main, autostart: false, () => {
-    result = plan_masts(
-      [mast("West", 0, 30, 2, height: 20), mast("East", 600, 40, 8)],
-      [required_at("Clinic", 1050), required_at("School", 50, north: 50)],
-      "0,100,10,100,10,50,50,0,50,10,100,0",
-      `"spill": {"max_spill": 0},`,
-    )
-    expect result == CommandResult {
+  with_empty_disk(() => {
+    masts = [
+      mast("West", east_m: 0, height_m: 20, azimuth: 90, power_dbm: 30, tilt: 2),
+      mast("East", east_m: 600, azimuth: 270, power_dbm: 40, tilt: 8),
+    ]
+
+    places = [
+      Place { name: "Clinic", east_m: 1050 },
+      Place { name: "School", east_m: 50, north_m: 50 },
+    ]
+
+    people = along_middle("0,100,10,100,10,50,50,0,50,10,100,0")
+    write_town(lane(masts, places, spill: SpillRules { max_spill: 0 }), people)
+    expect run_plan() == CommandResult {
       exit_code: 1,
       stderr: """
         tilt: these required places aren't covered: Clinic
@@ -868,27 +871,9 @@ test "a required place is gained while an antenna stays over its limit" with sce
   })
 }
 
-// A mast on the lane's north side, or at one of its ends, with one antenna that faces along or
-// across.
-fn facing(azimuth: Int, name: Str, east: Int, height: Int, power: Int, tilt: Int) -> Text {
-  north = if azimuth == 90 or azimuth == 270 { 150 } else { 290 }
-  """
-    \{"east_m": {east}, "north_m": {north}, "height_m": {height}, "antennas": [\{"name": "{name}",
-    "model": "sector", "azimuth": {azimuth}, "power_dbm": {power}, "tilt": {tilt}}]}
-    """
-}
-
-fn west_end(height: Int, power: Int, tilt: Int) -> Text {
-  facing(90, "West", 20, height, power, tilt)
-}
-
-fn east_end(height: Int, power: Int, tilt: Int) -> Text {
-  facing(270, "East", 1180, height, power, tilt)
-}
-
 // Plans the lane with `--fold`, which has to alter nothing but the table of changes.
 fn plan_folded() -> CommandResult {
-  unfolded = run_command("plan scene heights people --out maps")
+  unfolded = run_plan()
   folded = run_command("plan scene heights people --out folded --fold")
   expect folded.exit_code == unfolded.exit_code and folded.stderr == unfolded.stderr
   expect folded.stdout.cut_text("\n\n").1 == unfolded.stdout.cut_text("\n\n").1
@@ -902,14 +887,19 @@ fn plan_folded() -> CommandResult {
 
 test "--fold takes an antenna straight to its final tilt, and counts the people again"
     with scenarios {
-  scenarios.run(main, autostart: false, () => {
-    write_lane([west_end(20, 40, 2), east_end(20, 43, 14)], [], """
+  with_empty_disk(() => {
+    masts = [
+      mast("West", east_m: 20, height_m: 20, azimuth: 90, power_dbm: 40, tilt: 2),
+      mast("East", east_m: 1180, height_m: 20, azimuth: 270, power_dbm: 43, tilt: 14),
+    ]
+
+    write_town(lane(masts), """
       100,50,0,10,20,0,50,10,50,100,0,0
       0,10,0,0,100,0,10,0,0,20,10,100
       100,0,0,50,10,50,50,100,0,100,50,0
       """)
 
-    expect run_command("plan scene heights people --out maps") == CommandResult {
+    expect run_plan() == CommandResult {
       stdout: """
         Change  From  To  People served
         West      2°  5°          1,100
@@ -951,16 +941,18 @@ test "--fold takes an antenna straight to its final tilt, and counts the people 
 }
 
 test "--fold gives three antennas a row each" with scenarios {
-  scenarios.run(main, autostart: false, () => {
-    write_lane(
-      [west_end(30, 37, 2), east_end(30, 43, 2), facing(180, "North", 620, 30, 37, 2)],
-      [],
-      """
-        100,50,20,0,0,0,0,10,10,0,100,0
-        20,0,0,50,100,10,50,10,20,100,10,100
-        0,10,0,0,0,50,20,50,0,20,20,0
-        """,
-    )
+  with_empty_disk(() => {
+    masts = [
+      mast("West", east_m: 20, azimuth: 90, power_dbm: 37, tilt: 2),
+      mast("East", east_m: 1180, azimuth: 270, power_dbm: 43, tilt: 2),
+      mast("North", east_m: 620, north_m: 290, azimuth: 180, power_dbm: 37, tilt: 2),
+    ]
+
+    write_town(lane(masts), """
+      100,50,20,0,0,0,0,10,10,0,100,0
+      20,0,0,50,100,10,50,10,20,100,10,100
+      0,10,0,0,0,50,20,50,0,20,20,0
+      """)
 
     expect plan_folded() == CommandResult {
       stdout: """
@@ -986,16 +978,18 @@ test "--fold gives three antennas a row each" with scenarios {
 }
 
 test "folded rows are in the order of the antennas' first changes" with scenarios {
-  scenarios.run(main, autostart: false, () => {
-    write_lane(
-      [west_end(20, 37, 2), east_end(30, 43, 14), facing(180, "North", 420, 30, 43, 8)],
-      [],
-      """
-        0,0,10,0,0,0,20,0,100,10,0,0
-        0,0,50,0,20,50,10,0,0,50,100,0
-        50,10,0,0,0,0,100,0,10,50,10,20
-        """,
-    )
+  with_empty_disk(() => {
+    masts = [
+      mast("West", east_m: 20, height_m: 20, azimuth: 90, power_dbm: 37, tilt: 2),
+      mast("East", east_m: 1180, azimuth: 270, power_dbm: 43, tilt: 14),
+      mast("North", east_m: 420, north_m: 290, azimuth: 180, power_dbm: 43, tilt: 8),
+    ]
+
+    write_town(lane(masts), """
+      0,0,10,0,0,0,20,0,100,10,0,0
+      0,0,50,0,20,50,10,0,0,50,100,0
+      50,10,0,0,0,0,100,0,10,50,10,20
+      """)
 
     expect plan_folded() == CommandResult {
       stdout: """
@@ -1021,16 +1015,18 @@ test "folded rows are in the order of the antennas' first changes" with scenario
 }
 
 test "an antenna that ends where it began has no folded row" with scenarios {
-  scenarios.run(main, autostart: false, () => {
-    write_lane(
-      [west_end(30, 43, 5), east_end(20, 43, 2), facing(120, "North", 620, 30, 43, 5)],
-      [],
-      """
-        20,0,100,0,50,0,20,20,0,100,0,0
-        0,0,20,10,0,100,20,50,0,0,20,0
-        100,0,20,0,100,20,50,0,10,0,0,100
-        """,
-    )
+  with_empty_disk(() => {
+    masts = [
+      mast("West", east_m: 20, azimuth: 90, power_dbm: 43, tilt: 5),
+      mast("East", east_m: 1180, height_m: 20, azimuth: 270, power_dbm: 43, tilt: 2),
+      mast("North", east_m: 620, north_m: 290, azimuth: 120, power_dbm: 43, tilt: 5),
+    ]
+
+    write_town(lane(masts), """
+      20,0,100,0,50,0,20,20,0,100,0,0
+      0,0,20,10,0,100,20,50,0,0,20,0
+      100,0,20,0,100,20,50,0,10,0,0,100
+      """)
 
     expect plan_folded() == CommandResult {
       stdout: """
@@ -1055,8 +1051,13 @@ test "an antenna that ends where it began has no folded row" with scenarios {
 }
 
 test "with no change, --fold prints the usual line" with scenarios {
-  scenarios.run(main, autostart: false, () => {
-    write_lane([west_end(40, 40, 14), east_end(20, 40, 5)], [], """
+  with_empty_disk(() => {
+    masts = [
+      mast("West", east_m: 20, height_m: 40, azimuth: 90, power_dbm: 40, tilt: 14),
+      mast("East", east_m: 1180, height_m: 20, azimuth: 270, power_dbm: 40, tilt: 5),
+    ]
+
+    write_town(lane(masts), """
       0,0,10,100,0,10,20,0,20,0,0,50
       0,10,0,0,100,100,10,0,100,100,0,0
       20,20,10,0,0,0,100,0,0,100,0,0
@@ -1082,17 +1083,19 @@ test "with no change, --fold prints the usual line" with scenarios {
 }
 
 test "--fold leaves the spill, the messages and the exit code as they are" with scenarios {
-  scenarios.run(main, autostart: false, () => {
-    write_lane(
-      [west_end(30, 37, 5), east_end(20, 37, 8), facing(180, "North", 780, 30, 43, 2)],
-      [required_at("School", 1150, north: 50)],
-      """
-        50,0,50,10,20,0,100,0,20,50,20,50
-        50,0,0,0,100,50,10,10,10,0,0,0
-        50,0,100,20,20,100,0,0,0,10,0,0
-        """,
-      `"spill": {},`,
-    )
+  with_empty_disk(() => {
+    masts = [
+      mast("West", east_m: 20, azimuth: 90, power_dbm: 37, tilt: 5),
+      mast("East", east_m: 1180, height_m: 20, azimuth: 270, power_dbm: 37, tilt: 8),
+      mast("North", east_m: 780, north_m: 290, azimuth: 180, power_dbm: 43, tilt: 2),
+    ]
+
+    places = [Place { name: "School", east_m: 1150, north_m: 50 }]
+    write_town(lane(masts, places, spill: SpillRules {}), """
+      50,0,50,10,20,0,100,0,20,50,20,50
+      50,0,0,0,100,50,10,10,10,0,0,0
+      50,0,100,20,20,100,0,0,0,10,0,0
+      """)
 
     expect plan_folded() == CommandResult {
       exit_code: 1,
@@ -1142,87 +1145,72 @@ fn folded_rows() -> List<Text> {
 }
 
 test "an antenna keeps two rows if its one would serve no more people" with scenarios {
-  scenarios.run(main, autostart: false, () => {
-    write_lane(
-      [west_end(20, 37, 5), east_end(30, 40, 5), facing(180, "North", 620, 30, 43, 11)],
-      [],
-      """
-        0,10,50,100,50,50,0,10,10,10,20,0
-        20,10,0,100,0,0,0,10,10,0,100,0
-        50,0,0,10,100,10,50,20,100,100,0,0
-        """,
-    )
+  with_empty_disk(() => {
+    masts = [
+      mast("West", east_m: 20, height_m: 20, azimuth: 90, power_dbm: 37, tilt: 5),
+      mast("East", east_m: 1180, azimuth: 270, power_dbm: 40, tilt: 5),
+      mast("North", east_m: 620, north_m: 290, azimuth: 180, power_dbm: 43, tilt: 11),
+    ]
+
+    write_town(lane(masts), """
+      0,10,50,100,50,50,0,10,10,10,20,0
+      20,10,0,100,0,0,0,10,10,0,100,0
+      50,0,0,10,100,10,50,20,100,100,0,0
+      """)
 
     expect folded_rows() == ["West 5° 11° 850", "East 5° 11° 900", "West 11° 2° 980"]
   })
 }
 
 test "an antenna keeps two rows if its one would lose a required place" with scenarios {
-  scenarios.run(main, autostart: false, () => {
-    masts = [west_end(20, 37, 14), east_end(30, 37, 2), facing(180, "North", 780, 30, 37, 2)]
+  with_empty_disk(() => {
+    masts = [
+      mast("West", east_m: 20, height_m: 20, azimuth: 90, power_dbm: 37, tilt: 14),
+      mast("East", east_m: 1180, azimuth: 270, power_dbm: 37, tilt: 2),
+      mast("North", east_m: 780, north_m: 290, azimuth: 180, power_dbm: 37, tilt: 2),
+    ]
+
     people = """
       20,20,10,10,100,100,10,0,20,50,0,0
       0,50,50,20,50,0,0,10,50,100,50,0
       50,0,10,100,0,50,0,20,50,0,50,50
       """
 
-    write_lane(masts, [], people)
+    write_town(lane(masts), people)
     expect folded_rows() == ["West 14° 5° 790", "East 2° 14° 1,040", "North 2° 8° 1,090"]
 
-    write_lane(masts, [required_at("School", 550, north: 250)], people)
+    places = [Place { name: "School", east_m: 550, north_m: 250 }]
+    write_town(lane(masts, places), people)
     expect folded_rows()
       == ["West 14° 11° 800", "East 2° 14° 900", "West 11° 5° 1,040", "North 2° 8° 1,090"]
   })
 }
 
 test "an antenna keeps two rows if its one would raise an excess" with scenarios {
-  scenarios.run(main, autostart: false, () => {
-    masts = [west_end(20, 40, 5), east_end(20, 43, 14), facing(180, "North", 420, 20, 43, 14)]
+  with_empty_disk(() => {
+    masts = [
+      mast("West", east_m: 20, height_m: 20, azimuth: 90, power_dbm: 40, tilt: 5),
+      mast("East", east_m: 1180, height_m: 20, azimuth: 270, power_dbm: 43, tilt: 14),
+      mast("North", east_m: 420, north_m: 290, height_m: 20, azimuth: 180, power_dbm: 43, tilt: 14),
+    ]
+
     people = """
       100,20,50,100,100,50,0,50,100,0,0,100
       0,100,0,0,20,20,10,0,0,0,0,100
       0,0,20,50,50,100,10,50,50,10,0,50
       """
 
-    write_lane(masts, [], people, `"spill": {},`)
+    write_town(lane(masts, spill: SpillRules {}), people)
     expect folded_rows() == ["West 5° 14° 1,090", "East 14° 5° 1,180", "North 14° 11° 1,290"]
 
-    write_lane(masts, [], people, `"spill": {"max_spill": 100},`)
+    write_town(lane(masts, spill: SpillRules { max_spill: 100 }), people)
     expect folded_rows()
       == ["West 5° 14° 1,090", "East 14° 11° 1,240", "North 14° 11° 1,260", "East 11° 5° 1,290"]
   })
 }
 
-// Plans flat ground with antennas that can't be turned.
-fn plan_fixed(
-  cell_m: Int,
-  radio: Str,
-  tilt: Int,
-  masts: [Text],
-  places: [Text],
-  people: Str,
-) -> CommandResult {
-  write_file(
-    "scene",
-    """
-      \{"cell_m": {cell_m}, "radio": \{{radio}}, "models": \{"sector": \{"horizontal_width": 65,
-      "vertical_width": 7, "gain_dbi": 17, "min_tilt": {tilt}, "max_tilt": {tilt}}},
-      "masts": [{masts.join(",")}], "required": [{places.join(",")}]}
-      """,
-  )
-
-  lines = people.lines()
-  write_file("heights", csv_of(lines[0].count(",") + 1, lines.size, (_, _) => 0))
-  write_file("people", people)
-  run_command("plan scene heights people --out maps")
-}
-
-fn mast_at(name: Str, east: Int, north: Int, height: Int, azimuth: Int, tilt: Int) -> Text {
-  """
-    \{"east_m": {east}, "north_m": {north}, "height_m": {height}, "antennas": [\{"name": "{name}",
-    "model": "sector", "azimuth": {azimuth}, "power_dbm": 43, "tilt": {tilt}}]}
-    """
-}
+// A model that can't be turned.
+fn fixed_at(tilt: F64) -> Model { Model { vertical_width: 7, min_tilt: tilt, max_tilt: tilt } }
 
 fn read_map(name: Str) -> Canvas {
   map_reader.decode(read_file_bytes("maps/{name}.png") else panic("the map was written"))
@@ -1230,7 +1218,7 @@ fn read_map(name: Str) -> Canvas {
 
 test "an uncovered place isn't hidden by its covered neighbor, and each name has its own state"
     with scenarios {
-  scenarios.run(main, autostart: false, () => {
+  with_empty_disk(() => {
     people = csv_of(120, 40, (column, row) => match (column, row) {
       (20, 19) => 70
       (59, 19) => 30
@@ -1238,9 +1226,22 @@ test "an uncovered place isn't hidden by its covered neighbor, and each name has
       else => 0
     })
 
-    masts = [mast_at("West", 25, 205, 22, 90, 6), mast_at("East", 1185, 205, 22, 270, 6)]
-    places = [required_at("Bank", 565, north: 205), required_at("Depot", 555, north: 205)]
-    expect plan_fixed(10, `"loss_exponent": 3.5`, 6, masts, places, people) == CommandResult {
+    site = Site {
+      cell_m: 10,
+      radio: Radio { loss_exponent: 3.5 },
+      models: only_sector(fixed_at(6)),
+      masts: [
+        mast("West", east_m: 25, north_m: 205, height_m: 22, azimuth: 90, tilt: 6),
+        mast("East", east_m: 1185, north_m: 205, height_m: 22, azimuth: 270, tilt: 6),
+      ],
+      required: [
+        Place { name: "Bank", east_m: 565, north_m: 205 },
+        Place { name: "Depot", east_m: 555, north_m: 205 },
+      ],
+    }
+
+    write_town(site, people)
+    expect run_plan() == CommandResult {
       exit_code: 1,
       stderr: "tilt: these required places aren't covered: Bank\n",
       stdout: """
@@ -1271,11 +1272,20 @@ test "an uncovered place isn't hidden by its covered neighbor, and each name has
 }
 
 test "two places in one cell can both be read" with scenarios {
-  scenarios.run(main, autostart: false, () => {
-    masts = [mast_at("Ridge", 100, 1500, 40, 90, 2)]
-    places = [required_at("Hospital", 1050, north: 1500), required_at("School", 1950, north: 1500)]
-    people = "0,10,20,0\n5,200,40,10\n0,10,0,0\n"
-    expect plan_fixed(1000, "", 2, masts, places, people) == CommandResult {
+  with_empty_disk(() => {
+    site = Site {
+      cell_m: 1000,
+      radio: Radio {},
+      models: only_sector(fixed_at(2)),
+      masts: [mast("Ridge", east_m: 100, north_m: 1500, height_m: 40, azimuth: 90, tilt: 2)],
+      required: [
+        Place { name: "Hospital", east_m: 1050, north_m: 1500 },
+        Place { name: "School", east_m: 1950, north_m: 1500 },
+      ],
+    }
+
+    write_town(site, "0,10,20,0\n5,200,40,10\n0,10,0,0\n")
+    expect run_plan() == CommandResult {
       stdout: """
         No change serves more people with every required location covered.
 
