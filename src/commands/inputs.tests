@@ -4,7 +4,7 @@
 // can't hide. A field that's none is left out of the file.
 import json { Json }
 import server/scenarios { write_file }
-import ./samples { csv_of }
+import /src/samples { csv_of }
 
 pub data Site is Json {
   cell_m: Int = 100,
