@@ -13,7 +13,7 @@ limits test/pictures.stet
   only test/pictures may use files
 
 // Another, which also has sh write the example town and city there.
-limits test/labels.stet
+limits test/example_maps.stet
   may edit .
   may run $PROGRAM *, sh make-town.sh ., sh make-city.sh .
-  only test/labels may use files
+  only test/example_maps may use files

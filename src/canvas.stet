@@ -42,7 +42,7 @@ pub fn Area.overlaps(self, other: Area) -> Bool {
 }
 
 // `rows` are laid out as a PNG file has them, so that they can be saved with no copy.
-pub type Canvas { width: Size, height: Size, rows: List<u8> }
+pub type Canvas { pub readonly width: Size, height: Size, rows: List<u8> }
 
 pub fn Canvas.new(width: Size, height: Size) -> Canvas {
   var rows = List.filled(png.row_size(width) * height, u8(255))

@@ -1,21 +1,7 @@
 // Finds labels on a drawn map by their pixels, knowing nothing of where they were put.
-import gzip
 import vectors { vec2 }
 import /src/canvas { Area, Canvas, Color, Spot, black }
 import /src/frame { caption, spot }
-
-// The file has one chunk of unfiltered rows, which test/pictures.stet checks.
-pub fn decode(png: [u8]) -> Canvas {
-  (some(width), some(height)) = (png.be32(16), png.be32(20)) else panic("a PNG has a size")
-  rows = gzip.decompress(png[41..png.size - 16], format: :zlib) catch _ { panic("a PNG unpacks") }
-  var page = Canvas(width, height)
-  page.paint(Area { left: 0, top: 0, width, height }, (x, y) => {
-    pixel = rows[y * (1 + 3 * Int(width)) + 1 + 3 * x..]
-    Color { red: pixel[0], green: pixel[1], blue: pixel[2] }
-  })
-
-  page
-}
 
 fn lightness(color: Color) -> Int { max(color.red, max(color.green, color.blue)) }
 

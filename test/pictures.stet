@@ -1,12 +1,11 @@
 // Plans a small, flat town with the built program, $PROGRAM, and reads its pictures back. What they
 // show has to agree with the people's grid, and with the CSV files and the text of the same run.
-import crc
 import error
 import exec
-import gzip
 import io
 import /src/canvas { Canvas, Color, rgb, white }
 import /src/frame { caption, draw_key, heading, ink, spot }
+import ./png_reader { check }
 
 // The map is 1,200 pixels wide, so a cell is 40.
 const columns = 30
@@ -52,47 +51,19 @@ fn scene() -> Text {
     """
 }
 
-fn check(holds: Bool, complaint: Str) {
-  if not holds { fail error.other("{complaint}") }
-}
-
-// Each row starts with its filter's number.
-data Picture { name: Text, width: Int, rows: List<u8> }
+data Picture { name: Text, page: Canvas }
 
 fn Picture.read(name: Str) -> Picture {
-  file = io.read("./{name}")
-  check(file.starts_with([0x89, 'P', 'N', 'G', '\r', '\n', 0x1a, '\n']), "{name} isn't a PNG")
-
-  var at = 8, kinds = List<Text>(), compressed = List<u8>()
-  while file.be32(at) is some(size) {
-    chunk = file[at + 4..][..4 + Int(size)]
-    check(file.be32(at + 4 + chunk.size) == crc.crc32(0, chunk), "{name} has a wrong checksum")
-    kinds.push(chunk[..4].utf8_lossy())
-    if chunk.starts_with("IDAT") { compressed.extend(chunk[4..]) }
-    at += 8 + chunk.size
-  }
-
-  check(kinds == ["IHDR", "IDAT", "IEND"] and at == file.size, "{name} has the chunks {kinds}")
-  check(file[24..29] == [8, 2, 0, 0, 0], "{name} isn't 8-bit RGB")
-  (width, height) = (Int(file.be32(16) else 0), Int(file.be32(20) else 0))
-  lines = gzip.decompress(compressed, format: :zlib)
-  check(lines.size == (1 + 3 * width) * height, "{name} isn't of the size that it says")
-  check(lines.chunks(1 + 3 * width).all(line => line[0] == 0), "{name} has a filtered row")
-  Picture { name, width, rows: lines }
-}
-
-fn Picture.at(self, x: Int, y: Int) -> Color {
-  pixel = @rows[y * (1 + 3 * @width) + 1 + 3 * x..]
-  Color { red: pixel[0], green: pixel[1], blue: pixel[2] }
+  Picture { name, page: png_reader.decode(name, io.read("./{name}")) }
 }
 
 // A strip across the whole picture has to be what `write` makes of a blank one, to the last pixel.
 fn Picture.check_strip(self, what: Str, top: Int, height: Size, write: fn(edit Canvas)) {
-  var strip = Canvas(@width, height)
+  var strip = Canvas(@page.width, height)
   write(edit strip)
   for y in 0..height {
-    for x in 0..@width {
-      check(@at(x, top + y) == strip.at(x, y), "{@name} has the wrong {what}")
+    for x in 0..@page.width {
+      check(@page.at(x, top + y) == strip.at(x, y), "{@name} has the wrong {what}")
     }
   }
 }
@@ -103,7 +74,7 @@ fn Picture.ground_at(self, location: Int) -> Color {
     (map_left + location % columns * cell_pixels, map_top + location / columns * cell_pixels)
   var counts = Map<Color, Int>()
   for y in 0..cell_pixels {
-    for x in 0..cell_pixels { counts.increment(@at(left + x, top + y)) }
+    for x in 0..cell_pixels { counts.increment(@page.at(left + x, top + y)) }
   }
 
   counts.entry_list().max_by(entry => entry.value)?.key else panic("a cell has pixels")
@@ -125,7 +96,7 @@ fn Picture.check_dots(self, mast: Mast, degrees: F64) {
       + ((mast.east_m + mast.facing * ahead_m) / cell_m * F64(cell_pixels)).to_int_clamped()
 
     // The line between the dots is too thin to reach these.
-    is_dot = @at(x, y - 3) == ink and @at(x, y + 2) == ink
+    is_dot = @page.at(x, y - 3) == ink and @page.at(x, y + 2) == ink
     check(is_dot, "{@name} has no dot {ahead_m} m ahead of {mast.name}")
   }
 }

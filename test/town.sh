@@ -27,24 +27,6 @@ tr -d , < report | grep -q "^People served  *$before  *$after\$" || fail "the re
 [ "$(awk -F, 'NR > 1 { n += $6 } END { print n }' maps/tilts.csv)" -eq "$after" ] ||
   fail "tilts.csv differs from the grids"
 
-for map in before after; do
-  [ "$(head -c 4 maps/$map.png | tail -c 3)" = PNG ] || fail "$map.png isn't a PNG"
-done
-if cmp -s maps/before.png maps/after.png; then fail "the two maps are the same"; fi
-
-# color_at MAP X Y prints a pixel. gzip unpacks a PNG's rows, and then objects to their checksum.
-color_at() {
-  { printf '\037\213\010\0\0\0\0\0'; tail -c +42 "$1"; } | gzip -dc > rows 2> /dev/null || true
-  od -An -tx1 -j $(($3 * (1 + 3 * 1260) + 1 + 3 * $2)) -N 3 rows
-}
-
-# These are the legend's dots for Station W and Beacon, whose ground meets.
-for map in maps/before.png maps/after.png; do
-  station=$(color_at $map 38 1134)
-  beacon=$(color_at $map 938 1160)
-  [ "$station" != "$beacon" ] || fail "Station W and Beacon are both$beacon in $map"
-done
-
 # No tilts cover the foot of the Market mast, and the plan has to be just as it was without it.
 sed 's/"required": \[/&{"name": "Kiosk", "east_m": 1950, "north_m": 1500},/' town/scene.json > kiosk.json
 code=0
@@ -62,6 +44,3 @@ head -n 280 town/heights.csv > short.csv
 code=0
 "$PROGRAM" plan town/scene.json short.csv town/people.csv --out short 2> message || code=$?
 [ $code -eq 2 ] && grep -q 'the heights are 400 by 280' message || fail "plan took the short heights"
-
-"$PROGRAM" draw town/scene.json town/heights.csv "Market SE" --tilt 6 --out beam.png
-[ "$(head -c 4 beam.png | tail -c 3)" = PNG ] || fail "beam.png isn't a PNG"

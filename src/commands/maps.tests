@@ -2,6 +2,7 @@
 import vectors { vec2 }
 import server/scenarios { CommandResult, read_file_bytes }
 import /test/map_reader { Reader }
+import /test/png_reader
 import /src/canvas { Canvas }
 import ./inputs { Model, Place, Radio, Site, mast, only_sector, write_town }
 import /src/main { run_plan, with_empty_disk }
@@ -13,7 +14,7 @@ with scenarios
 fn fixed_at(tilt: F64) -> Model { Model { vertical_width: 7, min_tilt: tilt, max_tilt: tilt } }
 
 fn read_map(name: Str) -> Canvas {
-  map_reader.decode(read_file_bytes("maps/{name}.png") else panic("the map was written"))
+  png_reader.decode(name, read_file_bytes("maps/{name}.png") else panic("the map was written"))
 }
 
 test "an uncovered place isn't hidden by its covered neighbor, and each name has its own state" {

@@ -1,9 +1,11 @@
 // Plans the example town and city with the built program, $PROGRAM, and reads every name and number
-// back from their maps.
+// back from their maps. It looks at the town's legends, and at a picture of one of its beams, too.
 import error
 import exec
 import io
+import /src/canvas { Canvas }
 import ./map_reader { Reader }
+import ./png_reader { check }
 
 const make_city: Str = embed "../examples/make-city.sh"
 const make_town: Str = embed "../examples/make-town.sh"
@@ -12,12 +14,14 @@ const town: Str = embed "../examples/town.json"
 // Both places' maps end at y = 1,000, and a label may be a little below that.
 const labels_end = 1040
 
+fn read_picture(file: Str) -> Canvas { png_reader.decode(file, io.read("./{file}")) }
+
 fn check_map(file: Str, names: [Text], antenna_count: Size) {
-  var reader = Reader(map_reader.decode(io.read("./{file}")), labels_end)
+  var reader = Reader(read_picture(file), labels_end)
   labels =
     names.sorted_by(name => -name.size) + List.filled_by(antenna_count, i => "{antenna_count - i}")
   hidden = labels.filter(label => reader.find(label) is none)
-  if not hidden.is_empty() { fail error.other("{file} hides {hidden.join(", ")}") }
+  check(hidden.is_empty(), "{file} hides {hidden.join(", ")}")
 }
 
 fn main() {
@@ -31,7 +35,19 @@ fn main() {
   _ = exec.output(plan, timeout: 5m)
   for file in ["before.png", "after.png"] {
     check_map(file, ["Hospital", "School", "Hill farm"], 16)
+
+    // These are the legend's dots for Station W and Beacon, whose ground meets.
+    page = read_picture(file)
+    check(page.at(38, 1134) != page.at(938, 1160), "Station W and Beacon share a color in {file}")
   }
+
+  check(io.read("before.png") != io.read("after.png"), "the two maps are the same")
+
+  _ = exec.output(
+    "{program} draw scene.json heights.csv {exec.any_argument("Market SE")} --tilt 6 --out beam.png",
+    timeout: 5m,
+  )
+  _ = read_picture("beam.png")
 
   _ = exec.output("sh make-city.sh .", timeout: 5m)
   _ = exec.output(plan, timeout: 5m)
