@@ -4,13 +4,13 @@
 #
 #     stet build && PROGRAM=$PWD/tmp/main slow/fold-times.sh
 set -eu
-
-project=$(cd "$(dirname "$0")/.." && pwd)
+. "$(dirname "$0")/../test/helpers.sh"
 . "$project/test/variant.sh"
+
 folder=$(mktemp -d)
 trap 'rm -r "$folder"' EXIT
 cd "$folder"
-"$project/examples/make-city.sh" city
+make_example city
 
 failed=0
 while read -r step overlap limit places rows; do

@@ -3,18 +3,18 @@
 # cores and with any kind of vector instructions. This compares the built program, $PROGRAM, with
 # itself, with a build that stops at AVX2, and with a development build, which has no vector code.
 set -eu
+. "$(dirname "$0")/helpers.sh"
 
-project=$(cd "$(dirname "$0")/.." && pwd)
 here=$(pwd)
 (cd "$project" && stet build --no-avx512 -o "$here/narrow" && stet build --dev -o "$here/scalar")
 
-"$project/examples/make-town.sh" town
-"$project/examples/make-city.sh" city 250 7
+make_example town
+make_example city 250 7
 
 # The same city with limits on spill, where antennas can hand people straight to each other.
 cp -R city limited
-sed 's/"radio": {/"spill": {"overlap_m": 200, "max_spill": 500}, &"min_sinr_db": -1, /' \
-  city/scene.json > limited/scene.json
+add_field '"spill": {"overlap_m": 200, "max_spill": 500}' < city/scene.json |
+  add_to radio '"min_sinr_db": -1' > limited/scene.json
 
 # run NAME CORES PROGRAM puts all that a program makes of each place in the folder NAME.
 run() {
@@ -30,7 +30,7 @@ run() {
 
 run expected 1 "$PROGRAM"
 for place in town city limited; do
-  grep -q '^Change ' expected/$place/report || { echo "nothing changed in the $place"; exit 1; }
+  expect_line expected/$place/report '^Change '
 done
 
 for cores in 2 3 4 7 64; do

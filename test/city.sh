@@ -2,8 +2,7 @@
 # Plans a city of 96 antennas and 125,000 inhabited locations with the built program, $PROGRAM. Then
 # it starts again from the chosen tilts, which have to serve as many people and need no change.
 set -eu
-
-fail() { echo "$1"; exit 1; }
+. "$(dirname "$0")/helpers.sh"
 
 awk 'BEGIN {
   for (row = 0; row < 250; row++) for (column = 0; column < 500; column++) {
@@ -31,10 +30,10 @@ scene() {
 }
 
 awk 'BEGIN { for (i = 0; i < 96; i++) print 1 }' | scene > first.json
-"$PROGRAM" plan first.json heights.csv people.csv --out first > first.txt
+plan . first
 grep -q '^Change ' first.txt || fail "the first run changed nothing"
 
 tail -n +2 first/tilts.csv | cut -d, -f4 | scene > second.json
-"$PROGRAM" plan second.json heights.csv people.csv --out second > second.txt
+plan . second
 grep -q '^No change' second.txt || fail "the first run stopped too soon"
 cmp first/after.csv second/before.csv

@@ -2,11 +2,10 @@
 # Folds four variants of the city with the built program, $PROGRAM. Other scripts run beside this one,
 # so each variant gets one core and a limit on its processor time, which is four times what it needs.
 set -eu
-
-project=$(cd "$(dirname "$0")/.." && pwd)
+. "$(dirname "$0")/helpers.sh"
 . "$project/test/variant.sh"
-"$project/examples/make-city.sh" city
 
+make_example city
 write_variant fine-spill 0.1 200 1000 0
 write_variant fine-places 0.1 - - 200
 write_variant spill-800 0.5 200 800 0

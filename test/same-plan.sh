@@ -4,8 +4,10 @@
 # every location, apart from the report's widths. The first three are of the inputs, in case an awk
 # writes them differently.
 set -eu
+. "$(dirname "$0")/helpers.sh"
 
-"$(dirname "$0")/../examples/make-city.sh" .
+make_example city
+cd city
 "$PROGRAM" plan scene.json heights.csv people.csv --out . > report
 
 cksum scene.json heights.csv people.csv report before.csv after.csv tilts.csv > sums
@@ -20,9 +22,7 @@ diff - sums <<END
 END
 
 # The foot of the middle mast stays uncovered, which mustn't alter the plan.
-sed 's/"required": \[/&{"name": "Kiosk", "east_m": 5923, "north_m": 6033},/' scene.json > kiosk.json
-code=0
-"$PROGRAM" plan kiosk.json heights.csv people.csv --out kiosk > kiosk.txt || code=$?
-[ $code -eq 1 ] || { echo "expected the exit code 1, but got $code"; exit 1; }
+add_to required '{"name": "Kiosk", "east_m": 5923, "north_m": 6033}' < scene.json > kiosk.json
+expect_exit 1 plan . kiosk
 sed 's/12 of 12/12 of 13/g' report | diff - kiosk.txt
 cmp after.csv kiosk/after.csv

@@ -2,18 +2,10 @@
 # Plans the example town and the whole city with the built program, $PROGRAM, with and without a
 # limit on spill. The spill is worked out again here, from the scene and the grids.
 set -eu
+. "$(dirname "$0")/helpers.sh"
 
-fail() { echo "$1"; exit 1; }
-
-examples=$(dirname "$0")/../examples
-"$examples/make-town.sh" town
-"$examples/make-city.sh" city
-
-# plan PLACE NAME FIELDS adds FIELDS to a place's scene, and plans it into the folder PLACE/NAME.
-plan() {
-  sed "s/\"cell_m\"/$3 &/" $1/scene.json > $1/$2.json
-  "$PROGRAM" plan $1/$2.json $1/heights.csv $1/people.csv --out $1/$2 > $1/$2.txt
-}
+make_example town
+make_example city
 
 # count_spill PLACE GRID prints each antenna's spill with an overlap of 200 m. Both places' cells are
 # 10 m, and their scenes have a line for each mast and then one for each of its antennas.
@@ -40,11 +32,11 @@ count_spill() {
 }
 
 for place in town city; do
-  plan $place plain ""
-  plan $place free '"spill": {"overlap_m": 200},'
-  plan $place limited '"spill": {"overlap_m": 200, "max_spill": 200},'
+  add_field '"spill": {"overlap_m": 200}' < $place/scene.json > $place/free.json
+  add_field '"spill": {"overlap_m": 200, "max_spill": 200}' < $place/scene.json > $place/limited.json
+  for name in scene free limited; do plan $place $name; done
 
-  [ "$(sed '/^$/,$d' $place/free.txt)" = "$(sed '/^$/,$d' $place/plain.txt)" ] ||
+  [ "$(changes_table $place/free.txt)" = "$(changes_table $place/scene.txt)" ] ||
     fail "with no limit, the $place's changes differ from those without spill"
 
   count_spill $place $place/limited/before.csv > before
@@ -54,20 +46,20 @@ for place in town city; do
   awk '$1 > 200 { exit 1 }' after || fail "an antenna in the $place spills over its limit"
 done
 
-grep -q '^Served by spill  *0  *1,802$' town/free.txt || fail "expected a spill of 1,802"
-grep -q '^Station W  *none  *0  *1,631$' town/free.txt || fail "expected 1,631 from Station W"
+# README.md shows most of these.
+expect_line town/free.txt '^Served by spill  *0  *1,802$'
+expect_line town/free.txt '^Station W  *none  *0  *1,631$'
+expect_line town/limited.txt '^People served  *9,374  *16,683$'
+expect_line town/limited.txt '^Served by spill  *0  *274$'
 
-# README.md shows these.
-grep -q '^People served  *9,374  *16,683$' town/limited.txt || fail "expected 16,683 people"
-grep -q '^Served by spill  *0  *274$' town/limited.txt || fail "expected a spill of 274"
-
-plan town exact '"spill": {},'
-grep -q '^Served by spill  *43  *3,192$' town/exact.txt || fail "expected a spill of 3,192"
+add_field '"spill": {}' < town/scene.json > town/exact.json
+plan town exact
+expect_line town/exact.txt '^Served by spill  *43  *3,192$'
 
 # These maps are from the program as it was before it knew of spill, except that before.png's
 # number 12 is moved off a mast.
-cksum town/plain/before.png town/plain/after.png > sums
+cksum town/scene/before.png town/scene/after.png > sums
 diff - sums <<END
-2761190916 380692 town/plain/before.png
-2927074195 350510 town/plain/after.png
+2761190916 380692 town/scene/before.png
+2927074195 350510 town/scene/after.png
 END

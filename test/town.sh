@@ -1,10 +1,9 @@
 #!/bin/sh
 # Plans the example town with the built program, $PROGRAM, and checks its files against each other.
 set -eu
+. "$(dirname "$0")/helpers.sh"
 
-fail() { echo "$1"; exit 1; }
-
-"$(dirname "$0")/../examples/make-town.sh" town
+make_example town
 "$PROGRAM" beams town/scene.json town/heights.csv > beams
 [ "$(wc -l < beams)" -eq 17 ] || fail "expected a line for each of 16 antennas"
 grep -q '^Quarry E .* 934 m$' beams || fail "expected Quarry E to be 934 m wide"
@@ -28,14 +27,12 @@ tr -d , < report | grep -q "^People served  *$before  *$after\$" || fail "the re
   fail "tilts.csv differs from the grids"
 
 # No tilts cover the foot of the Market mast, and the plan has to be just as it was without it.
-sed 's/"required": \[/&{"name": "Kiosk", "east_m": 1950, "north_m": 1500},/' town/scene.json > kiosk.json
-code=0
-"$PROGRAM" plan kiosk.json town/heights.csv town/people.csv --out kiosk > kiosk.txt 2> message || code=$?
-[ $code -eq 1 ] || fail "expected the exit code 1, but got $code"
+add_to required '{"name": "Kiosk", "east_m": 1950, "north_m": 1500}' < town/scene.json > town/kiosk.json
+expect_exit 1 plan town kiosk 2> message
 echo "tilt: these required places aren't covered: Kiosk" | diff - message
-sed 's/3 of 3/3 of 4/g' report | diff - kiosk.txt
-grep -q '^People served  *9,374  *16,276$' kiosk.txt || fail "expected 16,276 people"
-[ "$(sed '/^$/,$d' kiosk.txt | grep -c °)" -eq 32 ] || fail "expected 32 changes"
+sed 's/3 of 3/3 of 4/g' report | diff - town/kiosk.txt
+grep -q '^People served  *9,374  *16,276$' town/kiosk.txt || fail "expected 16,276 people"
+[ "$(changes town/kiosk.txt | grep -c °)" -eq 32 ] || fail "expected 32 changes"
 
 # README.md gives this limit: only plan can tell that the heights are cut short.
 head -n 280 town/heights.csv > short.csv

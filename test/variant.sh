@@ -1,12 +1,15 @@
 # Shell functions for the scripts that fold variants of the example city, which is in the folder city.
-# $project is the project's top.
+# They need those of helpers.sh.
 
 # write_variant NAME STEP OVERLAP MAX_SPILL PLACES writes NAME.json, with a - for no spill. The places
 # are the first of test/data/places.csv, which are scattered at random, and follow the city's own.
 write_variant() {
-  spill=
-  [ $3 = - ] || spill="\"spill\": {\"overlap_m\": $3, \"max_spill\": $4}, "
-  sed "s/\"tilt_step\": 0.5/\"tilt_step\": $2/; s/\"cell_m\"/$spill&/; \$d" city/scene.json > $1.json
+  sed "s/\"tilt_step\": 0.5/\"tilt_step\": $2/; \$d" city/scene.json | if [ $3 = - ]; then
+    cat
+  else
+    add_field "\"spill\": {\"overlap_m\": $3, \"max_spill\": $4}"
+  fi > $1.json
+
   awk -F, -v count=$5 '
     NR <= count { printf ", {\"name\": \"P%d\", \"east_m\": %d, \"north_m\": %d}\n", NR - 1, $1, $2 }
     END { print "]}" }' "$project/test/data/places.csv" >> $1.json
@@ -21,6 +24,6 @@ fold_variant() {
     > $name.txt 2> $name.log || code=$?
   [ $code -le 1 ] || { echo "$name: stopped with $code, as it does if it takes too long"; return 1; }
 
-  rows=$(sed '1d; /^$/,$d' $name.txt | wc -l)
+  rows=$(changes $name.txt | wc -l)
   [ $rows -le $most ] || { echo "$name: expected at most $most rows, but got $rows"; return 1; }
 }
