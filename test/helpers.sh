@@ -3,7 +3,7 @@
 
 project=$(cd "$(dirname "$0")/.." && pwd)
 
-fail() { echo "$1" >&2; exit 1; }
+fail() { echo "$1"; exit 1; }
 
 # make_example PLACE [ARGUMENTS...] writes the example town or city, in a folder of that name.
 make_example() { "$project/examples/make-$1.sh" "$@"; }

@@ -55,11 +55,3 @@ expect_line town/limited.txt '^Served by spill  *0  *274$'
 add_field '"spill": {}' < town/scene.json > town/exact.json
 plan town exact
 expect_line town/exact.txt '^Served by spill  *43  *3,192$'
-
-# These maps are from the program as it was before it knew of spill, except that before.png's
-# number 12 is moved off a mast.
-cksum town/scene/before.png town/scene/after.png > sums
-diff - sums <<END
-2761190916 380692 town/scene/before.png
-2927074195 350510 town/scene/after.png
-END

@@ -1,6 +1,7 @@
 #!/bin/sh
-# Plans a city of 96 antennas and 125,000 inhabited locations with the built program, $PROGRAM. Then
-# it starts again from the chosen tilts, which have to serve as many people and need no change.
+# Plans a network of its own, of 96 antennas and 125,000 inhabited locations, with the built program,
+# $PROGRAM. Then it starts again from the chosen tilts, which have to serve the same locations and need
+# no change.
 set -eu
 . "$(dirname "$0")/helpers.sh"
 
