@@ -1,7 +1,9 @@
 // What `beams` prints.
 import server/scenarios { CommandResult }
-import ./inputs { Antenna, Mast, Model, Site, mast, only_sector, write_site }
-import /src/main { run_beams, with_empty_disk, with_street }
+import ./inputs {
+  Antenna, Mast, Model, Site, mast, hillside, hillside_heights, only_sector, write_site,
+}
+import /src/main { refused, run_beams, with_empty_disk, with_street }
 import /src/samples { csv_of }
 
 with scenarios
@@ -88,5 +90,14 @@ test "a beam that's wider than 180° is measured from one side of a valley to th
 
         """,
     }
+  })
+}
+
+test "a mark for missing data isn't taken for a height" {
+  with_empty_disk(() => {
+    rows = hillside_heights.lines()
+    write_site(hillside(), "{rows[0].replace("24", "-9999")}\n{rows[1]}\n{rows[2]}\n")
+    expect run_beams()
+      == refused("heights: line 1, column 9: expected a height from -500 to 9000 meters")
   })
 }

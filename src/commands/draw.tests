@@ -1,6 +1,10 @@
 // What `draw` takes and refuses. src/beam_picture.tests reads its pictures back.
 import server/scenarios { CommandResult, read_file_bytes, run_command }
-import /src/main { refused, with_street }
+import /test/png_reader
+import /src/canvas { Canvas }
+import /src/frame { caption, heading, spot }
+import ./inputs { hillside, hillside_heights, write_site }
+import /src/main { refused, with_empty_disk, with_street }
 
 with scenarios
 
@@ -18,5 +22,28 @@ test "draw takes an antenna's name, and any tilt that the antenna allows" {
       == refused("scene: there's no antenna named North")
     expect run_command("draw scene heights East --out heights")
       == refused("heights: the output would overwrite it")
+  })
+}
+
+test "draw counts steps from the lowest tilt, and its heading gives the tilt that was asked for" {
+  with_empty_disk(() => {
+    write_site(hillside(), hillside_heights)
+    expect run_command("draw scene heights Downhill --tilt 4.5 --out beam.png")
+      == refused("scene: Downhill: the tilt must be -3.5° to 9° in steps of 2.25°")
+    expect read_file_bytes("beam.png") is none
+
+    expect run_command("draw scene heights Downhill --tilt 5.5 --out beam.png") == CommandResult {}
+    page = png_reader.decode("beam.png", read_file_bytes("beam.png") else panic("it was written"))
+    var expected = Canvas(page.width, 100)
+    heading.write(edit expected, spot(30, 24), "Downhill: a 90° by 5° beam, tilted 5.5°")
+    caption.write(
+      edit expected,
+      spot(30, 70),
+      "Near edge: 178 m.   Center: 260 m.   Far edge: off the map.   Width: off the map.",
+    )
+
+    for y in 0..100 {
+      for x in 0..page.width { expect page.at(x, y) == expected.at(x, y) }
+    }
   })
 }

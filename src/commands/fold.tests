@@ -262,6 +262,44 @@ test "an antenna keeps two rows if its one would lose a required place" {
   })
 }
 
+test "one antenna's changes may be folded while another keeps two rows" {
+  with_empty_disk(() => {
+    masts = [
+      mast("West", east_m: 20, height_m: 20, azimuth: 90, power_dbm: 40, tilt: 2),
+      mast("East", east_m: 1180, azimuth: 270, power_dbm: 43, tilt: 2),
+      mast("North", east_m: 420, north_m: 290, height_m: 20, azimuth: 180, power_dbm: 43, tilt: 8),
+    ]
+
+    places = [Place { name: "School", east_m: 250, north_m: 250 }]
+    write_town(lane(masts, places), """
+      50,100,0,0,0,50,20,0,0,0,0,0
+      0,100,10,0,0,0,10,100,10,20,0,0
+      20,0,0,10,0,0,100,0,50,0,0,10
+      """)
+
+    expect plan_folded() == CommandResult {
+      stdout: """
+        Change  From   To  People served
+        West      2°   5°            480
+        East      2°  11°            490
+        West      5°  11°            660
+
+        Antenna      Beam  Tilt  Near edge  Center  Far edge  Width
+        West     65° x 6°   11°       80 m   103 m     142 m  134 m
+        East     65° x 6°   11°      120 m   154 m     213 m  200 m
+        North    65° x 6°    8°      103 m   142 m     229 m  183 m
+
+                                    Before   After
+        People served                  470     660
+        Lost to interference           190       0
+        Signal too weak                  0       0
+        Required locations covered  1 of 1  1 of 1
+
+        """,
+    }
+  })
+}
+
 test "an antenna keeps two rows if its one would raise an excess" {
   with_empty_disk(() => {
     masts = [

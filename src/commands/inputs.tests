@@ -78,6 +78,37 @@ pub fn mast(
   Mast { east_m, north_m, height_m, antennas: [antenna] }
 }
 
+// A lane whose east end climbs a hill. It sets every radio field, and has steps of 2.25°.
+pub fn hillside() -> Site {
+  wide = Model {
+    horizontal_width: 90,
+    vertical_width: 5,
+    gain_dbi: 15,
+    min_tilt: -3.5,
+    max_tilt: 9,
+    tilt_step: 2.25,
+  }
+
+  antennas: List<Antenna> = [
+    Antenna { name: "Uphill", model: "wide", azimuth: 90, power_dbm: 30, tilt: -3.5 },
+    Antenna { name: "Downhill", model: "wide", azimuth: -90, power_dbm: 27, tilt: -1.25 },
+  ]
+
+  Site {
+    radio: Radio {
+      frequency_mhz: 3500,
+      loss_exponent: 3.2,
+      noise_dbm: -92,
+      min_signal_dbm: -100,
+      min_sinr_db: 8,
+    },
+    models: Map.of_pairs([("wide", wide)]),
+    masts: [Mast { east_m: 420, north_m: 160, height_m: 25, antennas }],
+  }
+}
+
+pub const hillside_heights = "0,0,0,0,0,0,0,12,24,36,48,60\n".repeat(3)
+
 // The lane's people, if they all live in its middle row.
 pub fn along_middle(row: Str) -> Text {
   empty_row = csv_of(12, 1, (_, _) => 0)
