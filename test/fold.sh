@@ -35,7 +35,7 @@ for place in town city; do
   add_field '"spill": {"overlap_m": 200, "max_spill": 200}' < $place/scene.json > $place/limited.json
 done
 
-# README.md shows these numbers of rows.
+# README.md shows the numbers of rows with no limit.
 compare town scene 32 17
 compare town limited 36 19
 compare city scene 384 158

@@ -46,7 +46,7 @@ for place in town city; do
   awk '$1 > 200 { exit 1 }' after || fail "an antenna in the $place spills over its limit"
 done
 
-# README.md shows most of these.
+# README.md shows some of these.
 expect_line town/free.txt '^Served by spill  *0  *1,802$'
 expect_line town/free.txt '^Station W  *none  *0  *1,631$'
 expect_line town/limited.txt '^People served  *9,374  *16,683$'
