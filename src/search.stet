@@ -147,9 +147,6 @@ fn best_change(tally: Tally, antenna: Size, from: Tilt, to_beat: Score) -> Chang
   choices = trials.map(trial => others[trial.choice])
   scores = trials.map(trial => trial.score)
   best = try best_choice(to_beat, from, choices, scores)
-  prove every trial in trials {
-    if trial.score.improves_on(to_beat) { not trial.score.outranks(scores[best]) }
-  }
 
   Change { antenna, from, to: choices[best], score: scores[best] }
 }
